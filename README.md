@@ -1,0 +1,3 @@
+# How Many Housing Vouchers
+
+Tells a housing program how many rent vouchers it can safely issue each month.

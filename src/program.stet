@@ -1,0 +1,69 @@
+// What staff enter about their housing program, and the checks on it.
+import json { Json }
+import time { YearMonth }
+
+// These limits are what lets a household's year be worked out in a 32-bit lane.
+pub const max_vouchers = 1_000_000
+pub const max_search_months = 24
+pub const max_payment_cents = 10_000_000
+
+pub type Usd = Decimal(2)
+pub type Amount = Usd where 0 <= it <= 10_000_000_000_000
+
+// What the program pays for a household in a month.
+pub type Payment = Usd where 0 <= it <= 100_000
+pub type Percent = Decimal(2) where 0 <= it <= 100
+pub type Count = Int where 0 <= it <= max_vouchers
+pub type SearchMonths = Int where 1 <= it <= max_search_months
+
+// Months are counted from the start of the budget year, so 12 is the first month of the next one.
+pub type Month = Int where 0 <= it < 12
+
+pub data PaymentRange { low: Payment, high: Payment } where low <= high, "low is above high"
+pub data PercentRange { low: Percent, high: Percent } where low <= high, "low is above high"
+
+pub data Program {
+  year_starts: YearMonth,
+  plan_from: YearMonth,
+  budget: Amount,
+  spent_so_far: Amount,
+  next_year_budget: Amount?,
+  vouchers: Count,
+  housed: Count,
+  monthly_payments: Amount,
+  searching: List<Count>,  // Item n is how many households have already searched for n months.
+  search_months: SearchMonths,
+  most_issued_per_month: Count?,
+  new_payment: PaymentRange,
+  percent_who_find: PercentRange,
+  percent_who_leave_yearly: PercentRange,
+  percent_rent_increase: PercentRange,
+}
+  where 0 <= year_starts.months_until(plan_from) < 12,
+    "plan_from must be one of the twelve months from year_starts",
+    searching.size <= search_months, "searching has more entries than search_months",
+    housed + searching.sum() <= vouchers, "housed and searching add up to more than vouchers",
+    monthly_payments.units <= housed * max_payment_cents,
+    "monthly_payments is over 100,000 for each housed household",
+    housed == 0 or monthly_payments > 0, "monthly_payments is 0, but some households are housed"
+
+pub Program is Json
+
+// Unknown fields are refused, since a misspelled optional one would silently change the advice.
+pub fn parse(source: [u8]) -> Program { json.decode_strict<Program>(source) }
+
+pub fn Program.first_month(self) -> Month { @year_starts.months_until(@plan_from) }
+
+pub fn Program.next_budget(self) -> Amount { @next_year_budget else @budget }
+
+// The most that a plan may issue in one month.
+pub fn Program.pace(self) -> Count { min(@most_issued_per_month else @vouchers, @vouchers) }
+
+// Staff enter only a total, which is shared evenly. The first households get the odd cents.
+pub fn Program.current_payment_cents(self, household: Count) -> Int {
+  require household < @housed
+  claim 0 <= result <= max_payment_cents
+
+  total = @monthly_payments.units
+  total / @housed + Int(household < total % @housed)
+}

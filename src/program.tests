@@ -1,0 +1,48 @@
+import ./samples
+
+// Returns why the example is refused once `from` is replaced by `to`.
+fn refusal(from: Str, to: Str) -> Text {
+  _ = parse(samples.riverside_json.replace(from, to)) catch e { return "{e}" }
+  "accepted"
+}
+
+test "the example is read exactly" {
+  riverside = samples.riverside()
+  expect riverside.monthly_payments.units == 45_123_075
+  expect riverside.first_month() == 0
+  expect riverside.next_budget() == 6_600_000
+  expect riverside.pace() == 20
+}
+
+test "what's left out falls back on this year's budget and on the number of vouchers" {
+  bare = Program { ..samples.riverside(), next_year_budget: none, most_issued_per_month: none }
+  expect bare.next_budget() == 6_000_000
+  expect bare.pace() == 560
+}
+
+test "figures that can't be true are refused" {
+  expect refusal("560", "429") == "accepted"
+  expect refusal("560", "428").contains("add up to more than vouchers")
+  expect refusal("[9, 6, 4]", "[1, 1, 1, 1, 1]").contains("more entries than search_months")
+  expect refusal(`from": "2027-01`, `from": "2027-12`) == "accepted"
+  expect refusal(`from": "2027-01`, `from": "2028-01`).contains("one of the twelve months")
+  expect refusal(`from": "2027-01`, `from": "2026-12`).contains("one of the twelve months")
+  expect refusal("410", "0").contains("monthly_payments is over")
+  expect refusal("451230.75", "0").contains("monthly_payments is 0")
+  expect refusal("451230.75", "451230.755").contains("monthly_payments")
+  expect refusal("6000000.00", "-1").contains("budget")
+  expect refusal(`"low": 55`, `"low": 76`).contains("low is above high")
+  expect refusal(`"high": 75`, `"high": 101`).contains("percent_who_find.high")
+  expect refusal("next_year_budget", "next_years_budget").contains("next_years_budget")
+}
+
+test "the households' payments add up to the total that was entered" (housed: u8, cents: u16) {
+  sample = Program {
+    ..samples.riverside(),
+    housed: Int(housed) + 1,
+    monthly_payments: Usd.units(Int(cents) + 1),
+  }
+
+  shares = List.filled_by(sample.housed, household => sample.current_payment_cents(household))
+  expect shares.sum() == sample.monthly_payments.units
+}
