@@ -12,7 +12,8 @@ pub type Amount = Usd where 0 <= it <= 10_000_000_000_000
 
 // What the program pays for a household in a month.
 pub type Payment = Usd where 0 <= it <= 100_000
-pub type Percent = Decimal(2) where 0 <= it <= 100
+pub type Hundredths = Decimal(2)
+pub type Percent = Hundredths where 0 <= it <= 100
 pub type Count = Int where 0 <= it <= max_vouchers
 pub type SearchMonths = Int where 1 <= it <= max_search_months
 

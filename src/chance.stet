@@ -1,0 +1,67 @@
+// All that's random in a trial. A household's luck depends only on the trial and on who it is, so
+// plans are compared on the same luck, and a trial can be replayed in any order.
+import random
+import ./program { Count, Month, PercentRange, Program }
+
+// A chance is a fraction of `certain`. Something happens if a household's luck is below its chance.
+pub const certain = 1 << 30
+pub type Chance = u32 where it <= certain
+pub type Luck = u32 where it < certain
+
+// Hundredths of a percent.
+pub type Increase = u32 where it <= 10_000
+
+// What one random year is like for everyone in it.
+pub data Trial {
+  key: u32,
+  finds: Chance,            // that a new voucher is used before it expires
+  keeps_searching: Chance,  // that a month of searching finds nothing
+  stays: Chance,            // that a household is still there after one more month
+  increase: Increase,       // of rents, in a year
+}
+
+pub fn Trial.new(entered: Program, seed: u64, number: Size) -> Trial {
+  var rng = random.stream(seed, number)
+  finds = F64(draw(edit rng, entered.percent_who_find)) / 10_000.0
+  leaves = F64(draw(edit rng, entered.percent_who_leave_yearly)) / 10_000.0
+  Trial {
+    key: u32.wrap(rng.next()),
+    finds: to_chance(finds),
+    keeps_searching: to_chance((1.0 - finds).pow(1.0 / F64(entered.search_months))),
+    stays: to_chance((1.0 - leaves).pow(1.0 / 12.0)),
+    increase: u32(draw(edit rng, entered.percent_rent_increase)),
+  }
+}
+
+// Returns hundredths of a percent.
+fn draw(edit rng: random.Rng, range: PercentRange) -> Int {
+  range.low.units + rng.below(range.high.units - range.low.units + 1)
+}
+
+fn to_chance(fraction: F64) -> Chance {
+  u32((fraction * F64(certain)).round().to_int(0, certain) else panic("a fraction is from 0 to 1"))
+}
+
+pub inline fn both(a: Chance, b: Chance) -> Chance { u32((u64(a) * u64(b)) >> 30) }
+
+// Households that were housed or searching before the plan began are numbered from 0.
+pub type Household = Int where 0 <= it < 13 << 20
+
+// The household that gets the `nth` voucher of a month.
+pub fn newcomer(month: Month, nth: Count) -> Household { ((month + 1) << 20) + nth }
+
+pub type Question = when_found | when_left | what_rent | when_renewed
+
+pub inline fn luck(key: u32, household: Household, question: Question) -> Luck {
+  mix(key ^ mix(u32(household * 4 + Int(question)))) >> 2
+}
+
+// Turns luck into a number below `count`.
+pub inline fn pick(drawn: Luck, count: u32) -> u32 { u32((u64(drawn) * u64(count)) >> 30) }
+
+// Chris Wellons's "lowbias32" hash, which needs only 32-bit lanes.
+inline fn mix(n: u32) -> u32 {
+  a = (n ^ (n >> 16)) *% 0x7feb_352d
+  b = (a ^ (a >> 15)) *% 0x846c_a68b
+  b ^ (b >> 16)
+}
