@@ -20,6 +20,9 @@ pub type SearchMonths = Int where 1 <= it <= max_search_months
 // Months are counted from the start of the budget year, so 12 is the first month of the next one.
 pub type Month = Int where 0 <= it < 12
 
+// How many vouchers to issue in each month, if that many are free.
+pub type Plan = [Count; 12]
+
 pub data PaymentRange { low: Payment, high: Payment } where low <= high, "low is above high"
 pub data PercentRange { low: Percent, high: Percent } where low <= high, "low is above high"
 

@@ -1,0 +1,183 @@
+// One trial, followed the plain way: a voucher and a month at a time. This is the definition of a
+// trial. The report's example year comes from here, and the lanes have to agree with it.
+import ./chance { Chance, Household, Trial }
+import ./program { Count, Month, Plan, Program }
+
+// `odds` is the chance that this household's search or stay would last as long as it has.
+data Search { household: Household, months_left: Int, odds: Chance }
+data Lease { household: Household, cents: Size, renewal: Int, odds: Chance }
+
+type Voucher = free | searching(Search) | housed(Lease)
+
+// Vouchers are issued on the first of a month, and the other changes come at its end.
+pub data Statement { issued: Size, free: Size, searching: Size, housed: Size, paid: Int }
+
+pub data Year {
+  months: List<Statement>,
+  spent: Int,  // in cents, with what was spent before the plan began
+  owed: Int,   // twelve months of payments for everyone who is still housed, or is about to be
+}
+
+pub fn follow(entered: Program, trial: Trial, plan: Plan) -> Year {
+  claim result.months.size == 12 - entered.first_month()
+  claim every month in result.months {
+    month.free + month.searching + month.housed == entered.vouchers
+  }
+
+  claim result.spent == entered.spent_so_far.units + result.months.sum(month => month.paid)
+
+  var vouchers = List.filled_by(entered.vouchers, number => at_start(entered, trial, number))
+  var months = List<Statement>(), spent = entered.spent_so_far.units
+  for month in entered.first_month()..12 {
+    issued = issue(edit vouchers, entered, month, plan[month])
+    statement = run_month(edit vouchers, entered, trial, month, issued)
+    spent += statement.paid
+    months.push(statement)
+  }
+
+  Year { months, spent, owed: vouchers.sum(voucher => owed_next_year(voucher, entered, trial)) }
+}
+
+fn at_start(entered: Program, trial: Trial, number: Count) -> Voucher {
+  if number < entered.housed {
+    wait = chance.pick(chance.luck(trial.key, number, :when_renewed), 12)
+    return :housed(Lease {
+      household: number,
+      cents: entered.current_payment_cents(number),
+      renewal: entered.first_month() + wait,
+      odds: chance.certain,
+    })
+  }
+
+  var counted: Int = entered.housed
+  for searched, count in entered.searching {
+    counted += count
+    if number < counted { return new_search(number, entered.search_months - searched) }
+  }
+
+  :free
+}
+
+fn new_search(household: Household, months_left: Int) -> Voucher {
+  :searching(Search { household, months_left, odds: chance.certain })
+}
+
+// Returns how many were issued, which is fewer than `wanted` if the free ones run out.
+fn issue(edit vouchers: [Voucher], entered: Program, month: Month, wanted: Count) -> Size {
+  // Nobody's voucher is taken to give to someone else.
+  claim every at, voucher in old vouchers {
+    if voucher is not :free { vouchers[at] == voucher }
+  }
+
+  var issued: Count = 0
+  for edit voucher in vouchers {
+    if voucher is :free and issued < wanted {
+      voucher = new_search(chance.newcomer(month, issued), entered.search_months)
+      issued += 1
+    }
+  }
+
+  issued
+}
+
+fn run_month(
+  edit vouchers: [Voucher],
+  entered: Program,
+  trial: Trial,
+  month: Month,
+  issued: Size,
+) -> Statement {
+  claim result.free + result.searching + result.housed == vouchers.size
+  claim result.housed == (old vouchers).count(voucher => voucher is :housed(_))
+  claim result.paid == (old vouchers).sum(voucher => payment(voucher, trial, month))
+
+  // Whoever is housed stays housed, for no less, unless they move out.
+  claim every at, voucher in old vouchers {
+    if voucher is :housed(lease) and not moves_out(lease, trial) {
+      vouchers[at] is :housed(next)
+        and next.household == lease.household
+        and next.cents >= lease.cents
+    }
+  }
+
+  statement = Statement {
+    issued,
+    free: vouchers.count(voucher => voucher is :free),
+    searching: vouchers.count(voucher => voucher is :searching(_)),
+    housed: vouchers.count(voucher => voucher is :housed(_)),
+    paid: vouchers.sum(voucher => payment(voucher, trial, month)),
+  }
+
+  for edit voucher in vouchers { voucher = after_month(voucher, entered, trial, month) }
+  statement
+}
+
+fn payment(voucher: Voucher, trial: Trial, month: Int) -> Size {
+  if voucher is :housed(lease) { renewed(lease, trial, month).cents } else { 0 }
+}
+
+// A rent rises once a year, in the month that its lease is renewed.
+fn renewed(lease: Lease, trial: Trial, month: Int) -> Lease {
+  if month != lease.renewal { return lease }
+  Lease { ..lease, cents: raised(lease.cents, Int(trial.increase)), renewal: month + 12 }
+}
+
+// Half a cent is rounded up.
+fn raised(cents: Size, hundredths_of_percent: Size) -> Size {
+  cents + (cents * hundredths_of_percent + 5000) / 10_000
+}
+
+fn moves_out(lease: Lease, trial: Trial) -> Bool {
+  chance.luck(trial.key, lease.household, :when_left) >= chance.both(lease.odds, trial.stays)
+}
+
+fn after_month(voucher: Voucher, entered: Program, trial: Trial, month: Int) -> Voucher {
+  match voucher {
+    :free => :free
+    :housed(lease) if moves_out(lease, trial) => :free
+    :housed(lease) =>
+      :housed(Lease { ..renewed(lease, trial, month), odds: chance.both(lease.odds, trial.stays) })
+    :searching(search) => {
+      odds = chance.both(search.odds, trial.keeps_searching)
+      if chance.luck(trial.key, search.household, :when_found) >= odds {
+        :housed(new_lease(search.household, entered, trial, month + 1))
+      } else if search.months_left == 1 {
+        :free
+      } else {
+        :searching(Search { ..search, months_left: search.months_left - 1, odds })
+      }
+    }
+  }
+}
+
+// Asking rents rise through the year too, by a twelfth of the increase each month.
+fn new_lease(household: Household, entered: Program, trial: Trial, month: Int) -> Lease {
+  low = entered.new_payment.low.units
+  choices = u32(entered.new_payment.high.units - low + 1)
+  asked = low + chance.pick(chance.luck(trial.key, household, :what_rent), choices)
+  Lease {
+    household,
+    cents: raised(asked, Int(trial.increase) * (month - entered.first_month()) / 12),
+    renewal: month + 12,
+    odds: chance.certain,
+  }
+}
+
+// Nobody moves out here, and a search that ends well during next year counts for a full twelve
+// months, so that next year's budget is never met by counting on either.
+fn owed_next_year(at_year_end: Voucher, entered: Program, trial: Trial) -> Int {
+  var voucher = at_year_end, first = 12
+  while voucher is :searching(_) {
+    voucher = after_month(voucher, entered, trial, first)
+    first += 1
+  }
+
+  :housed(signed) = voucher else return 0
+  var lease = signed, owed = 0
+  for month in first..first + 12 {
+    lease = renewed(lease, trial, month)
+    owed += lease.cents
+  }
+
+  owed
+}

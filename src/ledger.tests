@@ -1,0 +1,78 @@
+import ./samples { clockwork, exactly }
+
+fn year_of(entered: Program, plan: Plan) -> Year { follow(entered, Trial(entered, 1, 0), plan) }
+
+fn only(month: Month, count: Count) -> Plan {
+  var plan: Plan = [0; 12]
+  plan[month] = count
+  plan
+}
+
+test "payments start in the month after an apartment is found" {
+  year = year_of(clockwork(), only(2, 3))
+  expect year.months[2] == Statement { issued: 3, free: 7, searching: 3, housed: 0, paid: 0 }
+  expect year.months[3] == Statement { issued: 0, free: 7, searching: 0, housed: 3, paid: 300_000 }
+  expect (year.spent, year.owed) == (9 * 300_000, 12 * 300_000)
+}
+
+test "the last month's vouchers cost nothing this year, and a full year next" {
+  year = year_of(clockwork(), only(11, 10))
+  expect (year.spent, year.owed) == (0, 12 * 1_000_000)
+}
+
+test "an unused voucher expires, and only then can be issued again" {
+  entered = Program { ..clockwork(), percent_who_find: exactly(0), searching: [0, 0, 0, 4] }
+  year = year_of(entered, [10; 12])
+  expect year.months.map(month => month.issued) == [6, 4, 0, 0, 6, 4, 0, 0, 6, 4, 0, 0]
+  expect (year.spent, year.owed) == (0, 0)
+}
+
+test "a household that moves out is paid for through that month" {
+  entered = Program {
+    ..clockwork(),
+    housed: 3,
+    monthly_payments: 1000.01,
+    percent_who_leave_yearly: exactly(100),
+  }
+
+  year = year_of(entered, [0; 12])
+  expect year.months[0].paid == 100_001
+  expect year.months[1].free == 10
+  expect (year.spent, year.owed) == (100_001, 0)
+}
+
+test "a new rent rises with the market until it's signed, and then once a year" {
+  entered = Program {
+    ..clockwork(),
+    new_payment: samples.payments(100_050, 100_050),
+    percent_rent_increase: exactly(12),
+  }
+
+  year = year_of(entered, only(2, 1))
+
+  // 3% of $1,000.50 is $30.015, which rounds up. 12% of $1,030.52 is $123.6624.
+  expect year.spent == 9 * 103_052
+  expect year.owed == 3 * 103_052 + 9 * 115_418
+}
+
+test "everyone housed is paid for when the money is gone" {
+  entered = Program { ..clockwork(), budget: 0, spent_so_far: 5, housed: 4, monthly_payments: 4000 }
+  year = year_of(entered, [0; 12])
+  expect year.months.all(month => month.housed == 4 and month.paid == 400_000)
+  expect year.spent == 500 + 12 * 400_000
+}
+
+// Each margin is about four standard deviations.
+test "households find, leave and renew at the rates that were entered" {
+  many = Program { ..clockwork(), vouchers: 5000 }
+  finding = year_of(Program { ..many, percent_who_find: exactly(70) }, only(0, 5000))
+  expect (finding.months[4].housed - 3500).abs() < 130
+
+  housed = Program { ..many, housed: 5000, monthly_payments: 500_000 }
+  leaving = year_of(Program { ..housed, percent_who_leave_yearly: exactly(20) }, [0; 12])
+  expect (leaving.owed / (12 * 10_000) - 4000).abs() < 115
+
+  rising = year_of(Program { ..housed, percent_rent_increase: exactly(10) }, [0; 12])
+  expect (rising.months[5].paid - 52_500_000).abs() < 140_000
+  expect rising.months[11].paid == 55_000_000
+}
