@@ -43,3 +43,43 @@ pub fn clockwork() -> Program {
     percent_rent_increase: exactly(0),
   }
 }
+
+// Generated tests take one of these, as any of them makes a program that staff could enter.
+pub data Sketch {
+  first_month: program.Month,
+  housed: Few,
+  searching: (Few, Few),
+  free: Few,
+  search_months: program.SearchMonths,
+  pace: Few?,
+  cents: (Cents, Cents, Cents),
+  rates: [(Rate, Rate); 3],
+}
+
+pub type Few = Int where 0 <= it <= 12
+pub type Cents = Int where 0 <= it <= program.max_payment_cents
+pub type Rate = Int where 0 <= it <= 10_000
+
+pub fn Sketch.program(self) -> Program {
+  base = riverside()
+  var searching = List.filled_by(@search_months, _ => 0)
+  searching[0] += @searching.0
+  searching[@search_months - 1] += @searching.1
+  ranges =
+    @rates.map(((a, b)) => PercentRange { low: percent(min(a, b)), high: percent(max(a, b)) })
+  Program {
+    ..base,
+    plan_from: base.year_starts.plus_months(@first_month) else panic("it's a month of 2027"),
+    spent_so_far: amount(@first_month * 123_456),
+    vouchers: @housed + searching.sum() + @free,
+    housed: @housed,
+    monthly_payments: amount(if @housed == 0 { 0 } else { max(1, @housed * @cents.0 - @free) }),
+    searching: searching.map(count => program.Count(count)),
+    search_months: @search_months,
+    most_issued_per_month: @pace,
+    new_payment: payments(min(@cents.1, @cents.2), max(@cents.1, @cents.2)),
+    percent_who_find: ranges[0],
+    percent_who_leave_yearly: ranges[1],
+    percent_rent_increase: ranges[2],
+  }
+}

@@ -1,0 +1,186 @@
+// Sixteen trials side by side, one in each SIMD lane. They give the ledger's answers to the cent.
+//
+// The ledger steps through the months. Here a household's luck is compared with a table of odds,
+// which gives the months when it moves in and out, and its payments are then multiplied out.
+// Households that were there before the plan are followed once, and shared by every plan.
+import arrays
+import ./chance { Chance, Household, Increase, Question, Trial }
+import ./program { Count, Month, Plan, Program, max_search_months }
+
+pub const width = 16
+
+// `spent` and `owed` are as in the ledger's Year, and `finds` is as in the Trial.
+pub data Outcome { spent: Int, owed: Int, issued: [u32; 12], finds: Chance }
+
+// Row n has the odds that a search, or a stay, outlasts n + 1 months.
+type Odds {
+  keys: [u32; width],
+  increases: [Increase; width],
+  finds: [Chance; width],
+  searching: [[Chance; width]; max_search_months],
+  staying: [[Chance; width]; 12],
+}
+
+// A count in `held` never passes the number of vouchers, and each household adds less than 2^30
+// cents to a total. So the sums that are written as wrapping never wrap, and need no guards.
+type Books {
+  spent: [Int; width],
+  owed: [Int; width] = [0; width],
+  held: [[u32; width]; 12] = [[0; width]; 12],  // vouchers that are searching or housed
+}
+
+pub type Batch { odds: Odds, before_plan: Books }
+
+pub fn Batch.new(entered: Program, trials: [Trial; width]) -> Batch {
+  odds = Odds {
+    keys: arrays.map(trials, trial => trial.key),
+    increases: arrays.map(trials, trial => trial.increase),
+    finds: arrays.map(trials, trial => trial.finds),
+    searching: powers<max_search_months>(arrays.map(trials, trial => trial.keeps_searching)),
+    staying: powers<12>(arrays.map(trials, trial => trial.stays)),
+  }
+
+  var books = Books { spent: [entered.spent_so_far.units; width] }
+  follow_housed(edit books, odds, entered)
+
+  var first: Int = entered.housed
+  for searched, count in entered.searching {
+    group = Group {
+      first,
+      month: entered.first_month(),
+      months_left: entered.search_months - searched,
+      sizes: [u32(count); width],
+    }
+
+    follow_searchers(edit books, odds, entered, group)
+    first += count
+  }
+
+  Batch { odds, before_plan: books }
+}
+
+fn powers<n>(monthly: [Chance; width]) -> [[Chance; width]; n] {
+  var rows = [monthly; n]
+  for row in 1..n {
+    for k in 0..width { rows[row][k] = chance.both(rows[row - 1][k], monthly[k]) }
+  }
+
+  rows
+}
+
+pub fn Batch.run(self, entered: Program, plan: Plan) -> [Outcome; width] {
+  var books = @before_plan
+  var outcomes =
+    arrays.map(@odds.finds, finds => Outcome { spent: 0, owed: 0, issued: [0; 12], finds })
+  for month in entered.first_month()..12 {
+    group = books.newcomers(entered, month, plan[month])
+    follow_searchers(edit books, @odds, entered, group)
+    for k in 0..width { outcomes[k].issued[month] = group.sizes[k] }
+  }
+
+  for k in 0..width {
+    (outcomes[k].spent, outcomes[k].owed) = (books.spent[k], books.owed[k])
+  }
+
+  outcomes
+}
+
+// Households that start to search together. Each lane has its own number of them.
+type Group {
+  first: Household,
+  month: Month,
+  months_left: program.SearchMonths,
+  sizes: [u32; width],
+}
+
+fn Books.newcomers(self, entered: Program, month: Month, wanted: Count) -> Group {
+  Group {
+    first: chance.newcomer(month, 0),
+    month,
+    months_left: entered.search_months,
+    sizes: arrays.map(@held[month], held => min(u32(wanted), u32(entered.vouchers) - held)),
+  }
+}
+
+simd fn follow_housed(edit books: Books, odds: Odds, entered: Program) {
+  start = u32(entered.first_month())
+  for household in 0..entered.housed {
+    rent = u32(entered.current_payment_cents(household))
+    stays = months_outlasted(odds.staying, odds.keys, household, :when_left)
+    var ends = [u32(0); width], spent = [u32(0); width], owed = [u32(0); width]
+    for k in 0..width {
+      renewal = start + chance.pick(chance.luck(odds.keys[k], household, :when_renewed), 12)
+      ends[k] = start + 1 + stays[k]
+      first_rise = rise(rent, odds.increases[k])
+      second_rise = rise(rent + first_rise, odds.increases[k])
+      paid_until = min(ends[k], 12)
+      spent[k] = rent * (paid_until - start) + first_rise * months_between(renewal, paid_until)
+      full_year =
+        rent * 12 + first_rise * min(24 - renewal, 12) + second_rise * months_between(renewal, 12)
+      owed[k] = if ends[k] > 12 { full_year } else { 0 }
+    }
+
+    books.add(ends, spent, owed)
+  }
+}
+
+simd fn follow_searchers(edit books: Books, odds: Odds, entered: Program, group: Group) {
+  low = u32(entered.new_payment.low.units)
+  choices = u32(entered.new_payment.high.units) - low + 1
+  elapsed = u32(group.month - entered.first_month())
+  month = u32(group.month)
+  months_left = u32(group.months_left)
+  largest = group.sizes.max() else panic("there are sixteen lanes")
+  for nth in 0..largest {
+    household = group.first + nth
+    waits = months_outlasted(odds.searching[..group.months_left], odds.keys, household, :when_found)
+    stays = months_outlasted(odds.staying[..11 - group.month], odds.keys, household, :when_left)
+    var ends = [u32(0); width], spent = [u32(0); width], owed = [u32(0); width]
+    for k in 0..width {
+      start = month + 1 + waits[k]
+      asked = low + chance.pick(chance.luck(odds.keys[k], household, :what_rent), choices)
+      rent = asked + rise(asked, odds.increases[k] * (elapsed + 1 + waits[k]) / 12)
+      end = if waits[k] < months_left { start + 1 + stays[k] } else { month + months_left }
+      ends[k] = if nth < group.sizes[k] { end } else { 0 }
+      spent[k] = rent * months_between(start, min(ends[k], 12))
+      full_year = rent * 12 + rise(rent, odds.increases[k]) * months_between(start, 12)
+      owed[k] = if ends[k] > max(start, 12) { full_year } else { 0 }
+    }
+
+    books.add(ends, spent, owed)
+  }
+}
+
+inline fn months_outlasted(
+  odds: [[Chance; width]],
+  keys: [u32; width],
+  household: Household,
+  question: Question,
+) -> [u32; width] {
+  var drawn = [u32(0); width], months = [u32(0); width]
+  for k in 0..width { drawn[k] = chance.luck(keys[k], household, question) }
+  for row in odds {
+    for k in 0..width { months[k] += u32(drawn[k] < row[k]) }
+  }
+
+  months
+}
+
+inline fn months_between(from: u32, until: u32) -> u32 { max(from, until) - from }
+
+// The rent is split at $100, so that neither product needs more than 32 bits.
+inline fn rise(rent: u32, hundredths_of_percent: u32) -> u32 {
+  rent / 10_000 * hundredths_of_percent + (rent % 10_000 * hundredths_of_percent + 5000) / 10_000
+}
+
+// Adds one household, whose voucher is free again from month `ends`. It's counted as held in the
+// months before it was issued too, which does no harm, as those months' issuing is over.
+inline fn Books.add(edit self, ends: [u32; width], spent: [u32; width], owed: [u32; width]) {
+  for k in 0..width { @spent[k] = @spent[k] +% Int(spent[k]) }
+  for k in 0..width { @owed[k] = @owed[k] +% Int(owed[k]) }
+  for month in 0..12 {
+    for k in 0..width {
+      @held[month][k] = @held[month][k] +% u32(u32(month) < ends[k])
+    }
+  }
+}
