@@ -6,11 +6,12 @@
 import arrays
 import ./chance { Chance, Household, Increase, Question, Trial }
 import ./program { Count, Month, Plan, Program, max_search_months }
+import ./risk { Cost }
 
 pub const width = 16
 
-// `spent` and `owed` are as in the ledger's Year, and `finds` is as in the Trial.
-pub data Outcome { spent: Int, owed: Int, issued: [u32; 12], finds: Chance }
+// `cost` and `issued` are as in the ledger's Year, and `finds` is as in the Trial.
+pub data Outcome { cost: Cost, issued: [u32; 12], finds: Chance }
 
 // Row n has the odds that a search, or a stay, outlasts n + 1 months.
 type Odds {
@@ -52,7 +53,7 @@ pub fn Batch.new(entered: Program, trials: [Trial; width]) -> Batch {
       sizes: [u32(count); width],
     }
 
-    follow_searchers(edit books, odds, entered, group)
+    _ = follow_searchers(edit books, odds, entered, group)
     first += count
   }
 
@@ -70,20 +71,44 @@ fn powers<n>(monthly: [Chance; width]) -> [[Chance; width]; n] {
 
 pub fn Batch.run(self, entered: Program, plan: Plan) -> [Outcome; width] {
   var books = @before_plan
-  var outcomes =
-    arrays.map(@odds.finds, finds => Outcome { spent: 0, owed: 0, issued: [0; 12], finds })
+  var outcomes = arrays.map(@odds.finds, finds => Outcome {
+    cost: Cost { spent: 0, owed: 0 },
+    issued: [0; 12],
+    finds,
+  })
+
   for month in entered.first_month()..12 {
     group = books.newcomers(entered, month, plan[month])
-    follow_searchers(edit books, @odds, entered, group)
+    _ = follow_searchers(edit books, @odds, entered, group)
     for k in 0..width { outcomes[k].issued[month] = group.sizes[k] }
   }
 
-  for k in 0..width {
-    (outcomes[k].spent, outcomes[k].owed) = (books.spent[k], books.owed[k])
-  }
-
+  for k in 0..width { outcomes[k].cost = books.cost(k) }
   outcomes
 }
+
+// For each trial, returns the least n for which the plan overspends if it stops after its first n
+// vouchers, or one more than all of them if it never does. A later voucher only adds to the cost,
+// so this one pass answers for every stopping point.
+pub fn Batch.breaking_points(self, entered: Program, plan: Plan) -> [Int; width] {
+  budgets = risk.budgets(entered)
+  var books = @before_plan, points = [0; width], planned = 0
+  for k in 0..width { points[k] = Int(not books.cost(k).is_over(budgets)) }
+  for month in entered.first_month()..12 {
+    if points.all(point => point <= planned) { break }
+    group = books.newcomers(entered, month, plan[month])
+    affordable = follow_searchers(edit books, @odds, entered, group)
+    for k in 0..width {
+      points[k] += if books.cost(k).is_over(budgets) { Int(affordable[k]) } else { plan[month] }
+    }
+
+    planned += plan[month]
+  }
+
+  points
+}
+
+inline fn Books.cost(self, lane: Int) -> Cost { Cost { spent: @spent[lane], owed: @owed[lane] } }
 
 // Households that start to search together. Each lane has its own number of them.
 type Group {
@@ -124,7 +149,15 @@ simd fn follow_housed(edit books: Books, odds: Odds, entered: Program) {
   }
 }
 
-simd fn follow_searchers(edit books: Books, odds: Odds, entered: Program, group: Group) {
+// Returns how many of the group each lane could add before it was over a budget.
+simd fn follow_searchers(
+  edit books: Books,
+  odds: Odds,
+  entered: Program,
+  group: Group,
+) -> [u32; width] {
+  budgets = risk.budgets(entered)
+  var affordable = [u32(0); width]
   low = u32(entered.new_payment.low.units)
   choices = u32(entered.new_payment.high.units) - low + 1
   elapsed = u32(group.month - entered.first_month())
@@ -148,7 +181,10 @@ simd fn follow_searchers(edit books: Books, odds: Odds, entered: Program, group:
     }
 
     books.add(ends, spent, owed)
+    for k in 0..width { affordable[k] += u32(not books.cost(k).is_over(budgets)) }
   }
+
+  affordable
 }
 
 inline fn months_outlasted(

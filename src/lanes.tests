@@ -2,17 +2,11 @@ import arrays
 import ./ledger
 import ./samples { Few, Sketch, exactly }
 
-fn trials_of(entered: Program, seed: u64) -> [Trial; width] {
-  var trials = [Trial(entered, seed, 0); width]
-  for k in 0..width { trials[k] = Trial(entered, seed, k) }
-  trials
-}
-
 fn expect_same_as_ledger(entered: Program, seed: u64, plan: Plan) {
-  trials = trials_of(entered, seed)
+  trials: [Trial; width] = arrays.filled_by(k => Trial(entered, seed, k))
   for k, outcome in Batch(entered, trials).run(entered, plan) {
     year = ledger.follow(entered, trials[k], plan)
-    expect (outcome.spent, outcome.owed) == (year.spent, year.owed)
+    expect (outcome.cost.spent, outcome.cost.owed) == (year.spent, year.owed)
     expect outcome.issued[entered.first_month()..].map(count => Int(count))
       == year.months.map(month => Int(month.issued))
   }

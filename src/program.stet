@@ -23,6 +23,17 @@ pub type Month = Int where 0 <= it < 12
 // How many vouchers to issue in each month, if that many are free.
 pub type Plan = [Count; 12]
 
+// Returns the plan that stops after this one's first `count` vouchers.
+pub fn stopped_after(plan: Plan, count: Size) -> Plan {
+  var stopped = plan, left = count
+  for edit wanted in stopped {
+    wanted = min(wanted, left)
+    left -= wanted
+  }
+
+  stopped
+}
+
 pub data PaymentRange { low: Payment, high: Payment } where low <= high, "low is above high"
 pub data PercentRange { low: Percent, high: Percent } where low <= high, "low is above high"
 

@@ -1,4 +1,6 @@
 // Programs for the tests of every module.
+import ./chance
+import ./ledger
 import ./program { Amount, Payment, PaymentRange, Percent, PercentRange, Program }
 
 pub const riverside_json: [u8] = embed "../examples/riverside.json"
@@ -82,4 +84,10 @@ pub fn Sketch.program(self) -> Program {
     percent_who_leave_yearly: ranges[1],
     percent_rent_increase: ranges[2],
   }
+}
+
+// Sets both budgets to what one trial of a plan costs, so that other trials fall on both sides.
+pub fn with_tight_budgets(entered: Program, plan: program.Plan) -> Program {
+  year = ledger.follow(entered, chance.Trial(entered, 0, 0), plan)
+  Program { ..entered, budget: amount(year.spent), next_year_budget: amount(year.owed) }
 }

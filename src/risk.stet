@@ -1,0 +1,37 @@
+// When a trial counts as overspent, and how many of them a limit allows.
+import ./program { Hundredths, Program }
+
+// The highest chance of overspending that staff accept, as a percentage.
+pub type Limit = Hundredths where 0 < it < 100, "must be above 0 and below 100"
+
+// What a trial spends this year and owes for the next, or the most that it may. Both are in cents.
+pub data Cost { spent: Int, owed: Int }
+
+pub fn budgets(entered: Program) -> Cost {
+  Cost { spent: entered.budget.units, owed: entered.next_budget().units }
+}
+
+pub inline fn Cost.is_over(self, budgets: Cost) -> Bool {
+  claim result == (@spent > budgets.spent or @owed > budgets.owed)
+
+  (@spent > budgets.spent) | (@owed > budgets.owed)
+}
+
+// Returns the largest count of overspent trials that's still good evidence of a true chance below
+// `chance`: if it were `chance`, so few would be seen at most `doubt` of the time. This is the
+// exact binomial test. Returns none if there are too few trials for even a count of 0 to be enough.
+pub fn allowance(trials: Size, chance: F64, doubt: F64) -> Size? {
+  require 0.0 <= chance < 1.0
+
+  // The first terms are too small for a float, so each is kept as its logarithm.
+  var log_term = F64(trials) * (1.0 - chance).ln(), total = 0.0
+  var allowed: Size? = none
+  for count in 0..trials {
+    total += log_term.exp()
+    if total > doubt { break }
+    allowed = count
+    log_term += (F64(trials - count) / F64(count + 1) * chance / (1.0 - chance)).ln()
+  }
+
+  allowed
+}
