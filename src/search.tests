@@ -1,0 +1,64 @@
+import ./program { Program }
+import ./risk
+import ./samples { Few, Sketch, clockwork }
+
+fn best_for(entered: Program) -> Plan { best_plan(Trials(entered, 1, 0, 16), 0) }
+
+fn overspent(practice: Trials, plan: Plan) -> Size {
+  practice.run(plan).count(outcome => outcome.cost.is_over(risk.budgets(practice.entered)))
+}
+
+test "with money to spare, every voucher goes out as soon as staff can issue it" {
+  expect best_for(clockwork()) == [10, 0, 0, 0, 0, 0, 0, 0, 0, 0, 0, 0]
+  expect best_for(Program { ..clockwork(), most_issued_per_month: 4 })
+    == [4, 4, 2, 0, 0, 0, 0, 0, 0, 0, 0, 0]
+}
+
+test "next year's budget limits the total, to the cent" {
+  expect best_for(Program { ..clockwork(), next_year_budget: 84_000 }).sum() == 7
+  expect best_for(Program { ..clockwork(), next_year_budget: 83_999.99 }).sum() == 6
+}
+
+test "a tight year delays vouchers no longer than it has to" {
+  // Seven payments for each of three households, and six for each of seven, make $63,000.
+  entered = Program { ..clockwork(), budget: 63_000, next_year_budget: 120_000 }
+  expect best_for(entered) == [0, 0, 0, 0, 3, 7, 0, 0, 0, 0, 0, 0]
+}
+
+test "nothing is issued if those already housed need all the money" {
+  entered = Program { ..clockwork(), budget: 10_000, housed: 1, monthly_payments: 1000 }
+  expect best_for(entered) == [0; 12]
+}
+
+test "a plan keeps to the pace, the months left and the allowance" (
+  sketch: Sketch,
+  affordable: Few,
+  allowed: Few,
+) {
+  entered = samples.with_tight_budgets(sketch.program(), [affordable / 4; 12])
+  practice = Trials(entered, 0, 0, 16)
+  plan = best_plan(practice, allowed)
+  expect plan.all(count => count <= entered.pace())
+  expect plan[..entered.first_month()].sum() == 0
+  expect overspent(practice, plan) <= allowed or plan.sum() == 0
+}
+
+test "no plan at all houses more, when nothing is left to chance" {
+  base = clockwork()
+  entered = Program {
+    ..base,
+    plan_from: base.year_starts.plus_months(8) else panic("that's 2027-09"),
+    most_issued_per_month: 2,
+    budget: each(0, 2000, 5000, 9000),
+    next_year_budget: each(36_000, 60_000, 96_000),
+  }
+
+  practice = Trials(entered, 1, 0, 1)
+  var most = 0
+  for code in 0..81 {
+    plan: Plan = [0, 0, 0, 0, 0, 0, 0, 0, code % 3, code / 3 % 3, code / 9 % 3, code / 27]
+    if overspent(practice, plan) == 0 { most = max(most, plan.sum()) }
+  }
+
+  expect best_plan(practice, 0).sum() == most
+}
