@@ -13,6 +13,9 @@ pub const width = 16
 // `cost` and `issued` are as in the ledger's Year, and `finds` is as in the Trial.
 pub data Outcome { cost: Cost, issued: [u32; 12], finds: Chance }
 
+// How many households are expected to move in with the plan's vouchers, times `chance.certain`.
+pub fn Outcome.move_ins(self) -> Int { @issued.sum(count => Int(count)) * Int(@finds) }
+
 // Row n has the odds that a search, or a stay, outlasts n + 1 months.
 type Odds {
   keys: [u32; width],

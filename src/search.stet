@@ -79,13 +79,8 @@ pub fn stopped_in_time(practice: Trials, allowed: Size, plan: Plan) -> Plan {
 fn scored(practice: Trials, plan: Plan) -> Candidate {
   var most = [u32(0); 12], move_ins: i128 = 0
   for outcome in practice.run(plan) {
-    var issued = 0
-    for month, count in outcome.issued {
-      most[month] = max(most[month], count)
-      issued += count
-    }
-
-    move_ins += issued * Int(outcome.finds)
+    for month, count in outcome.issued { most[month] = max(most[month], count) }
+    move_ins += outcome.move_ins()
   }
 
   Candidate { plan: arrays.map(most, count => Count(Int(count))), move_ins }

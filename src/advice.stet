@@ -1,0 +1,110 @@
+// Decides what to recommend. Plans are chosen on practice trials, and then each has to pass on a
+// run of trials that nothing has seen before.
+import ./lanes { Outcome }
+import ./program { Plan, Program }
+import ./risk { Limit }
+import ./search
+import ./trials { Trials }
+
+pub type TrialCount = Int where 1000 <= it <= 1_000_000
+
+pub data Settings { limit: Limit, trials: TrialCount, seed: u64 }
+
+// The settings ask for a limit so low that even no overspent trial at all wouldn't show it's met.
+pub data TooFewTrials {}
+
+// At most four plans are checked, so the chance of passing one that's truly over the limit is at
+// most 1%.
+const doubt_per_check = 0.01 / 4.0
+
+// How one plan did on its fresh trials.
+pub data Check {
+  plan: Plan,
+  first_trial: Size,
+  outcomes: List<Outcome>,
+  overspent: Size,
+  allowed: Size,
+}
+
+// If no plan met the limit, the check is of issuing nothing.
+pub type Advice = recommended(Check) | none_met(Check)
+
+// Practice trials are numbered from 0, and the fresh ones come after them.
+fn Settings.practice_count(self) -> Size { @trials / 4 }
+
+pub fn advise(entered: Program, settings: Settings) -> Advice {
+  claim if succeeds and result is :recommended(check) { meets_limit(check, entered, settings) }
+  claim if succeeds and result is :recommended(check) {
+    check.first_trial >= settings.practice_count()
+      and check.outcomes
+        == Trials(entered, settings.seed, check.first_trial, settings.trials).run(check.plan)
+  }
+
+  claim if succeeds and result is :none_met(check) { check.plan == [0; 12] }
+
+  allowed = risk.allowance(settings.trials, F64(settings.limit.units) / 10_000.0, doubt_per_check)
+    else fail TooFewTrials {}
+  first_passing(entered, settings, proposals(entered, settings, allowed), allowed)
+}
+
+spec fn meets_limit(check: Check, entered: Program, settings: Settings) -> Bool {
+  over = check.outcomes.count(
+    outcome => outcome.cost.spent > entered.budget.units
+      or outcome.cost.owed > (entered.next_year_budget else entered.budget).units
+  )
+  check.outcomes.size == settings.trials
+    and check.overspent == over
+    and over * 10_000 <= settings.limit.units * settings.trials
+}
+
+// Returns up to three plans, each more cautious than the last.
+fn proposals(entered: Program, settings: Settings, allowed: Size) -> List<Plan> {
+  claim result.size <= 3
+
+  practice = Trials(entered, settings.seed, 0, settings.practice_count())
+
+  // Aim far enough below what the fresh trials allow that the first plan usually passes.
+  aim = risk.allowance(practice.count, F64(allowed) / F64(settings.trials), 0.05) else 0
+  best = search.best_plan(practice, aim)
+  safer = search.stopped_in_time(practice, aim / 2, best)
+  var plans = List<Plan>()
+  for plan in [best, safer, program.stopped_after(safer, safer.sum() / 2)] {
+    if plan.sum() > 0 { plans.push_unique(plan) }
+  }
+
+  plans
+}
+
+// Issuing nothing is the last resort.
+fn first_passing(entered: Program, settings: Settings, plans: [Plan], allowed: Size) -> Advice {
+  var first_trial = settings.practice_count()
+  for plan in plans {
+    check = checked(entered, settings, plan, first_trial, allowed)
+    if check.passes(settings) { return :recommended(check) }
+    first_trial += settings.trials
+  }
+
+  check = checked(entered, settings, [0; 12], first_trial, allowed)
+  if check.passes(settings) { :recommended(check) } else { :none_met(check) }
+}
+
+fn checked(
+  entered: Program,
+  settings: Settings,
+  plan: Plan,
+  first_trial: Size,
+  allowed: Size,
+) -> Check {
+  // No practice trial is used to check a plan.
+  proved require first_trial >= settings.practice_count()
+
+  outcomes = Trials(entered, settings.seed, first_trial, settings.trials).run(plan)
+  budgets = risk.budgets(entered)
+  overspent = outcomes.count(outcome => outcome.cost.is_over(budgets))
+  Check { plan, first_trial, outcomes, overspent, allowed }
+}
+
+// The allowance is the stricter test, but it comes from floats. The second is exact.
+fn Check.passes(self, settings: Settings) -> Bool {
+  @overspent <= @allowed and @overspent * 10_000 <= settings.limit.units * settings.trials
+}

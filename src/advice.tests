@@ -1,0 +1,48 @@
+import ./samples { Few, Sketch, clockwork }
+
+const quick = Settings { limit: 5, trials: 1000, seed: 1 }
+
+fn in_january(count: program.Count) -> Plan { [count, 0, 0, 0, 0, 0, 0, 0, 0, 0, 0, 0] }
+
+test "a plan that fails on fresh trials gives way to the next, on other fresh trials" {
+  entered = Program { ..clockwork(), budget: 60_000 }
+  :recommended(check) =
+    first_passing(entered, quick, [in_january(6), in_january(5)], 31) else panic("five fit")
+  expect (check.plan, check.first_trial, check.overspent) == (in_january(5), 1250, 0)
+
+  :recommended(last) = first_passing(entered, quick, [in_january(6)], 31) else panic("none fit")
+  expect last.plan == [0; 12]
+}
+
+test "none meets the limit if those already housed cost a cent too much, this year or next" {
+  full = Program {
+    ..clockwork(),
+    housed: 2,
+    monthly_payments: 2000,
+    budget: 24_000,
+    next_year_budget: 24_000,
+  }
+
+  expect advise(full, quick) is :recommended(Check { overspent: 0, .. })
+  expect advise(Program { ..full, spent_so_far: 0.01 }, quick)
+    is :none_met(Check { overspent: 1000, .. })
+  expect advise(Program { ..full, next_year_budget: 23_999.99 }, quick)
+    is :none_met(Check { overspent: 1000, .. })
+}
+
+test "a limit that the trials are too few to show is refused" {
+  expect advise(clockwork(), Settings { ..quick, limit: 0.59 }) fails TooFewTrials {}
+  expect advise(clockwork(), Settings { ..quick, limit: 0.6 }) is :recommended(_)
+}
+
+test "any program gets advice that its own fresh trials bear out" (
+  sketch: Sketch,
+  affordable: Few,
+) {
+  set_time_limit(120s)
+  entered = samples.with_tight_budgets(sketch.program(), [affordable / 4; 12])
+  match advise(entered, quick) {
+    :recommended(check) => expect check.overspent <= 31
+    :none_met(check) => expect check.overspent > 31
+  }
+}
