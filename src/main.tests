@@ -1,5 +1,7 @@
 // These tests run the real main on a simulated machine.
+import json
 import server/scenarios { CommandResult, run_command, write_file }
+import ./program { Program }
 import ./samples
 
 fn with_tool(scene: fn()) {
@@ -15,10 +17,91 @@ fn refused(message: Str) -> CommandResult {
 
 test "a file that's missing or wrong is refused" with scenarios {
   with_tool(() => {
-    expect run_command("riverside.json").exit_code == 0
+    expect run_command("riverside.json --trials 1000").exit_code == 0
     expect run_command("x") == refused(`"x": no such file or folder`)
     write_file("few.json", samples.riverside_json.replace("560", "400"))
     expect run_command("few.json")
       == refused("few.json: housed and searching add up to more than vouchers")
+  })
+}
+
+// Two households are housed, and three months of the year are left.
+fn autumn() -> Program {
+  base = samples.clockwork()
+  Program {
+    ..base,
+    plan_from: base.year_starts.plus_months(9) else panic("that's 2027-10"),
+    budget: 30_000,
+    spent_so_far: 18_000.09,
+    next_year_budget: 84_001,
+    housed: 2,
+    monthly_payments: 2000.01,
+    most_issued_per_month: 2,
+  }
+}
+
+fn run_on(entered: Program, options: Str = "") -> CommandResult {
+  write_file("program.json", json.encode(entered))
+  run_command("program.json --trials 1000 {options}".trim())
+}
+
+test "a whole report" with scenarios {
+  expected = """
+    Issue this many vouchers each month, or all the free ones if there are fewer.
+    On average, 5.0 households move in with them.
+
+    Month    Issue  Average issued
+    2027-10      1             1.0
+    2027-11      2             2.0
+    2027-12      2             2.0
+    Total        5             5.0
+
+    0 of 1,000 fresh trials overspent (0.00%).
+    To be 99% sure of the 5% limit, at most 31 may.
+
+                         Budget  Middle trial  95% are within  Trials over
+    Spent this year  $30,000.00    $28,000.12      $28,000.12            0
+    Owed next year   $84,001.00    $84,000.12      $84,000.12            0
+
+    A trial overspends if it's over either budget.
+    Owed next year is twelve months of payments for everyone left housed, if none of them moves out.
+
+    The trial with the middle spending, month by month:
+
+    Month    Issued  Free  Searching  Housed        Paid
+    Earlier                                   $18,000.09
+    2027-10       1     7          1       2   $2,000.01
+    2027-11       2     5          2       3   $3,000.01
+    2027-12       2     3          2       5   $5,000.01
+    Total                                     $28,000.12
+
+    """
+  with_tool(() => expect run_on(autumn()) == CommandResult { stdout: expected })
+}
+
+test "the report says when no plan met the limit, and nobody's help is ended" with scenarios {
+  with_tool(() => {
+    short = run_on(Program { ..autumn(), budget: 20_000 })
+    expect short.exit_code == 1
+    expect short.stdout.starts_with("No plan met the limit on fresh trials")
+    expect short.stdout.contains("1,000 of 1,000 fresh trials overspent (100.00%)")
+    expect short.stdout.contains("2027-12       0     8          0       2   $2,000.01")
+  })
+}
+
+test "issuing nothing can be the plan that meets the limit" with scenarios {
+  with_tool(() => {
+    full = run_on(Program { ..autumn(), next_year_budget: 25_000 })
+    expect full.exit_code == 0
+    expect full.stdout.starts_with("Issue no vouchers for the rest of the year.")
+  })
+}
+
+test "a limit that can't be shown or makes no sense is refused" with scenarios {
+  with_tool(() => {
+    expect run_on(autumn(), "--limit 0.1")
+      == refused("too few trials to be sure of so low a limit: raise --trials")
+    expect run_on(autumn(), "--limit 0").stderr.contains("must be above 0 and below 100")
+    expect run_on(autumn(), "--limit 100").exit_code == 2
   })
 }

@@ -54,7 +54,8 @@ pub data Program {
   percent_who_leave_yearly: PercentRange,
   percent_rent_increase: PercentRange,
 }
-  where 0 <= year_starts.months_until(plan_from) < 12,
+  where year_starts.plus_months(11) is not none, "the budget year must end by 9999",
+    0 <= year_starts.months_until(plan_from) < 12,
     "plan_from must be one of the twelve months from year_starts",
     searching.size <= search_months, "searching has more entries than search_months",
     housed + searching.sum() <= vouchers, "housed and searching add up to more than vouchers",

@@ -27,6 +27,7 @@ test "figures that can't be true are refused" {
   expect refusal(`from": "2027-01`, `from": "2027-12`) == "accepted"
   expect refusal(`from": "2027-01`, `from": "2028-01`).contains("one of the twelve months")
   expect refusal(`from": "2027-01`, `from": "2026-12`).contains("one of the twelve months")
+  expect refusal("2027-01", "9999-02").contains("must end by 9999")
   expect refusal("410", "0").contains("monthly_payments is over")
   expect refusal("451230.75", "0").contains("monthly_payments is 0")
   expect refusal("451230.75", "451230.755").contains("monthly_payments")
