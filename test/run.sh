@@ -23,3 +23,35 @@ expect_text err 'no such file or folder'
 
 expect_exit 0 "$PROGRAM" --help
 expect_text out usage
+
+# The same seed gives the same report, and another seed gives another.
+example=$(dirname "$0")/../examples/riverside.json
+expect_exit 0 "$PROGRAM" "$example" --trials 5000
+mv out first
+expect_exit 0 "$PROGRAM" "$example" --trials 5000
+cmp first out
+expect_exit 0 "$PROGRAM" "$example" --trials 5000 --seed 2
+if cmp -s first out; then echo "the seed made no difference"; exit 1; fi
+
+sed 's/6000000.00/5000000.00/' "$example" > short.json
+expect_exit 1 "$PROGRAM" short.json
+expect_text out 'No plan met the limit'
+
+# The most trials.
+expect_exit 0 "$PROGRAM" "$example" --trials 1000000
+expect_text out 'of 1,000,000 fresh trials'
+
+# The most vouchers, at the highest rents.
+cat > largest.json <<'END'
+{
+  "year_starts": "2027-01", "plan_from": "2027-01", "budget": 10000000000000, "spent_so_far": 0,
+  "vouchers": 1000000, "housed": 990000, "monthly_payments": 99000000000, "searching": [5000],
+  "search_months": 24, "most_issued_per_month": 1000,
+  "new_payment": { "low": 100000, "high": 100000 },
+  "percent_who_find": { "low": 0, "high": 100 },
+  "percent_who_leave_yearly": { "low": 0, "high": 100 },
+  "percent_rent_increase": { "low": 0, "high": 100 }
+}
+END
+expect_exit 0 "$PROGRAM" largest.json --trials 1000
+expect_text out '0 of 1,000 fresh trials overspent'

@@ -1,0 +1,72 @@
+#!/usr/bin/env python3
+# Tries the built program's advice for the example on a separate simulation, which flips a coin for
+# each household each month. It shares no code and no random numbers with the program.
+import json
+import os
+import random
+import re
+import statistics
+import subprocess
+
+TRIALS = 4000
+EXAMPLE = os.path.join(os.path.dirname(os.path.abspath(__file__)), "../examples/riverside.json")
+
+
+def one_year(entered, plan):
+    """Returns the dollars spent this year and owed next year, for a plan that starts the year."""
+    def draw(name):
+        return random.uniform(entered[name]["low"], entered[name]["high"])
+
+    find = 1 - (1 - draw("percent_who_find") / 100) ** (1 / entered["search_months"])
+    leave = 1 - (1 - draw("percent_who_leave_yearly") / 100) ** (1 / 12)
+    increase = draw("percent_rent_increase") / 100
+
+    def payment(lease, month):
+        rent, first_renewal = lease
+        return rent * (1 + increase) ** max(0, (month - first_renewal) // 12 + 1)
+
+    share = entered["monthly_payments"] / entered["housed"]
+    leases = [(share, random.randrange(12)) for _ in range(entered["housed"])]
+    searches = [age for age, count in enumerate(entered["searching"]) for _ in range(count)]
+    spent = entered["spent_so_far"]
+    for month in range(12 + entered["search_months"]):
+        if month < 12:
+            searches += [0] * min(plan[month], entered["vouchers"] - len(leases) - len(searches))
+            spent += sum(payment(lease, month) for lease in leases)
+            leases = [lease for lease in leases if random.random() >= leave]
+        going_on = []
+        for age in searches:
+            if random.random() < find:
+                leases.append((draw("new_payment") * (1 + increase * (month + 1) / 12), month + 13))
+            elif age + 1 < entered["search_months"]:
+                going_on.append(age + 1)
+        searches = going_on
+    return spent, sum(payment(lease, month) for lease in leases for month in range(12, 24))
+
+
+def cents(text):
+    return int(re.sub(r"\D", "", text))
+
+
+random.seed(1)
+with open(EXAMPLE) as file:
+    entered = json.load(file)
+report = subprocess.run([os.environ["PROGRAM"], EXAMPLE], check=True, capture_output=True, text=True).stdout
+rows = [line.split() for line in report.splitlines() if line.startswith("2027-")]
+plan, books = [int(row[1]) for row in rows[:12]], rows[12:]
+
+# The printed books balance.
+assert len(books) == 12
+assert all(sum(map(int, row[2:5])) == entered["vouchers"] for row in books), books
+assert sum(cents(row[5]) for row in books) == cents(report.split()[-1])
+
+# The plan uses most of its 5% limit and no more. The margins are three standard deviations.
+years = [one_year(entered, plan) for _ in range(TRIALS)]
+over = sum(spent > entered["budget"] or owed > entered["next_year_budget"] for spent, owed in years)
+assert 0.035 < over / TRIALS < 0.06, over
+
+for at, title in enumerate(["Spent this year", "Owed next year"]):
+    printed = cents(re.search(title + r" +\$\S+ +(\S+)", report)[1]) / 100
+    middle = statistics.median(year[at] for year in years)
+    assert abs(printed / middle - 1) < 0.0025, (title, printed, middle)
+print(f"{over} of {TRIALS} overspent")
