@@ -61,6 +61,9 @@ spec fn meets_limit(check: Check, entered: Program, settings: Settings) -> Bool 
 fn proposals(entered: Program, settings: Settings, allowed: Size) -> List<Plan> {
   claim result.size <= 3
 
+  // The search never sees a fresh trial.
+  claim before Trials.new(_, _, first, count) { first + count <= settings.practice_count() }
+
   practice = Trials(entered, settings.seed, 0, settings.practice_count())
 
   // Aim far enough below what the fresh trials allow that the first plan usually passes.

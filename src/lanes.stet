@@ -25,8 +25,8 @@ type Odds {
   staying: [[Chance; width]; 12],
 }
 
-// A count in `held` never passes the number of vouchers, and each household adds less than 2^30
-// cents to a total. So the sums that are written as wrapping never wrap, and need no guards.
+// A trial has at most 13 million households, and each adds less than 2^30 cents to a total. So the
+// sums that are written as wrapping never wrap, and need no guards.
 type Books {
   spent: [Int; width],
   owed: [Int; width] = [0; width],

@@ -7,18 +7,18 @@ import ./program { Plan, Program }
 
 pub type Trials {
   pub readonly entered: Program,
-  pub readonly first: Size,  // the number of the first trial
   pub readonly count: Size,
   batches: List<Batch>,  // The last may have spare lanes, whose answers are dropped.
 }
 
+// `first` is the number of the first trial.
 pub fn Trials.new(entered: Program, seed: u64, first: Size, count: Size) -> Trials {
   batches = parallel.filled_by(count.ceil_div(width), batch => {
     start = first + batch * width
     Batch(entered, arrays.filled_by(k => Trial(entered, seed, start + k)))
   })
 
-  Trials { entered, first, count, batches }
+  Trials { entered, count, batches }
 }
 
 pub fn Trials.run(self, plan: Plan) -> List<Outcome> {
