@@ -3,7 +3,6 @@
 // The ledger steps through the months. Here a household's luck is compared with a table of odds,
 // which gives the months when it moves in and out, and its payments are then multiplied out.
 // Households that were there before the plan are followed once, and shared by every plan.
-import arrays
 import ./chance { Chance, Household, Increase, Question, Trial }
 import ./program { Count, Month, Plan, Program, max_search_months }
 import ./risk { Cost }
@@ -18,11 +17,25 @@ pub fn Outcome.move_ins(self) -> Int { @issued.sum(count => Int(count)) * Int(@f
 
 // Row n has the odds that a search, or a stay, outlasts n + 1 months.
 type Odds {
-  keys: [u32; width],
-  increases: [Increase; width],
-  finds: [Chance; width],
-  searching: [[Chance; width]; max_search_months],
-  staying: [[Chance; width]; 12],
+  keys: [u32; width] = [0; width],
+  increases: [Increase; width] = [0; width],
+  finds: [Chance; width] = [0; width],
+  searching: [[Chance; width]; max_search_months] = [[0; width]; max_search_months],
+  staying: [[Chance; width]; 12] = [[0; width]; 12],
+}
+
+fn Odds.set_lane(edit self, lane: Int, trial: Trial) {
+  (@keys[lane], @increases[lane], @finds[lane]) = (trial.key, trial.increase, trial.finds)
+  set_powers(edit @searching, lane, trial.keeps_searching)
+  set_powers(edit @staying, lane, trial.stays)
+}
+
+fn set_powers(edit rows: [[Chance; width]], lane: Int, monthly: Chance) {
+  var power = monthly
+  for edit row in rows {
+    row[lane] = power
+    power = chance.both(power, monthly)
+  }
 }
 
 // A trial has at most 13 million households, and each adds less than 2^30 cents to a total. So the
@@ -35,14 +48,10 @@ type Books {
 
 pub type Batch { odds: Odds, before_plan: Books }
 
-pub fn Batch.new(entered: Program, trials: [Trial; width]) -> Batch {
-  odds = Odds {
-    keys: arrays.map(trials, trial => trial.key),
-    increases: arrays.map(trials, trial => trial.increase),
-    finds: arrays.map(trials, trial => trial.finds),
-    searching: powers<max_search_months>(arrays.map(trials, trial => trial.keeps_searching)),
-    staying: powers<12>(arrays.map(trials, trial => trial.stays)),
-  }
+// Lane k has the trial numbered `first_trial + k`.
+pub fn Batch.new(entered: Program, seed: u64, first_trial: Size) -> Batch {
+  var odds = Odds {}
+  for k in 0..width { odds.set_lane(k, Trial(entered, seed, first_trial + k)) }
 
   var books = Books { spent: [entered.spent_so_far.units; width] }
   follow_housed(edit books, odds, entered)
@@ -63,30 +72,19 @@ pub fn Batch.new(entered: Program, trials: [Trial; width]) -> Batch {
   Batch { odds, before_plan: books }
 }
 
-fn powers<n>(monthly: [Chance; width]) -> [[Chance; width]; n] {
-  var rows = [monthly; n]
-  for row in 1..n {
-    for k in 0..width { rows[row][k] = chance.both(rows[row - 1][k], monthly[k]) }
-  }
-
-  rows
-}
-
 pub fn Batch.run(self, entered: Program, plan: Plan) -> [Outcome; width] {
   var books = @before_plan
-  var outcomes = arrays.map(@odds.finds, finds => Outcome {
-    cost: Cost { spent: 0, owed: 0 },
-    issued: [0; 12],
-    finds,
-  })
-
+  var outcomes = [Outcome { cost: Cost { spent: 0, owed: 0 }, issued: [0; 12], finds: 0 }; width]
   for month in entered.first_month()..12 {
     group = books.newcomers(entered, month, plan[month])
     _ = follow_searchers(edit books, @odds, entered, group)
     for k in 0..width { outcomes[k].issued[month] = group.sizes[k] }
   }
 
-  for k in 0..width { outcomes[k].cost = books.cost(k) }
+  for k in 0..width {
+    (outcomes[k].cost, outcomes[k].finds) = (books.cost(k), @odds.finds[k])
+  }
+
   outcomes
 }
 
@@ -122,12 +120,12 @@ type Group {
 }
 
 fn Books.newcomers(self, entered: Program, month: Month, wanted: Count) -> Group {
-  Group {
-    first: chance.newcomer(month, 0),
-    month,
-    months_left: entered.search_months,
-    sizes: arrays.map(@held[month], held => min(u32(wanted), u32(entered.vouchers) - held)),
+  var sizes = [u32(0); width]
+  for k in 0..width {
+    sizes[k] = min(u32(wanted), u32(entered.vouchers) - @held[month][k])
   }
+
+  Group { first: chance.newcomer(month, 0), month, months_left: entered.search_months, sizes }
 }
 
 simd fn follow_housed(edit books: Books, odds: Odds, entered: Program) {

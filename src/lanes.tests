@@ -1,19 +1,21 @@
-import arrays
 import ./ledger
 import ./samples { Few, Sketch, exactly }
 
 fn expect_same_as_ledger(entered: Program, seed: u64, plan: Plan) {
-  trials: [Trial; width] = arrays.filled_by(k => Trial(entered, seed, k))
-  for k, outcome in Batch(entered, trials).run(entered, plan) {
-    year = ledger.follow(entered, trials[k], plan)
+  for k, outcome in Batch(entered, seed, 0).run(entered, plan) {
+    trial = Trial(entered, seed, k)
+    year = ledger.follow(entered, trial, plan)
+    expect outcome.finds == trial.finds
     expect (outcome.cost.spent, outcome.cost.owed) == (year.spent, year.owed)
     expect outcome.issued[entered.first_month()..].map(count => Int(count))
       == year.months.map(month => Int(month.issued))
   }
 }
 
-test "every lane agrees with the ledger" (sketch: Sketch, seed: u64, plan: [Few; 12]) {
-  expect_same_as_ledger(sketch.program(), seed, arrays.map(plan, count => Count(count)))
+test "every lane agrees with the ledger" (sketch: Sketch, seed: u64, counts: [Few; 12]) {
+  var plan: Plan = [0; 12]
+  for month, count in counts { plan[month] = count }
+  expect_same_as_ledger(sketch.program(), seed, plan)
 }
 
 test "every lane agrees with the ledger when the example runs out of vouchers" {

@@ -4,7 +4,6 @@
 // A later voucher costs less this year, and leaves more owed for the next, since its household has
 // had less time to move out. So for a given total, the best months tend to be next to each other,
 // and the search tries plans that start in some month, go at full pace, and stop.
-import arrays
 import ./program { Count, Month, Plan }
 import ./trials { Trials }
 
@@ -77,11 +76,11 @@ pub fn stopped_in_time(practice: Trials, allowed: Size, plan: Plan) -> Plan {
 
 // Also lowers each month's number to the most that any trial had free vouchers for.
 fn scored(practice: Trials, plan: Plan) -> Candidate {
-  var most = [u32(0); 12], move_ins: i128 = 0
+  var most: Plan = [0; 12], move_ins: i128 = 0
   for outcome in practice.run(plan) {
-    for month, count in outcome.issued { most[month] = max(most[month], count) }
+    for month, count in outcome.issued { most[month] = max(most[month], Int(count)) }
     move_ins += outcome.move_ins()
   }
 
-  Candidate { plan: arrays.map(most, count => Count(Int(count))), move_ins }
+  Candidate { plan: most, move_ins }
 }

@@ -1,7 +1,5 @@
 // A numbered run of trials, spread over all cores, on which any plan can be tried.
-import arrays
 import parallel
-import ./chance { Trial }
 import ./lanes { Batch, Outcome, width }
 import ./program { Plan, Program }
 
@@ -13,11 +11,8 @@ pub type Trials {
 
 // `first` is the number of the first trial.
 pub fn Trials.new(entered: Program, seed: u64, first: Size, count: Size) -> Trials {
-  batches = parallel.filled_by(count.ceil_div(width), batch => {
-    start = first + batch * width
-    Batch(entered, arrays.filled_by(k => Trial(entered, seed, start + k)))
-  })
-
+  batches =
+    parallel.filled_by(count.ceil_div(width), at => Batch(entered, seed, first + at * width))
   Trials { entered, count, batches }
 }
 

@@ -1,3 +1,4 @@
+import ./chance { Trial }
 import ./ledger
 import ./risk
 import ./samples { Few, Sketch }
