@@ -19,3 +19,20 @@
 5. A plan is recommended only if it met the overspending limit on fresh trials, which played no
    part in choosing it. Otherwise the report says that none did.
 6. The same file and options always give the same report.
+
+## Other rules
+- Vouchers are issued on the first of a month. Payments start the month after an apartment is found,
+  and go through the month of a move-out. An expired or returned voucher is free the month after.
+- The chance of finding an apartment is the same in each month of a search, and the chance of moving
+  out is the same in each month of a stay.
+- Those already housed share `monthly_payments` evenly, and each renews in a random month.
+- A payment rises at its lease's yearly renewal, and never falls. Half a cent rounds up. Payments for
+  new leases rise by a twelfth of the yearly increase each month.
+- A search that's still open at the year's end is followed until it ends. If it succeeds, twelve
+  months of payments count against next year's budget.
+- Spending exactly the budget isn't overspending.
+- Of two plans that house as many, the one that issues sooner wins.
+- The search uses a quarter as many trials as `--trials`. If its plan fails on fresh trials, up to two
+  smaller ones are tried, and then issuing nothing, each on new trials.
+- A limit that's too low for the number of trials to show is refused.
+- A file with an unknown field is refused, and so is one with households housed but nothing paid.
