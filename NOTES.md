@@ -1,21 +1,13 @@
 # Notes
 
-## Open questions
-- **How far ahead must a plan be affordable?** The spec simulates one year, but says that no plan
-  relies on ending help. A voucher issued in the last month costs nothing this year and a full rent
-  for years after. So a trial also counts as overspent if next year's budget couldn't pay twelve
-  months for everyone it leaves housed, even if none of them moves out. Later years aren't looked at.
-- **What is "the most people"?** It's taken as the expected number of households that move in with
-  the plan's vouchers, even if the search ends next year. Household sizes aren't entered. So a plan
-  may wait some months, if that houses more households in all.
-
 ## Rules that must always hold
 1. Every voucher is in exactly one state each month: free, searching or housed. The program never
    has more vouchers out than it owns.
 2. Spending adds up to the cent.
 3. Nobody who is housed loses their help, except by moving out, however short the money is.
-4. No plan counts on ending help next year either: leaving more rent than next year's budget can
-   pay counts as overspending.
+4. A plan must be affordable this year and next. A trial also counts as overspent if next year's
+   budget couldn't pay twelve months for everyone it leaves housed, even if none of them moves out.
+   Later years aren't looked at.
 5. A plan is recommended only if it met the overspending limit on fresh trials, which played no
    part in choosing it. Otherwise the report says that none did.
 6. The same file and options always give the same report.
@@ -31,6 +23,8 @@
 - A search that's still open at the year's end is followed until it ends. If it succeeds, twelve
   months of payments count against next year's budget.
 - Spending exactly the budget isn't overspending.
+- "The most people" is the expected number of households that move in with the plan's vouchers, even
+  if the search ends next year. So a plan may wait some months, if that houses more in all.
 - Of two plans that house as many, the one that issues sooner wins.
 - The search uses a quarter as many trials as `--trials`. If its plan fails on fresh trials, up to two
   smaller ones are tried, and then issuing nothing, each on new trials.
