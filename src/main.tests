@@ -27,10 +27,8 @@ test "a file that's missing or wrong is refused" with scenarios {
 
 // Two households are housed, and three months of the year are left.
 fn autumn() -> Program {
-  base = samples.clockwork()
   Program {
-    ..base,
-    plan_from: base.year_starts.plus_months(9) else panic("that's 2027-10"),
+    ..samples.clockwork_from(9),
     budget: 30_000,
     spent_so_far: 18_000.09,
     next_year_budget: 84_001,
@@ -103,5 +101,73 @@ test "a limit that can't be shown or makes no sense is refused" with scenarios {
       == refused("too few trials to be sure of so low a limit: raise --trials")
     expect run_on(autumn(), "--limit 0").stderr.contains("must be above 0 and below 100")
     expect run_on(autumn(), "--limit 100").exit_code == 2
+  })
+}
+
+// The lines of a report that recommends a plan, with one space between their columns.
+fn report_lines(entered: Program) -> List<Text> {
+  ran = run_on(entered)
+  expect ran.exit_code == 0
+  ran.stdout.lines().map(line => line.words().list().join(" "))
+}
+
+// One voucher, from November, for a payment of $1,200 that rises by $5 a month.
+fn rising() -> Program {
+  Program {
+    ..samples.clockwork_from(10),
+    vouchers: 1,
+    next_year_budget: 20_000,
+    new_payment: samples.payments(120_000, 120_000),
+    percent_rent_increase: samples.exactly(5),
+  }
+}
+
+test "a voucher waits if its first payment would be a cent over the budget" with scenarios {
+  with_tool(() => {
+    short = report_lines(Program { ..rising(), budget: 1204.99 })
+    expect short[4..6] == ["2027-11 0 0.0", "2027-12 1 1.0"]
+    expect short.has("Owed next year $20,000.00 $14,520.00 $14,520.00 0")
+
+    enough = report_lines(Program { ..rising(), budget: 1205 })
+    expect enough[4..6] == ["2027-11 1 1.0", "2027-12 0 0.0"]
+    expect enough.has("Spent this year $1,205.00 $1,205.00 $1,205.00 0")
+    expect enough.has("Owed next year $20,000.00 $14,520.25 $14,520.25 0")
+  })
+}
+
+test "half a cent of a first payment goes up" with scenarios {
+  entered = Program {
+    ..rising(),
+    budget: 2000,
+    new_payment: samples.payments(120_240, 120_240),
+    percent_rent_increase: program.PercentRange { low: 2.5, high: 2.5 },
+  }
+
+  with_tool(() => {
+    lines = report_lines(entered)
+    expect lines.has("Spent this year $2,000.00 $1,204.91 $1,204.91 0")
+    expect lines.has("Owed next year $20,000.00 $14,489.04 $14,489.04 0")
+  })
+}
+
+test "the highest first payments are right to the cent" with scenarios {
+  entered = Program {
+    ..samples.clockwork_from(8),
+    vouchers: 4,
+    most_issued_per_month: 1,
+    next_year_budget: 10_000_000,
+    new_payment: samples.payments(10_000_000, 10_000_000),
+    percent_rent_increase: program.PercentRange { low: 99.99, high: 99.99 },
+  }
+
+  with_tool(() => {
+    lines = report_lines(entered)
+    expect lines.has("Owed next year $10,000,000.00 $6,483,156.67 $6,483,156.67 0")
+    expect lines.last_items(4) == [
+      "2027-10 1 2 1 1 $108,332.50",
+      "2027-11 1 1 1 2 $224,997.50",
+      "2027-12 1 0 1 3 $349,995.00",
+      "Total $683,325.00",
+    ]
   })
 }

@@ -46,6 +46,11 @@ pub fn clockwork() -> Program {
   }
 }
 
+pub fn clockwork_from(month: program.Month) -> Program {
+  base = clockwork()
+  Program { ..base, plan_from: base.year_starts.plus_months(month) else panic("it's in 2027") }
+}
+
 // Generated tests take one of these, as any of them makes a program that staff could enter.
 pub data Sketch {
   first_month: program.Month,
