@@ -173,7 +173,7 @@ simd fn follow_searchers(
     for k in 0..width {
       start = month + 1 + waits[k]
       asked = low + chance.pick(chance.luck(odds.keys[k], household, :what_rent), choices)
-      rent = asked + rise(asked, odds.increases[k] * (elapsed + 1 + waits[k]) / 12)
+      rent = first_payment(asked, odds.increases[k], elapsed + 1 + waits[k])
       end = if waits[k] < months_left { start + 1 + stays[k] } else { month + months_left }
       ends[k] = if nth < group.sizes[k] { end } else { 0 }
       spent[k] = rent * months_between(start, min(ends[k], 12))
@@ -204,6 +204,12 @@ inline fn months_outlasted(
 }
 
 inline fn months_between(from: u32, until: u32) -> u32 { max(from, until) - from }
+
+inline fn first_payment(asked: u32, increase: Increase, months: u32) -> u32 {
+  claim program.is_first_payment(result, asked, increase, months)
+
+  asked + rise(asked, increase * months / 12)
+}
 
 // The rent is split at $100, so that neither product needs more than 32 bits.
 inline fn rise(rent: u32, hundredths_of_percent: u32) -> u32 {

@@ -132,6 +132,16 @@ fn moves_out(lease: Lease, trial: Trial) -> Bool {
 }
 
 fn after_month(voucher: Voucher, entered: Program, trial: Trial, month: Int) -> Voucher {
+  // Every new lease is signed here, whether its search ends this year or next.
+  claim if voucher is not :housed(_) and result is :housed(lease) {
+    program.is_first_payment(
+      lease.cents,
+      asked_today(lease.household, entered, trial),
+      trial.increase,
+      month + 1 - entered.first_month(),
+    )
+  }
+
   match voucher {
     :free => :free
     :housed(lease) if moves_out(lease, trial) => :free
@@ -150,11 +160,15 @@ fn after_month(voucher: Voucher, entered: Program, trial: Trial, month: Int) -> 
   }
 }
 
-// Asking rents rise through the year too, by a twelfth of the increase each month.
-fn new_lease(household: Household, entered: Program, trial: Trial, month: Int) -> Lease {
+fn asked_today(household: Household, entered: Program, trial: Trial) -> Size {
   low = entered.new_payment.low.units
   choices = u32(entered.new_payment.high.units - low + 1)
-  asked = low + chance.pick(chance.luck(trial.key, household, :what_rent), choices)
+  low + chance.pick(chance.luck(trial.key, household, :what_rent), choices)
+}
+
+// Asking rents rise through the year too, by a twelfth of the increase each month.
+fn new_lease(household: Household, entered: Program, trial: Trial, month: Int) -> Lease {
+  asked = asked_today(household, entered, trial)
   Lease {
     household,
     cents: raised(asked, Int(trial.increase) * (month - entered.first_month()) / 12),

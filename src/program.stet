@@ -34,6 +34,14 @@ pub fn stopped_after(plan: Plan, count: Size) -> Plan {
   stopped
 }
 
+// Whether `cents` is right for a lease whose first payment is `months` after plan_from: today's
+// payment plus a twelfth of the yearly increase for each month, to the nearest cent, with half a
+// cent going up. The increase is in hundredths of a percent, so `exact` is in 120,000ths of a cent.
+pub spec fn is_first_payment(cents: Int, today: Int, increase: Int, months: Int) -> Bool {
+  exact = today * 120_000 + today * increase * months
+  exact - 60_000 < cents * 120_000 <= exact + 60_000
+}
+
 pub data PaymentRange { low: Payment, high: Payment } where low <= high, "low is above high"
 pub data PercentRange { low: Percent, high: Percent } where low <= high, "low is above high"
 
