@@ -11,6 +11,9 @@
 5. A plan is recommended only if it met the overspending limit on fresh trials, which played no
    part in choosing it. Otherwise the report says that none did.
 6. The same file and options always give the same report.
+7. A lease whose first payment is n months after `plan_from` costs today's payment, plus today's
+   payment times the yearly increase times n/12. That's rounded once, to the nearest cent, with half
+   a cent going up.
 
 ## Other rules
 - Vouchers are issued on the first of a month. Payments start the month after an apartment is found,
@@ -18,8 +21,7 @@
 - The chance of finding an apartment is the same in each month of a search, and the chance of moving
   out is the same in each month of a stay.
 - Those already housed share `monthly_payments` evenly, and each renews in a random month.
-- A payment rises at its lease's yearly renewal, and never falls. Half a cent rounds up. Payments for
-  new leases rise by a twelfth of the yearly increase each month.
+- A payment rises at its lease's yearly renewal, and never falls. Half a cent rounds up.
 - A search that's still open at the year's end is followed until it ends. If it succeeds, twelve
   months of payments count against next year's budget.
 - Spending exactly the budget isn't overspending.

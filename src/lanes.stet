@@ -205,10 +205,12 @@ inline fn months_outlasted(
 
 inline fn months_between(from: u32, until: u32) -> u32 { max(from, until) - from }
 
+// This divides by 120,000 in two steps, with the payment split as in `rise`, to stay in 32 bits.
 inline fn first_payment(asked: u32, increase: Increase, months: u32) -> u32 {
   claim program.is_first_payment(result, asked, increase, months)
 
-  asked + rise(asked, increase * months / 12)
+  rate = increase * months
+  asked + (asked / 10_000 * rate + (asked % 10_000 * rate + 60_000) / 10_000) / 12
 }
 
 // The rent is split at $100, so that neither product needs more than 32 bits.

@@ -1,6 +1,6 @@
 // One trial, followed the plain way: a voucher and a month at a time. This is the definition of a
 // trial. The report's example year comes from here, and the lanes have to agree with it.
-import ./chance { Chance, Household, Trial }
+import ./chance { Chance, Household, Increase, Trial }
 import ./program { Count, Month, Plan, Program }
 
 // `odds` is the chance that this household's search or stay would last as long as it has.
@@ -119,12 +119,12 @@ fn payment(voucher: Voucher, trial: Trial, month: Int) -> Size {
 // A rent rises once a year, in the month that its lease is renewed.
 fn renewed(lease: Lease, trial: Trial, month: Int) -> Lease {
   if month != lease.renewal { return lease }
-  Lease { ..lease, cents: raised(lease.cents, Int(trial.increase)), renewal: month + 12 }
+  Lease { ..lease, cents: raised(lease.cents, trial.increase, 12), renewal: month + 12 }
 }
 
-// Half a cent is rounded up.
-fn raised(cents: Size, hundredths_of_percent: Size) -> Size {
-  cents + (cents * hundredths_of_percent + 5000) / 10_000
+// Adds a twelfth of the yearly increase for each month. Half a cent is rounded up.
+fn raised(cents: Size, yearly: Increase, months: Size) -> Size {
+  cents + (cents * Int(yearly) * months + 60_000) / 120_000
 }
 
 fn moves_out(lease: Lease, trial: Trial) -> Bool {
@@ -166,12 +166,12 @@ fn asked_today(household: Household, entered: Program, trial: Trial) -> Size {
   low + chance.pick(chance.luck(trial.key, household, :what_rent), choices)
 }
 
-// Asking rents rise through the year too, by a twelfth of the increase each month.
+// Asking rents rise every month from plan_from until the first payment.
 fn new_lease(household: Household, entered: Program, trial: Trial, month: Int) -> Lease {
   asked = asked_today(household, entered, trial)
   Lease {
     household,
-    cents: raised(asked, Int(trial.increase) * (month - entered.first_month()) / 12),
+    cents: raised(asked, trial.increase, month - entered.first_month()),
     renewal: month + 12,
     odds: chance.certain,
   }

@@ -55,6 +55,15 @@ test "a new rent rises with the market until it's signed, and then once a year" 
   expect year.owed == 3 * 103_052 + 9 * 115_418
 }
 
+test "the highest rent is rounded once after the longest search" {
+  entered = Program { ..clockwork(), new_payment: samples.payments(9_999_999, 9_999_999) }
+  trial = Trial { ..Trial(entered, 1, 0), increase: 9999 }
+
+  // $99,999.99 times 99.99% times 35/12 is $291,637.4708…
+  expect after_month(new_search(0, 1), entered, trial, 34)
+    is :housed(Lease { cents: 39_163_746, .. })
+}
+
 test "everyone housed is paid for when the money is gone" {
   entered = Program { ..clockwork(), budget: 0, spent_so_far: 5, housed: 4, monthly_payments: 4000 }
   year = year_of(entered, [0; 12])
