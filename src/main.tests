@@ -38,9 +38,9 @@ fn autumn() -> Program {
   }
 }
 
-fn run_on(entered: Program, options: Str = "") -> CommandResult {
+fn run_on(entered: Program, options: Str = "", trials: Int = 1000) -> CommandResult {
   write_file("program.json", json.encode(entered))
-  run_command("program.json --trials 1000 {options}".trim())
+  run_command("program.json --trials {trials} {options}".trim())
 }
 
 test "a whole report" with scenarios {
@@ -105,8 +105,8 @@ test "a limit that can't be shown or makes no sense is refused" with scenarios {
 }
 
 // The lines of a report that recommends a plan, with one space between their columns.
-fn report_lines(entered: Program) -> List<Text> {
-  ran = run_on(entered)
+fn report_lines(entered: Program, trials: Int = 1000) -> List<Text> {
+  ran = run_on(entered, trials: trials)
   expect ran.exit_code == 0
   ran.stdout.lines().map(line => line.words().list().join(" "))
 }
@@ -169,5 +169,44 @@ test "the highest first payments are right to the cent" with scenarios {
       "2027-12 1 0 1 3 $349,995.00",
       "Total $683,325.00",
     ]
+  })
+}
+
+test "every household that November can afford gets a voucher" with scenarios {
+  cents = each(100_000, 200_000, 300_000, 399_999, 400_000, 700_000, 800_000)
+  entered = Program {
+    ..samples.clockwork_from(10),
+    budget: samples.amount(cents),
+    next_year_budget: 360_000,
+    vouchers: 30,
+    most_issued_per_month: 10,
+  }
+
+  count = cents / 100_000
+  with_tool(() => {
+    lines = report_lines(entered)
+    expect lines[1] == "On average, {count + 10}.0 households move in with them."
+    expect lines[4..6] == ["2027-11 {count} {count}.0", "2027-12 10 10.0"]
+    expect lines.last_items(1) == ["Total ${count},000.00"]
+  })
+}
+
+test "a plan doesn't stop short with real rates" with scenarios {
+  entered = Program {
+    ..samples.riverside(),
+    plan_from: autumn().plan_from,
+    budget: 531_000,
+    spent_so_far: 396_000,
+    next_year_budget: 900_000,
+    vouchers: 80,
+    housed: 40,
+    monthly_payments: 44_000,
+    searching: [],
+    most_issued_per_month: 10,
+  }
+
+  with_tool(() => {
+    expect report_lines(entered, trials: 10_000)[4..7]
+      == ["2027-10 0 0.0", "2027-11 2 2.0", "2027-12 10 10.0"]
   })
 }

@@ -62,3 +62,17 @@ test "no plan at all houses more, when nothing is left to chance" {
 
   expect best_plan(practice, 0).sum() == most
 }
+
+test "a voucher that fits only in an earlier month is issued then" {
+  // Each household is paid for once, and September's $1,010 is the only payment that fits.
+  entered = Program {
+    ..samples.clockwork_from(8),
+    budget: 1010,
+    next_year_budget: 100_000,
+    most_issued_per_month: 2,
+    percent_who_leave_yearly: samples.exactly(100),
+    percent_rent_increase: samples.exactly(12),
+  }
+
+  expect best_for(entered)[8..] == [1, 0, 0, 2]
+}
