@@ -1,4 +1,6 @@
-import ./samples { Few, Sketch, clockwork }
+import ./chance
+import ./ledger
+import ./samples { Few, Sketch, Squeeze, clockwork }
 
 const quick = Settings { limit: 5, trials: 1000, seed: 1 }
 
@@ -44,5 +46,28 @@ test "any program gets advice that its own fresh trials bear out" (
   match advise(entered, quick) {
     :recommended(check) => expect check.overspent <= 31
     :none_met(check) => expect check.overspent > 31
+  }
+}
+
+// How many households a plan houses by the ledger, or none if it's over either budget.
+fn housed_within_budgets(entered: Program, plan: Plan) -> Int? {
+  year = ledger.follow(entered, chance.Trial(entered, 0, 0), plan)
+  if year.spent > entered.budget.units or year.owed > entered.next_budget().units { return none }
+  year.months.sum(month => month.issued)
+}
+
+test "when nothing is left to chance, no month could house one more household" (
+  sketch: Sketch,
+  squeeze: Squeeze,
+  everyone_leaves: Bool,
+) {
+  set_time_limit(120s)
+  entered = squeeze.applied_to(samples.without_chance(sketch.program(), everyone_leaves))
+  :recommended(check) = advise(entered, quick) else panic("the budgets pay for a plan")
+  housed = housed_within_budgets(entered, check.plan) else panic("the plan overspends")
+  for month in entered.first_month()..12 {
+    var more = copy check.plan
+    more[month] = min(more[month] + 1, entered.pace())
+    expect not (housed_within_budgets(entered, more) is some(count) and count > housed)
   }
 }

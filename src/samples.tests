@@ -96,3 +96,33 @@ pub fn with_tight_budgets(entered: Program, plan: program.Plan) -> Program {
   year = ledger.follow(entered, chance.Trial(entered, 0, 0), plan)
   Program { ..entered, budget: amount(year.spent), next_year_budget: amount(year.owed) }
 }
+
+// Budgets that just pay for one plan, and perhaps for some more payments.
+pub data Squeeze { first: program.Month, counts: [Few; 12], spare_payments: (Few, Few) }
+
+pub fn Squeeze.applied_to(self, entered: Program) -> Program {
+  var plan: program.Plan = [0; 12]
+  for month in @first..12 { plan[month] = min(@counts[month], entered.pace()) }
+  tight = with_tight_budgets(entered, plan)
+  payment = entered.new_payment.high.units
+  Program {
+    ..tight,
+    budget: amount(tight.budget.units + @spare_payments.0 * payment),
+    next_year_budget: amount(tight.next_budget().units + @spare_payments.1 * 12 * payment),
+  }
+}
+
+// Leaves nothing to chance: everyone finds an apartment at once, and stays for good or for a month.
+// Renewals fall in random months, so if rents rise, nobody is housed yet.
+pub fn without_chance(entered: Program, everyone_leaves: Bool) -> Program {
+  increase = entered.percent_rent_increase.low
+  Program {
+    ..entered,
+    housed: if increase > 0 { 0 } else { entered.housed },
+    monthly_payments: if increase > 0 { 0 } else { entered.monthly_payments },
+    new_payment: PaymentRange { low: entered.new_payment.high, high: entered.new_payment.high },
+    percent_who_find: exactly(100),
+    percent_who_leave_yearly: exactly(if everyone_leaves { 100 } else { 0 }),
+    percent_rent_increase: PercentRange { low: increase, high: increase },
+  }
+}

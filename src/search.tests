@@ -1,6 +1,6 @@
 import ./program { Program }
 import ./risk
-import ./samples { Few, Sketch, clockwork }
+import ./samples { Few, Sketch, Squeeze, clockwork }
 
 fn best_for(entered: Program) -> Plan { best_plan(Trials(entered, 1, 0, 16), 0) }
 
@@ -75,4 +75,48 @@ test "a voucher that fits only in an earlier month is issued then" {
   }
 
   expect best_for(entered)[8..] == [1, 0, 0, 2]
+}
+
+// A greater result is a better plan: more move-ins, or as many with vouchers issued sooner.
+fn merit(practice: Trials, plan: Plan) -> (Int, List<Int>) {
+  outcomes = practice.run(plan)
+  issued = List.filled_by(12, month => outcomes.sum(outcome => Int(outcome.issued[month])))
+  (outcomes.sum(outcome => outcome.move_ins()), issued)
+}
+
+// Tries every month to start in, and every count to start with.
+fn expect_no_start_beats(practice: Trials, allowed: Size, plan: Plan) {
+  found = merit(practice, plan)
+  var unstopped: Plan = [0; 12]
+  for month in reverse practice.entered.first_month()..12 {
+    for count in 0..=practice.entered.pace() {
+      unstopped[month] = count
+      expect merit(practice, stopped_in_time(practice, allowed, unstopped)) <= found
+    }
+  }
+}
+
+test "no other start houses more, or as many sooner, when nothing is left to chance" (
+  sketch: Sketch,
+  squeeze: Squeeze,
+  everyone_leaves: Bool,
+) {
+  set_time_limit(120s)
+  entered = squeeze.applied_to(samples.without_chance(sketch.program(), everyone_leaves))
+  practice = Trials(entered, 0, 0, 1)
+  expect_no_start_beats(practice, 0, best_plan(practice, 0))
+}
+
+type SlowPace = Int where 1 <= it <= 8
+
+test "no other start houses more, or as many sooner, in a small program with vouchers to spare" (
+  sketch: Sketch,
+  squeeze: Squeeze,
+  pace: SlowPace,
+  allowed: Few,
+) {
+  set_time_limit(120s)
+  entered = Program { ..sketch.program(), vouchers: 200, most_issued_per_month: pace }
+  practice = Trials(squeeze.applied_to(entered), 0, 0, 16)
+  expect_no_start_beats(practice, allowed, best_plan(practice, allowed))
 }
