@@ -88,22 +88,34 @@ pub fn Batch.run(self, entered: Program, plan: Plan) -> [Outcome; width] {
   outcomes
 }
 
-// For each trial, returns the least n for which the plan overspends if it stops after its first n
-// vouchers, or one more than all of them if it never does. A later voucher only adds to the cost,
-// so this one pass answers for every stopping point.
-pub fn Batch.breaking_points(self, entered: Program, plan: Plan) -> [Int; width] {
-  budgets = risk.budgets(entered)
-  var books = @before_plan, points = [0; width], planned = 0
-  for k in 0..width { points[k] = Int(not books.cost(k).is_over(budgets)) }
-  for month in entered.first_month()..12 {
-    if points.all(point => point <= planned) { break }
-    group = books.newcomers(entered, month, plan[month])
-    affordable = follow_searchers(edit books, @odds, entered, group)
-    for k in 0..width {
-      points[k] += if books.cost(k).is_over(budgets) { Int(affordable[k]) } else { plan[month] }
-    }
+pub data BreakingPoint {
+  count: Int,  // the fewest of a plan's first vouchers that overspend, or all of them plus 1
+  only_this_year: Bool,  // They're over this year's budget, but not over next year's.
+}
 
-    planned += plan[month]
+// A later voucher only adds to the cost, so this one pass answers for every stopping point.
+pub fn Batch.breaking_points(self, entered: Program, plan: Plan) -> [BreakingPoint; width] {
+  budgets = risk.budgets(entered)
+  var books = @before_plan, this_year = [0; width], next_year = [0; width]
+  for k in 0..width {
+    this_year[k] = Int(books.spent[k] <= budgets.spent)
+    next_year[k] = Int(books.owed[k] <= budgets.owed)
+  }
+
+  for month in entered.first_month()..12 {
+    if every k in 0..width { books.cost(k).is_over(budgets) } { break }
+    group = books.newcomers(entered, month, plan[month])
+    (paid_now, paid_later) = follow_searchers(edit books, @odds, entered, group)
+    for k in 0..width {
+      this_year[k] += if books.spent[k] > budgets.spent { Int(paid_now[k]) } else { plan[month] }
+      next_year[k] += if books.owed[k] > budgets.owed { Int(paid_later[k]) } else { plan[month] }
+    }
+  }
+
+  var points = [BreakingPoint { count: 0, only_this_year: false }; width]
+  for k in 0..width {
+    points[k].count = min(this_year[k], next_year[k])
+    points[k].only_this_year = this_year[k] < next_year[k]
   }
 
   points
@@ -150,15 +162,15 @@ simd fn follow_housed(edit books: Books, odds: Odds, entered: Program) {
   }
 }
 
-// Returns how many of the group each lane could add before it was over a budget.
+// Returns how many of the group each lane could add within this year's budget, and next year's.
 simd fn follow_searchers(
   edit books: Books,
   odds: Odds,
   entered: Program,
   group: Group,
-) -> [u32; width] {
+) -> ([u32; width], [u32; width]) {
   budgets = risk.budgets(entered)
-  var affordable = [u32(0); width]
+  var this_year = [u32(0); width], next_year = [u32(0); width]
   low = u32(entered.new_payment.low.units)
   choices = u32(entered.new_payment.high.units) - low + 1
   elapsed = u32(group.month - entered.first_month())
@@ -182,10 +194,11 @@ simd fn follow_searchers(
     }
 
     books.add(ends, spent, owed)
-    for k in 0..width { affordable[k] += u32(not books.cost(k).is_over(budgets)) }
+    for k in 0..width { this_year[k] += u32(books.spent[k] <= budgets.spent) }
+    for k in 0..width { next_year[k] += u32(books.owed[k] <= budgets.owed) }
   }
 
-  affordable
+  (this_year, next_year)
 }
 
 inline fn months_outlasted(

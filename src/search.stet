@@ -70,8 +70,8 @@ pub fn stopped_in_time(practice: Trials, allowed: Size, plan: Plan) -> Plan {
   require allowed < practice.count
 
   var points = practice.breaking_points(plan)
-  points.sort_by_int(point => point)
-  program.stopped_after(plan, max(points[allowed] - 1, 0))
+  points.sort_by_int(point => point.count)
+  program.stopped_after(plan, max(points[allowed].count - 1, 0))
 }
 
 // Also lowers each month's number to the most that any trial had free vouchers for.

@@ -1,6 +1,6 @@
 // A numbered run of trials, spread over all cores, on which any plan can be tried.
 import parallel
-import ./lanes { Batch, Outcome, width }
+import ./lanes { Batch, BreakingPoint, Outcome, width }
 import ./program { Plan, Program }
 
 pub type Trials {
@@ -21,7 +21,7 @@ pub fn Trials.run(self, plan: Plan) -> List<Outcome> {
 }
 
 // See Batch.breaking_points.
-pub fn Trials.breaking_points(self, plan: Plan) -> List<Int> {
+pub fn Trials.breaking_points(self, plan: Plan) -> List<BreakingPoint> {
   @flattened(parallel.map(@batches, batch => batch.breaking_points(@entered, plan)))
 }
 

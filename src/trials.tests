@@ -25,6 +25,11 @@ test "a plan overspends just when it goes on to its breaking point" (
   for count in 0..=plan.sum() {
     outcomes = trials.run(program.stopped_after(plan, count))
     expect outcomes.map(outcome => outcome.cost.is_over(risk.budgets(entered)))
-      == points.map(point => point <= count)
+      == points.map(point => point.count <= count)
+    for at, point in points {
+      if point.count == count {
+        expect point.only_this_year == (outcomes[at].cost.owed <= entered.next_budget().units)
+      }
+    }
   }
 }
