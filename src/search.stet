@@ -4,7 +4,7 @@
 // A later voucher costs less this year, and leaves more owed for the next, since its household has
 // had less time to move out. So for a given total, the best months tend to be next to each other,
 // and the search tries plans that start in some month, go at full pace, and stop.
-import ./program { Count, Month, Plan }
+import ./program { Plan }
 import ./trials { Trials }
 
 // `move_ins` is the expected number, times the number of trials and `chance.certain`. It's exact,
@@ -16,62 +16,111 @@ fn Candidate.beats(self, other: Candidate) -> Bool {
   (@move_ins, @plan[..]) > (other.move_ins, other.plan[..])
 }
 
+// What keeps a plan from going on for one more voucher.
+type Stop = this_years_budget | next_years_budget | year_end
+
+// A plan that passes up the first `delay` vouchers that staff could issue, and stops when it must.
+// If it couldn't be the best, its candidate supposes that there's always a free voucher.
+data Start { delay: Size, candidate: Candidate, stop: Stop }
+
+// The starts that haven't been tried, between two that have.
+data Gap { sooner: Start, later: Start }
+
+// Nothing is gained by delaying a plan that never has to stop.
+fn Gap.is_settled(self) -> Bool {
+  @later.delay - @sooner.delay <= 1
+    or @sooner.candidate == @later.candidate
+    or @sooner.stop is :year_end
+}
+
+// The number housed peaks where one reason to stop gives way to another. That can be far above both
+// ends, as when a plan just gets through to the last month, whose vouchers cost nothing this year.
+fn Gap.may_peak(self, best: Candidate) -> Bool {
+  @sooner.stop != @later.stop or @sooner.candidate == best or @later.candidate == best
+}
+
+// Away from the peaks, a start can only win by a little. Those starts are tried until their number
+// times the best plan's vouchers reaches this, so all are in a small program, where a little
+// matters.
+const thorough_effort = 10_000
+
+type Search {
+  practice: read Trials,
+  allowed: Size,
+  voucher_move_ins: i128,  // what one voucher adds to `move_ins`, if every trial issues it
+  best: Candidate = Candidate { plan: [0; 12], move_ins: 0 },
+}
+
 // Returns the best plan found that overspends in at most `allowed` of the trials. That's the plan
 // that issues nothing if there's no other, even if it overspends in more.
 pub fn best_plan(practice: Trials, allowed: Size) -> Plan {
   require allowed < practice.count
 
-  first_month = practice.entered.first_month()
-  starts = List.filled_by(
-    12 - first_month,
-    later => starting(practice, allowed, first_month + later, practice.entered.pace()),
-  )
-  var best_at = 0
-  for at, candidate in starts {
-    if candidate.beats(starts[best_at]) { best_at = at }
-  }
-
-  // Starting with part of a month's vouchers falls between two of those starts.
-  var best = starts[best_at]
-  for at in max(best_at - 1, 0)..=best_at {
-    month = first_month + at
-    refined = best_first_count(practice, allowed, month, starts[at].plan[month])
-    if refined.beats(best) { best = refined }
-  }
-
-  best.plan
+  voucher_move_ins = practice.run([0; 12]).sum(outcome => Int(outcome.finds))
+  var search = Search { practice, allowed, voucher_move_ins }
+  search.try_starts()
+  search.best.plan
 }
 
-// Climbs toward the best count for the starting month, from 0 to `most`, in steps that halve.
-fn best_first_count(practice: Trials, allowed: Size, month: Month, most: Count) -> Candidate {
-  var best_count = most / 2, step = most.ceil_div(2)
-  var best = starting(practice, allowed, month, best_count)
-  while step > 1 {
-    step = step.ceil_div(2)
-    for count in [best_count - step, best_count + step] {
-      if not 0 <= count <= most { continue }
-      candidate = starting(practice, allowed, month, count)
-      if candidate.beats(best) { (best, best_count) = (candidate, count) }
-    }
+// Starts at full pace in each month, and then halves the gaps that may hold a better start.
+fn Search.try_starts(edit self) {
+  var starts = List<Start>()
+  for later in 0..12 - @practice.entered.first_month() {
+    starts.push(@try_start(later * @practice.entered.pace()))
   }
 
-  best
+  loop {
+    gaps = List.filled_by(starts.size - 1, at => Gap { sooner: starts[at], later: starts[at + 1] })
+    next = @next_gap(gaps) else return
+    starts.insert(next + 1, @try_start((gaps[next].sooner.delay + gaps[next].later.delay) / 2))
+  }
 }
 
-fn starting(practice: Trials, allowed: Size, month: Month, first_count: Count) -> Candidate {
+fn Search.next_gap(self, gaps: [Gap]) -> Int? {
+  peak = gaps.find_where(gap => not gap.is_settled() and gap.may_peak(@best))
+  if peak is not none or gaps.size * @best.plan.sum() >= thorough_effort { return peak }
+  gaps.find_where(gap => not gap.is_settled() and @most_move_ins(gap) >= @best.move_ins)
+}
+
+// Adding a voucher at a plan's start can't let it stop any later.
+fn Search.most_move_ins(self, gap: Gap) -> i128 {
+  gap.later.candidate.move_ins + @voucher_move_ins * (gap.later.delay - gap.sooner.delay - 1)
+}
+
+fn Search.try_start(edit self, delay: Size) -> Start {
   var unstopped: Plan = [0; 12]
-  unstopped[month] = first_count
-  for later in month + 1..12 { unstopped[later] = practice.entered.pace() }
-  scored(practice, stopped_in_time(practice, allowed, unstopped))
+  for month in @practice.entered.first_month()..12 { unstopped[month] = @practice.entered.pace() }
+  for month, passed_up in program.stopped_after(unstopped, delay) { unstopped[month] -= passed_up }
+
+  // Few starts get further than the best has, and a short plan is quicker to try.
+  short = program.stopped_after(unstopped, @best.plan.sum() + 1)
+  var stopped = stopping(@practice, @allowed, short)
+  if stopped.1 is :year_end and short != unstopped {
+    stopped = stopping(@practice, @allowed, unstopped)
+  }
+
+  (plan, stop) = stopped
+  at_most = Candidate { plan, move_ins: @voucher_move_ins * plan.sum() }
+  candidate = if at_most.beats(@best) { scored(@practice, plan) } else { at_most }
+  if candidate.beats(@best) { @best = candidate }
+  Start { delay, candidate, stop }
 }
 
 // Stops a plan as late as it can while overspending in at most `allowed` of the trials.
 pub fn stopped_in_time(practice: Trials, allowed: Size, plan: Plan) -> Plan {
   require allowed < practice.count
 
+  stopping(practice, allowed, plan).0
+}
+
+// Also says why it stops, which is the budget that more of the overspent trials would be over.
+fn stopping(practice: Trials, allowed: Size, plan: Plan) -> (Plan, Stop) {
   var points = practice.breaking_points(plan)
   points.sort_by_int(point => point.count)
-  program.stopped_after(plan, max(points[allowed].count - 1, 0))
+  if points[allowed].count > plan.sum() { return (plan, :year_end) }
+  is_this_year = points[..allowed + 1].count(point => point.only_this_year) * 2 > allowed
+  stop: Stop = if is_this_year { :this_years_budget } else { :next_years_budget }
+  (program.stopped_after(plan, max(points[allowed].count - 1, 0)), stop)
 }
 
 // Also lowers each month's number to the most that any trial had free vouchers for.

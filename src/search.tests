@@ -1,4 +1,4 @@
-import ./program { Program }
+import ./program { Amount, Program }
 import ./risk
 import ./samples { Few, Sketch, Squeeze, clockwork }
 
@@ -75,6 +75,26 @@ test "a voucher that fits only in an earlier month is issued then" {
   }
 
   expect best_for(entered)[8..] == [1, 0, 0, 2]
+}
+
+// This program is too large for every start to be tried.
+fn best_for_large(budget: Amount, next_year_budget: Amount, increase: Int) -> Plan {
+  best_for(Program {
+    ..clockwork(),
+    budget,
+    next_year_budget,
+    vouchers: 6000,
+    most_issued_per_month: 500,
+    percent_rent_increase: samples.exactly(increase),
+  })
+}
+
+// These were worked out separately, by trying all 6,000 starts.
+test "a large program's best start is found, even far from its best whole month" {
+  expect best_for_large(2_001_000, 100_000_000, 0) == [0, 0, 0, 0, 0, 0, 0, 0, 167, 500, 500, 500]
+  expect best_for_large(7_003_000, 14_400_000, 0) == [0, 0, 0, 0, 251, 500, 449, 0, 0, 0, 0, 0]
+  expect best_for_large(100_000_000, 16_200_000, 12) == [0, 0, 0, 0, 0, 0, 0, 0, 0, 485, 500, 219]
+  expect best_for_large(12_200_000, 15_125_000, 5) == [403, 500, 297, 0, 0, 0, 0, 0, 0, 0, 0, 0]
 }
 
 // A greater result is a better plan: more move-ins, or as many with vouchers issued sooner.
