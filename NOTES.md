@@ -14,6 +14,8 @@
 7. A lease whose first payment is n months after `plan_from` costs today's payment, plus today's
    payment times the yearly increase times n/12. That's rounded once, to the nearest cent, with half
    a cent going up.
+8. When nothing is left to chance, no month of the recommended plan could take one more voucher,
+   within what staff can issue, and so house one more household within both budgets.
 
 ## Other rules
 - Vouchers are issued on the first of a month. Payments start the month after an apartment is found,

@@ -3,8 +3,11 @@
 //
 // A later voucher costs less this year, and leaves more owed for the next, since its household has
 // had less time to move out. So for a given total, the best months tend to be next to each other,
-// and the search tries plans that start in some month, go at full pace, and stop.
-import ./program { Plan }
+// and the search tries plans that start in some month, go at full pace, and stop. Then it tops up
+// the best of them, in any month that has room.
+import ./lanes { Outcome }
+import ./program { Month, Plan }
+import ./risk
 import ./trials { Trials }
 
 // `move_ins` is the expected number, times the number of trials and `chance.certain`. It's exact,
@@ -59,6 +62,7 @@ pub fn best_plan(practice: Trials, allowed: Size) -> Plan {
   voucher_move_ins = practice.run([0; 12]).sum(outcome => Int(outcome.finds))
   var search = Search { practice, allowed, voucher_move_ins }
   search.try_starts()
+  search.top_up()
   search.best.plan
 }
 
@@ -101,9 +105,42 @@ fn Search.try_start(edit self, delay: Size) -> Start {
 
   (plan, stop) = stopped
   at_most = Candidate { plan, move_ins: @voucher_move_ins * plan.sum() }
-  candidate = if at_most.beats(@best) { scored(@practice, plan) } else { at_most }
-  if candidate.beats(@best) { @best = candidate }
+  candidate = if at_most.beats(@best) { scored(@practice.run(plan)) } else { at_most }
+  _ = @keep_if_best(candidate)
   Start { delay, candidate, stop }
+}
+
+// Adds vouchers, soonest first, until no month is the better for one more. The step doubles while
+// they fit, since there may be room for very many.
+fn Search.top_up(edit self) {
+  loop {
+    before = @best
+    for month in @practice.entered.first_month()..12 {
+      var step = 1
+      while step > 0 {
+        step = if @try_adding(month, step) { step * 2 } else { step / 2 }
+      }
+    }
+
+    if @best == before { return }
+  }
+}
+
+// Returns whether that made a better plan.
+fn Search.try_adding(edit self, month: Month, count: Size) -> Bool {
+  if @best.plan[month] + count > @practice.entered.pace() { return false }
+  var plan = copy @best.plan
+  plan[month] += count
+  outcomes = @practice.run(plan)
+  budgets = risk.budgets(@practice.entered)
+  overspent = outcomes.count(outcome => outcome.cost.is_over(budgets))
+  overspent <= @allowed and @keep_if_best(scored(outcomes))
+}
+
+fn Search.keep_if_best(edit self, candidate: Candidate) -> Bool {
+  is_best = candidate.beats(@best)
+  if is_best { @best = candidate }
+  is_best
 }
 
 // Stops a plan as late as it can while overspending in at most `allowed` of the trials.
@@ -124,9 +161,9 @@ fn stopping(practice: Trials, allowed: Size, plan: Plan) -> (Plan, Stop) {
 }
 
 // Also lowers each month's number to the most that any trial had free vouchers for.
-fn scored(practice: Trials, plan: Plan) -> Candidate {
+fn scored(outcomes: [Outcome]) -> Candidate {
   var most: Plan = [0; 12], move_ins: i128 = 0
-  for outcome in practice.run(plan) {
+  for outcome in outcomes {
     for month, count in outcome.issued { most[month] = max(most[month], Int(count)) }
     move_ins += outcome.move_ins()
   }
