@@ -55,3 +55,20 @@ cat > largest.json <<'END'
 END
 expect_exit 0 "$PROGRAM" largest.json --trials 1000
 expect_text out '0 of 1,000 fresh trials overspent'
+
+# The most vouchers, all free, so the search has a million starts to choose from.
+cat > widest.json <<'END'
+{
+  "year_starts": "2027-01", "plan_from": "2027-11", "budget": 4820, "spent_so_far": 0,
+  "next_year_budget": 10000000000000,
+  "vouchers": 1000000, "housed": 0, "monthly_payments": 0, "searching": [], "search_months": 4,
+  "new_payment": { "low": 1200, "high": 1200 },
+  "percent_who_find": { "low": 100, "high": 100 },
+  "percent_who_leave_yearly": { "low": 0, "high": 0 },
+  "percent_rent_increase": { "low": 5, "high": 5 }
+}
+END
+expect_exit 0 "$PROGRAM" widest.json --trials 1000
+tr -s ' ' < out > rows
+expect_text rows '2027-11 4 4.0'
+expect_text rows '2027-12 999,996 999,996.0'
