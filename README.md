@@ -64,6 +64,9 @@ its own from between them. The advice says nothing about a year outside those ra
   vouchers in every month, and the months' payments add up to the total, to the cent.
 - In that trial, issuing takes no voucher that's in use, and each month a housed household stays
   housed, for no less, unless it moves out.
+- In that trial, a new lease's payment is today's, plus a twelfth of the yearly increase for each
+  month from `plan_from` to its first payment, to the nearest cent. The lanes' formula for it, which
+  every trial uses, is proved too. That they give it the right month and rent is only tested.
 - A recommended plan was run on the full number of trials, none of which the search saw, and the
   share that the lanes put over either budget is within the limit. That's checked on every run, and
   the proof is that no plan gets past the check.
@@ -77,9 +80,13 @@ trial that's shown spends and owes.
   coin-flipping simulation gives the example's plan the same risk.
 - The 99% confidence, which is an exact binomial test.
 - Reading the file and printing the report.
-- The search. It tries plans that start in some month, go at full pace and stop, so it isn't sure to
-  find the very best. On 30 sample programs, a far longer random search housed at most 2.5% more.
+- The search. It tries plans that start in some month, with any part of its vouchers, go at full
+  pace and stop. Then it adds any voucher that still fits, in any month. So it isn't sure to find the
+  very best of all plans. In small programs it's compared with every plan of that kind. Beyond about
+  a hundred vouchers to issue, it tries only the likeliest, and may miss one that's slightly better.
+- That when nothing is left to chance, no month of the recommended plan could house one more
+  household within both budgets.
 
-On four cores, the example takes half a second, and a program of 11,000 vouchers about 8 seconds.
+On four cores, the example takes under a second, and a program of 11,000 vouchers about 6 seconds.
 Time grows with vouchers and trials, so use fewer trials for a much larger one. A million trials
 need about 450 MB.
