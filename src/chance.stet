@@ -65,3 +65,16 @@ inline fn mix(n: u32) -> u32 {
   b = (a ^ (a >> 15)) *% 0x846c_a68b
   b ^ (b >> 16)
 }
+
+// The lanes take `luck` apart. Its outer hash begins with a fold, which can be done to the trial's
+// key and to the household's salt separately, and so just once for each.
+pub inline fn folded(n: u32) -> u32 { n ^ (n >> 16) }
+
+pub inline fn salt(household: u32, question: Question) -> u32 {
+  folded(mix(household *% 4 +% u32(Int(question))))
+}
+
+pub inline fn salted_luck(folded_key: u32, household_salt: u32) -> Luck {
+  a = (folded_key ^ household_salt) *% 0x7feb_352d
+  folded((a ^ (a >> 15)) *% 0x846c_a68b) >> 2
+}

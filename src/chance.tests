@@ -39,3 +39,11 @@ test "a household's luck is independent of its neighbor's and of its other luck"
   // With 63 degrees of freedom, chi-squared is over 104 once in a thousand times.
   expect cells.sum(count => (count - 1000) * (count - 1000)) / 1000 <= 104
 }
+
+test "luck that's taken apart is the same luck" (
+  key: u32,
+  household: Household,
+  question: Question,
+) {
+  expect salted_luck(folded(key), salt(u32(household), question)) == luck(key, household, question)
+}

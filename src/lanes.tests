@@ -36,3 +36,15 @@ test "the highest rents, rising fastest through the longest search, fit in a lan
 
   expect_same_as_ledger(entered, 1, [10, 0, 0, 0, 0, 10, 0, 0, 0, 0, 0, 40])
 }
+
+test "every lane agrees with the ledger when groups are too large for one tally" {
+  entered = Program {
+    ..samples.riverside(),
+    plan_from: samples.clockwork_from(9).plan_from,
+    vouchers: 8300,
+    housed: 4100,
+    monthly_payments: 4_510_000.30,
+  }
+
+  expect_same_as_ledger(entered, 1, [0, 0, 0, 0, 0, 0, 0, 0, 0, 4100, 200, 200])
+}

@@ -1,6 +1,7 @@
 // A numbered run of trials, spread over all cores, on which any plan can be tried.
 import parallel
-import ./lanes { Batch, BreakingPoint, Outcome, width }
+import ./lanes { Batch, BreakingPoint, Outcome }
+import ./odds { width }
 import ./program { Plan, Program }
 
 pub type Trials {

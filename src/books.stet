@@ -1,0 +1,29 @@
+// What each lane's trial has cost so far, and how many of its vouchers are in use.
+import ./odds { Row, width }
+import ./program { Month }
+import ./risk { Cost }
+import ./tally { Tally }
+
+// A trial has at most 13 million households, and each adds less than 2^30 cents to a total. So the
+// sums that are written as wrapping never wrap, and need no guards.
+pub data Books {
+  spent: Row<Int>,
+  owed: Row<Int> = [0; width],
+  held: [Row<u32>; 12] = [[0; width]; 12],  // vouchers that are searching or housed, by month
+}
+
+pub inline fn Books.cost(self, lane: Int) -> Cost {
+  Cost { spent: @spent[lane], owed: @owed[lane] }
+}
+
+// Adds vouchers that are in use in `month`. The tally has how many months each is in use for.
+pub inline fn Books.hold(edit self, month: Month, count: Row<u16>, lengths: Tally) {
+  var in_use = count
+  for later in 0..12 - month {
+    freed = lengths.count(later)
+    for k in 0..width { in_use[k] = in_use[k] -% freed[k] }
+    for k in 0..width {
+      @held[month + later][k] = @held[month + later][k] +% u32(in_use[k])
+    }
+  }
+}

@@ -1,0 +1,95 @@
+// Households that search for an apartment, in every lane.
+import ./books as lane_books { Books }
+import ./chance { Household }
+import ./odds as lane_odds { Odds, Row, block, width }
+import ./payments as new_leases { Affordable, Payments, Terms }
+import ./program { Month, Program, SearchMonths }
+import ./risk
+import ./tally { Tally }
+
+// Households that start to search together. Each lane has its own number of them.
+pub data Group { first: Household, month: Month, months_left: SearchMonths, sizes: Row<u32> }
+
+pub simd fn follow(edit books: Books, odds: Odds, entered: Program, group: Group) {
+  follow_each(edit books, odds, entered, group, _ => {})
+}
+
+// A lane's count means nothing unless the group takes it over that budget.
+pub simd fn follow_and_count(
+  edit books: Books,
+  odds: Odds,
+  entered: Program,
+  group: Group,
+) -> Affordable {
+  var affordable = Affordable(books, risk.budgets(entered))
+  follow_each(edit books, odds, entered, group, payments => affordable.count(payments))
+  affordable
+}
+
+inline fn follow_each(
+  edit books: Books,
+  odds: Odds,
+  entered: Program,
+  group: Group,
+  after_each: fn(Payments),
+) {
+  largest = Int(group.sizes.max() else panic("there are lanes"))
+  var payments = Payments(odds.increases, group.month + 1 - entered.first_month())
+  var waits = [[u16(0); width]; block], stays = [[u16(0); width]; block]
+  var asked = [[[0.0; width / 4]; 4]; block]
+  for first in 0..largest by tally.capacity {
+    var lengths = Tally()
+    for done in first..min(first + tally.capacity, largest) by block {
+      size = min(largest - done, block)
+      odds.months_waited(group.first + done, group.months_left, edit waits[..size])
+      odds.months_stayed(group.first + done, edit stays[..size])
+      odds.rents_asked(group.first + done, entered.new_payment, edit asked[..size])
+      present = group.sizes_after(done, block)
+      for at, edit stay in stays[..size] {
+        (terms, length) = group.terms(waits[at], stay, u16.wrap(at), present)
+        payments.add(asked[at], terms)
+        after_each(payments)
+        stay = length
+      }
+
+      lengths.add(edit stays[..size])
+    }
+
+    books.hold(group.month, group.sizes_after(first, tally.capacity), lengths)
+  }
+
+  payments.add_to(edit books)
+}
+
+// How many households each lane has after the first `done`, up to `most`.
+inline fn Group.sizes_after(self, done: Size, most: u16) -> Row<u16> {
+  var sizes = [u16(0); width]
+  for k in 0..width {
+    sizes[k] = u16(min(@sizes[k].saturating_sub(u32(done)), u32(most)))
+  }
+
+  sizes
+}
+
+// Also returns the tally's mark for how long the voucher is in use. This is a block's `nth`
+// household, so it's left out of the lanes that have no more than that in the block.
+inline fn Group.terms(
+  self,
+  waited: Row<u16>,
+  stayed: Row<u16>,
+  nth: u16,
+  sizes: Row<u16>,
+) -> (Terms, Row<u16>) {
+  var paid = [u16(0); width], kept = [u16(0); width], marks = [u16(0); width]
+  for k in 0..width {
+    is_present = nth < sizes[k]
+    finds = is_present & (waited[k] < u16(@months_left))
+    payable = u16(11 - @month).saturating_sub(waited[k])
+    paid[k] = if finds { min(stayed[k] +% 1, payable) } else { 0 }
+    kept[k] = u16(finds & (stayed[k] >= payable))
+    length = if finds { waited[k] +% stayed[k] +% 2 } else { waited[k] }
+    marks[k] = if is_present { tally.mark(length) } else { 0 }
+  }
+
+  (Terms { waited, paid, kept }, marks)
+}
