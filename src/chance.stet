@@ -75,6 +75,18 @@ pub inline fn salt(household: u32, question: Question) -> u32 {
 }
 
 pub inline fn salted_luck(folded_key: u32, household_salt: u32) -> Luck {
-  a = (folded_key ^ household_salt) *% 0x7feb_352d
-  folded((a ^ (a >> 15)) *% 0x846c_a68b) >> 2
+  folded(stirred(folded_key ^ household_salt)) >> 2
+}
+
+// The top 16 bits of that luck, which the last fold doesn't change.
+pub inline fn rough_luck(folded_key: u32, household_salt: u32) -> u16 {
+  u16(stirred(folded_key ^ household_salt) >> 16)
+}
+
+// Luck is below a chance if its top 16 bits are below these, and isn't if they're above.
+pub inline fn rough(odds: Chance) -> u16 { u16(min(odds >> 14, 0xffff)) }
+
+inline fn stirred(n: u32) -> u32 {
+  a = n *% 0x7feb_352d
+  (a ^ (a >> 15)) *% 0x846c_a68b
 }

@@ -45,5 +45,7 @@ test "luck that's taken apart is the same luck" (
   household: Household,
   question: Question,
 ) {
-  expect salted_luck(folded(key), salt(u32(household), question)) == luck(key, household, question)
+  whole = luck(key, household, question)
+  expect salted_luck(folded(key), salt(u32(household), question)) == whole
+  expect rough_luck(folded(key), salt(u32(household), question)) == rough(whole)
 }

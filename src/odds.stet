@@ -2,7 +2,13 @@
 //
 // A question is answered for a block of households at a time, with a row for each household. That
 // keeps every loop short enough for its values to stay in registers.
+//
+// The top 16 bits of a household's luck nearly always settle a number of months. If they don't in
+// some lane, that household is looked at again with all of its luck, so the answers are exact.
+import hint
+import masks
 import ./chance { Chance, Household, Increase, Luck, Question, Trial }
+import ./curve { Curve }
 import ./program { SearchMonths, max_search_months }
 
 // Months fit in 16 bits, and this many of those fill the widest vector.
@@ -17,27 +23,50 @@ pub type Quarters<T> = [[T; width / 4]; 4]
 // The most households in a block.
 pub const block = 64
 
-// Row n of `searching` or `staying` has the odds of outlasting n + 1 months.
+// Row n of a table has the odds of outlasting n + 1 months.
 pub type Odds {
-  pub readonly increases: Row<Increase> = [0; width],
-  pub readonly finds: Row<Chance> = [0; width],
-  keys: Halves<u32> = [[0; width / 2]; 2],  // These are folded.
-  searching: [Halves<Chance>; max_search_months] = [[[0; width / 2]; 2]; max_search_months],
-  staying: [Halves<Chance>; 12] = [[[0; width / 2]; 2]; 12],
+  pub readonly increases: Row<Increase>,
+  pub readonly finds: Row<Chance>,
+  keys: Halves<u32>,  // These are folded.
+  searching: [Halves<Chance>; max_search_months],
+  rough_searching: [Row<u16>; max_search_months],
+  staying: [Halves<Chance>; 12],
+  stay_curve: Curve,
 }
 
 pub simd fn Odds.new(trials: Row<Trial>) -> Odds {
-  var odds = Odds {}
+  var increases: Row<Increase> = [0; width], finds: Row<Chance> = [0; width]
+  var stays: Row<Chance> = [0; width], keys = [[u32(0); width / 2]; 2]
+  var searching: [Halves<Chance>; max_search_months] = [[[0; width / 2]; 2]; max_search_months]
+  var staying: [Halves<Chance>; 12] = [[[0; width / 2]; 2]; 12]
   for k, trial in trials {
-    (odds.increases[k], odds.finds[k]) = (trial.increase, trial.finds)
-    odds.keys[k % 2][k / 2] = chance.folded(trial.key)
-    odds.searching[0][k % 2][k / 2] = trial.keeps_searching
-    odds.staying[0][k % 2][k / 2] = trial.stays
+    (increases[k], finds[k], stays[k]) = (trial.increase, trial.finds, trial.stays)
+    keys[k % 2][k / 2] = chance.folded(trial.key)
+    searching[0][k % 2][k / 2] = trial.keeps_searching
+    staying[0][k % 2][k / 2] = trial.stays
   }
 
-  set_powers(edit odds.searching)
-  set_powers(edit odds.staying)
-  odds
+  set_powers(edit searching)
+  set_powers(edit staying)
+  stay_curve = Curve(stays, roughly(staying))
+  Odds {
+    increases,
+    finds,
+    keys,
+    searching,
+    rough_searching: roughly(searching),
+    staying,
+    stay_curve,
+  }
+}
+
+inline fn roughly<n>(table: [Halves<Chance>; n]) -> [Row<u16>; n] {
+  var rough = [[u16(0); width]; n]
+  for month, row in table {
+    rough[month] = joined((half, k) => chance.rough(row[half][k]))
+  }
+
+  rough
 }
 
 inline fn set_powers(edit rows: [Halves<Chance>]) {
@@ -58,23 +87,60 @@ pub inline fn Odds.months_waited(
   edit answers: [Row<u16>],
 ) {
   salted = salts(first, :when_found)
+  for at, edit drawn in answers { drawn = @rough_luck(salted[at]) }
   for at, edit months in answers {
-    months = outlasted(@searching[..months_left], @luck(salted[at]))
+    // The odds only fall, so the first that isn't outlasted is the only one that may be a tie.
+    var count = [u16(0); width], failed = [u16(0); width]
+    for row in reverse @rough_searching[..months_left] {
+      for k in 0..width {
+        outlasts = months[k] < row[k]
+        count[k] = if outlasts { count[k] +% 1 } else { count[k] }
+        failed[k] = if outlasts { failed[k] } else { row[k] }
+      }
+    }
+
+    is_sure = masks.bitmask_x32(k => months[k] == failed[k]) == 0
+    months = count
+    if not is_sure {
+      hint.cold_path()
+      months = outlasted(@searching[..months_left], @luck(salted[at]))
+    }
   }
 }
 
-// How many months' ends each household stays through, up to twelve.
-pub inline fn Odds.months_stayed(self, first: Household, edit answers: [Row<u16>]) {
+// How many months each household is housed for. Any number over twelve means that it outlasts a
+// year.
+pub inline fn Odds.months_housed(self, first: Household, edit answers: [Row<u16>]) {
   salted = salts(first, :when_left)
-  for at, edit months in answers { months = outlasted(@staying, @luck(salted[at])) }
+  for at, edit drawn in answers { drawn = @rough_luck(salted[at]) }
+  for at, edit months in answers {
+    if @stay_curve.months(months) is some(sure) {
+      months = sure
+    } else {
+      hint.cold_path()
+      stayed = outlasted(@staying, @luck(salted[at]))
+      for k in 0..width { months[k] = stayed[k] +% 1 }
+    }
+  }
 }
 
-// How many months pass before a lease that's already running is renewed.
-pub inline fn Odds.months_to_renewal(self, first: Household, edit answers: [Row<u16>]) {
+// Passes `visit` each household's place in the block, and how many months pass before the lease
+// that it already has is renewed.
+pub inline fn Odds.each_renewal(self, first: Household, count: Size, visit: fn(Int, Row<u16>)) {
   salted = salts(first, :when_renewed)
-  for at, edit months in answers {
-    drawn = @luck(salted[at])
-    months = joined((half, k) => (drawn[half][k] * 3) >> 28)
+  for at in 0..count {
+    rough = @rough_luck(salted[at])
+    var months = [u16(0); width]
+    for k in 0..width { months[k] = curve.times(rough[k], 12) }
+
+    // The rest of the luck would add less than 12 to the part that's dropped.
+    if masks.bitmask_x32(k => rough[k] *% 12 > 0x1_0000 - 12) != 0 {
+      hint.cold_path()
+      drawn = @luck(salted[at])
+      months = joined((half, k) => u16(chance.pick(drawn[half][k], 12)))
+    }
+
+    visit(at, months)
   }
 }
 
@@ -117,6 +183,10 @@ inline fn Odds.luck(self, salt: u32) -> Halves<Luck> {
   drawn
 }
 
+inline fn Odds.rough_luck(self, salt: u32) -> Row<u16> {
+  joined((half, k) => chance.rough_luck(@keys[half][k], salt))
+}
+
 inline fn outlasted(odds: [Halves<Chance>], drawn: Halves<Luck>) -> Row<u16> {
   var months = [[u32(0); width / 2]; 2]
   for row in odds {
@@ -127,15 +197,14 @@ inline fn outlasted(odds: [Halves<Chance>], drawn: Halves<Luck>) -> Row<u16> {
     }
   }
 
-  joined((half, k) => months[half][k])
+  joined((half, k) => u16.wrap(months[half][k]))
 }
 
-// Makes a row from halves whose values fit in 16 bits.
-inline fn joined(value: fn(Int, Int) -> u32) -> Row<u16> {
+inline fn joined(value: fn(Int, Int) -> u16) -> Row<u16> {
   var row = [u16(0); width]
   for k in 0..width / 2 {
-    row[2 * k] = u16.wrap(value(0, k))
-    row[2 * k + 1] = u16.wrap(value(1, k))
+    row[2 * k] = value(0, k)
+    row[2 * k + 1] = value(1, k)
   }
 
   row

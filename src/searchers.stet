@@ -42,7 +42,7 @@ inline fn follow_each(
     for done in first..min(first + tally.capacity, largest) by block {
       size = min(largest - done, block)
       odds.months_waited(group.first + done, group.months_left, edit waits[..size])
-      odds.months_stayed(group.first + done, edit stays[..size])
+      odds.months_housed(group.first + done, edit stays[..size])
       odds.rents_asked(group.first + done, entered.new_payment, edit asked[..size])
       present = group.sizes_after(done, block)
       for at, edit stay in stays[..size] {
@@ -52,7 +52,7 @@ inline fn follow_each(
         stay = length
       }
 
-      lengths.add(edit stays[..size])
+      lengths.add(edit stays, size)
     }
 
     books.hold(group.month, group.sizes_after(first, tally.capacity), lengths)
@@ -76,7 +76,7 @@ inline fn Group.sizes_after(self, done: Size, most: u16) -> Row<u16> {
 inline fn Group.terms(
   self,
   waited: Row<u16>,
-  stayed: Row<u16>,
+  stay: Row<u16>,
   nth: u16,
   sizes: Row<u16>,
 ) -> (Terms, Row<u16>) {
@@ -85,9 +85,9 @@ inline fn Group.terms(
     is_present = nth < sizes[k]
     finds = is_present & (waited[k] < u16(@months_left))
     payable = u16(11 - @month).saturating_sub(waited[k])
-    paid[k] = if finds { min(stayed[k] +% 1, payable) } else { 0 }
-    kept[k] = u16(finds & (stayed[k] >= payable))
-    length = if finds { waited[k] +% stayed[k] +% 2 } else { waited[k] }
+    paid[k] = if finds { min(stay[k], payable) } else { 0 }
+    kept[k] = u16(finds & (stay[k] > payable))
+    length = if finds { waited[k] +% stay[k] +% 1 } else { waited[k] }
     marks[k] = if is_present { tally.mark(length) } else { 0 }
   }
 

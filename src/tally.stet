@@ -20,32 +20,24 @@ pub fn Tally.new() -> Tally { Tally {} }
 // The row's value for a household whose month is `month`. Month 15 stands for any later one too.
 pub inline fn mark(month: u16) -> u16 { u16(1) << Int(min(month, 15)) }
 
-// Adds rows of marks, and leaves them overwritten.
-pub simd fn Tally.add(edit self, edit rows: [Row<u16>]) {
-  @added += rows.size
-  var count = rows.size
-  for edit stored in @counts[..@added.bit_width()] {
+// Adds the first `count` rows of marks, and leaves them all overwritten.
+pub simd fn Tally.add(edit self, edit rows: [Row<u16>; block], count: Size) {
+  @added += count
+  for edit row in rows[count..] { row = [0; width] }
+  for digit in 0..digits {
     // A digit and two rows add up to a new digit, and one row that's carried to the next.
-    var digit = stored
-    for at in 0..count / 2 {
+    var sum = @counts[digit]
+    for at in 0..max(block >> (digit + 1), 1) {
       var carry = [u16(0); width]
       for k in 0..width {
-        (digit[k], carry[k]) = added_bits(digit[k], rows[2 * at][k], rows[2 * at + 1][k])
+        second = if block >> digit > 1 { rows[2 * at + 1][k] } else { 0 }
+        (sum[k], carry[k]) = added_bits(sum[k], rows[2 * at][k], second)
       }
 
       rows[at] = carry
     }
 
-    if count % 2 == 1 {
-      var carry = [u16(0); width]
-      for k in 0..width {
-        (digit[k], carry[k]) = added_bits(digit[k], rows[count - 1][k], 0)
-      }
-
-      rows[count / 2] = carry
-    }
-
-    (stored, count) = (digit, count.ceil_div(2))
+    @counts[digit] = sum
   }
 }
 

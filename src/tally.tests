@@ -7,8 +7,8 @@ fn month_of(household: Int, lane: Int, spread: u8) -> u16 {
 fn expect_right_counts(sizes: [BlockSize], spread: u8) {
   var counted = Tally(), expected = [[u16(0); width]; 16], household = 0
   for size in sizes {
-    var rows = List.filled(size, [u16(0); width])
-    for edit row in rows {
+    var rows = [[u16(0xffff); width]; block]
+    for edit row in rows[..size] {
       for k in 0..width {
         month = month_of(household, k, spread)
         row[k] = mark(month)
@@ -18,7 +18,7 @@ fn expect_right_counts(sizes: [BlockSize], spread: u8) {
       household += 1
     }
 
-    counted.add(edit rows)
+    counted.add(edit rows, size)
   }
 
   for month in 0..16 { expect counted.count(month) == expected[month] }

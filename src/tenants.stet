@@ -31,18 +31,21 @@ simd fn follow_alike(edit books: Books, odds: Odds, entered: Program, first: Cou
 
   start = entered.first_month()
   var months = Months {}, leaving = Tally()
-  var stays = [[u16(0); width]; block], renewals = [[u16(0); width]; block]
+  var stays = [[u16(0); width]; block]
   for done in 0..count by block {
     size = min(count - done, block)
-    odds.months_stayed(first + done, edit stays[..size])
-    odds.months_to_renewal(first + done, edit renewals[..size])
-    months.add(u16(12 - start), edit stays[..size], renewals[..size])
-    leaving.add(edit stays[..size])
+    odds.months_housed(first + done, edit stays[..size])
+    odds.each_renewal(first + done, size, (at, renewal) => {
+      months.add(u16(12 - start), stays[at], renewal)
+      for k in 0..width { stays[at][k] = tally.mark(stays[at][k]) }
+    })
+
+    leaving.add(edit stays, size)
   }
 
   var housed = [u16(count); width], paid = [u16(0); width]
   for month in start..12 {
-    left = leaving.count(month - start)
+    left = leaving.count(month + 1 - start)
     for k in 0..width {
       books.held[month][k] = books.held[month][k] +% u32(housed[k])
     }
@@ -67,28 +70,14 @@ simd fn follow_alike(edit books: Books, odds: Odds, entered: Program, first: Cou
   }
 }
 
-// Adds a block of households, and turns each one's stay into its mark for a tally.
-inline fn Months.add(edit self, months_left: u16, edit stays: [Row<u16>], renewals: [Row<u16>]) {
-  require renewals.size == stays.size
-
-  var raised = @raised, stayers_raised = @stayers_raised, stayers_waits = @stayers_waits
-  for at, edit stay in stays {
-    for k in 0..width {
-      months = min(stay[k] +% 1, months_left).saturating_sub(renewals[at][k])
-      raised[k] = raised[k] +% months
-      is_staying = stay[k] >= months_left
-      stayers_raised[k] = if is_staying { stayers_raised[k] +% months } else { stayers_raised[k] }
-      stayers_waits[k] = if is_staying {
-        stayers_waits[k] +% renewals[at][k]
-      } else {
-        stayers_waits[k]
-      }
-
-      stay[k] = tally.mark(stay[k])
-    }
+inline fn Months.add(edit self, months_left: u16, stay: Row<u16>, renewal: Row<u16>) {
+  for k in 0..width {
+    raised = min(stay[k], months_left).saturating_sub(renewal[k])
+    is_stayer = stay[k] > months_left
+    @raised[k] = @raised[k] +% raised
+    @stayers_raised[k] = if is_stayer { @stayers_raised[k] +% raised } else { @stayers_raised[k] }
+    @stayers_waits[k] = if is_stayer { @stayers_waits[k] +% renewal[k] } else { @stayers_waits[k] }
   }
-
-  self = Months { raised, stayers_raised, stayers_waits }
 }
 
 // Half a cent is rounded up.

@@ -1,0 +1,130 @@
+// Finds how many months a household is housed, without comparing its luck with twelve months' odds.
+//
+// The months are a logarithm of the luck. At the usual rates of leaving a cubic is very close to
+// that, so each lane has one. Its height never falls as luck does, so trying it on the twelve odds
+// shows how near a whole month it has to be for an answer to be in doubt. A poor fit can't give a
+// wrong answer, only more doubt.
+import masks
+import ./chance { Chance }
+import ./odds { Row, width }
+
+// A height is a fraction of this many months.
+const span = 20
+
+pub type Curve {
+  least: Row<u16> = [0; width],  // Any lower luck is treated as this, which stays all year.
+  stretch: Row<u16> = [0; width],  // spreads the rest of the luck over 16 bits
+  terms: [Row<u16>; 4] = [[0; width]; 4],  // the constant first
+  doubt: Row<u16> = [0; width],  // the largest fraction of a month that's in doubt
+}
+
+// `stays` is the chance for one month, and row n of `staying` has the rough odds for n + 1.
+pub simd fn Curve.new(stays: Row<Chance>, staying: [Row<u16>; 12]) -> Curve {
+  var curve = Curve {}
+  for k in 0..width {
+    // Going on for half a month more keeps those who stay all year out of doubt.
+    half_month = max(staying[10][k].saturating_sub(staying[11][k]) / 2, 1)
+    curve.least[k] = max(staying[11][k].saturating_sub(half_month), 1)
+  }
+
+  for k in 0..width {
+    curve.stretch[k] = u16(0xffff / (0x1_0000 - i32(curve.least[k])))
+  }
+
+  for k in 0..width {
+    (curve.terms[1][k], curve.terms[2][k], curve.terms[3][k]) = fit(stays[k], curve.stretch[k])
+  }
+
+  curve.keep_from_wrapping()
+
+  // Lift the curve until no error is negative. The largest is then the doubt.
+  (lowest, _) = curve.errors(staying)
+  for k in 0..width {
+    curve.terms[0][k] = u16(((span - 1 - lowest[k]) / span).clamp(0, 0xffff))
+  }
+
+  curve.keep_from_wrapping()
+  (below, above) = curve.errors(staying)
+  for k in 0..width {
+    curve.doubt[k] = if below[k] < 0 { 0xffff } else { u16(above[k].clamp(0, 0xffff)) }
+  }
+
+  curve
+}
+
+// Lowers any term that would take a sum in `heights` past 16 bits. They're highest at `least`.
+inline fn Curve.keep_from_wrapping(edit self) {
+  var sum = [u16(0); width]
+  for power in reverse 0..4 {
+    for k in 0..width {
+      product = times(@stretched(@least[k], k), sum[k])
+      @terms[power][k] = min(@terms[power][k], 0xffff - product)
+      sum[k] = product + @terms[power][k]
+    }
+  }
+}
+
+// Returns the terms of the cubic that's right at 0, 4, 9 and 12 months, by Newton's differences.
+inline fn fit(stays: Chance, stretch: u16) -> (u16, u16, u16) {
+  monthly = F32(stays) / F32(chance.certain)
+  four = (monthly * monthly) * (monthly * monthly)
+  a = (1.0 - four) * F32(stretch)
+  b = (1.0 - four * four * monthly) * F32(stretch)
+  c = (1.0 - four * four * four) * F32(stretch)
+  slope = (9.0 / b - 4.0 / a) / (b - a)
+  bend = ((12.0 / c - 9.0 / b) / (c - b) - slope) / (c - a)
+  (
+    to_height(4.0 / a - slope * a + bend * a * b),
+    to_height(slope - bend * (a + b)),
+    to_height(bend),
+  )
+}
+
+inline fn to_height(months: F32) -> u16 {
+  u16((months * (65_536.0 / F32(span)) + 0.5).to_int_clamped(0, 0xffff))
+}
+
+// The least and the most that a month's odds come out above the month after it, which is the first
+// that a household with less luck is also housed for. They're in 65,536ths of a month.
+inline fn Curve.errors(self, staying: [Row<u16>; 12]) -> (Row<i32>, Row<i32>) {
+  var lowest = [i32.max_value(); width], highest = [i32.min_value(); width]
+  for month, row in staying {
+    heights = @heights(row)
+    for k in 0..width {
+      error = i32(heights[k]) * span - i32((month + 2) << 16)
+      (lowest[k], highest[k]) = (min(lowest[k], error), max(highest[k], error))
+    }
+  }
+
+  (lowest, highest)
+}
+
+// Returns the months for this rough luck, or none if they're in doubt in any lane. Any number over
+// twelve means that it outlasts a year.
+pub inline fn Curve.months(self, drawn: Row<u16>) -> Row<u16>? {
+  heights = @heights(drawn)
+  if masks.bitmask_x32(k => heights[k] *% span <= @doubt[k]) != 0 { return none }
+  var months = [u16(0); width]
+  for k in 0..width { months[k] = times(heights[k], span) }
+  months
+}
+
+inline fn Curve.heights(self, drawn: Row<u16>) -> Row<u16> {
+  var heights = [u16(0); width]
+  for k in 0..width {
+    x = @stretched(drawn[k], k)
+    square = times(x, @terms[3][k]) +% @terms[2][k]
+    linear = times(x, square) +% @terms[1][k]
+    heights[k] = times(x, linear) +% @terms[0][k]
+  }
+
+  heights
+}
+
+// This is (2^16 - luck) * stretch, which always fits.
+inline fn Curve.stretched(self, drawn: u16, lane: Int) -> u16 {
+  max(drawn, @least[lane]) *% (0 -% @stretch[lane])
+}
+
+// Multiplies by a fraction of 2^16.
+pub inline fn times(fraction: u16, n: u16) -> u16 { u16((u32(fraction) * u32(n)) >> 16) }

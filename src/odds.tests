@@ -1,0 +1,29 @@
+import ./samples
+
+// With this many households, each question meets luck that its top 16 bits don't settle.
+test "every answer is the one that all of the luck gives" {
+  var trials = [Trial(samples.riverside(), 1, 0); width]
+  for k in 0..width { trials[k] = Trial(samples.riverside(), 1, k) }
+  odds = Odds(trials)
+  var waits = [[u16(0); width]; block], stays = [[u16(0); width]; block]
+  for first in 0..3200 by block {
+    odds.months_waited(first, 24, edit waits)
+    odds.months_housed(first, edit stays)
+    odds.each_renewal(first, block, (at, renewals) => {
+      for k, trial in trials {
+        (key, household) = (trial.key, first + at)
+        expect renewals[k] == chance.pick(chance.luck(key, household, :when_renewed), 12)
+        expect waits[at][k]
+          == months_lasted(chance.luck(key, household, :when_found), trial.keeps_searching, 24)
+        expect min(stays[at][k], 13)
+          == 1 + months_lasted(chance.luck(key, household, :when_left), trial.stays, 12)
+      }
+    })
+  }
+}
+
+fn months_lasted(drawn: Luck, monthly: Chance, most: Int) -> Int {
+  var months = 0, odds = monthly
+  while months < most and drawn < odds { (months, odds) = (months + 1, chance.both(odds, monthly)) }
+  months
+}
