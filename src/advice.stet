@@ -1,6 +1,6 @@
 // Decides what to recommend. Plans are chosen on practice trials, and then each has to pass on a
 // run of trials that nothing has seen before.
-import ./lanes { Outcome }
+import ./fresh { Run }
 import ./program { Plan, Program }
 import ./risk { Limit }
 import ./search
@@ -18,13 +18,7 @@ pub data TooFewTrials {}
 const doubt_per_check = 0.01 / 4.0
 
 // How one plan did on its fresh trials.
-pub data Check {
-  plan: Plan,
-  first_trial: Size,
-  outcomes: List<Outcome>,
-  overspent: Size,
-  allowed: Size,
-}
+pub data Check { plan: Plan, first_trial: Size, run: Run, overspent: Size, allowed: Size }
 
 // If no plan met the limit, the check is of issuing nothing.
 pub type Advice = recommended(Check) | none_met(Check)
@@ -36,8 +30,8 @@ pub fn advise(entered: Program, settings: Settings) -> Advice {
   claim if succeeds and result is :recommended(check) { meets_limit(check, entered, settings) }
   claim if succeeds and result is :recommended(check) {
     check.first_trial >= settings.practice_count()
-      and check.outcomes
-        == Trials(entered, settings.seed, check.first_trial, settings.trials).run(check.plan)
+      and check.run
+        == fresh.run(entered, settings.seed, check.first_trial, settings.trials, check.plan)
   }
 
   claim if succeeds and result is :none_met(check) { check.plan == [0; 12] }
@@ -48,11 +42,11 @@ pub fn advise(entered: Program, settings: Settings) -> Advice {
 }
 
 spec fn meets_limit(check: Check, entered: Program, settings: Settings) -> Bool {
-  over = check.outcomes.count(
-    outcome => outcome.cost.spent > entered.budget.units
-      or outcome.cost.owed > (entered.next_year_budget else entered.budget).units
+  over = check.run.endings.count(
+    ending => ending.cost.spent > entered.budget.units
+      or ending.cost.owed > (entered.next_year_budget else entered.budget).units
   )
-  check.outcomes.size == settings.trials
+  check.run.endings.size == settings.trials
     and check.overspent == over
     and over * 10_000 <= settings.limit.units * settings.trials
 }
@@ -101,10 +95,10 @@ fn checked(
   // No practice trial is used to check a plan.
   proved require first_trial >= settings.practice_count()
 
-  outcomes = Trials(entered, settings.seed, first_trial, settings.trials).run(plan)
+  run = fresh.run(entered, settings.seed, first_trial, settings.trials, plan)
   budgets = risk.budgets(entered)
-  overspent = outcomes.count(outcome => outcome.cost.is_over(budgets))
-  Check { plan, first_trial, outcomes, overspent, allowed }
+  overspent = run.endings.count(ending => ending.cost.is_over(budgets))
+  Check { plan, first_trial, run, overspent, allowed }
 }
 
 // The allowance is the stricter test, but it comes from floats. The second is exact.

@@ -1,8 +1,10 @@
 // The advice, in words and tables.
+import parallel
+import sorted
 import unicode
 import ./advice { Advice, Check, Settings }
 import ./chance { Trial }
-import ./lanes { Outcome }
+import ./fresh { Ending }
 import ./ledger
 import ./program { Hundredths, Program, Usd }
 import ./risk { Cost }
@@ -21,19 +23,30 @@ pub fn text(entered: Program, settings: Settings, given: Advice) -> Text {
     :none_met(_) => none_met
   }
 
-  [opening, evidence(entered, settings, check), example_year(entered, settings, check)].join("\n")
+  budgets = risk.budgets(entered)
+  (spent, owed) = parallel.both_complete(
+    () => Spread(check.run.endings.map(ending => ending.cost.spent), budgets.spent),
+    () => Spread(check.run.endings.map(ending => ending.cost.owed), budgets.owed),
+  )
+
+  [
+    opening,
+    evidence(settings, check, spent, owed),
+    example_year(entered, settings, check, spent.middle),
+  ].join("\n")
 }
 
 fn recommendation(entered: Program, check: Check) -> Text {
+  trials = F64(check.run.endings.size)
   var rows: List<List<Text>> = [["Month", "Issue", "Average issued"]]
   for month in entered.first_month()..12 {
-    issued = average(check, outcome => Int(outcome.issued[month]))
+    issued = F64(check.run.issued[month]) / trials
     rows.push([month_name(entered, month), check.plan[month].with_commas(), tenths(issued)])
   }
 
-  issued = average(check, outcome => outcome.issued.sum(count => Int(count)))
+  issued = F64(check.run.issued.sum()) / trials
   rows.push(["Total", check.plan.sum().with_commas(), tenths(issued)])
-  move_ins = average(check, outcome => outcome.move_ins()) / F64(chance.certain)
+  move_ins = check.run.endings.sum(ending => F64(ending.move_ins)) / trials / F64(chance.certain)
   """
     Issue this many vouchers each month, or all the free ones if there are fewer.
     On average, {tenths(move_ins)} households move in with them.
@@ -42,14 +55,13 @@ fn recommendation(entered: Program, check: Check) -> Text {
     """
 }
 
-fn evidence(entered: Program, settings: Settings, check: Check) -> Text {
-  budgets = risk.budgets(entered)
+fn evidence(settings: Settings, check: Check, spent: Spread, owed: Spread) -> Text {
   share = Hundredths.from_ratio(check.overspent * 100, settings.trials, :up)
     else panic("it's at most 100")
   rows: List<List<Text>> = [
     ["", "Budget", "Middle trial", "95% are within", "Trials over"],
-    cost_row("Spent this year", check.outcomes.map(outcome => outcome.cost.spent), budgets.spent),
-    cost_row("Owed next year", check.outcomes.map(outcome => outcome.cost.owed), budgets.owed),
+    spent.row("Spent this year"),
+    owed.row("Owed next year"),
   ]
   """
     {check.overspent.with_commas()} of {settings.trials.with_commas()} fresh trials overspent ({share}%).
@@ -62,25 +74,40 @@ fn evidence(entered: Program, settings: Settings, check: Check) -> Text {
     """
 }
 
-fn cost_row(title: Str, take cents: List<Int>, budget: Int) -> List<Text> {
-  cents.sort_by_int(amount => amount)
-  [
-    title,
-    dollars(budget),
-    dollars(cents[cents.size / 2]),
-    dollars(cents[(cents.size * 95).ceil_div(100) - 1]),
-    cents.count(amount => amount > budget).with_commas(),
-  ]
+// How the trials compare with one budget. Amounts are in cents, and 95% are within `high`.
+data Spread { budget: Int, middle: Int, high: Int, trials_over: Size }
+
+fn Spread.new(take cents: List<Int>, budget: Int) -> Spread {
+  (half, most) = (cents.size / 2, (cents.size * 95).ceil_div(100) - 1)
+  sorted.select_nth(edit cents, half, (a, b) => a < b)
+  middle = cents[half]
+  sorted.select_nth(edit cents[half..], most - half, (a, b) => a < b)
+  Spread { budget, middle, high: cents[most], trials_over: cents.count(amount => amount > budget) }
+}
+
+fn Spread.row(self, title: Str) -> List<Text> {
+  [title, dollars(@budget), dollars(@middle), dollars(@high), @trials_over.with_commas()]
+}
+
+// Returns the trial that would be in the middle if they were sorted by spending, and then by
+// number.
+fn middle_trial(endings: [Ending], middle_spent: Int) -> Size {
+  var to_pass = endings.size / 2 - endings.count(ending => ending.cost.spent < middle_spent)
+  for at, ending in endings {
+    if ending.cost.spent != middle_spent { continue }
+    if to_pass == 0 { return at }
+    to_pass -= 1
+  }
+
+  panic("some trial spent the middle amount")
 }
 
 // Averages wouldn't add up to whole vouchers or cents, so this replays one real trial.
-fn example_year(entered: Program, settings: Settings, check: Check) -> Text {
-  var by_spending = List.filled_by(check.outcomes.size, at => at)
-  by_spending.sort_by_int(at => check.outcomes[at].cost.spent)
-  middle = by_spending[by_spending.size / 2]
+fn example_year(entered: Program, settings: Settings, check: Check, middle_spent: Int) -> Text {
+  middle = middle_trial(check.run.endings, middle_spent)
   year =
     ledger.follow(entered, Trial(entered, settings.seed, check.first_trial + middle), check.plan)
-  if (Cost { spent: year.spent, owed: year.owed }) != check.outcomes[middle].cost {
+  if (Cost { spent: year.spent, owed: year.owed }) != check.run.endings[middle].cost {
     panic("the ledger and the lanes disagree about a trial")
   }
 
@@ -94,10 +121,6 @@ fn example_year(entered: Program, settings: Settings, check: Check) -> Text {
 
   rows.push(["Total", "", "", "", "", dollars(year.spent)])
   "The trial with the middle spending, month by month:\n\n{columns(rows)}"
-}
-
-fn average(check: Check, measure: fn(Outcome) -> Int) -> F64 {
-  check.outcomes.sum(outcome => F64(measure(outcome))) / F64(check.outcomes.size)
 }
 
 fn columns(rows: [List<Text>]) -> Text {
