@@ -27,3 +27,9 @@ pub inline fn Books.hold(edit self, month: Month, count: Row<u16>, lengths: Tall
     }
   }
 }
+
+pub inline fn Books.fewest_held(self, month: Month) -> u32 {
+  var fewest = u32.max_value()
+  for k in 0..width { fewest = min(fewest, @held[month][k]) }
+  fewest
+}

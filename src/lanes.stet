@@ -18,7 +18,7 @@ pub data Outcome { cost: Cost, issued: [u32; 12], finds: Chance }
 // How many households are expected to move in with the plan's vouchers, times `chance.certain`.
 pub fn Outcome.move_ins(self) -> Int { @issued.sum(count => Int(count)) * Int(@finds) }
 
-pub type Batch { odds: Odds, before_plan: Books }
+pub data Batch { odds: Odds, before_plan: Books }
 
 // Lane k has the trial numbered `first_trial + k`.
 pub fn Batch.new(entered: Program, seed: u64, first_trial: Size) -> Batch {

@@ -86,7 +86,7 @@ pub inline fn Odds.months_waited(
   months_left: SearchMonths,
   edit answers: [Row<u16>],
 ) {
-  salted = salts(first, :when_found)
+  salted = salts<block>(first, :when_found)
   for at, edit drawn in answers { drawn = @rough_luck(salted[at]) }
   for at, edit months in answers {
     // The odds only fall, so the first that isn't outlasted is the only one that may be a tie.
@@ -108,10 +108,39 @@ pub inline fn Odds.months_waited(
   }
 }
 
+// The same, but with the shorter wait wherever there's doubt.
+pub inline fn Odds.least_months_waited<n>(
+  self,
+  first: Household,
+  months_left: SearchMonths,
+  edit answers: [Row<u16>; n],
+) {
+  var drawn = [[u16(0); width]; n]
+  @rough_luck_of(first, :when_found, edit drawn)
+  answers = [[0; width]; n]
+  for row in @rough_searching[..months_left] {
+    for at in 0..n {
+      for k in 0..width {
+        answers[at][k] = answers[at][k] +% u16(drawn[at][k] < row[k])
+      }
+    }
+  }
+}
+
+pub inline fn Odds.rough_luck_of<n>(
+  self,
+  first: Household,
+  question: Question,
+  edit answers: [Row<u16>; n],
+) {
+  salted = salts<n>(first, question)
+  for at in 0..n { answers[at] = @rough_luck(salted[at]) }
+}
+
 // How many months each household is housed for. Any number over twelve means that it outlasts a
 // year.
 pub inline fn Odds.months_housed(self, first: Household, edit answers: [Row<u16>]) {
-  salted = salts(first, :when_left)
+  salted = salts<block>(first, :when_left)
   for at, edit drawn in answers { drawn = @rough_luck(salted[at]) }
   for at, edit months in answers {
     if @stay_curve.months(months) is some(sure) {
@@ -127,7 +156,7 @@ pub inline fn Odds.months_housed(self, first: Household, edit answers: [Row<u16>
 // Passes `visit` each household's place in the block, and how many months pass before the lease
 // that it already has is renewed.
 pub inline fn Odds.each_renewal(self, first: Household, count: Size, visit: fn(Int, Row<u16>)) {
-  salted = salts(first, :when_renewed)
+  salted = salts<block>(first, :when_renewed)
   for at in 0..count {
     rough = @rough_luck(salted[at])
     var months = [u16(0); width]
@@ -151,7 +180,7 @@ pub inline fn Odds.rents_asked(
   range: program.PaymentRange,
   edit answers: [Quarters<F64>],
 ) {
-  salted = salts(first, :what_rent)
+  salted = salts<block>(first, :what_rent)
   choices = u32(range.high.units - range.low.units + 1)
   offset = F64(range.low.units) - no_fraction
   for at, edit cents in answers {
@@ -168,9 +197,9 @@ pub inline fn Odds.rents_asked(
 // A float of this size has no bits left for a fraction, and its lowest ones count whole numbers.
 pub const no_fraction = F64(1 << 52)
 
-inline fn salts(first: Household, question: Question) -> [u32; block] {
-  var salted = [u32(0); block]
-  for at in 0..block { salted[at] = chance.salt(u32(first) + u32(at), question) }
+inline fn salts<n>(first: Household, question: Question) -> [u32; n] {
+  var salted = [u32(0); n]
+  for at in 0..n { salted[at] = chance.salt(u32(first) + u32(at), question) }
   salted
 }
 

@@ -1,0 +1,62 @@
+import ./lanes { Batch }
+import ./samples { Few, Sketch }
+
+// Gives each lane the budgets that the plan overspends by a cent, first this year's and then next
+// year's, and returns the strains.
+fn strains_a_cent_over(entered: Program, seed: u64, plan: Plan) -> List<F32> {
+  batch = Batch(entered, seed, 0)
+  outcomes = batch.run(entered, plan)
+  budgets = risk.budgets(entered)
+  var strains = List<F32>()
+  for is_this_year in [true, false] {
+    var books = copy batch.before_plan
+    for k, outcome in outcomes {
+      (spent, owed) = (outcome.cost.spent - books.spent[k], outcome.cost.owed - books.owed[k])
+      books.spent[k] = if is_this_year { budgets.spent - spent + 1 } else { -(1 << 60) }
+      books.owed[k] = if is_this_year { -(1 << 60) } else { budgets.owed - owed + 1 }
+    }
+
+    strains.extend(Ceilings(batch.odds, entered, books).strains(entered, books, plan))
+  }
+
+  strains
+}
+
+test "a plan that's a cent over either budget is never cleared" (
+  sketch: Sketch,
+  seed: u64,
+  counts: [Few; 12],
+  more_vouchers: u8,
+) {
+  small = sketch.program()
+  entered = Program {
+    ..small,
+    vouchers: small.vouchers + more_vouchers,
+    most_issued_per_month: small.most_issued_per_month.map(pace => program.Count(pace * 5)),
+  }
+
+  var plan: Plan = [0; 12]
+  for month in sketch.first_month..12 { plan[month] = min(counts[month] * 4, entered.pace()) }
+  expect strains_a_cent_over(entered, seed, plan).all(strain => strain > 1.0)
+}
+
+test "nor is one with nothing left to chance, whose ceiling has the least to spare" {
+  cents = each(1, 3, 367, 100_001, program.max_payment_cents)
+  entered = Program {
+    ..samples.clockwork_from(each(0, 10)),
+    vouchers: 48,
+    search_months: 1,
+    new_payment: samples.payments(cents, cents),
+    percent_rent_increase: samples.exactly(each(0, 50, 100)),
+  }
+
+  var plan: Plan = [0; 12]
+  plan[entered.first_month()] = each(17, 48)
+  expect strains_a_cent_over(entered, 1, plan).all(strain => strain > 1.0)
+}
+
+test "a large plan's ceilings are within a fifth of what it costs" {
+  entered = Program { ..samples.riverside(), vouchers: 3000, most_issued_per_month: 400 }
+  plan: Plan = [0, 0, 40, 400, 400, 400, 400, 400, 58, 0, 0, 0]
+  expect strains_a_cent_over(entered, 1, plan).all(strain => 1.0 < strain < 1.2)
+}
