@@ -1,10 +1,10 @@
 // Decides what to recommend. Plans are chosen on practice trials, and then each has to pass on a
 // run of trials that nothing has seen before.
 import ./fresh { Run }
+import ./practice as practice_trials { Practice }
 import ./program { Plan, Program }
 import ./risk { Limit }
 import ./search
-import ./trials { Trials }
 
 pub type TrialCount = Int where 1000 <= it <= 1_000_000
 
@@ -56,14 +56,14 @@ fn proposals(entered: Program, settings: Settings, allowed: Size) -> List<Plan> 
   claim result.size <= 3
 
   // The search never sees a fresh trial.
-  claim before Trials.new(_, _, first, count) { first + count <= settings.practice_count() }
+  claim before Practice.new(_, _, first, count) { first + count <= settings.practice_count() }
 
-  practice = Trials(entered, settings.seed, 0, settings.practice_count())
+  var practice = Practice(entered, settings.seed, 0, settings.practice_count())
 
   // Aim far enough below what the fresh trials allow that the first plan usually passes.
   aim = risk.allowance(practice.count, F64(allowed) / F64(settings.trials), 0.05) else 0
-  best = search.best_plan(practice, aim)
-  safer = search.stopped_in_time(practice, aim / 2, best)
+  best = search.best_plan(edit practice, aim)
+  (safer, _) = practice.stopping(aim / 2, best)
   var plans = List<Plan>()
   for plan in [best, safer, program.stopped_after(safer, safer.sum() / 2)] {
     if plan.sum() > 0 { plans.push_unique(plan) }

@@ -1,6 +1,6 @@
 // What each lane's trial has cost so far, and how many of its vouchers are in use.
 import ./odds { Row, width }
-import ./program { Month }
+import ./program { Month, Plan, Program }
 import ./risk { Cost }
 import ./tally { Tally }
 
@@ -32,4 +32,26 @@ pub inline fn Books.fewest_held(self, month: Month) -> u32 {
   var fewest = u32.max_value()
   for k in 0..width { fewest = min(fewest, @held[month][k]) }
   fewest
+}
+
+// Whether every lane has free vouchers for a whole plan, even if none of the plan's own come back.
+pub simd fn Books.has_vouchers_for(self, entered: Program, plan: Plan) -> Bool {
+  var issued = 0
+  for month, count in plan[..] {
+    issued += count
+    if count > 0 and issued > @free_in_every_lane(entered, month) { return false }
+  }
+
+  true
+}
+
+pub inline fn Books.free_in_every_lane(self, entered: Program, month: Month) -> Int {
+  var most_held = u32(0)
+  for k in 0..width { most_held = max(most_held, @held[month][k]) }
+  entered.vouchers - Int(most_held)
+}
+
+pub fn Books.copy_lane(edit self, lane: Int, from: Books, from_lane: Int) {
+  (@spent[lane], @owed[lane]) = (from.spent[from_lane], from.owed[from_lane])
+  for month in 0..12 { @held[month][lane] = from.held[month][from_lane] }
 }

@@ -4,7 +4,7 @@ import ./samples { Few, Sketch }
 // Gives each lane the budgets that the plan overspends by a cent, first this year's and then next
 // year's, and returns the strains.
 fn strains_a_cent_over(entered: Program, seed: u64, plan: Plan) -> List<F32> {
-  batch = Batch(entered, seed, 0)
+  batch = Batch(entered, lanes.numbered_trials(entered, seed, 0))
   outcomes = batch.run(entered, plan)
   budgets = risk.budgets(entered)
   var strains = List<F32>()

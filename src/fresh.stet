@@ -19,7 +19,8 @@ pub fn run(entered: Program, seed: u64, first: Size, count: Size, plan: Plan) ->
   var endings = List.filled(count, Ending { cost: Cost { spent: 0, owed: 0 }, move_ins: 0 })
   var by_batch = List.filled(count.ceil_div(width), [u32(0); 12])
   parallel.each_index(by_batch.size, at => {
-    outcomes = Batch(entered, seed, first + at * width).run(entered, plan)
+    outcomes =
+      Batch(entered, lanes.numbered_trials(entered, seed, first + at * width)).run(entered, plan)
 
     // The last batch may have spare lanes, whose answers are dropped.
     for k, edit ending in endings.chunk_up_to(at, width) {

@@ -6,7 +6,7 @@
 // Households that were there before the plan are followed once, and shared by every plan.
 import ./books as lane_books { Books }
 import ./chance { Chance, Trial }
-import ./odds as lane_odds { Odds, width }
+import ./odds as lane_odds { Odds, Row, width }
 import ./program { Count, Month, Plan, Program }
 import ./risk { Cost }
 import ./searchers { Group }
@@ -20,11 +20,14 @@ pub fn Outcome.move_ins(self) -> Int { @issued.sum(count => Int(count)) * Int(@f
 
 pub data Batch { odds: Odds, before_plan: Books }
 
-// Lane k has the trial numbered `first_trial + k`.
-pub fn Batch.new(entered: Program, seed: u64, first_trial: Size) -> Batch {
+// Lane k has the trial numbered `first + k`.
+pub fn numbered_trials(entered: Program, seed: u64, first: Size) -> Row<Trial> {
   var trials = [Trial { key: 0, finds: 0, keeps_searching: 0, stays: 0, increase: 0 }; width]
-  for k in 0..width { trials[k] = Trial(entered, seed, first_trial + k) }
+  for k in 0..width { trials[k] = Trial(entered, seed, first + k) }
+  trials
+}
 
+pub fn Batch.new(entered: Program, trials: Row<Trial>) -> Batch {
   odds = Odds(trials)
   var books = Books { spent: [entered.spent_so_far.units; width] }
   tenants.follow(edit books, odds, entered)

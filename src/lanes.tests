@@ -2,7 +2,7 @@ import ./ledger
 import ./samples { Few, Sketch, exactly }
 
 fn expect_same_as_ledger(entered: Program, seed: u64, plan: Plan) {
-  for k, outcome in Batch(entered, seed, 0).run(entered, plan) {
+  for k, outcome in Batch(entered, numbered_trials(entered, seed, 0)).run(entered, plan) {
     trial = Trial(entered, seed, k)
     year = ledger.follow(entered, trial, plan)
     expect outcome.finds == trial.finds

@@ -5,22 +5,8 @@
 // had less time to move out. So for a given total, the best months tend to be next to each other,
 // and the search tries plans that start in some month, go at full pace, and stop. Then it tops up
 // the best of them, in any month that has room.
-import ./lanes { Outcome }
+import ./practice as practice_trials { Candidate, Practice, Stop }
 import ./program { Month, Plan }
-import ./risk
-import ./trials { Trials }
-
-// `move_ins` is the expected number, times the number of trials and `chance.certain`. It's exact,
-// so plans that issue the same number of vouchers tie.
-data Candidate { plan: Plan, move_ins: i128 }
-
-// Of two plans that house as many, the one that does it sooner is better.
-fn Candidate.beats(self, other: Candidate) -> Bool {
-  (@move_ins, @plan[..]) > (other.move_ins, other.plan[..])
-}
-
-// What keeps a plan from going on for one more voucher.
-type Stop = this_years_budget | next_years_budget | year_end
 
 // A plan that passes up the first `delay` vouchers that staff could issue, and stops when it must.
 // If it couldn't be the best, its candidate supposes that there's always a free voucher.
@@ -47,78 +33,75 @@ fn Gap.may_peak(self, best: Candidate) -> Bool {
 // matters.
 const thorough_effort = 10_000
 
-type Search {
-  practice: read Trials,
-  allowed: Size,
-  voucher_move_ins: i128,  // what one voucher adds to `move_ins`, if every trial issues it
-  best: Candidate = Candidate { plan: [0; 12], move_ins: 0 },
-}
+type Search { allowed: Size, best: Candidate = Candidate { plan: [0; 12], move_ins: 0 } }
 
 // Returns the best plan found that overspends in at most `allowed` of the trials. That's the plan
 // that issues nothing if there's no other, even if it overspends in more.
-pub fn best_plan(practice: Trials, allowed: Size) -> Plan {
+pub fn best_plan(edit practice: Practice, allowed: Size) -> Plan {
   require allowed < practice.count
 
-  voucher_move_ins = practice.run([0; 12]).sum(outcome => Int(outcome.finds))
-  var search = Search { practice, allowed, voucher_move_ins }
-  search.try_starts()
-  search.top_up()
+  var search = Search { allowed }
+  search.try_starts(edit practice)
+  search.top_up(edit practice)
   search.best.plan
 }
 
 // Starts at full pace in each month, and then halves the gaps that may hold a better start.
-fn Search.try_starts(edit self) {
+fn Search.try_starts(edit self, edit practice: Practice) {
   var starts = List<Start>()
-  for later in 0..12 - @practice.entered.first_month() {
-    starts.push(@try_start(later * @practice.entered.pace()))
+  for later in 0..12 - practice.entered.first_month() {
+    starts.push(@try_start(edit practice, later * practice.entered.pace()))
   }
 
   loop {
     gaps = List.filled_by(starts.size - 1, at => Gap { sooner: starts[at], later: starts[at + 1] })
-    next = @next_gap(gaps) else return
-    starts.insert(next + 1, @try_start((gaps[next].sooner.delay + gaps[next].later.delay) / 2))
+    next = @next_gap(practice, gaps) else return
+    starts.insert(
+      next + 1,
+      @try_start(edit practice, (gaps[next].sooner.delay + gaps[next].later.delay) / 2),
+    )
   }
 }
 
-fn Search.next_gap(self, gaps: [Gap]) -> Int? {
+fn Search.next_gap(self, practice: Practice, gaps: [Gap]) -> Int? {
   peak = gaps.find_where(gap => not gap.is_settled() and gap.may_peak(@best))
   if peak is not none or gaps.size * @best.plan.sum() >= thorough_effort { return peak }
-  gaps.find_where(gap => not gap.is_settled() and @most_move_ins(gap) >= @best.move_ins)
+  gaps.find_where(gap => not gap.is_settled() and gap.most_move_ins(practice) >= @best.move_ins)
 }
 
 // Adding a voucher at a plan's start can't let it stop any later.
-fn Search.most_move_ins(self, gap: Gap) -> i128 {
-  gap.later.candidate.move_ins + @voucher_move_ins * (gap.later.delay - gap.sooner.delay - 1)
+fn Gap.most_move_ins(self, practice: Practice) -> i128 {
+  @later.candidate.move_ins + practice.voucher_move_ins * (@later.delay - @sooner.delay - 1)
 }
 
-fn Search.try_start(edit self, delay: Size) -> Start {
+fn Search.try_start(edit self, edit practice: Practice, delay: Size) -> Start {
   var unstopped: Plan = [0; 12]
-  for month in @practice.entered.first_month()..12 { unstopped[month] = @practice.entered.pace() }
+  for month in practice.entered.first_month()..12 { unstopped[month] = practice.entered.pace() }
   for month, passed_up in program.stopped_after(unstopped, delay) { unstopped[month] -= passed_up }
 
   // Few starts get further than the best has, and a short plan is quicker to try.
   short = program.stopped_after(unstopped, @best.plan.sum() + 1)
-  var stopped = stopping(@practice, @allowed, short)
+  var stopped = practice.stopping(@allowed, short)
   if stopped.1 is :year_end and short != unstopped {
-    stopped = stopping(@practice, @allowed, unstopped)
+    stopped = practice.stopping(@allowed, unstopped)
   }
 
   (plan, stop) = stopped
-  at_most = Candidate { plan, move_ins: @voucher_move_ins * plan.sum() }
-  candidate = if at_most.beats(@best) { scored(@practice.run(plan)) } else { at_most }
+  at_most = Candidate { plan, move_ins: practice.voucher_move_ins * plan.sum() }
+  candidate = if at_most.beats(@best) { practice.scored(plan) } else { at_most }
   _ = @keep_if_best(candidate)
   Start { delay, candidate, stop }
 }
 
 // Adds vouchers, soonest first, until no month is the better for one more. The step doubles while
 // they fit, since there may be room for very many.
-fn Search.top_up(edit self) {
+fn Search.top_up(edit self, edit practice: Practice) {
   loop {
     before = @best
-    for month in @practice.entered.first_month()..12 {
+    for month in practice.entered.first_month()..12 {
       var step = 1
       while step > 0 {
-        step = if @try_adding(month, step) { step * 2 } else { step / 2 }
+        step = if @try_adding(edit practice, month, step) { step * 2 } else { step / 2 }
       }
     }
 
@@ -127,46 +110,15 @@ fn Search.top_up(edit self) {
 }
 
 // Returns whether that made a better plan.
-fn Search.try_adding(edit self, month: Month, count: Size) -> Bool {
-  if @best.plan[month] + count > @practice.entered.pace() { return false }
+fn Search.try_adding(edit self, edit practice: Practice, month: Month, count: Size) -> Bool {
+  if @best.plan[month] + count > practice.entered.pace() { return false }
   var plan = copy @best.plan
   plan[month] += count
-  outcomes = @practice.run(plan)
-  budgets = risk.budgets(@practice.entered)
-  overspent = outcomes.count(outcome => outcome.cost.is_over(budgets))
-  overspent <= @allowed and @keep_if_best(scored(outcomes))
+  practice.stopping(@allowed, plan).1 is :year_end and @keep_if_best(practice.scored(plan))
 }
 
 fn Search.keep_if_best(edit self, candidate: Candidate) -> Bool {
   is_best = candidate.beats(@best)
   if is_best { @best = candidate }
   is_best
-}
-
-// Stops a plan as late as it can while overspending in at most `allowed` of the trials.
-pub fn stopped_in_time(practice: Trials, allowed: Size, plan: Plan) -> Plan {
-  require allowed < practice.count
-
-  stopping(practice, allowed, plan).0
-}
-
-// Also says why it stops, which is the budget that more of the overspent trials would be over.
-fn stopping(practice: Trials, allowed: Size, plan: Plan) -> (Plan, Stop) {
-  var points = practice.breaking_points(plan)
-  points.sort_by_int(point => point.count)
-  if points[allowed].count > plan.sum() { return (plan, :year_end) }
-  is_this_year = points[..allowed + 1].count(point => point.only_this_year) * 2 > allowed
-  stop: Stop = if is_this_year { :this_years_budget } else { :next_years_budget }
-  (program.stopped_after(plan, max(points[allowed].count - 1, 0)), stop)
-}
-
-// Also lowers each month's number to the most that any trial had free vouchers for.
-fn scored(outcomes: [Outcome]) -> Candidate {
-  var most: Plan = [0; 12], move_ins: i128 = 0
-  for outcome in outcomes {
-    for month, count in outcome.issued { most[month] = max(most[month], Int(count)) }
-    move_ins += outcome.move_ins()
-  }
-
-  Candidate { plan: most, move_ins }
 }

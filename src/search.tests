@@ -1,8 +1,15 @@
+import ./plain { Trials }
 import ./program { Amount, Program }
 import ./risk
 import ./samples { Few, Sketch, Squeeze, clockwork }
 
-fn best_for(entered: Program) -> Plan { best_plan(Trials(entered, 1, 0, 16), 0) }
+// The search runs on the real practice trials, and the plain ones judge what it finds.
+fn best_on(entered: Program, seed: u64, count: Size, allowed: Size) -> Plan {
+  var practice = Practice(entered, seed, 0, count)
+  best_plan(edit practice, allowed)
+}
+
+fn best_for(entered: Program) -> Plan { best_on(entered, 1, 16, 0) }
 
 fn overspent(practice: Trials, plan: Plan) -> Size {
   practice.run(plan).count(outcome => outcome.cost.is_over(risk.budgets(practice.entered)))
@@ -37,7 +44,7 @@ test "a plan keeps to the pace, the months left and the allowance" (
 ) {
   entered = samples.with_tight_budgets(sketch.program(), [affordable / 4; 12])
   practice = Trials(entered, 0, 0, 16)
-  plan = best_plan(practice, allowed)
+  plan = best_on(entered, 0, 16, allowed)
   expect plan.all(count => count <= entered.pace())
   expect plan[..entered.first_month()].sum() == 0
   expect overspent(practice, plan) <= allowed or plan.sum() == 0
@@ -60,7 +67,7 @@ test "no plan at all houses more, when nothing is left to chance" {
     if overspent(practice, plan) == 0 { most = max(most, plan.sum()) }
   }
 
-  expect best_plan(practice, 0).sum() == most
+  expect best_on(entered, 1, 1, 0).sum() == most
 }
 
 test "a voucher that fits only in an earlier month is issued then" {
@@ -111,7 +118,7 @@ fn expect_no_start_beats(practice: Trials, allowed: Size, plan: Plan) {
   for month in reverse practice.entered.first_month()..12 {
     for count in 0..=practice.entered.pace() {
       unstopped[month] = count
-      expect merit(practice, stopped_in_time(practice, allowed, unstopped)) <= found
+      expect merit(practice, practice.stopping(allowed, unstopped).0) <= found
     }
   }
 }
@@ -124,7 +131,7 @@ test "no other start houses more, or as many sooner, when nothing is left to cha
   set_time_limit(120s)
   entered = squeeze.applied_to(samples.without_chance(sketch.program(), everyone_leaves))
   practice = Trials(entered, 0, 0, 1)
-  expect_no_start_beats(practice, 0, best_plan(practice, 0))
+  expect_no_start_beats(practice, 0, best_on(entered, 0, 1, 0))
 }
 
 type SlowPace = Int where 1 <= it <= 8
@@ -138,5 +145,5 @@ test "no other start houses more, or as many sooner, in a small program with vou
   set_time_limit(120s)
   entered = Program { ..sketch.program(), vouchers: 200, most_issued_per_month: pace }
   practice = Trials(squeeze.applied_to(entered), 0, 0, 16)
-  expect_no_start_beats(practice, allowed, best_plan(practice, allowed))
+  expect_no_start_beats(practice, allowed, best_on(practice.entered, 0, 16, allowed))
 }

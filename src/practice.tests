@@ -1,0 +1,77 @@
+import ./ledger
+import ./plain { Trials }
+import ./risk
+import ./samples { Few, Sketch, Squeeze }
+
+test "each trial is the one with its number, even in a batch that's partly filled" {
+  entered = samples.riverside()
+  outcomes = Trials(entered, 9, 100, 19).run([5; 12])
+  expect outcomes.size == 19
+  for at, outcome in outcomes {
+    expect outcome.cost.spent == ledger.follow(entered, Trial(entered, 9, 100 + at), [5; 12]).spent
+  }
+}
+
+test "a plan overspends just when it goes on to its breaking point" (
+  sketch: Sketch,
+  counts: [Few; 12],
+  affordable: Few,
+) {
+  var plan: Plan = [0; 12]
+  for month in sketch.first_month..12 { plan[month] = counts[month] / 2 }
+  entered = samples.with_tight_budgets(sketch.program(), program.stopped_after(plan, affordable))
+  trials = Trials(entered, 0, 0, 16)
+  points = trials.breaking_points(plan)
+  for count in 0..=plan.sum() {
+    outcomes = trials.run(program.stopped_after(plan, count))
+    expect outcomes.map(outcome => outcome.cost.is_over(risk.budgets(entered)))
+      == points.map(point => point.count <= count)
+    for at, point in points {
+      if point.count == count {
+        expect point.only_this_year == (outcomes[at].cost.owed <= entered.next_budget().units)
+      }
+    }
+  }
+}
+
+// The plans are asked about in turn, so later ones meet what earlier ones left behind.
+fn expect_same_as_plain(entered: Program, count: Size, asked: [(Size, Plan)]) -> Practice {
+  var practice = Practice(entered, 3, 7, count)
+  trials = Trials(entered, 3, 7, count)
+  expect practice.voucher_move_ins == trials.run([0; 12]).sum(outcome => Int(outcome.finds))
+  for (allowed, plan) in asked {
+    expect practice.stopping(allowed, plan) == trials.stopping(allowed, plan)
+    expect practice.scored(plan) == trials.scored(plan)
+  }
+
+  practice
+}
+
+test "watching some trials gives the answers that following them all does" (
+  sketch: Sketch,
+  squeeze: Squeeze,
+  more_vouchers: u8,
+  questions: [(Few, [Few; 12]); 3],
+) {
+  set_time_limit(120s)
+  small = sketch.program()
+  entered = squeeze.applied_to(Program { ..small, vouchers: small.vouchers + more_vouchers })
+  asked = questions.map(((allowed, counts)) => {
+    var plan: Plan = [0; 12]
+    for month in sketch.first_month..12 { plan[month] = min(counts[month], entered.pace()) }
+    (Size(allowed), plan)
+  })
+
+  _ = expect_same_as_plain(entered, 300, asked)
+}
+
+test "so it does in the example, where most trials are never watched" {
+  practice = expect_same_as_plain(samples.riverside(), 2000, [
+    (80, [20; 12]),
+    (80, [0, 0, 13, 20, 20, 20, 20, 20, 20, 20, 20, 20]),
+    (40, [0, 0, 0, 0, 0, 1, 20, 20, 20, 20, 20, 20]),
+    (80, [0, 0, 0, 0, 0, 0, 0, 0, 0, 0, 0, 20]),
+  ])
+
+  expect practice.watched.sum(batch => batch.places.size) < practice.count / 2
+}
