@@ -99,9 +99,14 @@ inline fn Broken.is_before(self, other: Broken) -> Bool {
 }
 
 // Leaves out the first `skipped` watched batches.
-fn Practice.broken_trials(self, skipped: Size, plan: Plan) -> List<Broken> {
-  batches = @watched[skipped..]
-  points = parallel.map(batches, batch => batch.breaking_points(@entered, plan))
+fn Practice.broken_trials(edit self, skipped: Size, plan: Plan) -> List<Broken> {
+  edit batches = @watched[skipped..]
+  entered = @entered
+  var points = List.filled(batches.size, [BreakingPoint { count: 0, only_this_year: false }; width])
+  parallel.each_index(batches.size, at => {
+    points[at] = batches[at].breaking_points(entered, plan)
+  })
+
   var broken = List<Broken>()
   total = plan.sum()
   for at, batch in batches {

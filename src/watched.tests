@@ -1,0 +1,53 @@
+import ./samples { Few, Sketch }
+
+// The plans are asked about in turn, so later ones meet the stretches that earlier ones left.
+fn expect_same_as_batch(entered: Program, plans: [Plan]) -> Watched {
+  batch = Batch(entered, lanes.numbered_trials(entered, 1, 0))
+  var watched = Watched([], batch)
+  for plan in plans {
+    expect watched.breaking_points(entered, plan) == batch.breaking_points(entered, plan)
+  }
+
+  watched
+}
+
+// A month has up to three stretches here, and eight parts or more are its full pace.
+test "remembered stretches give the points that following every household does" (
+  sketch: Sketch,
+  pace: u8,
+  more_vouchers: Few,
+  parts: [[Few; 12]; 3],
+  affordable: Few,
+) {
+  set_time_limit(120s)
+  small = sketch.program()
+  most = Int(pace) * 2 / 3
+  roomy = Program {
+    ..small,
+    vouchers: small.vouchers + more_vouchers * most,
+    most_issued_per_month: most,
+  }
+
+  plans = parts.map(counts => {
+    var plan: Plan = [0; 12]
+    for month in sketch.first_month..12 { plan[month] = min(counts[month], 8) * roomy.pace() / 8 }
+    plan
+  })
+
+  tight = program.stopped_after(plans[0], plans[0].sum() * affordable / 12)
+  _ = expect_same_as_batch(samples.with_tight_budgets(roomy, tight), plans + plans[..1])
+}
+
+test "so they do for plans like a search's, with a month's last stretch cut short by the pace" {
+  roomy = Program { ..samples.riverside(), vouchers: 1500, most_issued_per_month: 150 }
+  best: Plan = [0, 0, 40, 150, 150, 150, 58, 0, 0, 0, 0, 0]
+  watched = expect_same_as_batch(samples.with_tight_budgets(roomy, best), [
+    [150; 12],
+    [0, 0, 0, 150, 150, 150, 150, 150, 0, 0, 0, 0],
+    best,
+    [0, 0, 64, 150, 150, 150, 128, 0, 0, 0, 0, 0],
+    [0, 1, 129, 149, 150, 150, 65, 0, 0, 0, 0, 1],
+  ])
+
+  expect watched.known[3].size == 3
+}
