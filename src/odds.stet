@@ -23,6 +23,9 @@ pub type Quarters<T> = [[T; width / 4]; 4]
 // The most households in a block.
 pub const block = 64
 
+// The most in a block of rents, whose rows are four times as large.
+pub const rent_block = 16
+
 // Row n of a table has the odds of outlasting n + 1 months.
 pub type Odds {
   pub readonly increases: Row<Increase>,
@@ -180,7 +183,7 @@ pub inline fn Odds.rents_asked(
   range: program.PaymentRange,
   edit answers: [Quarters<F64>],
 ) {
-  salted = salts<block>(first, :what_rent)
+  salted = salts<rent_block>(first, :what_rent)
   choices = u32(range.high.units - range.low.units + 1)
   offset = F64(range.low.units) - no_fraction
   for at, edit cents in answers {

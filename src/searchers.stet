@@ -1,7 +1,7 @@
 // Households that search for an apartment, in every lane.
 import ./books as lane_books { Books }
 import ./chance { Household }
-import ./odds as lane_odds { Odds, Row, block, width }
+import ./odds as lane_odds { Odds, Row, block, rent_block, width }
 import ./payments as new_leases { Affordable, Payments, Terms }
 import ./program { Month, Program, SearchMonths }
 import ./risk
@@ -33,23 +33,30 @@ inline fn follow_each(
   group: Group,
   after_each: fn(Payments),
 ) {
-  largest = Int(group.sizes.max() else panic("there are lanes"))
+  var largest = 0
+  for k in 0..width { largest = max(largest, Int(group.sizes[k])) }
+  if largest == 0 { return }
+
   var payments = Payments(odds.increases, group.month + 1 - entered.first_month())
   var waits = [[u16(0); width]; block], stays = [[u16(0); width]; block]
-  var asked = [[[0.0; width / 4]; 4]; block]
+  var asked = [[[0.0; width / 4]; 4]; rent_block]
   for first in 0..largest by tally.capacity {
     var lengths = Tally()
     for done in first..min(first + tally.capacity, largest) by block {
       size = min(largest - done, block)
       odds.months_waited(group.first + done, group.months_left, edit waits[..size])
       odds.months_housed(group.first + done, edit stays[..size])
-      odds.rents_asked(group.first + done, entered.new_payment, edit asked[..size])
       present = group.sizes_after(done, block)
-      for at, edit stay in stays[..size] {
-        (terms, length) = group.terms(waits[at], stay, u16.wrap(at), present)
-        payments.add(asked[at], terms)
-        after_each(payments)
-        stay = length
+      for from in 0..size by rent_block {
+        edit rents = asked[..min(size - from, rent_block)]
+        odds.rents_asked(group.first + done + from, entered.new_payment, edit rents)
+        for nth, rent in rents {
+          at = from + nth
+          (terms, length) = group.terms(waits[at], stays[at], u16.wrap(at), present)
+          payments.add(rent, terms)
+          after_each(payments)
+          stays[at] = length
+        }
       }
 
       lengths.add(edit stays, size)

@@ -70,13 +70,24 @@ simd fn follow_alike(edit books: Books, odds: Odds, entered: Program, first: Cou
   }
 }
 
+// No total reaches 2^16. Two are written as saturating since that takes one instruction under an
+// `if`, where a plain sum takes two.
 inline fn Months.add(edit self, months_left: u16, stay: Row<u16>, renewal: Row<u16>) {
   for k in 0..width {
     raised = min(stay[k], months_left).saturating_sub(renewal[k])
     is_stayer = stay[k] > months_left
     @raised[k] = @raised[k] +% raised
-    @stayers_raised[k] = if is_stayer { @stayers_raised[k] +% raised } else { @stayers_raised[k] }
-    @stayers_waits[k] = if is_stayer { @stayers_waits[k] +% renewal[k] } else { @stayers_waits[k] }
+    @stayers_raised[k] = if is_stayer {
+      @stayers_raised[k].saturating_add(raised)
+    } else {
+      @stayers_raised[k]
+    }
+
+    @stayers_waits[k] = if is_stayer {
+      @stayers_waits[k].saturating_add(renewal[k])
+    } else {
+      @stayers_waits[k]
+    }
   }
 }
 
