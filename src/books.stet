@@ -7,7 +7,7 @@ import ./tally { Tally }
 // A trial has at most 13 million households, and each adds less than 2^30 cents to a total. So the
 // sums that are written as wrapping never wrap, and need no guards.
 pub data Books {
-  spent: Row<Int>,
+  spent: Row<Int> = [0; width],
   owed: Row<Int> = [0; width],
   held: [Row<u32>; 12] = [[0; width]; 12],  // vouchers that are searching or housed, by month
 }

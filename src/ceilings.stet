@@ -18,8 +18,8 @@ pub type Ceilings { months: [MonthCeiling; 12] = [MonthCeiling {}; 12] }
 // Issuing more than `reach` either can't be done, or has a ceiling that's over budget already.
 type MonthCeiling { reach: Count = 0, spent: Line = Line {}, owed: Line = Line {} }
 
-// The first n households cost at most `total`, and at most `total` * n / reach + `excess`.
-type Line { total: Row<Packed> = [0; width], excess: Row<Packed> = [0; width] }
+// The first n households cost at most `total`, and at most n / reach + lead / 128 of it.
+type Line { total: Row<Packed> = [0; width], lead: Row<u8> = [0; width] }
 
 // Cents, as the top half of an F32.
 type Packed = u16
@@ -38,6 +38,9 @@ const max_points = 32
 
 // Running totals of units: those paid this year, and the rents of all who find an apartment.
 type Totals { paid: Row<u32> = [0; width], rents: Row<u32> = [0; width] }
+
+// A placeholder, until the real ones are known.
+pub fn Ceilings.blank() -> Ceilings { Ceilings {} }
 
 pub fn Ceilings.new(odds: Odds, entered: Program, before_plan: Books) -> Ceilings {
   var ceilings = Ceilings {}
@@ -142,13 +145,15 @@ inline fn Line.new(
   }
 
   for k in 0..width { line.total[k] = packed(F32(total[k]) * cents[k]) }
-  for k in 0..width { line.excess[k] = packed(excess[k] * cents[k]) }
+  for k in 0..width {
+    line.lead[k] = u8((excess[k] / max(F32(total[k]), 1.0) * 128.0).to_int_clamped(0, 128) + 1)
+  }
+
   line
 }
 
 inline fn Line.cents(self, lane: Int, share: F32) -> F32 {
-  total = unpacked(@total[lane])
-  min(total, total * share + unpacked(@excess[lane]))
+  unpacked(@total[lane]) * min(share + F32(@lead[lane]) / 128.0, 1.0)
 }
 
 // What's left of each budget before the plan, in cents. It's negative if the budget is overspent.

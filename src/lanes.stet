@@ -20,9 +20,12 @@ pub fn Outcome.move_ins(self) -> Int { @issued.sum(count => Int(count)) * Int(@f
 
 pub data Batch { odds: Odds, before_plan: Books }
 
+pub const blank_trials =
+  [Trial { key: 0, finds: 0, keeps_searching: 0, stays: 0, increase: 0 }; width]
+
 // Lane k has the trial numbered `first + k`.
 pub fn numbered_trials(entered: Program, seed: u64, first: Size) -> Row<Trial> {
-  var trials = [Trial { key: 0, finds: 0, keeps_searching: 0, stays: 0, increase: 0 }; width]
+  var trials = blank_trials
   for k in 0..width { trials[k] = Trial(entered, seed, first + k) }
   trials
 }

@@ -31,7 +31,7 @@ pub type Odds {
   pub readonly increases: Row<Increase>,
   pub readonly finds: Row<Chance>,
   keys: Halves<u32>,  // These are folded.
-  searching: [Halves<Chance>; max_search_months],
+  keeps_searching: Halves<Chance>,
   rough_searching: [Row<u16>; max_search_months],
   staying: [Halves<Chance>; 12],
   stay_curve: Curve,
@@ -56,7 +56,7 @@ pub simd fn Odds.new(trials: Row<Trial>) -> Odds {
     increases,
     finds,
     keys,
-    searching,
+    keeps_searching: searching[0],
     rough_searching: roughly(searching),
     staying,
     stay_curve,
@@ -106,12 +106,20 @@ pub inline fn Odds.months_waited(
     months = count
     if not is_sure {
       hint.cold_path()
-      months = outlasted(@searching[..months_left], @luck(salted[at]))
+      months = @exact_wait(salted[at], months_left)
     }
   }
 }
 
-// The same, but with the shorter wait wherever there's doubt.
+// This is too rare to keep a table for.
+simd fn Odds.exact_wait(self, salt: u32, months_left: SearchMonths) -> Row<u16> {
+  hint.no_inline()
+  var searching = [@keeps_searching; max_search_months]
+  set_powers(edit searching[..months_left])
+  outlasted(searching[..months_left], @luck(salt))
+}
+
+// Like `months_waited`, but with the shorter wait wherever there's doubt.
 pub inline fn Odds.least_months_waited<n>(
   self,
   first: Household,

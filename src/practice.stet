@@ -31,25 +31,27 @@ pub type Practice {
   // what one voucher adds to `move_ins`, if every trial issues it
   pub readonly voucher_move_ins: i128,
   screened: List<Screened>,  // The trial at place n is in lane n % width of item n / width.
-  watched: List<Watched> = [],
+  watched: List<Box<Watched>> = [],
 }
 
 // The last of these may have spare lanes, after the first `size`, whose answers are dropped.
 type Screened {
-  size: Size,
-  trials: Row<Trial>,
-  before_plan: Books,
-  ceilings: Ceilings,
+  size: Size = 0,
+  trials: Row<Trial> = lanes.blank_trials,
+  before_plan: Books = Books {},
+  ceilings: Ceilings = Ceilings.blank(),
   is_watched: Row<Bool> = [false; width],
 }
 
 // `first` is the number of the first trial.
 pub fn Practice.new(entered: Program, seed: u64, first: Size, count: Size) -> Practice {
-  screened = parallel.filled_by(count.ceil_div(width), at => {
+  // Filling these in place takes half the memory of making a list on several cores.
+  var screened = List.filled(count.ceil_div(width), Screened {})
+  screened.parallel_each((at, edit item) => {
     trials = lanes.numbered_trials(entered, seed, first + at * width)
     batch = Batch(entered, trials)
     ceilings = Ceilings(batch.odds, entered, batch.before_plan)
-    Screened {
+    item = Screened {
       size: min(count - at * width, width),
       trials,
       before_plan: batch.before_plan,
@@ -147,7 +149,10 @@ fn Practice.watch_suspects(edit self, plan: Plan, most: Size) -> Bool {
   places = near.map(((_, place)) => place)
   for place in places { @screened[place / width].is_watched[place % width] = true }
   @watched.append(
-    parallel.filled_by(count.ceil_div(width), at => @gathered(places.chunk_up_to(at, width)))
+    parallel.filled_by(
+      count.ceil_div(width),
+      at => Box.of(@gathered(places.chunk_up_to(at, width))),
+    )
   )
   true
 }
@@ -164,7 +169,7 @@ fn Screened.strains(self, entered: Program, plan: Plan) -> Row<F32> {
 
 // Spare lanes repeat the last trial, so that they make no more work.
 fn Practice.gathered(self, places: [Size]) -> Watched {
-  var trials = @screened[0].trials, before_plan = Books { spent: [0; width] }
+  var trials = lanes.blank_trials, before_plan = Books {}
   for k in 0..width {
     place = places[min(k, places.size - 1)]
     from = @screened[place / width]

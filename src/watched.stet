@@ -3,7 +3,6 @@
 // The search's plans share most of their households. So each month's are cut into stretches, and a
 // stretch's cost is remembered. It's only followed again to see just where in it a trial
 // overspends.
-import masks
 import ./books as lane_books { Books }
 import ./chance
 import ./lanes { Batch, BreakingPoint }
@@ -15,7 +14,19 @@ import ./searchers { Group }
 // A month has at most this many stretches, each a whole number of blocks.
 const max_stretches = 8
 
-type Costs { spent: Row<Int>, owed: Row<Int> }
+// What a stretch adds, in cents. One that costs over $42 million in some lane isn't remembered.
+type Costs { spent: Row<u32> = [0; width], owed: Row<u32> = [0; width] }
+
+inline fn Costs.between(spent: Row<Int>, owed: Row<Int>, after: Books) -> Costs? {
+  var costs = Costs {}, all_bits = 0
+  for k in 0..width {
+    (more_spent, more_owed) = (after.spent[k] -% spent[k], after.owed[k] -% owed[k])
+    (costs.spent[k], costs.owed[k]) = (u32.wrap(more_spent), u32.wrap(more_owed))
+    all_bits |= more_spent | more_owed
+  }
+
+  if all_bits <= u32.max_value() { costs } else { none }
+}
 
 // `places` says which trial is in each lane. Any lanes after those are spare.
 pub type Watched {
@@ -32,59 +43,46 @@ pub fn Watched.new(places: [Size], batch: Batch) -> Watched {
 pub simd fn Watched.breaking_points(edit self, entered: Program, plan: Plan) -> Row<BreakingPoint> {
   budgets = risk.budgets(entered)
   var books = copy @batch.before_plan, issued = 0
-  var unbroken = lanes_within(books, budgets)
   var points = [BreakingPoint { count: plan.sum() + 1, only_this_year: false }; width]
-  for k in 0..width {
-    if (unbroken >> k) & 1 == 0 {
-      points[k] = BreakingPoint { count: 0, only_this_year: books.owed[k] <= budgets.owed }
-    }
-  }
+  var unbroken = width - retire_overspent(edit books, budgets, (k, cost) => {
+    points[k] = BreakingPoint { count: 0, only_this_year: cost.owed <= budgets.owed }
+  })
 
   for month in entered.first_month()..12 {
     free = @batch.before_plan.free_in_every_lane(entered, month)
     length = max(min(entered.pace(), free).ceil_div(max_stretches).round_up(block), block)
-    for first in 0..plan[month] by length {
+    edit known = @known[month]
+    for nth in 0..plan[month].ceil_div(length) {
       if unbroken == 0 { return points }
-      size = min(plan[month] - first, length)
+      size = min(plan[month] - nth * length, length)
 
       // If vouchers may run out, each lane may have its own households.
       if issued + size > free { return @batch.breaking_points(entered, plan) }
 
-      is_whole = size == length or first + size == entered.pace()
-      if is_whole
-          and @known[month].get(first / length) is some(costs)
-          and add_if_within(edit books, costs, budgets, unbroken) {
-        issued += size
-        continue
-      }
-
-      before = Costs { spent: books.spent, owed: books.owed }
-      group = Group {
-        first: chance.newcomer(month, first),
-        month,
-        months_left: entered.search_months,
-        sizes: [u32(size); width],
-      }
-
-      affordable = searchers.follow_and_count(edit books, @batch.odds, entered, group)
-      if is_whole and @known[month].size == first / length {
-        var costs = copy before
-        for k in 0..width { costs.spent[k] = books.spent[k] -% before.spent[k] }
-        for k in 0..width { costs.owed[k] = books.owed[k] -% before.owed[k] }
-        @known[month].push(costs)
-      }
-
-      var breaking = u64(unbroken & ~lanes_within(books, budgets))
-      unbroken &= lanes_within(books, budgets)
-      while breaking != 0 {
-        k = masks.first_set_bit(breaking)
-        (this_year, next_year) = affordable.counts(k)
-        points[k] = BreakingPoint {
-          count: issued + min(this_year, next_year) + 1,
-          only_this_year: this_year < next_year,
+      is_whole = size == min(entered.pace() - nth * length, length)
+      if is_whole and known.get(nth) is some(costs) and costs.fit(books, budgets) {
+        costs.add_to(edit books)
+      } else {
+        (spent, owed) = (books.spent, books.owed)
+        first = chance.newcomer(month, nth * length)
+        group = Group {
+          first,
+          month,
+          months_left: entered.search_months,
+          sizes: [u32(size); width],
         }
 
-        breaking = masks.clear_first_set_bit(breaking)
+        affordable = searchers.follow_and_count(edit books, @batch.odds, entered, group)
+        if is_whole and known.size == nth and Costs.between(spent, owed, books) is some(added) {
+          if nth == 0 { known.reserve(min(entered.pace(), free).ceil_div(length)) }
+          known.push(added)
+        }
+
+        unbroken -= retire_overspent(edit books, budgets, (k, _) => {
+          (this_year, next_year) = affordable.counts(k)
+          count = issued + min(this_year, next_year) + 1
+          points[k] = BreakingPoint { count, only_this_year: this_year < next_year }
+        })
       }
 
       issued += size
@@ -94,20 +92,29 @@ pub simd fn Watched.breaking_points(edit self, entered: Program, plan: Plan) -> 
   points
 }
 
-inline fn lanes_within(books: Books, budgets: Cost) -> u32 {
-  masks.bitmask_x32(k => not books.cost(k).is_over(budgets))
+// Passes `note` each lane that's overspent, and then gives that lane more money than any plan could
+// spend, so that it needs no more attention. Returns how many there were.
+inline fn retire_overspent(edit books: Books, budgets: Cost, note: fn(Int, Cost)) -> Size {
+  if (Costs {}).fit(books, budgets) { return 0 }
+  var count = 0
+  for k in 0..width {
+    if not books.cost(k).is_over(budgets) { continue }
+    note(k, books.cost(k))
+    (books.spent[k], books.owed[k], count) = (-(1 << 62), -(1 << 62), count + 1)
+  }
+
+  count
 }
 
-// Adds the costs, unless that would take any of these lanes over a budget.
-inline fn add_if_within(edit books: Books, costs: Costs, budgets: Cost, lanes_wanted: u32) -> Bool {
-  over = masks.bitmask_x32(
-    k => Cost {
-      spent: books.spent[k] +% costs.spent[k],
-      owed: books.owed[k] +% costs.owed[k],
-    }.is_over(budgets)
-  )
-  if over & lanes_wanted != 0 { return false }
-  for k in 0..width { books.spent[k] = books.spent[k] +% costs.spent[k] }
-  for k in 0..width { books.owed[k] = books.owed[k] +% costs.owed[k] }
-  true
+// Whether every lane can add these and be within both budgets.
+inline fn Costs.fit(self, books: Books, budgets: Cost) -> Bool {
+  var signs = 0
+  for k in 0..width { signs |= budgets.spent -% books.spent[k] -% Int(@spent[k]) }
+  for k in 0..width { signs |= budgets.owed -% books.owed[k] -% Int(@owed[k]) }
+  signs >= 0
+}
+
+inline fn Costs.add_to(self, edit books: Books) {
+  for k in 0..width { books.spent[k] = books.spent[k] +% Int(@spent[k]) }
+  for k in 0..width { books.owed[k] = books.owed[k] +% Int(@owed[k]) }
 }

@@ -51,3 +51,16 @@ test "so they do for plans like a search's, with a month's last stretch cut shor
 
   expect watched.known[3].size == 3
 }
+
+test "so they do when a stretch costs too much to remember" {
+  dear = Program {
+    ..samples.riverside(),
+    vouchers: 1500,
+    most_issued_per_month: 100,
+    new_payment: samples.payments(9_000_000, program.max_payment_cents),
+  }
+
+  plan: Plan = [100; 12]
+  entered = samples.with_tight_budgets(dear, program.stopped_after(plan, 350))
+  expect expect_same_as_batch(entered, [plan, plan]).known[0].is_empty()
+}
