@@ -25,8 +25,8 @@ pub fn text(entered: Program, settings: Settings, given: Advice) -> Text {
 
   budgets = risk.budgets(entered)
   (spent, owed) = parallel.both_complete(
-    () => Spread(check.run.endings.map(ending => ending.cost.spent), budgets.spent),
-    () => Spread(check.run.endings.map(ending => ending.cost.owed), budgets.owed),
+    () => Spread(check.run.endings, budgets.spent, ending => ending.cost.spent),
+    () => Spread(check.run.endings, budgets.owed, ending => ending.cost.owed),
   )
 
   [
@@ -77,13 +77,41 @@ fn evidence(settings: Settings, check: Check, spent: Spread, owed: Spread) -> Te
 // How the trials compare with one budget. Amounts are in cents, and 95% are within `high`.
 data Spread { budget: Int, middle: Int, high: Int, trials_over: Size }
 
-fn Spread.new(take cents: List<Int>, budget: Int) -> Spread {
-  (half, most) = (cents.size / 2, (cents.size * 95).ceil_div(100) - 1)
-  sorted.select_nth(edit cents, half, (a, b) => a < b)
-  middle = cents[half]
-  sorted.select_nth(edit cents[half..], most - half, (a, b) => a < b)
-  Spread { budget, middle, high: cents[most], trials_over: cents.count(amount => amount > budget) }
+inline fn Spread.new(endings: [Ending], budget: Int, cents: fn(Ending) -> Int) -> Spread {
+  Spread {
+    budget,
+    middle: ranked(endings, endings.size / 2, cents),
+    high: ranked(endings, (endings.size * 95).ceil_div(100) - 1, cents),
+    trials_over: endings.count(ending => cents(ending) > budget),
+  }
 }
+
+// Returns the amount that sorting would put at `rank`. Amounts are first counted in bands, so that
+// only one band's have to be copied.
+inline fn ranked(endings: [Ending], rank: Size, cents: fn(Ending) -> Int) -> Int {
+  require rank < endings.size
+
+  var low = cents(endings[0]), high = low
+  for ending in endings {
+    (low, high) = (min(low, cents(ending)), max(high, cents(ending)))
+  }
+
+  shift = ((high - low) / bands).bit_width()
+  var counts = [0; bands]
+  for ending in endings { counts[(cents(ending) - low) >> shift] += 1 }
+
+  var band = 0, left: Int = rank
+  while left >= counts[band] { (band, left) = (band + 1, left - counts[band]) }
+  var amounts = List<Int>()
+  for ending in endings {
+    if (cents(ending) - low) >> shift == band { amounts.push(cents(ending)) }
+  }
+
+  sorted.select_nth(edit amounts, left, (a, b) => a < b)
+  amounts[left]
+}
+
+const bands = 1024
 
 fn Spread.row(self, title: Str) -> List<Text> {
   [title, dollars(@budget), dollars(@middle), dollars(@high), @trials_over.with_commas()]
