@@ -4,8 +4,6 @@ import ./program { Month, Plan, Program }
 import ./risk { Cost }
 import ./tally { Tally }
 
-// A trial has at most 13 million households, and each adds less than 2^30 cents to a total. So the
-// sums that are written as wrapping never wrap, and need no guards.
 pub data Books {
   spent: Row<Int> = [0; width],
   owed: Row<Int> = [0; width],
@@ -21,9 +19,9 @@ pub inline fn Books.hold(edit self, month: Month, count: Row<u16>, lengths: Tall
   var in_use = count
   for later in 0..12 - month {
     freed = lengths.count(later)
-    for k in 0..width { in_use[k] = in_use[k] -% freed[k] }
+    for k in 0..width { in_use[k] -= freed[k] }
     for k in 0..width {
-      @held[month + later][k] = @held[month + later][k] +% u32(in_use[k])
+      @held[month + later][k] = @held[month + later][k] + u32(in_use[k])
     }
   }
 }

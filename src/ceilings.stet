@@ -25,13 +25,16 @@ type Line { total: Row<Packed> = [0; width], lead: Row<u8> = [0; width] }
 type Packed = u16
 
 // This rounds up, by far more than the errors of all the floats that the amount goes through.
-inline fn packed(cents: F32) -> Packed { u16.wrap(((cents * 1.0001).bits() +% 0xffff) >> 16) }
+inline fn packed(cents: F32) -> Packed { u16(((cents * 1.0001).bits() + 0xffff) >> 16) }
 inline fn unpacked(cents: Packed) -> F32 { F32.from_bits(u32(cents) << 16) }
 
 // Rents are counted in units, of which the highest has this many, and at most 4 more for rounding.
 // So eleven months for each of `step` households fit in 16 bits.
 const top_units = 368
+const most_units = top_units + 4
 const step = 16
+type Units = u16 where it <= most_units
+type YearUnits = u16 where it <= 11 * most_units
 
 // A line is fitted to the running totals at this many points.
 const max_points = 32
@@ -102,26 +105,36 @@ inline fn Totals.add(
   first: Household,
   count: Size,
 ) {
+  require count <= step
+
   (low, high) = (entered.new_payment.low.units, entered.new_payment.high.units)
   least = u16(((low + 1) * top_units).ceil_div(high + 2) + 2)
   spread = u16(((high + 1 - low) * top_units).ceil_div(high + 2))
+  if least > most_units - spread { panic("rounding adds at most 4 units") }
+
   var waits = [[u16(0); width]; step], rent_luck = [[u16(0); width]; step]
   odds.least_months_waited(first, entered.search_months, edit waits)
   odds.rough_luck_of(first, :what_rent, edit rent_luck)
 
   var paid = [u16(0); width], rents = [u16(0); width]
   for at in 0..count {
+    invariant every k in 0..width { paid[k] <= 11 * most_units * at }
+    invariant every k in 0..width { rents[k] <= most_units * at }
+
+    var rent: Row<Units> = [0; width], spent: Row<YearUnits> = [0; width]
     for k in 0..width {
-      asked = least +% curve.times(rent_luck[at][k], spread)
-      rent = if waits[at][k] < u16(entered.search_months) { asked } else { 0 }
-      paid[k] = paid[k] +% rent *% u16(11 - month).saturating_sub(waits[at][k])
-      rents[k] = rents[k] +% rent
+      asked = least + curve.times(rent_luck[at][k], spread)
+      rent[k] = if waits[at][k] < u16(entered.search_months) { asked } else { 0 }
+      spent[k] = rent[k] * u16(11 - month).saturating_sub(waits[at][k])
     }
+
+    for k in 0..width { paid[k] += spent[k] }
+    for k in 0..width { rents[k] += rent[k] }
   }
 
-  // A million households stay below 2^32.
-  for k in 0..width { @paid[k] = @paid[k] +% u32(paid[k]) }
-  for k in 0..width { @rents[k] = @rents[k] +% u32(rents[k]) }
+  // These have room for a million households.
+  for k in 0..width { @paid[k] += u32(paid[k]) }
+  for k in 0..width { @rents[k] += u32(rents[k]) }
 }
 
 // `units(at)` is the running total after `at + 1` strides, or after all of `reach`.
@@ -162,8 +175,8 @@ type Room { spent: Row<F32> = [0.0; width], owed: Row<F32> = [0.0; width] }
 inline fn Room.new(before_plan: Books, entered: Program) -> Room {
   budgets = risk.budgets(entered)
   var room = Room {}
-  for k in 0..width { room.spent[k] = F32(budgets.spent -% before_plan.spent[k]) }
-  for k in 0..width { room.owed[k] = F32(budgets.owed -% before_plan.owed[k]) }
+  for k in 0..width { room.spent[k] = F32(budgets.spent - before_plan.spent[k]) }
+  for k in 0..width { room.owed[k] = F32(budgets.owed - before_plan.owed[k]) }
   room
 }
 

@@ -72,7 +72,9 @@ pub inline fn folded(n: u32) -> u32 { n ^ (n >> 16) }
 
 // That fold undoes the one that the inner hash ends with.
 pub inline fn salt(household: u32, question: Question) -> u32 {
-  stirred(folded(household *% 4 +% u32(Int(question))))
+  require household < 1 << 30
+
+  stirred(folded(household * 4 + u32(Int(question))))
 }
 
 pub inline fn salted_luck(folded_key: u32, household_salt: u32) -> Luck {

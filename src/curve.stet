@@ -6,15 +6,27 @@
 // wrong answer, only more doubt.
 import masks
 import ./chance { Chance }
-import ./odds { Row, width }
+import ./odds { Length, Row, width }
 
 // A height is a fraction of this many months.
 const span = 20
 
+// Everyone is housed for at least this long, so no height is less.
+const one_month = 3277
+
+// These limits add up to 16 bits, and leave room for a good fit up to about 30% a year.
+type Constant = u16 where one_month <= it <= 4095
+type Linear = u16 where it <= 48_500
+type Square = u16 where it <= 9000
+type Cube = u16 where it <= 3900
+
 pub type Curve {
-  least: Row<u16> = [0; width],  // Any lower luck is treated as this, which stays all year.
+  least: Row<u16> = [0; width],    // Any lower luck is treated as this, which stays all year.
   stretch: Row<u16> = [0; width],  // spreads the rest of the luck over 16 bits
-  terms: [Row<u16>; 4] = [[0; width]; 4],  // the constant first
+  constant: Row<Constant> = [one_month; width],
+  linear: Row<Linear> = [0; width],
+  square: Row<Square> = [0; width],
+  cube: Row<Cube> = [0; width],
   doubt: Row<u16> = [0; width],  // the largest fraction of a month that's in doubt
 }
 
@@ -32,18 +44,15 @@ pub simd fn Curve.new(stays: Row<Chance>, staying: [Row<u16>; 12]) -> Curve {
   }
 
   for k in 0..width {
-    (curve.terms[1][k], curve.terms[2][k], curve.terms[3][k]) = fit(stays[k], curve.stretch[k])
+    (curve.linear[k], curve.square[k], curve.cube[k]) = fit(stays[k], curve.stretch[k])
   }
-
-  curve.keep_from_wrapping()
 
   // Lift the curve until no error is negative. The largest is then the doubt.
   (lowest, _) = curve.errors(staying)
   for k in 0..width {
-    curve.terms[0][k] = u16(((span - 1 - lowest[k]) / span).clamp(0, 0xffff))
+    curve.constant[k] = u16((one_month + (span - 1 - lowest[k]) / span).clamp(one_month, 4095))
   }
 
-  curve.keep_from_wrapping()
   (below, above) = curve.errors(staying)
   for k in 0..width {
     curve.doubt[k] = if below[k] < 0 { 0xffff } else { u16(above[k].clamp(0, 0xffff)) }
@@ -52,20 +61,8 @@ pub simd fn Curve.new(stays: Row<Chance>, staying: [Row<u16>; 12]) -> Curve {
   curve
 }
 
-// Lowers any term that would take a sum in `heights` past 16 bits. They're highest at `least`.
-inline fn Curve.keep_from_wrapping(edit self) {
-  var sum = [u16(0); width]
-  for power in reverse 0..4 {
-    for k in 0..width {
-      product = times(@stretched(@least[k], k), sum[k])
-      @terms[power][k] = min(@terms[power][k], 0xffff - product)
-      sum[k] = product + @terms[power][k]
-    }
-  }
-}
-
 // Returns the terms of the cubic that's right at 0, 4, 9 and 12 months, by Newton's differences.
-inline fn fit(stays: Chance, stretch: u16) -> (u16, u16, u16) {
+inline fn fit(stays: Chance, stretch: u16) -> (Linear, Square, Cube) {
   monthly = F32(stays) / F32(chance.certain)
   four = (monthly * monthly) * (monthly * monthly)
   a = (1.0 - four) * F32(stretch)
@@ -74,14 +71,16 @@ inline fn fit(stays: Chance, stretch: u16) -> (u16, u16, u16) {
   slope = (9.0 / b - 4.0 / a) / (b - a)
   bend = ((12.0 / c - 9.0 / b) / (c - b) - slope) / (c - a)
   (
-    to_height(4.0 / a - slope * a + bend * a * b),
-    to_height(slope - bend * (a + b)),
-    to_height(bend),
+    to_height(4.0 / a - slope * a + bend * a * b, 48_500),
+    to_height(slope - bend * (a + b), 9000),
+    to_height(bend, 3900),
   )
 }
 
-inline fn to_height(months: F32) -> u16 {
-  u16((months * (65_536.0 / F32(span)) + 0.5).to_int_clamped(0, 0xffff))
+inline fn to_height(months: F32, most: u16) -> u16 {
+  claim result <= most
+
+  u16((months * (65_536.0 / F32(span)) + 0.5).to_int_clamped(0, Int(most)))
 }
 
 // The least and the most that a month's odds come out above the month after it, which is the first
@@ -101,10 +100,10 @@ inline fn Curve.errors(self, staying: [Row<u16>; 12]) -> (Row<i32>, Row<i32>) {
 
 // Returns the months for this rough luck, or none if they're in doubt in any lane. Any number over
 // twelve means that it outlasts a year.
-pub inline fn Curve.months(self, drawn: Row<u16>) -> Row<u16>? {
+pub inline fn Curve.months(self, drawn: Row<u16>) -> Row<Length>? {
   heights = @heights(drawn)
   if masks.bitmask_x32(k => heights[k] *% span <= @doubt[k]) != 0 { return none }
-  var months = [u16(0); width]
+  var months: Row<Length> = [0; width]
   for k in 0..width { months[k] = times(heights[k], span) }
   months
 }
@@ -113,18 +112,23 @@ inline fn Curve.heights(self, drawn: Row<u16>) -> Row<u16> {
   var heights = [u16(0); width]
   for k in 0..width {
     x = @stretched(drawn[k], k)
-    square = times(x, @terms[3][k]) +% @terms[2][k]
-    linear = times(x, square) +% @terms[1][k]
-    heights[k] = times(x, linear) +% @terms[0][k]
+    square = times(x, @cube[k]) + @square[k]
+    linear = times(x, square) + @linear[k]
+    heights[k] = times(x, linear) + @constant[k]
   }
 
   heights
 }
 
-// This is (2^16 - luck) * stretch, which always fits.
+// This is (2^16 - luck) * stretch, worked out modulo 2^16. `stretch` is chosen to keep it below
+// that.
 inline fn Curve.stretched(self, drawn: u16, lane: Int) -> u16 {
   max(drawn, @least[lane]) *% (0 -% @stretch[lane])
 }
 
 // Multiplies by a fraction of 2^16.
-pub inline fn times(fraction: u16, n: u16) -> u16 { u16((u32(fraction) * u32(n)) >> 16) }
+pub inline fn times(fraction: u16, n: u16) -> u16 {
+  claim result <= n
+
+  u16((u32(fraction) * u32(n)) >> 16)
+}

@@ -26,6 +26,9 @@ pub const block = 64
 // The most in a block of rents, whose rows are four times as large.
 pub const rent_block = 16
 
+// A wait or a stay, in months. Any stay over twelve means that it outlasts a year.
+pub type Length = u16 where it <= max_search_months + 1
+
 // Row n of a table has the odds of outlasting n + 1 months.
 pub type Odds {
   pub readonly increases: Row<Increase>,
@@ -82,31 +85,38 @@ inline fn set_powers(edit rows: [Halves<Chance>]) {
   }
 }
 
-// How many months of searching find nothing, up to `months_left`.
+// How many months of searching find nothing, up to `months_left`. Hashing is quicker in a loop of
+// its own, so this and `months_housed` first put the rough luck in `scratch`.
 pub inline fn Odds.months_waited(
   self,
   first: Household,
   months_left: SearchMonths,
-  edit answers: [Row<u16>],
+  edit scratch: [Row<u16>; block],
+  edit answers: [Row<Length>],
 ) {
+  require answers.size <= block
+
   salted = salts<block>(first, :when_found)
-  for at, edit drawn in answers { drawn = @rough_luck(salted[at]) }
+  for at, edit drawn in scratch[..answers.size] { drawn = @rough_luck(salted[at]) }
   for at, edit months in answers {
     // The odds only fall, so the first that isn't outlasted is the only one that may be a tie.
+    drawn = scratch[at]
     var count = [u16(0); width], failed = [u16(0); width]
-    for row in reverse @rough_searching[..months_left] {
+    for month, row in reverse @rough_searching[..months_left] {
+      invariant every k in 0..width { count[k] <= months_left - month }
+
       for k in 0..width {
-        outlasts = months[k] < row[k]
-        count[k] = if outlasts { count[k] +% 1 } else { count[k] }
+        outlasts = drawn[k] < row[k]
+        count[k] = if outlasts { count[k] + 1 } else { count[k] }
         failed[k] = if outlasts { failed[k] } else { row[k] }
       }
     }
 
-    is_sure = masks.bitmask_x32(k => months[k] == failed[k]) == 0
-    months = count
-    if not is_sure {
+    for k in 0..width { months[k] = count[k] }
+    if masks.bitmask_x32(k => drawn[k] == failed[k]) != 0 {
       hint.cold_path()
-      months = @exact_wait(salted[at], months_left)
+      exact = @exact_wait(salted[at], months_left)
+      for k in 0..width { months[k] = exact[k] }
     }
   }
 }
@@ -126,15 +136,16 @@ pub inline fn Odds.least_months_waited<n>(
   months_left: SearchMonths,
   edit answers: [Row<u16>; n],
 ) {
-  var drawn = [[u16(0); width]; n]
-  @rough_luck_of(first, :when_found, edit drawn)
-  answers = [[0; width]; n]
-  for row in @rough_searching[..months_left] {
-    for at in 0..n {
-      for k in 0..width {
-        answers[at][k] = answers[at][k] +% u16(drawn[at][k] < row[k])
-      }
+  @rough_luck_of(first, :when_found, edit answers)
+  for edit months in answers {
+    var count = [u16(0); width]
+    for month, row in @rough_searching[..months_left] {
+      invariant every k in 0..width { count[k] <= month }
+
+      for k in 0..width { count[k] += u16(months[k] < row[k]) }
     }
+
+    months = count
   }
 }
 
@@ -148,40 +159,43 @@ pub inline fn Odds.rough_luck_of<n>(
   for at in 0..n { answers[at] = @rough_luck(salted[at]) }
 }
 
-// How many months each household is housed for. Any number over twelve means that it outlasts a
-// year.
-pub inline fn Odds.months_housed(self, first: Household, edit answers: [Row<u16>]) {
+// How many months each household is housed for.
+pub inline fn Odds.months_housed(
+  self,
+  first: Household,
+  edit scratch: [Row<u16>; block],
+  edit answers: [Row<Length>],
+) {
+  require answers.size <= block
+
   salted = salts<block>(first, :when_left)
-  for at, edit drawn in answers { drawn = @rough_luck(salted[at]) }
+  for at, edit drawn in scratch[..answers.size] { drawn = @rough_luck(salted[at]) }
   for at, edit months in answers {
-    if @stay_curve.months(months) is some(sure) {
+    if @stay_curve.months(scratch[at]) is some(sure) {
       months = sure
     } else {
       hint.cold_path()
       stayed = outlasted(@staying, @luck(salted[at]))
-      for k in 0..width { months[k] = stayed[k] +% 1 }
+      for k in 0..width { months[k] = stayed[k] + 1 }
     }
   }
 }
 
-// Passes `visit` each household's place in the block, and how many months pass before the lease
-// that it already has is renewed.
-pub inline fn Odds.each_renewal(self, first: Household, count: Size, visit: fn(Int, Row<u16>)) {
-  salted = salts<block>(first, :when_renewed)
-  for at in 0..count {
-    rough = @rough_luck(salted[at])
-    var months = [u16(0); width]
-    for k in 0..width { months[k] = curve.times(rough[k], 12) }
+// How many months pass before a lease that's already running is renewed.
+pub inline fn Odds.months_to_renewal(self, salt: u32) -> Row<Length> {
+  rough = @rough_luck(salt)
+  var months: Row<Length> = [0; width]
+  for k in 0..width { months[k] = curve.times(rough[k], 12) }
 
-    // The rest of the luck would add less than 12 to the part that's dropped.
-    if masks.bitmask_x32(k => rough[k] *% 12 > 0x1_0000 - 12) != 0 {
-      hint.cold_path()
-      drawn = @luck(salted[at])
-      months = joined((half, k) => u16(chance.pick(drawn[half][k], 12)))
-    }
-
-    visit(at, months)
+  // The rest of the luck would add less than 12 to the part that's dropped.
+  if masks.bitmask_x32(k => rough[k] *% 12 > 0x1_0000 - 12) != 0 {
+    hint.cold_path()
+    drawn = @luck(salt)
+    exact = joined((half, k) => u16(chance.pick(drawn[half][k], 12)))
+    for k in 0..width { months[k] = exact[k] }
   }
+
+  months
 }
 
 // What each household's apartment would cost today, in cents.
@@ -208,7 +222,7 @@ pub inline fn Odds.rents_asked(
 // A float of this size has no bits left for a fraction, and its lowest ones count whole numbers.
 pub const no_fraction = F64(1 << 52)
 
-inline fn salts<n>(first: Household, question: Question) -> [u32; n] {
+pub inline fn salts<n>(first: Household, question: Question) -> [u32; n] {
   var salted = [u32(0); n]
   for at in 0..n { salted[at] = chance.salt(u32(first) + u32(at), question) }
   salted
@@ -228,16 +242,17 @@ inline fn Odds.rough_luck(self, salt: u32) -> Row<u16> {
 }
 
 inline fn outlasted(odds: [Halves<Chance>], drawn: Halves<Luck>) -> Row<u16> {
-  var months = [[u32(0); width / 2]; 2]
-  for row in odds {
-    for half in 0..2 {
-      for k in 0..width / 2 {
-        months[half][k] = months[half][k] +% u32(drawn[half][k] < row[half][k])
-      }
-    }
+  require odds.size <= max_search_months
+
+  var even = [u32(0); width / 2], odd = [u32(0); width / 2]
+  for month, row in odds {
+    invariant every k in 0..width / 2 { even[k] <= month and odd[k] <= month }
+
+    for k in 0..width / 2 { even[k] += u32(drawn[0][k] < row[0][k]) }
+    for k in 0..width / 2 { odd[k] += u32(drawn[1][k] < row[1][k]) }
   }
 
-  joined((half, k) => u16.wrap(months[half][k]))
+  joined((half, k) => u16(if half == 0 { even[k] } else { odd[k] }))
 }
 
 inline fn joined(value: fn(Int, Int) -> u16) -> Row<u16> {

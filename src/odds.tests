@@ -5,11 +5,14 @@ test "every answer is the one that all of the luck gives" {
   var trials = [Trial(samples.riverside(), 1, 0); width]
   for k in 0..width { trials[k] = Trial(samples.riverside(), 1, k) }
   odds = Odds(trials)
-  var waits = [[u16(0); width]; block], stays = [[u16(0); width]; block]
+  var waits: [Row<Length>; block] = [[0; width]; block]
+  var stays: [Row<Length>; block] = [[0; width]; block]
+  var scratch = [[u16(0); width]; block]
   for first in 0..3200 by block {
-    odds.months_waited(first, 24, edit waits)
-    odds.months_housed(first, edit stays)
-    odds.each_renewal(first, block, (at, renewals) => {
+    odds.months_waited(first, 24, edit scratch, edit waits)
+    odds.months_housed(first, edit scratch, edit stays)
+    for at, salt in salts<block>(first, :when_renewed) {
+      renewals = odds.months_to_renewal(salt)
       for k, trial in trials {
         (key, household) = (trial.key, first + at)
         expect renewals[k] == chance.pick(chance.luck(key, household, :when_renewed), 12)
@@ -18,7 +21,7 @@ test "every answer is the one that all of the luck gives" {
         expect min(stays[at][k], 13)
           == 1 + months_lasted(chance.luck(key, household, :when_left), trial.stays, 12)
       }
-    })
+    }
   }
 }
 

@@ -4,14 +4,14 @@
 // than they divide integers. Every amount is a whole number of cents below 2^52, so sums are exact.
 import ./books as lane_books { Books }
 import ./chance { Increase }
-import ./odds { Quarters, Row, no_fraction, width }
+import ./odds { Length, Quarters, Row, no_fraction, width }
 import ./risk { Cost }
 
 const zeros: Quarters<F64> = [[0.0; width / 4]; 4]
 
 // How a household's search and lease turn out, in months.
 pub data Terms {
-  waited: Row<u16>,
+  waited: Row<Length>,
   paid: Row<u16>,  // this year
   kept: Row<u16>,  // 1 if it has a lease next year, and otherwise 0
 }
@@ -79,8 +79,8 @@ pub inline fn Payments.add_to(self, edit books: Books) {
     }
   }
 
-  for k in 0..width { books.spent[k] = books.spent[k] +% spent[k % 4][k / 4] }
-  for k in 0..width { books.owed[k] = books.owed[k] +% owed[k % 4][k / 4] }
+  for k in 0..width { books.spent[k] += spent[k % 4][k / 4] }
+  for k in 0..width { books.owed[k] += owed[k % 4][k / 4] }
 }
 
 inline fn to_cents(amount: F64) -> Int { Int((amount + no_fraction).bits() & ((1 << 52) - 1)) }
@@ -97,8 +97,8 @@ pub type Affordable {
 pub inline fn Affordable.new(books: Books, budgets: Cost) -> Affordable {
   var affordable = Affordable {}
   for k in 0..width {
-    affordable.spendable[k % 4][k / 4] = F64(budgets.spent -% books.spent[k])
-    affordable.owable[k % 4][k / 4] = F64(budgets.owed -% books.owed[k])
+    affordable.spendable[k % 4][k / 4] = F64(budgets.spent - books.spent[k])
+    affordable.owable[k % 4][k / 4] = F64(budgets.owed - books.owed[k])
   }
 
   affordable
@@ -109,8 +109,8 @@ pub inline fn Affordable.count(edit self, payments: Payments) {
   for part in 0..4 {
     for k in 0..width / 4 {
       @this_year[part][k] =
-        @this_year[part][k] +% Int(payments.spent[part][k] <= @spendable[part][k])
-      @next_year[part][k] = @next_year[part][k] +% Int(payments.owed(part, k) <= @owable[part][k])
+        @this_year[part][k] + Int(payments.spent[part][k] <= @spendable[part][k])
+      @next_year[part][k] += Int(payments.owed(part, k) <= @owable[part][k])
     }
   }
 }

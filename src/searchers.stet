@@ -1,7 +1,7 @@
 // Households that search for an apartment, in every lane.
 import ./books as lane_books { Books }
 import ./chance { Household }
-import ./odds as lane_odds { Odds, Row, block, rent_block, width }
+import ./odds as lane_odds { Length, Odds, Row, block, rent_block, width }
 import ./payments as new_leases { Affordable, Payments, Terms }
 import ./program { Month, Program, SearchMonths }
 import ./risk
@@ -14,7 +14,7 @@ pub simd fn follow(edit books: Books, odds: Odds, entered: Program, group: Group
   follow_each(edit books, odds, entered, group, _ => {})
 }
 
-// A lane's count means nothing unless the group takes it over that budget.
+// A lane that has fewer households than the largest may count more than it has, if they all fit.
 pub simd fn follow_and_count(
   edit books: Books,
   odds: Odds,
@@ -38,28 +38,30 @@ inline fn follow_each(
   if largest == 0 { return }
 
   var payments = Payments(odds.increases, group.month + 1 - entered.first_month())
-  var waits = [[u16(0); width]; block], stays = [[u16(0); width]; block]
+  var waits: [Row<Length>; block] = [[0; width]; block]
+  var stays: [Row<Length>; block] = [[0; width]; block]
+  var rows = [[u16(0); width]; block]  // scratch space, and then the block's marks
   var asked = [[[0.0; width / 4]; 4]; rent_block]
   for first in 0..largest by tally.capacity {
     var lengths = Tally()
     for done in first..min(first + tally.capacity, largest) by block {
       size = min(largest - done, block)
-      odds.months_waited(group.first + done, group.months_left, edit waits[..size])
-      odds.months_housed(group.first + done, edit stays[..size])
+      odds.months_waited(group.first + done, group.months_left, edit rows, edit waits[..size])
+      odds.months_housed(group.first + done, edit rows, edit stays[..size])
       present = group.sizes_after(done, block)
       for from in 0..size by rent_block {
         edit rents = asked[..min(size - from, rent_block)]
         odds.rents_asked(group.first + done + from, entered.new_payment, edit rents)
         for nth, rent in rents {
           at = from + nth
-          (terms, length) = group.terms(waits[at], stays[at], u16.wrap(at), present)
+          (terms, length) = group.terms(waits[at], stays[at], u16(at), present)
           payments.add(rent, terms)
           after_each(payments)
-          stays[at] = length
+          rows[at] = length
         }
       }
 
-      lengths.add(edit stays, size)
+      lengths.add(edit rows, size)
     }
 
     books.hold(group.month, group.sizes_after(first, tally.capacity), lengths)
@@ -82,8 +84,8 @@ inline fn Group.sizes_after(self, done: Size, most: u16) -> Row<u16> {
 // household, so it's left out of the lanes that have no more than that in the block.
 inline fn Group.terms(
   self,
-  waited: Row<u16>,
-  stay: Row<u16>,
+  waited: Row<Length>,
+  stay: Row<Length>,
   nth: u16,
   sizes: Row<u16>,
 ) -> (Terms, Row<u16>) {
@@ -94,7 +96,7 @@ inline fn Group.terms(
     payable = u16(11 - @month).saturating_sub(waited[k])
     paid[k] = if finds { min(stay[k], payable) } else { 0 }
     kept[k] = u16(finds & (stay[k] > payable))
-    length = if finds { waited[k] +% stay[k] +% 1 } else { waited[k] }
+    length = if finds { waited[k] + stay[k] + 1 } else { waited[k] }
     marks[k] = if is_present { tally.mark(length) } else { 0 }
   }
 

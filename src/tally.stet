@@ -50,8 +50,8 @@ pub inline fn Tally.count(self, month: Int) -> Row<u16> {
   require 0 <= month < 16
 
   var total = [u16(0); width]
-  for digit in reverse @counts[..@added.bit_width()] {
-    for k in 0..width { total[k] = (total[k] <<% 1) | ((digit[k] >> month) & 1) }
+  for place, digit in @counts[..@added.bit_width()] {
+    for k in 0..width { total[k] |= ((digit[k] >> month) & 1) << place }
   }
 
   total

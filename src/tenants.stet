@@ -4,7 +4,7 @@
 // into money once for thousands of households.
 import ./books as lane_books { Books }
 import ./chance { Increase }
-import ./odds as lane_odds { Odds, Row, block, width }
+import ./odds as lane_odds { Length, Odds, Row, block, width }
 import ./program { Count, Program }
 import ./tally { Tally }
 
@@ -31,27 +31,22 @@ simd fn follow_alike(edit books: Books, odds: Odds, entered: Program, first: Cou
 
   start = entered.first_month()
   var months = Months {}, leaving = Tally()
-  var stays = [[u16(0); width]; block]
+  var stays: [Row<Length>; block] = [[0; width]; block]
+  var rows = [[u16(0); width]; block]  // scratch space, and then the block's marks
   for done in 0..count by block {
     size = min(count - done, block)
-    odds.months_housed(first + done, edit stays[..size])
-    odds.each_renewal(first + done, size, (at, renewal) => {
-      months.add(u16(12 - start), stays[at], renewal)
-      for k in 0..width { stays[at][k] = tally.mark(stays[at][k]) }
-    })
-
-    leaving.add(edit stays, size)
+    odds.months_housed(first + done, edit rows, edit stays[..size])
+    months.add(odds, first + done, 12 - start, stays[..size], edit rows)
+    leaving.add(edit rows, size)
   }
 
   var housed = [u16(count); width], paid = [u16(0); width]
   for month in start..12 {
     left = leaving.count(month + 1 - start)
-    for k in 0..width {
-      books.held[month][k] = books.held[month][k] +% u32(housed[k])
-    }
+    for k in 0..width { books.held[month][k] += u32(housed[k]) }
 
     for k in 0..width {
-      (paid[k], housed[k]) = (paid[k] +% housed[k], housed[k] -% left[k])
+      (paid[k], housed[k]) = (paid[k] + housed[k], housed[k] - left[k])
     }
   }
 
@@ -70,25 +65,44 @@ simd fn follow_alike(edit books: Books, odds: Odds, entered: Program, first: Cou
   }
 }
 
-// No total reaches 2^16. Two are written as saturating since that takes one instruction under an
-// `if`, where a plain sum takes two.
-inline fn Months.add(edit self, months_left: u16, stay: Row<u16>, renewal: Row<u16>) {
-  for k in 0..width {
-    raised = min(stay[k], months_left).saturating_sub(renewal[k])
-    is_stayer = stay[k] > months_left
-    @raised[k] = @raised[k] +% raised
-    @stayers_raised[k] = if is_stayer {
-      @stayers_raised[k].saturating_add(raised)
-    } else {
-      @stayers_raised[k]
+// Adds a block of households, and gives each one's mark for the month that it leaves.
+inline fn Months.add(
+  edit self,
+  odds: Odds,
+  first: Count,
+  months_left: Int,
+  stays: [Row<Length>],
+  edit marks: [Row<u16>; block],
+) {
+  require stays.size <= block, 1 <= months_left <= 12
+
+  var raised = [u16(0); width]
+  var stayers_raised = [u16(0); width]
+  var stayers_waits = [u16(0); width]
+  salted = lane_odds.salts<block>(first, :when_renewed)
+  for at, stay in stays {
+    invariant every k in 0..width { raised[k] <= 25 * at }
+    invariant every k in 0..width { stayers_raised[k] <= 25 * at }
+    invariant every k in 0..width { stayers_waits[k] <= 25 * at }
+
+    renewal = odds.months_to_renewal(salted[at])
+    var after_renewal: Row<Length> = [0; width]
+    var stayer_after: Row<Length> = [0; width], stayer_wait: Row<Length> = [0; width]
+    for k in 0..width {
+      after_renewal[k] = min(stay[k], u16(months_left)).saturating_sub(renewal[k])
+      stayer_after[k] = if stay[k] > u16(months_left) { after_renewal[k] } else { 0 }
+      stayer_wait[k] = if stay[k] > u16(months_left) { renewal[k] } else { 0 }
+      marks[at][k] = tally.mark(stay[k])
     }
 
-    @stayers_waits[k] = if is_stayer {
-      @stayers_waits[k].saturating_add(renewal[k])
-    } else {
-      @stayers_waits[k]
-    }
+    for k in 0..width { raised[k] += after_renewal[k] }
+    for k in 0..width { stayers_raised[k] += stayer_after[k] }
+    for k in 0..width { stayers_waits[k] += stayer_wait[k] }
   }
+
+  for k in 0..width { @raised[k] += raised[k] }
+  for k in 0..width { @stayers_raised[k] += stayers_raised[k] }
+  for k in 0..width { @stayers_waits[k] += stayers_waits[k] }
 }
 
 // Half a cent is rounded up.

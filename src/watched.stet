@@ -20,7 +20,7 @@ type Costs { spent: Row<u32> = [0; width], owed: Row<u32> = [0; width] }
 inline fn Costs.between(spent: Row<Int>, owed: Row<Int>, after: Books) -> Costs? {
   var costs = Costs {}, all_bits = 0
   for k in 0..width {
-    (more_spent, more_owed) = (after.spent[k] -% spent[k], after.owed[k] -% owed[k])
+    (more_spent, more_owed) = (after.spent[k] - spent[k], after.owed[k] - owed[k])
     (costs.spent[k], costs.owed[k]) = (u32.wrap(more_spent), u32.wrap(more_owed))
     all_bits |= more_spent | more_owed
   }
@@ -109,12 +109,12 @@ inline fn retire_overspent(edit books: Books, budgets: Cost, note: fn(Int, Cost)
 // Whether every lane can add these and be within both budgets.
 inline fn Costs.fit(self, books: Books, budgets: Cost) -> Bool {
   var signs = 0
-  for k in 0..width { signs |= budgets.spent -% books.spent[k] -% Int(@spent[k]) }
-  for k in 0..width { signs |= budgets.owed -% books.owed[k] -% Int(@owed[k]) }
+  for k in 0..width { signs |= budgets.spent - books.spent[k] - Int(@spent[k]) }
+  for k in 0..width { signs |= budgets.owed - books.owed[k] - Int(@owed[k]) }
   signs >= 0
 }
 
 inline fn Costs.add_to(self, edit books: Books) {
-  for k in 0..width { books.spent[k] = books.spent[k] +% Int(@spent[k]) }
-  for k in 0..width { books.owed[k] = books.owed[k] +% Int(@owed[k]) }
+  for k in 0..width { books.spent[k] += Int(@spent[k]) }
+  for k in 0..width { books.owed[k] += Int(@owed[k]) }
 }
