@@ -5,7 +5,6 @@
 //
 // The top 16 bits of a household's luck nearly always settle a number of months. If they don't in
 // some lane, that household is looked at again with all of its luck, so the answers are exact.
-import hint
 import masks
 import ./chance { Chance, Household, Increase, Luck, Question, Trial }
 import ./curve { Curve }
@@ -114,19 +113,24 @@ pub inline fn Odds.months_waited(
 
     for k in 0..width { months[k] = count[k] }
     if masks.bitmask_x32(k => drawn[k] == failed[k]) != 0 {
-      hint.cold_path()
-      exact = @exact_wait(salted[at], months_left)
-      for k in 0..width { months[k] = exact[k] }
+      months = @exact_wait(salted[at], months_left)
     }
   }
 }
 
 // This is too rare to keep a table for.
-simd fn Odds.exact_wait(self, salt: u32, months_left: SearchMonths) -> Row<u16> {
-  hint.no_inline()
-  var searching = [@keeps_searching; max_search_months]
-  set_powers(edit searching[..months_left])
-  outlasted(searching[..months_left], @luck(salt))
+fn Odds.exact_wait(self, salt: u32, months_left: SearchMonths) -> Row<Length> {
+  var months: Row<Length> = [0; width]
+  for k, edit count in months[..] {
+    drawn = chance.salted_luck(@keys[k % 2][k / 2], salt)
+    monthly = @keeps_searching[k % 2][k / 2]
+    var odds = monthly
+    while count < months_left and drawn < odds {
+      (count, odds) = (count + 1, chance.both(odds, monthly))
+    }
+  }
+
+  months
 }
 
 // Like `months_waited`, but with the shorter wait wherever there's doubt.
@@ -174,7 +178,6 @@ pub inline fn Odds.months_housed(
     if @stay_curve.months(scratch[at]) is some(sure) {
       months = sure
     } else {
-      hint.cold_path()
       stayed = outlasted(@staying, @luck(salted[at]))
       for k in 0..width { months[k] = stayed[k] + 1 }
     }
@@ -189,7 +192,6 @@ pub inline fn Odds.months_to_renewal(self, salt: u32) -> Row<Length> {
 
   // The rest of the luck would add less than 12 to the part that's dropped.
   if masks.bitmask_x32(k => rough[k] *% 12 > 0x1_0000 - 12) != 0 {
-    hint.cold_path()
     drawn = @luck(salt)
     exact = joined((half, k) => u16(chance.pick(drawn[half][k], 12)))
     for k in 0..width { months[k] = exact[k] }
