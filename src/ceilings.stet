@@ -74,20 +74,21 @@ simd fn MonthCeiling.new(
   most = min(entered.pace(), entered.vouchers - Int(before_plan.fewest_held(month)))
   stride = max(most.ceil_div(max_points).round_up(step), step)
   var points = [Totals {}; max_points], totals = Totals {}, reach = 0, count = 0
-  while reach < most {
+  var has_room = true
+  while has_room and reach < most {
     end = min(reach + stride, most)
-    for done in reach..end by step {
-      totals.add(odds, entered, month, chance.newcomer(month, done), min(end - done, step))
+    while has_room and reach < end {
+      size = min(end - reach, step)
+      totals.add(odds, entered, month, chance.newcomer(month, reach), size)
+      reach += size
+      has_room = masks.bitmask_x32(
+        k => (F32(totals.paid[k]) * per_paid[k] <= room.spent[k])
+          & (F32(totals.rents[k]) * per_rent[k] <= room.owed[k])
+      ) != 0
     }
 
     points[count] = totals
-    (reach, count) = (end, count + 1)
-    if masks.bitmask_x32(
-      k => (F32(totals.paid[k]) * per_paid[k] <= room.spent[k])
-        & (F32(totals.rents[k]) * per_rent[k] <= room.owed[k])
-    ) == 0 {
-      break
-    }
+    count += 1
   }
 
   MonthCeiling {

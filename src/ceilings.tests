@@ -60,3 +60,15 @@ test "a large plan's ceilings are within a fifth of what it costs" {
   plan: Plan = [0, 0, 40, 400, 400, 400, 400, 400, 58, 0, 0, 0]
   expect strains_a_cent_over(entered, 1, plan).all(strain => 1.0 < strain < 1.2)
 }
+
+test "a month is followed only until it's over budget in every lane" {
+  entered = Program { ..samples.clockwork(), vouchers: 1_000_000, budget: 240_000 }
+  batch = Batch(entered, lanes.numbered_trials(entered, 1, 0))
+  ceilings = Ceilings(batch.odds, entered, batch.before_plan)
+  expect ceilings.months.all(month => month.reach == 32)
+
+  // Twenty households use all of next year's budget.
+  var plan: Plan = [0; 12]
+  plan[11] = each(21, 33, 1_000_000)
+  expect ceilings.strains(entered, batch.before_plan, plan).all(strain => strain > 1.0)
+}
