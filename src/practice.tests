@@ -75,3 +75,16 @@ test "so it does in the example, where most trials are never watched" {
 
   expect practice.watched.sum(batch => batch.places.size) < practice.count / 2
 }
+
+test "of trials that overspend at the same voucher, the first ones say why the plan stops" {
+  // Every trial is over this year's budget at once, and over next year's if its household stays.
+  entered = Program {
+    ..samples.clockwork(),
+    budget: 0,
+    next_year_budget: 0,
+    percent_who_leave_yearly: samples.exactly(53),
+  }
+
+  plan: Plan = [1; 12]
+  _ = expect_same_as_plain(entered, 200, List.filled_by(24, allowed => (Size(allowed), plan)))
+}

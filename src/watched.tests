@@ -64,3 +64,10 @@ test "so they do when a stretch costs too much to remember" {
   entered = samples.with_tight_budgets(dear, program.stopped_after(plan, 350))
   expect expect_same_as_batch(entered, [plan, plan]).known[0].is_empty()
 }
+
+test "so they do when the vouchers run out inside a stretch" {
+  // 131 are free, and the budgets are about what those cost.
+  unpaced = Program { ..samples.riverside(), most_issued_per_month: none }
+  plan: Plan = [each(131, 132, 150), 0, 0, 0, 0, 0, 0, 0, 0, 0, 0, 0]
+  _ = expect_same_as_batch(samples.with_tight_budgets(unpaced, plan), [plan, plan])
+}
