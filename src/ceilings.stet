@@ -119,9 +119,6 @@ inline fn Totals.add(
 
   var paid = [u16(0); width], rents = [u16(0); width]
   for at in 0..count {
-    invariant every k in 0..width { paid[k] <= 11 * most_units * at }
-    invariant every k in 0..width { rents[k] <= most_units * at }
-
     var rent: Row<Units> = [0; width], spent: Row<YearUnits> = [0; width]
     for k in 0..width {
       asked = least + curve.times(rent_luck[at][k], spread)

@@ -101,9 +101,7 @@ pub inline fn Odds.months_waited(
     // The odds only fall, so the first that isn't outlasted is the only one that may be a tie.
     drawn = scratch[at]
     var count = [u16(0); width], failed = [u16(0); width]
-    for month, row in reverse @rough_searching[..months_left] {
-      invariant every k in 0..width { count[k] <= months_left - month }
-
+    for row in reverse @rough_searching[..months_left] {
       for k in 0..width {
         outlasts = drawn[k] < row[k]
         count[k] = if outlasts { count[k] + 1 } else { count[k] }
@@ -143,9 +141,7 @@ pub inline fn Odds.least_months_waited<n>(
   @rough_luck_of(first, :when_found, edit answers)
   for edit months in answers {
     var count = [u16(0); width]
-    for month, row in @rough_searching[..months_left] {
-      invariant every k in 0..width { count[k] <= month }
-
+    for row in @rough_searching[..months_left] {
       for k in 0..width { count[k] += u16(months[k] < row[k]) }
     }
 
@@ -247,9 +243,7 @@ inline fn outlasted(odds: [Halves<Chance>], drawn: Halves<Luck>) -> Row<u16> {
   require odds.size <= max_search_months
 
   var even = [u32(0); width / 2], odd = [u32(0); width / 2]
-  for month, row in odds {
-    invariant every k in 0..width / 2 { even[k] <= month and odd[k] <= month }
-
+  for row in odds {
     for k in 0..width / 2 { even[k] += u32(drawn[0][k] < row[0][k]) }
     for k in 0..width / 2 { odd[k] += u32(drawn[1][k] < row[1][k]) }
   }

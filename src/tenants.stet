@@ -81,10 +81,6 @@ inline fn Months.add(
   var stayers_waits = [u16(0); width]
   salted = lane_odds.salts<block>(first, :when_renewed)
   for at, stay in stays {
-    invariant every k in 0..width { raised[k] <= 25 * at }
-    invariant every k in 0..width { stayers_raised[k] <= 25 * at }
-    invariant every k in 0..width { stayers_waits[k] <= 25 * at }
-
     renewal = odds.months_to_renewal(salted[at])
     var after_renewal: Row<Length> = [0; width]
     var stayer_after: Row<Length> = [0; width], stayer_wait: Row<Length> = [0; width]
