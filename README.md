@@ -3,7 +3,7 @@
 Tells a housing program how many rent vouchers it can safely issue each month.
 
 It simulates many random years of apartment searches, expirations, move-outs and rent increases,
-sixteen at a time in SIMD lanes. It looks for the plan that houses the most households, and then
+thirty-two at a time in SIMD lanes. It looks for the plan that houses the most households, and then
 checks that plan's chance of overspending on fresh trials.
 
     stet build -o vouchers
@@ -65,17 +65,21 @@ its own from between them. The advice says nothing about a year outside those ra
 - In that trial, issuing takes no voucher that's in use, and each month a housed household stays
   housed, for no less, unless it moves out.
 - In that trial, a new lease's payment is today's, plus a twelfth of the yearly increase for each
-  month from `plan_from` to its first payment, to the nearest cent. The lanes' formula for it, which
-  every trial uses, is proved too. That they give it the right month and rent is only tested.
-- A recommended plan was run on the full number of trials, none of which the search saw, and the
-  share that the lanes put over either budget is within the limit. That's checked on every run, and
-  the proof is that no plan gets past the check.
+  month from `plan_from` to its first payment, to the nearest cent.
+- A recommended plan has a result for each of the full number of trials, none of which the search
+  asked for, and the share of those results that are over either budget is within the limit. That's
+  checked on every run, and the proof is that no plan gets past the check. That each result is its
+  trial's true cost is only tested.
 
 **Checked on every run:** the lanes and the month-by-month ledger agree, to the cent, on what the
 trial that's shown spends and owes.
 
 **Only tested:**
-- That the lanes agree with the ledger on every other trial.
+- That the lanes agree with the ledger on every other trial. That includes their first payments and
+  rises, which they work out in floats, and the months that they settle from 16 bits of luck.
+- That the search gets the answers that following every plan through every practice trial would
+  give. It passes over the trials that a ceiling on their cost clears, and remembers costs between
+  plans. The tests compare it with a plain version that does neither.
 - That searches, move-outs and rents follow what was entered, and what's owed next year. A separate
   coin-flipping simulation gives the example's plan the same risk.
 - The 99% confidence, which is an exact binomial test.
@@ -87,6 +91,8 @@ trial that's shown spends and owes.
 - That when nothing is left to chance, no month of the recommended plan could house one more
   household within both budgets.
 
-On four cores, the example takes under a second, and a program of 11,000 vouchers about 6 seconds.
-Time grows with vouchers and trials, so use fewer trials for a much larger one. A million trials
-need about 450 MB.
+On four cores with AVX-512, the example takes under a tenth of a second. The 11,000 vouchers of
+[examples/city.json](examples/city.json) take about a quarter of a second and 11 MB, or twice as
+long with AVX2. A program that may run out of vouchers, or a much higher `--limit`, can take up to
+ten times as long. Time grows with vouchers and trials, so use fewer trials for a much larger
+program. A million trials need about 100 MB, or up to 300 MB if vouchers may run out.
