@@ -93,6 +93,6 @@ trial that's shown spends and owes.
 
 On four cores with AVX-512, the example takes under a tenth of a second. The 11,000 vouchers of
 [examples/city.json](examples/city.json) take about a quarter of a second and 11 MB, or twice as
-long with AVX2. A program that may run out of vouchers, or a much higher `--limit`, can take up to
-ten times as long. Time grows with vouchers and trials, so use fewer trials for a much larger
+long with AVX2. A program that may run out of vouchers, or a much higher `--limit`, can take five to
+fifteen times as long. Time grows with vouchers and trials, so use fewer trials for a much larger
 program. A million trials need about 100 MB, or up to 300 MB if vouchers may run out.
