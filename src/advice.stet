@@ -26,29 +26,46 @@ pub type Advice = recommended(Check) | none_met(Check)
 // Practice trials are numbered from 0, and the fresh ones come after them.
 fn Settings.practice_count(self) -> Size { @trials / 4 }
 
+// The most fresh trials that may overspend, or none if even 0 of them wouldn't show the limit is
+// met.
+fn Settings.allowance(self) -> Size? {
+  risk.allowance(@trials, F64(@limit.units) / 10_000.0, doubt_per_check)
+}
+
 pub fn advise(entered: Program, settings: Settings) -> Advice {
-  claim if succeeds and result is :recommended(check) { meets_limit(check, entered, settings) }
+  claim fails == (settings.allowance() is none)
   claim if succeeds and result is :recommended(check) {
-    check.first_trial >= settings.practice_count()
-      and check.run
-        == fresh.run(entered, settings.seed, check.first_trial, settings.trials, check.plan)
+    is_fresh_check(check, entered, settings) and meets_limit(check, settings)
   }
 
-  claim if succeeds and result is :none_met(check) { check.plan == [0; 12] }
+  // "None met" means that issuing nothing was tried on fresh trials too, and failed.
+  claim if succeeds and result is :none_met(check) {
+    check.plan == [0; 12]
+      and is_fresh_check(check, entered, settings)
+      and not meets_limit(check, settings)
+  }
 
-  allowed = risk.allowance(settings.trials, F64(settings.limit.units) / 10_000.0, doubt_per_check)
-    else fail TooFewTrials {}
+  allowed = settings.allowance() else fail TooFewTrials {}
   first_passing(entered, settings, proposals(entered, settings, allowed), allowed)
 }
 
-spec fn meets_limit(check: Check, entered: Program, settings: Settings) -> Bool {
+// The check counts the overspent ones among the full number of trials, none of them for practice.
+spec fn is_fresh_check(check: Check, entered: Program, settings: Settings) -> Bool {
   over = check.run.endings.count(
     ending => ending.cost.spent > entered.budget.units
       or ending.cost.owed > (entered.next_year_budget else entered.budget).units
   )
-  check.run.endings.size == settings.trials
+  check.first_trial >= settings.practice_count()
+    and check.run
+      == fresh.run(entered, settings.seed, check.first_trial, settings.trials, check.plan)
+    and check.run.endings.size == settings.trials
     and check.overspent == over
-    and over * 10_000 <= settings.limit.units * settings.trials
+    and check.allowed == settings.allowance()
+}
+
+spec fn meets_limit(check: Check, settings: Settings) -> Bool {
+  check.overspent <= check.allowed
+    and check.overspent * 10_000 <= settings.limit.units * settings.trials
 }
 
 // Returns up to three plans, each more cautious than the last.
@@ -74,6 +91,16 @@ fn proposals(entered: Program, settings: Settings, allowed: Size) -> List<Plan> 
 
 // Issuing nothing is the last resort.
 fn first_passing(entered: Program, settings: Settings, plans: [Plan], allowed: Size) -> Advice {
+  // `doubt_per_check` counts on there being no more checks than this.
+  proved require plans.size <= 3
+  claim fresh.run.calls.size <= plans.size + 1
+
+  // No trial is used twice, whether for practice or for another plan's check.
+  claim before fresh.run(_, _, first, _, _) {
+    first >= settings.practice_count()
+      and every fresh.run(_, _, earlier, count, _) returned _ { earlier + count <= first }
+  }
+
   var first_trial = settings.practice_count()
   for plan in plans {
     check = checked(entered, settings, plan, first_trial, allowed)

@@ -16,6 +16,13 @@ test "a plan that fails on fresh trials gives way to the next, on other fresh tr
   expect last.plan == [0; 12]
 }
 
+test "when three plans fail, issuing nothing gets a fourth run of trials, and may fail too" {
+  entered = Program { ..clockwork(), budget: 11_999.99, housed: 1, monthly_payments: 1000 }
+  plans = [in_january(3), in_january(2), in_january(1)]
+  :none_met(check) = first_passing(entered, quick, plans, 31) else panic("a cent is missing")
+  expect (check.plan, check.first_trial, check.overspent) == ([0; 12], 3250, 1000)
+}
+
 test "none meets the limit if those already housed cost a cent too much, this year or next" {
   full = Program {
     ..clockwork(),
