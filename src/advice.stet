@@ -34,6 +34,7 @@ fn Settings.allowance(self) -> Size? {
 
 pub fn advise(entered: Program, settings: Settings) -> Advice {
   claim fails == (settings.allowance() is none)
+  claim if succeeds and result is :recommended(check) { entered.can_issue(check.plan) }
   claim if succeeds and result is :recommended(check) {
     is_fresh_check(check, entered, settings) and meets_limit(check, settings)
   }
@@ -71,6 +72,7 @@ spec fn meets_limit(check: Check, settings: Settings) -> Bool {
 // Returns up to three plans, each more cautious than the last.
 fn proposals(entered: Program, settings: Settings, allowed: Size) -> List<Plan> {
   claim result.size <= 3
+  claim every plan in result { entered.can_issue(plan) }
 
   // The search never sees a fresh trial.
   claim before Practice.new(_, _, first, count) { first + count <= settings.practice_count() }

@@ -52,6 +52,10 @@ pub fn Batch.new(entered: Program, trials: Row<Trial>) -> Batch {
 }
 
 pub fn Batch.run(self, entered: Program, plan: Plan) -> [Outcome; width] {
+  claim every outcome in result {
+    every month in 0..12 { outcome.issued[month] <= plan[month] }
+  }
+
   var books = @before_plan
   var outcomes = [Outcome { cost: Cost { spent: 0, owed: 0 }, issued: [0; 12], finds: 0 }; width]
   for month in entered.first_month()..12 {

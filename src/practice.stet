@@ -45,6 +45,8 @@ type Screened {
 
 // `first` is the number of the first trial.
 pub fn Practice.new(entered: Program, seed: u64, first: Size, count: Size) -> Practice {
+  claim result.entered == entered
+
   // Filling these in place takes half the memory of making a list on several cores.
   var screened = List.filled(count.ceil_div(width), Screened {})
   screened.parallel_each((at, edit item) => {
@@ -69,6 +71,7 @@ fn Screened.total_finds(self) -> Int { @trials[..@size].sum(trial => Int(trial.f
 // why it stops, which is the budget that more of the overspent trials would be over.
 pub fn Practice.stopping(edit self, allowed: Size, plan: Plan) -> (Plan, Stop) {
   require allowed < @count
+  claim @entered == old @entered and program.is_part_of(result.0, plan)
 
   var broken = List<Broken>(), followed = 0
   loop {
@@ -182,6 +185,8 @@ fn Practice.gathered(self, places: [Size]) -> Watched {
 
 // Also lowers each month's number to the most that any trial has free vouchers for.
 pub fn Practice.scored(self, plan: Plan) -> Candidate {
+  claim program.is_part_of(result.plan, plan)
+
   var all = Candidate { plan: [0; 12], move_ins: 0 }
   for part in parallel.map(@screened, batch => batch.scored(@entered, plan)) {
     for month in 0..12 { all.plan[month] = max(all.plan[month], part.plan[month]) }
@@ -192,6 +197,8 @@ pub fn Practice.scored(self, plan: Plan) -> Candidate {
 }
 
 fn Screened.scored(self, entered: Program, plan: Plan) -> Candidate {
+  claim program.is_part_of(result.plan, plan)
+
   if @before_plan.has_vouchers_for(entered, plan) {
     return Candidate { plan, move_ins: i128(@total_finds()) * plan.sum() }
   }

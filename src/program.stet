@@ -25,6 +25,8 @@ pub type Plan = [Count; 12]
 
 // Returns the plan that stops after this one's first `count` vouchers.
 pub fn stopped_after(plan: Plan, count: Size) -> Plan {
+  claim is_part_of(result, plan)
+
   var stopped = plan, left = count
   for edit wanted in stopped {
     wanted = min(wanted, left)
@@ -32,6 +34,10 @@ pub fn stopped_after(plan: Plan, count: Size) -> Plan {
   }
 
   stopped
+}
+
+pub spec fn is_part_of(smaller: Plan, plan: Plan) -> Bool {
+  every month in 0..12 { smaller[month] <= plan[month] }
 }
 
 // Whether `cents` is right for a lease whose first payment is `months` after plan_from: today's
@@ -82,6 +88,18 @@ pub fn Program.next_budget(self) -> Amount { @next_year_budget else @budget }
 
 // The most that a plan may issue in one month.
 pub fn Program.pace(self) -> Count { min(@most_issued_per_month else @vouchers, @vouchers) }
+
+// Whether staff could carry out a plan: it has nothing in the past, and no month is too much for
+// them.
+pub spec fn Program.can_issue(self, plan: Plan) -> Bool {
+  every month in 0..12 {
+    if month < @first_month() {
+      plan[month] == 0
+    } else {
+      plan[month] <= @vouchers and plan[month] <= (@most_issued_per_month else plan[month])
+    }
+  }
+}
 
 // Staff enter only a total, which is shared evenly. The first households get the odd cents.
 pub fn Program.current_payment_cents(self, household: Count) -> Int {

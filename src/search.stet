@@ -39,6 +39,7 @@ type Search { allowed: Size, best: Candidate = Candidate { plan: [0; 12], move_i
 // that issues nothing if there's no other, even if it overspends in more.
 pub fn best_plan(edit practice: Practice, allowed: Size) -> Plan {
   require allowed < practice.count
+  claim practice.entered == old practice.entered and practice.entered.can_issue(result)
 
   var search = Search { allowed }
   search.try_starts(edit practice)
@@ -48,6 +49,9 @@ pub fn best_plan(edit practice: Practice, allowed: Size) -> Plan {
 
 // Starts at full pace in each month, and then halves the gaps that may hold a better start.
 fn Search.try_starts(edit self, edit practice: Practice) {
+  proved require practice.entered.can_issue(@best.plan)
+  claim practice.entered == old practice.entered and practice.entered.can_issue(@best.plan)
+
   var starts = List<Start>()
   for later in 0..12 - practice.entered.first_month() {
     starts.push(@try_start(edit practice, later * practice.entered.pace()))
@@ -75,6 +79,9 @@ fn Gap.most_move_ins(self, practice: Practice) -> i128 {
 }
 
 fn Search.try_start(edit self, edit practice: Practice, delay: Size) -> Start {
+  proved require practice.entered.can_issue(@best.plan)
+  claim practice.entered == old practice.entered and practice.entered.can_issue(@best.plan)
+
   var unstopped: Plan = [0; 12]
   for month in practice.entered.first_month()..12 { unstopped[month] = practice.entered.pace() }
   for month, passed_up in program.stopped_after(unstopped, delay) { unstopped[month] -= passed_up }
@@ -96,6 +103,9 @@ fn Search.try_start(edit self, edit practice: Practice, delay: Size) -> Start {
 // Adds vouchers, soonest first, until no month is the better for one more. The step doubles while
 // they fit, since there may be room for very many.
 fn Search.top_up(edit self, edit practice: Practice) {
+  proved require practice.entered.can_issue(@best.plan)
+  claim practice.entered == old practice.entered and practice.entered.can_issue(@best.plan)
+
   loop {
     before = @best
     for month in practice.entered.first_month()..12 {
@@ -111,6 +121,9 @@ fn Search.top_up(edit self, edit practice: Practice) {
 
 // Returns whether that made a better plan.
 fn Search.try_adding(edit self, edit practice: Practice, month: Month, count: Size) -> Bool {
+  proved require practice.entered.can_issue(@best.plan) and month >= practice.entered.first_month()
+  claim practice.entered == old practice.entered and practice.entered.can_issue(@best.plan)
+
   if @best.plan[month] + count > practice.entered.pace() { return false }
   var plan = copy @best.plan
   plan[month] += count
