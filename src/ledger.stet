@@ -1,7 +1,10 @@
-// One trial, followed the plain way: a voucher and a month at a time. This is the definition of a
-// trial. The report's example year comes from here, and the lanes have to agree with it.
+// One trial, followed the plain way: a voucher and a month at a time. The report's example year
+// comes from here.
 import ./chance { Chance, Household, Increase, Trial }
+import ./model { Figure }
 import ./program { Count, Month, Plan, Program }
+
+part proofs/ledger
 
 // `odds` is the chance that this household's search or stay would last as long as it has.
 data Search { household: Household, months_left: Int, odds: Chance }
@@ -26,19 +29,46 @@ pub fn follow(entered: Program, trial: Trial, plan: Plan) -> Year {
 
   claim result.spent == entered.spent_so_far.units + result.months.sum(month => month.paid)
 
+  // Every household is paid for just as the model says, this year and next.
+  claim result.spent == model.total(entered, trial, plan, :spent)
+  claim result.owed == model.total(entered, trial, plan, :owed)
+  claim every later, month in result.months {
+    month.issued == model.issued(entered, trial, plan, entered.first_month() + later)
+  }
+
   var vouchers = List.filled_by(entered.vouchers, number => at_start(entered, trial, number))
   var months = List<Statement>(), spent = entered.spent_so_far.units
+  proof starts_in_step(vouchers, entered, trial, plan)
   for month in entered.first_month()..12 {
+    invariant vouchers.size == entered.vouchers and months.size == month - entered.first_month()
+    invariant is_in_step(vouchers, entered, trial, plan, month, spent)
+    invariant every later, done in months {
+      done.issued == model.issued(entered, trial, plan, entered.first_month() + later)
+    }
+
+    spec before = vouchers
     issued = issue(edit vouchers, entered, month, plan[month])
+    spec during = vouchers
     statement = run_month(edit vouchers, entered, trial, month, issued)
+    proof stays_in_step(before, during, vouchers, entered, trial, plan, month, spent)
     spent += statement.paid
     months.push(statement)
   }
 
-  Year { months, spent, owed: vouchers.sum(voucher => owed_next_year(voucher, entered, trial)) }
+  var owed = 0
+  for at, voucher in vouchers {
+    invariant owed == outlook(vouchers[..at], entered, trial, 12, :owed)
+
+    owed += owed_next_year(voucher, entered, trial)
+  }
+
+  Year { months, spent, owed }
 }
 
 fn at_start(entered: Program, trial: Trial, number: Count) -> Voucher {
+  claim is_start(result, entered, trial, number)
+
+  proof model.households_add_up(entered, entered.searching.size)
   if number < entered.housed {
     wait = chance.pick(chance.luck(trial.key, number, :when_renewed), 12)
     return :housed(Lease {
@@ -51,6 +81,10 @@ fn at_start(entered: Program, trial: Trial, number: Count) -> Voucher {
 
   var counted: Int = entered.housed
   for searched, count in entered.searching {
+    invariant number >= counted and counted == model.households_before(entered, searched)
+
+    proof model.earlier_searchers(entered, trial, searched)
+    proof model.households_only_grow(entered, searched + 1, entered.searching.size)
     counted += count
     if number < counted { return new_search(number, entered.search_months - searched) }
   }
@@ -69,8 +103,14 @@ fn issue(edit vouchers: [Voucher], entered: Program, month: Month, wanted: Count
     if voucher is not :free { vouchers[at] == voucher }
   }
 
+  claim result == min(wanted, free_count(old vouchers))
+  claim is_issue(old vouchers, vouchers, entered, month, wanted)
+
   var issued: Count = 0
-  for edit voucher in vouchers {
+  for at, edit voucher in vouchers {
+    invariant issued == min(wanted, free_count((old vouchers)[..at]))
+    invariant is_issue((old vouchers)[..at], vouchers[..at], entered, month, wanted)
+
     if voucher is :free and issued < wanted {
       voucher = new_search(chance.newcomer(month, issued), entered.search_months)
       issued += 1
@@ -90,6 +130,8 @@ fn run_month(
   claim result.free + result.searching + result.housed == vouchers.size
   claim result.housed == (old vouchers).count(voucher => voucher is :housed(_))
   claim result.paid == (old vouchers).sum(voucher => payment(voucher, trial, month))
+  claim result.issued == issued
+  claim every at, voucher in old vouchers { is_next(voucher, vouchers[at], entered, trial, month) }
 
   // Whoever is housed stays housed, for no less, unless they move out.
   claim every at, voucher in old vouchers {
@@ -124,6 +166,8 @@ fn renewed(lease: Lease, trial: Trial, month: Int) -> Lease {
 
 // Adds a twelfth of the yearly increase for each month. Half a cent is rounded up.
 fn raised(cents: Size, yearly: Increase, months: Size) -> Size {
+  claim result == model.raised(cents, yearly, months)
+
   cents + (cents * Int(yearly) * months + 60_000) / 120_000
 }
 
@@ -141,6 +185,11 @@ fn after_month(voucher: Voucher, entered: Program, trial: Trial, month: Int) -> 
       month + 1 - entered.first_month(),
     )
   }
+
+  claim is_next(voucher, result, entered, trial, month)
+
+  proof if voucher is :housed(lease) { lasts_as_told(trial, lease.household, 0) }
+  proof if voucher is :searching(search) { search_ends_as_told(search, entered, trial, month) }
 
   match voucher {
     :free => :free
@@ -161,6 +210,8 @@ fn after_month(voucher: Voucher, entered: Program, trial: Trial, month: Int) -> 
 }
 
 fn asked_today(household: Household, entered: Program, trial: Trial) -> Size {
+  claim result == model.asked_today(entered.new_payment, trial, household)
+
   low = entered.new_payment.low.units
   choices = u32(entered.new_payment.high.units - low + 1)
   low + chance.pick(chance.luck(trial.key, household, :what_rent), choices)
@@ -180,15 +231,31 @@ fn new_lease(household: Household, entered: Program, trial: Trial, month: Int) -
 // Nobody moves out here, and a search that ends well during next year counts for a full twelve
 // months, so that next year's budget is never met by counting on either.
 fn owed_next_year(at_year_end: Voucher, entered: Program, trial: Trial) -> Int {
+  proved require is_on_course(at_year_end, entered, trial, 12)
+  claim result == ahead(at_year_end, entered, trial, 12, :owed)
+
   var voucher = at_year_end, first = 12
   while voucher is :searching(_) {
+    invariant first >= 12 and is_on_course(voucher, entered, trial, first)
+    invariant ahead(voucher, entered, trial, first, :owed)
+      == ahead(at_year_end, entered, trial, 12, :owed)
+    invariant if voucher is :housed(lease) {
+      first == max(model.story(entered, trial, lease.household).first_paid, 12)
+    }
+
+    spec before = voucher
     voucher = after_month(voucher, entered, trial, first)
+    proof next_goes_on(before, voucher, entered, trial, first)
     first += 1
   }
 
   :housed(signed) = voucher else return 0
   var lease = signed, owed = 0
+  spec story = model.story(entered, trial, signed.household)
   for month in first..first + 12 {
+    invariant owed + story.payments(month, first + 12) == story.payments(first, first + 12)
+    invariant has_terms(lease, story, month)
+
     lease = renewed(lease, trial, month)
     owed += lease.cents
   }
