@@ -200,3 +200,55 @@ pub spec fn issued(entered: Program, trial: Trial, plan: Plan, month: Int) -> In
 pub spec fn total(entered: Program, trial: Trial, plan: Plan, figure: Figure) -> Int {
   up_to(entered, trial, plan, 12, figure)
 }
+
+// The harms that must never happen, in any trial of any plan.
+
+// No month has more vouchers out than the program owns, or issues more than the plan says.
+pub proof fn never_overcommits(entered: Program, trial: Trial, plan: Plan, month: Int) {
+  require entered.first_month() <= month < 12
+  claim 0 <= total(entered, trial, plan, :in_use(month)) <= entered.vouchers
+  claim 0 <= issued(entered, trial, plan, month) <= plan[month]
+
+  within_vouchers(entered, trial, plan, 12, month)
+  within_vouchers(entered, trial, plan, month, month)
+}
+
+// A shorter budget, or more spent already, changes nothing for any household.
+pub proof fn money_ends_no_help(
+  entered: Program,
+  trial: Trial,
+  household: Household,
+  budget: program.Amount,
+  next_year_budget: program.Amount?,
+  spent_so_far: program.Amount,
+) {
+  spec short = Program { ..entered, budget, next_year_budget, spent_so_far }
+  claim story(short, trial, household) == story(entered, trial, household)
+
+  same_searchers(short, entered, household, entered.search_months - 1)
+}
+
+// No payment falls. And next year is owed at least a year of this year's last payment for anyone
+// who is still housed, and at least a year of the first payment for anyone who moves in later.
+pub proof fn next_year_is_covered(entered: Program, trial: Trial, household: Household) {
+  require household < 1 << 20 or household / (1 << 20) > entered.first_month()
+
+  spec told = story(entered, trial, household)
+  claim every month: Int { told.payment(month) <= told.payment(month + 1) }
+  claim if told.until > max(told.first_paid, 12) {
+    told.share(:owed) >= 12 * told.payment(max(told.first_paid, 11))
+  }
+
+  unfold story(entered, trial, household)
+  prove told.cents >= 0 and told.increase >= 0
+  from = max(told.first_paid, 12)
+  payments_bounds(told, from, from + 12)
+}
+
+// Those who are housed already start out with just the total that was entered.
+pub proof fn tenants_share_the_total(entered: Program, trial: Trial) {
+  claim range_list(0, entered.housed).sum(household => tenant(entered, trial, household).cents)
+    == entered.monthly_payments.units
+
+  first_tenants_shares(entered, trial, entered.housed)
+}

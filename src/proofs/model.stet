@@ -95,3 +95,119 @@ pub proof fn newcomers(entered: Program, trial: Trial, month: Int) {
     unfold story(entered, trial, household)
   }
 }
+
+proof fn same_searchers(a: Program, b: Program, household: Int, most: Int) {
+  require a.housed == b.housed, a.searching == b.searching
+  claim households_before(a, most) == households_before(b, most)
+  claim months_searched(a, household, most) == months_searched(b, household, most)
+
+  if most > 0 { same_searchers(a, b, household, most - 1) }
+}
+
+pub proof fn payments_bounds(told: Story, from: Int, until: Int) {
+  require told.cents >= 0, told.increase >= 0
+  claim told.payments(from, until) >= max(until - from, 0) * told.payment(from) >= 0
+  decreases until - from
+
+  if from < until {
+    payments_bounds(told, from + 1, until)
+    prove told.payment(from + 1) >= told.payment(from) >= 0
+  }
+}
+
+proof fn first_tenants_shares(entered: Program, trial: Trial, count: Int) {
+  require 0 <= count <= entered.housed
+
+  spec paid = entered.monthly_payments.units
+  claim range_list(0, count).sum(household => tenant(entered, trial, household).cents)
+    == if entered.housed == 0 {
+      0
+    } else {
+      count * (paid / entered.housed) + min(count, paid % entered.housed)
+    }
+
+  if count > 0 { first_tenants_shares(entered, trial, count - 1) }
+}
+
+// Households that are numbered from `first`, and all get their vouchers in `issue_month`.
+spec fn is_intake(entered: Program, first: Int, count: Int, issue_month: Int) -> Bool {
+  count <= 1 << 20
+    and ((first == 0 and issue_month == entered.first_month())
+      or (first == (issue_month + 1) * (1 << 20) and entered.first_month() <= issue_month < 12))
+}
+
+// They hold no vouchers before that month, and no more in any month than in the one before.
+proof fn intake_dwindles(
+  entered: Program,
+  trial: Trial,
+  first: Int,
+  count: Int,
+  issue_month: Int,
+  month: Int,
+) {
+  require is_intake(entered, first, count, issue_month)
+
+  spec in_use = shares(entered, trial, first, count, :in_use(month))
+  claim 0 <= in_use <= if month < issue_month { 0 } else { max(count, 0) }
+  claim if month > issue_month {
+    in_use <= shares(entered, trial, first, count, :in_use(month - 1))
+  }
+
+  if count > 0 {
+    intake_dwindles(entered, trial, first, count - 1, issue_month, month)
+    prove story(entered, trial, first + count - 1).issued == issue_month by {
+      unfold story(entered, trial, first + count - 1)
+    }
+
+    unfold share(entered, trial, first + count - 1, :in_use(month))
+    unfold share(entered, trial, first + count - 1, :in_use(month - 1))
+  }
+}
+
+proof fn plan_dwindles(entered: Program, trial: Trial, plan: Plan, end: Int, month: Int) {
+  require entered.first_month() < month, end <= month, end <= 12
+  claim up_to(entered, trial, plan, end, :in_use(month))
+    <= up_to(entered, trial, plan, end, :in_use(month - 1))
+
+  if end <= entered.first_month() {
+    households_add_up(entered, entered.searching.size)
+    count = households_before(entered, entered.searching.size)
+    intake_dwindles(entered, trial, 0, count, entered.first_month(), month)
+  } else {
+    plan_dwindles(entered, trial, plan, end - 1, month)
+    intake_dwindles(
+      entered,
+      trial,
+      end * (1 << 20),
+      issued(entered, trial, plan, end - 1),
+      end - 1,
+      month,
+    )
+  }
+}
+
+pub proof fn within_vouchers(entered: Program, trial: Trial, plan: Plan, end: Int, month: Int) {
+  require entered.first_month() <= end <= 12, entered.first_month() <= month < 12
+  claim 0 <= up_to(entered, trial, plan, end, :in_use(month)) <= entered.vouchers
+  decreases (end, month)
+
+  if end == entered.first_month() {
+    households_add_up(entered, entered.searching.size)
+    count = households_before(entered, entered.searching.size)
+    intake_dwindles(entered, trial, 0, count, entered.first_month(), month)
+  } else {
+    within_vouchers(entered, trial, plan, end - 1, month)
+    intake_dwindles(
+      entered,
+      trial,
+      end * (1 << 20),
+      issued(entered, trial, plan, end - 1),
+      end - 1,
+      month,
+    )
+    if month >= end {
+      plan_dwindles(entered, trial, plan, end, month)
+      within_vouchers(entered, trial, plan, end, month - 1)
+    }
+  }
+}
