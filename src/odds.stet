@@ -28,6 +28,9 @@ pub const rent_block = 16
 // A wait or a stay, in months. Any stay over twelve means that it outlasts a year.
 pub type Length = u16 where it <= max_search_months + 1
 
+// What an apartment would cost today, in cents.
+pub type Asked = Int where 0 <= it <= program.max_payment_cents
+
 // Row n of a table has the odds of outlasting n + 1 months.
 pub type Odds {
   pub readonly increases: Row<Increase>,
@@ -201,24 +204,20 @@ pub inline fn Odds.rents_asked(
   self,
   first: Household,
   range: program.PaymentRange,
-  edit answers: [Quarters<F64>],
+  edit answers: [Quarters<Asked>],
 ) {
   salted = salts<rent_block>(first, :what_rent)
   choices = u32(range.high.units - range.low.units + 1)
-  offset = F64(range.low.units) - no_fraction
   for at, edit cents in answers {
     drawn = @luck(salted[at])
     for part in 0..4 {
       for k in 0..width / 4 {
         picked = (u64(drawn[part % 2][2 * k + part / 2]) * u64(choices)) >> 30
-        cents[part][k] = F64.from_bits(no_fraction.bits() | picked) + offset
+        cents[part][k] = range.low.units + Int(picked)
       }
     }
   }
 }
-
-// A float of this size has no bits left for a fraction, and its lowest ones count whole numbers.
-pub const no_fraction = F64(1 << 52)
 
 pub inline fn salts<n>(first: Household, question: Question) -> [u32; n] {
   var salted = [u32(0); n]

@@ -1,94 +1,279 @@
 // What a group of new leases costs, in every lane.
 //
-// Each lease has its own rent, which is worked out in floats, as vectors multiply those far faster
-// than they divide integers. Every amount is a whole number of cents below 2^52, so sums are exact.
+// Each lease has its own rent. Vectors can't divide integers, so a rate of increase is kept as a
+// binary fraction, which is proved to be close enough for every amount to round to the right cent.
 import ./books as lane_books { Books }
 import ./chance { Increase }
-import ./odds { Length, Quarters, Row, no_fraction, width }
+import ./model
+import ./odds { Asked, Length, Quarters, Row, width }
+import ./program
 import ./risk { Cost }
-
-const zeros: Quarters<F64> = [[0.0; width / 4]; 4]
 
 // How a household's search and lease turn out, in months.
 pub data Terms {
   waited: Row<Length>,
-  paid: Row<u16>,  // this year
-  kept: Row<u16>,  // 1 if it has a lease next year, and otherwise 0
+  paid: Row<Length>,  // this year
+  kept: Row<Flag>,    // 1 if it has a lease next year, and otherwise 0
+}
+
+pub type Flag = u16 where it <= 1
+pub type Delay = u16 where 1 <= it <= 12
+
+// Each lane's fraction of 2^62, in two halves, since vectors multiply 32 bits by 32.
+type Rates { high: Quarters<Half> = [[0; width / 4]; 4], low: Quarters<Half> = [[0; width / 4]; 4] }
+type Half = Int where 0 <= it <= 1 << 31
+
+// A hundredth of a percent, and a twelfth of that, as fractions of 2^62. They're rounded up, so
+// that half a cent is too.
+const yearly_unit = (1 << 62) / 10_000 + 1
+const monthly_unit = (1 << 62) / 120_000 + 1
+
+spec fn Rates.stand_for(self, increases: Row<Increase>, unit: Int) -> Bool {
+  every part in 0..4 {
+    every k in 0..width / 4 {
+      @high[part][k] * (1 << 31) + @low[part][k] == increases[4 * k + part] * unit
+    }
+  }
+}
+
+inline fn Rates.new(increases: Row<Increase>, unit: Int) -> Rates {
+  require 0 <= unit <= yearly_unit
+  claim result.stand_for(increases, unit)
+
+  var rates = Rates {}
+  for part in 0..4 {
+    for k in 0..width / 4 {
+      rate = Int(increases[4 * k + part]) * unit
+      (rates.high[part][k], rates.low[part][k]) = (rate >> 31, rate & ((1 << 31) - 1))
+    }
+  }
+
+  rates
+}
+
+// The compiler only uses the fast multiply if it sees both sides cut to 32 bits.
+inline fn product(a: Int, b: Int) -> Int {
+  require 0 <= a <= 1 << 31, 0 <= b <= 1 << 31
+  claim result == a * b
+
+  Int(u64(u32.wrap(a)) * u64(u32.wrap(b)))
+}
+
+inline fn rounded_product(amount: Int, high: Half, low: Half) -> Int {
+  require 0 <= amount < 1 << 29
+  claim result == (amount * (high * (1 << 31) + low) + (1 << 61)) / (1 << 62)
+  claim 0 <= result <= amount + 1
+
+  Int(u64(product(amount, high) + Int(u64(product(amount, low)) >> 31) + (1 << 30)) >> 31)
+}
+
+// `high` and `low` are a twelfth of `increase`.
+inline fn first_payment(
+  asked: Asked,
+  months: u16,
+  high: Half,
+  low: Half,
+  increase: ProofOnly<Increase>,
+) -> Int {
+  require months <= 37
+  proved require high * (1 << 31) + low == increase * monthly_unit
+  claim program.is_first_payment(result, asked, increase, months)
+  claim result == model.raised(asked, increase, months)
+  claim 0 <= result < 1 << 29
+
+  proof rounds_right(asked * months, increase, 120_000, monthly_unit)
+  asked + rounded_product(product(asked, months), high, low)
+}
+
+inline fn yearly_rise(rent: Int, high: Half, low: Half, increase: ProofOnly<Increase>) -> Int {
+  require 0 <= rent < 1 << 29
+  proved require high * (1 << 31) + low == increase * yearly_unit
+  claim rent + result == model.raised(rent, increase, 12)
+  claim 0 <= result <= 1 << 29
+
+  proof rounds_right(rent, increase, 10_000, yearly_unit)
+  rounded_product(rent, high, low)
+}
+
+// A unit's error, however it's multiplied, is less than the step from one exact amount to the next.
+proof fn rounds_right(amount: Int, increase: Int, whole: Int, unit: Int) {
+  require 0 <= amount < 1 << 29, 0 <= increase <= 10_000
+  require (whole == 10_000 and unit == yearly_unit) or (whole == 120_000 and unit == monthly_unit)
+  claim (amount * (increase * unit) + (1 << 61)) / (1 << 62)
+    == (amount * increase + whole / 2) / whole
+
+  prove 0 <= amount * increase <= 10_000 << 29
 }
 
 pub type Payments {
-  monthly: Quarters<F64> = zeros,  // how fast rents rise
-  soonest: Quarters<F64> = zeros,  // the factor for a first payment after no wait
-  yearly: Quarters<F64> = zeros,   // the factor for a rise at renewal
-  spent: Quarters<F64> = zeros,
-  kept_rents: Quarters<F64> = zeros,
-  kept_rises: Quarters<F64> = zeros,  // times the months that they're paid for next year
+  pub readonly increases: ProofOnly<Row<Increase>>,
+  pub readonly soonest: Delay,  // With no wait, a first payment comes this long after plan_from.
+  pub readonly added: Size = 0,
+  monthly: Rates,
+  yearly: Rates,
+  spent: Quarters<Int> = [[0; width / 4]; 4],
+  owed: Quarters<Int> = [[0; width / 4]; 4],
 }
-
-// With no wait, a first payment comes `soonest` months after plan_from.
-pub inline fn Payments.new(increases: Row<Increase>, soonest: Int) -> Payments {
-  var payments = Payments {}
-  for part in 0..4 {
-    for k in 0..width / 4 {
-      monthly = F64(increases[4 * k + part]) * (1.0 / 120_000.0)
-      payments.monthly[part][k] = monthly
-      payments.soonest[part][k] = monthly.mul_add(F64(soonest), 1.0 + nudge)
-      payments.yearly[part][k] = monthly.mul_add(12.0, nudge)
+  claim @monthly.stand_for(@increases, monthly_unit) and @yearly.stand_for(@increases, yearly_unit)
+  claim every part in 0..4 {
+    every k in 0..width / 4 {
+      0 <= @spent[part][k] <= @added * most_per_lease
+        and 0 <= @owed[part][k] <= @added * most_per_lease
     }
   }
 
-  payments
+const most_per_lease = 1 << 36
+
+pub spec fn Payments.spent_in(self, lane: Int) -> Int {
+  require 0 <= lane < width
+
+  @spent[lane % 4][lane / 4]
 }
 
-// An exact amount is a whole number of 120,000ths of a cent. A factor's errors are below 2^-48, so
-// this much more takes half a cent up. It adds under 3 millionths of a cent to the highest amount,
-// so nothing else is rounded differently.
-const nudge = 1.0 / F64(1 << 44)
+pub spec fn Payments.owed_in(self, lane: Int) -> Int {
+  require 0 <= lane < width
 
-inline fn rounded_product(cents: F64, factor: F64) -> F64 {
-  cents.mul_add(factor, no_fraction) - no_fraction
+  @owed[lane % 4][lane / 4]
 }
 
-pub inline fn Payments.add(edit self, asked: Quarters<F64>, terms: Terms) {
-  for part in 0..4 {
-    for k in 0..width / 4 {
-      waited = F64(Int(terms.waited[4 * k + part]))
-      paid = F64(Int(terms.paid[4 * k + part]))
-      kept = F64(Int(terms.kept[4 * k + part]))
-      growth = @monthly[part][k].mul_add(waited, @soonest[part][k])
-      rent = rounded_product(asked[part][k], growth)
-      rise = rounded_product(rent, @yearly[part][k])
+pub inline fn Payments.new(increases: Row<Increase>, soonest: Delay) -> Payments {
+  claim result.increases == increases and result.soonest == soonest and result.added == 0
+  claim every lane in 0..width { result.spent_in(lane) == 0 and result.owed_in(lane) == 0 }
 
-      // A lease that's paid for n months this year is renewed n months before next year ends.
-      @spent[part][k] = rent.mul_add(paid, @spent[part][k])
-      @kept_rents[part][k] = rent.mul_add(kept, @kept_rents[part][k])
-      @kept_rises[part][k] = rise.mul_add(paid * kept, @kept_rises[part][k])
-    }
+  Payments {
+    increases: proof_only(increases),
+    soonest,
+    monthly: Rates(increases, monthly_unit),
+    yearly: Rates(increases, yearly_unit),
   }
 }
 
-inline fn Payments.owed(self, part: Int, k: Int) -> F64 {
-  @kept_rents[part][k].mul_add(12.0, @kept_rises[part][k])
+// A lease that's paid for n months this year is renewed n months before next year ends.
+pub spec fn lease_owes(rent: Int, increase: Int, paid: Int, kept: Int) -> Int {
+  if kept == 0 { 0 } else { 12 * rent + (model.raised(rent, increase, 12) - rent) * paid }
+}
+
+// What a lease adds to one lane's spending and to what it owes.
+pub spec fn Payments.lease_costs(
+  self,
+  asked: Quarters<Asked>,
+  terms: Terms,
+  lane: Int,
+) -> (Int, Int) {
+  require 0 <= lane < width
+
+  rent = model.raised(asked[lane % 4][lane / 4], @increases[lane], @soonest + terms.waited[lane])
+  (rent * terms.paid[lane], lease_owes(rent, @increases[lane], terms.paid[lane], terms.kept[lane]))
+}
+
+pub inline fn Payments.add(edit self, asked: Quarters<Asked>, terms: Terms) {
+  require @added < 1 << 24
+  claim @increases == old @increases and @soonest == old @soonest and @added == old @added + 1
+  claim every lane in 0..width {
+    (spent, owed) = (old self).lease_costs(asked, terms, lane)
+    @spent_in(lane) == (old self).spent_in(lane) + spent
+      and @owed_in(lane) == (old self).owed_in(lane) + owed
+  }
+
+  (spent, owed) = @costs(asked, terms)
+  for part in 0..4 {
+    for k in 0..width / 4 {
+      // A guard would be slow here, and the claim shows that these never wrap.
+      @spent[part][k] = @spent[part][k] +% spent[part][k]
+      @owed[part][k] = @owed[part][k] +% owed[part][k]
+    }
+  }
+
+  @added += 1
+}
+
+spec fn Payments.is_cost(
+  self,
+  asked: Quarters<Asked>,
+  terms: Terms,
+  lane: Int,
+  spent: Int,
+  owed: Int,
+) -> Bool {
+  0 <= lane < width
+    and (spent, owed) == @lease_costs(asked, terms, lane)
+    and 0 <= spent <= most_per_lease
+    and 0 <= owed <= most_per_lease
+}
+
+inline fn Payments.costs(
+  self,
+  asked: Quarters<Asked>,
+  terms: Terms,
+) -> (Quarters<Int>, Quarters<Int>) {
+  claim every part in 0..4 {
+    every k in 0..width / 4 {
+      @is_cost(asked, terms, 4 * k + part, result.0[part][k], result.1[part][k])
+    }
+  }
+
+  var months = [u16(0); width], year = [u16(0); width], raised = [u16(0); width]
+  for k in 0..width {
+    months[k] = terms.waited[k] + @soonest
+    (year[k], raised[k]) = (terms.kept[k] * 12, terms.kept[k] * terms.paid[k])
+  }
+
+  prove every k in 0..width {
+    months[k] == terms.waited[k] + @soonest
+      and year[k] == terms.kept[k] * 12
+      and raised[k] == terms.kept[k] * terms.paid[k]
+  }
+
+  var spent = [[0; width / 4]; 4], owed = [[0; width / 4]; 4]
+  for part in 0..4 {
+    invariant every done in 0..part {
+      every k in 0..width / 4 {
+        @is_cost(asked, terms, 4 * k + done, spent[done][k], owed[done][k])
+      }
+    }
+
+    for k in 0..width / 4 {
+      invariant every done in 0..part {
+        every i in 0..width / 4 {
+          @is_cost(asked, terms, 4 * i + done, spent[done][i], owed[done][i])
+        }
+      }
+
+      invariant every i in 0..k {
+        @is_cost(asked, terms, 4 * i + part, spent[part][i], owed[part][i])
+      }
+
+      lane = 4 * k + part
+      increase: ProofOnly<Increase> = proof_only(@increases[lane])
+      (high, low) = (@monthly.high[part][k], @monthly.low[part][k])
+      rent = first_payment(asked[part][k], months[lane], high, low, increase)
+      rise = yearly_rise(rent, @yearly.high[part][k], @yearly.low[part][k], increase)
+      spent[part][k] = product(rent, terms.paid[lane])
+      owed[part][k] = product(rent, year[lane]) + product(rise, raised[lane])
+      prove (spent[part][k], owed[part][k]) == @lease_costs(asked, terms, lane) by {
+        cases terms.kept[lane] == 0
+      }
+    }
+  }
+
+  (spent, owed)
 }
 
 pub inline fn Payments.add_to(self, edit books: Books) {
-  var spent = [[0; width / 4]; 4], owed = [[0; width / 4]; 4]
-  for part in 0..4 {
-    for k in 0..width / 4 {
-      (spent[part][k], owed[part][k]) = (to_cents(@spent[part][k]), to_cents(@owed(part, k)))
-    }
+  claim books.held == old books.held
+  claim every lane in 0..width {
+    books.spent[lane] == (old books).spent[lane] + @spent_in(lane)
+      and books.owed[lane] == (old books).owed[lane] + @owed_in(lane)
   }
 
-  for k in 0..width { books.spent[k] += spent[k % 4][k / 4] }
-  for k in 0..width { books.owed[k] += owed[k % 4][k / 4] }
+  for k in 0..width { books.spent[k] += @spent[k % 4][k / 4] }
+  for k in 0..width { books.owed[k] += @owed[k % 4][k / 4] }
 }
-
-inline fn to_cents(amount: F64) -> Int { Int((amount + no_fraction).bits() & ((1 << 52) - 1)) }
 
 // Counts the households that each lane can add within this year's budget, and within next year's.
 pub type Affordable {
-  spendable: Quarters<F64> = zeros,
-  owable: Quarters<F64> = zeros,
+  spendable: Quarters<Int> = [[0; width / 4]; 4],
+  owable: Quarters<Int> = [[0; width / 4]; 4],
   this_year: Quarters<Int> = [[0; width / 4]; 4],
   next_year: Quarters<Int> = [[0; width / 4]; 4],
 }
@@ -97,8 +282,8 @@ pub type Affordable {
 pub inline fn Affordable.new(books: Books, budgets: Cost) -> Affordable {
   var affordable = Affordable {}
   for k in 0..width {
-    affordable.spendable[k % 4][k / 4] = F64(budgets.spent - books.spent[k])
-    affordable.owable[k % 4][k / 4] = F64(budgets.owed - books.owed[k])
+    affordable.spendable[k % 4][k / 4] = budgets.spent - books.spent[k]
+    affordable.owable[k % 4][k / 4] = budgets.owed - books.owed[k]
   }
 
   affordable
@@ -109,8 +294,8 @@ pub inline fn Affordable.count(edit self, payments: Payments) {
   for part in 0..4 {
     for k in 0..width / 4 {
       @this_year[part][k] =
-        @this_year[part][k] + Int(payments.spent[part][k] <= @spendable[part][k])
-      @next_year[part][k] += Int(payments.owed(part, k) <= @owable[part][k])
+        @this_year[part][k] +% Int(payments.spent[part][k] <= @spendable[part][k])
+      @next_year[part][k] = @next_year[part][k] +% Int(payments.owed[part][k] <= @owable[part][k])
     }
   }
 }

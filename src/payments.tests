@@ -6,9 +6,9 @@ type Wait = Int where 0 <= it < program.max_search_months
 
 // A lease that's paid for one month this year spends its first payment, and owes one month's rise.
 fn expect_nearest_cents(asked: Cents, increase: Rate, soonest: Soonest, waited: Wait) {
-  var payments = Payments([u32(increase); width], soonest), books = Books {}
+  var payments = Payments([u32(increase); width], u16(soonest)), books = Books {}
   terms = Terms { waited: [u16(waited); width], paid: [1; width], kept: [1; width] }
-  payments.add([[F64(asked); width / 4]; 4], terms)
+  payments.add([[asked; width / 4]; 4], terms)
   payments.add_to(edit books)
 
   rent = asked + (asked * increase * (soonest + waited) + 60_000) / 120_000

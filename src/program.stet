@@ -2,7 +2,7 @@
 import json { Json }
 import time { YearMonth }
 
-// These limits are what keeps the lanes' floats exact, and their counts within their widths.
+// These limits are what keeps the lanes' rounding exact, and their counts within their widths.
 pub const max_vouchers = 1_000_000
 pub const max_search_months = 24
 pub const max_payment_cents = 10_000_000

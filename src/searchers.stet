@@ -1,8 +1,8 @@
 // Households that search for an apartment, in every lane.
 import ./books as lane_books { Books }
 import ./chance { Household }
-import ./odds as lane_odds { Length, Odds, Row, block, rent_block, width }
-import ./payments as new_leases { Affordable, Payments, Terms }
+import ./odds as lane_odds { Asked, Length, Odds, Row, block, rent_block, width }
+import ./payments as new_leases { Affordable, Flag, Payments, Terms }
 import ./program { Month, Program, SearchMonths }
 import ./risk
 import ./tally { Tally }
@@ -37,11 +37,11 @@ inline fn follow_each(
   for k in 0..width { largest = max(largest, Int(group.sizes[k])) }
   if largest == 0 { return }
 
-  var payments = Payments(odds.increases, group.month + 1 - entered.first_month())
+  var payments = Payments(odds.increases, u16(group.month + 1 - entered.first_month()))
   var waits: [Row<Length>; block] = [[0; width]; block]
   var stays: [Row<Length>; block] = [[0; width]; block]
   var rows = [[u16(0); width]; block]  // scratch space, and then the block's marks
-  var asked = [[[0.0; width / 4]; 4]; rent_block]
+  var asked: [lane_odds.Quarters<Asked>; rent_block] = [[[0; width / 4]; 4]; rent_block]
   for first in 0..largest by tally.capacity {
     var lengths = Tally()
     for done in first..min(first + tally.capacity, largest) by block {
@@ -89,7 +89,7 @@ inline fn Group.terms(
   nth: u16,
   sizes: Row<u16>,
 ) -> (Terms, Row<u16>) {
-  var paid = [u16(0); width], kept = [u16(0); width], marks = [u16(0); width]
+  var paid: Row<Length> = [0; width], kept: Row<Flag> = [0; width], marks = [u16(0); width]
   for k in 0..width {
     is_present = nth < sizes[k]
     finds = is_present & (waited[k] < u16(@months_left))
