@@ -8,6 +8,8 @@ import masks
 import ./chance { Chance }
 import ./odds { Length, Row, width }
 
+part proofs/curve
+
 // A height is a fraction of this many months.
 const span = 20
 
@@ -30,8 +32,20 @@ pub type Curve {
   doubt: Row<u16> = [0; width],  // the largest fraction of a month that's in doubt
 }
 
+// In each lane, the curve is in doubt throughout, or each month's odds come out at the start of the
+// month after it, or no further into that than the doubt.
+pub spec fn Curve.fits(self, staying: [Row<u16>; 12]) -> Bool {
+  every k in 0..width {
+    @is_stretch(k)
+      and (@doubt[k] == 0xffff
+        or every month in 0..12 { 0 <= @error(staying[month][k], k, month) <= @doubt[k] })
+  }
+}
+
 // `stays` is the chance for one month, and row n of `staying` has the rough odds for n + 1.
 pub simd fn Curve.new(stays: Row<Chance>, staying: [Row<u16>; 12]) -> Curve {
+  claim result.fits(staying)
+
   var curve = Curve {}
   for k in 0..width {
     // Going on for half a month more keeps those who stay all year out of doubt.
@@ -86,8 +100,18 @@ inline fn to_height(months: F32, most: u16) -> u16 {
 // The least and the most that a month's odds come out above the month after it, which is the first
 // that a household with less luck is also housed for. They're in 65,536ths of a month.
 inline fn Curve.errors(self, staying: [Row<u16>; 12]) -> (Row<i32>, Row<i32>) {
+  claim every k in 0..width {
+    every month in 0..12 {
+      result.0[k] <= @error(staying[month][k], k, month) <= result.1[k]
+    }
+  }
+
   var lowest = [i32.max_value(); width], highest = [i32.min_value(); width]
   for month, row in staying {
+    invariant every k in 0..width {
+      every done in 0..month { lowest[k] <= @error(staying[done][k], k, done) <= highest[k] }
+    }
+
     heights = @heights(row)
     for k in 0..width {
       error = i32(heights[k]) * span - i32((month + 2) << 16)
@@ -100,15 +124,49 @@ inline fn Curve.errors(self, staying: [Row<u16>; 12]) -> (Row<i32>, Row<i32>) {
 
 // Returns the months for this rough luck, or none if they're in doubt in any lane. Any number over
 // twelve means that it outlasts a year.
-pub inline fn Curve.months(self, drawn: Row<u16>) -> Row<Length>? {
+pub inline fn Curve.months(
+  self,
+  drawn: Row<u16>,
+  staying: ProofOnly<[Row<u16>; 12]>,
+) -> Row<Length>? {
+  proved require @fits(staying)
+  claim if result is some(months) {
+    every k in 0..width {
+      months[k] >= 1 and every month in 0..12 {
+        if months[k] > month + 1 {
+          drawn[k] < staying[month][k]
+        } else {
+          drawn[k] > staying[month][k]
+        }
+      }
+    }
+  }
+
   heights = @heights(drawn)
   if masks.bitmask_x32(k => heights[k] *% span <= @doubt[k]) != 0 { return none }
   var months: Row<Length> = [0; width]
   for k in 0..width { months[k] = times(heights[k], span) }
+  prove every k in 0..width { @height(drawn[k], k) * span % 0x1_0000 > @doubt[k] }
+  prove every k in 0..width { months[k] == @height(drawn[k], k) * span / 0x1_0000 }
+  prove every k in 0..width {
+    every month in 0..12 {
+      if months[k] > month + 1 {
+        drawn[k] < staying[month][k]
+      } else {
+        drawn[k] > staying[month][k]
+      }
+    }
+  } by {
+    height_falls(self, drawn[k], staying[month][k], k)
+    height_falls(self, staying[month][k], drawn[k], k)
+  }
+
   months
 }
 
 inline fn Curve.heights(self, drawn: Row<u16>) -> Row<u16> {
+  claim every k in 0..width { result[k] == @height(drawn[k], k) }
+
   var heights = [u16(0); width]
   for k in 0..width {
     x = @stretched(drawn[k], k)
@@ -123,6 +181,8 @@ inline fn Curve.heights(self, drawn: Row<u16>) -> Row<u16> {
 // This is (2^16 - luck) * stretch, worked out modulo 2^16. `stretch` is chosen to keep it below
 // that.
 inline fn Curve.stretched(self, drawn: u16, lane: Int) -> u16 {
+  require 0 <= lane < width
+
   max(drawn, @least[lane]) *% (0 -% @stretch[lane])
 }
 

@@ -17,7 +17,7 @@ fn curve_for(hundredths: Rate) -> (Curve, [Row<u16>; 12]) {
 
 // Returns whether the curve had an answer.
 fn expect_right_or_in_doubt(curve: Curve, staying: [Row<u16>; 12], drawn: u16) -> Bool {
-  months = curve.months([drawn; width]) else return false
+  months = curve.months([drawn; width], proof_only(staying)) else return false
   expect staying.all(row => row[0] != drawn)
   expect min(months[0], 13) == 1 + staying.count(row => drawn < row[0])
   true

@@ -8,6 +8,7 @@
 import masks
 import ./chance { Chance, Household, Increase, Luck, Question, Trial }
 import ./curve { Curve }
+import ./model
 import ./program { SearchMonths, max_search_months }
 
 // Months fit in 16 bits, and this many of those fill the widest vector.
@@ -33,6 +34,7 @@ pub type Asked = Int where 0 <= it <= program.max_payment_cents
 
 // Row n of a table has the odds of outlasting n + 1 months.
 pub type Odds {
+  pub readonly trials: ProofOnly<Row<Trial>>,
   pub readonly increases: Row<Increase>,
   pub readonly finds: Row<Chance>,
   keys: Halves<u32>,  // These are folded.
@@ -40,9 +42,31 @@ pub type Odds {
   rough_searching: [Row<u16>; max_search_months],
   staying: [Halves<Chance>; 12],
   stay_curve: Curve,
+  rough_staying: ProofOnly<[Row<u16>; 12]>,
 }
+  claim every k in 0..width {
+    @increases[k] == @trials[k].increase
+      and @finds[k] == @trials[k].finds
+      and @keys[k % 2][k / 2] == chance.folded(@trials[k].key)
+      and @keeps_searching[k % 2][k / 2] == @trials[k].keeps_searching
+  }
+  claim every k in 0..width {
+    every month in 0..max_search_months {
+      @rough_searching[month][k]
+        == chance.rough(model.odds_of_lasting(@trials[k].keeps_searching, month + 1))
+    }
+  }
+  claim every k in 0..width {
+    every month in 0..12 {
+      odds = model.odds_of_lasting(@trials[k].stays, month + 1)
+      @staying[month][k % 2][k / 2] == odds and @rough_staying[month][k] == chance.rough(odds)
+    }
+  }
+  claim @stay_curve.fits(@rough_staying)
 
 pub simd fn Odds.new(trials: Row<Trial>) -> Odds {
+  claim result.trials == trials
+
   var increases: Row<Increase> = [0; width], finds: Row<Chance> = [0; width]
   var stays: Row<Chance> = [0; width], keys = [[u32(0); width / 2]; 2]
   var searching: [Halves<Chance>; max_search_months] = [[[0; width / 2]; 2]; max_search_months]
@@ -56,8 +80,10 @@ pub simd fn Odds.new(trials: Row<Trial>) -> Odds {
 
   set_powers(edit searching)
   set_powers(edit staying)
-  stay_curve = Curve(stays, roughly(staying))
+  rough_staying = roughly(staying)
+  stay_curve = Curve(stays, rough_staying)
   Odds {
+    trials: proof_only(trials),
     increases,
     finds,
     keys,
@@ -65,10 +91,15 @@ pub simd fn Odds.new(trials: Row<Trial>) -> Odds {
     rough_searching: roughly(searching),
     staying,
     stay_curve,
+    rough_staying: proof_only(rough_staying),
   }
 }
 
 inline fn roughly<n>(table: [Halves<Chance>; n]) -> [Row<u16>; n] {
+  claim every month in 0..n {
+    every k in 0..width { result[month][k] == chance.rough(table[month][k % 2][k / 2]) }
+  }
+
   var rough = [[u16(0); width]; n]
   for month, row in table {
     rough[month] = joined((half, k) => chance.rough(row[half][k]))
@@ -78,13 +109,39 @@ inline fn roughly<n>(table: [Halves<Chance>; n]) -> [Row<u16>; n] {
 }
 
 inline fn set_powers(edit rows: [Halves<Chance>]) {
-  for month in 1..rows.size {
-    for half in 0..2 {
-      for k in 0..width / 2 {
-        rows[month][half][k] = chance.both(rows[month - 1][half][k], rows[0][half][k])
+  require rows.size > 0
+  claim every month in 0..rows.size {
+    every half in 0..2 {
+      every k in 0..width / 2 {
+        rows[month][half][k] == model.odds_of_lasting((old rows)[0][half][k], month + 1)
       }
     }
   }
+
+  for month in 1..rows.size {
+    invariant every done in 0..month {
+      every half in 0..2 {
+        every k in 0..width / 2 {
+          rows[done][half][k] == model.odds_of_lasting((old rows)[0][half][k], done + 1)
+        }
+      }
+    }
+
+    rows[month] = both(rows[month - 1], rows[0])
+  }
+}
+
+inline fn both(a: Halves<Chance>, b: Halves<Chance>) -> Halves<Chance> {
+  claim every half in 0..2 {
+    every k in 0..width / 2 { result[half][k] == chance.both(a[half][k], b[half][k]) }
+  }
+
+  var odds = a
+  for half in 0..2 {
+    for k in 0..width / 2 { odds[half][k] = chance.both(a[half][k], b[half][k]) }
+  }
+
+  odds
 }
 
 // How many months of searching find nothing, up to `months_left`. Hashing is quicker in a loop of
@@ -174,7 +231,7 @@ pub inline fn Odds.months_housed(
   salted = salts<block>(first, :when_left)
   for at, edit drawn in scratch[..answers.size] { drawn = @rough_luck(salted[at]) }
   for at, edit months in answers {
-    if @stay_curve.months(scratch[at]) is some(sure) {
+    if @stay_curve.months(scratch[at], @rough_staying) is some(sure) {
       months = sure
     } else {
       stayed = outlasted(@staying, @luck(salted[at]))
