@@ -45,7 +45,8 @@ fn to_chance(fraction: F64) -> Chance {
 pub inline fn both(a: Chance, b: Chance) -> Chance { u32((u64(a) * u64(b)) >> 30) }
 
 // Households that were housed or searching before the plan began are numbered from 0.
-pub type Household = Int where 0 <= it < 13 << 20
+pub type Household = Int where 0 <= it < households
+pub const households = 13 << 20
 
 // The household that gets the `nth` voucher of a month.
 pub fn newcomer(month: Month, nth: Count) -> Household { ((month + 1) << 20) + nth }
@@ -83,6 +84,8 @@ pub inline fn salted_luck(folded_key: u32, household_salt: u32) -> Luck {
 
 // The top 16 bits of that luck, which the last fold doesn't change.
 pub inline fn rough_luck(folded_key: u32, household_salt: u32) -> u16 {
+  claim result == salted_luck(folded_key, household_salt) / (1 << 14)
+
   u16(stirred(folded_key ^ household_salt) >> 16)
 }
 
@@ -92,4 +95,15 @@ pub inline fn rough(odds: Chance) -> u16 { u16(min(odds >> 14, 0xffff)) }
 inline fn stirred(n: u32) -> u32 {
   a = n *% 0x7feb_352d
   (a ^ (a >> 15)) *% 0x846c_a68b
+}
+
+pub proof fn luck_comes_apart(key: u32, household: Household, question: Question) {
+  claim salted_luck(folded(key), salt(u32(household), question)) == luck(key, household, question)
+
+  asked = u32(household * 4 + Int(question))
+  folds_cancel(key, stirred(folded(asked)))
+}
+
+proof fn folds_cancel(key: u32, stirred_salt: u32) {
+  claim folded(key ^ folded(stirred_salt)) == folded(key) ^ stirred_salt by bits
 }

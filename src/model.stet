@@ -59,7 +59,11 @@ pub spec fn luck(trial: Trial, household: Int, question: Question) -> Int {
 
   claim 0 <= result < chance.certain
 
-  if 0 <= household < 13 << 20 { chance.luck(trial.key, Household(household), question) } else { 0 }
+  if 0 <= household < chance.households {
+    chance.luck(trial.key, Household(household), question)
+  } else {
+    0
+  }
 }
 
 // The chance that a search or a stay goes on through this many months.

@@ -11,6 +11,8 @@ import ./curve { Curve }
 import ./model
 import ./program { SearchMonths, max_search_months }
 
+part proofs/odds
+
 // Months fit in 16 bits, and this many of those fill the widest vector.
 pub const width = 32
 pub type Row<T> = [T; width]
@@ -153,42 +155,110 @@ pub inline fn Odds.months_waited(
   edit scratch: [Row<u16>; block],
   edit answers: [Row<Length>],
 ) {
-  require answers.size <= block
+  require answers.size <= block, first + answers.size <= chance.households
+  claim every at, months in answers { @are_waits(months, first + at, months_left) }
 
   salted = salts<block>(first, :when_found)
   for at, edit drawn in scratch[..answers.size] { drawn = @rough_luck(salted[at]) }
-  for at, edit months in answers {
-    // The odds only fall, so the first that isn't outlasted is the only one that may be a tie.
-    drawn = scratch[at]
-    var count = [u16(0); width], failed = [u16(0); width]
-    for row in reverse @rough_searching[..months_left] {
-      for k in 0..width {
-        outlasts = drawn[k] < row[k]
-        count[k] = if outlasts { count[k] + 1 } else { count[k] }
-        failed[k] = if outlasts { failed[k] } else { row[k] }
-      }
-    }
+  prove every at in 0..answers.size { @is_rough_luck(scratch[at], first + at, :when_found) } by {
+    salt_gives_luck(self, salted[at], first + at, :when_found)
+  }
 
-    for k in 0..width { months[k] = count[k] }
-    if masks.bitmask_x32(k => drawn[k] == failed[k]) != 0 {
-      months = @exact_wait(salted[at], months_left)
-    }
+  for at, edit months in answers {
+    invariant every done in 0..at { @are_waits(answers[done], first + done, months_left) }
+
+    months = @wait(scratch[at], salted[at], months_left, proof_only(first + at))
   }
 }
 
-// This is too rare to keep a table for.
-fn Odds.exact_wait(self, salt: u32, months_left: SearchMonths) -> Row<Length> {
-  var months: Row<Length> = [0; width]
-  for k, edit count in months[..] {
-    drawn = chance.salted_luck(@keys[k % 2][k / 2], salt)
-    monthly = @keeps_searching[k % 2][k / 2]
-    var odds = monthly
-    while count < months_left and drawn < odds {
-      (count, odds) = (count + 1, chance.both(odds, monthly))
+inline fn Odds.wait(
+  self,
+  drawn: Row<u16>,
+  salt: u32,
+  months_left: SearchMonths,
+  household: ProofOnly<Int>,
+) -> Row<Length> {
+  proved require is_salt(salt, household, :when_found)
+    and @is_rough_luck(drawn, household, :when_found)
+  claim @are_waits(result, household, months_left)
+
+  // The odds only fall, so the first that isn't outlasted is the only one that may be a tie.
+  var count = [u16(0); width], failed = [u16(0); width]
+  for month, row in reverse @rough_searching[..months_left] {
+    invariant every k in 0..width {
+      @is_rough_wait(drawn[k], k, month, months_left, count[k], failed[k])
+    }
+
+    spec (counted, was_failed) = (count, failed)
+    for k in 0..width {
+      outlasts = drawn[k] < row[k]
+      count[k] = if outlasts { count[k] + 1 } else { count[k] }
+      failed[k] = if outlasts { failed[k] } else { row[k] }
+    }
+
+    prove every k in 0..width {
+      @is_rough_wait(drawn[k], k, month, months_left, count[k], failed[k])
+    } by {
+      rough_wait_step(self, drawn[k], k, month, months_left, counted[k], was_failed[k])
     }
   }
 
+  var months: Row<Length> = [0; width]
+  for k in 0..width { months[k] = count[k] }
+  if masks.bitmask_x32(k => drawn[k] == failed[k]) != 0 {
+    return @exact_wait(salt, months_left, household)
+  }
+
+  prove every k in 0..width { drawn[k] != failed[k] }
+  prove every k in 0..width {
+    months[k] == model.months_waited(@trials[k], household, months_left)
+  } by {
+    rough_wait_is_exact(
+      self,
+      model.luck(@trials[k], household, :when_found),
+      k,
+      months_left,
+      count[k],
+      failed[k],
+    )
+  }
+
   months
+}
+
+// This is too rare to keep a table for.
+fn Odds.exact_wait(
+  self,
+  salt: u32,
+  months_left: SearchMonths,
+  household: ProofOnly<Int>,
+) -> Row<Length> {
+  proved require is_salt(salt, household, :when_found)
+  claim @are_waits(result, household, months_left)
+
+  proof salt_gives_luck(self, salt, household, :when_found)
+  var months: Row<Length> = [0; width]
+  for k, edit count in months[..] {
+    drawn = chance.salted_luck(@keys[k % 2][k / 2], salt)
+    count = months_lasted(drawn, @keeps_searching[k % 2][k / 2], months_left)
+  }
+
+  months
+}
+
+inline fn months_lasted(drawn: Luck, monthly: Chance, most: SearchMonths) -> Length {
+  claim result == model.months_lasted(drawn, monthly, most)
+
+  proof model.lasts_first_months(drawn, monthly, most)
+  var count: Length = 0, odds = monthly
+  while count < most and drawn < odds {
+    invariant count <= model.months_lasted(drawn, monthly, most)
+    invariant odds == model.odds_of_lasting(monthly, count + 1)
+
+    (count, odds) = (count + 1, chance.both(odds, monthly))
+  }
+
+  count
 }
 
 // Like `months_waited`, but with the shorter wait wherever there's doubt.
@@ -226,22 +296,50 @@ pub inline fn Odds.months_housed(
   edit scratch: [Row<u16>; block],
   edit answers: [Row<Length>],
 ) {
-  require answers.size <= block
+  require answers.size <= block, first + answers.size <= chance.households
+  claim every at, months in answers { @are_stays(months, first + at) }
 
   salted = salts<block>(first, :when_left)
   for at, edit drawn in scratch[..answers.size] { drawn = @rough_luck(salted[at]) }
+  prove every at in 0..answers.size { @is_rough_luck(scratch[at], first + at, :when_left) } by {
+    salt_gives_luck(self, salted[at], first + at, :when_left)
+  }
+
   for at, edit months in answers {
-    if @stay_curve.months(scratch[at], @rough_staying) is some(sure) {
-      months = sure
-    } else {
-      stayed = outlasted(@staying, @luck(salted[at]))
-      for k in 0..width { months[k] = stayed[k] + 1 }
-    }
+    invariant every done in 0..at { @are_stays(answers[done], first + done) }
+
+    months = @stay(scratch[at], salted[at], proof_only(first + at))
   }
 }
 
+inline fn Odds.stay(self, drawn: Row<u16>, salt: u32, household: ProofOnly<Int>) -> Row<Length> {
+  proved require is_salt(salt, household, :when_left)
+    and @is_rough_luck(drawn, household, :when_left)
+  claim @are_stays(result, household)
+
+  if @stay_curve.months(drawn, @rough_staying) is some(sure) {
+    prove every k in 0..width {
+      min(sure[k], 13) == model.months_housed(@trials[k], household)
+    } by {
+      rough_stay_is_exact(self, model.luck(@trials[k], household, :when_left), k, sure[k])
+    }
+
+    return sure
+  }
+
+  proof salt_gives_luck(self, salt, household, :when_left)
+  stayed = @months_stayed(@luck(salt))
+  var months: Row<Length> = [0; width]
+  for k in 0..width { months[k] = stayed[k] + 1 }
+  months
+}
+
 // How many months pass before a lease that's already running is renewed.
-pub inline fn Odds.months_to_renewal(self, salt: u32) -> Row<Length> {
+pub inline fn Odds.months_to_renewal(self, salt: u32, household: ProofOnly<Int>) -> Row<Length> {
+  proved require is_salt(salt, household, :when_renewed)
+  claim every k in 0..width { result[k] == model.months_to_renewal(@trials[k], household) }
+
+  proof salt_gives_luck(self, salt, household, :when_renewed)
   rough = @rough_luck(salt)
   var months: Row<Length> = [0; width]
   for k in 0..width { months[k] = curve.times(rough[k], 12) }
@@ -251,6 +349,8 @@ pub inline fn Odds.months_to_renewal(self, salt: u32) -> Row<Length> {
     drawn = @luck(salt)
     exact = joined((half, k) => u16(chance.pick(drawn[half][k], 12)))
     for k in 0..width { months[k] = exact[k] }
+  } else {
+    prove every k in 0..width { rough[k] * 12 % 0x1_0000 <= 0x1_0000 - 12 }
   }
 
   months
@@ -263,26 +363,50 @@ pub inline fn Odds.rents_asked(
   range: program.PaymentRange,
   edit answers: [Quarters<Asked>],
 ) {
+  require answers.size <= rent_block, first + answers.size <= chance.households
+  claim every at, cents in answers { @are_rents(cents, first + at, range) }
+
   salted = salts<rent_block>(first, :what_rent)
   choices = u32(range.high.units - range.low.units + 1)
   for at, edit cents in answers {
-    drawn = @luck(salted[at])
-    for part in 0..4 {
-      for k in 0..width / 4 {
-        picked = (u64(drawn[part % 2][2 * k + part / 2]) * u64(choices)) >> 30
-        cents[part][k] = range.low.units + Int(picked)
-      }
-    }
+    invariant every done in 0..at { @are_rents(answers[done], first + done, range) }
+
+    proof salt_gives_luck(self, salted[at], first + at, :what_rent)
+    cents = picked_rents(@luck(salted[at]), range.low.units, choices)
   }
 }
 
+inline fn picked_rents(drawn: Halves<Luck>, low: Asked, choices: u32) -> Quarters<Asked> {
+  require low + choices <= program.max_payment_cents + 1, choices > 0
+  claim every lane in 0..width {
+    result[lane % 4][lane / 4] == low + drawn[lane % 2][lane / 2] * choices / chance.certain
+  }
+
+  var cents: Quarters<Asked> = [[0; width / 4]; 4]
+  for part in 0..4 {
+    for k in 0..width / 4 {
+      cents[part][k] = low + Int((u64(drawn[part % 2][2 * k + part / 2]) * u64(choices)) >> 30)
+    }
+  }
+
+  cents
+}
+
 pub inline fn salts<n>(first: Household, question: Question) -> [u32; n] {
+  claim every at in 0..n {
+    if are_households(first, at + 1) { is_salt(result[at], first + at, question) }
+  }
+
   var salted = [u32(0); n]
   for at in 0..n { salted[at] = chance.salt(u32(first) + u32(at), question) }
   salted
 }
 
 inline fn Odds.luck(self, salt: u32) -> Halves<Luck> {
+  claim every k in 0..width {
+    result[k % 2][k / 2] == chance.salted_luck(@keys[k % 2][k / 2], salt)
+  }
+
   var drawn: Halves<Luck> = [[0; width / 2]; 2]
   for half in 0..2 {
     for k in 0..width / 2 { drawn[half][k] = chance.salted_luck(@keys[half][k], salt) }
@@ -292,14 +416,25 @@ inline fn Odds.luck(self, salt: u32) -> Halves<Luck> {
 }
 
 inline fn Odds.rough_luck(self, salt: u32) -> Row<u16> {
+  claim every k in 0..width {
+    result[k] == chance.salted_luck(@keys[k % 2][k / 2], salt) / (1 << 14)
+  }
+
   joined((half, k) => chance.rough_luck(@keys[half][k], salt))
 }
 
-inline fn outlasted(odds: [Halves<Chance>], drawn: Halves<Luck>) -> Row<u16> {
-  require odds.size <= max_search_months
+inline fn Odds.months_stayed(self, drawn: Halves<Luck>) -> Row<u16> {
+  claim every k in 0..width {
+    result[k] == model.months_lasted(drawn[k % 2][k / 2], @trials[k].stays, 12)
+  }
 
   var even = [u32(0); width / 2], odd = [u32(0); width / 2]
-  for row in odds {
+  for month, row in @staying {
+    invariant every k in 0..width / 2 {
+      even[k] == model.months_lasted(drawn[0][k], @trials[2 * k].stays, month)
+        and odd[k] == model.months_lasted(drawn[1][k], @trials[2 * k + 1].stays, month)
+    }
+
     for k in 0..width / 2 { even[k] += u32(drawn[0][k] < row[0][k]) }
     for k in 0..width / 2 { odd[k] += u32(drawn[1][k] < row[1][k]) }
   }

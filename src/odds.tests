@@ -12,20 +12,20 @@ test "every answer is the one that all of the luck gives" {
     odds.months_waited(first, 24, edit scratch, edit waits)
     odds.months_housed(first, edit scratch, edit stays)
     for at, salt in salts<block>(first, :when_renewed) {
-      renewals = odds.months_to_renewal(salt)
+      renewals = odds.months_to_renewal(salt, proof_only(first + at))
       for k, trial in trials {
         (key, household) = (trial.key, first + at)
         expect renewals[k] == chance.pick(chance.luck(key, household, :when_renewed), 12)
         expect waits[at][k]
-          == months_lasted(chance.luck(key, household, :when_found), trial.keeps_searching, 24)
+          == plain_months(chance.luck(key, household, :when_found), trial.keeps_searching, 24)
         expect min(stays[at][k], 13)
-          == 1 + months_lasted(chance.luck(key, household, :when_left), trial.stays, 12)
+          == 1 + plain_months(chance.luck(key, household, :when_left), trial.stays, 12)
       }
     }
   }
 }
 
-fn months_lasted(drawn: Luck, monthly: Chance, most: Int) -> Int {
+fn plain_months(drawn: Luck, monthly: Chance, most: Int) -> Int {
   var months = 0, odds = monthly
   while months < most and drawn < odds { (months, odds) = (months + 1, chance.both(odds, monthly)) }
   months

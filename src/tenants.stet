@@ -81,7 +81,7 @@ inline fn Months.add(
   var stayers_waits = [u16(0); width]
   salted = lane_odds.salts<block>(first, :when_renewed)
   for at, stay in stays {
-    renewal = odds.months_to_renewal(salted[at])
+    renewal = odds.months_to_renewal(salted[at], proof_only(first + at))
     var after_renewal: Row<Length> = [0; width]
     var stayer_after: Row<Length> = [0; width], stayer_wait: Row<Length> = [0; width]
     for k in 0..width {

@@ -1,6 +1,14 @@
 // Facts about the model that the proofs of the ledger and the lanes rest on.
 part of model
 
+pub proof fn odds_only_fall(monthly: Chance, months: Int, more: Int) {
+  require 0 <= months <= more
+  claim odds_of_lasting(monthly, more) <= odds_of_lasting(monthly, months)
+  decreases more - months
+
+  if months < more { odds_only_fall(monthly, months, more - 1) }
+}
+
 // The odds only fall, so the months that are lasted through are the first ones.
 pub proof fn lasts_first_months(drawn: Int, monthly: Chance, most: Int) {
   claim every month in 1..most + 1 {
