@@ -1,13 +1,50 @@
 // What each lane's trial has cost so far, and how many of its vouchers are in use.
+import ./chance { Trial }
+import ./model { Figure }
 import ./odds { Row, width }
 import ./program { Month, Plan, Program }
 import ./risk { Cost }
 import ./tally { Tally }
 
+part proofs/books
+
 pub data Books {
   spent: Row<Int> = [0; width],
   owed: Row<Int> = [0; width],
   held: [Row<u32>; 12] = [[0; width]; 12],  // vouchers that are searching or housed, by month
+}
+
+// Books keep nothing about vouchers outside the budget year.
+pub spec fn is_kept(figure: Figure) -> Bool {
+  if figure is :in_use(month) { 0 <= month < 12 } else { true }
+}
+
+pub spec fn Books.figure(self, lane: Int, figure: Figure) -> Int {
+  require 0 <= lane < width, is_kept(figure)
+
+  match figure {
+    :spent => @spent[lane]
+    :owed => @owed[lane]
+    :in_use(month) => @held[month][lane]
+  }
+}
+
+// In one lane, these books are `before` with the model's share for each of `count` households.
+pub spec fn Books.add_shares(
+  self,
+  before: Books,
+  lane: Int,
+  entered: Program,
+  trial: Trial,
+  first: Int,
+  count: Int,
+) -> Bool {
+  0 <= lane < width and every figure: Figure {
+    if is_kept(figure) {
+      @figure(lane, figure)
+        == before.figure(lane, figure) + model.shares(entered, trial, first, count, figure)
+    }
+  }
 }
 
 pub inline fn Books.cost(self, lane: Int) -> Cost {
@@ -20,10 +57,16 @@ pub inline fn Books.hold(edit self, month: Month, count: Row<u16>, lengths: Tall
   for later in 0..12 - month {
     freed = lengths.count(later)
     for k in 0..width { in_use[k] -= freed[k] }
-    for k in 0..width {
-      @held[month + later][k] = @held[month + later][k] + u32(in_use[k])
-    }
+    @hold_in(month + later, in_use)
   }
+}
+
+pub inline fn Books.hold_in(edit self, month: Month, count: Row<u16>) {
+  claim @spent == old @spent and @owed == old @owed
+  claim every other in 0..12 { other == month or @held[other] == (old self).held[other] }
+  claim every k in 0..width { @held[month][k] == (old self).held[month][k] + count[k] }
+
+  for k in 0..width { @held[month][k] += u32(count[k]) }
 }
 
 pub inline fn Books.fewest_held(self, month: Month) -> u32 {

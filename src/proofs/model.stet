@@ -219,3 +219,82 @@ pub proof fn within_vouchers(entered: Program, trial: Trial, plan: Plan, end: In
     }
   }
 }
+
+// How many of these households give their vouchers back as `month` begins.
+pub spec fn freed(entered: Program, trial: Trial, first: Int, count: Int, month: Int) -> Int {
+  if count <= 0 { return 0 }
+  freed(entered, trial, first, count - 1, month)
+    + Int(story(entered, trial, first + count - 1).until == month)
+}
+
+pub proof fn freed_join(entered: Program, trial: Trial, first: Int, count: Int, more: Int) {
+  require count >= 0, more >= 0
+  claim every month: Int {
+    freed(entered, trial, first, count + more, month)
+      == freed(entered, trial, first, count, month)
+        + freed(entered, trial, first + count, more, month)
+  }
+
+  if more > 0 { freed_join(entered, trial, first, count, more - 1) }
+}
+
+pub spec fn start_together(
+  entered: Program,
+  trial: Trial,
+  first: Int,
+  count: Int,
+  start: Int,
+) -> Bool {
+  every household in first..first + count {
+    story(entered, trial, household).issued == start
+      and story(entered, trial, household).until > start
+  }
+}
+
+pub proof fn in_use_falls(
+  entered: Program,
+  trial: Trial,
+  first: Int,
+  count: Int,
+  start: Int,
+  month: Int,
+) {
+  require count >= 0, start_together(entered, trial, first, count, start)
+  claim shares(entered, trial, first, count, :in_use(month))
+    == if month < start {
+      0
+    } else {
+      before = if month == start {
+        count
+      } else {
+        shares(entered, trial, first, count, :in_use(month - 1))
+      }
+
+      before - freed(entered, trial, first, count, month)
+    }
+
+  claim freed(entered, trial, first, count, start) == 0
+
+  if count > 0 {
+    in_use_falls(entered, trial, first, count - 1, start, month)
+    unfold share(entered, trial, first + count - 1, :in_use(month))
+    unfold share(entered, trial, first + count - 1, :in_use(month - 1))
+  }
+}
+
+// Payments can be multiplied out: the first one for each month, and each rise from its renewal on.
+pub proof fn payments_multiply_out(told: Story, from: Int, until: Int) {
+  spec once = raised(told.cents, told.increase, 12)
+  spec twice = raised(once, told.increase, 12)
+  claim told.payments(from, until)
+    == told.cents * max(until - from, 0)
+      + (once - told.cents) * max(until - max(from, told.renewal), 0)
+      + (twice - once) * max(until - max(from, told.renewal + 12), 0)
+
+  decreases until - from
+
+  if from < until {
+    payments_multiply_out(told, from + 1, until)
+    cases from < told.renewal, from < told.renewal + 12
+  }
+}

@@ -1,0 +1,88 @@
+// Why a tally of how long each household has its voucher gives the vouchers in use in each month.
+part of books
+
+// In one lane, the row marks how long this household has its voucher, if that's a year or less.
+pub spec fn is_mark(row: Row<u16>, lane: Int, told: model.Story) -> Bool {
+  every length in 0..13 {
+    tally.bit(row, lane, length) == Int(told.until - told.issued == length)
+  }
+}
+
+// In one lane, the tally has those marks for `count` households, whose vouchers date from `start`.
+pub spec fn is_tally(
+  lengths: Tally,
+  lane: Int,
+  entered: Program,
+  trial: Trial,
+  first: Int,
+  count: Int,
+  start: Int,
+) -> Bool {
+  every length in 0..13 {
+    lengths.marked(lane, length) == model.freed(entered, trial, first, count, start + length)
+  }
+}
+
+// A block has `size` rows, and this lane has households in the first `present` of them.
+proof fn marks_are_freed(
+  rows: [Row<u16>; odds.block],
+  size: Int,
+  lane: Int,
+  entered: Program,
+  trial: Trial,
+  first: Int,
+  present: Int,
+  start: Int,
+) {
+  require 0 <= present <= size <= odds.block, 0 <= lane < width
+  require model.start_together(entered, trial, first, present, start)
+  require every at in 0..present {
+    is_mark(rows[at], lane, model.story(entered, trial, first + at))
+  }
+
+  require every at in present..size { rows[at][lane] == 0 }
+  claim every length in 0..13 {
+    tally.marks(rows, lane, length, size)
+      == model.freed(entered, trial, first, present, start + length)
+  }
+
+  if size > 0 {
+    marks_are_freed(rows, size - 1, lane, entered, trial, first, min(present, size - 1), start)
+    tally.mark_is_one_bit(rows[size - 1], lane, 0)
+    if present == size {
+      prove is_mark(rows[size - 1], lane, model.story(entered, trial, first + size - 1))
+    }
+  }
+}
+
+pub proof fn tally_grows(
+  before: Tally,
+  after: Tally,
+  rows: [Row<u16>; odds.block],
+  size: Int,
+  lane: Int,
+  entered: Program,
+  trial: Trial,
+  first: Int,
+  done: Int,
+  present: Int,
+  start: Int,
+) {
+  require 0 <= present <= size <= odds.block, 0 <= lane < width, done >= 0
+  require model.start_together(entered, trial, first + done, present, start)
+  require every at in 0..present {
+    is_mark(rows[at], lane, model.story(entered, trial, first + done + at))
+  }
+
+  require every at in present..size { rows[at][lane] == 0 }
+  require is_tally(before, lane, entered, trial, first, done, start)
+  require every length in 0..13 {
+    after.marked(lane, length)
+      == before.marked(lane, length) + tally.marks(rows, lane, length, size)
+  }
+
+  claim is_tally(after, lane, entered, trial, first, done + present, start)
+
+  marks_are_freed(rows, size, lane, entered, trial, first + done, present, start)
+  model.freed_join(entered, trial, first, done, present)
+}
