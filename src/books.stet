@@ -29,6 +29,23 @@ pub spec fn Books.figure(self, lane: Int, figure: Figure) -> Int {
   }
 }
 
+// In one lane, these books are the model's, with the vouchers that a plan issues before month
+// `end`.
+pub spec fn Books.are_up_to(
+  self,
+  lane: Int,
+  entered: Program,
+  trial: Trial,
+  plan: Plan,
+  end: Int,
+) -> Bool {
+  0 <= lane < width and every figure: Figure {
+    if is_kept(figure) {
+      @figure(lane, figure) == model.up_to(entered, trial, plan, end, figure)
+    }
+  }
+}
+
 // In one lane, these books are `before` with the model's share for each of `count` households.
 pub spec fn Books.add_shares(
   self,
@@ -53,10 +70,28 @@ pub inline fn Books.cost(self, lane: Int) -> Cost {
 
 // Adds vouchers that are in use in `month`. The tally has how many months each is in use for.
 pub inline fn Books.hold(edit self, month: Month, count: Row<u16>, lengths: Tally) {
+  claim @spent == old @spent and @owed == old @owed
+  claim every other in 0..12 {
+    every k in 0..width {
+      @held[other][k]
+        == (old self).held[other][k] + still_in_use(count[k], lengths, k, other - month)
+    }
+  }
+
   var in_use = count
   for later in 0..12 - month {
+    invariant every k in 0..width { in_use[k] == count[k] - given_back(lengths, k, later) }
+    invariant every other in month + later..12 { @held[other] == (old self).held[other] }
+    invariant every other in 0..month + later {
+      every k in 0..width {
+        @held[other][k]
+          == (old self).held[other][k] + still_in_use(count[k], lengths, k, other - month)
+      }
+    }
+
     freed = lengths.count(later)
     for k in 0..width { in_use[k] -= freed[k] }
+    prove every k in 0..width { in_use[k] == count[k] - given_back(lengths, k, later + 1) }
     @hold_in(month + later, in_use)
   }
 }
@@ -93,6 +128,15 @@ pub inline fn Books.free_in_every_lane(self, entered: Program, month: Month) -> 
 }
 
 pub fn Books.copy_lane(edit self, lane: Int, from: Books, from_lane: Int) {
+  require 0 <= lane < width, 0 <= from_lane < width
+  claim every figure: Figure {
+    if is_kept(figure) {
+      @figure(lane, figure) == from.figure(from_lane, figure) and every k in 0..width {
+        k == lane or @figure(k, figure) == (old self).figure(k, figure)
+      }
+    }
+  }
+
   (@spent[lane], @owed[lane]) = (from.spent[from_lane], from.owed[from_lane])
   for month in 0..12 { @held[month][lane] = from.held[month][from_lane] }
 }

@@ -6,8 +6,9 @@
 // Households that were there before the plan are followed once, and shared by every plan.
 import ./books as lane_books { Books }
 import ./chance { Chance, Trial }
+import ./model
 import ./odds as lane_odds { Odds, Row, width }
-import ./program { Count, Month, Plan, Program }
+import ./program { Month, Plan, Program }
 import ./risk { Cost }
 import ./searchers { Group }
 import ./tenants
@@ -20,23 +21,45 @@ pub fn Outcome.move_ins(self) -> Int { @issued.sum(count => Int(count)) * Int(@f
 
 pub data Batch { odds: Odds, before_plan: Books }
 
+// Each lane's books are the model's for its trial, before any plan.
+pub spec fn Batch.is_for(self, entered: Program) -> Bool {
+  every k in 0..width {
+    @before_plan.are_up_to(k, entered, @odds.trials[k], [0; 12], 0)
+  }
+}
+
+pub spec fn Outcome.is_of(self, entered: Program, trial: Trial, plan: Plan) -> Bool {
+  @cost.spent == model.total(entered, trial, plan, :spent)
+    and @cost.owed == model.total(entered, trial, plan, :owed)
+    and @finds == trial.finds
+    and every month in 0..12 { @issued[month] == model.issued(entered, trial, plan, month) }
+}
+
 pub const blank_trials =
   [Trial { key: 0, finds: 0, keeps_searching: 0, stays: 0, increase: 0 }; width]
 
 // Lane k has the trial numbered `first + k`.
 pub fn numbered_trials(entered: Program, seed: u64, first: Size) -> Row<Trial> {
+  claim every k in 0..width { result[k] == Trial(entered, seed, first + k) }
+
   var trials = blank_trials
   for k in 0..width { trials[k] = Trial(entered, seed, first + k) }
   trials
 }
 
 pub fn Batch.new(entered: Program, trials: Row<Trial>) -> Batch {
+  claim result.odds.trials == trials and result.is_for(entered)
+
   odds = Odds(trials)
   var books = Books { spent: [entered.spent_so_far.units; width] }
+  spec opening = books
   tenants.follow(edit books, odds, entered)
 
   var first: Int = entered.housed
   for searched, count in entered.searching {
+    invariant first == model.households_before(entered, searched)
+    invariant every k in 0..width { books.add_shares(opening, k, entered, trials[k], 0, first) }
+
     group = Group {
       first,
       month: entered.first_month(),
@@ -44,7 +67,19 @@ pub fn Batch.new(entered: Program, trials: Row<Trial>) -> Batch {
       sizes: [u32(count); width],
     }
 
+    prove every k in 0..width {
+      model.search_together(entered, trials[k], first, count, group.month, group.months_left)
+    } by {
+      model.earlier_searchers(entered, trials[k], searched)
+    }
+
     searchers.follow(edit books, odds, entered, group)
+    prove every k in 0..width {
+      books.add_shares(opening, k, entered, trials[k], 0, first + count)
+    } by {
+      model.shares_join(entered, trials[k], 0, first, count)
+    }
+
     first += count
   }
 
@@ -52,6 +87,8 @@ pub fn Batch.new(entered: Program, trials: Row<Trial>) -> Batch {
 }
 
 pub fn Batch.run(self, entered: Program, plan: Plan) -> [Outcome; width] {
+  proved require @is_for(entered)
+  claim every k, outcome in result { outcome.is_of(entered, @odds.trials[k], plan) }
   claim every outcome in result {
     every month in 0..12 { outcome.issued[month] <= plan[month] }
   }
@@ -59,7 +96,15 @@ pub fn Batch.run(self, entered: Program, plan: Plan) -> [Outcome; width] {
   var books = @before_plan
   var outcomes = [Outcome { cost: Cost { spent: 0, owed: 0 }, issued: [0; 12], finds: 0 }; width]
   for month in entered.first_month()..12 {
-    group = newcomers(books, entered, month, plan[month])
+    invariant every k in 0..width { books.are_up_to(k, entered, @odds.trials[k], plan, month) }
+    invariant every k in 0..width {
+      every other in 0..12 {
+        outcomes[k].issued[other]
+          == if other < month { model.issued(entered, @odds.trials[k], plan, other) } else { 0 }
+      }
+    }
+
+    group = @newcomers(books, entered, plan, month)
     searchers.follow(edit books, @odds, entered, group)
     for k in 0..width { outcomes[k].issued[month] = group.sizes[k] }
   }
@@ -78,6 +123,8 @@ pub data BreakingPoint {
 
 // A later voucher only adds to the cost, so this one pass answers for every stopping point.
 pub fn Batch.breaking_points(self, entered: Program, plan: Plan) -> [BreakingPoint; width] {
+  proved require @is_for(entered)
+
   budgets = risk.budgets(entered)
   var books = @before_plan, this_year = [0; width], next_year = [0; width]
   for k in 0..width {
@@ -86,8 +133,10 @@ pub fn Batch.breaking_points(self, entered: Program, plan: Plan) -> [BreakingPoi
   }
 
   for month in entered.first_month()..12 {
+    invariant every k in 0..width { books.are_up_to(k, entered, @odds.trials[k], plan, month) }
+
     if every k in 0..width { books.cost(k).is_over(budgets) } { break }
-    group = newcomers(books, entered, month, plan[month])
+    group = @newcomers(books, entered, plan, month)
     affordable = searchers.follow_and_count(edit books, @odds, entered, group)
     for k in 0..width {
       (paid_now, paid_later) = affordable.counts(k)
@@ -105,11 +154,56 @@ pub fn Batch.breaking_points(self, entered: Program, plan: Plan) -> [BreakingPoi
   points
 }
 
-fn newcomers(books: Books, entered: Program, month: Month, wanted: Count) -> Group {
+fn Batch.newcomers(self, books: Books, entered: Program, plan: Plan, month: Month) -> Group {
+  proved require month >= entered.first_month()
+  proved require every k in 0..width { books.are_up_to(k, entered, @odds.trials[k], plan, month) }
+  claim result.is_in_model(@odds, entered) and result.first == (month + 1) * (1 << 20)
+  claim every k in 0..width {
+    result.sizes[k] == model.issued(entered, @odds.trials[k], plan, month)
+  }
+
+  prove every k in 0..width {
+    books.held[month][k] == model.up_to(entered, @odds.trials[k], plan, month, :in_use(month))
+      and model.search_together(
+        entered,
+        @odds.trials[k],
+        (month + 1) * (1 << 20),
+        1 << 20,
+        month,
+        entered.search_months,
+      )
+  } by {
+    prove books.figure(k, :in_use(month)) == books.held[month][k]
+    model.newcomers(entered, @odds.trials[k], month)
+  }
+
   var sizes = [u32(0); width]
   for k in 0..width {
-    sizes[k] = min(u32(wanted), u32(entered.vouchers) - books.held[month][k])
+    sizes[k] = min(u32(plan[month]), u32(entered.vouchers) - books.held[month][k])
   }
 
   Group { first: chance.newcomer(month, 0), month, months_left: entered.search_months, sizes }
+}
+
+// Any run of a month's newcomers is a group that the model knows.
+pub proof fn stretch_is_in_model(group: Group, odds: Odds, entered: Program) {
+  spec nth = group.first - (group.month + 1) * (1 << 20)
+
+  require group.month >= entered.first_month(), group.months_left == entered.search_months
+  require every size in group.sizes { 0 <= nth <= (1 << 20) - size }
+
+  claim group.is_in_model(odds, entered)
+
+  prove every k in 0..width {
+    model.search_together(
+      entered,
+      odds.trials[k],
+      group.first,
+      group.sizes[k],
+      group.month,
+      group.months_left,
+    )
+  } by {
+    model.newcomers(entered, odds.trials[k], group.month)
+  }
 }

@@ -166,14 +166,25 @@ pub spec fn Payments.lease_costs(
   (rent * terms.paid[lane], lease_owes(rent, @increases[lane], terms.paid[lane], terms.kept[lane]))
 }
 
+pub spec fn Payments.add_lease(
+  self,
+  before: Payments,
+  asked: Quarters<Asked>,
+  terms: Terms,
+) -> Bool {
+  @increases == before.increases
+    and @soonest == before.soonest
+    and @added == before.added + 1
+    and every lane in 0..width {
+      (spent, owed) = before.lease_costs(asked, terms, lane)
+      @spent_in(lane) == before.spent_in(lane) + spent
+        and @owed_in(lane) == before.owed_in(lane) + owed
+    }
+}
+
 pub inline fn Payments.add(edit self, asked: Quarters<Asked>, terms: Terms) {
   require @added < 1 << 24
-  claim @increases == old @increases and @soonest == old @soonest and @added == old @added + 1
-  claim every lane in 0..width {
-    (spent, owed) = (old self).lease_costs(asked, terms, lane)
-    @spent_in(lane) == (old self).spent_in(lane) + spent
-      and @owed_in(lane) == (old self).owed_in(lane) + owed
-  }
+  claim @add_lease(old self, asked, terms)
 
   (spent, owed) = @costs(asked, terms)
   for part in 0..4 {

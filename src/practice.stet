@@ -33,6 +33,8 @@ pub type Practice {
   screened: List<Screened>,  // The trial at place n is in lane n % width of item n / width.
   watched: List<Box<Watched>> = [],
 }
+  claim every batch in @screened { batch.is_for(@entered) }
+  claim every batch in @watched { batch.entered == @entered }
 
 // The last of these may have spare lanes, after the first `size`, whose answers are dropped.
 type Screened {
@@ -41,6 +43,10 @@ type Screened {
   before_plan: Books = Books {},
   ceilings: Ceilings = Ceilings.blank(),
   is_watched: Row<Bool> = [false; width],
+}
+
+spec fn Screened.is_for(self, entered: Program) -> Bool {
+  every k in 0..width { @before_plan.are_up_to(k, entered, @trials[k], [0; 12], 0) }
 }
 
 // `first` is the number of the first trial.
@@ -172,15 +178,21 @@ fn Screened.strains(self, entered: Program, plan: Plan) -> Row<F32> {
 
 // Spare lanes repeat the last trial, so that they make no more work.
 fn Practice.gathered(self, places: [Size]) -> Watched {
+  claim result.entered == @entered
+
   var trials = lanes.blank_trials, before_plan = Books {}
   for k in 0..width {
+    invariant every done in 0..k {
+      before_plan.are_up_to(done, @entered, trials[done], [0; 12], 0)
+    }
+
     place = places[min(k, places.size - 1)]
     from = @screened[place / width]
     trials[k] = from.trials[place % width]
     before_plan.copy_lane(k, from.before_plan, place % width)
   }
 
-  Watched(places, Batch { odds: Odds(trials), before_plan })
+  Watched(@entered, places, Batch { odds: Odds(trials), before_plan })
 }
 
 // Also lowers each month's number to the most that any trial has free vouchers for.
@@ -197,6 +209,7 @@ pub fn Practice.scored(self, plan: Plan) -> Candidate {
 }
 
 fn Screened.scored(self, entered: Program, plan: Plan) -> Candidate {
+  proved require @is_for(entered)
   claim program.is_part_of(result.plan, plan)
 
   if @before_plan.has_vouchers_for(entered, plan) {

@@ -31,16 +31,29 @@ inline fn Costs.between(spent: Row<Int>, owed: Row<Int>, after: Books) -> Costs?
 // `places` says which trial is in each lane. Any lanes after those are spare.
 pub type Watched {
   pub readonly places: List<Size>,
-  batch: Batch,
+  pub readonly entered: ProofOnly<Program>,
+  pub readonly batch: Batch,
   known: List<List<Costs>>,  // the cost of each month's first stretches
 }
+  claim @batch.is_for(@entered)
 
-pub fn Watched.new(places: [Size], batch: Batch) -> Watched {
-  Watched { places, batch, known: List.filled_by(12, _ => List<Costs>()) }
+pub fn Watched.new(entered: Program, places: [Size], batch: Batch) -> Watched {
+  proved require batch.is_for(entered)
+  claim result.entered == entered and result.places == places and result.batch == batch
+
+  Watched {
+    places,
+    entered: proof_only(entered),
+    batch,
+    known: List.filled_by(12, _ => List<Costs>()),
+  }
 }
 
 // See Batch.breaking_points, which gives the same answers.
 pub simd fn Watched.breaking_points(edit self, entered: Program, plan: Plan) -> Row<BreakingPoint> {
+  proved require entered == @entered
+  claim @entered == old @entered and @places == old @places and @batch == old @batch
+
   budgets = risk.budgets(entered)
   var books = copy @batch.before_plan, issued = 0
   var points = [BreakingPoint { count: plan.sum() + 1, only_this_year: false }; width]
@@ -70,6 +83,10 @@ pub simd fn Watched.breaking_points(edit self, entered: Program, plan: Plan) -> 
           month,
           months_left: entered.search_months,
           sizes: [u32(size); width],
+        }
+
+        prove group.is_in_model(@batch.odds, entered) by {
+          lanes.stretch_is_in_model(group, @batch.odds, entered)
         }
 
         affordable = searchers.follow_and_count(edit books, @batch.odds, entered, group)

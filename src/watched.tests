@@ -3,7 +3,7 @@ import ./samples { Few, Sketch }
 // The plans are asked about in turn, so later ones meet the stretches that earlier ones left.
 fn expect_same_as_batch(entered: Program, plans: [Plan]) -> Watched {
   batch = Batch(entered, lanes.numbered_trials(entered, 1, 0))
-  var watched = Watched([], batch)
+  var watched = Watched(entered, [], batch)
   for plan in plans {
     expect watched.breaking_points(entered, plan) == batch.breaking_points(entered, plan)
   }

@@ -86,3 +86,42 @@ pub proof fn tally_grows(
   marks_are_freed(rows, size, lane, entered, trial, first + done, present, start)
   model.freed_join(entered, trial, first, done, present)
 }
+
+// How many of a lane's vouchers are in use for fewer months than this.
+pub spec fn given_back(lengths: Tally, lane: Int, months: Int) -> Int {
+  if months <= 0 {
+    0
+  } else {
+    given_back(lengths, lane, months - 1) + lengths.marked(lane, months - 1)
+  }
+}
+
+pub spec fn still_in_use(count: Int, lengths: Tally, lane: Int, months_later: Int) -> Int {
+  if months_later < 0 { 0 } else { count - given_back(lengths, lane, months_later + 1) }
+}
+
+pub proof fn tally_gives_in_use(
+  lengths: Tally,
+  lane: Int,
+  entered: Program,
+  trial: Trial,
+  first: Int,
+  count: Int,
+  start: Int,
+  month: Int,
+) {
+  require count >= 0, month <= start + 12, model.start_together(entered, trial, first, count, start)
+  require is_tally(lengths, lane, entered, trial, first, count, start)
+  claim still_in_use(count, lengths, lane, month - start)
+    == model.shares(entered, trial, first, count, :in_use(month))
+  decreases month - start
+
+  model.in_use_falls(entered, trial, first, count, start, month)
+  if month > start {
+    tally_gives_in_use(lengths, lane, entered, trial, first, count, start, month - 1)
+  }
+
+  if month >= start {
+    prove lengths.marked(lane, month - start) == model.freed(entered, trial, first, count, month)
+  }
+}
