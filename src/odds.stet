@@ -183,6 +183,33 @@ inline fn Odds.wait(
   claim @are_waits(result, household, months_left)
 
   // The odds only fall, so the first that isn't outlasted is the only one that may be a tie.
+  (count, failed) = @rough_wait(drawn, months_left)
+  if masks.bitmask_x32(k => drawn[k] == failed[k]) != 0 {
+    return @exact_wait(salt, months_left, household)
+  }
+
+  prove every k in 0..width { drawn[k] != failed[k] }
+  prove every k in 0..width {
+    count[k] == model.months_waited(@trials[k], household, months_left)
+  } by {
+    luck = model.luck(@trials[k], household, :when_found)
+    rough_wait_is_exact(self, luck, k, months_left, count[k], failed[k])
+  }
+
+  count
+}
+
+// Returns how many months' rough odds are outlasted, and the first that aren't.
+inline fn Odds.rough_wait(
+  self,
+  drawn: Row<u16>,
+  months_left: SearchMonths,
+) -> (Row<Length>, Row<u16>) {
+  claim every k in 0..width {
+    @is_rough_wait(drawn[k], k, 0, months_left, result.0[k], result.1[k])
+  }
+
+  // Guards would be slow here, and the claim shows that no count wraps or is cut by the `min`.
   var count = [u16(0); width], failed = [u16(0); width]
   for month, row in reverse @rough_searching[..months_left] {
     invariant every k in 0..width {
@@ -192,7 +219,7 @@ inline fn Odds.wait(
     spec (counted, was_failed) = (count, failed)
     for k in 0..width {
       outlasts = drawn[k] < row[k]
-      count[k] = if outlasts { count[k] + 1 } else { count[k] }
+      count[k] = if outlasts { count[k] +% 1 } else { count[k] }
       failed[k] = if outlasts { failed[k] } else { row[k] }
     }
 
@@ -204,26 +231,8 @@ inline fn Odds.wait(
   }
 
   var months: Row<Length> = [0; width]
-  for k in 0..width { months[k] = count[k] }
-  if masks.bitmask_x32(k => drawn[k] == failed[k]) != 0 {
-    return @exact_wait(salt, months_left, household)
-  }
-
-  prove every k in 0..width { drawn[k] != failed[k] }
-  prove every k in 0..width {
-    months[k] == model.months_waited(@trials[k], household, months_left)
-  } by {
-    rough_wait_is_exact(
-      self,
-      model.luck(@trials[k], household, :when_found),
-      k,
-      months_left,
-      count[k],
-      failed[k],
-    )
-  }
-
-  months
+  for k in 0..width { months[k] = min(count[k], u16(months_left)) }
+  (months, failed)
 }
 
 // This is too rare to keep a table for.

@@ -271,6 +271,10 @@ inline fn Months.add(
   var stayers_waits = [u16(0); width]
   salted = lane_odds.salts<block>(first, :when_renewed)
   for at, stay in stays {
+    // These keep guards out of the loop.
+    invariant every k in 0..width { raised[k] <= 25 * at }
+    invariant every k in 0..width { stayers_raised[k] <= 25 * at }
+    invariant every k in 0..width { stayers_waits[k] <= 25 * at }
     invariant (Months { raised, stayers_raised, stayers_waits }).are_of(odds, entered, first, at)
     invariant every done in 0..at {
       every k in 0..width { marks[done][k] == tally.mark(stays[done][k]) }
