@@ -1,6 +1,7 @@
 // Decides what to recommend. Plans are chosen on practice trials, and then each has to pass on a
 // run of trials that nothing has seen before.
 import ./fresh { Run }
+import ./model
 import ./practice as practice_trials { Practice }
 import ./program { Plan, Program }
 import ./risk { Limit }
@@ -50,18 +51,17 @@ pub fn advise(entered: Program, settings: Settings) -> Advice {
   first_passing(entered, settings, proposals(entered, settings, allowed), allowed)
 }
 
-// The check counts the overspent ones among the full number of trials, none of them for practice.
+// The check counts the trials that its plan truly overspends in, of the full number, and none of
+// them is a practice trial.
 spec fn is_fresh_check(check: Check, entered: Program, settings: Settings) -> Bool {
-  over = check.run.endings.count(
-    ending => ending.cost.spent > entered.budget.units
-      or ending.cost.owed > (entered.next_year_budget else entered.budget).units
-  )
-  check.first_trial >= settings.practice_count()
-    and check.run
-      == fresh.run(entered, settings.seed, check.first_trial, settings.trials, check.plan)
-    and check.run.endings.size == settings.trials
-    and check.overspent == over
+  (seed, first, trials) = (settings.seed, check.first_trial, settings.trials)
+  first >= settings.practice_count()
+    and check.overspent == model.overspent(entered, seed, first, trials, check.plan)
     and check.allowed == settings.allowance()
+    and check.run.endings.size == trials
+    and every at, ending in check.run.endings {
+      ending.is_of(entered, model.numbered(entered, seed, first + at), check.plan)
+    }
 }
 
 spec fn meets_limit(check: Check, settings: Settings) -> Bool {
@@ -123,10 +123,17 @@ fn checked(
 ) -> Check {
   // No practice trial is used to check a plan.
   proved require first_trial >= settings.practice_count()
+  claim result.plan == plan and result.first_trial == first_trial and result.allowed == allowed
+  claim if allowed == settings.allowance() { is_fresh_check(result, entered, settings) }
 
   run = fresh.run(entered, settings.seed, first_trial, settings.trials, plan)
   budgets = risk.budgets(entered)
   overspent = run.endings.count(ending => ending.cost.is_over(budgets))
+  prove every count in 0..settings.trials + 1 {
+    run.endings[..count].count(ending => ending.cost.is_over(budgets))
+      == model.overspent(entered, settings.seed, first_trial, count, plan)
+  }
+
   Check { plan, first_trial, run, overspent, allowed }
 }
 

@@ -20,7 +20,12 @@ pub data Trial {
   increase: Increase,       // of rents, in a year
 }
 
+pub const blank_trial = Trial { key: 0, finds: 0, keeps_searching: 0, stays: 0, increase: 0 }
+
 pub fn Trial.new(entered: Program, seed: u64, number: Size) -> Trial {
+  claim never panics
+  claim terminates
+
   var rng = random.stream(seed, number)
   finds = F64(draw(edit rng, entered.percent_who_find)) / 10_000.0
   leaves = F64(draw(edit rng, entered.percent_who_leave_yearly)) / 10_000.0
@@ -38,8 +43,10 @@ fn draw(edit rng: random.Rng, range: PercentRange) -> Int {
   range.low.units + rng.below(range.high.units - range.low.units + 1)
 }
 
+// A power of a fraction is a fraction, so nothing is clamped. But the prover can't follow `pow`,
+// and the model can only name a trial if drawing it is sure to return.
 fn to_chance(fraction: F64) -> Chance {
-  u32((fraction * F64(certain)).round().to_int(0, certain) else panic("a fraction is from 0 to 1"))
+  u32((fraction * F64(certain)).round().to_int_clamped(0, certain))
 }
 
 pub inline fn both(a: Chance, b: Chance) -> Chance { u32((u64(a) * u64(b)) >> 30) }

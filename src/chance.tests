@@ -20,6 +20,25 @@ test "monthly chances compound to the rates that were entered" {
   expect (percent_after(trial.stays, 12) - F64(100 - percent)).abs() < 0.0001
 }
 
+test "so they do at any rate, for any length of search" (
+  hundredths: samples.Rate,
+  search_months: program.SearchMonths,
+) {
+  rate = PercentRange { low: samples.percent(hundredths), high: samples.percent(hundredths) }
+  entered = Program {
+    ..samples.clockwork(),
+    search_months,
+    percent_who_find: rate,
+    percent_who_leave_yearly: rate,
+  }
+
+  trial = Trial(entered, 1, 0)
+  left = 100.0 - F64(hundredths) / 100.0
+  expect (percent_after(trial.keeps_searching, search_months) - left).abs() < 0.0001
+  expect (percent_after(trial.stays, 12) - left).abs() < 0.0001
+  expect (100.0 - percent_after(trial.finds, 1) - left).abs() < 0.0001
+}
+
 test "trials cover a range from end to end, and nothing outside it" {
   entered = samples.riverside()
   increases = List.filled_by(4000, number => Trial(entered, 1, number).increase)

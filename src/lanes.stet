@@ -19,6 +19,15 @@ pub data Outcome { cost: Cost, issued: [u32; 12], finds: Chance }
 // How many households are expected to move in with the plan's vouchers, times `chance.certain`.
 pub fn Outcome.move_ins(self) -> Int { @issued.sum(count => Int(count)) * Int(@finds) }
 
+pub proof fn move_ins_are_the_models(outcome: Outcome, entered: Program, trial: Trial, plan: Plan) {
+  require outcome.is_of(entered, trial, plan)
+  claim outcome.move_ins() == model.move_ins(entered, trial, plan)
+
+  prove every end in 0..13 {
+    outcome.issued[..end].sum(count => Int(count)) == model.all_issued(entered, trial, plan, end)
+  }
+}
+
 pub data Batch { odds: Odds, before_plan: Books }
 
 // Each lane's books are the model's for its trial, before any plan.
@@ -35,12 +44,11 @@ pub spec fn Outcome.is_of(self, entered: Program, trial: Trial, plan: Plan) -> B
     and every month in 0..12 { @issued[month] == model.issued(entered, trial, plan, month) }
 }
 
-pub const blank_trials =
-  [Trial { key: 0, finds: 0, keeps_searching: 0, stays: 0, increase: 0 }; width]
+pub const blank_trials = [chance.blank_trial; width]
 
 // Lane k has the trial numbered `first + k`.
 pub fn numbered_trials(entered: Program, seed: u64, first: Size) -> Row<Trial> {
-  claim every k in 0..width { result[k] == Trial(entered, seed, first + k) }
+  claim every k in 0..width { result[k] == model.numbered(entered, seed, first + k) }
 
   var trials = blank_trials
   for k in 0..width { trials[k] = Trial(entered, seed, first + k) }

@@ -205,6 +205,43 @@ pub spec fn total(entered: Program, trial: Trial, plan: Plan, figure: Figure) ->
   up_to(entered, trial, plan, 12, figure)
 }
 
+// Rule 4: a trial overspends if it's over this year's budget, or owes more than next year's.
+pub spec fn overspends(entered: Program, trial: Trial, plan: Plan) -> Bool {
+  total(entered, trial, plan, :spent) > entered.budget.units
+    or total(entered, trial, plan, :owed) > (entered.next_year_budget else entered.budget).units
+}
+
+// The trials that a seed gives are numbered from 0. What's in each is left to `chance`.
+pub spec fn numbered(entered: Program, seed: u64, number: Int) -> Trial {
+  opaque
+
+  if not (0 <= number <= 1 << 56) { return chance.blank_trial }
+  Trial(entered, seed, Size(number))
+}
+
+// How many of `count` trials a plan overspends in, starting with the one numbered `first`.
+pub spec fn overspent(entered: Program, seed: u64, first: Int, count: Int, plan: Plan) -> Int {
+  claim 0 <= result <= max(count, 0)
+
+  if count <= 0 { return 0 }
+  overspent(entered, seed, first, count - 1, plan)
+    + Int(overspends(entered, numbered(entered, seed, first + count - 1), plan))
+}
+
+// How many vouchers a plan issues before month `end`.
+pub spec fn all_issued(entered: Program, trial: Trial, plan: Plan, end: Int) -> Int {
+  if end <= 0 {
+    0
+  } else {
+    all_issued(entered, trial, plan, end - 1) + issued(entered, trial, plan, end - 1)
+  }
+}
+
+// How many households are expected to move in with those, times `chance.certain`.
+pub spec fn move_ins(entered: Program, trial: Trial, plan: Plan) -> Int {
+  all_issued(entered, trial, plan, 12) * trial.finds
+}
+
 // The harms that must never happen, in any trial of any plan.
 
 // No month has more vouchers out than the program owns, or issues more than the plan says.
