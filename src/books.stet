@@ -64,6 +64,14 @@ pub spec fn Books.add_shares(
   }
 }
 
+pub inline fn Books.are_all_over(self, budgets: Cost) -> Bool {
+  claim if result {
+    every k in 0..width { @spent[k] > budgets.spent or @owed[k] > budgets.owed }
+  }
+
+  every k in 0..width { @cost(k).is_over(budgets) }
+}
+
 pub inline fn Books.cost(self, lane: Int) -> Cost {
   Cost { spent: @spent[lane], owed: @owed[lane] }
 }

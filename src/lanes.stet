@@ -8,25 +8,20 @@ import ./books as lane_books { Books }
 import ./chance { Chance, Trial }
 import ./model
 import ./odds as lane_odds { Odds, Row, width }
+import ./payments
 import ./program { Month, Plan, Program }
 import ./risk { Cost }
 import ./searchers { Group }
+import ./stopping
 import ./tenants
+
+part proofs/lanes
 
 // `cost` and `issued` are as in the ledger's Year, and `finds` is as in the Trial.
 pub data Outcome { cost: Cost, issued: [u32; 12], finds: Chance }
 
 // How many households are expected to move in with the plan's vouchers, times `chance.certain`.
 pub fn Outcome.move_ins(self) -> Int { @issued.sum(count => Int(count)) * Int(@finds) }
-
-pub proof fn move_ins_are_the_models(outcome: Outcome, entered: Program, trial: Trial, plan: Plan) {
-  require outcome.is_of(entered, trial, plan)
-  claim outcome.move_ins() == model.move_ins(entered, trial, plan)
-
-  prove every end in 0..13 {
-    outcome.issued[..end].sum(count => Int(count)) == model.all_issued(entered, trial, plan, end)
-  }
-}
 
 pub data Batch { odds: Odds, before_plan: Books }
 
@@ -131,7 +126,10 @@ pub data BreakingPoint {
 
 // A later voucher only adds to the cost, so this one pass answers for every stopping point.
 pub fn Batch.breaking_points(self, entered: Program, plan: Plan) -> [BreakingPoint; width] {
-  proved require @is_for(entered)
+  proved require @is_for(entered) and entered.can_issue(plan)
+  claim every k, point in result {
+    stopping.breaks_at(entered, @odds.trials[k], plan, point.count)
+  }
 
   budgets = risk.budgets(entered)
   var books = @before_plan, this_year = [0; width], next_year = [0; width]
@@ -140,23 +138,71 @@ pub fn Batch.breaking_points(self, entered: Program, plan: Plan) -> [BreakingPoi
     next_year[k] = Int(books.owed[k] <= budgets.owed)
   }
 
-  for month in entered.first_month()..12 {
-    invariant every k in 0..width { books.are_up_to(k, entered, @odds.trials[k], plan, month) }
+  var month: Int = entered.first_month()
+  prove every k in 0..width {
+    are_points(entered, @odds.trials[k], plan, month, this_year[k], next_year[k])
+  } by {
+    stopping.none_planned_yet(entered, plan, month)
+    stopping.at_month_start(entered, @odds.trials[k], plan, month)
+    prove books.figure(k, :spent) == books.spent[k] and books.figure(k, :owed) == books.owed[k]
+  }
 
-    if every k in 0..width { books.cost(k).is_over(budgets) } { break }
+  while month < 12 and not books.are_all_over(budgets) {
+    invariant entered.first_month() <= month <= 12
+    invariant every k in 0..width { books.are_up_to(k, entered, @odds.trials[k], plan, month) }
+    invariant every k in 0..width {
+      are_points(entered, @odds.trials[k], plan, month, this_year[k], next_year[k])
+    }
+
     group = @newcomers(books, entered, plan, month)
+    spec (before, was_this_year, was_next_year) = (books, this_year, next_year)
     affordable = searchers.follow_and_count(edit books, @odds, entered, group)
     for k in 0..width {
+      invariant every done in 0..k {
+        are_points(entered, @odds.trials[done], plan, month + 1, this_year[done], next_year[done])
+      }
+
+      invariant every later in k..width {
+        this_year[later] == was_this_year[later] and next_year[later] == was_next_year[later]
+      }
+
       (paid_now, paid_later) = affordable.counts(k)
+      proof points_move_on(
+        group,
+        affordable,
+        before,
+        books,
+        @odds,
+        entered,
+        plan,
+        k,
+        this_year[k],
+        next_year[k],
+      )
       this_year[k] += if books.spent[k] > budgets.spent { paid_now } else { plan[month] }
       next_year[k] += if books.owed[k] > budgets.owed { paid_later } else { plan[month] }
     }
+
+    month += 1
+  }
+
+  prove every k in 0..width {
+    stopping.breaks_at(entered, @odds.trials[k], plan, min(this_year[k], next_year[k]))
+  } by {
+    prove books.figure(k, :spent) == books.spent[k] and books.figure(k, :owed) == books.owed[k]
+    prove books.spent[k] == model.up_to(entered, @odds.trials[k], plan, month, :spent)
+    prove books.owed[k] == model.up_to(entered, @odds.trials[k], plan, month, :owed)
+    prove are_points(entered, @odds.trials[k], plan, month, this_year[k], next_year[k])
+    prove month == 12 or books.spent[k] > budgets.spent or books.owed[k] > budgets.owed
+    first_point_breaks(entered, @odds.trials[k], plan, month, this_year[k], next_year[k])
   }
 
   var points = [BreakingPoint { count: 0, only_this_year: false }; width]
   for k in 0..width {
-    points[k].count = min(this_year[k], next_year[k])
-    points[k].only_this_year = this_year[k] < next_year[k]
+    points[k] = BreakingPoint {
+      count: min(this_year[k], next_year[k]),
+      only_this_year: this_year[k] < next_year[k],
+    }
   }
 
   points
@@ -165,7 +211,9 @@ pub fn Batch.breaking_points(self, entered: Program, plan: Plan) -> [BreakingPoi
 fn Batch.newcomers(self, books: Books, entered: Program, plan: Plan, month: Month) -> Group {
   proved require month >= entered.first_month()
   proved require every k in 0..width { books.are_up_to(k, entered, @odds.trials[k], plan, month) }
-  claim result.is_in_model(@odds, entered) and result.first == (month + 1) * (1 << 20)
+  claim result.is_in_model(@odds, entered)
+    and result.month == month
+    and result.first == (month + 1) * (1 << 20)
   claim every k in 0..width {
     result.sizes[k] == model.issued(entered, @odds.trials[k], plan, month)
   }
@@ -191,27 +239,4 @@ fn Batch.newcomers(self, books: Books, entered: Program, plan: Plan, month: Mont
   }
 
   Group { first: chance.newcomer(month, 0), month, months_left: entered.search_months, sizes }
-}
-
-// Any run of a month's newcomers is a group that the model knows.
-pub proof fn stretch_is_in_model(group: Group, odds: Odds, entered: Program) {
-  spec nth = group.first - (group.month + 1) * (1 << 20)
-
-  require group.month >= entered.first_month(), group.months_left == entered.search_months
-  require every size in group.sizes { 0 <= nth <= (1 << 20) - size }
-
-  claim group.is_in_model(odds, entered)
-
-  prove every k in 0..width {
-    model.search_together(
-      entered,
-      odds.trials[k],
-      group.first,
-      group.sizes[k],
-      group.month,
-      group.months_left,
-    )
-  } by {
-    model.newcomers(entered, odds.trials[k], group.month)
-  }
 }

@@ -185,6 +185,9 @@ pub spec fn Payments.add_lease(
 pub inline fn Payments.add(edit self, asked: Quarters<Asked>, terms: Terms) {
   require @added < 1 << 24
   claim @add_lease(old self, asked, terms)
+  claim every k in 0..width {
+    @spent_in(k) >= (old self).spent_in(k) and @owed_in(k) >= (old self).owed_in(k)
+  }
 
   (spent, owed) = @costs(asked, terms)
   for part in 0..4 {
@@ -283,34 +286,90 @@ pub inline fn Payments.add_to(self, edit books: Books) {
 
 // Counts the households that each lane can add within this year's budget, and within next year's.
 pub type Affordable {
-  spendable: Quarters<Int> = [[0; width / 4]; 4],
-  owable: Quarters<Int> = [[0; width / 4]; 4],
-  this_year: Quarters<Int> = [[0; width / 4]; 4],
-  next_year: Quarters<Int> = [[0; width / 4]; 4],
+  pub readonly counted: Size = 0,
+  pub readonly this_year: Within,
+  pub readonly next_year: Within,
+}
+  claim @this_year.is_at_most(@counted) and @next_year.is_at_most(@counted)
+
+// `room` is what was left of a budget before the first household.
+pub data Within {
+  room: Quarters<Int> = [[0; width / 4]; 4],
+  count: Quarters<Int> = [[0; width / 4]; 4],
+}
+
+spec fn Within.is_at_most(self, counted: Int) -> Bool {
+  every part in 0..4 {
+    every k in 0..width / 4 { 0 <= @count[part][k] <= counted }
+  }
 }
 
 // `books` are from before the group.
 pub inline fn Affordable.new(books: Books, budgets: Cost) -> Affordable {
-  var affordable = Affordable {}
-  for k in 0..width {
-    affordable.spendable[k % 4][k / 4] = budgets.spent - books.spent[k]
-    affordable.owable[k % 4][k / 4] = budgets.owed - books.owed[k]
+  claim result.counted == 0
+  claim every k in 0..width {
+    result.this_year.room[k % 4][k / 4] == budgets.spent - books.spent[k]
+      and result.next_year.room[k % 4][k / 4] == budgets.owed - books.owed[k]
   }
 
-  affordable
+  Affordable {
+    this_year: Within(books.spent, budgets.spent),
+    next_year: Within(books.owed, budgets.owed),
+  }
+}
+
+inline fn Within.new(used: Row<Int>, budget: Int) -> Within {
+  claim every k in 0..width { result.room[k % 4][k / 4] == budget - used[k] }
+  claim result.is_at_most(0)
+
+  var room = [[0; width / 4]; 4]
+  for k in 0..width { room[k % 4][k / 4] = budget - used[k] }
+  Within { room }
+}
+
+pub spec fn Affordable.counts_one_more(self, before: Affordable, payments: Payments) -> Bool {
+  @counted == before.counted + 1
+    and @this_year.room == before.this_year.room
+    and @next_year.room == before.next_year.room
+    and every k in 0..width {
+      (part, at) = (k % 4, k / 4)
+      @this_year.count[part][at]
+          == before.this_year.count[part][at]
+            + Int(payments.spent_in(k) <= @this_year.room[part][at])
+        and @next_year.count[part][at]
+          == before.next_year.count[part][at]
+            + Int(payments.owed_in(k) <= @next_year.room[part][at])
+    }
 }
 
 // Call this after each household is added.
 pub inline fn Affordable.count(edit self, payments: Payments) {
+  claim @counts_one_more(old self, payments)
+
+  @this_year.add(payments.spent, proof_only(@counted))
+  @next_year.add(payments.owed, proof_only(@counted))
+  @counted += 1
+}
+
+inline fn Within.add(edit self, used: Quarters<Int>, counted: ProofOnly<Size>) {
+  proved require @is_at_most(counted)
+  claim @room == old @room
+  claim every part in 0..4 {
+    every k in 0..width / 4 {
+      @count[part][k] == (old self).count[part][k] + Int(used[part][k] <= @room[part][k])
+    }
+  }
+
+  // A guard would be slow here, and the claim shows that this never wraps.
   for part in 0..4 {
     for k in 0..width / 4 {
-      @this_year[part][k] =
-        @this_year[part][k] +% Int(payments.spent[part][k] <= @spendable[part][k])
-      @next_year[part][k] = @next_year[part][k] +% Int(payments.owed[part][k] <= @owable[part][k])
+      @count[part][k] = @count[part][k] +% Int(used[part][k] <= @room[part][k])
     }
   }
 }
 
 pub fn Affordable.counts(self, lane: Int) -> (Int, Int) {
-  (@this_year[lane % 4][lane / 4], @next_year[lane % 4][lane / 4])
+  require 0 <= lane < width
+
+  (@this_year.count[lane % 4][lane / 4], @next_year.count[lane % 4][lane / 4])
 }

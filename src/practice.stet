@@ -77,6 +77,7 @@ fn Screened.total_finds(self) -> Int { @trials[..@size].sum(trial => Int(trial.f
 // why it stops, which is the budget that more of the overspent trials would be over.
 pub fn Practice.stopping(edit self, allowed: Size, plan: Plan) -> (Plan, Stop) {
   require allowed < @count
+  proved require @entered.can_issue(plan)
   claim @entered == old @entered and program.is_part_of(result.0, plan)
 
   var broken = List<Broken>(), followed = 0
@@ -111,6 +112,8 @@ inline fn Broken.is_before(self, other: Broken) -> Bool {
 
 // Leaves out the first `skipped` watched batches.
 fn Practice.broken_trials(edit self, skipped: Size, plan: Plan) -> List<Broken> {
+  proved require @entered.can_issue(plan)
+
   edit batches = @watched[skipped..]
   entered = @entered
   var points = List.filled(batches.size, [BreakingPoint { count: 0, only_this_year: false }; width])

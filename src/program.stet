@@ -25,15 +25,34 @@ pub type Plan = [Count; 12]
 
 // Returns the plan that stops after this one's first `count` vouchers.
 pub fn stopped_after(plan: Plan, count: Size) -> Plan {
-  claim is_part_of(result, plan)
+  claim stops_after(result, plan, count)
 
   var stopped = plan, left = count
-  for edit wanted in stopped {
+  for month, edit wanted in stopped {
+    invariant left == max(count - planned(plan, month), 0)
+    invariant every done in 0..month {
+      stopped[done] == min(plan[done], max(count - planned(plan, done), 0))
+    }
+
     wanted = min(wanted, left)
     left -= wanted
   }
 
   stopped
+}
+
+// How many vouchers a plan has before month `end`.
+pub spec fn planned(plan: Plan, end: Int) -> Int {
+  claim result >= 0
+  claim if 0 <= end <= 12 { result == plan[..end].sum() }
+
+  if not (0 < end <= 12) { 0 } else { planned(plan, end - 1) + plan[end - 1] }
+}
+
+pub spec fn stops_after(stopped: Plan, plan: Plan, count: Int) -> Bool {
+  every month in 0..12 {
+    stopped[month] == min(plan[month], max(count - planned(plan, month), 0))
+  }
 }
 
 pub spec fn is_part_of(smaller: Plan, plan: Plan) -> Bool {

@@ -1,11 +1,12 @@
 // Households that search for an apartment, in every lane.
 import ./books as lane_books { Books }
-import ./chance { Household }
+import ./chance { Household, Trial }
 import ./model
 import ./odds as lane_odds { Asked, Length, Odds, Quarters, Row, block, rent_block, width }
 import ./payments as new_leases { Affordable, Flag, Payments, Terms }
 import ./program { Month, Program, SearchMonths }
 import ./risk
+import ./stopping
 import ./tally { Tally }
 
 part proofs/searchers
@@ -49,6 +50,7 @@ pub simd fn follow_and_count(
 ) -> Affordable {
   proved require group.is_in_model(odds, entered)
   claim group.is_added(old books, books, odds, entered)
+  claim group.is_counted(result, old books, odds, entered) and group.is_largest(result.counted)
 
   var affordable = Affordable(books, risk.budgets(entered))
   follow_each(edit books, odds, entered, group, edit affordable, is_counted: true)
@@ -71,7 +73,11 @@ inline fn follow_each(
   is_counted: Bool,
 ) {
   proved require group.is_in_model(odds, entered)
+  proved require affordable.counted == 0 and group.is_counted(affordable, books, odds, entered)
   claim group.is_added(old books, books, odds, entered)
+  claim if is_counted {
+    group.is_counted(affordable, old books, odds, entered) and group.is_largest(affordable.counted)
+  }
 
   largest = group.largest()
   if largest == 0 { return }
@@ -81,6 +87,11 @@ inline fn follow_each(
   var rows = [[u16(0); width]; block]  // more scratch space, and then the block's marks
   while payments.added < largest {
     invariant payments.added <= largest and group.is_paid(payments, odds, entered)
+    invariant if is_counted {
+      affordable.counted == payments.added
+        and group.is_counted(affordable, old books, odds, entered)
+    }
+
     invariant books.spent == (old books).spent and books.owed == (old books).owed
     invariant group.is_held((old books).held, books.held, odds, entered, payments.added)
 
@@ -90,6 +101,11 @@ inline fn follow_each(
     while payments.added < end {
       invariant first <= payments.added <= end and lengths.added == payments.added - first
       invariant group.is_paid(payments, odds, entered)
+      invariant if is_counted {
+        affordable.counted == payments.added
+          and group.is_counted(affordable, old books, odds, entered)
+      }
+
       invariant group.is_tallied(lengths, odds, entered, first, payments.added)
 
       done = payments.added
@@ -98,6 +114,7 @@ inline fn follow_each(
         edit payments,
         edit affordable,
         is_counted,
+        proof_only(old books),
         odds,
         entered,
         size,
@@ -130,8 +147,7 @@ inline fn follow_each(
 }
 
 inline fn Group.largest(self) -> Size {
-  claim every k in 0..width { @sizes[k] <= result }
-  claim any k in 0..width { @sizes[k] == result }
+  claim @is_largest(result)
 
   var largest = Int(@sizes[0])
   for k in 0..width { largest = max(largest, Int(@sizes[k])) }
@@ -144,6 +160,7 @@ inline fn Group.add_block(
   edit payments: Payments,
   edit affordable: Affordable,
   is_counted: Bool,
+  start: ProofOnly<Books>,
   odds: Odds,
   entered: Program,
   size: Size,
@@ -152,6 +169,14 @@ inline fn Group.add_block(
 ) {
   require size <= block
   proved require @is_in_model(odds, entered) and @is_paid(payments, odds, entered)
+  proved require if is_counted {
+    affordable.counted == payments.added and @is_counted(affordable, start, odds, entered)
+  }
+
+  claim if is_counted {
+    affordable.counted == payments.added and @is_counted(affordable, start, odds, entered)
+  }
+
   claim payments.added == old payments.added + size and @is_paid(payments, odds, entered)
   claim every at in 0..size {
     @is_marked(marks[at], odds, entered, old payments.added + at)
@@ -166,12 +191,20 @@ inline fn Group.add_block(
     invariant 0 <= from <= size
       and payments.added == done + from
       and @is_paid(payments, odds, entered)
+    invariant if is_counted {
+      affordable.counted == payments.added and @is_counted(affordable, start, odds, entered)
+    }
+
     invariant every at in 0..from { @is_marked(marks[at], odds, entered, done + at) }
 
     count = min(size - from, rent_block)
     odds.rents_asked(@first + done + from, entered.new_payment, edit scratch.asked[..count])
     for nth, rent in scratch.asked[..count] {
       invariant payments.added == done + from + nth and @is_paid(payments, odds, entered)
+      invariant if is_counted {
+        affordable.counted == payments.added and @is_counted(affordable, start, odds, entered)
+      }
+
       invariant every at in 0..from + nth { @is_marked(marks[at], odds, entered, done + at) }
 
       at = from + nth
@@ -189,7 +222,12 @@ inline fn Group.add_block(
         odds,
         entered,
       )
-      if is_counted { affordable.count(payments) }
+      if is_counted {
+        spec had = affordable
+        affordable.count(payments)
+        proof household_is_counted(self, had, affordable, before, payments, start, odds, entered)
+      }
+
       marks[at] = mark
     }
 

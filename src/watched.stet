@@ -51,7 +51,7 @@ pub fn Watched.new(entered: Program, places: [Size], batch: Batch) -> Watched {
 
 // See Batch.breaking_points, which gives the same answers.
 pub simd fn Watched.breaking_points(edit self, entered: Program, plan: Plan) -> Row<BreakingPoint> {
-  proved require entered == @entered
+  proved require entered == @entered and entered.can_issue(plan)
   claim @entered == old @entered and @places == old @places and @batch == old @batch
 
   budgets = risk.budgets(entered)

@@ -138,14 +138,14 @@ proof fn first_tenants_shares(entered: Program, trial: Trial, count: Int) {
 }
 
 // Households that are numbered from `first`, and all get their vouchers in `issue_month`.
-spec fn is_intake(entered: Program, first: Int, count: Int, issue_month: Int) -> Bool {
+pub spec fn is_intake(entered: Program, first: Int, count: Int, issue_month: Int) -> Bool {
   count <= 1 << 20
     and ((first == 0 and issue_month == entered.first_month())
       or (first == (issue_month + 1) * (1 << 20) and entered.first_month() <= issue_month < 12))
 }
 
 // They hold no vouchers before that month, and no more in any month than in the one before.
-proof fn intake_dwindles(
+pub proof fn intake_dwindles(
   entered: Program,
   trial: Trial,
   first: Int,

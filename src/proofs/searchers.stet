@@ -324,3 +324,82 @@ proof fn tally_is_held(
     cases count[k] == 0
   }
 }
+
+pub spec fn Group.is_largest(self, size: Int) -> Bool {
+  (every k in 0..width { @sizes[k] <= size }) and any k in 0..width { @sizes[k] == size }
+}
+
+// Of a lane's first `done` households, the first `count` fit in the room, and no more do.
+pub spec fn Group.affords(
+  self,
+  lane: Int,
+  entered: Program,
+  trial: Trial,
+  figure: model.Figure,
+  room: Int,
+  count: Int,
+  done: Int,
+) -> Bool {
+  require 0 <= lane < width
+
+  size = Int(@sizes[lane])
+  0 <= count <= done
+    and (count == 0 or model.shares(entered, trial, @first, min(size, count), figure) <= room)
+    and (count == done
+      or (model.shares(entered, trial, @first, min(size, count + 1), figure) > room
+        and model.shares(entered, trial, @first, min(size, done), figure) > room))
+}
+
+pub spec fn Group.is_counted_in(
+  self,
+  k: Int,
+  affordable: Affordable,
+  start: Books,
+  odds: Odds,
+  entered: Program,
+) -> Bool {
+  require 0 <= k < width
+
+  (now, next) = (affordable.this_year, affordable.next_year)
+  (part, at, done) = (k % 4, k / 4, affordable.counted)
+  now.room[part][at] == stopping.budget(entered, :spent) - start.spent[k]
+    and next.room[part][at] == stopping.budget(entered, :owed) - start.owed[k]
+    and @affords(k, entered, odds.trials[k], :spent, now.room[part][at], now.count[part][at], done)
+    and @affords(k, entered, odds.trials[k], :owed, next.room[part][at], next.count[part][at], done)
+}
+
+// `start` is the books from before the group.
+pub spec fn Group.is_counted(
+  self,
+  affordable: Affordable,
+  start: Books,
+  odds: Odds,
+  entered: Program,
+) -> Bool {
+  every k in 0..width { @is_counted_in(k, affordable, start, odds, entered) }
+}
+
+proof fn household_is_counted(
+  group: Group,
+  had: Affordable,
+  affordable: Affordable,
+  before: Payments,
+  after: Payments,
+  start: Books,
+  odds: Odds,
+  entered: Program,
+) {
+  require had.counted == before.added, after.added == before.added + 1
+  require group.is_paid(before, odds, entered), group.is_paid(after, odds, entered)
+  require every k in 0..width {
+    after.spent_in(k) >= before.spent_in(k) and after.owed_in(k) >= before.owed_in(k)
+  }
+
+  require group.is_counted(had, start, odds, entered), affordable.counts_one_more(had, after)
+  claim group.is_counted(affordable, start, odds, entered)
+
+  prove every k in 0..width { group.is_counted_in(k, affordable, start, odds, entered) } by {
+    prove group.is_counted_in(k, had, start, odds, entered)
+    prove after.spent_in(k) >= before.spent_in(k) and after.owed_in(k) >= before.owed_in(k)
+  }
+}
