@@ -130,6 +130,8 @@ pub simd fn Books.has_vouchers_for(self, entered: Program, plan: Plan) -> Bool {
 }
 
 pub inline fn Books.free_in_every_lane(self, entered: Program, month: Month) -> Int {
+  claim every k in 0..width { result <= entered.vouchers - @held[month][k] }
+
   var most_held = u32(0)
   for k in 0..width { most_held = max(most_held, @held[month][k]) }
   entered.vouchers - Int(most_held)

@@ -6,10 +6,15 @@
 import ./books as lane_books { Books }
 import ./chance
 import ./lanes { Batch, BreakingPoint }
-import ./odds { Row, block, width }
-import ./program { Month, Plan, Program }
+import ./model
+import ./odds as lane_odds { Odds, Row, block, width }
+import ./payments { Affordable }
+import ./program { Count, Month, Plan, Program }
 import ./risk { Cost }
 import ./searchers { Group }
+import ./stopping
+
+part proofs/watched
 
 // A month has at most this many stretches, each a whole number of blocks.
 const max_stretches = 8
@@ -18,14 +23,20 @@ const max_stretches = 8
 type Costs { spent: Row<u32> = [0; width], owed: Row<u32> = [0; width] }
 
 inline fn Costs.between(spent: Row<Int>, owed: Row<Int>, after: Books) -> Costs? {
-  var costs = Costs {}, all_bits = 0
+  claim if result is some(costs) {
+    every k in 0..width {
+      after.spent[k] == spent[k] + costs.spent[k] and after.owed[k] == owed[k] + costs.owed[k]
+    }
+  }
+
+  var costs = Costs {}, are_whole = true
   for k in 0..width {
     (more_spent, more_owed) = (after.spent[k] - spent[k], after.owed[k] - owed[k])
     (costs.spent[k], costs.owed[k]) = (u32.wrap(more_spent), u32.wrap(more_owed))
-    all_bits |= more_spent | more_owed
+    are_whole = are_whole & (costs.spent[k] == more_spent) & (costs.owed[k] == more_owed)
   }
 
-  if all_bits <= u32.max_value() { costs } else { none }
+  if are_whole { costs } else { none }
 }
 
 // `places` says which trial is in each lane. Any lanes after those are spare.
@@ -33,105 +44,250 @@ pub type Watched {
   pub readonly places: List<Size>,
   pub readonly entered: ProofOnly<Program>,
   pub readonly batch: Batch,
-  known: List<List<Costs>>,  // the cost of each month's first stretches
+  months: List<Stretches>,
 }
-  claim @batch.is_for(@entered)
+  claim @batch.is_for(@entered) and @months.size == 12
+
+  // What's remembered is never stale, and is never another stretch's.
+  claim every month, stretches in @months { stretches.are_right(@batch, @entered, month) }
+
+// One month's stretches. `free` vouchers are free in every lane, before the plan.
+type Stretches {
+  free: Int,
+  length: Size,
+  known: List<Costs> = [],  // the cost of the first ones
+}
+
+inline fn Stretches.new(batch: Batch, entered: Program, month: Month) -> Stretches {
+  claim result.are_right(batch, entered, month)
+
+  free = batch.before_plan.free_in_every_lane(entered, month)
+  length = max(min(entered.pace(), free).ceil_div(max_stretches).round_up(block), block)
+  Stretches { free, length }
+}
 
 pub fn Watched.new(entered: Program, places: [Size], batch: Batch) -> Watched {
   proved require batch.is_for(entered)
   claim result.entered == entered and result.places == places and result.batch == batch
 
-  Watched {
-    places,
-    entered: proof_only(entered),
-    batch,
-    known: List.filled_by(12, _ => List<Costs>()),
-  }
+  months = List.filled_by(12, month => Stretches(batch, entered, month))
+  Watched { places, entered: proof_only(entered), batch, months }
+}
+
+// How far a plan has been followed. A lane is broken once its point is known.
+type Progress {
+  books: Books,
+  points: Row<BreakingPoint>,
+  total: Size,
+  issued: Size = 0,
+  unbroken: Size = width,
 }
 
 // See Batch.breaking_points, which gives the same answers.
 pub simd fn Watched.breaking_points(edit self, entered: Program, plan: Plan) -> Row<BreakingPoint> {
   proved require entered == @entered and entered.can_issue(plan)
   claim @entered == old @entered and @places == old @places and @batch == old @batch
+  claim every k, point in result {
+    stopping.breaks_at(entered, @batch.odds.trials[k], plan, point.count)
+  }
 
-  budgets = risk.budgets(entered)
-  var books = copy @batch.before_plan, issued = 0
-  var points = [BreakingPoint { count: plan.sum() + 1, only_this_year: false }; width]
-  var unbroken = width - retire_overspent(edit books, budgets, (k, cost) => {
-    points[k] = BreakingPoint { count: 0, only_this_year: cost.owed <= budgets.owed }
-  })
-
+  var progress = Progress(@batch, entered, plan)
   for month in entered.first_month()..12 {
-    free = @batch.before_plan.free_in_every_lane(entered, month)
-    length = max(min(entered.pace(), free).ceil_div(max_stretches).round_up(block), block)
-    edit known = @known[month]
-    for nth in 0..plan[month].ceil_div(length) {
-      if unbroken == 0 { return points }
-      size = min(plan[month] - nth * length, length)
+    invariant progress.issued == program.planned(plan, month)
+      and progress.is_right(@batch.odds, entered, plan)
+    invariant @months.size == 12
+      and every other, stretches in @months { stretches.are_right(@batch, entered, other) }
 
-      // If vouchers may run out, each lane may have its own households.
-      if issued + size > free { return @batch.breaking_points(entered, plan) }
-
-      is_whole = size == min(entered.pace() - nth * length, length)
-      if is_whole and known.get(nth) is some(costs) and costs.fit(books, budgets) {
-        costs.add_to(edit books)
+    if not @months[month].follow(edit progress, @batch, entered, plan, month) {
+      return if progress.unbroken == 0 {
+        progress.points
       } else {
-        (spent, owed) = (books.spent, books.owed)
-        first = chance.newcomer(month, nth * length)
-        group = Group {
-          first,
-          month,
-          months_left: entered.search_months,
-          sizes: [u32(size); width],
-        }
-
-        prove group.is_in_model(@batch.odds, entered) by {
-          lanes.stretch_is_in_model(group, @batch.odds, entered)
-        }
-
-        affordable = searchers.follow_and_count(edit books, @batch.odds, entered, group)
-        if is_whole and known.size == nth and Costs.between(spent, owed, books) is some(added) {
-          if nth == 0 { known.reserve(min(entered.pace(), free).ceil_div(length)) }
-          known.push(added)
-        }
-
-        unbroken -= retire_overspent(edit books, budgets, (k, _) => {
-          (this_year, next_year) = affordable.counts(k)
-          count = issued + min(this_year, next_year) + 1
-          points[k] = BreakingPoint { count, only_this_year: this_year < next_year }
-        })
+        @batch.breaking_points(entered, plan)
       }
-
-      issued += size
     }
   }
 
-  points
+  progress.points
 }
 
-// Passes `note` each lane that's overspent, and then gives that lane more money than any plan could
-// spend, so that it needs no more attention. Returns how many there were.
-inline fn retire_overspent(edit books: Books, budgets: Cost, note: fn(Int, Cost)) -> Size {
-  if (Costs {}).fit(books, budgets) { return 0 }
-  var count = 0
+inline fn Progress.new(batch: Batch, entered: Program, plan: Plan) -> Progress {
+  proved require batch.is_for(entered) and entered.can_issue(plan)
+  claim result.issued == program.planned(plan, entered.first_month())
+    and result.is_right(batch.odds, entered, plan)
+
+  (budgets, total) = (risk.budgets(entered), plan.sum())
+  points = [BreakingPoint { count: total + 1, only_this_year: false }; width]
+  var progress = Progress { books: batch.before_plan, points, total }
+  var first = copy points
   for k in 0..width {
-    if not books.cost(k).is_over(budgets) { continue }
-    note(k, books.cost(k))
-    (books.spent[k], books.owed[k], count) = (-(1 << 62), -(1 << 62), count + 1)
+    first[k] = BreakingPoint { count: 0, only_this_year: progress.books.owed[k] <= budgets.owed }
   }
 
-  count
+  proof opening_books(batch, entered, plan)
+  progress.retire_overspent(first, batch.odds, entered, plan)
+  progress
+}
+
+// Follows a month of the plan. Returns false if it stops early, because every lane is broken, or
+// because vouchers may run out, when each lane may have its own households.
+inline fn Stretches.follow(
+  edit self,
+  edit progress: Progress,
+  batch: Batch,
+  entered: Program,
+  plan: Plan,
+  month: Month,
+) -> Bool {
+  proved require batch.is_for(entered)
+    and month >= entered.first_month()
+    and @are_right(batch, entered, month)
+  proved require progress.issued == program.planned(plan, month)
+    and progress.is_right(batch.odds, entered, plan)
+  claim @are_right(batch, entered, month) and progress.is_right(batch.odds, entered, plan)
+  claim if result { progress.issued == program.planned(plan, month + 1) }
+
+  budgets = risk.budgets(entered)
+  var done = 0, nth = 0
+  while done < plan[month] {
+    invariant nth >= 0
+      and 0 <= done <= plan[month]
+      and (done == nth * @length or done == plan[month])
+    invariant progress.issued == program.planned(plan, month) + done
+    invariant @are_right(batch, entered, month) and progress.is_right(batch.odds, entered, plan)
+
+    size = min(plan[month] - done, @length)
+    if progress.unbroken == 0 or progress.issued + size > @free { return false }
+
+    spec before = progress
+    proof stretch_is_issued(self, batch, entered, plan, month, done, size)
+    is_whole = size == min(entered.pace() - done, @length)
+    if is_whole and @known.get(nth) is some(costs) and costs.fit(progress.books, budgets) {
+      costs.add_to(edit progress.books)
+      progress.issued += size
+      proof known_stretch_is_right(
+        before,
+        progress,
+        costs,
+        batch.odds,
+        entered,
+        plan,
+        newcomer(month, done),
+        size,
+      )
+    } else {
+      added = progress.follow(batch.odds, entered, plan, month, done, size)
+      if is_whole and @known.size == nth and added is some(costs) {
+        if nth == 0 { @known.reserve(min(entered.pace(), @free).ceil_div(@length)) }
+        @known.push(costs)
+      }
+    }
+
+    (done, nth) = (done + size, nth + 1)
+  }
+
+  true
+}
+
+// Follows `size` of a month's households, after the first `done`, and returns what they cost.
+inline fn Progress.follow(
+  edit self,
+  odds: Odds,
+  entered: Program,
+  plan: Plan,
+  month: Month,
+  done: Count,
+  size: Count,
+) -> Costs? {
+  proved require month >= entered.first_month() and done + size <= program.max_vouchers
+  proved require @is_right(odds, entered, plan) and @issued + size <= @total
+  proved require are_issued(odds, entered, plan, @issued, newcomer(month, done), size)
+  claim @is_right(odds, entered, plan) and @issued == old @issued + size
+  claim if result is some(costs) { costs.are_of(odds, entered, newcomer(month, done), size) }
+
+  (spent, owed) = (@books.spent, @books.owed)
+  first = chance.newcomer(month, done)
+  group = Group { first, month, months_left: entered.search_months, sizes: [u32(size); width] }
+  proof lanes.stretch_is_in_model(group, odds, entered)
+  spec before = self
+  affordable = searchers.follow_and_count(edit @books, odds, entered, group)
+  prove every k in 0..width {
+    @books.spent[k] == spent[k] + model.shares(entered, odds.trials[k], first, size, :spent)
+      and @books.owed[k] == owed[k] + model.shares(entered, odds.trials[k], first, size, :owed)
+  } by {
+    prove @books.figure(k, :spent) == @books.spent[k] and @books.figure(k, :owed) == @books.owed[k]
+  }
+
+  added = Costs.between(spent, owed, @books)
+  var points = copy @points
+  for k in 0..width {
+    (this_year, next_year) = affordable.counts(k)
+    points[k] = BreakingPoint {
+      count: @issued + min(this_year, next_year) + 1,
+      only_this_year: this_year < next_year,
+    }
+  }
+
+  @issued += size
+  proof points_are_right(before, self, points, group, affordable, odds, entered, plan, size)
+  @retire_overspent(points, odds, entered, plan)
+  added
+}
+
+// Gives each lane that's newly overspent its point, and then more money than any plan could spend,
+// so that it needs no more attention.
+inline fn Progress.retire_overspent(
+  edit self,
+  points: Row<BreakingPoint>,
+  odds: Odds,
+  entered: Program,
+  plan: Plan,
+) {
+  proved require @is_counted() and @awaits(points, odds, entered, plan)
+  claim @is_right(odds, entered, plan) and @issued == old @issued
+
+  budgets = risk.budgets(entered)
+  if (Costs {}).fit(@books, budgets) { return }
+  for k in 0..width {
+    invariant @is_counted() and @total == old @total and @issued == old @issued
+    invariant every done in 0..k {
+      @has_books(done, odds, entered, plan) and not @is_newly_over(done, budgets)
+    }
+
+    invariant every later in k..width { @is_same(old self, later) }
+
+    prove (old self).has_books(k, odds, entered, plan) and @is_same(old self, k)
+    if not @books.cost(k).is_over(budgets) or @points[k].count <= @total { continue }
+    @points[k] = points[k]
+    (@books.spent[k], @books.owed[k], @unbroken) = (-(1 << 62), -(1 << 62), @unbroken - 1)
+  }
 }
 
 // Whether every lane can add these and be within both budgets.
 inline fn Costs.fit(self, books: Books, budgets: Cost) -> Bool {
-  var signs = 0
-  for k in 0..width { signs |= budgets.spent - books.spent[k] - Int(@spent[k]) }
-  for k in 0..width { signs |= budgets.owed - books.owed[k] - Int(@owed[k]) }
-  signs >= 0
+  claim if result {
+    every k in 0..width {
+      books.spent[k] + @spent[k] <= budgets.spent and books.owed[k] + @owed[k] <= budgets.owed
+    }
+  }
+
+  var least = 0
+  for k in 0..width {
+    least = min(least, budgets.spent - books.spent[k] - Int(@spent[k]))
+  }
+
+  for k in 0..width {
+    least = min(least, budgets.owed - books.owed[k] - Int(@owed[k]))
+  }
+
+  least >= 0
 }
 
 inline fn Costs.add_to(self, edit books: Books) {
+  claim every k in 0..width {
+    books.spent[k] == (old books).spent[k] + @spent[k]
+      and books.owed[k] == (old books).owed[k] + @owed[k]
+  }
+
   for k in 0..width { books.spent[k] += Int(@spent[k]) }
   for k in 0..width { books.owed[k] += Int(@owed[k]) }
 }

@@ -49,7 +49,7 @@ test "so they do for plans like a search's, with a month's last stretch cut shor
     [0, 1, 129, 149, 150, 150, 65, 0, 0, 0, 0, 1],
   ])
 
-  expect watched.known[3].size == 3
+  expect watched.months[3].known.size == 3
 }
 
 test "so they do when a stretch costs too much to remember" {
@@ -62,7 +62,7 @@ test "so they do when a stretch costs too much to remember" {
 
   plan: Plan = [100; 12]
   entered = samples.with_tight_budgets(dear, program.stopped_after(plan, 350))
-  expect expect_same_as_batch(entered, [plan, plan]).known[0].is_empty()
+  expect expect_same_as_batch(entered, [plan, plan]).months[0].known.is_empty()
 }
 
 test "so they do when the vouchers run out inside a stretch" {

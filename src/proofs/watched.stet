@@ -1,0 +1,323 @@
+// Why remembered stretches give the breaking points that following every household would.
+part of watched
+
+spec fn newcomer(month: Int, nth: Int) -> Int { (month + 1) * (1 << 20) + nth }
+
+spec fn Costs.are_of(self, odds: Odds, entered: Program, first: Int, size: Int) -> Bool {
+  every k in 0..width {
+    @spent[k] == model.shares(entered, odds.trials[k], first, size, :spent)
+      and @owed[k] == model.shares(entered, odds.trials[k], first, size, :owed)
+  }
+}
+
+spec fn Stretches.are_right(self, batch: Batch, entered: Program, month: Int) -> Bool {
+  0 <= month < 12
+    and @length > 0
+    and (every k in 0..width { @free <= entered.vouchers - batch.before_plan.held[month][k] })
+    and every nth, costs in @known {
+      costs.are_of(
+        batch.odds,
+        entered,
+        newcomer(month, nth * @length),
+        min(entered.pace() - nth * @length, @length),
+      )
+    }
+}
+
+spec fn Progress.is_counted(self) -> Bool {
+  @unbroken == @points[..].count(point => point.count > @total)
+}
+
+// A lane that isn't broken has the model's books for the vouchers that have been issued.
+spec fn Progress.has_books(self, lane: Int, odds: Odds, entered: Program, plan: Plan) -> Bool {
+  require 0 <= lane < width
+
+  trial = odds.trials[lane]
+  if @points[lane].count <= @total {
+    return stopping.breaks_at(entered, trial, plan, @points[lane].count)
+  }
+
+  @points[lane].count == @total + 1
+    and @books.spent[lane] == stopping.after(entered, trial, plan, @issued, :spent)
+    and @books.owed[lane] == stopping.after(entered, trial, plan, @issued, :owed)
+}
+
+spec fn Progress.is_newly_over(self, lane: Int, budgets: Cost) -> Bool {
+  require 0 <= lane < width
+
+  @points[lane].count > @total
+    and (@books.spent[lane] > budgets.spent or @books.owed[lane] > budgets.owed)
+}
+
+spec fn Progress.is_right(self, odds: Odds, entered: Program, plan: Plan) -> Bool {
+  @total == program.planned(plan, 12) and @is_counted() and every k in 0..width {
+    @has_books(k, odds, entered, plan) and not @is_newly_over(k, risk.budgets(entered))
+  }
+}
+
+spec fn Progress.is_same(self, before: Progress, lane: Int) -> Bool {
+  require 0 <= lane < width
+
+  @points[lane] == before.points[lane]
+    and @books.spent[lane] == before.books.spent[lane]
+    and @books.owed[lane] == before.books.owed[lane]
+}
+
+// The lanes that have just overspent are waiting for these points.
+spec fn Progress.awaits(
+  self,
+  points: Row<BreakingPoint>,
+  odds: Odds,
+  entered: Program,
+  plan: Plan,
+) -> Bool {
+  @total == program.planned(plan, 12) and every k in 0..width {
+    @has_books(k, odds, entered, plan)
+      and if @is_newly_over(k, risk.budgets(entered)) {
+        points[k].count <= @total
+          and stopping.breaks_at(entered, odds.trials[k], plan, points[k].count)
+      } else {
+        true
+      }
+  }
+}
+
+// In every lane, the `size` vouchers after the plan's first `issued` go to these households.
+spec fn are_issued(
+  odds: Odds,
+  entered: Program,
+  plan: Plan,
+  issued: Int,
+  first: Int,
+  size: Int,
+) -> Bool {
+  every k in 0..width {
+    is_issued(odds.trials[k], entered, plan, issued, first, size)
+  }
+}
+
+spec fn is_issued(
+  trial: chance.Trial,
+  entered: Program,
+  plan: Plan,
+  issued: Int,
+  first: Int,
+  size: Int,
+) -> Bool {
+  every more in 0..size + 1 {
+    stopping.after(entered, trial, plan, issued + more, :spent)
+        == stopping.after(entered, trial, plan, issued, :spent)
+          + model.shares(entered, trial, first, more, :spent)
+      and stopping.after(entered, trial, plan, issued + more, :owed)
+        == stopping.after(entered, trial, plan, issued, :owed)
+          + model.shares(entered, trial, first, more, :owed)
+  }
+}
+
+proof fn lane_is_issued(
+  trial: chance.Trial,
+  entered: Program,
+  plan: Plan,
+  month: Month,
+  done: Int,
+  size: Int,
+) {
+  require month >= entered.first_month(),
+    done >= 0,
+    size >= 0,
+    done + size <= model.issued(entered, trial, plan, month)
+
+  spec issued = program.planned(plan, month) + done
+  claim is_issued(trial, entered, plan, issued, newcomer(month, done), size)
+
+  prove every more in 0..size + 1 {
+    stopping.after(entered, trial, plan, issued + more, :spent)
+        == stopping.after(entered, trial, plan, issued, :spent)
+          + model.shares(entered, trial, newcomer(month, done), more, :spent)
+      and stopping.after(entered, trial, plan, issued + more, :owed)
+        == stopping.after(entered, trial, plan, issued, :owed)
+          + model.shares(entered, trial, newcomer(month, done), more, :owed)
+  } by {
+    stopping.within_month(entered, trial, plan, month, done)
+    stopping.within_month(entered, trial, plan, month, done + more)
+    model.shares_join(entered, trial, newcomer(month, 0), done, more)
+  }
+}
+
+proof fn stretch_is_issued(
+  stretches: Stretches,
+  batch: Batch,
+  entered: Program,
+  plan: Plan,
+  month: Month,
+  done: Int,
+  size: Int,
+) {
+  spec issued = program.planned(plan, month) + done
+
+  require batch.is_for(entered),
+    stretches.are_right(batch, entered, month),
+    month >= entered.first_month()
+  require done >= 0, size >= 0, done + size <= plan[month], issued + size <= stretches.free
+
+  claim are_issued(batch.odds, entered, plan, issued, newcomer(month, done), size)
+  claim issued + size <= program.planned(plan, 12)
+
+  stopping.planned_only_grows(plan, month + 1, 12)
+  prove every k in 0..width {
+    is_issued(batch.odds.trials[k], entered, plan, issued, newcomer(month, done), size)
+  } by {
+    prove batch.before_plan.figure(k, :in_use(month))
+      == model.before_plan(entered, batch.odds.trials[k], :in_use(month))
+    stopping.in_use_at_most(entered, batch.odds.trials[k], plan, month, month)
+    lane_is_issued(batch.odds.trials[k], entered, plan, month, done, size)
+  }
+}
+
+proof fn opening_books(batch: Batch, entered: Program, plan: Plan) {
+  require batch.is_for(entered), entered.can_issue(plan)
+  claim program.planned(plan, entered.first_month()) == 0
+  claim every k in 0..width {
+    batch.before_plan.spent[k] == stopping.after(entered, batch.odds.trials[k], plan, 0, :spent)
+      and batch.before_plan.owed[k] == stopping.after(entered, batch.odds.trials[k], plan, 0, :owed)
+  } by {
+    stopping.none_planned_yet(entered, plan, entered.first_month())
+    stopping.at_month_start(entered, batch.odds.trials[k], plan, entered.first_month())
+    prove batch.before_plan.figure(k, :spent)
+      == model.before_plan(entered, batch.odds.trials[k], :spent)
+    prove batch.before_plan.figure(k, :owed)
+      == model.before_plan(entered, batch.odds.trials[k], :owed)
+  }
+
+  stopping.none_planned_yet(entered, plan, entered.first_month())
+}
+
+proof fn known_stretch_is_right(
+  before: Progress,
+  after: Progress,
+  costs: Costs,
+  odds: Odds,
+  entered: Program,
+  plan: Plan,
+  first: Int,
+  size: Int,
+) {
+  spec budgets = risk.budgets(entered)
+
+  require size >= 0, before.is_right(odds, entered, plan), costs.are_of(odds, entered, first, size)
+  require are_issued(odds, entered, plan, before.issued, first, size)
+  require after == Progress { ..before, books: after.books, issued: after.issued },
+    after.issued == before.issued + size
+  require every k in 0..width {
+    after.books.spent[k] == before.books.spent[k] + costs.spent[k]
+      and after.books.owed[k] == before.books.owed[k] + costs.owed[k]
+      and after.books.spent[k] <= budgets.spent
+      and after.books.owed[k] <= budgets.owed
+  }
+
+  claim after.is_right(odds, entered, plan)
+
+  prove every k in 0..width { after.has_books(k, odds, entered, plan) } by {
+    prove before.has_books(k, odds, entered, plan)
+    prove is_issued(odds.trials[k], entered, plan, before.issued, first, size)
+    prove stopping.after(entered, odds.trials[k], plan, before.issued + size, :spent)
+      == stopping.after(entered, odds.trials[k], plan, before.issued, :spent) + costs.spent[k]
+  }
+}
+
+proof fn point_is_right(
+  group: Group,
+  lane: Int,
+  trial: chance.Trial,
+  entered: Program,
+  plan: Plan,
+  issued: Int,
+  size: Int,
+  now: Int,
+  next: Int,
+) {
+  require 0 <= lane < width,
+    group.sizes[lane] == size,
+    issued >= 0,
+    issued + size <= program.planned(plan, 12)
+  require is_issued(trial, entered, plan, issued, group.first, size)
+  require not stopping.is_over(entered, trial, plan, issued),
+    stopping.is_over(entered, trial, plan, issued + size)
+  require group.affords(
+    lane,
+    entered,
+    trial,
+    :spent,
+    stopping.budget(entered, :spent) - stopping.after(entered, trial, plan, issued, :spent),
+    now,
+    size,
+  )
+  require group.affords(
+    lane,
+    entered,
+    trial,
+    :owed,
+    stopping.budget(entered, :owed) - stopping.after(entered, trial, plan, issued, :owed),
+    next,
+    size,
+  )
+  claim min(now, next) < size
+    and stopping.breaks_at(entered, trial, plan, issued + min(now, next) + 1)
+
+  prove stopping.after(entered, trial, plan, issued + now, :spent)
+    <= stopping.budget(entered, :spent)
+  prove stopping.after(entered, trial, plan, issued + next, :owed)
+    <= stopping.budget(entered, :owed)
+
+  stopping.costs_only_grow(entered, trial, plan, issued + min(now, next), issued + now)
+  stopping.costs_only_grow(entered, trial, plan, issued + min(now, next), issued + next)
+  prove min(now, next) < size
+  prove stopping.is_over(entered, trial, plan, issued + (min(now, next) + 1))
+}
+
+proof fn points_are_right(
+  before: Progress,
+  after: Progress,
+  points: Row<BreakingPoint>,
+  group: Group,
+  affordable: Affordable,
+  odds: Odds,
+  entered: Program,
+  plan: Plan,
+  size: Int,
+) {
+  require before.is_right(odds, entered, plan), before.issued + size <= before.total
+  require are_issued(odds, entered, plan, before.issued, group.first, size)
+  require after == Progress { ..before, books: after.books, issued: after.issued },
+    after.issued == before.issued + size
+  require group.is_counted(affordable, before.books, odds, entered), affordable.counted == size
+  require every k in 0..width {
+    group.sizes[k] == size
+      and after.books.spent[k]
+        == before.books.spent[k] + model.shares(entered, odds.trials[k], group.first, size, :spent)
+      and after.books.owed[k]
+        == before.books.owed[k] + model.shares(entered, odds.trials[k], group.first, size, :owed)
+      and points[k].count == before.issued + min(affordable.counts(k).0, affordable.counts(k).1) + 1
+  }
+
+  claim after.awaits(points, odds, entered, plan)
+
+  prove every k in 0..width { after.has_books(k, odds, entered, plan) } by {
+    prove before.has_books(k, odds, entered, plan)
+    prove is_issued(odds.trials[k], entered, plan, before.issued, group.first, size)
+  }
+
+  prove every k in 0..width {
+    if after.is_newly_over(k, risk.budgets(entered)) {
+      points[k].count <= after.total
+        and stopping.breaks_at(entered, odds.trials[k], plan, points[k].count)
+    }
+  } by {
+    prove before.has_books(k, odds, entered, plan)
+      and not before.is_newly_over(k, risk.budgets(entered))
+    prove after.has_books(k, odds, entered, plan)
+      and group.is_counted_in(k, affordable, before.books, odds, entered)
+    (now, next) = affordable.counts(k)
+    point_is_right(group, k, odds.trials[k], entered, plan, before.issued, size, now, next)
+  }
+}
