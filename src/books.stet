@@ -113,6 +113,8 @@ pub inline fn Books.hold_in(edit self, month: Month, count: Row<u16>) {
 }
 
 pub inline fn Books.fewest_held(self, month: Month) -> u32 {
+  claim every k in 0..width { result <= @held[month][k] }
+
   var fewest = u32.max_value()
   for k in 0..width { fewest = min(fewest, @held[month][k]) }
   fewest

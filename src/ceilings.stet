@@ -7,26 +7,49 @@
 // quarter as long as following them exactly, and comes out a few percent high.
 import masks
 import ./books as lane_books { Books }
-import ./chance { Household }
+import ./chance { Increase, Trial }
 import ./curve
+import ./model { Figure }
 import ./odds as lane_odds { Odds, Row, width }
 import ./program { Count, Month, Plan, Program }
 import ./risk
+import ./searchers
+import ./stopping
+
+part proofs/ceilings
 
 pub type Ceilings { months: [MonthCeiling; 12] = [MonthCeiling {}; 12] }
 
-// Issuing more than `reach` either can't be done, or has a ceiling that's over budget already.
-type MonthCeiling { reach: Count = 0, spent: Line = Line {}, owed: Line = Line {} }
+// These are ceilings for each month's newcomers, in each of these trials.
+pub spec fn Ceilings.are_for(
+  self,
+  entered: Program,
+  trials: Row<Trial>,
+  before_plan: Books,
+) -> Bool {
+  every month in entered.first_month()..12 {
+    @months[month].is_for(entered, trials, before_plan, month)
+  }
+}
 
-// The first n households cost at most `total`, and at most n / reach + lead / 128 of it.
-type Line { total: Row<Packed> = [0; width], lead: Row<u8> = [0; width] }
+// Issuing more than `reach` can't be done, unless the month was cut short because its ceiling was
+// already over budget.
+type MonthCeiling {
+  reach: Count = 0,
+  is_cut_short: Bool = false,
+  spent: Line = Line {},
+  owed: Line = Line {},
+}
 
-// Cents, as the top half of an F32.
-type Packed = u16
+// The first n households cost at most `total` times `scale` cents, and at most n / reach + lead /
+// 128 of that.
+type Line { scale: Scale = 0, total: Row<u16> = [0; width], lead: Row<Lead> = [0; width] }
+type Scale = Int where 0 <= it <= 1 << 36
+type Lead = u8 where it <= 128
 
-// This rounds up, by far more than the errors of all the floats that the amount goes through.
-inline fn packed(cents: F32) -> Packed { u16(((cents * 1.0001).bits() + 0xffff) >> 16) }
-inline fn unpacked(cents: Packed) -> F32 { F32.from_bits(u32(cents) << 16) }
+// A share of a month's reach, or of a line's total, is a fraction of this.
+const whole = 1 << 15
+type Share = u32 where it <= whole
 
 // Rents are counted in units, of which the highest has this many, and at most 4 more for rounding.
 // So eleven months for each of `step` households fit in 16 bits.
@@ -36,18 +59,31 @@ const step = 16
 type Units = u16 where it <= most_units
 type YearUnits = u16 where it <= 11 * most_units
 
+// A unit's price is in this many parts of a cent.
+const cent = 4096
+
 // A line is fitted to the running totals at this many points.
 const max_points = 32
 
-// Running totals of units: those paid this year, and the rents of all who find an apartment.
-type Totals { paid: Row<u32> = [0; width], rents: Row<u32> = [0; width] }
+// Running totals of units for a month's first `count` households: those paid this year, and the
+// rents of all who find an apartment.
+type Totals { count: Count = 0, paid: Row<u32> = [0; width], rents: Row<u32> = [0; width] }
+
+// The most that one of those units costs, this year and next.
+type Prices { paid: Row<Size> = [0; width], rents: Row<Size> = [0; width] }
 
 // A placeholder, until the real ones are known.
 pub fn Ceilings.blank() -> Ceilings { Ceilings {} }
 
 pub fn Ceilings.new(odds: Odds, entered: Program, before_plan: Books) -> Ceilings {
+  claim result.are_for(entered, odds.trials, before_plan)
+
   var ceilings = Ceilings {}
   for month in entered.first_month()..12 {
+    invariant every done in entered.first_month()..month {
+      ceilings.months[done].is_for(entered, odds.trials, before_plan, done)
+    }
+
     ceilings.months[month] = MonthCeiling(odds, entered, before_plan, month)
   }
 
@@ -60,30 +96,28 @@ simd fn MonthCeiling.new(
   before_plan: Books,
   month: Month,
 ) -> MonthCeiling {
-  // A cent more is allowed for each rent, for the two times that it's rounded.
-  unit = F32(entered.new_payment.high.units + 2) / F32(top_units)
-  latest = F32(month - entered.first_month() + entered.search_months)
-  var per_paid = [F32(0); width], per_rent = [F32(0); width]
-  for k in 0..width {
-    yearly = F32(odds.increases[k]) / 10_000.0
-    per_paid[k] = unit * (1.0 + yearly * latest / 12.0)
-    per_rent[k] = per_paid[k] * (12.0 + yearly * F32(11 - month))
-  }
+  proved require month >= entered.first_month()
+  claim result.is_for(entered, odds.trials, before_plan, month)
 
-  room = Room(before_plan, entered)
+  prices = Prices(odds.increases, entered, month)
+  room = UnitRoom(before_plan, entered, prices)
   most = min(entered.pace(), entered.vouchers - Int(before_plan.fewest_held(month)))
   stride = max(most.ceil_div(max_points).round_up(step), step)
-  var points = [Totals {}; max_points], totals = Totals {}, reach = 0, count = 0
+  var points = [Totals {}; max_points], totals = Totals {}, count = 0
   var has_room = true
-  while has_room and reach < most {
-    end = min(reach + stride, most)
-    while has_room and reach < end {
-      size = min(end - reach, step)
-      totals.add(odds, entered, month, chance.newcomer(month, reach), size)
-      reach += size
+  while has_room and totals.count < most {
+    invariant 0 <= count <= max_points
+    invariant totals.cover(prices, entered, odds.trials, month)
+    invariant totals.count == if count == 0 { 0 } else { points[count - 1].count }
+    invariant every at in 0..count { points[at].cover(prices, entered, odds.trials, month) }
+
+    end = min(totals.count + stride, most)
+    while has_room and totals.count < end {
+      invariant totals.cover(prices, entered, odds.trials, month)
+
+      totals.add(odds, entered, month, min(end - totals.count, step), proof_only(prices))
       has_room = masks.bitmask_x32(
-        k => (F32(totals.paid[k]) * per_paid[k] <= room.spent[k])
-          & (F32(totals.rents[k]) * per_rent[k] <= room.owed[k])
+        k => (F32(totals.paid[k]) <= room.paid[k]) & (F32(totals.rents[k]) <= room.rents[k])
       ) != 0
     }
 
@@ -91,39 +125,148 @@ simd fn MonthCeiling.new(
     count += 1
   }
 
-  MonthCeiling {
-    reach,
-    spent: Line(count, stride, reach, per_paid, at => points[at].paid),
-    owed: Line(count, stride, reach, per_rent, at => points[at].rents),
-  }
+  spent = Line(points[..count], prices.paid, true, proof_only(entered), odds.trials, month)
+  owed = Line(points[..count], prices.rents, false, proof_only(entered), odds.trials, month)
+  MonthCeiling { reach: totals.count, is_cut_short: totals.count < most, spent, owed }
 }
 
+inline fn Prices.new(increases: Row<Increase>, entered: Program, month: Month) -> Prices {
+  require month >= entered.first_month()
+  claim every k in 0..width {
+    are_prices(result.paid[k], result.rents[k], increases[k], entered, month)
+  }
+
+  // A cent more is allowed for each rent, for the two times that it's rounded.
+  top_cents = entered.new_payment.high.units + 2
+  latest = month - entered.first_month() + entered.search_months
+  var prices = Prices {}
+  for k in 0..width {
+    invariant every done in 0..k {
+      are_prices(prices.paid[done], prices.rents[done], increases[done], entered, month)
+    }
+
+    yearly = Int(increases[k])
+    paid = (top_cents * (120_000 + yearly * latest) * cent).ceil_div(top_units * 120_000)
+    prices.paid[k] = paid
+    prices.rents[k] = (paid * (120_000 + yearly * (11 - month))).ceil_div(10_000)
+  }
+
+  prices
+}
+
+// About how many units fit in each budget. It only decides how far a month is followed.
+type UnitRoom { paid: Row<F32> = [0.0; width], rents: Row<F32> = [0.0; width] }
+
+inline fn UnitRoom.new(before_plan: Books, entered: Program, prices: Prices) -> UnitRoom {
+  budgets = risk.budgets(entered)
+  var room = UnitRoom {}
+  for k in 0..width {
+    room.paid[k] = F32(budgets.spent - before_plan.spent[k]) * F32(cent) / F32(prices.paid[k])
+    room.rents[k] = F32(budgets.owed - before_plan.owed[k]) * F32(cent) / F32(prices.rents[k])
+  }
+
+  room
+}
+
+// Adds the month's next `count` households.
 inline fn Totals.add(
   edit self,
   odds: Odds,
   entered: Program,
   month: Month,
-  first: Household,
   count: Size,
+  prices: ProofOnly<Prices>,
 ) {
-  require count <= step
+  require count <= step, @count + count <= program.max_vouchers
+  proved require month >= entered.first_month() and @cover(prices, entered, odds.trials, month)
+  proved require every k in 0..width {
+    are_prices(prices.paid[k], prices.rents[k], odds.increases[k], entered, month)
+  }
+
+  claim @count == old @count + count and @cover(prices, entered, odds.trials, month)
 
   (low, high) = (entered.new_payment.low.units, entered.new_payment.high.units)
   least = u16(((low + 1) * top_units).ceil_div(high + 2) + 2)
   spread = u16(((high + 1 - low) * top_units).ceil_div(high + 2))
   if least > most_units - spread { panic("rounding adds at most 4 units") }
+  prove is_rent_scale(least, spread, entered.new_payment)
 
+  first = chance.newcomer(month, @count)
   var waits = [[u16(0); width]; step], rent_luck = [[u16(0); width]; step]
   odds.least_months_waited(first, entered.search_months, edit waits)
   odds.rough_luck_of(first, :what_rent, edit rent_luck)
 
   var paid = [u16(0); width], rents = [u16(0); width]
   for at in 0..count {
+    // These two keep guards out of the loop.
+    invariant every k in 0..width { paid[k] <= 11 * most_units * at }
+    invariant every k in 0..width { rents[k] <= most_units * at }
+    invariant every k in 0..width {
+      covers(
+        @paid[k] + paid[k],
+        prices.paid[k],
+        entered,
+        odds.trials[k],
+        month,
+        @count + at,
+        :spent,
+      )
+        and covers(
+          @rents[k] + rents[k],
+          prices.rents[k],
+          entered,
+          odds.trials[k],
+          month,
+          @count + at,
+          :owed,
+        )
+    }
+
     var rent: Row<Units> = [0; width], spent: Row<YearUnits> = [0; width]
     for k in 0..width {
       asked = least + curve.times(rent_luck[at][k], spread)
       rent[k] = if waits[at][k] < u16(entered.search_months) { asked } else { 0 }
       spent[k] = rent[k] * u16(11 - month).saturating_sub(waits[at][k])
+    }
+
+    prove every k in 0..width {
+      are_units(rent[k], spent[k], least, spread, rent_luck[at][k], waits[at][k], entered, month)
+    }
+
+    prove every k in 0..width {
+      covers(
+        @paid[k] + paid[k] + spent[k],
+        prices.paid[k],
+        entered,
+        odds.trials[k],
+        month,
+        @count + at + 1,
+        :spent,
+      )
+        and covers(
+          @rents[k] + rents[k] + rent[k],
+          prices.rents[k],
+          entered,
+          odds.trials[k],
+          month,
+          @count + at + 1,
+          :owed,
+        )
+    } by {
+      prove odds.is_rough_luck(rent_luck[at], first + at, :what_rent)
+      household_is_covered(
+        entered,
+        odds.trials[k],
+        month,
+        first + at,
+        rent[k],
+        spent[k],
+        least,
+        spread,
+        waits[at][k],
+        prices.paid[k],
+        prices.rents[k],
+      )
     }
 
     for k in 0..width { paid[k] += spent[k] }
@@ -133,69 +276,195 @@ inline fn Totals.add(
   // These have room for a million households.
   for k in 0..width { @paid[k] += u32(paid[k]) }
   for k in 0..width { @rents[k] += u32(rents[k]) }
+  @count += count
 }
 
-// `units(at)` is the running total after `at + 1` strides, or after all of `reach`.
+inline fn Totals.units(self, is_this_year: Bool) -> Row<u32> {
+  if is_this_year { @paid } else { @rents }
+}
+
 inline fn Line.new(
-  count: Size,
-  stride: Size,
-  reach: Size,
-  cents: Row<F32>,
-  units: fn(Int) -> Row<u32>,
+  points: [Totals],
+  prices: Row<Size>,
+  is_this_year: Bool,
+  entered: ProofOnly<Program>,
+  trials: ProofOnly<Row<Trial>>,
+  month: Month,
 ) -> Line {
-  var line = Line {}
-  if count == 0 { return line }
-  total = units(count - 1)
-  var excess = [F32(0); width]
-  for at in 0..count {
-    // Any number of households within a stride cost no more than they all do at its end.
-    (so_far, share) = (units(at), F32(at * stride) / F32(reach))
-    for k in 0..width {
-      excess[k] = max(excess[k], F32(so_far[k]) - F32(total[k]) * share)
+  spec figure = figure_for(is_this_year)
+  proved require month >= entered.first_month()
+  proved require every point in points {
+    every k in 0..width {
+      covers(
+        point.units(is_this_year)[k],
+        prices[k],
+        entered,
+        trials[k],
+        month,
+        point.count,
+        figure,
+      )
     }
   }
 
-  for k in 0..width { line.total[k] = packed(F32(total[k]) * cents[k]) }
+  claim result.covers(
+    entered,
+    trials,
+    month,
+    if points.is_empty() { 0 } else { points[points.size - 1].count },
+    figure,
+  )
+
+  last = points.last() else return Line {}
+  total = last.units(is_this_year)
+
+  // Any number of households between two points cost no more than they all do at the second.
+  var excess = [0; width], share = share_of(0, last.count)
+  for at, point in points {
+    invariant share == share_of(if at == 0 { 0 } else { points[at - 1].count }, last.count)
+    invariant every k in 0..width {
+      excess[k] >= 0 and is_excess(excess[k], points, at, k, total[k], last.count, is_this_year)
+    }
+
+    so_far = point.units(is_this_year)
+    spec before = excess
+    for k in 0..width {
+      excess[k] = max(excess[k], Int(so_far[k]) * whole - Int(total[k]) * Int(share))
+    }
+
+    prove every k in 0..width {
+      excess[k] >= before[k] and so_far[k] * whole <= total[k] * share + excess[k]
+    }
+
+    share = share_of(point.count, last.count)
+  }
+
+  var dearest = 0
+  for k in 0..width { dearest = max(dearest, Int(total[k]) * prices[k]) }
+  var line = Line { scale: dearest / (cent * 0xffff) + 1 }
+  spec scale = line.scale
   for k in 0..width {
-    line.lead[k] = u8((excess[k] / max(F32(total[k]), 1.0) * 128.0).to_int_clamped(0, 128) + 1)
+    invariant line.scale == scale
+    invariant every done in 0..k { line.fits(done, total[done], prices[done], excess[done]) }
+
+    line.total[k] = u16((Int(total[k]) * prices[k]).ceil_div(cent * line.scale))
+    line.lead[k] = u8(min(excess[k].ceil_div(max(Int(total[k]), 1) * (whole / 128)), 128))
+    prove line.fits(k, total[k], prices[k], excess[k])
+  }
+
+  prove every k in 0..width {
+    every count in 0..last.count + 1 {
+      model.shares(entered, trials[k], (month + 1) * (1 << 20), count, figure)
+        <= line.most_cents(k, share_of(count, last.count))
+    }
+  } by {
+    line_covers(
+      line,
+      points,
+      k,
+      prices[k],
+      excess[k],
+      is_this_year,
+      entered,
+      trials[k],
+      month,
+      count,
+    )
   }
 
   line
 }
 
-inline fn Line.cents(self, lane: Int, share: F32) -> F32 {
-  unpacked(@total[lane]) * min(share + F32(@lead[lane]) / 128.0, 1.0)
+// It's rounded down, and is whole from `reach` on.
+inline fn share_of(count: Count, reach: Count) -> Share {
+  if count >= reach { u32(whole) } else { u32(count * whole / reach) }
 }
 
-// What's left of each budget before the plan, in cents. It's negative if the budget is overspent.
-type Room { spent: Row<F32> = [0.0; width], owed: Row<F32> = [0.0; width] }
+inline fn Line.cents(self, lane: Int, share: Share) -> Int {
+  require 0 <= lane < width
+  claim result == @most_cents(lane, share)
+  claim 0 <= result <= 1 << 52
 
-inline fn Room.new(before_plan: Books, entered: Program) -> Room {
-  budgets = risk.budgets(entered)
-  var room = Room {}
-  for k in 0..width { room.spent[k] = F32(budgets.spent - before_plan.spent[k]) }
-  for k in 0..width { room.owed[k] = F32(budgets.owed - before_plan.owed[k]) }
-  room
+  part = min(share + u32(@lead[lane]) * u32(whole / 128), u32(whole))
+  Int((u32(@total[lane]) * part + u32(whole - 1)) >> 15) * @scale
 }
 
-// A lane's strain is the plan's ceiling as a share of the room, in the budget where that's higher.
-// If it's 1 or less, the plan doesn't overspend in that trial.
-pub simd fn Ceilings.strains(self, entered: Program, before_plan: Books, plan: Plan) -> Row<F32> {
-  // Half a cent on both sides gives a strain where there's no room, too.
-  var spent = [F32(0.5); width], owed = [F32(0.5); width]
-  for month, ceiling in @months[..] {
-    if plan[month] == 0 or ceiling.reach == 0 { continue }
-    share = F32(plan[month]) / F32(ceiling.reach)
-    for k in 0..width { spent[k] += ceiling.spent.cents(k, share) }
-    for k in 0..width { owed[k] += ceiling.owed.cents(k, share) }
+// A lane's strain is about the plan's ceiling as a share of what's left of a budget, in the budget
+// where that's higher. It's above 1 unless the ceiling clears the plan.
+pub simd fn Ceilings.strains(
+  self,
+  entered: Program,
+  before_plan: Books,
+  plan: Plan,
+  trials: ProofOnly<Row<Trial>>,
+) -> Row<F32> {
+  proved require @are_for(entered, trials, before_plan) and entered.can_issue(plan)
+  proved require every k in 0..width { before_plan.are_up_to(k, entered, trials[k], [0; 12], 0) }
+  claim every k in 0..width {
+    result[k] > 1.0 or not model.overspends(entered, trials[k], plan)
   }
 
-  room = Room(before_plan, entered)
+  var spent = [0; width], owed = [0; width], is_in_reach = true
+  for month in entered.first_month()..12 {
+    // These two keep guards out of the loop.
+    invariant every k in 0..width { 0 <= spent[k] <= month * (1 << 52) }
+    invariant every k in 0..width { 0 <= owed[k] <= month * (1 << 52) }
+    invariant every k in 0..width {
+      if is_in_reach {
+        model.up_to(entered, trials[k], plan, month, :spent)
+            <= model.before_plan(entered, trials[k], :spent) + spent[k]
+          and model.up_to(entered, trials[k], plan, month, :owed)
+            <= model.before_plan(entered, trials[k], :owed) + owed[k]
+      }
+    }
+
+    ceiling = @months[month]
+    if ceiling.is_cut_short and plan[month] > ceiling.reach { is_in_reach = false }
+    count = min(plan[month], ceiling.reach)
+    share = share_of(count, ceiling.reach)
+    spec (had_spent, had_owed) = (spent, owed)
+    if count > 0 {
+      for k in 0..width { spent[k] += ceiling.spent.cents(k, share) }
+      for k in 0..width { owed[k] += ceiling.owed.cents(k, share) }
+    }
+
+    prove every k in 0..width {
+      spent[k] == had_spent[k] + (if count > 0 { ceiling.spent.most_cents(k, share) } else { 0 })
+        and owed[k] == had_owed[k] + (if count > 0 { ceiling.owed.most_cents(k, share) } else { 0 })
+    }
+
+    prove every k in 0..width {
+      issued = model.issued(entered, trials[k], plan, month)
+      if is_in_reach {
+        model.shares(entered, trials[k], (month + 1) * (1 << 20), issued, :spent)
+            <= spent[k] - had_spent[k]
+          and model.shares(entered, trials[k], (month + 1) * (1 << 20), issued, :owed)
+            <= owed[k] - had_owed[k]
+      }
+    } by {
+      if is_in_reach {
+        month_is_covered(ceiling, entered, trials, before_plan, plan, month, k)
+      }
+    }
+  }
+
+  budgets = risk.budgets(entered)
   var strains = [F32(0); width]
   for k in 0..width {
-    strains[k] =
-      max(spent[k] / max(room.spent[k] + 0.5, 0.25), owed[k] / max(room.owed[k] + 0.5, 0.25))
+    invariant every done in 0..k {
+      strains[done] > 1.0 or not model.overspends(entered, trials[done], plan)
+    }
+
+    prove before_plan.figure(k, :spent) == model.before_plan(entered, trials[k], :spent)
+    prove before_plan.figure(k, :owed) == model.before_plan(entered, trials[k], :owed)
+    (spendable, owable) = (budgets.spent - before_plan.spent[k], budgets.owed - before_plan.owed[k])
+    is_clear = is_in_reach & (spent[k] <= spendable) & (owed[k] <= owable)
+    about = max(strain(spent[k], spendable), strain(owed[k], owable))
+    strains[k] = if is_clear | (about > 1.0) { about } else { 1.001 }
   }
 
   strains
 }
+
+// Half a cent on both sides gives a strain where there's no room, too.
+inline fn strain(cents: Int, room: Int) -> F32 { (F32(cents) + 0.5) / max(F32(room) + 0.5, 0.25) }

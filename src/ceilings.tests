@@ -16,7 +16,9 @@ fn strains_a_cent_over(entered: Program, seed: u64, plan: Plan) -> List<F32> {
       books.owed[k] = if is_this_year { -(1 << 60) } else { budgets.owed - owed + 1 }
     }
 
-    strains.extend(Ceilings(batch.odds, entered, books).strains(entered, books, plan))
+    strains.extend(
+      Ceilings(batch.odds, entered, books).strains(entered, books, plan, batch.odds.trials)
+    )
   }
 
   strains
@@ -70,5 +72,6 @@ test "a month is followed only until it's over budget in every lane" {
   // Twenty households use all of next year's budget.
   var plan: Plan = [0; 12]
   plan[11] = each(21, 33, 1_000_000)
-  expect ceilings.strains(entered, batch.before_plan, plan).all(strain => strain > 1.0)
+  expect ceilings.strains(entered, batch.before_plan, plan, batch.odds.trials)
+    .all(strain => strain > 1.0)
 }

@@ -277,15 +277,48 @@ pub inline fn Odds.least_months_waited<n>(
   months_left: SearchMonths,
   edit answers: [Row<u16>; n],
 ) {
+  require first + n <= chance.households
+  claim every at, months in answers {
+    every k in 0..width {
+      months[k] <= model.months_waited(@trials[k], first + at, months_left)
+    }
+  }
+
   @rough_luck_of(first, :when_found, edit answers)
-  for edit months in answers {
-    var count = [u16(0); width]
-    for row in @rough_searching[..months_left] {
-      for k in 0..width { count[k] += u16(months[k] < row[k]) }
+  for at, edit months in answers {
+    invariant every later in at..n { @is_rough_luck(answers[later], first + later, :when_found) }
+    invariant every done in 0..at {
+      every k in 0..width {
+        answers[done][k] <= model.months_waited(@trials[k], first + done, months_left)
+      }
     }
 
-    months = count
+    months = @least_wait(months, months_left, proof_only(first + at))
   }
+}
+
+inline fn Odds.least_wait(
+  self,
+  drawn: Row<u16>,
+  months_left: SearchMonths,
+  household: ProofOnly<Int>,
+) -> Row<u16> {
+  proved require @is_rough_luck(drawn, household, :when_found)
+  claim every k in 0..width {
+    result[k] <= model.months_waited(@trials[k], household, months_left)
+  }
+
+  var count = [u16(0); width]
+  for month, row in @rough_searching[..months_left] {
+    invariant every k in 0..width {
+      count[k] <= model.months_waited(@trials[k], household, month)
+    }
+
+    // A guard would be slow here, and wrapping could only make a wait shorter.
+    for k in 0..width { count[k] = count[k] +% u16(drawn[k] < row[k]) }
+  }
+
+  count
 }
 
 pub inline fn Odds.rough_luck_of<n>(
@@ -294,8 +327,14 @@ pub inline fn Odds.rough_luck_of<n>(
   question: Question,
   edit answers: [Row<u16>; n],
 ) {
+  require first + n <= chance.households
+  claim every at, drawn in answers { @is_rough_luck(drawn, first + at, question) }
+
   salted = salts<n>(first, question)
   for at in 0..n { answers[at] = @rough_luck(salted[at]) }
+  prove every at in 0..n { @is_rough_luck(answers[at], first + at, question) } by {
+    salt_gives_luck(self, salted[at], first + at, question)
+  }
 }
 
 // How many months each household is housed for.

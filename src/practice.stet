@@ -46,7 +46,8 @@ type Screened {
 }
 
 spec fn Screened.is_for(self, entered: Program) -> Bool {
-  every k in 0..width { @before_plan.are_up_to(k, entered, @trials[k], [0; 12], 0) }
+  @ceilings.are_for(entered, @trials, @before_plan)
+    and every k in 0..width { @before_plan.are_up_to(k, entered, @trials[k], [0; 12], 0) }
 }
 
 // `first` is the number of the first trial.
@@ -141,6 +142,8 @@ const watch_step = 4 * width
 // A suspect is a trial that isn't watched, and that the plan may overspend in. This watches the
 // most strained, up to about `most` of them, and returns whether there were any.
 fn Practice.watch_suspects(edit self, plan: Plan, most: Size) -> Bool {
+  proved require @entered.can_issue(plan)
+
   strains = parallel.map(@screened, batch => batch.strains(@entered, plan))
   suspects = strains.sum(row => row.count(strain => strain > 1.0))
   if suspects == 0 { return false }
@@ -171,7 +174,9 @@ fn Practice.watch_suspects(edit self, plan: Plan, most: Size) -> Bool {
 
 // Those that are watched, and the spare lanes, get 0.
 fn Screened.strains(self, entered: Program, plan: Plan) -> Row<F32> {
-  var strains = @ceilings.strains(entered, @before_plan, plan)
+  proved require @is_for(entered) and entered.can_issue(plan)
+
+  var strains = @ceilings.strains(entered, @before_plan, plan, proof_only(@trials))
   for k in 0..width {
     strains[k] = if @is_watched[k] | (k >= @size) { 0.0 } else { strains[k] }
   }

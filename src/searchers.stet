@@ -59,9 +59,9 @@ pub simd fn follow_and_count(
 
 // Space for a block's answers, which is cleared just once for a group.
 type Scratch {
-  waits: [Row<Length>; block] = [[0; width]; block],
-  stays: [Row<Length>; block] = [[0; width]; block],
-  asked: [Quarters<Asked>; rent_block] = [[[0; width / 4]; 4]; rent_block],
+  waits: [Row<Length>; block],
+  stays: [Row<Length>; block],
+  asked: [Quarters<Asked>; rent_block],
 }
 
 inline fn follow_each(
@@ -83,7 +83,12 @@ inline fn follow_each(
   if largest == 0 { return }
 
   var payments = Payments(odds.increases, u16(group.month + 1 - entered.first_month()))
-  var scratch = Scratch {}
+  var scratch = Scratch {
+    waits: [[0; width]; block],
+    stays: [[0; width]; block],
+    asked: [[[0; width / 4]; 4]; rent_block],
+  }
+
   var rows = [[u16(0); width]; block]  // more scratch space, and then the block's marks
   while payments.added < largest {
     invariant payments.added <= largest and group.is_paid(payments, odds, entered)

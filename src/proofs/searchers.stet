@@ -93,7 +93,7 @@ spec fn Group.are_terms(
 }
 
 // A new lease isn't renewed this year, and its rise is paid next year for as long as it's paid now.
-proof fn new_lease_costs(told: model.Story) {
+pub proof fn new_lease_costs(told: model.Story) {
   require 1 <= told.first_paid <= told.until, told.renewal == told.first_paid + 12
 
   spec paid = max(min(told.until, 12) - told.first_paid, 0)
