@@ -119,8 +119,10 @@ pub fn Batch.run(self, entered: Program, plan: Plan) -> [Outcome; width] {
   outcomes
 }
 
+pub type Vouchers = Int where 0 <= it <= 12 * program.max_vouchers + 1
+
 pub data BreakingPoint {
-  count: Int,  // the fewest of a plan's first vouchers that overspend, or all of them plus 1
+  count: Vouchers,  // the fewest of a plan's first vouchers that overspend, or all of them plus 1
   only_this_year: Bool,  // They're over this year's budget, but not over next year's.
 }
 

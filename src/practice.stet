@@ -4,14 +4,17 @@
 // gets a ceiling, and only those whose ceiling doesn't clear a plan are watched, which means
 // followed exactly. The answers are those that following every trial would give.
 import parallel
-import sorted
 import ./books as lane_books { Books }
 import ./ceilings as cost_ceilings { Ceilings }
 import ./chance { Trial }
 import ./lanes { Batch, BreakingPoint }
+import ./model
 import ./odds { Odds, Row, width }
 import ./program { Plan, Program }
+import ./stopping
 import ./watched as watched_trials { Watched }
+
+part proofs/practice
 
 // What keeps a plan from going on for one more voucher.
 pub type Stop = this_years_budget | next_years_budget | year_end
@@ -27,14 +30,35 @@ pub fn Candidate.beats(self, other: Candidate) -> Bool {
 
 pub type Practice {
   pub readonly entered: Program,
+  pub readonly seed: ProofOnly<u64>,
+  pub readonly first: ProofOnly<Size>,
   pub readonly count: Size,
   // what one voucher adds to `move_ins`, if every trial issues it
   pub readonly voucher_move_ins: i128,
   screened: List<Screened>,  // The trial at place n is in lane n % width of item n / width.
   watched: List<Box<Watched>> = [],
 }
-  claim every batch in @screened { batch.is_for(@entered) }
-  claim every batch in @watched { batch.entered == @entered }
+  claim @screened.size == @count.ceil_div(width)
+  claim every at, batch in @screened { batch.is_for(@sample(), at) }
+  claim every batch in @watched { is_watched_for(batch, @sample()) }
+
+  // A trial is in one watched batch if it's marked as watched, and otherwise in none.
+  claim are_marked(watched_places(@watched, @watched.size), @screened, @count)
+
+// The practice trials, as the model has them.
+pub spec data Sample { entered: Program, seed: u64, first: Int, count: Int }
+
+pub spec fn Practice.sample(self) -> Sample {
+  Sample { entered: @entered, seed: @seed, first: @first, count: @count }
+}
+
+pub spec fn Sample.trial(self, place: Int) -> Trial {
+  model.numbered(@entered, @seed, @first + place)
+}
+
+pub spec fn Sample.overspent(self, plan: Plan) -> Int {
+  model.overspent(@entered, @seed, @first, @count, plan)
+}
 
 // The last of these may have spare lanes, after the first `size`, whose answers are dropped.
 type Screened {
@@ -45,18 +69,19 @@ type Screened {
   is_watched: Row<Bool> = [false; width],
 }
 
-spec fn Screened.is_for(self, entered: Program) -> Bool {
-  @ceilings.are_for(entered, @trials, @before_plan)
-    and every k in 0..width { @before_plan.are_up_to(k, entered, @trials[k], [0; 12], 0) }
-}
-
 // `first` is the number of the first trial.
 pub fn Practice.new(entered: Program, seed: u64, first: Size, count: Size) -> Practice {
-  claim result.entered == entered
+  claim result.sample() == Sample { entered, seed, first, count }
+
+  spec sample = Sample { entered, seed, first, count }
 
   // Filling these in place takes half the memory of making a list on several cores.
   var screened = List.filled(count.ceil_div(width), Screened {})
   screened.parallel_each((at, edit item) => {
+    invariant every done in 0..at {
+      screened[done].is_for(sample, done) and screened[done].is_watched == [false; width]
+    }
+
     trials = lanes.numbered_trials(entered, seed, first + at * width)
     batch = Batch(entered, trials)
     ceilings = Ceilings(batch.odds, entered, batch.before_plan)
@@ -69,7 +94,14 @@ pub fn Practice.new(entered: Program, seed: u64, first: Size, count: Size) -> Pr
   })
 
   voucher_move_ins = screened.sum(batch => batch.total_finds())
-  Practice { entered, count, voucher_move_ins, screened }
+  Practice {
+    entered,
+    seed: proof_only(seed),
+    first: proof_only(first),
+    count,
+    voucher_move_ins,
+    screened,
+  }
 }
 
 fn Screened.total_finds(self) -> Int { @trials[..@size].sum(trial => Int(trial.finds)) }
@@ -79,58 +111,179 @@ fn Screened.total_finds(self) -> Int { @trials[..@size].sum(trial => Int(trial.f
 pub fn Practice.stopping(edit self, allowed: Size, plan: Plan) -> (Plan, Stop) {
   require allowed < @count
   proved require @entered.can_issue(plan)
-  claim @entered == old @entered and program.is_part_of(result.0, plan)
+  claim @sample() == (old self).sample() and program.is_part_of(result.0, plan)
+  claim (result.1 is :year_end) == (@sample().overspent(plan) <= allowed)
+  claim if result.1 is :year_end { result.0 == plan }
+  claim result.0 == [0; 12] or @sample().overspent(result.0) <= allowed
 
+  // It's the plan's first vouchers, and one more would overspend in too many trials.
+  claim program.stops_after(result.0, plan, program.planned(result.0, 12))
+  claim result.1 is :year_end
+    or @sample().over_after(plan, program.planned(result.0, 12) + 1, @count) > allowed
+
+  spec sample = @sample()
   var broken = List<Broken>(), followed = 0
   loop {
-    broken.extend(@broken_trials(followed, plan))
+    invariant @sample() == sample and 0 <= followed <= @watched.size
+    invariant are_soonest(broken, allowed, sample, watched_places(@watched, followed), plan)
+
+    spec (earlier, was_watched) = (broken, @watched)
+    more = @broken_trials(followed, plan)
+    proof same_places(was_watched, @watched, followed)
+    broken.extend(more)
+    proof soonest_with_more(
+      earlier,
+      more,
+      allowed,
+      sample,
+      watched_places(@watched, followed),
+      watched_places(@watched, @watched.size),
+      plan,
+    )
     followed = @watched.size
-    var last = plan.sum()
-    if broken.size > allowed {
-      sorted.select_nth(edit broken, allowed, (a, b) => a.is_before(b))
-      broken.truncate(allowed + 1)
-      last = broken[allowed].point.count
-    }
+    keep_soonest(edit broken, allowed)
+    last = if broken.size > allowed { broken[allowed].point.count } else { plan.sum() }
 
     // Watching too many at once would be a waste, as the next ones may well bring `last` forward.
-    if not @watch_suspects(program.stopped_after(plan, last), max(allowed + 1, followed * width)) {
-      break
+    spec places = watched_places(@watched, followed)
+    prove are_soonest(broken, allowed, sample, places, plan)
+    stopped = program.stopped_after(plan, last)
+    if not @watch_suspects(stopped, max(allowed + 1, followed * width)) {
+      proof stop_is_right(broken, allowed, sample, places, plan, stopped, last)
+      if broken.size <= allowed { return (plan, :year_end) }
+      is_this_year = broken.count(trial => trial.point.only_this_year) * 2 > allowed
+      stop: Stop = if is_this_year { :this_years_budget } else { :next_years_budget }
+      kept = program.stopped_after(plan, max(last - 1, 0))
+      proof stopped_sample(sample, plan, kept, max(last - 1, 0), @count)
+      proof stopping.stopped_total(plan, kept, max(last - 1, 0), 12)
+      proof over_only_grows(sample, plan, last, max(last - 1, 0) + 1, @count)
+      return (kept, stop)
     }
   }
-
-  if broken.size <= allowed { return (plan, :year_end) }
-  is_this_year = broken.count(trial => trial.point.only_this_year) * 2 > allowed
-  stop: Stop = if is_this_year { :this_years_budget } else { :next_years_budget }
-  (program.stopped_after(plan, max(broken[allowed].point.count - 1, 0)), stop)
 }
 
 // A trial that a plan overspends in.
-data Broken { point: BreakingPoint, place: Size }
+data Broken { point: BreakingPoint, place: Place }
 
-inline fn Broken.is_before(self, other: Broken) -> Bool {
-  (@point.count, @place) < (other.point.count, other.place)
+// There are at most a million trials, so a place fits in the low bits of a key for sorting.
+const places_in_key = 1 << 20
+type Place = Int where 0 <= it < places_in_key
+
+inline fn Broken.rank(self) -> Int { @point.count * places_in_key + @place }
+
+// Keeps one more trial than is allowed, of those that overspend soonest. Ties go by place.
+fn keep_soonest(edit broken: List<Broken>, allowed: Size) {
+  claim every count: Int {
+    min(broken_by(broken, count), allowed + 1) == min(broken_by(old broken, count), allowed + 1)
+  }
+
+  claim broken.size == min(old broken.size, allowed + 1)
+    and every trial in broken { (old broken).has(trial) }
+  claim if broken.size > allowed {
+    every trial in broken { trial.point.count <= broken[allowed].point.count }
+  }
+
+  if broken.size <= allowed { return }
+  broken.sort_by_int(trial => trial.rank())
+  prove every at in 0..allowed + 1 { broken[at].rank() <= broken[allowed].rank() }
+  prove every at in allowed..broken.size { broken[at].rank() >= broken[allowed].rank() }
+  spec in_order = broken
+  broken.truncate(allowed + 1)
+  prove every count: Int {
+    min(broken_by(broken, count), allowed + 1) == min(broken_by(in_order, count), allowed + 1)
+  } by {
+    first_are_soonest(in_order, allowed, count)
+  }
 }
 
 // Leaves out the first `skipped` watched batches.
 fn Practice.broken_trials(edit self, skipped: Size, plan: Plan) -> List<Broken> {
+  require skipped <= @watched.size
   proved require @entered.can_issue(plan)
+  claim @sample() == (old self).sample() and @watched.size == (old self).watched.size
+  claim every at, batch in @watched { batch.places == (old self).watched[at].places }
+  claim are_broken(
+    result,
+    @sample(),
+    watched_places(@watched, skipped),
+    watched_places(@watched, @watched.size),
+    plan,
+  )
 
-  edit batches = @watched[skipped..]
-  entered = @entered
-  var points = List.filled(batches.size, [BreakingPoint { count: 0, only_this_year: false }; width])
-  parallel.each_index(batches.size, at => {
-    points[at] = batches[at].breaking_points(entered, plan)
-  })
-
+  spec sample = @sample()
+  points = breaking_points(edit @watched[skipped..], @entered, plan, proof_only(sample))
+  proof same_places((old self).watched, @watched, @watched.size)
   var broken = List<Broken>()
   total = plan.sum()
-  for at, batch in batches {
+  for at, batch in @watched[skipped..] {
+    invariant are_broken(
+      broken,
+      sample,
+      watched_places(@watched, skipped),
+      watched_places(@watched, skipped + at),
+      plan,
+    )
+
+    spec earlier = watched_places(@watched, skipped + at)
     for k, place in batch.places {
-      if points[at][k].count <= total { broken.push(Broken { point: points[at][k], place }) }
+      invariant are_broken(
+        broken,
+        sample,
+        watched_places(@watched, skipped),
+        earlier + batch.places[..k],
+        plan,
+      )
+
+      spec before = broken
+      prove stopping.breaks_at(@entered, sample.trial(place), plan, points[at][k].count)
+      trial = Broken { point: points[at][k], place }
+      if trial.point.count <= total { broken.push(trial) }
+      proof one_more_place(
+        before,
+        broken,
+        sample,
+        watched_places(@watched, skipped),
+        earlier + batch.places[..k],
+        plan,
+        trial,
+      )
+      prove earlier + batch.places[..k + 1] == earlier + batch.places[..k] + [place]
     }
+
+    prove watched_places(@watched, skipped + at + 1) == earlier + batch.places[..batch.places.size]
   }
 
   broken
+}
+
+fn breaking_points(
+  edit batches: [Box<Watched>],
+  entered: Program,
+  plan: Plan,
+  sample: ProofOnly<Sample>,
+) -> List<Row<BreakingPoint>> {
+  proved require sample.entered == entered and entered.can_issue(plan)
+  proved require every batch in batches { is_watched_for(batch, sample) }
+  claim result.size == batches.size
+  claim every at, batch in batches {
+    is_watched_for(batch, sample)
+      and batch.places == (old batches)[at].places
+      and are_points(result[at], batch, plan)
+  }
+
+  var points = List.filled(batches.size, [BreakingPoint { count: 0, only_this_year: false }; width])
+  parallel.each_index(batches.size, at => {
+    invariant points.size == batches.size
+    invariant every other, batch in batches {
+      is_watched_for(batch, sample) and batch.places == (old batches)[other].places
+    }
+
+    invariant every done in 0..at { are_points(points[done], batches[done], plan) }
+
+    points[at] = batches[at].breaking_points(entered, plan)
+  })
+
+  points
 }
 
 // A strain above this is near enough that some later plan is likely to make a suspect of the trial.
@@ -143,38 +296,64 @@ const watch_step = 4 * width
 // most strained, up to about `most` of them, and returns whether there were any.
 fn Practice.watch_suspects(edit self, plan: Plan, most: Size) -> Bool {
   proved require @entered.can_issue(plan)
+  spec places = watched_places((old self).watched, (old self).watched.size)
+  claim @sample() == (old self).sample() and @watched.size >= (old self).watched.size
+  claim watched_places(@watched, (old self).watched.size) == places
+  claim result or has_every_overspent(places, @sample(), plan)
 
-  strains = parallel.map(@screened, batch => batch.strains(@entered, plan))
+  spec sample = @sample()
+  strains = @strains(plan)
   suspects = strains.sum(row => row.count(strain => strain > 1.0))
-  if suspects == 0 { return false }
-
-  var near = List<(F32, Size)>()
-  for at, row in strains {
-    for k, strain in row {
-      if strain > near_strain { near.push((strain, at * width + k)) }
+  if suspects == 0 {
+    prove every place in 0..@count { not (strains[place / width][place % width] > 1.0) } by {
+      no_suspects(strains, place / width, place % width)
     }
+
+    return false
   }
 
-  count = min(min(suspects, most).round_up(watch_step), near.size)
-  sorted.select_nth(edit near, count - 1, (a, b) => a.0 > b.0)
-  near.truncate(count)
-
-  // Trials that are strained alike overspend at about the same voucher, so they go together.
-  near.sort_by_int(((strain, _)) => Int(strain.bits()))
-  places = near.map(((_, place)) => place)
-  for place in places { @screened[place / width].is_watched[place % width] = true }
-  @watched.append(
-    parallel.filled_by(
-      count.ceil_div(width),
-      at => Box.of(@gathered(places.chunk_up_to(at, width))),
-    )
+  chosen = most_strained(strains, min(suspects, most).round_up(watch_step))
+  prove every place in chosen { place < @count }
+  batches = parallel.filled_by(
+    chosen.size.ceil_div(width),
+    at => Box.of(@gathered(chosen.chunk_up_to(at, width))),
   )
+
+  mark_watched(edit @screened, chosen, proof_only(sample))
+  spec before = @watched
+  @watched.append(batches)
+  proof same_places(before, @watched, before.size)
+  proof chunks_add_up(@watched, before.size, chosen, @watched.size)
+  prove watched_places(@watched, @watched.size) == places + chosen
   true
 }
 
 // Those that are watched, and the spare lanes, get 0.
+fn Practice.strains(self, plan: Plan) -> List<Row<F32>> {
+  proved require @entered.can_issue(plan)
+  claim result.size == @screened.size
+  claim every place in 0..@screened.size * width {
+    strain = result[place / width][place % width]
+    if place >= @count or is_marked(@screened, place) {
+      not (strain > near_strain)
+    } else {
+      strain > 1.0 or not model.overspends(@entered, @sample().trial(place), plan)
+    }
+  }
+
+  var strains = List.filled(@screened.size, [F32(0); width])
+  strains.parallel_each((at, edit row) => {
+    invariant every done in 0..at { @screened[done].are_strains(strains[done], @entered, plan) }
+
+    row = @screened[at].strains(@entered, plan)
+  })
+
+  strains
+}
+
 fn Screened.strains(self, entered: Program, plan: Plan) -> Row<F32> {
-  proved require @is_for(entered) and entered.can_issue(plan)
+  proved require @has_ceilings(entered) and entered.can_issue(plan)
+  claim @are_strains(result, entered, plan)
 
   var strains = @ceilings.strains(entered, @before_plan, plan, proof_only(@trials))
   for k in 0..width {
@@ -184,14 +363,75 @@ fn Screened.strains(self, entered: Program, plan: Plan) -> Row<F32> {
   strains
 }
 
+data Near { strain: u32, place: Size }  // The bits of strains are in the same order as they are.
+
+// Returns the places of the most strained trials, up to `most` of those that are near.
+fn most_strained(strains: [Row<F32>], most: Size) -> List<Size> {
+  claim every place: Size { result.count_of(place) <= Int(is_near(strains, place)) }
+
+  var near = List<Near>()
+  for at, row in strains {
+    invariant every place: Size {
+      times_near(near, place) <= Int(place < at * width and is_near(strains, place))
+    }
+
+    for k, strain in row {
+      invariant every place: Size {
+        times_near(near, place) <= Int(place < at * width + k and is_near(strains, place))
+      }
+
+      if strain > near_strain {
+        near.push(Near { strain: strain.bits(), place: at * width + k })
+      }
+    }
+  }
+
+  // Trials that are strained alike overspend at about the same voucher, so they go together.
+  spec all = near
+  near.sort_by_int(trial => Int(trial.strain))
+  prove every place: Size { times_near(near, place) == times_near(all, place) }
+  near.remove_range(0, max(near.size - most, 0))
+  prove every place: Size { times_near(near, place) <= times_near(all, place) }
+  places = near.map(trial => trial.place)
+  prove every place: Size { places.count_of(place) == times_near(near, place) } by {
+    same_count(near, places, place)
+  }
+
+  places
+}
+
+fn mark_watched(edit screened: [Screened], places: [Size], sample: ProofOnly<Sample>) {
+  proved require every at, batch in screened { batch.is_for(sample, at) }
+  claim every at, batch in screened { batch.is_for(sample, at) }
+  claim every place in 0..screened.size * width {
+    is_marked(screened, place)
+      == (is_marked(old screened, place) or places.count_of(Size(place)) > 0)
+  }
+
+  for done, place in places {
+    invariant every at, batch in screened {
+      batch == Screened { ..(old screened)[at], is_watched: batch.is_watched }
+    }
+
+    invariant every other in 0..screened.size * width {
+      is_marked(screened, other)
+        == (is_marked(old screened, other) or places[..done].count_of(Size(other)) > 0)
+    }
+
+    screened[place / width].is_watched[place % width] = true
+  }
+}
+
 // Spare lanes repeat the last trial, so that they make no more work.
 fn Practice.gathered(self, places: [Size]) -> Watched {
-  claim result.entered == @entered
+  proved require places.size <= width and every place in places { place < @count }
+  claim is_watched_for(result, @sample()) and result.places == places
 
   var trials = lanes.blank_trials, before_plan = Books {}
   for k in 0..width {
     invariant every done in 0..k {
       before_plan.are_up_to(done, @entered, trials[done], [0; 12], 0)
+        and trials[done] == @sample().trial(places[min(done, places.size - 1)])
     }
 
     place = places[min(k, places.size - 1)]
@@ -217,7 +457,7 @@ pub fn Practice.scored(self, plan: Plan) -> Candidate {
 }
 
 fn Screened.scored(self, entered: Program, plan: Plan) -> Candidate {
-  proved require @is_for(entered)
+  proved require @has_ceilings(entered)
   claim program.is_part_of(result.plan, plan)
 
   if @before_plan.has_vouchers_for(entered, plan) {

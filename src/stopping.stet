@@ -247,3 +247,18 @@ pub proof fn in_use_at_most(entered: Program, trial: Trial, plan: Plan, end: Int
     )
   }
 }
+
+pub proof fn stopped_total(plan: Plan, stopped: Plan, count: Int, end: Int) {
+  require program.stops_after(stopped, plan, count), count >= 0, end <= 12
+  claim planned(stopped, end) == min(planned(plan, end), count)
+
+  if end > 0 { stopped_total(plan, stopped, count, end - 1) }
+}
+
+pub proof fn whole_plan(plan: Plan) {
+  claim program.stops_after(plan, plan, planned(plan, 12))
+
+  prove every month in 0..12 { planned(plan, month) + plan[month] <= planned(plan, 12) } by {
+    planned_only_grows(plan, month + 1, 12)
+  }
+}

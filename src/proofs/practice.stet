@@ -1,0 +1,332 @@
+// Why watching only the suspects gives the answers that following every practice trial would.
+part of practice
+
+spec fn Screened.has_ceilings(self, entered: Program) -> Bool {
+  @ceilings.are_for(entered, @trials, @before_plan)
+    and every k in 0..width { @before_plan.are_up_to(k, entered, @trials[k], [0; 12], 0) }
+}
+
+// It's the sample's batch number `at`.
+spec fn Screened.is_for(self, sample: Sample, at: Int) -> Bool {
+  @has_ceilings(sample.entered)
+    and @size == min(sample.count - at * width, width)
+    and every k in 0..width { @trials[k] == sample.trial(at * width + k) }
+}
+
+spec fn Screened.are_strains(self, strains: Row<F32>, entered: Program, plan: Plan) -> Bool {
+  every k in 0..width {
+    if @is_watched[k] or k >= @size {
+      not (strains[k] > near_strain)
+    } else {
+      strains[k] > 1.0 or not model.overspends(entered, @trials[k], plan)
+    }
+  }
+}
+
+spec fn is_watched_for(batch: Watched, sample: Sample) -> Bool {
+  batch.entered == sample.entered
+    and batch.places.size <= width
+    and every k, place in batch.places { batch.batch.odds.trials[k] == sample.trial(place) }
+}
+
+spec fn are_points(points: Row<BreakingPoint>, batch: Watched, plan: Plan) -> Bool {
+  every k, point in points {
+    stopping.breaks_at(batch.entered, batch.batch.odds.trials[k], plan, point.count)
+  }
+}
+
+// The places in the first `count` batches.
+spec fn watched_places(watched: [Box<Watched>], count: Int) -> [Size] {
+  if not (0 < count <= watched.size) { return [] }
+  watched_places(watched, count - 1) + watched[count - 1].places
+}
+
+spec fn is_marked(screened: [Screened], place: Int) -> Bool {
+  0 <= place < screened.size * width and screened[place / width].is_watched[place % width]
+}
+
+spec fn are_marked(places: [Size], screened: [Screened], count: Int) -> Bool {
+  every place: Size {
+    places.count_of(place) == Int(place < count and is_marked(screened, place))
+  }
+}
+
+proof fn same_places(watched: [Box<Watched>], others: [Box<Watched>], count: Int) {
+  require count <= watched.size,
+    count <= others.size,
+    every at in 0..count { watched[at].places == others[at].places }
+  claim watched_places(watched, count) == watched_places(others, count)
+
+  if count > 0 { same_places(watched, others, count - 1) }
+}
+
+proof fn chunks_add_up(watched: [Box<Watched>], from: Int, places: [Size], count: Int) {
+  require 0 <= from <= count <= watched.size, watched.size - from == places.size.ceil_div(width)
+  require every at in 0..watched.size - from {
+    watched[from + at].places == places[at * width..min((at + 1) * width, places.size)]
+  }
+
+  claim watched_places(watched, count)
+    == watched_places(watched, from) + places[..min((count - from) * width, places.size)]
+
+  if count > from {
+    chunks_add_up(watched, from, places, count - 1)
+    at = count - 1 - from
+    prove watched[from + at].places == places[at * width..min((at + 1) * width, places.size)]
+  }
+}
+
+spec fn is_near(strains: [Row<F32>], place: Int) -> Bool {
+  0 <= place < strains.size * width and strains[place / width][place % width] > near_strain
+}
+
+spec fn times_near(near: [Near], place: Int) -> Int { near.count(trial => trial.place == place) }
+
+proof fn same_count(near: [Near], places: [Size], place: Size) {
+  require places.size == near.size, every at, trial in near { places[at] == trial.place }
+  claim places.count_of(place) == times_near(near, place)
+
+  if near.size > 0 {
+    same_count(near[..near.size - 1], places[..near.size - 1], place)
+  }
+}
+
+proof fn no_suspects(strains: [Row<F32>], at: Int, lane: Int) {
+  require 0 <= at < strains.size, 0 <= lane < width
+  require strains.sum(row => row.count(strain => strain > 1.0)) == 0
+  claim not (strains[at][lane] > 1.0)
+
+  prove strains[at].count(strain => strain > 1.0) == 0
+}
+
+// How many of the first `places` trials the plan's first `count` vouchers overspend in.
+pub spec fn Sample.over_after(self, plan: Plan, count: Int, places: Int) -> Int {
+  if places <= 0 { return 0 }
+  @over_after(plan, count, places - 1)
+    + Int(stopping.is_over(@entered, @trial(places - 1), plan, count))
+}
+
+spec fn over_among(sample: Sample, places: [Size], plan: Plan, count: Int) -> Int {
+  places.count(place => stopping.is_over(sample.entered, sample.trial(place), plan, count))
+}
+
+spec fn broken_by(broken: [Broken], count: Int) -> Int {
+  broken.count(trial => trial.point.count <= count)
+}
+
+spec fn are_within(broken: [Broken], plan: Plan) -> Bool {
+  every trial in broken { 0 <= trial.point.count <= program.planned(plan, 12) }
+}
+
+// These are the broken trials among those that `places` has and `skipped` doesn't.
+spec fn are_broken(
+  broken: [Broken],
+  sample: Sample,
+  skipped: [Size],
+  places: [Size],
+  plan: Plan,
+) -> Bool {
+  are_within(broken, plan) and every count in 0..program.planned(plan, 12) + 1 {
+    over_among(sample, skipped, plan, count) + broken_by(broken, count)
+      == over_among(sample, places, plan, count)
+  }
+}
+
+// The same, except that once more than `allowed` have overspent, later ones may be left out.
+spec fn are_soonest(
+  broken: [Broken],
+  allowed: Int,
+  sample: Sample,
+  places: [Size],
+  plan: Plan,
+) -> Bool {
+  are_within(broken, plan) and every count in 0..program.planned(plan, 12) + 1 {
+    min(broken_by(broken, count), allowed + 1)
+      == min(over_among(sample, places, plan, count), allowed + 1)
+  }
+}
+
+proof fn one_more_place(
+  before: [Broken],
+  after: [Broken],
+  sample: Sample,
+  skipped: [Size],
+  places: [Size],
+  plan: Plan,
+  trial: Broken,
+) {
+  spec point = trial.point.count
+
+  require are_broken(before, sample, skipped, places, plan)
+  require stopping.breaks_at(sample.entered, sample.trial(trial.place), plan, point)
+  require after == if point <= program.planned(plan, 12) { before + [trial] } else { before }
+
+  claim are_broken(after, sample, skipped, places + [trial.place], plan)
+
+  prove every count in 0..program.planned(plan, 12) + 1 {
+    over_among(sample, skipped, plan, count) + broken_by(after, count)
+      == over_among(sample, places + [trial.place], plan, count)
+  } by {
+    stopping.costs_only_grow(sample.entered, sample.trial(trial.place), plan, count, point - 1)
+    stopping.costs_only_grow(sample.entered, sample.trial(trial.place), plan, point, count)
+    prove stopping.is_over(sample.entered, sample.trial(trial.place), plan, count)
+      == (point <= count)
+  }
+}
+
+proof fn soonest_with_more(
+  broken: [Broken],
+  more: [Broken],
+  allowed: Int,
+  sample: Sample,
+  followed: [Size],
+  places: [Size],
+  plan: Plan,
+) {
+  require are_soonest(broken, allowed, sample, followed, plan),
+    are_broken(more, sample, followed, places, plan)
+  claim are_soonest(broken + more, allowed, sample, places, plan)
+}
+
+proof fn first_are_soonest(broken: [Broken], allowed: Int, count: Int) {
+  require 0 <= allowed < broken.size
+  require every at in 0..allowed + 1 { broken[at].point.count <= broken[allowed].point.count }
+  require every at in allowed..broken.size { broken[at].point.count >= broken[allowed].point.count }
+  claim min(broken_by(broken[..allowed + 1], count), allowed + 1)
+    == min(broken_by(broken, count), allowed + 1)
+
+  prove broken_by(broken, count)
+    == broken_by(broken[..allowed + 1], count) + broken_by(broken[allowed + 1..], count)
+
+  if count >= broken[allowed].point.count {
+    prove broken_by(broken[..allowed + 1], count) == allowed + 1
+  } else {
+    prove broken_by(broken[allowed + 1..], count) == 0
+  }
+}
+
+// `places` has each trial that the plan overspends in just once, and none that isn't in the sample.
+spec fn has_every_overspent(places: [Size], sample: Sample, plan: Plan) -> Bool {
+  every place: Size {
+    if place >= sample.count {
+      places.count_of(place) == 0
+    } else {
+      places.count_of(place) == 1 or not model.overspends(sample.entered, sample.trial(place), plan)
+    }
+  }
+}
+
+spec fn over_below(sample: Sample, places: [Size], plan: Plan, count: Int, end: Int) -> Int {
+  places.count(
+    place => place < end and stopping.is_over(sample.entered, sample.trial(place), plan, count)
+  )
+}
+
+proof fn one_more_below(sample: Sample, places: [Size], plan: Plan, count: Int, place: Size) {
+  spec is_over = stopping.is_over(sample.entered, sample.trial(place), plan, count)
+  claim over_below(sample, places, plan, count, place + 1)
+    == over_below(sample, places, plan, count, place)
+      + if is_over { places.count_of(place) } else { 0 }
+
+  if places.size > 0 {
+    one_more_below(sample, places[..places.size - 1], plan, count, place)
+  }
+}
+
+proof fn watched_are_enough(
+  sample: Sample,
+  places: [Size],
+  plan: Plan,
+  stopped: Plan,
+  last: Int,
+  count: Int,
+  end: Size,
+) {
+  require program.stops_after(stopped, plan, last), has_every_overspent(places, sample, stopped)
+  require count <= last, end <= sample.count
+  claim over_below(sample, places, plan, count, end) == sample.over_after(plan, count, end)
+
+  if end > 0 {
+    place = Size(end - 1)
+    watched_are_enough(sample, places, plan, stopped, last, count, place)
+    one_more_below(sample, places, plan, count, place)
+    stopping.is_stopped_plan(sample.entered, sample.trial(place), plan, stopped, last)
+    stopping.costs_only_grow(sample.entered, sample.trial(place), plan, count, last)
+  }
+}
+
+proof fn stopped_sample(sample: Sample, plan: Plan, stopped: Plan, count: Int, end: Int) {
+  require program.stops_after(stopped, plan, count)
+  claim model.overspent(sample.entered, sample.seed, sample.first, end, stopped)
+    == sample.over_after(plan, count, end)
+
+  if end > 0 {
+    stopped_sample(sample, plan, stopped, count, end - 1)
+    stopping.is_stopped_plan(sample.entered, sample.trial(end - 1), plan, stopped, count)
+  }
+}
+
+proof fn over_only_grows(sample: Sample, plan: Plan, count: Int, more: Int, end: Int) {
+  require count <= more
+  claim sample.over_after(plan, count, end) <= sample.over_after(plan, more, end)
+
+  if end > 0 {
+    over_only_grows(sample, plan, count, more, end - 1)
+    stopping.costs_only_grow(sample.entered, sample.trial(end - 1), plan, count, more)
+  }
+}
+
+proof fn counts_are_true(
+  broken: [Broken],
+  allowed: Int,
+  sample: Sample,
+  places: [Size],
+  plan: Plan,
+  stopped: Plan,
+  last: Int,
+  count: Int,
+) {
+  require 0 <= count <= last <= program.planned(plan, 12), 0 <= sample.count <= 1 << 56
+  require are_soonest(broken, allowed, sample, places, plan)
+  require program.stops_after(stopped, plan, last), has_every_overspent(places, sample, stopped)
+  claim min(broken_by(broken, count), allowed + 1)
+    == min(sample.over_after(plan, count, sample.count), allowed + 1)
+
+  watched_are_enough(sample, places, plan, stopped, last, count, Size(sample.count))
+  prove every place in places { place < sample.count } by { count_of_positive(places, place) }
+  prove over_below(sample, places, plan, count, sample.count)
+    == over_among(sample, places, plan, count)
+}
+
+proof fn stop_is_right(
+  broken: [Broken],
+  allowed: Int,
+  sample: Sample,
+  places: [Size],
+  plan: Plan,
+  stopped: Plan,
+  last: Int,
+) {
+  require allowed >= 0, broken.size <= allowed + 1, 0 <= sample.count <= 1 << 56
+  require are_soonest(broken, allowed, sample, places, plan),
+    every trial in broken { trial.point.count <= last }
+  require last
+    == if broken.size > allowed { broken[allowed].point.count } else { program.planned(plan, 12) }
+  require program.stops_after(stopped, plan, last), has_every_overspent(places, sample, stopped)
+  claim (sample.overspent(plan) <= allowed) == (broken.size <= allowed)
+  claim program.stops_after(plan, plan, program.planned(plan, 12))
+  claim if broken.size > allowed {
+    sample.over_after(plan, last, sample.count) > allowed
+      and (last == 0 or sample.over_after(plan, last - 1, sample.count) <= allowed)
+  }
+
+  stopping.whole_plan(plan)
+  stopped_sample(sample, plan, plan, program.planned(plan, 12), sample.count)
+  counts_are_true(broken, allowed, sample, places, plan, stopped, last, last)
+  prove broken_by(broken, last) == broken.size
+  over_only_grows(sample, plan, last, program.planned(plan, 12), sample.count)
+  if broken.size > allowed and last > 0 {
+    counts_are_true(broken, allowed, sample, places, plan, stopped, last, last - 1)
+    prove broken_by(broken, last - 1) == broken_by(broken[..allowed], last - 1)
+  }
+}
