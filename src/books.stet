@@ -120,10 +120,22 @@ pub inline fn Books.fewest_held(self, month: Month) -> u32 {
   fewest
 }
 
+pub spec fn Books.has_room_for(self, entered: Program, plan: Plan) -> Bool {
+  every month in 0..12 {
+    plan[month] == 0 or every k in 0..width {
+      program.planned(plan, month + 1) <= entered.vouchers - @held[month][k]
+    }
+  }
+}
+
 // Whether every lane has free vouchers for a whole plan, even if none of the plan's own come back.
 pub simd fn Books.has_vouchers_for(self, entered: Program, plan: Plan) -> Bool {
+  claim if result { @has_room_for(entered, plan) }
+
   var issued = 0
   for month, count in plan[..] {
+    invariant issued == program.planned(plan, month)
+
     issued += count
     if count > 0 and issued > @free_in_every_lane(entered, month) { return false }
   }

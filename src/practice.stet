@@ -56,6 +56,12 @@ pub spec fn Sample.trial(self, place: Int) -> Trial {
   model.numbered(@entered, @seed, @first + place)
 }
 
+// The expected move-ins in the first `places` trials.
+pub spec fn Sample.move_ins(self, plan: Plan, places: Int) -> Int {
+  if places <= 0 { return 0 }
+  @move_ins(plan, places - 1) + model.move_ins(@entered, @trial(places - 1), plan)
+}
+
 pub spec fn Sample.overspent(self, plan: Plan) -> Int {
   model.overspent(@entered, @seed, @first, @count, plan)
 }
@@ -445,31 +451,64 @@ fn Practice.gathered(self, places: [Size]) -> Watched {
 
 // Also lowers each month's number to the most that any trial has free vouchers for.
 pub fn Practice.scored(self, plan: Plan) -> Candidate {
+  proved require @entered.can_issue(plan)
   claim program.is_part_of(result.plan, plan)
+    and result.move_ins == @sample().move_ins(plan, @count)
+
+  // The lowered plan does just the same in every practice trial.
+  claim @sample().move_ins(result.plan, @count) == result.move_ins
+  claim @sample().overspent(result.plan) == @sample().overspent(plan)
+
+  sample: ProofOnly<Sample> = proof_only(@sample())
+  var parts = List.filled(@screened.size, Candidate { plan: [0; 12], move_ins: 0 })
+  parts.parallel_each((at, edit part) => {
+    invariant every done in 0..at {
+      is_score(parts[done], sample, plan, done * width, done * width + @screened[done].size)
+    }
+
+    part = @screened[at].scored(@entered, plan, sample, at)
+  })
 
   var all = Candidate { plan: [0; 12], move_ins: 0 }
-  for part in parallel.map(@screened, batch => batch.scored(@entered, plan)) {
+  for at, part in parts {
+    invariant is_score(all, sample, plan, 0, min(at * width, @count))
+
+    spec before = all
     for month in 0..12 { all.plan[month] = max(all.plan[month], part.plan[month]) }
     all.move_ins += part.move_ins
+    proof scores_join(before, part, all, sample, plan, at * width, min((at + 1) * width, @count))
   }
 
+  proof lowering_changes_nothing(sample, plan, all.plan, @count)
   all
 }
 
-fn Screened.scored(self, entered: Program, plan: Plan) -> Candidate {
-  proved require @has_ceilings(entered)
-  claim program.is_part_of(result.plan, plan)
+// This is the sample's batch number `at`.
+fn Screened.scored(
+  self,
+  entered: Program,
+  plan: Plan,
+  sample: ProofOnly<Sample>,
+  at: Size,
+) -> Candidate {
+  proved require sample.entered == entered and @is_for(sample, at) and entered.can_issue(plan)
+  claim is_score(result, sample, plan, at * width, at * width + @size)
 
   if @before_plan.has_vouchers_for(entered, plan) {
+    proof all_are_issued(self, sample, at, plan, @size)
     return Candidate { plan, move_ins: i128(@total_finds()) * plan.sum() }
   }
 
-  var most: Plan = [0; 12], move_ins: i128 = 0
+  var score = Candidate { plan: [0; 12], move_ins: 0 }
   outcomes = Batch { odds: Odds(@trials), before_plan: @before_plan }.run(entered, plan)
-  for outcome in outcomes[..@size] {
-    for month, count in outcome.issued { most[month] = max(most[month], Int(count)) }
-    move_ins += outcome.move_ins()
+  for k, outcome in outcomes[..@size] {
+    invariant is_score(score, sample, plan, at * width, at * width + k)
+
+    spec before = score
+    for month, count in outcome.issued { score.plan[month] = max(score.plan[month], Int(count)) }
+    score.move_ins += outcome.move_ins()
+    proof score_grows(before, outcome, score, sample, plan, at * width, at * width + k)
   }
 
-  Candidate { plan: most, move_ins }
+  score
 }

@@ -330,3 +330,119 @@ proof fn stop_is_right(
     prove broken_by(broken, last - 1) == broken_by(broken[..allowed], last - 1)
   }
 }
+
+// For the trials in `from..until`, it has the plan's move-ins, and enough vouchers for each.
+spec fn is_score(score: Candidate, sample: Sample, plan: Plan, from: Int, until: Int) -> Bool {
+  program.is_part_of(score.plan, plan)
+    and score.move_ins == sample.move_ins(plan, until) - sample.move_ins(plan, from)
+    and every place in from..until {
+      is_enough(score.plan, sample.entered, sample.trial(place), plan)
+    }
+}
+
+spec fn is_enough(lowered: Plan, entered: Program, trial: Trial, plan: Plan) -> Bool {
+  every month in 0..12 { model.issued(entered, trial, plan, month) <= lowered[month] }
+}
+
+proof fn scores_join(
+  before: Candidate,
+  part: Candidate,
+  all: Candidate,
+  sample: Sample,
+  plan: Plan,
+  middle: Int,
+  until: Int,
+) {
+  require is_score(before, sample, plan, 0, middle), is_score(part, sample, plan, middle, until)
+  require all.move_ins == before.move_ins + part.move_ins
+  require every month in 0..12 { all.plan[month] == max(before.plan[month], part.plan[month]) }
+  claim is_score(all, sample, plan, 0, until)
+}
+
+proof fn score_grows(
+  before: Candidate,
+  outcome: lanes.Outcome,
+  score: Candidate,
+  sample: Sample,
+  plan: Plan,
+  from: Int,
+  place: Int,
+) {
+  require 0 <= from <= place, is_score(before, sample, plan, from, place)
+  require outcome.is_of(sample.entered, sample.trial(place), plan)
+  require score.move_ins == before.move_ins + outcome.move_ins()
+  require every month in 0..12 {
+    score.plan[month] == max(before.plan[month], outcome.issued[month])
+  }
+
+  claim is_score(score, sample, plan, from, place + 1)
+
+  lanes.move_ins_are_the_models(outcome, sample.entered, sample.trial(place), plan)
+}
+
+proof fn issues_whole_plan(
+  books: Books,
+  lane: Int,
+  entered: Program,
+  trial: Trial,
+  plan: Plan,
+  end: Int,
+) {
+  require 0 <= lane < width, 0 <= end <= 12, entered.can_issue(plan)
+  require books.are_up_to(lane, entered, trial, [0; 12], 0), books.has_room_for(entered, plan)
+  claim model.all_issued(entered, trial, plan, end) == program.planned(plan, end)
+
+  if end > 0 {
+    month = end - 1
+    issues_whole_plan(books, lane, entered, trial, plan, month)
+    if month >= entered.first_month() {
+      prove books.figure(lane, :in_use(month)) == model.before_plan(entered, trial, :in_use(month))
+      stopping.in_use_at_most(entered, trial, plan, month, month)
+      model.within_vouchers(entered, trial, plan, month, month)
+    }
+  }
+}
+
+proof fn all_are_issued(batch: Screened, sample: Sample, at: Int, plan: Plan, size: Int) {
+  require at >= 0, 0 <= size <= width, batch.is_for(sample, at), sample.entered.can_issue(plan)
+  require batch.before_plan.has_room_for(sample.entered, plan)
+  claim sample.move_ins(plan, at * width + size) - sample.move_ins(plan, at * width)
+    == batch.trials[..size].sum(trial => Int(trial.finds)) * program.planned(plan, 12)
+
+  if size > 0 {
+    all_are_issued(batch, sample, at, plan, size - 1)
+    issues_whole_plan(batch.before_plan, size - 1, sample.entered, batch.trials[size - 1], plan, 12)
+  }
+}
+
+proof fn lowered_up_to(entered: Program, trial: Trial, plan: Plan, lowered: Plan, end: Int) {
+  require program.is_part_of(lowered, plan), is_enough(lowered, entered, trial, plan), end <= 12
+  claim model.all_issued(entered, trial, lowered, end)
+    == model.all_issued(entered, trial, plan, end)
+  claim every figure: model.Figure {
+    model.up_to(entered, trial, lowered, end, figure)
+      == model.up_to(entered, trial, plan, end, figure)
+  }
+
+  if end > 0 {
+    lowered_up_to(entered, trial, plan, lowered, end - 1)
+    prove model.issued(entered, trial, lowered, end - 1)
+      == model.issued(entered, trial, plan, end - 1)
+  }
+}
+
+proof fn lowering_changes_nothing(sample: Sample, plan: Plan, lowered: Plan, places: Int) {
+  require program.is_part_of(lowered, plan)
+  require every place in 0..places {
+    is_enough(lowered, sample.entered, sample.trial(place), plan)
+  }
+
+  claim sample.move_ins(lowered, places) == sample.move_ins(plan, places)
+  claim model.overspent(sample.entered, sample.seed, sample.first, places, lowered)
+    == model.overspent(sample.entered, sample.seed, sample.first, places, plan)
+
+  if places > 0 {
+    lowering_changes_nothing(sample, plan, lowered, places - 1)
+    lowered_up_to(sample.entered, sample.trial(places - 1), plan, lowered, 12)
+  }
+}
