@@ -1,11 +1,14 @@
 // Decides what to recommend. Plans are chosen on practice trials, and then each has to pass on a
 // run of trials that nothing has seen before.
+import ./chance
 import ./fresh { Run }
 import ./model
 import ./practice as practice_trials { Practice }
 import ./program { Plan, Program }
 import ./risk { Limit }
 import ./search
+
+part proofs/advice
 
 pub type TrialCount = Int where 1000 <= it <= 1_000_000
 
@@ -47,8 +50,48 @@ pub fn advise(entered: Program, settings: Settings) -> Advice {
       and not meets_limit(check, settings)
   }
 
+  // Rule 8.
+  claim if succeeds
+      and result is :recommended(check)
+      and leaves_nothing_to_chance(entered, settings.seed) {
+    every month in 0..12 {
+      not has_room(entered, model.numbered(entered, settings.seed, 0), check.plan, month)
+    }
+  }
+
   allowed = settings.allowance() else fail TooFewTrials {}
-  first_passing(entered, settings, proposals(entered, settings, allowed), allowed)
+  plans = proposals(entered, settings, allowed)
+  proof if plans.size > 0 {
+    overspends_in_all_or_none(
+      entered,
+      settings.seed,
+      settings.practice_count(),
+      settings.trials,
+      plans[0],
+    )
+  }
+
+  first_passing(entered, settings, plans, allowed)
+}
+
+// Whatever the plan, every trial overspends if the first does, and expects as many to move in.
+spec fn leaves_nothing_to_chance(entered: Program, seed: u64) -> Bool {
+  first = model.numbered(entered, seed, 0)
+  every number: Size {
+    trial = model.numbered(entered, seed, number)
+    every plan: Plan {
+      model.overspends(entered, trial, plan) == model.overspends(entered, first, plan)
+        and model.move_ins(entered, trial, plan) == model.move_ins(entered, first, plan)
+    }
+  }
+}
+
+// Staff could issue one more voucher in this month, and so house more within both budgets.
+spec fn has_room(entered: Program, trial: chance.Trial, plan: Plan, month: program.Month) -> Bool {
+  more = program.with_more(plan, month, 1) else return false
+  entered.can_issue(more)
+    and not model.overspends(entered, trial, more)
+    and model.move_ins(entered, trial, more) > model.move_ins(entered, trial, plan)
 }
 
 // The check counts the trials that its plan truly overspends in, of the full number, and none of
@@ -73,6 +116,11 @@ spec fn meets_limit(check: Check, settings: Settings) -> Bool {
 fn proposals(entered: Program, settings: Settings, allowed: Size) -> List<Plan> {
   claim result.size <= 3
   claim every plan in result { entered.can_issue(plan) }
+  claim result.first() != [0; 12]
+
+  claim if leaves_nothing_to_chance(entered, settings.seed) {
+    is_certain_best(entered, settings.seed, result.first() else [0; 12])
+  }
 
   // The search never sees a fresh trial.
   claim before Practice.new(_, _, first, count) { first + count <= settings.practice_count() }
@@ -82,9 +130,11 @@ fn proposals(entered: Program, settings: Settings, allowed: Size) -> List<Plan> 
   // Aim far enough below what the fresh trials allow that the first plan usually passes.
   aim = risk.allowance(practice.count, F64(allowed) / F64(settings.trials), 0.05) else 0
   best = search.best_plan(edit practice, aim)
+  proof best_is_certain(practice.sample(), aim, best)
+  if best == [0; 12] { return [] }
   (safer, _) = practice.stopping(aim / 2, best)
-  var plans = List<Plan>()
-  for plan in [best, safer, program.stopped_after(safer, safer.sum() / 2)] {
+  var plans: List<Plan> = [best]
+  for plan in [safer, program.stopped_after(safer, safer.sum() / 2)] {
     if plan.sum() > 0 { plans.push_unique(plan) }
   }
 
@@ -101,6 +151,20 @@ fn first_passing(entered: Program, settings: Settings, plans: [Plan], allowed: S
   claim before fresh.run(_, _, first, _, _) {
     first >= settings.practice_count()
       and every fresh.run(_, _, earlier, count, _) returned _ { earlier + count <= first }
+  }
+
+  // A first plan that overspends in no trial is the one that's recommended.
+  claim if allowed == settings.allowance() and result is :recommended(check) {
+    best: Plan = plans.first() else [0; 12]
+    check.plan == best
+      or (plans.size > 0
+        and model.overspent(
+          entered,
+          settings.seed,
+          settings.practice_count(),
+          settings.trials,
+          best,
+        ) > 0)
   }
 
   var first_trial = settings.practice_count()

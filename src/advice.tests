@@ -1,4 +1,3 @@
-import ./chance
 import ./ledger
 import ./samples { Few, Sketch, Squeeze, clockwork }
 
@@ -61,6 +60,22 @@ fn housed_within_budgets(entered: Program, plan: Plan) -> Int? {
   year = ledger.follow(entered, chance.Trial(entered, 0, 0), plan)
   if year.spent > entered.budget.units or year.owed > entered.next_budget().units { return none }
   year.months.sum(month => month.issued)
+}
+
+// The proof of rule 8 supposes this of a program that leaves nothing to chance.
+test "with one rent, and rates that are all or nothing, every trial turns out the same" (
+  sketch: Sketch,
+  seed: u64,
+  counts: [Few; 12],
+  everyone_leaves: Bool,
+  everyone_finds: Bool,
+) {
+  certain = samples.without_chance(sketch.program(), everyone_leaves)
+  entered = Program { ..certain, percent_who_find: samples.exactly(100 * Int(everyone_finds)) }
+  var plan: Plan = [0; 12]
+  for month, count in counts { plan[month] = count }
+  endings = fresh.run(entered, seed, 0, 40, plan).endings
+  expect endings.all(ending => ending == endings[0])
 }
 
 test "when nothing is left to chance, no month could house one more household" (

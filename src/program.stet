@@ -55,6 +55,14 @@ pub spec fn stops_after(stopped: Plan, plan: Plan, count: Int) -> Bool {
   }
 }
 
+// It's none if no plan could have so many.
+pub spec fn with_more(plan: Plan, month: Month, count: Size) -> Plan? {
+  if plan[month] + count > max_vouchers { return none }
+  var more = plan
+  more[month] = plan[month] + count
+  more
+}
+
 pub spec fn is_part_of(smaller: Plan, plan: Plan) -> Bool {
   every month in 0..12 { smaller[month] <= plan[month] }
 }

@@ -5,8 +5,12 @@
 // had less time to move out. So for a given total, the best months tend to be next to each other,
 // and the search tries plans that start in some month, go at full pace, and stop. Then it tops up
 // the best of them, in any month that has room.
-import ./practice as practice_trials { Candidate, Practice, Stop }
+import ./chance
+import ./model
+import ./practice as practice_trials { Candidate, Practice, Sample, Stop }
 import ./program { Month, Plan }
+
+part proofs/search
 
 // A plan that passes up the first `delay` vouchers that staff could issue, and stops when it must.
 // If it couldn't be the best, its candidate supposes that there's always a free voucher.
@@ -35,12 +39,33 @@ const thorough_effort = 10_000
 
 type Search { allowed: Size, best: Candidate = Candidate { plan: [0; 12], move_ins: 0 } }
 
+// Staff can issue the best plan, its score is true, and it's within the allowance unless it's
+// empty.
+spec fn Search.is_sound(self, sample: Sample) -> Bool {
+  sample.entered.can_issue(@best.plan)
+    and @best.move_ins == sample.move_ins(@best.plan, sample.count)
+    and (@best.plan == [0; 12] or sample.overspent(@best.plan) <= @allowed)
+}
+
+// Staff can't issue `count` more in this month, or they'd overspend too often, or house nobody
+// more.
+pub spec fn is_full(sample: Sample, allowed: Int, plan: Plan, month: Month, count: Size) -> Bool {
+  more = program.with_more(plan, month, count) else return true
+  not sample.entered.can_issue(more)
+    or sample.overspent(more) > allowed
+    or sample.move_ins(more, sample.count) <= sample.move_ins(plan, sample.count)
+}
+
 // Returns the best plan found that overspends in at most `allowed` of the trials. That's the plan
 // that issues nothing if there's no other, even if it overspends in more.
 pub fn best_plan(edit practice: Practice, allowed: Size) -> Plan {
   require allowed < practice.count
-  claim practice.entered == old practice.entered and practice.entered.can_issue(result)
+  spec sample = (old practice).sample()
+  claim practice.sample() == sample and sample.entered.can_issue(result)
+  claim result == [0; 12] or sample.overspent(result) <= allowed
+  claim every month in 0..12 { is_full(sample, allowed, result, month, 1) }
 
+  proof nothing_houses_nobody(sample, sample.count)
   var search = Search { allowed }
   search.try_starts(edit practice)
   search.top_up(edit practice)
@@ -49,8 +74,10 @@ pub fn best_plan(edit practice: Practice, allowed: Size) -> Plan {
 
 // Starts at full pace in each month, and then halves the gaps that may hold a better start.
 fn Search.try_starts(edit self, edit practice: Practice) {
-  proved require practice.entered.can_issue(@best.plan)
-  claim practice.entered == old practice.entered and practice.entered.can_issue(@best.plan)
+  proved require @is_sound(practice.sample())
+  claim practice.sample() == (old practice).sample()
+    and @is_sound(practice.sample())
+    and @allowed == old @allowed
 
   var starts = List<Start>()
   for later in 0..12 - practice.entered.first_month() {
@@ -79,8 +106,10 @@ fn Gap.most_move_ins(self, practice: Practice) -> i128 {
 }
 
 fn Search.try_start(edit self, edit practice: Practice, delay: Size) -> Start {
-  proved require practice.entered.can_issue(@best.plan)
-  claim practice.entered == old practice.entered and practice.entered.can_issue(@best.plan)
+  proved require @is_sound(practice.sample())
+  claim practice.sample() == (old practice).sample()
+    and @is_sound(practice.sample())
+    and @allowed == old @allowed
 
   var unstopped: Plan = [0; 12]
   for month in practice.entered.first_month()..12 { unstopped[month] = practice.entered.pace() }
@@ -103,30 +132,55 @@ fn Search.try_start(edit self, edit practice: Practice, delay: Size) -> Start {
 // Adds vouchers, soonest first, until no month is the better for one more. The step doubles while
 // they fit, since there may be room for very many.
 fn Search.top_up(edit self, edit practice: Practice) {
-  proved require practice.entered.can_issue(@best.plan)
-  claim practice.entered == old practice.entered and practice.entered.can_issue(@best.plan)
+  proved require @is_sound(practice.sample())
+  claim practice.sample() == (old practice).sample()
+    and @is_sound(practice.sample())
+    and @allowed == old @allowed
+  claim every month in 0..12 { is_full(practice.sample(), @allowed, @best.plan, month, 1) }
 
   loop {
-    before = @best
+    var has_added = false
     for month in practice.entered.first_month()..12 {
-      var step = 1
-      while step > 0 {
-        step = if @try_adding(edit practice, month, step) { step * 2 } else { step / 2 }
-      }
+      invariant has_added
+        or every done in 0..month { is_full(practice.sample(), @allowed, @best.plan, done, 1) }
+
+      if @top_up_month(edit practice, month) { has_added = true }
     }
 
-    if @best == before { return }
+    if not has_added { return }
   }
+}
+
+// Returns whether any were added.
+fn Search.top_up_month(edit self, edit practice: Practice, month: Month) -> Bool {
+  proved require @is_sound(practice.sample()) and month >= practice.entered.first_month()
+  claim practice.sample() == (old practice).sample()
+    and @is_sound(practice.sample())
+    and @allowed == old @allowed
+  claim result or (self == old self and is_full(practice.sample(), @allowed, @best.plan, month, 1))
+
+  if not @try_adding(edit practice, month, 1) { return false }
+  var step = 2
+  while step > 0 {
+    step = if @try_adding(edit practice, month, step) { step * 2 } else { step / 2 }
+  }
+
+  true
 }
 
 // Returns whether that made a better plan.
 fn Search.try_adding(edit self, edit practice: Practice, month: Month, count: Size) -> Bool {
-  proved require practice.entered.can_issue(@best.plan) and month >= practice.entered.first_month()
-  claim practice.entered == old practice.entered and practice.entered.can_issue(@best.plan)
+  proved require @is_sound(practice.sample()) and month >= practice.entered.first_month()
+  claim practice.sample() == (old practice).sample()
+    and @is_sound(practice.sample())
+    and @allowed == old @allowed
+  claim result
+    or (self == old self and is_full(practice.sample(), @allowed, @best.plan, month, count))
 
   if @best.plan[month] + count > practice.entered.pace() { return false }
   var plan = copy @best.plan
   plan[month] += count
+  prove program.with_more(@best.plan, month, count) == plan
   practice.stopping(@allowed, plan).1 is :year_end and @keep_if_best(practice.scored(plan))
 }
 
