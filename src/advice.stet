@@ -36,7 +36,9 @@ fn Settings.allowance(self) -> Size? {
   risk.allowance(@trials, F64(@limit.units) / 10_000.0, doubt_per_check)
 }
 
-pub fn advise(entered: Program, settings: Settings) -> Advice {
+// It can't read a clock or the machine's random numbers, so its answer depends only on what it's
+// given.
+pub fn advise(entered: Program, settings: Settings) -> Advice uses nothing {
   claim fails == (settings.allowance() is none)
   claim if succeeds and result is :recommended(check) { entered.can_issue(check.plan) }
   claim if succeeds and result is :recommended(check) {
@@ -48,6 +50,15 @@ pub fn advise(entered: Program, settings: Settings) -> Advice {
     check.plan == [0; 12]
       and is_fresh_check(check, entered, settings)
       and not meets_limit(check, settings)
+  }
+
+  // `doubt_per_check` counts on there being no more checks than this.
+  claim fresh.run.calls.size <= 4
+
+  // No trial is used twice, whether for practice or for another plan's check.
+  claim before fresh.run(_, _, first, _, _) {
+    first >= settings.practice_count()
+      and every fresh.run(_, _, earlier, count, _) returned _ { earlier + count <= first }
   }
 
   // Rule 8.
@@ -143,15 +154,8 @@ fn proposals(entered: Program, settings: Settings, allowed: Size) -> List<Plan> 
 
 // Issuing nothing is the last resort.
 fn first_passing(entered: Program, settings: Settings, plans: [Plan], allowed: Size) -> Advice {
-  // `doubt_per_check` counts on there being no more checks than this.
   proved require plans.size <= 3
   claim fresh.run.calls.size <= plans.size + 1
-
-  // No trial is used twice, whether for practice or for another plan's check.
-  claim before fresh.run(_, _, first, _, _) {
-    first >= settings.practice_count()
-      and every fresh.run(_, _, earlier, count, _) returned _ { earlier + count <= first }
-  }
 
   // A first plan that overspends in no trial is the one that's recommended.
   claim if allowed == settings.allowance() and result is :recommended(check) {

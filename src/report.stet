@@ -15,7 +15,7 @@ const none_met = """
 
   """
 
-pub fn text(entered: Program, settings: Settings, given: Advice) -> Text {
+pub fn text(entered: Program, settings: Settings, given: Advice) -> Text uses nothing {
   (:recommended(check) | :none_met(check)) = given
   opening = match given {
     :recommended(_) if check.plan.sum() > 0 => recommendation(entered, check)
