@@ -72,3 +72,21 @@ expect_exit 0 "$PROGRAM" widest.json --trials 1000
 tr -s ' ' < out > rows
 expect_text rows '2027-11 4 4.0'
 expect_text rows '2027-12 999,996 999,996.0'
+
+# The most vouchers, all free, at the highest rents and rises, so the ceilings are at their largest.
+cat > dearest.json <<'END'
+{
+  "year_starts": "2027-01", "plan_from": "2027-11", "budget": 10000000000000, "spent_so_far": 0,
+  "vouchers": 1000000, "housed": 0, "monthly_payments": 0, "searching": [], "search_months": 24,
+  "new_payment": { "low": 100000, "high": 100000 },
+  "percent_who_find": { "low": 100, "high": 100 },
+  "percent_who_leave_yearly": { "low": 0, "high": 0 },
+  "percent_rent_increase": { "low": 100, "high": 100 }
+}
+END
+expect_exit 0 "$PROGRAM" dearest.json --trials 1000
+tr -s ' ' < out > rows
+
+# Each first pays $108,333.33, and next year that's doubled for the last month.
+expect_text rows 'Total $108,333,330,000.00'
+expect_text rows 'Owed next year $10,000,000,000,000.00 $1,408,333,290,000.00'
