@@ -61,7 +61,7 @@ pub fn advise(entered: Program, settings: Settings) -> Advice uses nothing {
       and every fresh.run(_, _, earlier, count, _) returned _ { earlier + count <= first }
   }
 
-  // Rule 8.
+  // Rule 8: with nothing left to chance, no month could house one more household.
   claim if succeeds
       and result is :recommended(check)
       and leaves_nothing_to_chance(entered, settings.seed) {
@@ -197,10 +197,6 @@ fn checked(
   run = fresh.run(entered, settings.seed, first_trial, settings.trials, plan)
   budgets = risk.budgets(entered)
   overspent = run.endings.count(ending => ending.cost.is_over(budgets))
-  prove every count in 0..settings.trials + 1 {
-    run.endings[..count].count(ending => ending.cost.is_over(budgets))
-      == model.overspent(entered, settings.seed, first_trial, count, plan)
-  }
 
   Check { plan, first_trial, run, overspent, allowed }
 }

@@ -99,7 +99,6 @@ pub inline fn Books.hold(edit self, month: Month, count: Row<u16>, lengths: Tall
 
     freed = lengths.count(later)
     for k in 0..width { in_use[k] -= freed[k] }
-    prove every k in 0..width { in_use[k] == count[k] - given_back(lengths, k, later + 1) }
     @hold_in(month + later, in_use)
   }
 }

@@ -80,10 +80,6 @@ pub fn Ceilings.new(odds: Odds, entered: Program, before_plan: Books) -> Ceiling
 
   var ceilings = Ceilings {}
   for month in entered.first_month()..12 {
-    invariant every done in entered.first_month()..month {
-      ceilings.months[done].is_for(entered, odds.trials, before_plan, done)
-    }
-
     ceilings.months[month] = MonthCeiling(odds, entered, before_plan, month)
   }
 
@@ -106,15 +102,11 @@ simd fn MonthCeiling.new(
   var points = [Totals {}; max_points], totals = Totals {}, count = 0
   var has_room = true
   while has_room and totals.count < most {
-    invariant 0 <= count <= max_points
     invariant totals.cover(prices, entered, odds.trials, month)
     invariant totals.count == if count == 0 { 0 } else { points[count - 1].count }
-    invariant every at in 0..count { points[at].cover(prices, entered, odds.trials, month) }
 
     end = min(totals.count + stride, most)
     while has_room and totals.count < end {
-      invariant totals.cover(prices, entered, odds.trials, month)
-
       totals.add(odds, entered, month, min(end - totals.count, step), proof_only(prices))
       has_room = masks.bitmask_x32(
         k => (F32(totals.paid[k]) <= room.paid[k]) & (F32(totals.rents[k]) <= room.rents[k])
@@ -141,10 +133,6 @@ inline fn Prices.new(increases: Row<Increase>, entered: Program, month: Month) -
   latest = month - entered.first_month() + entered.search_months
   var prices = Prices {}
   for k in 0..width {
-    invariant every done in 0..k {
-      are_prices(prices.paid[done], prices.rents[done], increases[done], entered, month)
-    }
-
     yearly = Int(increases[k])
     paid = (top_cents * (120_000 + yearly * latest) * cent).ceil_div(top_units * 120_000)
     prices.paid[k] = paid
@@ -198,9 +186,8 @@ inline fn Totals.add(
 
   var paid = [u16(0); width], rents = [u16(0); width]
   for at in 0..count {
-    // These two keep guards out of the loop.
+    // This keeps guards out of the loop.
     invariant every k in 0..width { paid[k] <= 11 * most_units * at }
-    invariant every k in 0..width { rents[k] <= most_units * at }
     invariant every k in 0..width {
       covers(
         @paid[k] + paid[k],
@@ -327,13 +314,8 @@ inline fn Line.new(
     }
 
     so_far = point.units(is_this_year)
-    spec before = excess
     for k in 0..width {
       excess[k] = max(excess[k], Int(so_far[k]) * whole - Int(total[k]) * Int(share))
-    }
-
-    prove every k in 0..width {
-      excess[k] >= before[k] and so_far[k] * whole <= total[k] * share + excess[k]
     }
 
     share = share_of(point.count, last.count)
@@ -342,14 +324,11 @@ inline fn Line.new(
   var dearest = 0
   for k in 0..width { dearest = max(dearest, Int(total[k]) * prices[k]) }
   var line = Line { scale: dearest / (cent * 0xffff) + 1 }
-  spec scale = line.scale
   for k in 0..width {
-    invariant line.scale == scale
     invariant every done in 0..k { line.fits(done, total[done], prices[done], excess[done]) }
 
     line.total[k] = u16((Int(total[k]) * prices[k]).ceil_div(cent * line.scale))
     line.lead[k] = u8(min(excess[k].ceil_div(max(Int(total[k]), 1) * (whole / 128)), 128))
-    prove line.fits(k, total[k], prices[k], excess[k])
   }
 
   prove every k in 0..width {
@@ -406,9 +385,8 @@ pub simd fn Ceilings.strains(
 
   var spent = [0; width], owed = [0; width], is_in_reach = true
   for month in entered.first_month()..12 {
-    // These two keep guards out of the loop.
+    // This keeps guards out of the loop.
     invariant every k in 0..width { 0 <= spent[k] <= month * (1 << 52) }
-    invariant every k in 0..width { 0 <= owed[k] <= month * (1 << 52) }
     invariant every k in 0..width {
       if is_in_reach {
         model.up_to(entered, trials[k], plan, month, :spent)
@@ -426,11 +404,6 @@ pub simd fn Ceilings.strains(
     if count > 0 {
       for k in 0..width { spent[k] += ceiling.spent.cents(k, share) }
       for k in 0..width { owed[k] += ceiling.owed.cents(k, share) }
-    }
-
-    prove every k in 0..width {
-      spent[k] == had_spent[k] + (if count > 0 { ceiling.spent.most_cents(k, share) } else { 0 })
-        and owed[k] == had_owed[k] + (if count > 0 { ceiling.owed.most_cents(k, share) } else { 0 })
     }
 
     prove every k in 0..width {

@@ -108,10 +108,6 @@ inline fn Curve.errors(self, staying: [Row<u16>; 12]) -> (Row<i32>, Row<i32>) {
 
   var lowest = [i32.max_value(); width], highest = [i32.min_value(); width]
   for month, row in staying {
-    invariant every k in 0..width {
-      every done in 0..month { lowest[k] <= @error(staying[done][k], k, done) <= highest[k] }
-    }
-
     heights = @heights(row)
     for k in 0..width {
       error = i32(heights[k]) * span - i32((month + 2) << 16)
@@ -146,7 +142,6 @@ pub inline fn Curve.months(
   if masks.bitmask_x32(k => heights[k] *% span <= @doubt[k]) != 0 { return none }
   var months: Row<Length> = [0; width]
   for k in 0..width { months[k] = times(heights[k], span) }
-  prove every k in 0..width { @height(drawn[k], k) * span % 0x1_0000 > @doubt[k] }
   prove every k in 0..width { months[k] == @height(drawn[k], k) * span / 0x1_0000 }
   prove every k in 0..width {
     every month in 0..12 {

@@ -32,11 +32,6 @@ pub fn run(entered: Program, seed: u64, first: Size, count: Size, plan: Plan) ->
   var endings = List.filled(count, Ending { cost: Cost { spent: 0, owed: 0 }, move_ins: 0 })
   var by_batch = List.filled(count.ceil_div(width), [u32(0); 12])
   parallel.each_index(by_batch.size, at => {
-    invariant endings.size == count
-    invariant every done in 0..min(at * width, count) {
-      endings[done].is_of(entered, model.numbered(entered, seed, first + done), plan)
-    }
-
     outcomes =
       Batch(entered, lanes.numbered_trials(entered, seed, first + at * width)).run(entered, plan)
 

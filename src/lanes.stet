@@ -77,11 +77,6 @@ pub fn Batch.new(entered: Program, trials: Row<Trial>) -> Batch {
     }
 
     searchers.follow(edit books, odds, entered, group)
-    prove every k in 0..width {
-      books.add_shares(opening, k, entered, trials[k], 0, first + count)
-    } by {
-      model.shares_join(entered, trials[k], 0, first, count)
-    }
 
     first += count
   }
@@ -150,7 +145,6 @@ pub fn Batch.breaking_points(self, entered: Program, plan: Plan) -> [BreakingPoi
   }
 
   while month < 12 and not books.are_all_over(budgets) {
-    invariant entered.first_month() <= month <= 12
     invariant every k in 0..width { books.are_up_to(k, entered, @odds.trials[k], plan, month) }
     invariant every k in 0..width {
       are_points(entered, @odds.trials[k], plan, month, this_year[k], next_year[k])
@@ -162,10 +156,6 @@ pub fn Batch.breaking_points(self, entered: Program, plan: Plan) -> [BreakingPoi
     for k in 0..width {
       invariant every done in 0..k {
         are_points(entered, @odds.trials[done], plan, month + 1, this_year[done], next_year[done])
-      }
-
-      invariant every later in k..width {
-        this_year[later] == was_this_year[later] and next_year[later] == was_next_year[later]
       }
 
       (paid_now, paid_later) = affordable.counts(k)
@@ -192,10 +182,6 @@ pub fn Batch.breaking_points(self, entered: Program, plan: Plan) -> [BreakingPoi
     stopping.breaks_at(entered, @odds.trials[k], plan, min(this_year[k], next_year[k]))
   } by {
     prove books.figure(k, :spent) == books.spent[k] and books.figure(k, :owed) == books.owed[k]
-    prove books.spent[k] == model.up_to(entered, @odds.trials[k], plan, month, :spent)
-    prove books.owed[k] == model.up_to(entered, @odds.trials[k], plan, month, :owed)
-    prove are_points(entered, @odds.trials[k], plan, month, this_year[k], next_year[k])
-    prove month == 12 or books.spent[k] > budgets.spent or books.owed[k] > budgets.owed
     first_point_breaks(entered, @odds.trials[k], plan, month, this_year[k], next_year[k])
   }
 
@@ -231,7 +217,6 @@ fn Batch.newcomers(self, books: Books, entered: Program, plan: Plan, month: Mont
         entered.search_months,
       )
   } by {
-    prove books.figure(k, :in_use(month)) == books.held[month][k]
     model.newcomers(entered, @odds.trials[k], month)
   }
 

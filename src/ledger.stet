@@ -68,7 +68,6 @@ pub fn follow(entered: Program, trial: Trial, plan: Plan) -> Year {
 fn at_start(entered: Program, trial: Trial, number: Count) -> Voucher {
   claim is_start(result, entered, trial, number)
 
-  proof model.households_add_up(entered, entered.searching.size)
   if number < entered.housed {
     wait = chance.pick(chance.luck(trial.key, number, :when_renewed), 12)
     return :housed(Lease {
@@ -109,7 +108,6 @@ fn issue(edit vouchers: [Voucher], entered: Program, month: Month, wanted: Count
   var issued: Count = 0
   for at, edit voucher in vouchers {
     invariant issued == min(wanted, free_count((old vouchers)[..at]))
-    invariant is_issue((old vouchers)[..at], vouchers[..at], entered, month, wanted)
 
     if voucher is :free and issued < wanted {
       voucher = new_search(chance.newcomer(month, issued), entered.search_months)
@@ -243,9 +241,7 @@ fn owed_next_year(at_year_end: Voucher, entered: Program, trial: Trial) -> Int {
       first == max(model.story(entered, trial, lease.household).first_paid, 12)
     }
 
-    spec before = voucher
     voucher = after_month(voucher, entered, trial, first)
-    proof next_goes_on(before, voucher, entered, trial, first)
     first += 1
   }
 

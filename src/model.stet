@@ -251,7 +251,6 @@ pub proof fn never_overcommits(entered: Program, trial: Trial, plan: Plan, month
   claim 0 <= issued(entered, trial, plan, month) <= plan[month]
 
   within_vouchers(entered, trial, plan, 12, month)
-  within_vouchers(entered, trial, plan, month, month)
 }
 
 // A shorter budget, or more spent already, changes nothing for any household.
@@ -265,8 +264,6 @@ pub proof fn money_ends_no_help(
 ) {
   spec short = Program { ..entered, budget, next_year_budget, spent_so_far }
   claim story(short, trial, household) == story(entered, trial, household)
-
-  same_searchers(short, entered, household, entered.search_months - 1)
 }
 
 // No payment falls. And next year is owed at least a year of this year's last payment for anyone
@@ -280,10 +277,7 @@ pub proof fn next_year_is_covered(entered: Program, trial: Trial, household: Hou
     told.share(:owed) >= 12 * told.payment(max(told.first_paid, 11))
   }
 
-  unfold story(entered, trial, household)
   prove told.cents >= 0 and told.increase >= 0
-  from = max(told.first_paid, 12)
-  payments_bounds(told, from, from + 12)
 }
 
 // Those who are housed already start out with just the total that was entered.

@@ -188,7 +188,6 @@ inline fn Odds.wait(
     return @exact_wait(salt, months_left, household)
   }
 
-  prove every k in 0..width { drawn[k] != failed[k] }
   prove every k in 0..width {
     count[k] == model.months_waited(@trials[k], household, months_left)
   } by {
@@ -261,7 +260,6 @@ inline fn months_lasted(drawn: Luck, monthly: Chance, most: SearchMonths) -> Len
   proof model.lasts_first_months(drawn, monthly, most)
   var count: Length = 0, odds = monthly
   while count < most and drawn < odds {
-    invariant count <= model.months_lasted(drawn, monthly, most)
     invariant odds == model.odds_of_lasting(monthly, count + 1)
 
     (count, odds) = (count + 1, chance.both(odds, monthly))
@@ -286,13 +284,6 @@ pub inline fn Odds.least_months_waited<n>(
 
   @rough_luck_of(first, :when_found, edit answers)
   for at, edit months in answers {
-    invariant every later in at..n { @is_rough_luck(answers[later], first + later, :when_found) }
-    invariant every done in 0..at {
-      every k in 0..width {
-        answers[done][k] <= model.months_waited(@trials[k], first + done, months_left)
-      }
-    }
-
     months = @least_wait(months, months_left, proof_only(first + at))
   }
 }

@@ -81,6 +81,7 @@ inline fn first_payment(
   claim result == model.raised(asked, increase, months)
   claim 0 <= result < 1 << 29
 
+  // This step says why the fraction is close enough.
   proof rounds_right(asked * months, increase, 120_000, monthly_unit)
   asked + rounded_product(product(asked, months), high, low)
 }
@@ -91,7 +92,6 @@ inline fn yearly_rise(rent: Int, high: Half, low: Half, increase: ProofOnly<Incr
   claim rent + result == model.raised(rent, increase, 12)
   claim 0 <= result <= 1 << 29
 
-  proof rounds_right(rent, increase, 10_000, yearly_unit)
   rounded_product(rent, high, low)
 }
 
@@ -101,8 +101,6 @@ proof fn rounds_right(amount: Int, increase: Int, whole: Int, unit: Int) {
   require (whole == 10_000 and unit == yearly_unit) or (whole == 120_000 and unit == monthly_unit)
   claim (amount * (increase * unit) + (1 << 61)) / (1 << 62)
     == (amount * increase + whole / 2) / whole
-
-  prove 0 <= amount * increase <= 10_000 << 29
 }
 
 pub type Payments {
@@ -240,19 +238,7 @@ inline fn Payments.costs(
 
   var spent = [[0; width / 4]; 4], owed = [[0; width / 4]; 4]
   for part in 0..4 {
-    invariant every done in 0..part {
-      every k in 0..width / 4 {
-        @is_cost(asked, terms, 4 * k + done, spent[done][k], owed[done][k])
-      }
-    }
-
     for k in 0..width / 4 {
-      invariant every done in 0..part {
-        every i in 0..width / 4 {
-          @is_cost(asked, terms, 4 * i + done, spent[done][i], owed[done][i])
-        }
-      }
-
       invariant every i in 0..k {
         @is_cost(asked, terms, 4 * i + part, spent[part][i], owed[part][i])
       }
@@ -264,9 +250,7 @@ inline fn Payments.costs(
       rise = yearly_rise(rent, @yearly.high[part][k], @yearly.low[part][k], increase)
       spent[part][k] = product(rent, terms.paid[lane])
       owed[part][k] = product(rent, year[lane]) + product(rise, raised[lane])
-      prove (spent[part][k], owed[part][k]) == @lease_costs(asked, terms, lane) by {
-        cases terms.kept[lane] == 0
-      }
+      prove (spent[part][k], owed[part][k]) == @lease_costs(asked, terms, lane)
     }
   }
 

@@ -79,15 +79,9 @@ type Screened {
 pub fn Practice.new(entered: Program, seed: u64, first: Size, count: Size) -> Practice {
   claim result.sample() == Sample { entered, seed, first, count }
 
-  spec sample = Sample { entered, seed, first, count }
-
   // Filling these in place takes half the memory of making a list on several cores.
   var screened = List.filled(count.ceil_div(width), Screened {})
   screened.parallel_each((at, edit item) => {
-    invariant every done in 0..at {
-      screened[done].is_for(sample, done) and screened[done].is_watched == [false; width]
-    }
-
     trials = lanes.numbered_trials(entered, seed, first + at * width)
     batch = Batch(entered, trials)
     ceilings = Ceilings(batch.odds, entered, batch.before_plan)
@@ -191,8 +185,6 @@ fn keep_soonest(edit broken: List<Broken>, allowed: Size) {
 
   if broken.size <= allowed { return }
   broken.sort_by_int(trial => trial.rank())
-  prove every at in 0..allowed + 1 { broken[at].rank() <= broken[allowed].rank() }
-  prove every at in allowed..broken.size { broken[at].rank() >= broken[allowed].rank() }
   spec in_order = broken
   broken.truncate(allowed + 1)
   prove every count: Int {
@@ -253,10 +245,7 @@ fn Practice.broken_trials(edit self, skipped: Size, plan: Plan) -> List<Broken> 
         plan,
         trial,
       )
-      prove earlier + batch.places[..k + 1] == earlier + batch.places[..k] + [place]
     }
-
-    prove watched_places(@watched, skipped + at + 1) == earlier + batch.places[..batch.places.size]
   }
 
   broken
@@ -279,7 +268,6 @@ fn breaking_points(
 
   var points = List.filled(batches.size, [BreakingPoint { count: 0, only_this_year: false }; width])
   parallel.each_index(batches.size, at => {
-    invariant points.size == batches.size
     invariant every other, batch in batches {
       is_watched_for(batch, sample) and batch.places == (old batches)[other].places
     }
@@ -328,7 +316,6 @@ fn Practice.watch_suspects(edit self, plan: Plan, most: Size) -> Bool {
   mark_watched(edit @screened, chosen, proof_only(sample))
   spec before = @watched
   @watched.append(batches)
-  proof same_places(before, @watched, before.size)
   proof chunks_add_up(@watched, before.size, chosen, @watched.size)
   prove watched_places(@watched, @watched.size) == places + chosen
   true
@@ -347,14 +334,7 @@ fn Practice.strains(self, plan: Plan) -> List<Row<F32>> {
     }
   }
 
-  var strains = List.filled(@screened.size, [F32(0); width])
-  strains.parallel_each((at, edit row) => {
-    invariant every done in 0..at { @screened[done].are_strains(strains[done], @entered, plan) }
-
-    row = @screened[at].strains(@entered, plan)
-  })
-
-  strains
+  parallel.map(@screened, batch => batch.strains(@entered, plan))
 }
 
 fn Screened.strains(self, entered: Program, plan: Plan) -> Row<F32> {
@@ -377,10 +357,6 @@ fn most_strained(strains: [Row<F32>], most: Size) -> List<Size> {
 
   var near = List<Near>()
   for at, row in strains {
-    invariant every place: Size {
-      times_near(near, place) <= Int(place < at * width and is_near(strains, place))
-    }
-
     for k, strain in row {
       invariant every place: Size {
         times_near(near, place) <= Int(place < at * width + k and is_near(strains, place))
@@ -393,15 +369,10 @@ fn most_strained(strains: [Row<F32>], most: Size) -> List<Size> {
   }
 
   // Trials that are strained alike overspend at about the same voucher, so they go together.
-  spec all = near
   near.sort_by_int(trial => Int(trial.strain))
-  prove every place: Size { times_near(near, place) == times_near(all, place) }
   near.remove_range(0, max(near.size - most, 0))
-  prove every place: Size { times_near(near, place) <= times_near(all, place) }
   places = near.map(trial => trial.place)
-  prove every place: Size { places.count_of(place) == times_near(near, place) } by {
-    same_count(near, places, place)
-  }
+  prove every place: Size { places.count_of(place) == times_near(near, place) }
 
   places
 }
@@ -415,10 +386,6 @@ fn mark_watched(edit screened: [Screened], places: [Size], sample: ProofOnly<Sam
   }
 
   for done, place in places {
-    invariant every at, batch in screened {
-      batch == Screened { ..(old screened)[at], is_watched: batch.is_watched }
-    }
-
     invariant every other in 0..screened.size * width {
       is_marked(screened, other)
         == (is_marked(old screened, other) or places[..done].count_of(Size(other)) > 0)
@@ -502,8 +469,6 @@ fn Screened.scored(
   var score = Candidate { plan: [0; 12], move_ins: 0 }
   outcomes = Batch { odds: Odds(@trials), before_plan: @before_plan }.run(entered, plan)
   for k, outcome in outcomes[..@size] {
-    invariant is_score(score, sample, plan, at * width, at * width + k)
-
     spec before = score
     for month, count in outcome.issued { score.plan[month] = max(score.plan[month], Int(count)) }
     score.move_ins += outcome.move_ins()

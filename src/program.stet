@@ -30,9 +30,6 @@ pub fn stopped_after(plan: Plan, count: Size) -> Plan {
   var stopped = plan, left = count
   for month, edit wanted in stopped {
     invariant left == max(count - planned(plan, month), 0)
-    invariant every done in 0..month {
-      stopped[done] == min(plan[done], max(count - planned(plan, done), 0))
-    }
 
     wanted = min(wanted, left)
     left -= wanted

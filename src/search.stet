@@ -180,7 +180,6 @@ fn Search.try_adding(edit self, edit practice: Practice, month: Month, count: Si
   if @best.plan[month] + count > practice.entered.pace() { return false }
   var plan = copy @best.plan
   plan[month] += count
-  prove program.with_more(@best.plan, month, count) == plan
   practice.stopping(@allowed, plan).1 is :year_end and @keep_if_best(practice.scored(plan))
 }
 

@@ -227,11 +227,7 @@ inline fn Group.add_block(
         odds,
         entered,
       )
-      if is_counted {
-        spec had = affordable
-        affordable.count(payments)
-        proof household_is_counted(self, had, affordable, before, payments, start, odds, entered)
-      }
+      if is_counted { affordable.count(payments) }
 
       marks[at] = mark
     }

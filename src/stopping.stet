@@ -91,7 +91,6 @@ proof fn empty_months(
 
   if from < end {
     empty_months(entered, trial, plan, count, from, end - 1, figure)
-    planned_only_grows(plan, from, end - 1)
   }
 }
 
@@ -103,7 +102,6 @@ pub proof fn at_month_start(entered: Program, trial: Trial, plan: Plan, month: I
   } by {
     whole_months(entered, trial, plan, planned(plan, month), month, figure)
     empty_months(entered, trial, plan, planned(plan, month), month, 12, figure)
-    unfold after(entered, trial, plan, planned(plan, month), figure)
   }
 }
 
@@ -119,7 +117,6 @@ pub proof fn within_month(entered: Program, trial: Trial, plan: Plan, month: Int
   } by {
     whole_months(entered, trial, plan, count, month, figure)
     empty_months(entered, trial, plan, count, month + 1, 12, figure)
-    unfold after(entered, trial, plan, count, figure)
   }
 }
 
@@ -142,10 +139,6 @@ proof fn stopped_up_to(
     stopped_up_to(entered, trial, plan, stopped, count, month, :in_use(month))
     if planned(plan, month) <= count {
       whole_months(entered, trial, plan, count, month, :in_use(month))
-      prove model.issued(entered, trial, stopped, month)
-        == min(count - planned(plan, month), model.issued(entered, trial, plan, month))
-    } else {
-      prove model.issued(entered, trial, stopped, month) <= 0
     }
   }
 }
@@ -179,14 +172,8 @@ pub proof fn shares_only_grow(entered: Program, trial: Trial, first: Int, count:
     shares_only_grow(entered, trial, first, min(count, more - 1), more - 1)
     household = first + more - 1
     told = model.story(entered, trial, household)
-    prove told.cents >= 0 and told.increase >= 0 by {
-      unfold model.story(entered, trial, household)
-    }
 
     model.payments_bounds(told, told.first_paid, min(told.until, 12))
-    model.payments_bounds(told, max(told.first_paid, 12), max(told.first_paid, 12) + 12)
-    prove model.share(entered, trial, household, :spent) >= 0
-    prove model.share(entered, trial, household, :owed) >= 0
   }
 }
 
@@ -255,10 +242,4 @@ pub proof fn stopped_total(plan: Plan, stopped: Plan, count: Int, end: Int) {
   if end > 0 { stopped_total(plan, stopped, count, end - 1) }
 }
 
-pub proof fn whole_plan(plan: Plan) {
-  claim program.stops_after(plan, plan, planned(plan, 12))
-
-  prove every month in 0..12 { planned(plan, month) + plan[month] <= planned(plan, 12) } by {
-    planned_only_grows(plan, month + 1, 12)
-  }
-}
+pub proof fn whole_plan(plan: Plan) { claim program.stops_after(plan, plan, planned(plan, 12)) }

@@ -48,7 +48,6 @@ pub fn Tally.new() -> Tally {
     every month in 0..16 { result.marked(k, month) == 0 }
   }
 
-  proof starts_at_zero([[0; width]; digits], digits)
   Tally {}
 }
 
@@ -70,13 +69,9 @@ pub simd fn Tally.add(edit self, edit rows: [Row<u16>; block], count: Size) {
   proof blank_rows_add_nothing(old rows, rows, count, block)
   spec given = rows
   for digit in 0..digits {
-    invariant @added == old @added + count
-    invariant every later in digit..digits { @counts[later] == (old self).counts[later] }
     invariant is_carried((old self).counts, given, @counts, rows, digit)
 
-    spec (counts, carried) = (@counts, rows)
     @counts[digit] = added_rows(@counts[digit], edit rows, digit)
-    proof carries_on((old self).counts, given, counts, carried, @counts, rows, digit)
   }
 }
 

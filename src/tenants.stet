@@ -19,20 +19,12 @@ pub fn follow(edit books: Books, odds: Odds, entered: Program) {
   var first: Count = 0
   while first < entered.housed {
     invariant first <= entered.housed
-    invariant every k in 0..width {
-      books.add_shares(old books, k, entered, odds.trials[k], 0, first)
-    }
 
     with_odd_cent = entered.monthly_payments.units % entered.housed
     alike_until = if first < with_odd_cent { with_odd_cent } else { entered.housed }
     count = min(alike_until - first, tally.capacity)
     spec before = books
     follow_alike(edit books, odds, entered, first, count)
-    prove every k in 0..width {
-      books.add_shares(old books, k, entered, odds.trials[k], 0, first + count)
-    } by {
-      model.shares_join(entered, odds.trials[k], 0, first, count)
-    }
 
     first += count
   }
@@ -130,12 +122,8 @@ inline fn hold(
 
     books.hold_in(month, housed)
     left = leaving.count(month + 1 - start)
-    spec (was_paid, was_housed) = (paid, housed)
     for k in 0..width { paid[k] += housed[k] }
     for k in 0..width { housed[k] -= left[k] }
-    prove every k in 0..width {
-      paid[k] == was_paid[k] + was_housed[k] and housed[k] == was_housed[k] - left[k]
-    }
 
     prove every k in 0..width {
       housed[k] == model.shares(entered, odds.trials[k], first, count, :in_use(month + 1))
@@ -236,9 +224,7 @@ inline fn counted(odds: Odds, entered: Program, first: Count, count: Size) -> (M
       )
     }
 
-    prove months.are_of(odds, entered, first, done + size) by {
-      months_join(had, months, odds, entered, first, done, size)
-    }
+    prove months.are_of(odds, entered, first, done + size)
 
     done += size
   }

@@ -95,8 +95,6 @@ pub simd fn Watched.breaking_points(edit self, entered: Program, plan: Plan) -> 
   for month in entered.first_month()..12 {
     invariant progress.issued == program.planned(plan, month)
       and progress.is_right(@batch.odds, entered, plan)
-    invariant @months.size == 12
-      and every other, stretches in @months { stretches.are_right(@batch, entered, other) }
 
     if not @months[month].follow(edit progress, @batch, entered, plan, month) {
       return if progress.unbroken == 0 {
@@ -153,7 +151,6 @@ inline fn Stretches.follow(
       and 0 <= done <= plan[month]
       and (done == nth * @length or done == plan[month])
     invariant progress.issued == program.planned(plan, month) + done
-    invariant @are_right(batch, entered, month) and progress.is_right(batch.odds, entered, plan)
 
     size = min(plan[month] - done, @length)
     if progress.unbroken == 0 or progress.issued + size > @free { return false }
@@ -213,8 +210,6 @@ inline fn Progress.follow(
   prove every k in 0..width {
     @books.spent[k] == spent[k] + model.shares(entered, odds.trials[k], first, size, :spent)
       and @books.owed[k] == owed[k] + model.shares(entered, odds.trials[k], first, size, :owed)
-  } by {
-    prove @books.figure(k, :spent) == @books.spent[k] and @books.figure(k, :owed) == @books.owed[k]
   }
 
   added = Costs.between(spent, owed, @books)
@@ -249,13 +244,7 @@ inline fn Progress.retire_overspent(
   if (Costs {}).fit(@books, budgets) { return }
   for k in 0..width {
     invariant @is_counted() and @total == old @total and @issued == old @issued
-    invariant every done in 0..k {
-      @has_books(done, odds, entered, plan) and not @is_newly_over(done, budgets)
-    }
 
-    invariant every later in k..width { @is_same(old self, later) }
-
-    prove (old self).has_books(k, odds, entered, plan) and @is_same(old self, k)
     if not @books.cost(k).is_over(budgets) or @points[k].count <= @total { continue }
     @points[k] = points[k]
     (@books.spent[k], @books.owed[k], @unbroken) = (-(1 << 62), -(1 << 62), @unbroken - 1)

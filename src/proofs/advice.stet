@@ -46,9 +46,7 @@ proof fn best_is_certain(sample: practice_trials.Sample, allowed: Int, best: Pla
 
   if leaves_nothing_to_chance(sample.entered, sample.seed) {
     overspends_in_all_or_none(sample.entered, sample.seed, 0, sample.count, best)
-    houses_alike(sample, best, sample.count)
     prove every month in 0..12 { not has_room(sample.entered, sample.trial(0), best, month) } by {
-      prove search.is_full(sample, allowed, best, month, 1)
       if program.with_more(best, month, 1) is some(more) {
         overspends_in_all_or_none(sample.entered, sample.seed, 0, sample.count, more)
         houses_alike(sample, more, sample.count)

@@ -48,10 +48,6 @@ proof fn marks_are_freed(
 
   if size > 0 {
     marks_are_freed(rows, size - 1, lane, entered, trial, first, min(present, size - 1), start)
-    tally.mark_is_one_bit(rows[size - 1], lane, 0)
-    if present == size {
-      prove is_mark(rows[size - 1], lane, model.story(entered, trial, first + size - 1))
-    }
   }
 }
 
@@ -84,7 +80,6 @@ pub proof fn tally_grows(
   claim is_tally(after, lane, entered, trial, first, done + present, start)
 
   marks_are_freed(rows, size, lane, entered, trial, first + done, present, start)
-  model.freed_join(entered, trial, first, done, present)
 }
 
 // How many of a lane's vouchers are in use for fewer months than this.
@@ -119,9 +114,5 @@ pub proof fn tally_gives_in_use(
   model.in_use_falls(entered, trial, first, count, start, month)
   if month > start {
     tally_gives_in_use(lengths, lane, entered, trial, first, count, start, month - 1)
-  }
-
-  if month >= start {
-    prove lengths.marked(lane, month - start) == model.freed(entered, trial, first, count, month)
   }
 }

@@ -115,12 +115,8 @@ proof fn units_cover_rent(luck: Int, least: Int, spread: Int, range: program.Pay
     <= (least + luck / (1 << 14) * spread / 0x1_0000) * top
 
   rough = luck / (1 << 14)
-  (picked, units) = (luck * choices / chance.certain, rough * spread / 0x1_0000)
   product_grows(luck, choices, (rough + 1) * (1 << 14), choices)
-  prove picked * 0x1_0000 <= (rough + 1) * choices
   product_grows(rough + 1, choices * top_units, rough + 1, spread * top)
-  product_grows((rough + 1) * spread, top, (units + 2) * 0x1_0000, top)
-  prove picked * top_units <= (units + 2) * top
 }
 
 // Then their price is worth half a cent more than its first payment.
@@ -139,11 +135,7 @@ proof fn price_covers_payment(
   claim (2 * model.raised(asked, increase, months) + 1) * cent <= 2 * units * price
 
   growth = 120_000 + increase * latest
-  product_grows(increase, months, increase, latest)
-  product_grows(asked, 120_000 + increase * months, asked, growth)
-  prove (2 * model.raised(asked, increase, months) + 1) * 60_000 <= (asked + 1) * growth
   product_grows((asked + 1) * top_units, growth, units * top, growth)
-  product_grows(units, top * growth * cent, units, price * (top_units * 120_000))
 }
 
 proof fn price_covers_next_year(
@@ -162,14 +154,6 @@ proof fn price_covers_next_year(
 
   rise = model.raised(rent, increase, 12) - rent
   product_grows(rise * 10_000, paid, rent * increase + 5000, most)
-  prove (12 * rent + rise * paid) * 20_000 <= (2 * rent + 1) * (120_000 + increase * most)
-  product_grows(
-    (2 * rent + 1) * cent,
-    120_000 + increase * most,
-    2 * units * price,
-    120_000 + increase * most,
-  )
-  product_grows(units, price * (120_000 + increase * most), units, owed_price * 10_000)
 }
 
 proof fn household_is_covered(
@@ -202,12 +186,7 @@ proof fn household_is_covered(
 
   model.newcomers(entered, trial, month)
   told = model.searcher(entered, trial, household, month, entered.search_months)
-  prove model.story(entered, trial, household) == told
-  prove model.share(entered, trial, household, :spent) == told.share(:spent)
-  prove model.share(entered, trial, household, :owed) == told.share(:owed)
   searchers.new_lease_costs(told)
-  product_grows(0, 0, rent, owed_price)
-  product_grows(0, 0, spent, price)
   if told.until > told.first_paid {
     asked = model.asked_today(entered.new_payment, trial, household)
     latest = month - entered.first_month() + entered.search_months
@@ -263,11 +242,6 @@ spec fn point_for(points: [Totals], count: Int, last: Int) -> Int {
   }
 }
 
-proof fn share_grows(count: Count, more: Count, reach: Count) {
-  require count <= more
-  claim share_of(count, reach) <= share_of(more, reach)
-}
-
 // `part` of the line's total is worth at least as much as that part of the units.
 proof fn part_is_covered(
   cost: Int,
@@ -285,8 +259,6 @@ proof fn part_is_covered(
   claim cost <= (packed * part + whole - 1) / whole * scale
 
   product_grows(units * whole, price, total * part, price)
-  product_grows(total * price, part, packed * (cent * scale), part)
-  product_grows(packed * part, scale, (packed * part + whole - 1) / whole * whole, scale)
 }
 
 proof fn line_covers(
@@ -322,17 +294,10 @@ proof fn line_covers(
   part = min(share + line.lead[lane] * (whole / 128), whole)
   if part == whole or total == 0 {
     stopping.shares_only_grow(entered, trial, first, count, last.count)
-    prove covers(total, price, entered, trial, month, last.count, figure)
-    part_is_covered(cost, total, total, part, price, line.total[lane], line.scale)
   } else {
     at = point_for(points, count, points.size - 1)
-    earlier: Count = if at == 0 { 0 } else { points[at - 1].count }
     units = Int(points[at].units(is_this_year)[lane])
     stopping.shares_only_grow(entered, trial, first, count, points[at].count)
-    share_grows(earlier, count, last.count)
-    prove covers(units, price, entered, trial, month, points[at].count, figure)
-    prove units * whole <= total * share_of(earlier, last.count) + excess
-    product_grows(total, share_of(earlier, last.count), total, share)
     part_is_covered(cost, units, total, part, price, line.total[lane], line.scale)
   }
 }
@@ -360,8 +325,5 @@ proof fn month_is_covered(
     <= if count > 0 { ceiling.owed.most_cents(lane, share) } else { 0 }
 
   stopping.in_use_at_most(entered, trials[lane], plan, month, month)
-  prove before_plan.figure(lane, :in_use(month))
-    == model.before_plan(entered, trials[lane], :in_use(month))
-  prove issued <= count
   stopping.shares_only_grow(entered, trials[lane], (month + 1) * (1 << 20), issued, count)
 }

@@ -28,8 +28,6 @@ proof fn stretched_falls(curve: Curve, drawn: u16, lane: Int) {
 
   spec rest = 0x1_0000 - max(drawn, curve.least[lane])
   claim curve.stretched(drawn, lane) == rest * curve.stretch[lane]
-
-  prove 0 <= rest * curve.stretch[lane] <= 0xffff
 }
 
 proof fn times_rises(x: Int, n: Int, more_x: Int, more_n: Int) {
@@ -43,14 +41,10 @@ proof fn height_falls(curve: Curve, drawn: u16, more: u16, lane: Int) {
 
   if drawn <= more {
     stretched_falls(curve, drawn, lane)
-    stretched_falls(curve, more, lane)
     (x, y) = (Int(curve.stretched(more, lane)), Int(curve.stretched(drawn, lane)))
-    prove x <= y
     (cube, square, linear) =
       (Int(curve.cube[lane]), Int(curve.square[lane]), Int(curve.linear[lane]))
-    times_rises(x, cube, y, cube)
     (x2, y2) = (x * cube / 0x1_0000 + square, y * cube / 0x1_0000 + square)
     times_rises(x, x2, y, y2)
-    times_rises(x, x * x2 / 0x1_0000 + linear, y, y * y2 / 0x1_0000 + linear)
   }
 }

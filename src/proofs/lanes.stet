@@ -4,10 +4,6 @@ part of lanes
 pub proof fn move_ins_are_the_models(outcome: Outcome, entered: Program, trial: Trial, plan: Plan) {
   require outcome.is_of(entered, trial, plan)
   claim outcome.move_ins() == model.move_ins(entered, trial, plan)
-
-  prove every end in 0..13 {
-    outcome.issued[..end].sum(count => Int(count)) == model.all_issued(entered, trial, plan, end)
-  }
 }
 
 // Any run of a month's newcomers is a group that the model knows.
@@ -18,19 +14,6 @@ pub proof fn stretch_is_in_model(group: Group, odds: Odds, entered: Program) {
   require every size in group.sizes { 0 <= nth <= (1 << 20) - size }
 
   claim group.is_in_model(odds, entered)
-
-  prove every k in 0..width {
-    model.search_together(
-      entered,
-      odds.trials[k],
-      group.first,
-      group.sizes[k],
-      group.month,
-      group.months_left,
-    )
-  } by {
-    model.newcomers(entered, odds.trials[k], group.month)
-  }
 }
 
 // `count` is the fewest vouchers from before `month` that are over one budget, or all of them
@@ -107,8 +90,6 @@ proof fn point_moves_on(
     stopping.within_month(entered, trial, plan, month, count)
     stopping.within_month(entered, trial, plan, month, count + 1)
   }
-
-  cases figure is :spent
 }
 
 proof fn points_move_on(
@@ -150,10 +131,6 @@ proof fn points_move_on(
 
   claim are_points(entered, trial, plan, month + 1, this_year + now, next_year + later)
 
-  prove before.figure(lane, :spent) == before.spent[lane]
-    and after.figure(lane, :spent) == after.spent[lane]
-  prove before.figure(lane, :owed) == before.owed[lane]
-    and after.figure(lane, :owed) == after.owed[lane]
   (paid_now, paid_later) = affordable.counts(lane)
   point_moves_on(group, lane, entered, trial, plan, :spent, this_year, paid_now, affordable.counted)
   point_moves_on(
@@ -175,7 +152,6 @@ proof fn first_point_breaks(
   claim stopping.breaks_at(entered, trial, plan, min(this_year, next_year))
 
   stopping.at_month_start(entered, trial, plan, month)
-  stopping.planned_only_grows(plan, month, 12)
   stopping.costs_only_grow(entered, trial, plan, min(this_year, next_year) - 1, this_year - 1)
   stopping.costs_only_grow(entered, trial, plan, min(this_year, next_year) - 1, next_year - 1)
 }

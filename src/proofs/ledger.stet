@@ -118,11 +118,6 @@ proof fn next_goes_on(voucher: Voucher, next: Voucher, entered: Program, trial: 
   require is_on_course(voucher, entered, trial, month), month < 12 or voucher is :searching(_)
   require is_next(voucher, next, entered, trial, month)
   claim goes_on(voucher, next, entered, trial, month)
-
-  prove ahead(voucher, entered, trial, month, :spent)
-    == payment(voucher, trial, month) + ahead(next, entered, trial, month + 1, :spent)
-  prove ahead(voucher, entered, trial, month, :owed)
-    == ahead(next, entered, trial, month + 1, :owed)
 }
 
 proof fn lasts_as_told(trial: Trial, household: Household, most: Int) {
@@ -138,7 +133,6 @@ proof fn lasts_as_told(trial: Trial, household: Household, most: Int) {
       == (months < model.months_housed(trial, household))
   }
 
-  model.lasts_first_months(found, trial.keeps_searching, most)
   model.lasts_first_months(left, trial.stays, 12)
 }
 
@@ -164,9 +158,6 @@ proof fn search_ends_as_told(search: Search, entered: Program, trial: Trial, mon
     most = searched + search.months_left
     lasts_as_told(trial, search.household, most)
     prove odds == model.odds_of_lasting(trial.keeps_searching, searched + 1)
-    prove 0 <= searched < most and searched <= model.months_waited(trial, search.household, most)
-    prove (chance.luck(trial.key, search.household, :when_found) < odds)
-      == (searched < model.months_waited(trial, search.household, most))
   }
 }
 
@@ -191,7 +182,6 @@ proof fn starts_in_step(vouchers: [Voucher], entered: Program, trial: Trial, pla
     entered.spent_so_far.units,
   )
 
-  model.households_add_up(entered, entered.searching.size)
   prove every figure: Figure {
     outlook(vouchers, entered, trial, entered.first_month(), figure) == model.shares(
       entered,
@@ -216,8 +206,6 @@ proof fn first_outlook(vouchers: [Voucher], entered: Program, trial: Trial, figu
     last = vouchers.size - 1
     first_outlook(vouchers[..last], entered, trial, figure)
     prove is_start(vouchers[last], entered, trial, last)
-    unfold model.story(entered, trial, last)
-    unfold model.share(entered, trial, last, figure)
   }
 }
 
@@ -263,15 +251,8 @@ proof fn issuing_adds(
   if before.size > 0 {
     last = before.size - 1
     issuing_adds(before[..last], after[..last], entered, trial, month, wanted, figure)
-    model.newcomers(entered, trial, month)
     nth = free_count(before[..last])
     prove free_count(before) == nth + Int(before[last] is :free)
-    if before[last] is :free and nth < wanted {
-      household = (month + 1) * (1 << 20) + nth
-      unfold model.share(entered, trial, household, figure)
-      prove ahead(after[last], entered, trial, month, figure)
-        == model.share(entered, trial, household, figure)
-    }
   }
 }
 
@@ -316,9 +297,6 @@ proof fn stays_in_step(
   claim is_in_step(after, entered, trial, plan, month + 1, spent + paid)
 
   prove outlook(before, entered, trial, month, :in_use(month)) == before.size - free_count(before)
-  prove min(plan[month], free_count(before)) == model.issued(entered, trial, plan, month)
-  model.newcomers(entered, trial, month)
-  prove every voucher in during { is_on_course(voucher, entered, trial, month) }
   prove every at, voucher in during { goes_on(voucher, after[at], entered, trial, month) } by {
     next_goes_on(voucher, after[at], entered, trial, month)
   }

@@ -15,10 +15,7 @@ pub proof fn lasts_first_months(drawn: Int, monthly: Chance, most: Int) {
     (drawn < odds_of_lasting(monthly, month)) == (month <= months_lasted(drawn, monthly, most))
   }
 
-  if most > 0 {
-    lasts_first_months(drawn, monthly, most - 1)
-    prove odds_of_lasting(monthly, most) <= odds_of_lasting(monthly, most - 1)
-  }
+  if most > 0 { lasts_first_months(drawn, monthly, most - 1) }
 }
 
 pub proof fn shares_join(entered: Program, trial: Trial, first: Int, count: Int, more: Int) {
@@ -52,10 +49,7 @@ proof fn searched_for(entered: Program, household: Int, searched: Int, most: Int
   require household < households_before(entered, searched + 1)
   claim months_searched(entered, household, most) == searched
 
-  if searched < most {
-    households_only_grow(entered, searched + 1, most)
-    searched_for(entered, household, searched, most - 1)
-  }
+  if searched < most { searched_for(entered, household, searched, most - 1) }
 }
 
 // Households that start to search in the same month, with as many months left.
@@ -86,7 +80,6 @@ pub proof fn earlier_searchers(entered: Program, trial: Trial, searched: Int) {
       == searcher(entered, trial, household, entered.first_month(), left)
   } by {
     searched_for(entered, household, searched, entered.search_months - 1)
-    unfold story(entered, trial, household)
   }
 }
 
@@ -95,21 +88,6 @@ pub proof fn newcomers(entered: Program, trial: Trial, month: Int) {
 
   spec first = (month + 1) * (1 << 20)
   claim search_together(entered, trial, first, 1 << 20, month, entered.search_months)
-
-  prove every household in first..first + (1 << 20) {
-    story(entered, trial, household)
-      == searcher(entered, trial, household, month, entered.search_months)
-  } by {
-    unfold story(entered, trial, household)
-  }
-}
-
-proof fn same_searchers(a: Program, b: Program, household: Int, most: Int) {
-  require a.housed == b.housed, a.searching == b.searching
-  claim households_before(a, most) == households_before(b, most)
-  claim months_searched(a, household, most) == months_searched(b, household, most)
-
-  if most > 0 { same_searchers(a, b, household, most - 1) }
 }
 
 pub proof fn payments_bounds(told: Story, from: Int, until: Int) {
@@ -117,10 +95,7 @@ pub proof fn payments_bounds(told: Story, from: Int, until: Int) {
   claim told.payments(from, until) >= max(until - from, 0) * told.payment(from) >= 0
   decreases until - from
 
-  if from < until {
-    payments_bounds(told, from + 1, until)
-    prove told.payment(from + 1) >= told.payment(from) >= 0
-  }
+  if from < until { payments_bounds(told, from + 1, until) }
 }
 
 proof fn first_tenants_shares(entered: Program, trial: Trial, count: Int) {
@@ -163,12 +138,6 @@ pub proof fn intake_dwindles(
 
   if count > 0 {
     intake_dwindles(entered, trial, first, count - 1, issue_month, month)
-    prove story(entered, trial, first + count - 1).issued == issue_month by {
-      unfold story(entered, trial, first + count - 1)
-    }
-
-    unfold share(entered, trial, first + count - 1, :in_use(month))
-    unfold share(entered, trial, first + count - 1, :in_use(month - 1))
   }
 }
 
@@ -178,7 +147,6 @@ proof fn plan_dwindles(entered: Program, trial: Trial, plan: Plan, end: Int, mon
     <= up_to(entered, trial, plan, end, :in_use(month - 1))
 
   if end <= entered.first_month() {
-    households_add_up(entered, entered.searching.size)
     count = households_before(entered, entered.searching.size)
     intake_dwindles(entered, trial, 0, count, entered.first_month(), month)
   } else {
@@ -200,7 +168,6 @@ pub proof fn within_vouchers(entered: Program, trial: Trial, plan: Plan, end: In
   decreases (end, month)
 
   if end == entered.first_month() {
-    households_add_up(entered, entered.searching.size)
     count = households_before(entered, entered.searching.size)
     intake_dwindles(entered, trial, 0, count, entered.first_month(), month)
   } else {
@@ -275,11 +242,7 @@ pub proof fn in_use_falls(
 
   claim freed(entered, trial, first, count, start) == 0
 
-  if count > 0 {
-    in_use_falls(entered, trial, first, count - 1, start, month)
-    unfold share(entered, trial, first + count - 1, :in_use(month))
-    unfold share(entered, trial, first + count - 1, :in_use(month - 1))
-  }
+  if count > 0 { in_use_falls(entered, trial, first, count - 1, start, month) }
 }
 
 // Payments can be multiplied out: the first one for each month, and each rise from its renewal on.
@@ -293,8 +256,5 @@ pub proof fn payments_multiply_out(told: Story, from: Int, until: Int) {
 
   decreases until - from
 
-  if from < until {
-    payments_multiply_out(told, from + 1, until)
-    cases from < told.renewal, from < told.renewal + 12
-  }
+  if from < until { payments_multiply_out(told, from + 1, until) }
 }

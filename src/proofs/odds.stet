@@ -45,7 +45,6 @@ proof fn salt_gives_luck(odds: Odds, salt: u32, household: Int, question: Questi
       == model.luck(odds.trials[k], household, question)
   } by {
     chance.luck_comes_apart(odds.trials[k].key, Household(household), question)
-    unfold model.luck(odds.trials[k], household, question)
   }
 }
 
@@ -86,7 +85,6 @@ proof fn rough_wait_step(
 
   monthly = odds.trials[lane].keeps_searching
   model.odds_only_fall(monthly, month + 1, month + count + 1)
-  prove odds.rough_searching[month + count][lane] <= rough
 }
 
 proof fn rough_wait_is_exact(
@@ -103,8 +101,6 @@ proof fn rough_wait_is_exact(
 
   monthly = odds.trials[lane].keeps_searching
   model.lasts_first_months(drawn, monthly, most)
-  prove count == 0 or drawn < model.odds_of_lasting(monthly, count)
-  prove count == most or drawn >= model.odds_of_lasting(monthly, count + 1)
 }
 
 proof fn rough_stay_is_exact(odds: Odds, drawn: Int, lane: Int, months: Int) {
@@ -119,8 +115,5 @@ proof fn rough_stay_is_exact(odds: Odds, drawn: Int, lane: Int, months: Int) {
   monthly = odds.trials[lane].stays
   stayed = min(months, 13) - 1
   model.lasts_first_months(drawn, monthly, 12)
-  prove stayed == 0 or drawn / (1 << 14) < odds.rough_staying[stayed - 1][lane]
   prove stayed == 12 or drawn / (1 << 14) > odds.rough_staying[stayed][lane]
-  prove stayed == 0 or drawn < model.odds_of_lasting(monthly, stayed)
-  prove stayed == 12 or drawn >= model.odds_of_lasting(monthly, stayed + 1)
 }

@@ -69,11 +69,7 @@ proof fn chunks_add_up(watched: [Box<Watched>], from: Int, places: [Size], count
   claim watched_places(watched, count)
     == watched_places(watched, from) + places[..min((count - from) * width, places.size)]
 
-  if count > from {
-    chunks_add_up(watched, from, places, count - 1)
-    at = count - 1 - from
-    prove watched[from + at].places == places[at * width..min((at + 1) * width, places.size)]
-  }
+  if count > from { chunks_add_up(watched, from, places, count - 1) }
 }
 
 spec fn is_near(strains: [Row<F32>], place: Int) -> Bool {
@@ -82,21 +78,10 @@ spec fn is_near(strains: [Row<F32>], place: Int) -> Bool {
 
 spec fn times_near(near: [Near], place: Int) -> Int { near.count(trial => trial.place == place) }
 
-proof fn same_count(near: [Near], places: [Size], place: Size) {
-  require places.size == near.size, every at, trial in near { places[at] == trial.place }
-  claim places.count_of(place) == times_near(near, place)
-
-  if near.size > 0 {
-    same_count(near[..near.size - 1], places[..near.size - 1], place)
-  }
-}
-
 proof fn no_suspects(strains: [Row<F32>], at: Int, lane: Int) {
   require 0 <= at < strains.size, 0 <= lane < width
   require strains.sum(row => row.count(strain => strain > 1.0)) == 0
   claim not (strains[at][lane] > 1.0)
-
-  prove strains[at].count(strain => strain > 1.0) == 0
 }
 
 // How many of the first `places` trials the plan's first `count` vouchers overspend in.
@@ -169,8 +154,6 @@ proof fn one_more_place(
   } by {
     stopping.costs_only_grow(sample.entered, sample.trial(trial.place), plan, count, point - 1)
     stopping.costs_only_grow(sample.entered, sample.trial(trial.place), plan, point, count)
-    prove stopping.is_over(sample.entered, sample.trial(trial.place), plan, count)
-      == (point <= count)
   }
 }
 
@@ -194,15 +177,6 @@ proof fn first_are_soonest(broken: [Broken], allowed: Int, count: Int) {
   require every at in allowed..broken.size { broken[at].point.count >= broken[allowed].point.count }
   claim min(broken_by(broken[..allowed + 1], count), allowed + 1)
     == min(broken_by(broken, count), allowed + 1)
-
-  prove broken_by(broken, count)
-    == broken_by(broken[..allowed + 1], count) + broken_by(broken[allowed + 1..], count)
-
-  if count >= broken[allowed].point.count {
-    prove broken_by(broken[..allowed + 1], count) == allowed + 1
-  } else {
-    prove broken_by(broken[allowed + 1..], count) == 0
-  }
 }
 
 // `places` has each trial that the plan overspends in just once, and none that isn't in the sample.
@@ -222,17 +196,6 @@ spec fn over_below(sample: Sample, places: [Size], plan: Plan, count: Int, end: 
   )
 }
 
-proof fn one_more_below(sample: Sample, places: [Size], plan: Plan, count: Int, place: Size) {
-  spec is_over = stopping.is_over(sample.entered, sample.trial(place), plan, count)
-  claim over_below(sample, places, plan, count, place + 1)
-    == over_below(sample, places, plan, count, place)
-      + if is_over { places.count_of(place) } else { 0 }
-
-  if places.size > 0 {
-    one_more_below(sample, places[..places.size - 1], plan, count, place)
-  }
-}
-
 proof fn watched_are_enough(
   sample: Sample,
   places: [Size],
@@ -249,7 +212,6 @@ proof fn watched_are_enough(
   if end > 0 {
     place = Size(end - 1)
     watched_are_enough(sample, places, plan, stopped, last, count, place)
-    one_more_below(sample, places, plan, count, place)
     stopping.is_stopped_plan(sample.entered, sample.trial(place), plan, stopped, last)
     stopping.costs_only_grow(sample.entered, sample.trial(place), plan, count, last)
   }
@@ -294,8 +256,6 @@ proof fn counts_are_true(
 
   watched_are_enough(sample, places, plan, stopped, last, count, Size(sample.count))
   prove every place in places { place < sample.count } by { count_of_positive(places, place) }
-  prove over_below(sample, places, plan, count, sample.count)
-    == over_among(sample, places, plan, count)
 }
 
 proof fn stop_is_right(
@@ -320,14 +280,12 @@ proof fn stop_is_right(
       and (last == 0 or sample.over_after(plan, last - 1, sample.count) <= allowed)
   }
 
-  stopping.whole_plan(plan)
   stopped_sample(sample, plan, plan, program.planned(plan, 12), sample.count)
   counts_are_true(broken, allowed, sample, places, plan, stopped, last, last)
   prove broken_by(broken, last) == broken.size
   over_only_grows(sample, plan, last, program.planned(plan, 12), sample.count)
   if broken.size > allowed and last > 0 {
     counts_are_true(broken, allowed, sample, places, plan, stopped, last, last - 1)
-    prove broken_by(broken, last - 1) == broken_by(broken[..allowed], last - 1)
   }
 }
 
@@ -396,7 +354,6 @@ proof fn issues_whole_plan(
     month = end - 1
     issues_whole_plan(books, lane, entered, trial, plan, month)
     if month >= entered.first_month() {
-      prove books.figure(lane, :in_use(month)) == model.before_plan(entered, trial, :in_use(month))
       stopping.in_use_at_most(entered, trial, plan, month, month)
       model.within_vouchers(entered, trial, plan, month, month)
     }
@@ -424,11 +381,7 @@ proof fn lowered_up_to(entered: Program, trial: Trial, plan: Plan, lowered: Plan
       == model.up_to(entered, trial, plan, end, figure)
   }
 
-  if end > 0 {
-    lowered_up_to(entered, trial, plan, lowered, end - 1)
-    prove model.issued(entered, trial, lowered, end - 1)
-      == model.issued(entered, trial, plan, end - 1)
-  }
+  if end > 0 { lowered_up_to(entered, trial, plan, lowered, end - 1) }
 }
 
 proof fn lowering_changes_nothing(sample: Sample, plan: Plan, lowered: Plan, places: Int) {

@@ -101,9 +101,7 @@ pub proof fn new_lease_costs(told: model.Story) {
   claim told.share(:spent) == told.cents * paid
   claim told.share(:owed) == new_leases.lease_owes(told.cents, told.increase, paid, kept)
 
-  from = max(told.first_paid, 12)
   model.payments_multiply_out(told, told.first_paid, min(told.until, 12))
-  model.payments_multiply_out(told, from, from + 12)
 }
 
 proof fn lane_is_added(
@@ -135,15 +133,8 @@ proof fn lane_is_added(
   trial = odds.trials[lane]
   told = model.searcher(entered, trial, household, group.month, group.months_left)
   prove model.story(entered, trial, household) == told
-  prove terms.waited[lane] == model.months_waited(trial, household, group.months_left)
-  prove min(stay[lane], 13) == model.months_housed(trial, household)
-  prove asked[lane % 4][lane / 4] == model.asked_today(entered.new_payment, trial, household)
   prove payments.increases[lane] == trial.increase
-  prove model.share(entered, trial, household, :spent) == told.share(:spent)
-  prove model.share(entered, trial, household, :owed) == told.share(:owed)
   new_lease_costs(told)
-  prove terms.paid[lane] == max(min(told.until, 12) - told.first_paid, 0)
-  prove terms.kept[lane] == Int(told.until > max(told.first_paid, 12))
   if terms.waited[lane] < group.months_left {
     tally.mark_is_one_bit(marks, lane, u16(terms.waited[lane] + stay[lane] + 1))
   } else {
@@ -185,38 +176,10 @@ proof fn household_is_added(
         marks[k] == 0
       }
   } by {
-    prove group.are_terms(terms, marks, stay, k, before.added < group.sizes[k])
     if before.added < group.sizes[k] {
       lane_is_added(group, before, asked, stay, terms, marks, odds, entered, k)
     }
   }
-}
-
-proof fn starts_together(
-  group: Group,
-  odds: Odds,
-  entered: Program,
-  lane: Int,
-  from: Int,
-  until: Int,
-) {
-  require 0 <= lane < width, from >= 0, group.is_in_model(odds, entered)
-  claim model.start_together(
-    entered,
-    odds.trials[lane],
-    group.first + from,
-    group.size_between(lane, from, until),
-    group.month,
-  )
-
-  prove model.search_together(
-    entered,
-    odds.trials[lane],
-    group.first,
-    group.sizes[lane],
-    group.month,
-    group.months_left,
-  )
 }
 
 proof fn block_is_tallied(
@@ -253,9 +216,6 @@ proof fn block_is_tallied(
     )
   } by {
     (had, present) = (group.size_between(k, from, done), group.size_between(k, done, done + size))
-    starts_together(group, odds, entered, k, done, done + size)
-    prove present == 0 or from + had == done
-    prove group.size_between(k, from, done + size) == had + present
     lane_books.tally_grows(
       before,
       after,
@@ -309,7 +269,6 @@ proof fn tally_is_held(
         )
     }
   } by {
-    starts_together(group, odds, entered, k, from, until)
     lane_books.tally_gives_in_use(
       lengths,
       k,
@@ -321,7 +280,6 @@ proof fn tally_is_held(
       month,
     )
     model.shares_join(entered, odds.trials[k], group.first, from, count[k])
-    cases count[k] == 0
   }
 }
 
@@ -377,29 +335,4 @@ pub spec fn Group.is_counted(
   entered: Program,
 ) -> Bool {
   every k in 0..width { @is_counted_in(k, affordable, start, odds, entered) }
-}
-
-proof fn household_is_counted(
-  group: Group,
-  had: Affordable,
-  affordable: Affordable,
-  before: Payments,
-  after: Payments,
-  start: Books,
-  odds: Odds,
-  entered: Program,
-) {
-  require had.counted == before.added, after.added == before.added + 1
-  require group.is_paid(before, odds, entered), group.is_paid(after, odds, entered)
-  require every k in 0..width {
-    after.spent_in(k) >= before.spent_in(k) and after.owed_in(k) >= before.owed_in(k)
-  }
-
-  require group.is_counted(had, start, odds, entered), affordable.counts_one_more(had, after)
-  claim group.is_counted(affordable, start, odds, entered)
-
-  prove every k in 0..width { group.is_counted_in(k, affordable, start, odds, entered) } by {
-    prove group.is_counted_in(k, had, start, odds, entered)
-    prove after.spent_in(k) >= before.spent_in(k) and after.owed_in(k) >= before.owed_in(k)
-  }
 }

@@ -27,16 +27,6 @@ proof fn blank_has_no_bits() {
   }
 }
 
-proof fn starts_at_zero(counts: [Row<u16>; digits], places: Int) {
-  require every row in counts { row == [0; width] }
-  claim every k in 0..width {
-    every month in 0..16 { binary(counts, k, month, places) == 0 }
-  }
-
-  blank_has_no_bits()
-  if places > 0 { starts_at_zero(counts, places - 1) }
-}
-
 pub proof fn same_marks(rows: [Row<u16>; block], others: [Row<u16>; block], count: Int) {
   require count <= block, every at in 0..count { rows[at] == others[at] }
   claim every k in 0..width {
@@ -62,12 +52,7 @@ proof fn blank_rows_add_nothing(
     }
   }
 
-  blank_has_no_bits()
-  if size == count {
-    same_marks(rows, padded, count)
-  } else {
-    blank_rows_add_nothing(rows, padded, count, size - 1)
-  }
+  if size == count {} else { blank_rows_add_nothing(rows, padded, count, size - 1) }
 }
 
 proof fn word_bits_add_up(a: u16, b: u16, c: u16, month: Int) {
@@ -131,55 +116,9 @@ spec fn is_carried(
   }
 }
 
-proof fn same_digits(
-  counts: [Row<u16>; digits],
-  others: [Row<u16>; digits],
-  lane: Int,
-  month: Int,
-  places: Int,
-) {
-  require places <= digits, every place in 0..places { counts[place] == others[place] }
-  claim binary(counts, lane, month, places) == binary(others, lane, month, places)
-
-  if places > 0 { same_digits(counts, others, lane, month, places - 1) }
-}
-
-proof fn carries_on(
-  start: [Row<u16>; digits],
-  given: [Row<u16>; block],
-  counts: [Row<u16>; digits],
-  carried: [Row<u16>; block],
-  next_counts: [Row<u16>; digits],
-  next_carried: [Row<u16>; block],
-  digit: Int,
-) {
-  require 0 <= digit < digits, is_carried(start, given, counts, carried, digit)
-  require every place in 0..digit { next_counts[place] == counts[place] }
-  require is_sum(
-    start[digit],
-    carried,
-    rows_at(digit),
-    next_counts[digit],
-    next_carried,
-    rows_at(digit + 1),
-  )
-  claim is_carried(start, given, next_counts, next_carried, digit + 1)
-
-  prove every k in 0..width {
-    every month in 0..16 {
-      binary(next_counts, k, month, digit + 1)
-          + marks(next_carried, k, month, rows_at(digit + 1)) * (1 << (digit + 1))
-        == binary(start, k, month, digit + 1) + marks(given, k, month, block)
-    }
-  } by {
-    same_digits(counts, next_counts, k, month, digit)
-    cases digit
-  }
-}
-
 proof fn sets_a_digit(lower: u16, digit: u16, place: Int) {
   require 0 <= place < digits, lower < 1 << place, digit <= 1
-  claim lower | (digit << place) == lower + digit * (1 << place) by { cases place }
+  claim lower | (digit << place) == lower + digit * (1 << place)
 }
 
 proof fn high_digits_are_zero(

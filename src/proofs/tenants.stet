@@ -48,41 +48,6 @@ spec fn Months.are_of(self, odds: Odds, entered: Program, first: Int, count: Int
   @add_to(Months {}, odds, entered, first, count)
 }
 
-proof fn all_months_join(entered: Program, trial: Trial, first: Int, count: Int, more: Int) {
-  require count >= 0, more >= 0
-  claim every kind: Kind {
-    all_months(entered, trial, first, count + more, kind)
-      == all_months(entered, trial, first, count, kind)
-        + all_months(entered, trial, first + count, more, kind)
-  }
-
-  if more > 0 { all_months_join(entered, trial, first, count, more - 1) }
-}
-
-proof fn months_join(
-  before: Months,
-  after: Months,
-  odds: Odds,
-  entered: Program,
-  first: Int,
-  count: Int,
-  more: Int,
-) {
-  require count >= 0, more >= 0, before.are_of(odds, entered, first, count)
-  require after.add_to(before, odds, entered, first + count, more)
-  claim after.are_of(odds, entered, first, count + more)
-
-  prove every k in 0..width {
-    every kind: Kind {
-      all_months(entered, odds.trials[k], first, count + more, kind)
-        == all_months(entered, odds.trials[k], first, count, kind)
-          + all_months(entered, odds.trials[k], first + count, more, kind)
-    }
-  } by {
-    all_months_join(entered, odds.trials[k], first, count, more)
-  }
-}
-
 // All are housed in the plan's first month, and in each later one, those that haven't left are.
 spec fn is_in_use(entered: Program, trial: Trial, first: Int, count: Int, month: Int) -> Bool {
   in_use = model.shares(entered, trial, first, count, :in_use(month))
@@ -97,20 +62,11 @@ spec fn is_in_use(entered: Program, trial: Trial, first: Int, count: Int, month:
 
 proof fn tenants_start_together(entered: Program, trial: Trial) {
   claim model.start_together(entered, trial, 0, entered.housed, entered.first_month())
-
-  prove every household in 0..entered.housed {
-    model.story(entered, trial, household) == model.tenant(entered, trial, household)
-  } by {
-    unfold model.story(entered, trial, household)
-  }
 }
 
 proof fn tenants_in_use(entered: Program, trial: Trial, first: Int, count: Int, month: Int) {
   require first >= 0, count >= 0, first + count <= entered.housed
   claim is_in_use(entered, trial, first, count, month)
-
-  tenants_start_together(entered, trial)
-  model.in_use_falls(entered, trial, first, count, entered.first_month(), month)
 }
 
 // The months that these households are paid for before `end`, added up month by month.
@@ -135,7 +91,6 @@ proof fn one_more_is_paid(entered: Program, trial: Trial, first: Int, count: Int
   if end > entered.first_month() {
     one_more_is_paid(entered, trial, first, count, end - 1)
     unfold model.share(entered, trial, first + count - 1, :in_use(end - 1))
-    unfold model.story(entered, trial, first + count - 1)
   }
 }
 
@@ -175,7 +130,6 @@ proof fn one_tenant_costs(told: model.Story) {
 
   model.payments_multiply_out(told, told.first_paid, min(told.until, 12))
   model.payments_multiply_out(told, 12, 24)
-  cases told.until > 12, told.renewal < 12
 }
 
 proof fn costs_multiply_out(entered: Program, trial: Trial, first: Int, count: Int) {
@@ -201,9 +155,7 @@ proof fn costs_multiply_out(entered: Program, trial: Trial, first: Int, count: I
     told = model.tenant(entered, trial, household)
     costs_multiply_out(entered, trial, first, count - 1)
     one_tenant_costs(told)
-    prove model.story(entered, trial, household) == told by {
-      unfold model.story(entered, trial, household)
-    }
+    prove model.story(entered, trial, household) == told
 
     prove told.cents == model.tenant(entered, trial, first).cents
     prove model.share(entered, trial, household, :spent) == told.share(:spent)

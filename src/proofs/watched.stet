@@ -55,14 +55,6 @@ spec fn Progress.is_right(self, odds: Odds, entered: Program, plan: Plan) -> Boo
   }
 }
 
-spec fn Progress.is_same(self, before: Progress, lane: Int) -> Bool {
-  require 0 <= lane < width
-
-  @points[lane] == before.points[lane]
-    and @books.spent[lane] == before.books.spent[lane]
-    and @books.owed[lane] == before.books.owed[lane]
-}
-
 // The lanes that have just overspent are waiting for these points.
 spec fn Progress.awaits(
   self,
@@ -163,12 +155,9 @@ proof fn stretch_is_issued(
   claim are_issued(batch.odds, entered, plan, issued, newcomer(month, done), size)
   claim issued + size <= program.planned(plan, 12)
 
-  stopping.planned_only_grows(plan, month + 1, 12)
   prove every k in 0..width {
     is_issued(batch.odds.trials[k], entered, plan, issued, newcomer(month, done), size)
   } by {
-    prove batch.before_plan.figure(k, :in_use(month))
-      == model.before_plan(entered, batch.odds.trials[k], :in_use(month))
     stopping.in_use_at_most(entered, batch.odds.trials[k], plan, month, month)
     lane_is_issued(batch.odds.trials[k], entered, plan, month, done, size)
   }
@@ -181,15 +170,12 @@ proof fn opening_books(batch: Batch, entered: Program, plan: Plan) {
     batch.before_plan.spent[k] == stopping.after(entered, batch.odds.trials[k], plan, 0, :spent)
       and batch.before_plan.owed[k] == stopping.after(entered, batch.odds.trials[k], plan, 0, :owed)
   } by {
-    stopping.none_planned_yet(entered, plan, entered.first_month())
     stopping.at_month_start(entered, batch.odds.trials[k], plan, entered.first_month())
     prove batch.before_plan.figure(k, :spent)
       == model.before_plan(entered, batch.odds.trials[k], :spent)
     prove batch.before_plan.figure(k, :owed)
       == model.before_plan(entered, batch.odds.trials[k], :owed)
   }
-
-  stopping.none_planned_yet(entered, plan, entered.first_month())
 }
 
 proof fn known_stretch_is_right(
@@ -217,12 +203,7 @@ proof fn known_stretch_is_right(
 
   claim after.is_right(odds, entered, plan)
 
-  prove every k in 0..width { after.has_books(k, odds, entered, plan) } by {
-    prove before.has_books(k, odds, entered, plan)
-    prove is_issued(odds.trials[k], entered, plan, before.issued, first, size)
-    prove stopping.after(entered, odds.trials[k], plan, before.issued + size, :spent)
-      == stopping.after(entered, odds.trials[k], plan, before.issued, :spent) + costs.spent[k]
-  }
+  prove every k in 0..width { after.has_books(k, odds, entered, plan) }
 }
 
 proof fn point_is_right(
@@ -264,15 +245,8 @@ proof fn point_is_right(
   claim min(now, next) < size
     and stopping.breaks_at(entered, trial, plan, issued + min(now, next) + 1)
 
-  prove stopping.after(entered, trial, plan, issued + now, :spent)
-    <= stopping.budget(entered, :spent)
-  prove stopping.after(entered, trial, plan, issued + next, :owed)
-    <= stopping.budget(entered, :owed)
-
   stopping.costs_only_grow(entered, trial, plan, issued + min(now, next), issued + now)
   stopping.costs_only_grow(entered, trial, plan, issued + min(now, next), issued + next)
-  prove min(now, next) < size
-  prove stopping.is_over(entered, trial, plan, issued + (min(now, next) + 1))
 }
 
 proof fn points_are_right(
@@ -302,21 +276,12 @@ proof fn points_are_right(
 
   claim after.awaits(points, odds, entered, plan)
 
-  prove every k in 0..width { after.has_books(k, odds, entered, plan) } by {
-    prove before.has_books(k, odds, entered, plan)
-    prove is_issued(odds.trials[k], entered, plan, before.issued, group.first, size)
-  }
-
   prove every k in 0..width {
     if after.is_newly_over(k, risk.budgets(entered)) {
       points[k].count <= after.total
         and stopping.breaks_at(entered, odds.trials[k], plan, points[k].count)
     }
   } by {
-    prove before.has_books(k, odds, entered, plan)
-      and not before.is_newly_over(k, risk.budgets(entered))
-    prove after.has_books(k, odds, entered, plan)
-      and group.is_counted_in(k, affordable, before.books, odds, entered)
     (now, next) = affordable.counts(k)
     point_is_right(group, k, odds.trials[k], entered, plan, before.issued, size, now, next)
   }
