@@ -106,7 +106,12 @@ pub Program is Json
 // Unknown fields are refused, since a misspelled optional one would silently change the advice.
 pub fn parse(source: [u8]) -> Program { json.decode_strict<Program>(source) }
 
-pub fn Program.first_month(self) -> Month { @year_starts.months_until(@plan_from) }
+pub fn Program.first_month(self) -> Month {
+  // The model counts from this too, so it needs a claim of its own.
+  claim result == 12 * (@plan_from.year - @year_starts.year) + @plan_from.month - @year_starts.month
+
+  @year_starts.months_until(@plan_from)
+}
 
 pub fn Program.next_budget(self) -> Amount { @next_year_budget else @budget }
 
