@@ -59,40 +59,59 @@ its own from between them. The advice says nothing about a year outside those ra
 
 ## How sure it is
 
-**Proved,** for every run that finishes:
-- In the trial that's shown month by month, free, searching and housed add up to the program's
-  vouchers in every month, and the months' payments add up to the total, to the cent.
-- In that trial, issuing takes no voucher that's in use, and each month a housed household stays
-  housed, for no less, unless it moves out.
-- In that trial, a new lease's payment is today's, plus a twelfth of the yearly increase for each
-  month from `plan_from` to its first payment, to the nearest cent.
-- A recommended plan has a result for each of the full number of trials, none of which the search
-  asked for, and the share of those results that are over either budget is within the limit. That's
-  checked on every run, and the proof is that no plan gets past the check. That each result is its
-  trial's true cost is only tested.
+The proofs are about a model, [src/model.stet](src/model.stet), which says what happens to each
+household and what it costs, given its luck. Read that to see what they mean.
 
-**Checked on every run:** the lanes and the month-by-month ledger agree, to the cent, on what the
-trial that's shown spends and owes.
+**Proved,** for every run that finishes:
+- **Every trial is costed right.** For any plan, the lanes and the month-by-month ledger both give
+  the model's spending, what's owed next year and each month's vouchers issued, to the cent and the
+  voucher. That covers the lanes' shortcuts: months settled from 16 bits of luck, the tally, and
+  rounding without dividing.
+- **Vouchers.** No month of any trial has more out than the program owns. In the ledger, free,
+  searching and housed add up to the program's vouchers in every month, issuing takes none that's in
+  use, and the months' payments add up to the total.
+- **Nobody loses help.** How long a household is paid for, and how much, doesn't depend on either
+  budget or on what's been spent. No payment falls.
+- **Payments.** A new lease's is today's, plus a twelfth of the yearly increase for each month from
+  `plan_from` to its first payment, to the nearest cent, with half a cent going up. Those already
+  housed start with shares that add up to `monthly_payments`.
+- **Next year** is owed twelve months, with their rises, for each household that's still housed or
+  whose search ends well later. That's never less than twelve times its latest or first payment.
+- **The check.** A plan is recommended only if it ran on the full number of fresh trials, and the
+  share of those that it overspends in is within the limit. That's checked on every run, and the
+  proof is that the count is the true one and that no plan gets past it. At most four plans are
+  checked, each on trials of its own, and none of those is a practice trial.
+- **"No plan met the limit"** is the advice only if issuing nothing failed such a check too. That
+  may be because too many trials overspent to be 99% sure, though the share was within the limit.
+- **The pace.** A recommended plan has nothing before `plan_from`, and no month over
+  `most_issued_per_month`.
+- **The search's shortcuts.** A trial that its ceiling clears doesn't overspend, and a remembered
+  cost is the true one. So a plan is stopped at the voucher, and scored with the move-ins, that
+  following every practice trial would give.
+- **No room is left.** If every trial would turn out the same, no month of the recommended plan could
+  take one more voucher, within the pace, and so house more households within both budgets.
+
+The compiler also checks that the advice and the report read no clock, file or outside randomness.
+
+**Checked on every run:** that no sum overflows, or else the program stops. And, though it's proved
+too, that the lanes and the ledger agree on the trial that's shown.
 
 **Only tested:**
-- That the lanes agree with the ledger on every other trial. That includes their first payments and
-  rises, which they work out in floats, and the months that they settle from 16 bits of luck.
-- That the search gets the answers that following every plan through every practice trial would
-  give. It passes over the trials that a ceiling on their cost clears, and remembers costs between
-  plans. The tests compare it with a plain version that does neither.
-- That searches, move-outs and rents follow what was entered, and what's owed next year. A separate
-  coin-flipping simulation gives the example's plan the same risk.
+- That the luck is fair. The model takes each trial's rates, and each household's luck and monthly
+  odds, from the same code as the lanes do. Tests check that they follow what was entered, and that
+  one rent and rates of 0% or 100% make every trial turn out the same. A separate coin-flipping
+  simulation gives the example's plan the same risk.
 - The 99% confidence, which is an exact binomial test.
-- Reading the file and printing the report.
-- The search. It tries plans that start in some month, with any part of its vouchers, go at full
-  pace and stop. Then it adds any voucher that still fits, in any month. So it isn't sure to find the
-  very best of all plans. In small programs it's compared with every plan of that kind. Beyond about
-  a hundred vouchers to issue, it tries only the likeliest, and may miss one that's slightly better.
-- That when nothing is left to chance, no month of the recommended plan could house one more
-  household within both budgets.
+- Reading the file, and printing the report with its averages and its exit code.
+- That the same file and options give the same bytes.
+- How good the plan is. The search tries plans that start in some month, with any part of its
+  vouchers, go at full pace and stop. Then it adds any voucher that still fits, in any month. So it
+  isn't sure to find the very best of all plans. In small programs it's compared with every plan of
+  that kind. Beyond about a hundred vouchers to issue, it tries only the likeliest, and may miss one
+  that's slightly better. Which budget stopped a plan, which steers that choice, is only tested too.
 
-On four cores with AVX-512, the example takes under a tenth of a second. The 11,000 vouchers of
-[examples/city.json](examples/city.json) take about a quarter of a second and 11 MB, or twice as
+On four cores with AVX-512, the example takes about a tenth of a second. The 11,000 vouchers of
+[examples/city.json](examples/city.json) take about a quarter of a second and 12 MB, or twice as
 long with AVX2. A program that may run out of vouchers, or a much higher `--limit`, can take five to
 fifteen times as long. Time grows with vouchers and trials, so use fewer trials for a much larger
 program. A million trials need about 100 MB, or up to 300 MB if vouchers may run out.
