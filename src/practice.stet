@@ -316,8 +316,17 @@ fn Practice.watch_suspects(edit self, plan: Plan, most: Size) -> Bool {
   mark_watched(edit @screened, chosen, proof_only(sample))
   spec before = @watched
   @watched.append(batches)
+
+  // The earlier batches keep their places, and the new ones have just those that were chosen.
+  proof same_places(before, @watched, before.size)
   proof chunks_add_up(@watched, before.size, chosen, @watched.size)
   prove watched_places(@watched, @watched.size) == places + chosen
+
+  // So each is in one batch, as it was in none before.
+  prove every place: Size {
+    (places + chosen).count_of(place) == places.count_of(place) + chosen.count_of(place)
+  }
+
   true
 }
 

@@ -206,6 +206,18 @@ proof fn first_outlook(vouchers: [Voucher], entered: Program, trial: Trial, figu
     last = vouchers.size - 1
     first_outlook(vouchers[..last], entered, trial, figure)
     prove is_start(vouchers[last], entered, trial, last)
+
+    // Nobody's payments begin before the plan does, so a whole story is still ahead.
+    prove model.story(entered, trial, last).first_paid >= entered.first_month()
+        or last >= 1 << 20 by {
+      unfold model.story(entered, trial, last)
+    }
+
+    // That's the household's share.
+    prove ahead(vouchers[last], entered, trial, entered.first_month(), figure)
+        == if last < count { model.share(entered, trial, last, figure) } else { 0 } by {
+      unfold model.share(entered, trial, last, figure)
+    }
   }
 }
 

@@ -155,7 +155,11 @@ proof fn costs_multiply_out(entered: Program, trial: Trial, first: Int, count: I
     told = model.tenant(entered, trial, household)
     costs_multiply_out(entered, trial, first, count - 1)
     one_tenant_costs(told)
-    prove model.story(entered, trial, household) == told
+
+    // The last household is a tenant who pays the same as the first.
+    prove model.story(entered, trial, household) == told by {
+      unfold model.story(entered, trial, household)
+    }
 
     prove told.cents == model.tenant(entered, trial, first).cents
     prove model.share(entered, trial, household, :spent) == told.share(:spent)
