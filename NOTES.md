@@ -8,14 +8,16 @@
 4. A plan must be affordable this year and next. A trial also counts as overspent if next year's
    budget couldn't pay twelve months for everyone it leaves housed, even if none of them moves out.
    Later years aren't looked at.
-5. A plan is recommended only if it met the overspending limit on fresh trials, which played no
-   part in choosing it. Otherwise the report says that none did.
+5. A plan is recommended only if it met the overspending limit, with 99% confidence, on fresh trials
+   that played no part in choosing it. Otherwise the report says that none did.
 6. The same file and options always give the same report.
 7. A lease whose first payment is n months after `plan_from` costs today's payment, plus today's
    payment times the yearly increase times n/12. That's rounded once, to the nearest cent, with half
    a cent going up.
 8. When nothing is left to chance, no month of the recommended plan could take one more voucher,
    within what staff can issue, and so house one more household within both budgets.
+9. Being within the limit isn't enough, even for issuing nothing. If that's within the limit on its
+   fresh trials, but too near it to be 99% sure, the report says that no plan met it.
 
 ## Other rules
 - Vouchers are issued on the first of a month. Payments start the month after an apartment is found,

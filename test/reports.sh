@@ -1,0 +1,22 @@
+#!/bin/sh
+# The owner has checked the reports in reports/, so they have to stay the same to the byte.
+set -eu
+
+reports=$(dirname "$0")/reports
+
+expect_report() {
+  name=$1
+  expected_code=$2
+  shift 2
+  code=0
+  "$PROGRAM" "$reports/$name.json" "$@" > report || code=$?
+  diff "$reports/$name.txt" report
+  [ "$code" = "$expected_code" ] || { echo "$name: the exit code was $code"; exit 1; }
+}
+
+expect_report budget_5540000 0
+expect_report budget_5544000 0
+expect_report from_july 0 --seed 2
+expect_report too_near_the_limit 1
+expect_report this_year_is_tight 0 --trials 1000
+expect_report next_year_is_tight 0 --trials 1000
