@@ -93,3 +93,18 @@ test "when nothing is left to chance, no month could house one more household" (
     expect not (housed_within_budgets(entered, more) is some(count) and count > housed)
   }
 }
+
+fn recommended(entered: Program, settings: Settings) -> Check {
+  :recommended(check) = advise(entered, settings) else panic("no plan met the limit")
+  check
+}
+
+// Only 2 of these trials may overspend, so about half of all first plans fail. One that passes
+// issues about 75 vouchers with the lower budget, and 90 with the higher.
+test "a plan that fails isn't halved or given up when the trials are few for the limit" {
+  set_time_limit(120s)
+  (budget, least) = each((5_650_000, 40), (6_000_000, 70))
+  entered = Program { ..samples.riverside(), budget: samples.amount(budget * 100) }
+  settings = Settings { ..quick, limit: 1, seed: u64(each(1..=20)) }
+  expect recommended(entered, settings).plan.sum() >= least
+}

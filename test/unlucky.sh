@@ -1,0 +1,25 @@
+#!/bin/sh
+# With each of these seeds, the practice trials give a misleading picture of the risk. That should
+# cost only a few vouchers.
+set -eu
+
+examples=$(dirname "$0")/../examples
+
+# Takes the fewest move-ins to accept, an example, a sed script that changes it, and a seed.
+expect_housed() {
+  sed "$3" "$examples/$2.json" > program.json
+  "$PROGRAM" program.json --seed "$4" > report
+  housed=$(sed -n 's/^On average, \(.*\) households.*/\1/p' report | tr -d ,)
+  if ! awk "BEGIN { exit !(${housed:-0} >= $1) }"; then
+    echo "$2 with '$3' and seed $4 houses ${housed:-0}, and not at least $1"
+    exit 1
+  fi
+}
+
+# The first plan fails its check. Each is held to 95% of what the median seed houses.
+from_july='/plan_from/s/01/07/; /spent_so_far/s/0.00/2730000/; s/6000000/5520000/'
+expect_housed 52 riverside s/6000000/5542000/ 1
+expect_housed 38.9 riverside "$from_july" 1
+expect_housed 1180 city s/128000000/121000000/ 28
+expect_housed 68 riverside '' 47
+expect_housed 1295 city '' 17
