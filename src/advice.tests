@@ -108,3 +108,53 @@ test "a plan that fails isn't halved or given up when the trials are few for the
   settings = Settings { ..quick, limit: 1, seed: u64(each(1..=20)) }
   expect recommended(entered, settings).plan.sum() >= least
 }
+
+type Tight = this_year | next_year | both_years
+
+// Sets the tight budgets so that a plan overspends in about `over` of 10,000 trials.
+fn with_risk(entered: Program, plan: Plan, tight: Tight, over: Int) -> Program {
+  endings = fresh.run(entered, 0, 0, 10_000, plan).endings
+  rank = endings.size - 1 - if tight is :both_years { over / 2 } else { over }
+  spent = samples.amount(endings.map(ending => ending.cost.spent).sorted()[rank])
+  owed = samples.amount(endings.map(ending => ending.cost.owed).sorted()[rank])
+  Program {
+    ..entered,
+    budget: if tight is :next_year { 1_000_000_000 } else { spent },
+    next_year_budget: if tight is :this_year { 1_000_000_000 } else { owed },
+  }
+}
+
+type SlowPace = Int where 1 <= it <= 6
+
+// It leaves plenty to chance, has vouchers to spare, and is small enough for the search to try
+// every start.
+fn chancy(sketch: Sketch, pace: SlowPace) -> Program {
+  Program {
+    ..sketch.program(),
+    vouchers: 200,
+    most_issued_per_month: pace,
+    new_payment: samples.riverside().new_payment,
+    percent_who_find: samples.riverside().percent_who_find,
+  }
+}
+
+// About one seed in twenty has its first plan fail, so each program gets a few.
+test "whatever the luck, the advice issues as many as a plan that's well within the limit" (
+  sketch: Sketch,
+  pace: SlowPace,
+  skipped: (Few, Few),
+  tight: Tight,
+  first_seed: u32,
+) {
+  set_time_limit(120s)
+  var safe: Plan = [0; 12]
+  for month in min(sketch.first_month + skipped.0, 10)..12 - skipped.1 / 2 {
+    if month >= sketch.first_month { safe[month] = pace }
+  }
+
+  entered = with_risk(chancy(sketch, pace), safe, tight, 100)
+  for later in 0..3 {
+    settings = Settings { limit: 5, trials: 8000, seed: u64(first_seed) + u64(later) }
+    expect recommended(entered, settings).plan.sum() >= safe.sum()
+  }
+}
