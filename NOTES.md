@@ -32,7 +32,9 @@
 - "The most people" is the expected number of households that move in with the plan's vouchers, even
   if the search ends next year. So a plan may wait some months, if that houses more in all.
 - Of two plans that house as many, the one that issues sooner wins.
-- The search uses a quarter as many trials as `--trials`. If its plan fails on fresh trials, up to two
-  smaller ones are tried, and then issuing nothing, each on new trials.
+- The search uses a quarter as many trials as `--trials`. If its plan fails on fresh trials, it
+  searches up to twice more, for a little less risk and in any months. Issuing nothing is tried last.
+  Each plan is checked on new trials.
+- If the trials are too few to aim for less risk, the next search holds back some of each budget.
 - A limit that's too low for the number of trials to show is refused.
 - A file with an unknown field is refused, and so is one with households housed but nothing paid.

@@ -1,10 +1,10 @@
 // Decides what to recommend. Plans are chosen on practice trials, and then each has to pass on a
 // run of trials that nothing has seen before.
 import ./chance
-import ./fresh { Run }
+import ./fresh { Ending, Run }
 import ./model
 import ./practice as practice_trials { Practice }
-import ./program { Plan, Program }
+import ./program { Amount, Plan, Program, Usd }
 import ./risk { Limit }
 import ./search
 
@@ -21,6 +21,16 @@ pub data TooFewTrials {}
 // most 1%.
 const doubt_per_check = 0.01 / 4.0
 
+// Each search aims so far below what the fresh trials allow that the practice trials only mislead
+// it with this `doubt`. So the first plan usually passes, and the second gives up only a little.
+// If a budget has to be lowered, the margin is a share of the gap between the middle trial's cost
+// and the cost that 95% are within.
+table Attempt | doubt: F64    | margin_percent: Int {
+  first       | 0.05          | 0
+  second      | 0.0005        | 20
+  third       | 0.000_000_001 | 40
+}
+
 // How one plan did on its fresh trials.
 pub data Check { plan: Plan, first_trial: Size, run: Run, overspent: Size, allowed: Size }
 
@@ -34,6 +44,11 @@ fn Settings.practice_count(self) -> Size { @trials / 4 }
 // met.
 fn Settings.allowance(self) -> Size? {
   risk.allowance(@trials, F64(@limit.units) / 10_000.0, doubt_per_check)
+}
+
+// The most practice trials that a search's plan may overspend in.
+fn Settings.aim(self, allowed: Size, attempt: Attempt) -> Size {
+  risk.allowance(@practice_count(), F64(allowed) / F64(@trials), attempt.doubt) else 0
 }
 
 // It can't read a clock or the machine's random numbers, so its answer depends only on what it's
@@ -55,6 +70,9 @@ pub fn advise(entered: Program, settings: Settings) -> Advice uses nothing {
   // `doubt_per_check` counts on there being no more checks than this.
   claim fresh.run.calls.size <= 4
 
+  // The search never sees a fresh trial.
+  claim before Practice.new(_, _, first, count) { first + count <= settings.practice_count() }
+
   // No trial is used twice, whether for practice or for another plan's check.
   claim before fresh.run(_, _, first, _, _) {
     first >= settings.practice_count()
@@ -71,18 +89,22 @@ pub fn advise(entered: Program, settings: Settings) -> Advice uses nothing {
   }
 
   allowed = settings.allowance() else fail TooFewTrials {}
-  plans = proposals(entered, settings, allowed)
-  proof if plans.size > 0 {
-    overspends_in_all_or_none(
-      entered,
-      settings.seed,
-      settings.practice_count(),
-      settings.trials,
-      plans[0],
-    )
-  }
+  best = first_plan(entered, settings, settings.aim(allowed, :first))
+  proof overspends_in_all_or_none(
+    entered,
+    settings.seed,
+    settings.practice_count(),
+    settings.trials,
+    best,
+  )
 
-  first_passing(entered, settings, plans, allowed)
+  first = checked(entered, settings, best, settings.practice_count(), allowed)
+  if first.passes(settings) or best == [0; 12] { return first.verdict(settings) }
+  if retried(entered, settings, first) is some(check) { return :recommended(check) }
+
+  // Issuing nothing is the last resort.
+  checked(entered, settings, [0; 12], settings.practice_count() + 3 * settings.trials, allowed)
+    .verdict(settings)
 }
 
 // Whatever the plan, every trial overspends if the first does, and expects as many to move in.
@@ -123,63 +145,69 @@ spec fn meets_limit(check: Check, settings: Settings) -> Bool {
     and check.overspent * 10_000 <= settings.limit.units * settings.trials
 }
 
-// Returns up to three plans, each more cautious than the last.
-fn proposals(entered: Program, settings: Settings, allowed: Size) -> List<Plan> {
-  claim result.size <= 3
-  claim every plan in result { entered.can_issue(plan) }
-  claim result.first() != [0; 12]
-
-  claim if leaves_nothing_to_chance(entered, settings.seed) {
-    is_certain_best(entered, settings.seed, result.first() else [0; 12])
-  }
-
-  // The search never sees a fresh trial.
-  claim before Practice.new(_, _, first, count) { first + count <= settings.practice_count() }
-
-  var practice = Practice(entered, settings.seed, 0, settings.practice_count())
-
-  // Aim far enough below what the fresh trials allow that the first plan usually passes.
-  aim = risk.allowance(practice.count, F64(allowed) / F64(settings.trials), 0.05) else 0
-  best = search.best_plan(edit practice, aim)
-  proof best_is_certain(practice.sample(), aim, best)
-  if best == [0; 12] { return [] }
-  (safer, _) = practice.stopping(aim / 2, best)
-  var plans: List<Plan> = [best]
-  for plan in [safer, program.stopped_after(safer, safer.sum() / 2)] {
-    if plan.sum() > 0 { plans.push_unique(plan) }
-  }
-
-  plans
+// They're drawn again for each search, so that they take no memory during a check.
+fn Settings.practice(self, entered: Program) -> Practice {
+  Practice(entered, @seed, 0, @practice_count())
 }
 
-// Issuing nothing is the last resort.
-fn first_passing(entered: Program, settings: Settings, plans: [Plan], allowed: Size) -> Advice {
-  proved require plans.size <= 3
-  claim fresh.run.calls.size <= plans.size + 1
-
-  // A first plan that overspends in no trial is the one that's recommended.
-  claim if allowed == settings.allowance() and result is :recommended(check) {
-    best: Plan = plans.first() else [0; 12]
-    check.plan == best
-      or (plans.size > 0
-        and model.overspent(
-          entered,
-          settings.seed,
-          settings.practice_count(),
-          settings.trials,
-          best,
-        ) > 0)
+fn first_plan(entered: Program, settings: Settings, aim: Size) -> Plan {
+  claim entered.can_issue(result)
+  claim if leaves_nothing_to_chance(entered, settings.seed) {
+    is_certain_best(entered, settings.seed, result)
   }
 
-  var first_trial = settings.practice_count()
-  for plan in plans {
-    check = checked(entered, settings, plan, first_trial, allowed)
-    if check.passes(settings) { return :recommended(check) }
-    first_trial += settings.trials
+  var practice = settings.practice(entered)
+  best = search.best_plan(edit practice, aim)
+  proof best_is_certain(practice.sample(), aim, best)
+  best
+}
+
+// Aiming below what issuing nothing does would leave out even the vouchers that add no risk.
+fn later_plan(entered: Program, settings: Settings, aim: Size) -> Plan {
+  var practice = settings.practice(entered)
+  reachable = max(aim, practice.unavoidable())
+  if reachable == practice.count { [0; 12] } else { search.best_plan(edit practice, reachable) }
+}
+
+// Returns the first of the more cautious plans to pass, each on the trials after the last one's.
+//
+// Each comes from a whole new search. Cutting the failed plan short would lose its last vouchers,
+// which cost the least this year, so it could lose most of them and be hardly any safer.
+fn retried(entered: Program, settings: Settings, first: Check) -> Check? {
+  var last = first, cautious = entered
+  for at in 1..Attempt.all.size {
+    attempt = Attempt.all[at]
+
+    // A search can't aim below no trials at all, so then it's given less money instead.
+    if settings.aim(first.allowed, Attempt.all[at - 1]) == 0 {
+      last.hold_back(edit cautious, entered, attempt)
+    }
+
+    plan = later_plan(cautious, settings, settings.aim(first.allowed, attempt))
+    if plan == [0; 12] { return none }
+    last = checked(entered, settings, plan, last.first_trial + settings.trials, first.allowed)
+    if last.passes(settings) { return last }
   }
 
-  check = checked(entered, settings, [0; 12], first_trial, allowed)
-  if check.passes(settings) { :recommended(check) } else { :none_met(check) }
+  none
+}
+
+// Lowers the budgets that the search is given, after this check has failed.
+fn Check.hold_back(self, edit cautious: Program, entered: Program, attempt: Attempt) {
+  spent = @run.endings.map(ending => ending.cost.spent).sorted()
+  owed = @run.endings.map(ending => ending.cost.owed).sorted()
+  cautious.next_year_budget = @lowered(cautious.next_budget(), entered.next_budget(), owed, attempt)
+  cautious.budget = @lowered(cautious.budget, entered.budget, spent, attempt)
+}
+
+// Takes from `given` what the real budget lacked for only half the allowed trials to be over it,
+// and a margin. Even a budget that lacked nothing needs that, as the next plan may lean on it more.
+// The middle trial's cost is always left, so that one costly trial can't take it all.
+fn Check.lowered(self, given: Amount, budget: Amount, costs: [Int], attempt: Attempt) -> Amount {
+  (middle, high) = (costs[costs.size / 2], costs[costs.size * 95 / 100])
+  lacked = max(costs[costs.size - 1 - @allowed / 2] - budget.units, 0)
+  margin = (high - middle) * attempt.margin_percent / 100
+  Amount(Usd.units(min(max(given.units - lacked - margin, middle), given.units)))
 }
 
 fn checked(
@@ -204,4 +232,8 @@ fn checked(
 // The allowance is the stricter test, but it comes from floats. The second is exact.
 fn Check.passes(self, settings: Settings) -> Bool {
   @overspent <= @allowed and @overspent * 10_000 <= settings.limit.units * settings.trials
+}
+
+fn Check.verdict(take self, settings: Settings) -> Advice {
+  if @passes(settings) { :recommended(self) } else { :none_met(self) }
 }

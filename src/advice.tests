@@ -6,20 +6,31 @@ const quick = Settings { limit: 5, trials: 1000, seed: 1 }
 fn in_january(count: program.Count) -> Plan { [count, 0, 0, 0, 0, 0, 0, 0, 0, 0, 0, 0] }
 
 test "a plan that fails on fresh trials gives way to the next, on other fresh trials" {
-  entered = Program { ..clockwork(), budget: 60_000 }
-  :recommended(check) =
-    first_passing(entered, quick, [in_january(6), in_january(5)], 31) else panic("five fit")
+  entered = Program { ..clockwork(), budget: 60_000, next_year_budget: 60_000 }
+  failed = checked(entered, quick, in_january(6), 250, 31)
+  check = retried(entered, quick, failed) else panic("five fit")
   expect (check.plan, check.first_trial, check.overspent) == (in_january(5), 1250, 0)
-
-  :recommended(last) = first_passing(entered, quick, [in_january(6)], 31) else panic("none fit")
-  expect last.plan == [0; 12]
 }
 
+// None of these trials may overspend.
+const strictest = Settings { ..quick, limit: 0.6 }
+
 test "when three plans fail, issuing nothing gets a fourth run of trials, and may fail too" {
-  entered = Program { ..clockwork(), budget: 11_999.99, housed: 1, monthly_payments: 1000 }
-  plans = [in_january(3), in_january(2), in_january(1)]
-  :none_met(check) = first_passing(entered, quick, plans, 31) else panic("a cent is missing")
-  expect (check.plan, check.first_trial, check.overspent) == ([0; 12], 3250, 1000)
+  :recommended(passed) =
+    advise(samples.riverside(), Settings { ..strictest, seed: 97 }) else panic("nothing is safe")
+  expect (passed.plan, passed.first_trial, passed.overspent) == ([0; 12], 3250, 0)
+
+  entered = Program { ..samples.riverside(), budget: 5_520_000 }
+  :none_met(failed) = advise(entered, Settings { ..strictest, seed: 3 }) else panic("it's risky")
+  expect (failed.plan, failed.first_trial) == ([0; 12], 3250)
+}
+
+test "a budget is lowered by what it lacked and a margin, but not below the middle trial's cost" {
+  check = checked(clockwork(), quick, [0; 12], 250, 4)
+  costs = List.filled_by(1000, at => at * 100)
+  expect check.lowered(900, 990, costs, :second) == 900 - 7 - 90
+  expect check.lowered(2000, 2000, costs, :third) == 2000 - 180
+  expect check.lowered(600, 990, costs, :third) == 500
 }
 
 test "none meets the limit if those already housed cost a cent too much, this year or next" {
@@ -99,14 +110,19 @@ fn recommended(entered: Program, settings: Settings) -> Check {
   check
 }
 
-// Only 2 of these trials may overspend, so about half of all first plans fail. One that passes
-// issues about 75 vouchers with the lower budget, and 90 with the higher.
+// Only one of these trials may overspend, so most first plans fail. One that passes issues about 80
+// vouchers with the lower budget, and 90 with the higher. A third plan may issue far fewer.
 test "a plan that fails isn't halved or given up when the trials are few for the limit" {
   set_time_limit(120s)
-  (budget, least) = each((5_650_000, 40), (6_000_000, 70))
+  (budget, least, average) = each((5_650_000, 25, 60), (6_000_000, 55, 70))
   entered = Program { ..samples.riverside(), budget: samples.amount(budget * 100) }
-  settings = Settings { ..quick, limit: 1, seed: u64(each(1..=20)) }
-  expect recommended(entered, settings).plan.sum() >= least
+  totals = List.filled_by(
+    20,
+    at => recommended(entered, Settings { ..quick, limit: 1, seed: u64(at + 1) }).plan.sum(),
+  )
+
+  expect totals.all(total => total >= least)
+  expect totals.sum() >= average * totals.size
 }
 
 type Tight = this_year | next_year | both_years

@@ -11,6 +11,7 @@ import ./lanes { Batch, BreakingPoint }
 import ./model
 import ./odds { Odds, Row, width }
 import ./program { Plan, Program }
+import ./risk
 import ./stopping
 import ./watched as watched_trials { Watched }
 
@@ -105,6 +106,17 @@ pub fn Practice.new(entered: Program, seed: u64, first: Size, count: Size) -> Pr
 }
 
 fn Screened.total_finds(self) -> Int { @trials[..@size].sum(trial => Int(trial.finds)) }
+
+// How many of the trials overspend even if nothing is issued.
+pub fn Practice.unavoidable(self) -> Size {
+  budgets = risk.budgets(@entered)
+  var total = 0
+  for batch in @screened {
+    for k in 0..batch.size { total += Int(batch.before_plan.cost(k).is_over(budgets)) }
+  }
+
+  total
+}
 
 // Stops a plan as late as it can while overspending in at most `allowed` of the trials. Also says
 // why it stops, which is the budget that more of the overspent trials would be over.

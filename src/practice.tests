@@ -39,6 +39,8 @@ fn expect_same_as_plain(entered: Program, count: Size, asked: [(Size, Plan)]) ->
   var practice = Practice(entered, 3, 7, count)
   trials = Trials(entered, 3, 7, count)
   expect practice.voucher_move_ins == trials.run([0; 12]).sum(outcome => Int(outcome.finds))
+  expect practice.unavoidable()
+    == trials.run([0; 12]).count(outcome => outcome.cost.is_over(risk.budgets(entered)))
   for (allowed, plan) in asked {
     expect practice.stopping(allowed, plan) == trials.stopping(allowed, plan)
     expect practice.scored(plan) == trials.scored(plan)
