@@ -23,3 +23,7 @@ expect_housed 38.9 riverside "$from_july" 1
 expect_housed 1180 city s/128000000/121000000/ 28
 expect_housed 68 riverside '' 47
 expect_housed 1295 city '' 17
+
+# Issuing nothing is within the limit, but looks too risky on the practice trials. December's twenty
+# vouchers cost nothing this year, and house 13.
+expect_housed 12.9 riverside s/6000000/5478000/ 2
