@@ -174,3 +174,16 @@ test "whatever the luck, the advice issues as many as a plan that's well within 
     expect recommended(entered, settings).plan.sum() >= safe.sum()
   }
 }
+
+// The risk is just within the limit, so the practice trials often make it look too high.
+test "whatever the luck, vouchers that add no risk are issued if any plan is recommended" (
+  sketch: Sketch,
+  pace: SlowPace,
+  seed: u64,
+) {
+  set_time_limit(120s)
+  entered = with_risk(chancy(sketch, pace), [0; 12], :this_year, 330)
+  if advise(entered, Settings { limit: 5, trials: 8000, seed }) is :recommended(check) {
+    expect check.plan[11] == pace
+  }
+}
