@@ -1,7 +1,7 @@
 // Decides what to recommend. Plans are chosen on practice trials, and then each has to pass on a
 // run of trials that nothing has seen before.
 import ./chance
-import ./fresh { Ending, Run }
+import ./fresh { Run }
 import ./model
 import ./practice as practice_trials { Practice }
 import ./program { Amount, Plan, Program, Usd }
@@ -90,6 +90,7 @@ pub fn advise(entered: Program, settings: Settings) -> Advice uses nothing {
 
   allowed = settings.allowance() else fail TooFewTrials {}
   best = first_plan(entered, settings, settings.aim(allowed, :first))
+    else return near_the_limit(entered, settings, allowed)
   proof overspends_in_all_or_none(
     entered,
     settings.seed,
@@ -100,7 +101,7 @@ pub fn advise(entered: Program, settings: Settings) -> Advice uses nothing {
 
   first = checked(entered, settings, best, settings.practice_count(), allowed)
   if first.passes(settings) or best == [0; 12] { return first.verdict(settings) }
-  if retried(entered, settings, first) is some(check) { return :recommended(check) }
+  if first_passing(entered, settings, first, :second) is some(check) { return :recommended(check) }
 
   // Issuing nothing is the last resort.
   checked(entered, settings, [0; 12], settings.practice_count() + 3 * settings.trials, allowed)
@@ -150,16 +151,26 @@ fn Settings.practice(self, entered: Program) -> Practice {
   Practice(entered, @seed, 0, @practice_count())
 }
 
-fn first_plan(entered: Program, settings: Settings, aim: Size) -> Plan {
-  claim entered.can_issue(result)
-  claim if leaves_nothing_to_chance(entered, settings.seed) {
-    is_certain_best(entered, settings.seed, result)
+// It's none if even issuing nothing is over the aim.
+fn first_plan(entered: Program, settings: Settings, aim: Size) -> Plan? {
+  claim if result is some(plan) { entered.can_issue(plan) }
+  claim if leaves_nothing_to_chance(entered, settings.seed) and result is some(plan) {
+    is_certain_best(entered, settings.seed, plan)
   }
 
   var practice = settings.practice(entered)
+  if practice.unavoidable() > aim { return none }
   best = search.best_plan(edit practice, aim)
   proof best_is_certain(practice.sample(), aim, best)
   best
+}
+
+// Issuing nothing looks too risky on the practice trials, so it's checked first. If it passes after
+// all, there may be room for vouchers that add no risk, such as the last month's.
+fn near_the_limit(entered: Program, settings: Settings, allowed: Size) -> Advice {
+  nothing = checked(entered, settings, [0; 12], settings.practice_count(), allowed)
+  if not nothing.passes(settings) { return :none_met(nothing) }
+  :recommended(first_passing(entered, settings, nothing, :first) else nothing)
 }
 
 // Aiming below what issuing nothing does would leave out even the vouchers that add no risk.
@@ -169,23 +180,24 @@ fn later_plan(entered: Program, settings: Settings, aim: Size) -> Plan {
   if reachable == practice.count { [0; 12] } else { search.best_plan(edit practice, reachable) }
 }
 
-// Returns the first of the more cautious plans to pass, each on the trials after the last one's.
+// Makes each attempt in turn, starting with `from`, until a plan passes. Each is checked on the
+// trials after the last check's.
 //
-// Each comes from a whole new search. Cutting the failed plan short would lose its last vouchers,
-// which cost the least this year, so it could lose most of them and be hardly any safer.
-fn retried(entered: Program, settings: Settings, first: Check) -> Check? {
-  var last = first, cautious = entered
-  for at in 1..Attempt.all.size {
+// Each plan comes from a whole new search. Cutting a failed plan short would lose its last
+// vouchers, which cost the least this year, so it could lose most of them and be hardly any safer.
+fn first_passing(entered: Program, settings: Settings, earlier: Check, from: Attempt) -> Check? {
+  var last = earlier, cautious = entered
+  for at in Int(from)..Attempt.all.size {
     attempt = Attempt.all[at]
 
     // A search can't aim below no trials at all, so then it's given less money instead.
-    if settings.aim(first.allowed, Attempt.all[at - 1]) == 0 {
+    if at > 0 and settings.aim(last.allowed, Attempt.all[at - 1]) == 0 {
       last.hold_back(edit cautious, entered, attempt)
     }
 
-    plan = later_plan(cautious, settings, settings.aim(first.allowed, attempt))
+    plan = later_plan(cautious, settings, settings.aim(last.allowed, attempt))
     if plan == [0; 12] { return none }
-    last = checked(entered, settings, plan, last.first_trial + settings.trials, first.allowed)
+    last = checked(entered, settings, plan, last.first_trial + settings.trials, last.allowed)
     if last.passes(settings) { return last }
   }
 

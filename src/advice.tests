@@ -8,7 +8,7 @@ fn in_january(count: program.Count) -> Plan { [count, 0, 0, 0, 0, 0, 0, 0, 0, 0,
 test "a plan that fails on fresh trials gives way to the next, on other fresh trials" {
   entered = Program { ..clockwork(), budget: 60_000, next_year_budget: 60_000 }
   failed = checked(entered, quick, in_january(6), 250, 31)
-  check = retried(entered, quick, failed) else panic("five fit")
+  check = first_passing(entered, quick, failed, :second) else panic("five fit")
   expect (check.plan, check.first_trial, check.overspent) == (in_january(5), 1250, 0)
 }
 
@@ -47,6 +47,12 @@ test "none meets the limit if those already housed cost a cent too much, this ye
     is :none_met(Check { overspent: 1000, .. })
   expect advise(Program { ..full, next_year_budget: 23_999.99 }, quick)
     is :none_met(Check { overspent: 1000, .. })
+}
+
+test "none meets the limit if issuing nothing is within it, but too near it to be sure" {
+  entered = Program { ..samples.riverside(), budget: 5_478_000 }
+  :none_met(check) = advise(entered, quick) else panic("about 44 overspend, and only 31 may")
+  expect check.plan == [0; 12] and 31 < check.overspent < 50
 }
 
 test "a limit that the trials are too few to show is refused" {
