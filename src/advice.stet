@@ -3,7 +3,7 @@
 import ./chance
 import ./fresh { Run }
 import ./model
-import ./practice as practice_trials { Practice }
+import ./practice as practice_trials { Practice, Sample }
 import ./program { Amount, Plan, Program, Usd }
 import ./risk { Limit }
 import ./search
@@ -56,6 +56,8 @@ fn Settings.aim(self, allowed: Size, attempt: Attempt) -> Size {
 pub fn advise(entered: Program, settings: Settings) -> Advice uses nothing {
   claim fails == (settings.allowance() is none)
   claim if succeeds and result is :recommended(check) { entered.can_issue(check.plan) }
+
+  // Rules 5 and 9: a share within the limit isn't enough, even for issuing nothing.
   claim if succeeds and result is :recommended(check) {
     is_fresh_check(check, entered, settings) and meets_limit(check, settings)
   }
@@ -86,6 +88,16 @@ pub fn advise(entered: Program, settings: Settings) -> Advice uses nothing {
     every month in 0..12 {
       not has_room(entered, model.numbered(entered, settings.seed, 0), check.plan, month)
     }
+  }
+
+  // A plan that replaces a failed one is no stub. The exceptions are issuing nothing, and trials
+  // so few for the limit that money may have been held back.
+  claim if succeeds
+      and result is :recommended(check)
+      and check.plan != [0; 12]
+      and settings.aim(check.allowed, :first) > 0
+      and settings.aim(check.allowed, :second) > 0 {
+    leaves_none_out(entered, settings, check.plan)
   }
 
   allowed = settings.allowance() else fail TooFewTrials {}
@@ -128,6 +140,14 @@ spec fn has_room(entered: Program, trial: chance.Trial, plan: Plan, month: progr
     and model.move_ins(entered, trial, more) > model.move_ins(entered, trial, plan)
 }
 
+// In no month could one more voucher house more, and overspend in no more of the practice trials.
+spec fn leaves_none_out(entered: Program, settings: Settings, plan: Plan) -> Bool {
+  sample = Sample { entered, seed: settings.seed, first: 0, count: settings.practice_count() }
+  every month in 0..12 {
+    search.is_full(sample, sample.overspent(plan), plan, month, 1)
+  }
+}
+
 // The check counts the trials that its plan truly overspends in, of the full number, and none of
 // them is a practice trial.
 spec fn is_fresh_check(check: Check, entered: Program, settings: Settings) -> Bool {
@@ -154,11 +174,16 @@ fn Settings.practice(self, entered: Program) -> Practice {
 // It's none if even issuing nothing is over the aim.
 fn first_plan(entered: Program, settings: Settings, aim: Size) -> Plan? {
   claim if result is some(plan) { entered.can_issue(plan) }
-  claim if leaves_nothing_to_chance(entered, settings.seed) and result is some(plan) {
-    is_certain_best(entered, settings.seed, plan)
+  claim if result is some(plan) and plan != [0; 12] { leaves_none_out(entered, settings, plan) }
+  claim if leaves_nothing_to_chance(entered, settings.seed) {
+    match result {
+      some(plan) => is_certain_best(entered, settings.seed, plan)
+      none => model.overspends(entered, model.numbered(entered, settings.seed, 0), [0; 12])
+    }
   }
 
   var practice = settings.practice(entered)
+  proof overspends_in_all_or_none(entered, settings.seed, 0, practice.count, [0; 12])
   if practice.unavoidable() > aim { return none }
   best = search.best_plan(edit practice, aim)
   proof best_is_certain(practice.sample(), aim, best)
@@ -169,12 +194,22 @@ fn first_plan(entered: Program, settings: Settings, aim: Size) -> Plan? {
 // all, there may be room for vouchers that add no risk, such as the last month's.
 fn near_the_limit(entered: Program, settings: Settings, allowed: Size) -> Advice {
   nothing = checked(entered, settings, [0; 12], settings.practice_count(), allowed)
+  proof overspends_in_all_or_none(
+    entered,
+    settings.seed,
+    nothing.first_trial,
+    settings.trials,
+    [0; 12],
+  )
   if not nothing.passes(settings) { return :none_met(nothing) }
   :recommended(first_passing(entered, settings, nothing, :first) else nothing)
 }
 
 // Aiming below what issuing nothing does would leave out even the vouchers that add no risk.
 fn later_plan(entered: Program, settings: Settings, aim: Size) -> Plan {
+  claim entered.can_issue(result)
+  claim result == [0; 12] or leaves_none_out(entered, settings, result)
+
   var practice = settings.practice(entered)
   reachable = max(aim, practice.unavoidable())
   if reachable == practice.count { [0; 12] } else { search.best_plan(edit practice, reachable) }

@@ -109,10 +109,15 @@ fn Screened.total_finds(self) -> Int { @trials[..@size].sum(trial => Int(trial.f
 
 // How many of the trials overspend even if nothing is issued.
 pub fn Practice.unavoidable(self) -> Size {
+  claim result == @sample().overspent([0; 12])
+
   budgets = risk.budgets(@entered)
   var total = 0
-  for batch in @screened {
-    for k in 0..batch.size { total += Int(batch.before_plan.cost(k).is_over(budgets)) }
+  for place in 0..@count {
+    invariant total == model.overspent(@entered, @seed, @first, place, [0; 12])
+
+    proof stopping.nothing_costs_nothing(@entered, @sample().trial(place), 12)
+    total += Int(@screened[place / width].before_plan.cost(place % width).is_over(budgets))
   }
 
   total

@@ -243,3 +243,11 @@ pub proof fn stopped_total(plan: Plan, stopped: Plan, count: Int, end: Int) {
 }
 
 pub proof fn whole_plan(plan: Plan) { claim program.stops_after(plan, plan, planned(plan, 12)) }
+
+pub proof fn nothing_costs_nothing(entered: Program, trial: Trial, end: Int) {
+  claim every figure: Figure {
+    model.up_to(entered, trial, [0; 12], end, figure) == model.before_plan(entered, trial, figure)
+  }
+
+  if end > 0 { nothing_costs_nothing(entered, trial, end - 1) }
+}

@@ -26,7 +26,7 @@ proof fn overspends_in_all_or_none(
   }
 }
 
-proof fn houses_alike(sample: practice_trials.Sample, plan: Plan, places: Int) {
+proof fn houses_alike(sample: Sample, plan: Plan, places: Int) {
   require sample.first == 0,
     0 <= places <= 1 << 56,
     leaves_nothing_to_chance(sample.entered, sample.seed)
@@ -36,7 +36,7 @@ proof fn houses_alike(sample: practice_trials.Sample, plan: Plan, places: Int) {
   if places > 0 { houses_alike(sample, plan, places - 1) }
 }
 
-proof fn best_is_certain(sample: practice_trials.Sample, allowed: Int, best: Plan) {
+proof fn best_is_certain(sample: Sample, allowed: Int, best: Plan) {
   require sample.first == 0, 0 <= allowed < sample.count <= 1 << 56
   require best == [0; 12] or sample.overspent(best) <= allowed
   require every month in 0..12 { search.is_full(sample, allowed, best, month, 1) }
