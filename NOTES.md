@@ -35,8 +35,8 @@
 - The search uses a quarter as many trials as `--trials`. If its plan fails on fresh trials, it
   searches up to twice more, for a little less risk and in any months. Issuing nothing is tried last.
   Each plan is checked on new trials.
-- If issuing nothing looks too risky on the search's trials, it's checked first. If it passes, up to
-  three plans are tried with just the vouchers that add no risk on those trials.
+- If issuing nothing is near the limit on the search's trials, or over it, it's checked first. If it
+  fails, no plan is tried. If it passes, up to three are, with the risk that its check leaves.
 - If the trials are too few to aim for less risk, the next search holds back some of each budget.
 - A limit that's too low for the number of trials to show is refused.
 - A file with an unknown field is refused, and so is one with households housed but nothing paid.

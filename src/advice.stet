@@ -101,8 +101,8 @@ pub fn advise(entered: Program, settings: Settings) -> Advice uses nothing {
   }
 
   allowed = settings.allowance() else fail TooFewTrials {}
-  best = first_plan(entered, settings, settings.aim(allowed, :first))
-    else return near_the_limit(entered, settings, allowed)
+  best =
+    first_plan(entered, settings, allowed) else return near_the_limit(entered, settings, allowed)
   proof overspends_in_all_or_none(
     entered,
     settings.seed,
@@ -171,8 +171,8 @@ fn Settings.practice(self, entered: Program) -> Practice {
   Practice(entered, @seed, 0, @practice_count())
 }
 
-// It's none if even issuing nothing is over the aim.
-fn first_plan(entered: Program, settings: Settings, aim: Size) -> Plan? {
+// It's none if issuing nothing comes so near the aim that luck would decide how much is left.
+fn first_plan(entered: Program, settings: Settings, allowed: Size) -> Plan? {
   claim if result is some(plan) { entered.can_issue(plan) }
   claim if result is some(plan) and plan != [0; 12] { leaves_none_out(entered, settings, plan) }
   claim if leaves_nothing_to_chance(entered, settings.seed) {
@@ -184,14 +184,15 @@ fn first_plan(entered: Program, settings: Settings, aim: Size) -> Plan? {
 
   var practice = settings.practice(entered)
   proof overspends_in_all_or_none(entered, settings.seed, 0, practice.count, [0; 12])
-  if practice.unavoidable() > aim { return none }
+  if practice.unavoidable() > settings.aim(allowed, :third) { return none }
+  aim = settings.aim(allowed, :first)
   best = search.best_plan(edit practice, aim)
   proof best_is_certain(practice.sample(), aim, best)
   best
 }
 
-// Issuing nothing looks too risky on the practice trials, so it's checked first. If it passes after
-// all, there may be room for vouchers that add no risk, such as the last month's.
+// Issuing nothing is checked first. If it passes, its fresh trials say how much risk is left for
+// vouchers to add, and there may be some that add none, such as the last month's.
 fn near_the_limit(entered: Program, settings: Settings, allowed: Size) -> Advice {
   nothing = checked(entered, settings, [0; 12], settings.practice_count(), allowed)
   proof overspends_in_all_or_none(
@@ -205,14 +206,21 @@ fn near_the_limit(entered: Program, settings: Settings, allowed: Size) -> Advice
   :recommended(first_passing(entered, settings, nothing, :first) else nothing)
 }
 
-// Aiming below what issuing nothing does would leave out even the vouchers that add no risk.
-fn later_plan(entered: Program, settings: Settings, aim: Size) -> Plan {
+// The plan may always overspend in `room` more trials than issuing nothing does. Aiming below what
+// issuing nothing does would leave out even the vouchers that add no risk.
+fn later_plan(entered: Program, settings: Settings, aim: Size, room: Size) -> Plan {
   claim entered.can_issue(result)
   claim result == [0; 12] or leaves_none_out(entered, settings, result)
 
   var practice = settings.practice(entered)
-  reachable = max(aim, practice.unavoidable())
-  if reachable == practice.count { [0; 12] } else { search.best_plan(edit practice, reachable) }
+  search.best_plan(edit practice, min(max(aim, practice.unavoidable() + room), practice.count - 1))
+}
+
+// How many more practice trials than this check's plan another may overspend in, and be likely to
+// pass. That's none after a check that failed.
+fn Check.room(self, settings: Settings, attempt: Attempt) -> Size {
+  aim = risk.allowance(settings.trials, F64(@allowed) / F64(settings.trials), attempt.doubt) else 0
+  max(aim - @overspent, 0) * settings.practice_count() / settings.trials
 }
 
 // Makes each attempt in turn, starting with `from`, until a plan passes. Each is checked on the
@@ -230,7 +238,12 @@ fn first_passing(entered: Program, settings: Settings, earlier: Check, from: Att
       last.hold_back(edit cautious, entered, attempt)
     }
 
-    plan = later_plan(cautious, settings, settings.aim(last.allowed, attempt))
+    plan = later_plan(
+      cautious,
+      settings,
+      settings.aim(last.allowed, attempt),
+      earlier.room(settings, attempt),
+    )
     if plan == [0; 12] { return none }
     last = checked(entered, settings, plan, last.first_trial + settings.trials, last.allowed)
     if last.passes(settings) { return last }

@@ -25,6 +25,14 @@ test "when three plans fail, issuing nothing gets a fourth run of trials, and ma
   expect (failed.plan, failed.first_trial) == ([0; 12], 3250)
 }
 
+test "a check leaves room for what it's short of the aim, in practice trials" {
+  check = checked(clockwork(), quick, [0; 12], 250, 31)
+
+  // If 3.1% overspent, 21 or fewer of 1,000 would be seen at most 5% of the time.
+  expect Check { ..check, overspent: 9 }.room(quick, :first) == 3
+  expect Check { ..check, overspent: 32 }.room(quick, :first) == 0
+}
+
 test "a budget is lowered by what it lacked and a margin, but not below the middle trial's cost" {
   check = checked(clockwork(), quick, [0; 12], 250, 4)
   costs = List.filled_by(1000, at => at * 100)
