@@ -57,6 +57,26 @@ is the program's share of a month's rent, up to $100,000.
 Each rate has a `low` and a `high`, such as the worst and best of past years, and each trial draws
 its own from between them. The advice says nothing about a year outside those ranges.
 
+## How far short the advice can fall
+
+The advice isn't the best possible plan. To be 99% sure of a 5% limit, it aims for a risk of about
+4.6%, and luck in the trials moves that by a few tenths of a point. If a plan fails its check, the
+next one aims only a little lower. These are measurements, and not guarantees:
+
+- **Usually by 1 to 3%,** or a voucher or two in a small program. In the two examples, and three
+  copies with tighter budgets, the worst of 150 seeds houses within 2% of the median seed, and
+  within 3.5% of the same search with a million trials, aimed at a risk of the full 5%.
+- **By more near the limit,** when issuing nothing already overspends in over about 3.5% of years.
+  Then many vouchers hang on a tenth of a point. The worst seed often houses 10 to 25% fewer than the
+  median. Above about 4.4% it may get only the vouchers that add no risk, which can be under half as
+  many. From about 4.7%, some seeds say to issue none, or that no plan met the limit.
+- **By more with few trials.** With 1,000, the examples typically house 7% fewer, and up to about 20%
+  fewer. If the report allows only one trial to overspend, or none, a seed may house under a third of
+  the median, and about one in a hundred may say to issue none.
+
+In the last two cases, raise `--trials`. Don't try seeds until one houses more, since the 99% is for
+a single run.
+
 ## How sure it is
 
 The proofs are about a model, [src/model.stet](src/model.stet), which says what happens to each
@@ -81,13 +101,17 @@ household and what it costs, given its luck. Read that to see what they mean.
   share of those that it overspends in is within the limit. That's checked on every run, and the
   proof is that the count is the true one and that no plan gets past it. At most four plans are
   checked, each on trials of its own, and none of those is a practice trial.
-- **"No plan met the limit"** is the advice only if issuing nothing failed such a check too. That
-  may be because too many trials overspent to be 99% sure, though the share was within the limit.
+- **"No plan met the limit"** is the advice only if issuing nothing failed such a check too. A share
+  that's within the limit, but too near it to be 99% sure, fails for issuing nothing as for any plan.
 - **The pace.** A recommended plan has nothing before `plan_from`, and no month over
   `most_issued_per_month`.
 - **The search's shortcuts.** A trial that its ceiling clears doesn't overspend, and a remembered
   cost is the true one. So a plan is stopped at the voucher, and scored with the move-ins, that
   following every practice trial would give.
+- **No harmless voucher is left out.** No month of a recommended plan could take one more voucher,
+  within the pace, that would house more and overspend in no more practice trials. That isn't proved
+  of advice to issue none, or when the trials are so few that the report allows fewer than 40 to
+  overspend.
 - **No room is left.** If every trial would turn out the same, no month of the recommended plan could
   take one more voucher, within the pace, and so house more households within both budgets.
 
@@ -109,9 +133,13 @@ too, that the lanes and the ledger agree on the trial that's shown.
   isn't sure to find the very best of all plans. In small programs it's compared with every plan of
   that kind. Beyond about a hundred vouchers to issue, it tries only the likeliest, and may miss one
   that's slightly better. Which budget stopped a plan, which steers that choice, is only tested too.
+- That bad luck costs only a few vouchers. The advice for generated programs is compared with plans
+  that are plainly safe, and `slow/seeds.py` runs eight programs on 150 seeds each.
 
 On four cores with AVX-512, the example takes about a tenth of a second. The 11,000 vouchers of
 [examples/city.json](examples/city.json) take about a quarter of a second and 12 MB, or twice as
 long with AVX2. A program that may run out of vouchers, or a much higher `--limit`, can take five to
-fifteen times as long. Time grows with vouchers and trials, so use fewer trials for a much larger
-program. A million trials need about 100 MB, or up to 300 MB if vouchers may run out.
+fifteen times as long. About one run in twenty has to search again, as does a program that's near the
+limit, and takes two or three times as long. Time grows with vouchers and trials, so use fewer trials
+for a much larger program. A million trials need 100 to 140 MB, or about 300 MB if vouchers may run
+out.
