@@ -201,3 +201,22 @@ test "whatever the luck, vouchers that add no risk are issued if any plan is rec
     expect check.plan[11] == pace
   }
 }
+
+fn move_ins(check: Check) -> Int { check.run.endings.sum(ending => ending.move_ins) }
+
+// A voucher that's issued in August may expire in time to be issued again in December.
+test "a program that runs out of vouchers houses as many as by issuing in August and December" {
+  entered = Program {
+    ..samples.riverside(),
+    vouchers: 450,
+    budget: 5_560_000,
+    most_issued_per_month: none,
+  }
+
+  settings = Settings { limit: 5, trials: 8000, seed: 1 }
+  given = recommended(entered, settings)
+  by_hand: Plan = [0, 0, 0, 0, 0, 0, 0, 28, 0, 0, 0, 450]
+  other = checked(entered, settings, by_hand, given.first_trial, given.allowed)
+  expect other.passes(settings)
+  expect move_ins(given) >= move_ins(other)
+}
