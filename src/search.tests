@@ -1,3 +1,4 @@
+import arrays
 import ./plain { Trials }
 import ./program { Amount, Program }
 import ./risk
@@ -146,4 +147,70 @@ test "no other start houses more, or as many sooner, in a small program with vou
   entered = Program { ..sketch.program(), vouchers: 200, most_issued_per_month: pace }
   practice = Trials(squeeze.applied_to(entered), 0, 0, 16)
   expect_no_start_beats(practice, allowed, best_on(practice.entered, 0, 16, allowed))
+}
+
+type Free = Int where 30 <= it <= 60
+type ShortSearch = Int where 1 <= it <= 4
+type Effort = skip | a_third | all_it_can
+
+// A program with five months left, whose staff can issue its free vouchers in one to three months.
+data Autumn { free: Free, months_to_issue: Thirds, search_months: ShortSearch, leaving: Few }
+type Thirds = Int where 1 <= it <= 3
+
+fn Autumn.program(self) -> Program {
+  Program {
+    ..samples.clockwork_from(7),
+    vouchers: 20 + @free,
+    housed: 20,
+    monthly_payments: 22_000,
+    search_months: @search_months,
+    most_issued_per_month: @free / @months_to_issue,
+    new_payment: samples.riverside().new_payment,
+    percent_who_find: samples.riverside().percent_who_find,
+    percent_who_leave_yearly: samples.exactly(3 * @leaving),
+  }
+}
+
+fn autumn_plan(entered: Program, efforts: [Effort; 5]) -> Plan {
+  var plan: Plan = [0; 12]
+  for later, effort in efforts {
+    plan[7 + later] = match effort {
+      :skip => 0
+      :a_third => entered.pace() / 3
+      :all_it_can => entered.pace()
+    }
+  }
+
+  plan
+}
+
+// The budgets just pay for one of the other plans, so that there's always a rival that uses them
+// up. The search isn't sure to find the very best, so it may be 3% and a voucher short.
+test "no plan of any shape houses many more, even if vouchers run out" (
+  autumn: Autumn,
+  afforded: [Effort; 5],
+  is_next_year_tight: Bool,
+) {
+  set_time_limit(120s)
+  (count, allowed) = (256, 12)
+  loose = autumn.program()
+  costs = Trials(loose, 0, 0, count).run(autumn_plan(loose, afforded)).map(outcome => outcome.cost)
+  rank = count - 1 - allowed / 2
+  (spent, owed) = (costs.map(cost => cost.spent).sorted(), costs.map(cost => cost.owed).sorted())
+  entered = Program {
+    ..loose,
+    budget: samples.amount(spent[rank]),
+    next_year_budget: if is_next_year_tight { samples.amount(owed[rank]) } else { 10_000_000 },
+  }
+
+  practice = Trials(entered, 0, 0, count)
+  found = merit(practice, best_on(entered, 0, count, allowed)).0
+  one_voucher = practice.run([0; 12]).sum(outcome => Int(outcome.finds))
+  for code in 0..3.pow(5) {
+    rival =
+      autumn_plan(entered, arrays.map([1, 3, 9, 27, 81], place => Effort.all[code / place % 3]))
+    if overspent(practice, rival) <= allowed {
+      expect found + one_voucher >= merit(practice, rival).0 * 97 / 100
+    }
+  }
 }
