@@ -129,10 +129,13 @@ too, that the lanes and the ledger agree on the trial that's shown.
 - Reading the file, and printing the report with its averages and its exit code.
 - That the same file and options give the same bytes.
 - How good the plan is. The search tries plans that start in some month, with any part of its
-  vouchers, go at full pace and stop. Then it adds any voucher that still fits, in any month. So it
-  isn't sure to find the very best of all plans. In small programs it's compared with every plan of
-  that kind. Beyond about a hundred vouchers to issue, it tries only the likeliest, and may miss one
-  that's slightly better. Which budget stopped a plan, which steers that choice, is only tested too.
+  vouchers, go at full pace and stop. If vouchers may run out, it also builds a plan from those that
+  house the most for this year's money, which may be months apart. Then it adds any voucher that
+  still fits, in any month. So it isn't sure to find the very best of all plans. In small programs
+  it's compared with every plan of the first kind, and has to be within 3% and a voucher of plans of
+  other shapes. Beyond about a hundred vouchers to issue, it tries only the likeliest starts, and may
+  miss one that's slightly better. The estimates that steer those choices are only tested too, and so
+  is that they use no fresh trial.
 - That bad luck costs only a few vouchers. The advice for generated programs is compared with plans
   that are plainly safe, and `slow/seeds.py` runs eight programs on 150 seeds each.
 

@@ -105,6 +105,8 @@ pub fn Practice.new(entered: Program, seed: u64, first: Size, count: Size) -> Pr
   }
 }
 
+fn Screened.batch(self) -> Batch { Batch { odds: Odds(@trials), before_plan: @before_plan } }
+
 fn Screened.total_finds(self) -> Int { @trials[..@size].sum(trial => Int(trial.finds)) }
 
 // How many of the trials overspend even if nothing is issued.
@@ -442,6 +444,32 @@ fn Practice.gathered(self, places: [Size]) -> Watched {
   Watched(@entered, places, Batch { odds: Odds(trials), before_plan })
 }
 
+// How a plan does in the first few trials, all added up. `move_ins` is times `chance.certain`.
+pub data Estimate {
+  trials: Size,
+  overspent: Int = 0,
+  issued: Int = 0,
+  move_ins: Int = 0,
+  spent: Int = 0,
+}
+
+// These are enough to tell which months house more for the money, but not a plan's risk.
+const estimate_trials = 256
+
+pub fn Practice.estimate(self, plan: Plan) -> Estimate {
+  var estimate = Estimate { trials: min(@count, estimate_trials) }
+  for screened in @screened[..estimate.trials.ceil_div(width)] {
+    for outcome in screened.batch().run(@entered, plan)[..screened.size] {
+      estimate.overspent += Int(outcome.cost.is_over(risk.budgets(@entered)))
+      estimate.issued += outcome.issued.sum(count => Int(count))
+      estimate.move_ins += outcome.move_ins()
+      estimate.spent += outcome.cost.spent
+    }
+  }
+
+  estimate
+}
+
 // Also lowers each month's number to the most that any trial has free vouchers for.
 pub fn Practice.scored(self, plan: Plan) -> Candidate {
   proved require @entered.can_issue(plan)
@@ -493,7 +521,7 @@ fn Screened.scored(
   }
 
   var score = Candidate { plan: [0; 12], move_ins: 0 }
-  outcomes = Batch { odds: Odds(@trials), before_plan: @before_plan }.run(entered, plan)
+  outcomes = @batch().run(entered, plan)
   for k, outcome in outcomes[..@size] {
     spec before = score
     for month, count in outcome.issued { score.plan[month] = max(score.plan[month], Int(count)) }

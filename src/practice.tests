@@ -34,6 +34,21 @@ test "a plan overspends just when it goes on to its breaking point" (
   }
 }
 
+// A batch's spare lanes hold fresh trials, which the search mustn't see.
+test "an estimate adds up the first practice trials, and no others" {
+  (count, trials) = each((1, 1), (250, 250), (300, 256))
+  entered = Program { ..samples.riverside(), next_year_budget: 7_000_000 }
+  plan: Plan = [20; 12]
+  outcomes = Trials(entered, 3, 7, trials).run(plan)
+  expect Practice(entered, 3, 7, count).estimate(plan) == Estimate {
+    trials,
+    overspent: outcomes.count(outcome => outcome.cost.is_over(risk.budgets(entered))),
+    issued: outcomes.sum(outcome => outcome.issued.sum(issued => Int(issued))),
+    move_ins: outcomes.sum(outcome => outcome.move_ins()),
+    spent: outcomes.sum(outcome => outcome.cost.spent),
+  }
+}
+
 // The plans are asked about in turn, so later ones meet what earlier ones left behind.
 fn expect_same_as_plain(entered: Program, count: Size, asked: [(Size, Plan)]) -> Practice {
   var practice = Practice(entered, 3, 7, count)

@@ -5,10 +5,14 @@
 // had less time to move out. So for a given total, the best months tend to be next to each other,
 // and the search tries plans that start in some month, go at full pace, and stop. Then it tops up
 // the best of them, in any month that has room.
+//
+// If vouchers run out, the best months may be far apart. So then it also tries the plan that thrift
+// builds, and keeps the better of the two.
 import ./chance
 import ./model
 import ./practice as practice_trials { Candidate, Practice, Sample, Stop }
-import ./program { Month, Plan }
+import ./program { Month, Plan, Program }
+import ./thrift
 
 part proofs/search
 
@@ -69,7 +73,55 @@ pub fn best_plan(edit practice: Practice, allowed: Size) -> Plan {
   var search = Search { allowed }
   search.try_starts(edit practice)
   search.top_up(edit practice)
+  if may_run_out(practice, search.best.plan.sum() + 1)
+      and search.keep_if_best(thriftiest(edit practice, allowed)) {
+    search.top_up(edit practice)
+  }
+
   search.best.plan
+}
+
+// The plan that passes up the first `delay` vouchers that staff could issue, and issues the rest.
+fn delayed(entered: Program, delay: Size) -> Plan {
+  claim entered.can_issue(result)
+
+  var plan: Plan = [0; 12]
+  for month in entered.first_month()..12 { plan[month] = entered.pace() }
+  for month, passed_up in program.stopped_after(plan, delay) { plan[month] -= passed_up }
+  plan
+}
+
+// Whether the year's last `count` vouchers may not all be free. If they are, no others cost less
+// this year.
+fn may_run_out(practice: Practice, count: Size) -> Bool {
+  most = delayed(practice.entered, 0).sum()
+  latest = delayed(practice.entered, max(most - count, 0))
+  estimate = practice.estimate(latest)
+  estimate.issued < estimate.trials * latest.sum()
+}
+
+// Takes as many of thrift's steps as fit, and what fits of the next.
+fn thriftiest(edit practice: Practice, allowed: Size) -> Candidate {
+  require allowed < practice.count
+  claim practice.sample() == (old practice).sample()
+    and Search { allowed, best: result }.is_sound(practice.sample())
+
+  steps = thrift.steps(practice)
+  var plan: Plan = [0; 12], low = 0, high: Int = steps.size
+  while low < high {
+    middle = (low + high) / 2
+    if practice.stopping(allowed, steps[middle].plan).1 is :year_end {
+      (plan, low) = (steps[middle].plan, middle + 1)
+    } else {
+      high = middle
+    }
+  }
+
+  proof nothing_houses_nobody(practice.sample(), practice.count)
+  var search = Search { allowed }
+  _ = search.keep_if_best(practice.scored(plan))
+  if steps.get(low) is some(next) { _ = search.top_up_month(edit practice, next.month) }
+  search.best
 }
 
 // Starts at full pace in each month, and then halves the gaps that may hold a better start.
@@ -111,9 +163,7 @@ fn Search.try_start(edit self, edit practice: Practice, delay: Size) -> Start {
     and @is_sound(practice.sample())
     and @allowed == old @allowed
 
-  var unstopped: Plan = [0; 12]
-  for month in practice.entered.first_month()..12 { unstopped[month] = practice.entered.pace() }
-  for month, passed_up in program.stopped_after(unstopped, delay) { unstopped[month] -= passed_up }
+  unstopped = delayed(practice.entered, delay)
 
   // Few starts get further than the best has, and a short plan is quicker to try.
   short = program.stopped_after(unstopped, @best.plan.sum() + 1)

@@ -1,0 +1,61 @@
+// Puts vouchers in order of how many they house for what they cost this year.
+//
+// When vouchers run out, the latest aren't always the best buy. One that's issued in November is
+// still out in December, when it could have been issued at no cost to this year. But one that's
+// issued in August may have expired by then, and so be issued twice.
+import parallel
+import ./practice as practice_trials { Estimate, Practice }
+import ./program { Month, Plan, Program }
+
+// A plan, and the month in which it has more than the plan before it.
+pub data Step { plan: Plan, month: Month }
+
+pub spec fn Step.is_for(self, entered: Program) -> Bool {
+  entered.can_issue(@plan) and @month >= entered.first_month()
+}
+
+// It takes about this many steps to issue what the last month could by itself.
+const steps_per_month = 12
+
+// Returns ever larger plans, each the best step from the one before. They end when every trial
+// overspends, or no step would house more.
+pub fn steps(practice: Practice) -> List<Step> {
+  claim every step in result { step.is_for(practice.entered) }
+
+  var last_month: Plan = [0; 12]
+  last_month[11] = practice.entered.pace()
+  alone = practice.estimate(last_month)
+  size = max(alone.issued.ceil_div(alone.trials * steps_per_month), 1)
+
+  var taken = List<Step>(), plan: Plan = [0; 12], so_far = practice.estimate(plan)
+  while so_far.overspent < so_far.trials {
+    choices = next_steps(practice.entered, plan, size)
+    estimates = parallel.map(choices, step => practice.estimate(step.plan))
+    best = estimates.find_max_by(estimate => value_for_money(so_far, estimate)) else break
+    if estimates[best].move_ins <= so_far.move_ins { break }
+    (plan, so_far) = (choices[best].plan, estimates[best])
+    taken.push(choices[best])
+  }
+
+  taken
+}
+
+// Each adds up to `size` vouchers to one month.
+fn next_steps(entered: Program, plan: Plan, size: Size) -> List<Step> {
+  proved require entered.can_issue(plan)
+  claim every step in result { step.is_for(entered) }
+
+  var choices = List<Step>()
+  for month in entered.first_month()..12 {
+    var more = plan
+    more[month] = min(plan[month] + size, entered.pace())
+    if more != plan { choices.push(Step { plan: more, month }) }
+  }
+
+  choices
+}
+
+// The move-ins that are gained for each cent. A step that costs nothing counts as costing a cent.
+fn value_for_money(before: Estimate, after: Estimate) -> F64 {
+  F64(after.move_ins - before.move_ins) / F64(max(after.spent - before.spent, 1))
+}
