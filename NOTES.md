@@ -1,5 +1,23 @@
 # Notes
 
+## Open questions for the owner
+The figures are for examples/riverside.json, unless they say otherwise.
+- **Should staff be able to enter when leases renew?** Each renews in a random month. If all 410
+  really renew in January, the recommended plan overspends in about 18% of years, and not 5%.
+- **Should a bad year be bad in every way at once?** The three rates are drawn independently, and
+  evenly from their ranges. In a year with all three at their costliest, the plan overspends 94% of
+  the time. If only 8% move out, a point below the range, it's 27%. Drawing them together would be
+  safer, and house fewer.
+- **Should a `spent_so_far` of 0 be refused after the first month, if households are housed?** It's
+  accepted, since a program may begin mid-year. But left at 0 by mistake in July, with a budget of
+  $5,520,000 and $2,730,000 spent, it gives a plan that overspends 99% of the time, with no warning.
+- **Should the year after next be affordable too?** Rule 4 stops at next year. With $1,000,000 a year,
+  $1,000 rents that rise 6% and nobody moving out, the advice houses 78. They cost $992,417 next year,
+  and about 5% more than the budget in the year after.
+- **Should the report say when luck has cut the plan short?** With `--trials 1000 --limit 0.6`, seeds
+  85, 97 and 231 of the first 400 say to issue none, where the median seed houses 48. Only README.md
+  says to raise `--trials`. The report could say so, or such settings could be refused.
+
 ## Rules that must always hold
 1. Every voucher is in exactly one state each month: free, searching or housed. The program never
    has more vouchers out than it owns.
@@ -31,6 +49,7 @@
 - Spending exactly the budget isn't overspending.
 - "The most people" is the expected number of households that move in with the plan's vouchers, even
   if the search ends next year. So a plan may wait some months, if that houses more in all.
+- A plan may skip months, so that vouchers can expire and be issued again.
 - Of two plans that house as many, the one that issues sooner wins.
 - The search uses a quarter as many trials as `--trials`. If its plan fails on fresh trials, it
   searches up to twice more, for a little less risk and in any months. Issuing nothing is tried last.

@@ -55,7 +55,9 @@ is the program's share of a month's rent, up to $100,000.
 | `percent_rent_increase` | How much payments rise in a year |
 
 Each rate has a `low` and a `high`, such as the worst and best of past years, and each trial draws
-its own from between them. The advice says nothing about a year outside those ranges.
+its own from between them, independently of the other two. The advice says nothing about a year
+outside those ranges. It also supposes that leases renew at random times of year. If most of yours
+renew in the next month or two, the real risk can be several times the limit.
 
 ## How far short the advice can fall
 
@@ -66,6 +68,8 @@ next one aims only a little lower. These are measurements, and not guarantees:
 - **Usually by 1 to 3%,** or a voucher or two in a small program. In the two examples, and three
   copies with tighter budgets, the worst of 150 seeds houses within 2% of the median seed, and
   within 3.5% of the same search with a million trials, aimed at a risk of the full 5%.
+- **By up to about 3% for the plan's shape.** In 172 made-up programs of 60 to 400 vouchers, a
+  separate search that could move vouchers between any two months housed at most 2.5% more.
 - **By more near the limit,** when issuing nothing already overspends in over about 3.5% of years.
   Then many vouchers hang on a tenth of a point. The worst seed often houses 10 to 25% fewer than the
   median. Above about 4.4% it may get only the vouchers that add no risk, which can be under half as
@@ -141,8 +145,8 @@ too, that the lanes and the ledger agree on the trial that's shown.
 
 On four cores with AVX-512, the example takes about a tenth of a second. The 11,000 vouchers of
 [examples/city.json](examples/city.json) take about a quarter of a second and 12 MB, or twice as
-long with AVX2. A program that may run out of vouchers, or a much higher `--limit`, can take five to
-fifteen times as long. About one run in twenty has to search again, as does a program that's near the
-limit, and takes two or three times as long. Time grows with vouchers and trials, so use fewer trials
-for a much larger program. A million trials need 100 to 140 MB, or about 300 MB if vouchers may run
-out.
+long with AVX2. A much higher `--limit` can take five to fifteen times as long. A program that may
+run out of vouchers is slower still: up to about 4 seconds with 400 vouchers, and 20 with 11,000.
+About one run in twenty has to search again, as does a program that's near the limit, and takes two
+or three times as long. Time grows with vouchers and trials, so use fewer trials for a much larger
+program. A million trials need 100 to 140 MB, or about 300 MB if vouchers may run out.
