@@ -1,4 +1,3 @@
-import arrays
 import ./plain { Trials }
 import ./program { Amount, Program }
 import ./risk
@@ -171,7 +170,7 @@ fn Autumn.program(self) -> Program {
   }
 }
 
-fn autumn_plan(entered: Program, efforts: [Effort; 5]) -> Plan {
+fn autumn_plan(entered: Program, efforts: [Effort]) -> Plan {
   var plan: Plan = [0; 12]
   for later, effort in efforts {
     plan[7 + later] = match effort {
@@ -207,8 +206,8 @@ test "no plan of any shape houses many more, even if vouchers run out" (
   found = merit(practice, best_on(entered, 0, count, allowed)).0
   one_voucher = practice.run([0; 12]).sum(outcome => Int(outcome.finds))
   for code in 0..3.pow(5) {
-    rival =
-      autumn_plan(entered, arrays.map([1, 3, 9, 27, 81], place => Effort.all[code / place % 3]))
+    efforts = List.filled_by(5, later => Effort.all[code / 3.pow(later) % 3])
+    rival = autumn_plan(entered, efforts)
     if overspent(practice, rival) <= allowed {
       expect found + one_voucher >= merit(practice, rival).0 * 97 / 100
     }
