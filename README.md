@@ -149,4 +149,5 @@ long with AVX2. A much higher `--limit` can take five to fifteen times as long. 
 run out of vouchers is slower still: up to about 4 seconds with 400 vouchers, and 20 with 11,000.
 About one run in twenty has to search again, as does a program that's near the limit, and takes two
 or three times as long. Time grows with vouchers and trials, so use fewer trials for a much larger
-program. A million trials need 100 to 140 MB, or about 300 MB if vouchers may run out.
+program. Even with the fewest, a million vouchers that may run out can take a minute or two. A million
+trials need 100 to 140 MB, or about 300 MB if vouchers may run out.
