@@ -210,3 +210,73 @@ test "a plan doesn't stop short with real rates" with scenarios {
       == ["2027-10 0 0.0", "2027-11 2 2.0", "2027-12 10 10.0"]
   })
 }
+
+const forgotten_total =
+  "spent_so_far is 0, but some households are housed and plan_from is after year_starts"
+
+test "a total that's left at 0 after the year's first month is refused" with scenarios {
+  july = samples.riverside_json
+    .replace(`from": "2027-01`, `from": "2027-07`)
+    .replace("6000000", "5520000")
+  second_month = `
+    {
+      "year_starts": "2026-12", "plan_from": "2027-01", "budget": 60000, "spent_so_far": 0,
+      "vouchers": 10, "housed": 1, "monthly_payments": 1000, "searching": [], "search_months": 4,
+      "new_payment": { "low": 1000, "high": 1000 },
+      "percent_who_find": { "low": 100, "high": 100 },
+      "percent_who_leave_yearly": { "low": 0, "high": 0 },
+      "percent_rent_increase": { "low": 0, "high": 0 }
+    }
+    `
+  with_tool(() => {
+    write_file("july.json", july)
+    expect run_command("july.json") == refused("july.json: {forgotten_total}")
+    write_file("second.json", second_month)
+    expect run_command("second.json") == refused("second.json: {forgotten_total}")
+  })
+}
+
+// Three households are housed, two months are left, and a cent has been spent.
+fn november() -> Program {
+  Program {
+    ..samples.clockwork_from(10),
+    budget: 9000.01,
+    spent_so_far: 0.01,
+    next_year_budget: 120_000,
+    vouchers: 12,
+    housed: 3,
+    monthly_payments: 3000,
+    most_issued_per_month: 4,
+  }
+}
+
+test "a total of a cent is taken as entered" with scenarios {
+  with_tool(() => {
+    lines = report_lines(november(), trials: 1215)
+    expect lines[4..6] == ["2027-11 3 3.0", "2027-12 4 4.0"]
+    expect lines.last_items(4) == [
+      "Earlier $0.01",
+      "2027-11 3 6 3 3 $3,000.00",
+      "2027-12 4 2 4 6 $6,000.00",
+      "Total $9,000.01",
+    ]
+  })
+}
+
+test "a total of 0 is accepted if nobody is housed, even if some are searching" with scenarios {
+  entered = Program {
+    ..november(),
+    budget: 5000,
+    spent_so_far: 0,
+    housed: 0,
+    monthly_payments: 0,
+    searching: [2, 1],
+  }
+
+  with_tool(() => {
+    lines = report_lines(entered, trials: 2000)
+    expect lines[4..6] == ["2027-11 2 2.0", "2027-12 4 4.0"]
+    expect lines.last_items(4)
+      == ["Earlier $0.00", "2027-11 2 7 5 0 $0.00", "2027-12 4 3 4 5 $5,000.00", "Total $5,000.00"]
+  })
+}
