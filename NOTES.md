@@ -8,9 +8,6 @@ The figures are for examples/riverside.json, unless they say otherwise.
   evenly from their ranges. In a year with all three at their costliest, the plan overspends 94% of
   the time. If only 8% move out, a point below the range, it's 27%. Drawing them together would be
   safer, and house fewer.
-- **Should a `spent_so_far` of 0 be refused after the first month, if households are housed?** It's
-  accepted, since a program may begin mid-year. But left at 0 by mistake in July, with a budget of
-  $5,520,000 and $2,730,000 spent, it gives a plan that overspends 99% of the time, with no warning.
 - **Should the year after next be affordable too?** Rule 4 stops at next year. With $1,000,000 a year,
   $1,000 rents that rise 6% and nobody moving out, the advice houses 78. They cost $992,417 next year,
   and about 5% more than the budget in the year after.
@@ -36,6 +33,8 @@ The figures are for examples/riverside.json, unless they say otherwise.
    within what staff can issue, and so house one more household within both budgets.
 9. Being within the limit isn't enough, even for issuing nothing. If that's within the limit on its
    fresh trials, but too near it to be 99% sure, the report says that no plan met it.
+10. After the year's first month, a program with households housed gets no advice while its spending
+    so far is 0.
 
 ## Other rules
 - Vouchers are issued on the first of a month. Payments start the month after an apartment is found,

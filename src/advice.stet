@@ -57,6 +57,11 @@ pub fn advise(entered: Program, settings: Settings) -> Advice uses nothing {
   claim fails == (settings.allowance() is none)
   claim if succeeds and result is :recommended(check) { entered.can_issue(check.plan) }
 
+  // Rule 10: no advice supposes that those already housed have cost nothing in the months gone by.
+  claim if succeeds and entered.first_month() > 0 and entered.housed > 0 {
+    entered.spent_so_far > 0
+  }
+
   // Rules 5 and 9: a share within the limit isn't enough, even for issuing nothing.
   claim if succeeds and result is :recommended(check) {
     is_fresh_check(check, entered, settings) and meets_limit(check, settings)

@@ -1,4 +1,4 @@
-import ./samples
+import ./samples { Few, Sketch }
 
 // Returns why the example is refused once `from` is replaced by `to`.
 fn refusal(from: Str, to: Str) -> Text {
@@ -35,6 +35,31 @@ test "figures that can't be true are refused" {
   expect refusal(`"low": 55`, `"low": 76`).contains("low is above high")
   expect refusal(`"high": 75`, `"high": 101`).contains("percent_who_find.high")
   expect refusal("next_year_budget", "next_years_budget").contains("next_years_budget")
+}
+
+test "a total is taken as entered, unless it's 0 with households housed after the first month" (
+  sketch: Sketch,
+  starts_after_january: Month,
+  cents: Few,
+) {
+  base = sketch.program()
+  entered = Program {
+    ..base,
+    year_starts: base.year_starts.plus_months(starts_after_january) else panic("it's in 2027"),
+    plan_from: base.plan_from.plus_months(starts_after_january) else panic("it's by 2028"),
+    spent_so_far: 777.77,
+  }
+
+  total = samples.amount(cents)
+  source = json.encode(entered).replace(`"spent_so_far":777.77`, `"spent_so_far":` + "{total}")
+  is_forgotten = cents == 0 and sketch.housed > 0 and sketch.first_month > 0
+  parsed = parse(source) catch e {
+    expect is_forgotten and "{e}".starts_with("spent_so_far is 0")
+    return
+  }
+
+  expect not is_forgotten
+  expect parsed == Program { ..entered, spent_so_far: total }
 }
 
 test "the households' payments add up to the total that was entered" (housed: u8, cents: u16) {
