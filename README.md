@@ -54,6 +54,10 @@ is the program's share of a month's rent, up to $100,000.
 | `percent_who_leave_yearly` | Of those housed, how many move out in a year |
 | `percent_rent_increase` | How much payments rise in a year |
 
+After the year's first month, a `spent_so_far` of 0 is refused if any households are housed. If you've
+truly paid nothing yet, enter 0.01. Any amount above 0 is taken as entered, so **a total that's out
+of date isn't caught,** and can give a plan that's far riskier than its report says.
+
 Each rate has a `low` and a `high`, such as the worst and best of past years, and each trial draws
 its own from between them, independently of the other two. The advice says nothing about a year
 outside those ranges. It also supposes that leases renew at random times of year. If most of yours
@@ -109,6 +113,9 @@ household and what it costs, given its luck. Read that to see what they mean.
   that's within the limit, but too near it to be 99% sure, fails for issuing nothing as for any plan.
 - **The pace.** A recommended plan has nothing before `plan_from`, and no month over
   `most_issued_per_month`.
+- **A total of 0.** After the year's first month, a program with households housed gets no advice
+  while its `spent_so_far` is 0. That's checked as the file is read. The message, and that other
+  totals are accepted, are only tested.
 - **The search's shortcuts.** A trial that its ceiling clears doesn't overspend, and a remembered
   cost is the true one. So a plan is stopped at the voucher, and scored with the move-ins, that
   following every practice trial would give.

@@ -58,6 +58,7 @@ pub fn advise(entered: Program, settings: Settings) -> Advice uses nothing {
   claim if succeeds and result is :recommended(check) { entered.can_issue(check.plan) }
 
   // Rule 10: no advice supposes that those already housed have cost nothing in the months gone by.
+  // It follows from Program's `where`, and is here so that the `where` can't be loosened.
   claim if succeeds and entered.first_month() > 0 and entered.housed > 0 {
     entered.spent_so_far > 0
   }

@@ -41,6 +41,7 @@ test "every lane agrees with the ledger when groups are too large for one tally"
   entered = Program {
     ..samples.riverside(),
     plan_from: samples.clockwork_from(9).plan_from,
+    spent_so_far: 40_000_000,
     vouchers: 8300,
     housed: 4100,
     monthly_payments: 4_510_000.30,

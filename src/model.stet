@@ -262,6 +262,9 @@ pub proof fn money_ends_no_help(
   next_year_budget: program.Amount?,
   spent_so_far: program.Amount,
 ) {
+  // No program has any other total.
+  require spent_so_far > 0 or entered.housed == 0 or entered.first_month() == 0
+
   spec short = Program { ..entered, budget, next_year_budget, spent_so_far }
   claim story(short, trial, household) == story(entered, trial, household)
 }

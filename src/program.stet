@@ -99,7 +99,9 @@ pub data Program {
     housed + searching.sum() <= vouchers, "housed and searching add up to more than vouchers",
     monthly_payments.units <= housed * max_payment_cents,
     "monthly_payments is over 100,000 for each housed household",
-    housed == 0 or monthly_payments > 0, "monthly_payments is 0, but some households are housed"
+    housed == 0 or monthly_payments > 0, "monthly_payments is 0, but some households are housed",
+    housed == 0 or year_starts.months_until(plan_from) == 0 or spent_so_far > 0,
+    "spent_so_far is 0, but some households are housed and plan_from is after year_starts"
 
 pub Program is Json
 

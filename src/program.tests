@@ -1,8 +1,9 @@
 import ./samples { Few, Sketch }
 
 // Returns why the example is refused once `from` is replaced by `to`.
-fn refusal(from: Str, to: Str) -> Text {
-  _ = parse(samples.riverside_json.replace(from, to)) catch e { return "{e}" }
+fn refusal(from: Str, to: Str, spent: Str = "0.00") -> Text {
+  source = samples.riverside_json.replace(`so_far": 0.00`, `so_far": ` + spent)
+  _ = parse(source.replace(from, to)) catch e { return "{e}" }
   "accepted"
 }
 
@@ -24,7 +25,7 @@ test "figures that can't be true are refused" {
   expect refusal("560", "429") == "accepted"
   expect refusal("560", "428").contains("add up to more than vouchers")
   expect refusal("[9, 6, 4]", "[1, 1, 1, 1, 1]").contains("more entries than search_months")
-  expect refusal(`from": "2027-01`, `from": "2027-12`) == "accepted"
+  expect refusal(`from": "2027-01`, `from": "2027-12`, spent: "5000000") == "accepted"
   expect refusal(`from": "2027-01`, `from": "2028-01`).contains("one of the twelve months")
   expect refusal(`from": "2027-01`, `from": "2026-12`).contains("one of the twelve months")
   expect refusal("2027-01", "9999-02").contains("must end by 9999")

@@ -159,6 +159,7 @@ type Thirds = Int where 1 <= it <= 3
 fn Autumn.program(self) -> Program {
   Program {
     ..samples.clockwork_from(7),
+    spent_so_far: 154_000,
     vouchers: 20 + @free,
     housed: 20,
     monthly_payments: 22_000,
