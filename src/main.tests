@@ -56,6 +56,7 @@ test "a whole report" with scenarios {
 
     0 of 1,000 fresh trials overspent (0.00%).
     To be 99% sure of the 5% limit, at most 31 may.
+    These are few trials for this limit, so the advice may be too cautious. Raise --trials.
 
                          Budget  Middle trial  95% are within  Trials over
     Spent this year  $30,000.00    $28,000.12      $28,000.12            0
@@ -278,5 +279,53 @@ test "a total of 0 is accepted if nobody is housed, even if some are searching" 
     expect lines[4..6] == ["2027-11 2 2.0", "2027-12 4 4.0"]
     expect lines.last_items(4)
       == ["Earlier $0.00", "2027-11 2 7 5 0 $0.00", "2027-12 4 3 4 5 $5,000.00", "Total $5,000.00"]
+  })
+}
+
+const few_trials =
+  "These are few trials for this limit, so the advice may be too cautious. Raise --trials."
+
+test "advice to issue none says when the trials are few for the limit" with scenarios {
+  with_tool(() => {
+    ran = run_command("riverside.json --trials 1000 --limit 0.6 --seed 85")
+    expect ran.exit_code == 0
+    expect ran.stdout.lines()[..6] == [
+      "Issue no vouchers for the rest of the year.",
+      "",
+      "0 of 1,000 fresh trials overspent (0.00%).",
+      "To be 99% sure of the 0.6% limit, at most 0 may.",
+      few_trials,
+      "",
+    ]
+  })
+}
+
+test "the trials are few if 39 may overspend, and not if 40 may" with scenarios {
+  with_tool(() => {
+    expect report_lines(november(), trials: 1214)[9..12]
+      == ["To be 99% sure of the 5% limit, at most 39 may.", few_trials, ""]
+    expect report_lines(november(), trials: 1215)[9..11]
+      == ["To be 99% sure of the 5% limit, at most 40 may.", ""]
+  })
+}
+
+test "few trials are remarked on even when more of them couldn't help" with scenarios {
+  full = Program {
+    ..samples.clockwork(),
+    budget: 24_000,
+    vouchers: 2,
+    housed: 2,
+    monthly_payments: 2000,
+  }
+
+  remark = "\nTo be 99% sure of the 5% limit, at most 31 may.\n{few_trials}\n\n"
+  with_tool(() => {
+    none_free = run_on(full)
+    expect none_free.exit_code == 0 and none_free.stdout.starts_with("Issue no vouchers")
+    expect none_free.stdout.contains(remark)
+
+    short = run_on(Program { ..november(), budget: 6000 })
+    expect short.exit_code == 1 and short.stdout.starts_with("No plan met the limit")
+    expect short.stdout.contains(remark)
   })
 }

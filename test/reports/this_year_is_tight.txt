@@ -9,6 +9,7 @@ Total        9             9.0
 
 0 of 1,000 fresh trials overspent (0.00%).
 To be 99% sure of the 5% limit, at most 31 may.
+These are few trials for this limit, so the advice may be too cautious. Raise --trials.
 
                       Budget  Middle trial  95% are within  Trials over
 Spent this year    $6,000.00     $6,000.00       $6,000.00            0
