@@ -11,9 +11,6 @@ The figures are for examples/riverside.json, unless they say otherwise.
 - **Should the year after next be affordable too?** Rule 4 stops at next year. With $1,000,000 a year,
   $1,000 rents that rise 6% and nobody moving out, the advice houses 78. They cost $992,417 next year,
   and about 5% more than the budget in the year after.
-- **Should the report say when luck has cut the plan short?** With `--trials 1000 --limit 0.6`, seeds
-  85, 97 and 231 of the first 400 say to issue none, where the median seed houses 48. Only README.md
-  says to raise `--trials`. The report could say so, or such settings could be refused.
 
 ## Rules that must always hold
 1. Every voucher is in exactly one state each month: free, searching or housed. The program never
@@ -35,6 +32,7 @@ The figures are for examples/riverside.json, unless they say otherwise.
    fresh trials, but too near it to be 99% sure, the report says that no plan met it.
 10. After the year's first month, a program with households housed gets no advice while its spending
     so far is 0.
+11. A report has the line about few trials exactly when it allows fewer than 40 to overspend.
 
 ## Other rules
 - Vouchers are issued on the first of a month. Payments start the month after an apartment is found,

@@ -1,4 +1,4 @@
-import ./samples { Few }
+import ./samples { Few, Sketch }
 
 test "the middle trial and the spread are those that sorting gives" (
   first: (Few, Few),
@@ -16,4 +16,35 @@ test "the middle trial and the spread are those that sorting gives" (
   expect spread.high == cents[order[(cents.size * 95).ceil_div(100) - 1]]
 
   expect middle_trial(endings, spread.middle) == order[cents.size / 2]
+}
+
+// With these, from 1 to about 100 trials may overspend.
+type FewTrials = Int where 1000 <= it <= 1600
+type WholeLimit = Int where 1 <= it <= 8
+
+test "any report says that its trials are few exactly when fewer than 40 may overspend" (
+  sketch: Sketch,
+  affordable: Few,
+  is_certain: Bool,
+  trials: FewTrials,
+  limit: WholeLimit,
+  seed: u64,
+) {
+  set_time_limit(120s)
+  loose = if is_certain {
+    samples.without_chance(sketch.program(), false)
+  } else {
+    sketch.program()
+  }
+
+  entered = samples.with_tight_budgets(loose, [affordable / 4; 12])
+  settings = Settings { limit: risk.Limit(samples.percent(limit * 100)), trials, seed }
+  report = text(entered, settings, advice.advise(entered, settings))
+
+  lines = report.lines()
+  at = lines.find_where(line => line.starts_with("To be 99% sure")) else panic("no such line")
+  allowed = lines[at].words().list().last_items(2)[0].to_int() else panic("not a number")
+  remark = "These are few trials for this limit, so the advice may be too cautious. Raise --trials."
+  expect lines[at + 1] == if allowed < 40 { remark } else { "" }
+  expect report.count("few trials") == Int(allowed < 40)
 }
