@@ -79,8 +79,11 @@ next one aims only a little lower. These are measurements, and not guarantees:
   median. Above about 4.4% it may get only the vouchers that add no risk, which can be under half as
   many. From about 4.7%, some seeds say to issue none, or that no plan met the limit.
 - **By more with few trials.** With 1,000, the examples typically house 7% fewer, and up to about 20%
-  fewer. If the report allows only one trial to overspend, or none, a seed may house under a third of
-  the median, and about one in a hundred may say to issue none.
+  fewer. Whenever the report allows fewer than 40 trials to overspend, it says "These are few trials
+  for this limit, so the advice may be too cautious." **Any report with that line may say to issue
+  none** where more trials would give a plan. Very small programs have met that when 8 or 23 may
+  overspend. If only one may, or none, a seed of the examples may house under a third of the median,
+  and about one in a hundred may say to issue none.
 
 In the last two cases, raise `--trials`. Don't try seeds until one houses more, since the 99% is for
 a single run.
@@ -137,7 +140,8 @@ too, that the lanes and the ledger agree on the trial that's shown.
   one rent and rates of 0% or 100% make every trial turn out the same. A separate coin-flipping
   simulation gives the example's plan the same risk.
 - The 99% confidence, which is an exact binomial test.
-- Reading the file, and printing the report with its averages and its exit code.
+- Reading the file, and printing the report with its averages, its line about few trials and its
+  exit code.
 - That the same file and options give the same bytes.
 - How good the plan is. The search tries plans that start in some month, with any part of its
   vouchers, go at full pace and stop. If vouchers may run out, it also builds a plan from those that

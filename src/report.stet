@@ -15,6 +15,12 @@ const none_met = """
 
   """
 
+// If fewer trials than this may overspend, luck can cut the advice short, even to issuing none.
+const enough_allowed = 40
+
+const few_trials =
+  "These are few trials for this limit, so the advice may be too cautious. Raise --trials.\n"
+
 pub fn text(entered: Program, settings: Settings, given: Advice) -> Text uses nothing {
   (:recommended(check) | :none_met(check)) = given
   opening = match given {
@@ -66,7 +72,7 @@ fn evidence(settings: Settings, check: Check, spent: Spread, owed: Spread) -> Te
   """
     {check.overspent.with_commas()} of {settings.trials.with_commas()} fresh trials overspent ({share}%).
     To be 99% sure of the {settings.limit.text().without_trailing_zeros()}% limit, at most {check.allowed.with_commas()} may.
-
+    {if check.allowed < enough_allowed { few_trials } else { "" }}
     {columns(rows)}
     A trial overspends if it's over either budget.
     Owed next year is twelve months of payments for everyone left housed, if none of them moves out.
