@@ -1,17 +1,5 @@
 # Notes
 
-## Open questions for the owner
-The figures are for examples/riverside.json, unless they say otherwise.
-- **Should staff be able to enter when leases renew?** Each renews in a random month. If all 410
-  really renew in January, the recommended plan overspends in about 18% of years, and not 5%.
-- **Should a bad year be bad in every way at once?** The three rates are drawn independently, and
-  evenly from their ranges. In a year with all three at their costliest, the plan overspends 94% of
-  the time. If only 8% move out, a point below the range, it's 27%. Drawing them together would be
-  safer, and house fewer.
-- **Should the year after next be affordable too?** Rule 4 stops at next year. With $1,000,000 a year,
-  $1,000 rents that rise 6% and nobody moving out, the advice houses 78. They cost $992,417 next year,
-  and about 5% more than the budget in the year after.
-
 ## Rules that must always hold
 1. Every voucher is in exactly one state each month: free, searching or housed. The program never
    has more vouchers out than it owns.

@@ -23,7 +23,8 @@ The first report begins:
 
 It goes on to how many fresh trials overspent, and to one trial's books, month by month. A trial
 **overspends** if it goes over this year's budget, or if next year's couldn't pay twelve months for
-everyone it leaves housed. Run it again each month with the new totals.
+everyone it leaves housed. The year after next isn't looked at, and rising rents can put that year
+over budget. Run it again each month with the new totals.
 
 | Option | Meaning | Default |
 |-|-|-|
@@ -60,8 +61,12 @@ of date isn't caught,** and can give a plan that's far riskier than its report s
 
 Each rate has a `low` and a `high`, such as the worst and best of past years, and each trial draws
 its own from between them, independently of the other two. The advice says nothing about a year
-outside those ranges. It also supposes that leases renew at random times of year. If most of yours
-renew in the next month or two, the real risk can be several times the limit.
+outside those ranges. To plan for a year that's bad in every way, set each rate's `low` and `high` to
+its costliest value: the highest `percent_who_find`, the lowest `percent_who_leave_yearly` and the
+highest `percent_rent_increase`.
+
+The advice also supposes that leases renew at random times of year. If most of yours renew in the
+next month or two, the real risk can be several times the limit.
 
 ## How far short the advice can fall
 
