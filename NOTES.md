@@ -16,15 +16,26 @@
    a cent going up.
 8. When nothing is left to chance, no month of the recommended plan could take one more voucher,
    within what staff can issue, and so house one more household within both budgets.
-9. Being within the limit isn't enough, even for issuing nothing. If that's within the limit on its
-   fresh trials, but too near it to be 99% sure, the report says that no plan met it.
+9. Being within the limit isn't enough, even for issuing only the promises, which is issuing nothing
+   if there are none. If that's within the limit on its fresh trials, but too near it to be 99% sure,
+   the report says that no plan met it.
 10. After the year's first month, a program with households housed gets no advice while its spending
     so far is 0.
 11. A report has the line about few trials exactly when it allows fewer than 40 to overspend.
+12. Every month of the advice is between its least and its most, however short the money is.
+13. A voucher issued beyond a promise never leaves a later promise unfilled.
+14. A file without `least_issued_per_month` or `months` gets the report that it did before those
+    fields were added.
 
 ## Other rules
 - Vouchers are issued on the first of a month. Payments start the month after an apartment is found,
   and go through the month of a move-out. An expired or returned voucher is free the month after.
+- A month fills its promise first, as far as vouchers are free. What's unfilled isn't carried over,
+  and isn't overspending. The rest of its number comes only from vouchers that are still free after
+  keeping back one for each that's promised later, even if others will have come back by then.
+- A month's Issue is the most that any practice trial issues, or its promise if that's more.
+- A month that's outside the budget year or listed twice is refused, even if it's before `plan_from`.
+  A least above its most, or above `vouchers`, is refused only in a month to be planned.
 - The chance of finding an apartment is the same in each month of a search, and the chance of moving
   out is the same in each month of a stay.
 - Those already housed share `monthly_payments` evenly, and each renews in a random month.
@@ -37,10 +48,11 @@
 - A plan may skip months, so that vouchers can expire and be issued again.
 - Of two plans that house as many, the one that issues sooner wins.
 - The search uses a quarter as many trials as `--trials`. If its plan fails on fresh trials, it
-  searches up to twice more, for a little less risk and in any months. Issuing nothing is tried last.
-  Each plan is checked on new trials.
-- If issuing nothing is near the limit on the search's trials, or over it, it's checked first. If it
-  fails, no plan is tried. If it passes, up to three are, with the risk that its check leaves.
+  searches up to twice more, for a little less risk and in any months. Issuing only the promises is
+  tried last. Each plan is checked on new trials.
+- If issuing only the promises is near the limit on the search's trials, or over it, it's checked
+  first. If it fails, no other plan is tried. If it passes, up to three are, with the risk that its
+  check leaves.
 - If the trials are too few to aim for less risk, the next search holds back some of each budget.
 - A limit that's too low for the number of trials to show is refused.
 - A file with an unknown field is refused, and so is one with households housed but nothing paid.
