@@ -114,7 +114,7 @@ test "when nothing is left to chance, no month could house one more household" (
   housed = housed_within_budgets(entered, check.plan) else panic("the plan overspends")
   for month in entered.first_month()..12 {
     var more = copy check.plan
-    more[month] = min(more[month] + 1, entered.pace())
+    more[month] = min(more[month] + 1, entered.pace(month))
     expect not (housed_within_budgets(entered, more) is some(count) and count > housed)
   }
 }

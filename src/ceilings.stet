@@ -97,7 +97,7 @@ simd fn MonthCeiling.new(
 
   prices = Prices(odds.increases, entered, month)
   room = UnitRoom(before_plan, entered, prices)
-  most = min(entered.pace(), entered.vouchers - Int(before_plan.fewest_held(month)))
+  most = min(entered.pace(month), entered.vouchers - Int(before_plan.fewest_held(month)))
   stride = max(most.ceil_div(max_points).round_up(step), step)
   var points = [Totals {}; max_points], totals = Totals {}, count = 0
   var has_room = true

@@ -38,7 +38,7 @@ test "a plan that's a cent over either budget is never cleared" (
   }
 
   var plan: Plan = [0; 12]
-  for month in sketch.first_month..12 { plan[month] = min(counts[month] * 4, entered.pace()) }
+  for month in sketch.first_month..12 { plan[month] = min(counts[month] * 4, entered.pace(month)) }
   expect strains_a_cent_over(entered, seed, plan).all(strain => strain > 1.0)
 }
 

@@ -75,7 +75,7 @@ test "watching some trials gives the answers that following them all does" (
   entered = squeeze.applied_to(Program { ..small, vouchers: small.vouchers + more_vouchers })
   asked = questions.map(((allowed, counts)) => {
     var plan: Plan = [0; 12]
-    for month in sketch.first_month..12 { plan[month] = min(counts[month], entered.pace()) }
+    for month in sketch.first_month..12 { plan[month] = min(counts[month], entered.pace(month)) }
     (Size(allowed), plan)
   })
 

@@ -1,4 +1,5 @@
 // What staff enter about their housing program, and the checks on it.
+import format { Flat }
 import json { Json }
 import time { YearMonth }
 
@@ -91,6 +92,9 @@ pub data Program {
   percent_who_find: PercentRange,
   percent_who_leave_yearly: PercentRange,
   percent_rent_increase: PercentRange,
+
+  // `parse` works this out from the file's `months`.
+  own_most: [Size?; 12] = [none; 12],
 }
   where year_starts.plus_months(11) is not none, "the budget year must end by 9999",
     0 <= year_starts.months_until(plan_from) < 12,
@@ -103,10 +107,46 @@ pub data Program {
     housed == 0 or year_starts.months_until(plan_from) == 0 or spent_so_far > 0,
     "spent_so_far is 0, but some households are housed and plan_from is after year_starts"
 
-pub Program is Json
+pub Program is Json { skip own_most }
+
+// Staff's own numbers for one month.
+data Entry { month: YearMonth, most: Size? }
+
+data File { program: Flat<Program>, months: List<Entry> = [] }
+
+File is Json
+
+pub table Problem | message: Str {
+  outside_year    | "is outside the budget year"
+  listed_twice    | "is listed twice in months"
+}
+
+pub data BadMonth { month: YearMonth, problem: Problem }
+
+pub BadMonth is Shown {
+  fn text(self) -> Text { "{@month} {@problem.message}" }
+}
 
 // Unknown fields are refused, since a misspelled optional one would silently change the advice.
-pub fn parse(source: [u8]) -> Program { json.decode_strict<Program>(source) }
+pub fn parse(source: [u8]) -> Program {
+  file = json.decode_strict<File>(source)
+  var entered = file.program.value
+  entries = by_month(file.months, entered.year_starts)
+  for month in entered.first_month()..12 { entered.own_most[month] = entries[month]?.most }
+  entered
+}
+
+fn by_month(listed: [Entry], year_starts: YearMonth) -> [Entry?; 12] {
+  var entries: [Entry?; 12] = [none; 12]
+  for entry in listed {
+    month = Month.of(year_starts.months_until(entry.month))
+      else fail BadMonth { month: entry.month, problem: :outside_year }
+    if entries[month] is not none { fail BadMonth { month: entry.month, problem: :listed_twice } }
+    entries[month] = entry
+  }
+
+  entries
+}
 
 pub fn Program.first_month(self) -> Month {
   // The model counts from this too, so it needs a claim of its own.
@@ -117,8 +157,10 @@ pub fn Program.first_month(self) -> Month {
 
 pub fn Program.next_budget(self) -> Amount { @next_year_budget else @budget }
 
-// The most that a plan may issue in one month.
-pub fn Program.pace(self) -> Count { min(@most_issued_per_month else @vouchers, @vouchers) }
+// The most that a plan may issue in a month.
+pub fn Program.pace(self, month: Month) -> Count {
+  min(@own_most[month] else @most_issued_per_month else @vouchers, @vouchers)
+}
 
 // Whether staff could carry out a plan: it has nothing in the past, and no month is too much for
 // them.
@@ -127,7 +169,8 @@ pub spec fn Program.can_issue(self, plan: Plan) -> Bool {
     if month < @first_month() {
       plan[month] == 0
     } else {
-      plan[month] <= @vouchers and plan[month] <= (@most_issued_per_month else plan[month])
+      plan[month] <= @vouchers
+        and plan[month] <= (@own_most[month] else @most_issued_per_month else plan[month])
     }
   }
 }

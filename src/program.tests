@@ -12,13 +12,13 @@ test "the example is read exactly" {
   expect riverside.monthly_payments.units == 45_123_075
   expect riverside.first_month() == 0
   expect riverside.next_budget() == 6_600_000
-  expect riverside.pace() == 20
+  expect riverside.pace(0) == 20
 }
 
 test "what's left out falls back on this year's budget and on the number of vouchers" {
   bare = Program { ..samples.riverside(), next_year_budget: none, most_issued_per_month: none }
   expect bare.next_budget() == 6_000_000
-  expect bare.pace() == 560
+  expect bare.pace(0) == 560
 }
 
 test "figures that can't be true are refused" {
@@ -72,4 +72,45 @@ test "the households' payments add up to the total that was entered" (housed: u8
 
   shares = List.filled_by(sample.housed, household => sample.current_payment_cents(household))
   expect shares.sum() == sample.monthly_payments.units
+}
+
+// The example, planned from April, with more fields.
+fn april_with(fields: Str) -> Program {
+  source = samples.riverside_json
+    .replace(`from": "2027-01`, `from": "2027-04`)
+    .replace(`so_far": 0.00`, `so_far": 1350000, ` + fields)
+  parse(source)
+}
+
+fn refusal_of(fields: Str) -> Text {
+  _ = april_with(fields) catch e { return "{e}" }
+  "accepted"
+}
+
+test "a month's most replaces the usual one, in any order, and is at most the vouchers" {
+  entered = april_with(`
+    "months": [
+      {"month": "2027-12", "most": 2000000}, {"month": "2027-04", "most": 0},
+      {"month": "2027-06", "most": 30}, {"month": "2027-05"}
+    ]
+    `)
+  expect List.filled_by(9, later => entered.pace(3 + later)) == [0, 20, 30, 20, 20, 20, 20, 20, 560]
+}
+
+test "a month that's before plan_from has no effect" {
+  expect april_with(`"months": [{"month": "2027-03", "most": 1}]`) == april_with(`"months": []`)
+}
+
+test "a month that's outside the year or listed twice is refused by name" {
+  expect refusal_of(`"months": [{"month": "2026-12"}]`) == "2026-12 is outside the budget year"
+  expect refusal_of(`"months": [{"month": "2028-01"}]`) == "2028-01 is outside the budget year"
+  expect refusal_of(`"months": [{"month": "2027-01"}, {"month": "2027-06"}, {"month": "2027-01"}]`)
+    == "2027-01 is listed twice in months"
+}
+
+test "an entry that makes no sense is refused" {
+  expect refusal_of(`"months": [{"month": "2027-06", "most": -1}]`).contains("months[0].most")
+  expect refusal_of(`"months": [{"month": "2027-06", "mots": 1}]`).contains("isn't allowed")
+  expect refusal_of(`"months": [{"most": 1}]`).contains("months[0].month")
+  expect refusal_of(`"own_most": []`).contains("isn't allowed")
 }

@@ -102,7 +102,7 @@ pub data Squeeze { first: program.Month, counts: [Few; 12], spare_payments: (Few
 
 pub fn Squeeze.applied_to(self, entered: Program) -> Program {
   var plan: program.Plan = [0; 12]
-  for month in @first..12 { plan[month] = min(@counts[month], entered.pace()) }
+  for month in @first..12 { plan[month] = min(@counts[month], entered.pace(month)) }
   tight = with_tight_budgets(entered, plan)
   payment = entered.new_payment.high.units
   Program {

@@ -86,7 +86,7 @@ fn delayed(entered: Program, delay: Size) -> Plan {
   claim entered.can_issue(result)
 
   var plan: Plan = [0; 12]
-  for month in entered.first_month()..12 { plan[month] = entered.pace() }
+  for month in entered.first_month()..12 { plan[month] = entered.pace(month) }
   for month, passed_up in program.stopped_after(plan, delay) { plan[month] -= passed_up }
   plan
 }
@@ -132,8 +132,10 @@ fn Search.try_starts(edit self, edit practice: Practice) {
     and @allowed == old @allowed
 
   var starts = List<Start>()
-  for later in 0..12 - practice.entered.first_month() {
-    starts.push(@try_start(edit practice, later * practice.entered.pace()))
+  var delay = 0
+  for month in practice.entered.first_month()..12 {
+    starts.push(@try_start(edit practice, delay))
+    delay += practice.entered.pace(month)
   }
 
   loop {
@@ -227,7 +229,7 @@ fn Search.try_adding(edit self, edit practice: Practice, month: Month, count: Si
   claim result
     or (self == old self and is_full(practice.sample(), @allowed, @best.plan, month, count))
 
-  if @best.plan[month] + count > practice.entered.pace() { return false }
+  if @best.plan[month] + count > practice.entered.pace(month) { return false }
   var plan = copy @best.plan
   plan[month] += count
   practice.stopping(@allowed, plan).1 is :year_end and @keep_if_best(practice.scored(plan))

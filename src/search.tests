@@ -21,6 +21,12 @@ test "with money to spare, every voucher goes out as soon as staff can issue it"
     == [4, 4, 2, 0, 0, 0, 0, 0, 0, 0, 0, 0]
 }
 
+test "a month's own most replaces the usual one, whether it's higher or lower" {
+  var entered = Program { ..clockwork(), most_issued_per_month: 2 }
+  (entered.own_most[0], entered.own_most[2]) = (0, 5)
+  expect best_for(entered) == [0, 2, 5, 2, 1, 0, 0, 0, 0, 0, 0, 0]
+}
+
 test "next year's budget limits the total, to the cent" {
   expect best_for(Program { ..clockwork(), next_year_budget: 84_000 }).sum() == 7
   expect best_for(Program { ..clockwork(), next_year_budget: 83_999.99 }).sum() == 6
@@ -45,7 +51,7 @@ test "a plan keeps to the pace, the months left and the allowance" (
   entered = samples.with_tight_budgets(sketch.program(), [affordable / 4; 12])
   practice = Trials(entered, 0, 0, 16)
   plan = best_on(entered, 0, 16, allowed)
-  expect plan.all(count => count <= entered.pace())
+  for month, count in plan { expect count <= entered.pace(month) }
   expect plan[..entered.first_month()].sum() == 0
   expect overspent(practice, plan) <= allowed or plan.sum() == 0
 }
@@ -116,7 +122,7 @@ fn expect_no_start_beats(practice: Trials, allowed: Size, plan: Plan) {
   found = merit(practice, plan)
   var unstopped: Plan = [0; 12]
   for month in reverse practice.entered.first_month()..12 {
-    for count in 0..=practice.entered.pace() {
+    for count in 0..=practice.entered.pace(month) {
       unstopped[month] = count
       expect merit(practice, practice.stopping(allowed, unstopped).0) <= found
     }
@@ -176,8 +182,8 @@ fn autumn_plan(entered: Program, efforts: [Effort]) -> Plan {
   for later, effort in efforts {
     plan[7 + later] = match effort {
       :skip => 0
-      :a_third => entered.pace() / 3
-      :all_it_can => entered.pace()
+      :a_third => entered.pace(7 + later) / 3
+      :all_it_can => entered.pace(7 + later)
     }
   }
 

@@ -14,7 +14,7 @@ pub spec fn Step.is_for(self, entered: Program) -> Bool {
   entered.can_issue(@plan) and @month >= entered.first_month()
 }
 
-// It takes about this many steps to issue what the last month could by itself.
+// It takes about this many steps to issue what the largest month could by itself.
 const steps_per_month = 12
 
 // Returns ever larger plans, each the best step from the one before. They end when every trial
@@ -22,11 +22,7 @@ const steps_per_month = 12
 pub fn steps(practice: Practice) -> List<Step> {
   claim every step in result { step.is_for(practice.entered) }
 
-  var last_month: Plan = [0; 12]
-  last_month[11] = practice.entered.pace()
-  alone = practice.estimate(last_month)
-  size = max(alone.issued.ceil_div(alone.trials * steps_per_month), 1)
-
+  size = step_size(practice)
   var taken = List<Step>(), plan: Plan = [0; 12], so_far = practice.estimate(plan)
   while so_far.overspent < so_far.trials {
     choices = next_steps(practice.entered, plan, size)
@@ -40,6 +36,22 @@ pub fn steps(practice: Practice) -> List<Step> {
   taken
 }
 
+fn step_size(practice: Practice) -> Size {
+  var size = 1, later_pace = 0
+  for month in reverse practice.entered.first_month()..12 {
+    // A later month has at least as many free vouchers, so only a higher pace can issue more.
+    if practice.entered.pace(month) <= later_pace { continue }
+    later_pace = practice.entered.pace(month)
+
+    var one_month: Plan = [0; 12]
+    one_month[month] = later_pace
+    alone = practice.estimate(one_month)
+    size = max(size, alone.issued.ceil_div(alone.trials * steps_per_month))
+  }
+
+  size
+}
+
 // Each adds up to `size` vouchers to one month.
 fn next_steps(entered: Program, plan: Plan, size: Size) -> List<Step> {
   proved require entered.can_issue(plan)
@@ -48,7 +60,7 @@ fn next_steps(entered: Program, plan: Plan, size: Size) -> List<Step> {
   var choices = List<Step>()
   for month in entered.first_month()..12 {
     var more = plan
-    more[month] = min(plan[month] + size, entered.pace())
+    more[month] = min(plan[month] + size, entered.pace(month))
     if more != plan { choices.push(Step { plan: more, month }) }
   }
 

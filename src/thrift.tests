@@ -19,6 +19,12 @@ test "December's vouchers come first, and then those that may be back by Decembe
     == List.filled(12, Month(11)) + List.filled(12, Month(9))
 }
 
+test "the steps are no smaller if December is closed, or nearly" {
+  var entered = half_find()
+  entered.own_most[11] = each(0, 1)
+  expect step_size(Practice(entered, 1, 0, 64)) == 10
+}
+
 test "the steps end when every trial overspends" {
   expect months_of_steps(Program { ..half_find(), next_year_budget: 0 }) == [11]
 }

@@ -62,7 +62,7 @@ inline fn Stretches.new(batch: Batch, entered: Program, month: Month) -> Stretch
   claim result.are_right(batch, entered, month)
 
   free = batch.before_plan.free_in_every_lane(entered, month)
-  length = max(min(entered.pace(), free).ceil_div(max_stretches).round_up(block), block)
+  length = max(min(entered.pace(month), free).ceil_div(max_stretches).round_up(block), block)
   Stretches { free, length }
 }
 
@@ -157,7 +157,7 @@ inline fn Stretches.follow(
 
     spec before = progress
     proof stretch_is_issued(self, batch, entered, plan, month, done, size)
-    is_whole = size == min(entered.pace() - done, @length)
+    is_whole = size == min(entered.pace(month) - done, @length)
     if is_whole and @known.get(nth) is some(costs) and costs.fit(progress.books, budgets) {
       costs.add_to(edit progress.books)
       progress.issued += size
@@ -174,7 +174,10 @@ inline fn Stretches.follow(
     } else {
       added = progress.follow(batch.odds, entered, plan, month, done, size)
       if is_whole and @known.size == nth and added is some(costs) {
-        if nth == 0 { @known.reserve(min(entered.pace(), @free).ceil_div(@length)) }
+        if nth == 0 {
+          @known.reserve(min(entered.pace(month), @free).ceil_div(@length))
+        }
+
         @known.push(costs)
       }
     }

@@ -30,7 +30,10 @@ test "remembered stretches give the points that following every household does" 
 
   plans = parts.map(counts => {
     var plan: Plan = [0; 12]
-    for month in sketch.first_month..12 { plan[month] = min(counts[month], 8) * roomy.pace() / 8 }
+    for month in sketch.first_month..12 {
+      plan[month] = min(counts[month], 8) * roomy.pace(month) / 8
+    }
+
     plan
   })
 

@@ -66,7 +66,7 @@ spec fn MonthCeiling.is_for(
     and @spent.covers(entered, trials, month, @reach, :spent)
     and @owed.covers(entered, trials, month, @reach, :owed)
     and (@is_cut_short or every k in 0..width {
-      min(entered.pace(), entered.vouchers - before_plan.held[month][k]) <= @reach
+      min(entered.pace(month), entered.vouchers - before_plan.held[month][k]) <= @reach
     })
 }
 

@@ -19,7 +19,7 @@ spec fn Stretches.are_right(self, batch: Batch, entered: Program, month: Int) ->
         batch.odds,
         entered,
         newcomer(month, nth * @length),
-        min(entered.pace() - nth * @length, @length),
+        min(entered.pace(month) - nth * @length, @length),
       )
     }
 }
