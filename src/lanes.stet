@@ -220,9 +220,11 @@ fn Batch.newcomers(self, books: Books, entered: Program, plan: Plan, month: Mont
     model.newcomers(entered, @odds.trials[k], month)
   }
 
+  (promised, kept_back) = (u32(entered.promised[month]), u32(entered.kept_back(month)))
   var sizes = [u32(0); width]
   for k in 0..width {
-    sizes[k] = min(u32(plan[month]), u32(entered.vouchers) - books.held[month][k])
+    free = u32(entered.vouchers) - books.held[month][k]
+    sizes[k] = min(u32(plan[month]), max(min(promised, free), free.saturating_sub(kept_back)))
   }
 
   Group { first: chance.newcomer(month, 0), month, months_left: entered.search_months, sizes }

@@ -1,5 +1,5 @@
 import ./ledger
-import ./samples { Few, Sketch, exactly }
+import ./samples { Few, Schedule, Sketch, exactly }
 
 fn expect_same_as_ledger(entered: Program, seed: u64, plan: Plan) {
   for k, outcome in Batch(entered, numbered_trials(entered, seed, 0)).run(entered, plan) {
@@ -16,6 +16,16 @@ test "every lane agrees with the ledger" (sketch: Sketch, seed: u64, counts: [Fe
   var plan: Plan = [0; 12]
   for month, count in counts { plan[month] = count }
   expect_same_as_ledger(sketch.program(), seed, plan)
+}
+
+test "every lane agrees with the ledger when vouchers are promised" (
+  sketch: Sketch,
+  schedule: Schedule,
+  seed: u64,
+  counts: [Few; 12],
+) {
+  entered = schedule.applied_to(sketch.program())
+  expect_same_as_ledger(entered, seed, samples.beyond_promises(entered, counts))
 }
 
 test "every lane agrees with the ledger when the example runs out of vouchers" {

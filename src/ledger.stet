@@ -47,10 +47,11 @@ pub fn follow(entered: Program, trial: Trial, plan: Plan) -> Year {
     }
 
     spec before = vouchers
-    issued = issue(edit vouchers, entered, month, plan[month])
+    wanted = to_issue(vouchers, entered, plan, month)
+    issued = issue(edit vouchers, entered, month, wanted)
     spec during = vouchers
     statement = run_month(edit vouchers, entered, trial, month, issued)
-    proof stays_in_step(before, during, vouchers, entered, trial, plan, month, spent)
+    proof stays_in_step(before, during, vouchers, entered, trial, plan, month, wanted, spent)
     spent += statement.paid
     months.push(statement)
   }
@@ -93,6 +94,14 @@ fn at_start(entered: Program, trial: Trial, number: Count) -> Voucher {
 
 fn new_search(household: Household, months_left: Int) -> Voucher {
   :searching(Search { household, months_left, odds: chance.certain })
+}
+
+// The month's promise comes first. More are only issued if every later promise has a free voucher.
+fn to_issue(vouchers: [Voucher], entered: Program, plan: Plan, month: Month) -> Count {
+  claim is_wanted(result, vouchers, entered, plan, month)
+
+  spare = vouchers.count(voucher => voucher is :free) - entered.kept_back(month)
+  min(plan[month], max(entered.promised[month], spare))
 }
 
 // Returns how many were issued, which is fewer than `wanted` if the free ones run out.

@@ -1,4 +1,4 @@
-import ./samples { clockwork, exactly }
+import ./samples { Few, Schedule, Sketch, clockwork, exactly }
 
 fn year_of(entered: Program, plan: Plan) -> Year { follow(entered, Trial(entered, 1, 0), plan) }
 
@@ -25,6 +25,48 @@ test "an unused voucher expires, and only then can be issued again" {
   year = year_of(entered, [10; 12])
   expect year.months.map(month => month.issued) == [6, 4, 0, 0, 6, 4, 0, 0, 6, 4, 0, 0]
   expect (year.spent, year.owed) == (0, 0)
+}
+
+fn issued_by(entered: Program, plan: Plan) -> List<Size> {
+  year_of(entered, plan).months.map(month => month.issued)
+}
+
+test "a voucher is kept back for each that's promised later, even if it would be back by then" {
+  entered = Program {
+    ..samples.clockwork_from(8),
+    percent_who_leave_yearly: exactly(100),
+    promised: only(11, 4),
+  }
+
+  expect issued_by(entered, [10; 12]) == [6, 0, 6, 4]
+}
+
+test "a promise is filled before a later one, and what's unfilled isn't carried over" {
+  entered = Program {
+    ..samples.clockwork_from(8),
+    percent_who_find: exactly(0),
+    search_months: 2,
+    promised: [0, 0, 0, 0, 0, 0, 0, 0, 7, 7, 1, 7],
+  }
+
+  expect issued_by(entered, entered.promised) == [7, 3, 1, 7]
+  expect issued_by(entered, [10; 12]) == [7, 3, 1, 9]
+}
+
+test "no plan leaves a promise unfilled that issuing only the promises would fill" (
+  sketch: Sketch,
+  schedule: Schedule,
+  counts: [Few; 12],
+) {
+  entered = schedule.applied_to(sketch.program())
+  issued = issued_by(entered, samples.beyond_promises(entered, counts))
+  var has_gone_beyond = false
+  for later, filled in issued_by(entered, entered.promised) {
+    promised = entered.promised[entered.first_month() + later]
+    expect min(issued[later], promised) == filled
+    expect filled == promised or not has_gone_beyond
+    if issued[later] > promised { has_gone_beyond = true }
+  }
 }
 
 test "a household that moves out is paid for through that month" {

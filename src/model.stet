@@ -193,12 +193,16 @@ pub spec fn up_to(entered: Program, trial: Trial, plan: Plan, end: Int, figure: 
     + shares(entered, trial, end * (1 << 20), issued(entered, trial, plan, end - 1), figure)
 }
 
-// A month issues what the plan says, or all the free vouchers if there are fewer.
+// A month first fills its promise, as far as vouchers are free. The rest of what the plan says
+// comes from those that are still free, after keeping back one for each that's promised later.
 pub spec fn issued(entered: Program, trial: Trial, plan: Plan, month: Int) -> Int {
   decreases (month, 1)
 
   if not (entered.first_month() <= month < 12) { return 0 }
-  min(plan[month], entered.vouchers - up_to(entered, trial, plan, month, :in_use(month)))
+  free = entered.vouchers - up_to(entered, trial, plan, month, :in_use(month))
+  filled = min(min(plan[month], entered.promised[month]), free)
+  spare = max(free - filled - entered.promised_from(month + 1), 0)
+  filled + min(plan[month] - filled, spare)
 }
 
 pub spec fn total(entered: Program, trial: Trial, plan: Plan, figure: Figure) -> Int {

@@ -93,7 +93,8 @@ pub data Program {
   percent_who_leave_yearly: PercentRange,
   percent_rent_increase: PercentRange,
 
-  // `parse` works this out from the file's `months`.
+  // `parse` works these out from the file's `least_issued_per_month` and `months`.
+  promised: Plan = [0; 12],
   own_most: [Size?; 12] = [none; 12],
 }
   where year_starts.plus_months(11) is not none, "the budget year must end by 9999",
@@ -105,9 +106,19 @@ pub data Program {
     "monthly_payments is over 100,000 for each housed household",
     housed == 0 or monthly_payments > 0, "monthly_payments is 0, but some households are housed",
     housed == 0 or year_starts.months_until(plan_from) == 0 or spent_so_far > 0,
-    "spent_so_far is 0, but some households are housed and plan_from is after year_starts"
+    "spent_so_far is 0, but some households are housed and plan_from is after year_starts",
+    every month in 0..12 {
+      if month < year_starts.months_until(plan_from) {
+        promised[month] == 0
+      } else {
+        promised[month] <= min(own_most[month] else most_issued_per_month else vouchers, vouchers)
+      }
+    }
 
-pub Program is Json { skip own_most }
+pub Program is Json {
+  skip promised
+  skip own_most
+}
 
 // Staff's own numbers for one month.
 data Entry { month: YearMonth, most: Size? }
@@ -160,6 +171,21 @@ pub fn Program.next_budget(self) -> Amount { @next_year_budget else @budget }
 // The most that a plan may issue in a month.
 pub fn Program.pace(self, month: Month) -> Count {
   min(@own_most[month] else @most_issued_per_month else @vouchers, @vouchers)
+}
+
+// How many free vouchers a month has to keep back before it issues any beyond its own promise.
+pub fn Program.kept_back(self, month: Month) -> Size {
+  claim result == @promised_from(month + 1)
+
+  @promised[month + 1..].sum()
+}
+
+pub spec fn Program.promised_from(self, month: Int) -> Int {
+  claim 0 <= result <= max(12 - month, 0) * max_vouchers
+  claim if 0 <= month <= 12 { result == @promised[month..].sum() }
+  decreases 12 - month
+
+  if not (0 <= month < 12) { 0 } else { @promised[month] + @promised_from(month + 1) }
 }
 
 // Whether staff could carry out a plan: it has nothing in the past, and no month is too much for

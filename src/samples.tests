@@ -91,6 +91,30 @@ pub fn Sketch.program(self) -> Program {
   }
 }
 
+// Staff's own numbers. Each month may have a promise, and room for some more beyond it.
+pub data Schedule { promised: [Few?; 12], room: [Few?; 12] }
+
+pub fn Schedule.applied_to(self, entered: Program) -> Program {
+  var scheduled = entered
+  for month in entered.first_month()..12 {
+    promised = min((@promised[month] else 0) / 2, entered.vouchers)
+    if @room[month] is some(room) { scheduled.own_most[month] = promised + room }
+    scheduled.promised[month] = min(promised, scheduled.pace(month))
+  }
+
+  scheduled
+}
+
+// The plan that has these many beyond each promise, or as many as staff can issue.
+pub fn beyond_promises(entered: Program, counts: [Few; 12]) -> program.Plan {
+  var plan: program.Plan = [0; 12]
+  for month in entered.first_month()..12 {
+    plan[month] = min(entered.promised[month] + counts[month], entered.pace(month))
+  }
+
+  plan
+}
+
 // Sets both budgets to what one trial of a plan costs, so that other trials fall on both sides.
 pub fn with_tight_budgets(entered: Program, plan: program.Plan) -> Program {
   year = ledger.follow(entered, chance.Trial(entered, 0, 0), plan)

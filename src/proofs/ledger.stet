@@ -223,6 +223,17 @@ proof fn first_outlook(vouchers: [Voucher], entered: Program, trial: Trial, figu
 
 spec fn free_count(vouchers: [Voucher]) -> Int { vouchers.count(voucher => voucher is :free) }
 
+spec fn is_wanted(
+  wanted: Int,
+  vouchers: [Voucher],
+  entered: Program,
+  plan: Plan,
+  month: Month,
+) -> Bool {
+  spare = free_count(vouchers) - entered.promised_from(month + 1)
+  wanted == min(plan[month], max(entered.promised[month], spare))
+}
+
 // The first free vouchers go to the month's newcomers, in order.
 spec fn is_issue(
   before: [Voucher],
@@ -297,15 +308,17 @@ proof fn stays_in_step(
   trial: Trial,
   plan: Plan,
   month: Month,
+  wanted: Count,
   spent: Int,
 ) {
   require month >= entered.first_month(), before.size == entered.vouchers, after.size == before.size
   require is_in_step(before, entered, trial, plan, month, spent)
-  require is_issue(before, during, entered, month, plan[month])
+  require is_wanted(wanted, before, entered, plan, month)
+  require is_issue(before, during, entered, month, wanted)
   require every at, voucher in during { is_next(voucher, after[at], entered, trial, month) }
 
   spec paid = during.sum(voucher => payment(voucher, trial, month))
-  claim min(plan[month], free_count(before)) == model.issued(entered, trial, plan, month)
+  claim min(wanted, free_count(before)) == model.issued(entered, trial, plan, month)
   claim is_in_step(after, entered, trial, plan, month + 1, spent + paid)
 
   prove outlook(before, entered, trial, month, :in_use(month)) == before.size - free_count(before)
@@ -320,7 +333,7 @@ proof fn stays_in_step(
           + if figure is :spent { spent + paid } else { 0 }
     }
   } by {
-    issuing_adds(before, during, entered, trial, month, plan[month], figure)
+    issuing_adds(before, during, entered, trial, month, wanted, figure)
     month_passes(during, after, entered, trial, month, figure)
   }
 }
