@@ -121,8 +121,14 @@ pub inline fn Books.fewest_held(self, month: Month) -> u32 {
 
 pub spec fn Books.has_room_for(self, entered: Program, plan: Plan) -> Bool {
   every month in 0..12 {
+    kept_back = if plan[month] > entered.promised[month] {
+      entered.promised_from(month + 1)
+    } else {
+      0
+    }
+
     plan[month] == 0 or every k in 0..width {
-      program.planned(plan, month + 1) <= entered.vouchers - @held[month][k]
+      program.planned(plan, month + 1) + kept_back <= entered.vouchers - @held[month][k]
     }
   }
 }
@@ -136,7 +142,8 @@ pub simd fn Books.has_vouchers_for(self, entered: Program, plan: Plan) -> Bool {
     invariant issued == program.planned(plan, month)
 
     issued += count
-    if count > 0 and issued > @free_in_every_lane(entered, month) { return false }
+    kept_back = if count > entered.promised[month] { entered.kept_back(month) } else { 0 }
+    if count > 0 and issued + kept_back > @free_in_every_lane(entered, month) { return false }
   }
 
   true

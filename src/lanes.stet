@@ -114,22 +114,64 @@ pub fn Batch.run(self, entered: Program, plan: Plan) -> [Outcome; width] {
   outcomes
 }
 
+// The books once the promises are issued, as far as vouchers are free.
+pub fn Batch.with_promises(self, entered: Program) -> Books {
+  proved require @is_for(entered)
+  claim every k in 0..width {
+    result.are_up_to(k, entered, @odds.trials[k], entered.promised, 12)
+  }
+
+  var books = @before_plan
+  for month in entered.first_month()..12 {
+    invariant every k in 0..width {
+      books.are_up_to(k, entered, @odds.trials[k], entered.promised, month)
+    }
+
+    if entered.promised[month] == 0 { continue }
+    searchers.follow(
+      edit books,
+      @odds,
+      entered,
+      @newcomers(books, entered, entered.promised, month),
+    )
+  }
+
+  books
+}
+
+// A batch whose books already have the whole year's promises. Those are filled alike whatever the
+// plan, so only its extras are left to follow.
+pub data Baseline { odds: Odds, books: Books }
+
+pub spec fn Baseline.is_for(self, entered: Program) -> Bool {
+  every k in 0..width {
+    @books.are_up_to(k, entered, @odds.trials[k], entered.promised, 12)
+  }
+}
+
+pub fn Baseline.new(batch: Batch, entered: Program) -> Baseline {
+  proved require batch.is_for(entered)
+  claim result.odds == batch.odds and result.is_for(entered)
+
+  Baseline { odds: batch.odds, books: batch.with_promises(entered) }
+}
+
 pub type Vouchers = Int where 0 <= it <= 12 * program.max_vouchers + 1
 
 pub data BreakingPoint {
-  count: Vouchers,  // the fewest of a plan's first vouchers that overspend, or all of them plus 1
+  count: Vouchers,  // the fewest of a plan's first extras that overspend, or all of them plus 1
   only_this_year: Bool,  // They're over this year's budget, but not over next year's.
 }
 
-// A later voucher only adds to the cost, so this one pass answers for every stopping point.
-pub fn Batch.breaking_points(self, entered: Program, plan: Plan) -> [BreakingPoint; width] {
+// A later extra only adds to the cost, so this one pass answers for every stopping point.
+pub fn Baseline.breaking_points(self, entered: Program, plan: Plan) -> [BreakingPoint; width] {
   proved require @is_for(entered) and entered.can_issue(plan)
   claim every k, point in result {
     stopping.breaks_at(entered, @odds.trials[k], plan, point.count)
   }
 
   budgets = risk.budgets(entered)
-  var books = @before_plan, this_year = [0; width], next_year = [0; width]
+  var books = @books, this_year = [0; width], next_year = [0; width]
   for k in 0..width {
     this_year[k] = Int(books.spent[k] <= budgets.spent)
     next_year[k] = Int(books.owed[k] <= budgets.owed)
@@ -145,12 +187,16 @@ pub fn Batch.breaking_points(self, entered: Program, plan: Plan) -> [BreakingPoi
   }
 
   while month < 12 and not books.are_all_over(budgets) {
-    invariant every k in 0..width { books.are_up_to(k, entered, @odds.trials[k], plan, month) }
+    invariant every k in 0..width {
+      are_stopped_at(books, k, entered, @odds.trials[k], plan, month)
+    }
+
     invariant every k in 0..width {
       are_points(entered, @odds.trials[k], plan, month, this_year[k], next_year[k])
     }
 
-    group = @newcomers(books, entered, plan, month)
+    extras = entered.extras(plan, month)
+    group = @extra_newcomers(books, entered, plan, month)
     spec (before, was_this_year, was_next_year) = (books, this_year, next_year)
     affordable = searchers.follow_and_count(edit books, @odds, entered, group)
     for k in 0..width {
@@ -171,8 +217,8 @@ pub fn Batch.breaking_points(self, entered: Program, plan: Plan) -> [BreakingPoi
         this_year[k],
         next_year[k],
       )
-      this_year[k] += if books.spent[k] > budgets.spent { paid_now } else { plan[month] }
-      next_year[k] += if books.owed[k] > budgets.owed { paid_later } else { plan[month] }
+      this_year[k] += if books.spent[k] > budgets.spent { paid_now } else { extras }
+      next_year[k] += if books.owed[k] > budgets.owed { paid_later } else { extras }
     }
 
     month += 1
@@ -228,4 +274,35 @@ fn Batch.newcomers(self, books: Books, entered: Program, plan: Plan, month: Mont
   }
 
   Group { first: chance.newcomer(month, 0), month, months_left: entered.search_months, sizes }
+}
+
+// The books already count the month's promise among the vouchers that are in use.
+fn Baseline.extra_newcomers(
+  self,
+  books: Books,
+  entered: Program,
+  plan: Plan,
+  month: Month,
+) -> Group {
+  proved require month >= entered.first_month()
+  proved require every k in 0..width {
+    are_stopped_at(books, k, entered, @odds.trials[k], plan, month)
+  }
+
+  claim result.is_in_model(@odds, entered)
+    and result.month == month
+    and result.first == stopping.first_extra(entered, month)
+  claim every k in 0..width {
+    result.sizes[k] == stopping.extras_issued(entered, @odds.trials[k], plan, month)
+  }
+
+  (extras, kept_back) = (u32(entered.extras(plan, month)), u32(entered.kept_back(month)))
+  var sizes = [u32(0); width]
+  for k in 0..width {
+    free = u32(entered.vouchers) - books.held[month][k]
+    sizes[k] = min(extras, free.saturating_sub(kept_back))
+  }
+
+  first = chance.newcomer(month, entered.promised[month])
+  Group { first, month, months_left: entered.search_months, sizes }
 }

@@ -1,5 +1,5 @@
 // The plain version of the practice trials, which follows every plan through every one of them.
-import ./lanes { Batch, BreakingPoint, Outcome }
+import ./lanes { Baseline, Batch, BreakingPoint, Outcome }
 import ./odds { width }
 import ./practice { Candidate, Stop }
 import ./program { Plan, Program }
@@ -23,9 +23,9 @@ pub fn Trials.run(self, plan: Plan) -> List<Outcome> {
   @flattened(@batches.map(batch => batch.run(@entered, plan)))
 }
 
-// See Batch.breaking_points.
+// See Baseline.breaking_points.
 pub fn Trials.breaking_points(self, plan: Plan) -> List<BreakingPoint> {
-  @flattened(@batches.map(batch => batch.breaking_points(@entered, plan)))
+  @flattened(@batches.map(batch => Baseline(batch, @entered).breaking_points(@entered, plan)))
 }
 
 fn Trials.flattened<T: Plain>(self, rows: [[T; width]]) -> List<T> {
@@ -35,14 +35,14 @@ fn Trials.flattened<T: Plain>(self, rows: [[T; width]]) -> List<T> {
 pub fn Trials.stopping(self, allowed: Size, plan: Plan) -> (Plan, Stop) {
   var points = @breaking_points(plan)
   points.sort_by_int(point => point.count)
-  if points[allowed].count > plan.sum() { return (plan, :year_end) }
+  if points[allowed].count > @entered.all_extras(plan) { return (plan, :year_end) }
   is_this_year = points[..allowed + 1].count(point => point.only_this_year) * 2 > allowed
   stop: Stop = if is_this_year { :this_years_budget } else { :next_years_budget }
-  (program.stopped_after(plan, max(points[allowed].count - 1, 0)), stop)
+  (@entered.stopped_after(plan, max(points[allowed].count - 1, 0)), stop)
 }
 
 pub fn Trials.scored(self, plan: Plan) -> Candidate {
-  var most: Plan = [0; 12], move_ins: i128 = 0
+  var most = copy @entered.promised, move_ins: i128 = 0
   for outcome in @run(plan) {
     for month, count in outcome.issued { most[month] = max(most[month], Int(count)) }
     move_ins += outcome.move_ins()

@@ -7,7 +7,7 @@ import parallel
 import ./books as lane_books { Books }
 import ./ceilings as cost_ceilings { Ceilings }
 import ./chance { Trial }
-import ./lanes { Batch, BreakingPoint }
+import ./lanes { Baseline, Batch, BreakingPoint }
 import ./model
 import ./odds { Odds, Row, width }
 import ./program { Plan, Program }
@@ -17,7 +17,7 @@ import ./watched as watched_trials { Watched }
 
 part proofs/practice
 
-// What keeps a plan from going on for one more voucher.
+// What keeps a plan from going on for one more extra.
 pub type Stop = this_years_budget | next_years_budget | year_end
 
 // `move_ins` is the expected number, times the number of trials and `chance.certain`. It's exact,
@@ -73,6 +73,7 @@ type Screened {
   trials: Row<Trial> = lanes.blank_trials,
   before_plan: Books = Books {},
   ceilings: Ceilings = Ceilings.blank(),
+  is_unavoidable: Row<Bool> = [false; width],  // Even issuing only the promises overspends.
   is_watched: Row<Bool> = [false; width],
 }
 
@@ -91,6 +92,7 @@ pub fn Practice.new(entered: Program, seed: u64, first: Size, count: Size) -> Pr
       trials,
       before_plan: batch.before_plan,
       ceilings,
+      is_unavoidable: promises_overspend(batch, entered),
     }
   })
 
@@ -105,40 +107,51 @@ pub fn Practice.new(entered: Program, seed: u64, first: Size, count: Size) -> Pr
   }
 }
 
+fn promises_overspend(batch: Batch, entered: Program) -> Row<Bool> {
+  proved require batch.is_for(entered)
+  claim every k in 0..width {
+    result[k] == model.overspends(entered, batch.odds.trials[k], entered.promised)
+  }
+
+  (books, budgets) = (batch.with_promises(entered), risk.budgets(entered))
+  var are_over = [false; width]
+  for k in 0..width { are_over[k] = books.cost(k).is_over(budgets) }
+  are_over
+}
+
 fn Screened.batch(self) -> Batch { Batch { odds: Odds(@trials), before_plan: @before_plan } }
 
 fn Screened.total_finds(self) -> Int { @trials[..@size].sum(trial => Int(trial.finds)) }
 
-// How many of the trials overspend even if nothing is issued.
+// How many of the trials overspend even if only the promises are issued.
 pub fn Practice.unavoidable(self) -> Size {
-  claim result == @sample().overspent([0; 12])
+  claim result == @sample().overspent(@entered.promised)
 
-  budgets = risk.budgets(@entered)
   var total = 0
   for place in 0..@count {
-    invariant total == model.overspent(@entered, @seed, @first, place, [0; 12])
+    invariant total == model.overspent(@entered, @seed, @first, place, @entered.promised)
 
-    proof stopping.nothing_costs_nothing(@entered, @sample().trial(place), 12)
-    total += Int(@screened[place / width].before_plan.cost(place % width).is_over(budgets))
+    total += Int(@screened[place / width].is_unavoidable[place % width])
   }
 
   total
 }
 
-// Stops a plan as late as it can while overspending in at most `allowed` of the trials. Also says
-// why it stops, which is the budget that more of the overspent trials would be over.
+// Stops a plan's extras as late as it can while overspending in at most `allowed` of the trials.
+// Also says why it stops, which is the budget that more of the overspent trials would be over.
 pub fn Practice.stopping(edit self, allowed: Size, plan: Plan) -> (Plan, Stop) {
   require allowed < @count
   proved require @entered.can_issue(plan)
   claim @sample() == (old self).sample() and program.is_part_of(result.0, plan)
+  claim @entered.can_issue(result.0)
   claim (result.1 is :year_end) == (@sample().overspent(plan) <= allowed)
   claim if result.1 is :year_end { result.0 == plan }
-  claim result.0 == [0; 12] or @sample().overspent(result.0) <= allowed
+  claim result.0 == @entered.promised or @sample().overspent(result.0) <= allowed
 
-  // It's the plan's first vouchers, and one more would overspend in too many trials.
-  claim program.stops_after(result.0, plan, program.planned(result.0, 12))
+  // It's the promises and the plan's first extras, and one more would overspend in too many trials.
+  claim @entered.stops_after(result.0, plan, @entered.extras_before(result.0, 12))
   claim result.1 is :year_end
-    or @sample().over_after(plan, program.planned(result.0, 12) + 1, @count) > allowed
+    or @sample().over_after(plan, @entered.extras_before(result.0, 12) + 1, @count) > allowed
 
   spec sample = @sample()
   var broken = List<Broken>(), followed = 0
@@ -161,20 +174,24 @@ pub fn Practice.stopping(edit self, allowed: Size, plan: Plan) -> (Plan, Stop) {
     )
     followed = @watched.size
     keep_soonest(edit broken, allowed)
-    last = if broken.size > allowed { broken[allowed].point.count } else { plan.sum() }
+    last = if broken.size > allowed {
+      broken[allowed].point.count
+    } else {
+      @entered.all_extras(plan)
+    }
 
     // Watching too many at once would be a waste, as the next ones may well bring `last` forward.
     spec places = watched_places(@watched, followed)
     prove are_soonest(broken, allowed, sample, places, plan)
-    stopped = program.stopped_after(plan, last)
+    stopped = @entered.stopped_after(plan, last)
     if not @watch_suspects(stopped, max(allowed + 1, followed * width)) {
       proof stop_is_right(broken, allowed, sample, places, plan, stopped, last)
       if broken.size <= allowed { return (plan, :year_end) }
       is_this_year = broken.count(trial => trial.point.only_this_year) * 2 > allowed
       stop: Stop = if is_this_year { :this_years_budget } else { :next_years_budget }
-      kept = program.stopped_after(plan, max(last - 1, 0))
+      kept = @entered.stopped_after(plan, max(last - 1, 0))
       proof stopped_sample(sample, plan, kept, max(last - 1, 0), @count)
-      proof stopping.stopped_total(plan, kept, max(last - 1, 0), 12)
+      proof stopping.stopped_total(@entered, plan, kept, max(last - 1, 0), 12)
       proof over_only_grows(sample, plan, last, max(last - 1, 0) + 1, @count)
       return (kept, stop)
     }
@@ -231,7 +248,7 @@ fn Practice.broken_trials(edit self, skipped: Size, plan: Plan) -> List<Broken> 
   points = breaking_points(edit @watched[skipped..], @entered, plan, proof_only(sample))
   proof same_places((old self).watched, @watched, @watched.size)
   var broken = List<Broken>()
-  total = plan.sum()
+  total = @entered.all_extras(plan)
   for at, batch in @watched[skipped..] {
     invariant are_broken(
       broken,
@@ -441,7 +458,7 @@ fn Practice.gathered(self, places: [Size]) -> Watched {
     before_plan.copy_lane(k, from.before_plan, place % width)
   }
 
-  Watched(@entered, places, Batch { odds: Odds(trials), before_plan })
+  Watched(@entered, places, Baseline(Batch { odds: Odds(trials), before_plan }, @entered))
 }
 
 // How a plan does in the first few trials, all added up. `move_ins` is times `chance.certain`.
@@ -470,9 +487,10 @@ pub fn Practice.estimate(self, plan: Plan) -> Estimate {
   estimate
 }
 
-// Also lowers each month's number to the most that any trial has free vouchers for.
+// Also lowers each month's number to the most that any trial issues, but not below its promise.
 pub fn Practice.scored(self, plan: Plan) -> Candidate {
   proved require @entered.can_issue(plan)
+  claim @entered.can_issue(result.plan)
   claim program.is_part_of(result.plan, plan)
     and result.move_ins == @sample().move_ins(plan, @count)
 
@@ -490,7 +508,7 @@ pub fn Practice.scored(self, plan: Plan) -> Candidate {
     part = @screened[at].scored(@entered, plan, sample, at)
   })
 
-  var all = Candidate { plan: [0; 12], move_ins: 0 }
+  var all = Candidate { plan: @entered.promised, move_ins: 0 }
   for at, part in parts {
     invariant is_score(all, sample, plan, 0, min(at * width, @count))
 

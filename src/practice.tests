@@ -1,7 +1,7 @@
 import ./ledger
 import ./plain { Trials }
 import ./risk
-import ./samples { Few, Sketch, Squeeze }
+import ./samples { Few, Schedule, Sketch, Squeeze }
 
 test "each trial is the one with its number, even in a batch that's partly filled" {
   entered = samples.riverside()
@@ -19,11 +19,28 @@ test "a plan overspends just when it goes on to its breaking point" (
 ) {
   var plan: Plan = [0; 12]
   for month in sketch.first_month..12 { plan[month] = counts[month] / 2 }
-  entered = samples.with_tight_budgets(sketch.program(), program.stopped_after(plan, affordable))
+  expect_breaking_points(sketch.program(), plan, affordable)
+}
+
+test "so it does when vouchers are promised" (
+  sketch: Sketch,
+  schedule: Schedule,
+  more_vouchers: Few,
+  counts: [Few; 12],
+  affordable: Few,
+) {
+  set_time_limit(120s)
+  small = sketch.program()
+  entered = schedule.applied_to(Program { ..small, vouchers: small.vouchers + 4 * more_vouchers })
+  expect_breaking_points(entered, samples.beyond_promises(entered, counts), affordable)
+}
+
+fn expect_breaking_points(loose: Program, plan: Plan, affordable: Size) {
+  entered = samples.with_tight_budgets(loose, loose.stopped_after(plan, affordable))
   trials = Trials(entered, 0, 0, 16)
   points = trials.breaking_points(plan)
-  for count in 0..=plan.sum() {
-    outcomes = trials.run(program.stopped_after(plan, count))
+  for count in 0..=entered.all_extras(plan) {
+    outcomes = trials.run(entered.stopped_after(plan, count))
     expect outcomes.map(outcome => outcome.cost.is_over(risk.budgets(entered)))
       == points.map(point => point.count <= count)
     for at, point in points {
@@ -55,7 +72,7 @@ fn expect_same_as_plain(entered: Program, count: Size, asked: [(Size, Plan)]) ->
   trials = Trials(entered, 3, 7, count)
   expect practice.voucher_move_ins == trials.run([0; 12]).sum(outcome => Int(outcome.finds))
   expect practice.unavoidable()
-    == trials.run([0; 12]).count(outcome => outcome.cost.is_over(risk.budgets(entered)))
+    == trials.run(entered.promised).count(outcome => outcome.cost.is_over(risk.budgets(entered)))
   for (allowed, plan) in asked {
     expect practice.stopping(allowed, plan) == trials.stopping(allowed, plan)
     expect practice.scored(plan) == trials.scored(plan)
@@ -80,6 +97,21 @@ test "watching some trials gives the answers that following them all does" (
   })
 
   _ = expect_same_as_plain(entered, 300, asked)
+}
+
+test "so it does when the plans go beyond promises" (
+  sketch: Sketch,
+  schedule: Schedule,
+  squeeze: Squeeze,
+  more_vouchers: u8,
+  questions: [(Few, [Few; 12]); 3],
+) {
+  set_time_limit(120s)
+  small = sketch.program()
+  entered = schedule.applied_to(Program { ..small, vouchers: small.vouchers + more_vouchers })
+  asked =
+    questions.map(((allowed, counts)) => (Size(allowed), samples.beyond_promises(entered, counts)))
+  _ = expect_same_as_plain(squeeze.applied_to(entered), 300, asked)
 }
 
 test "so it does in the example, where most trials are never watched" {

@@ -24,33 +24,12 @@ pub type Month = Int where 0 <= it < 12
 // How many vouchers to issue in each month, if that many are free.
 pub type Plan = [Count; 12]
 
-// Returns the plan that stops after this one's first `count` vouchers.
-pub fn stopped_after(plan: Plan, count: Size) -> Plan {
-  claim stops_after(result, plan, count)
-
-  var stopped = plan, left = count
-  for month, edit wanted in stopped {
-    invariant left == max(count - planned(plan, month), 0)
-
-    wanted = min(wanted, left)
-    left -= wanted
-  }
-
-  stopped
-}
-
 // How many vouchers a plan has before month `end`.
 pub spec fn planned(plan: Plan, end: Int) -> Int {
   claim result >= 0
   claim if 0 <= end <= 12 { result == plan[..end].sum() }
 
   if not (0 < end <= 12) { 0 } else { planned(plan, end - 1) + plan[end - 1] }
-}
-
-pub spec fn stops_after(stopped: Plan, plan: Plan, count: Int) -> Bool {
-  every month in 0..12 {
-    stopped[month] == min(plan[month], max(count - planned(plan, month), 0))
-  }
 }
 
 // It's none if no plan could have so many.
@@ -188,14 +167,62 @@ pub spec fn Program.promised_from(self, month: Int) -> Int {
   if not (0 <= month < 12) { 0 } else { @promised[month] + @promised_from(month + 1) }
 }
 
-// Whether staff could carry out a plan: it has nothing in the past, and no month is too much for
-// them.
+// A plan's extras are the vouchers that it issues beyond the promises.
+pub fn Program.extras(self, plan: Plan, month: Month) -> Count {
+  max(plan[month] - @promised[month], 0)
+}
+
+pub fn Program.most_extras(self, month: Month) -> Count { @pace(month) - @promised[month] }
+
+pub fn Program.all_extras(self, plan: Plan) -> Size {
+  claim result == @extras_before(plan, 12)
+
+  var total = 0
+  for month in 0..12 {
+    invariant total == @extras_before(plan, month)
+
+    total += @extras(plan, month)
+  }
+
+  total
+}
+
+pub spec fn Program.extras_before(self, plan: Plan, end: Int) -> Int {
+  claim 0 <= result <= max(end, 0) * max_vouchers
+
+  if not (0 < end <= 12) { 0 } else { @extras_before(plan, end - 1) + @extras(plan, end - 1) }
+}
+
+// Returns the plan that issues only the promises after this one's first `count` extras.
+pub fn Program.stopped_after(self, plan: Plan, count: Size) -> Plan {
+  claim @stops_after(result, plan, count)
+
+  var stopped = plan, left = count
+  for month, edit wanted in stopped {
+    invariant left == max(count - @extras_before(plan, month), 0)
+
+    wanted = min(wanted, @promised[month] + left)
+    left -= max(wanted - @promised[month], 0)
+  }
+
+  stopped
+}
+
+pub spec fn Program.stops_after(self, stopped: Plan, plan: Plan, count: Int) -> Bool {
+  every month in 0..12 {
+    stopped[month]
+      == min(plan[month], @promised[month] + max(count - @extras_before(plan, month), 0))
+  }
+}
+
+// Whether staff could carry out a plan: it has nothing in the past, and every other month is
+// between its least and its most.
 pub spec fn Program.can_issue(self, plan: Plan) -> Bool {
   every month in 0..12 {
     if month < @first_month() {
       plan[month] == 0
     } else {
-      plan[month] <= @vouchers
+      @promised[month] <= plan[month] <= @vouchers
         and plan[month] <= (@own_most[month] else @most_issued_per_month else plan[month])
     }
   }

@@ -125,8 +125,11 @@ pub fn with_tight_budgets(entered: Program, plan: program.Plan) -> Program {
 pub data Squeeze { first: program.Month, counts: [Few; 12], spare_payments: (Few, Few) }
 
 pub fn Squeeze.applied_to(self, entered: Program) -> Program {
-  var plan: program.Plan = [0; 12]
-  for month in @first..12 { plan[month] = min(@counts[month], entered.pace(month)) }
+  var plan = copy entered.promised
+  for month in @first..12 {
+    plan[month] = min(plan[month] + @counts[month], entered.pace(month))
+  }
+
   tight = with_tight_budgets(entered, plan)
   payment = entered.new_payment.high.units
   Program {

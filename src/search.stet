@@ -87,7 +87,7 @@ fn delayed(entered: Program, delay: Size) -> Plan {
 
   var plan: Plan = [0; 12]
   for month in entered.first_month()..12 { plan[month] = entered.pace(month) }
-  for month, passed_up in program.stopped_after(plan, delay) { plan[month] -= passed_up }
+  for month, passed_up in entered.stopped_after(plan, delay) { plan[month] -= passed_up }
   plan
 }
 
@@ -168,7 +168,7 @@ fn Search.try_start(edit self, edit practice: Practice, delay: Size) -> Start {
   unstopped = delayed(practice.entered, delay)
 
   // Few starts get further than the best has, and a short plan is quicker to try.
-  short = program.stopped_after(unstopped, @best.plan.sum() + 1)
+  short = practice.entered.stopped_after(unstopped, @best.plan.sum() + 1)
   var stopped = practice.stopping(@allowed, short)
   if stopped.1 is :year_end and short != unstopped {
     stopped = practice.stopping(@allowed, unstopped)

@@ -1,9 +1,10 @@
-// What a plan costs if it stops after some of its vouchers, in the model. None of this runs.
+// What a plan costs if it stops after some of its extras, in the model. None of this runs.
 import ./chance { Trial }
 import ./model { Figure }
-import ./program { Plan, Program, planned }
+import ./program { Plan, Program }
 
-// A figure, with those of the plan's first `count` vouchers that come before month `end`.
+// A figure, with those of the promises and the plan's first `count` extras that come before month
+// `end`.
 pub spec fn partly(
   entered: Program,
   trial: Trial,
@@ -13,7 +14,8 @@ pub spec fn partly(
   figure: Figure,
 ) -> Int {
   if end <= entered.first_month() or end > 12 { return model.before_plan(entered, trial, figure) }
-  issued = min(count - planned(plan, end - 1), model.issued(entered, trial, plan, end - 1))
+  wanted = entered.promised[end - 1] + max(count - entered.extras_before(plan, end - 1), 0)
+  issued = min(wanted, model.issued(entered, trial, plan, end - 1))
   partly(entered, trial, plan, count, end - 1, figure)
     + model.shares(entered, trial, end * (1 << 20), issued, figure)
 }
@@ -22,6 +24,16 @@ pub spec fn after(entered: Program, trial: Trial, plan: Plan, count: Int, figure
   opaque
 
   partly(entered, trial, plan, count, 12, figure)
+}
+
+// How many of a month's extras are really issued.
+pub spec fn extras_issued(entered: Program, trial: Trial, plan: Plan, month: program.Month) -> Int {
+  max(model.issued(entered, trial, plan, month) - entered.promised[month], 0)
+}
+
+// The household that gets the first of them.
+pub spec fn first_extra(entered: Program, month: program.Month) -> Int {
+  (month + 1) * (1 << 20) + entered.promised[month]
 }
 
 pub spec fn budget(entered: Program, figure: Figure) -> Int {
@@ -37,24 +49,24 @@ pub spec fn is_over(entered: Program, trial: Trial, plan: Plan, count: Int) -> B
     or after(entered, trial, plan, count, :owed) > budget(entered, :owed)
 }
 
-// `count` is the fewest of the plan's first vouchers that overspend, or all of them plus 1.
+// `count` is the fewest of the plan's first extras that overspend, or all of them plus 1.
 pub spec fn breaks_at(entered: Program, trial: Trial, plan: Plan, count: Int) -> Bool {
-  0 <= count <= planned(plan, 12) + 1
+  0 <= count <= entered.extras_before(plan, 12) + 1
     and (count == 0 or not is_over(entered, trial, plan, count - 1))
-    and (count > planned(plan, 12) or is_over(entered, trial, plan, count))
+    and (count > entered.extras_before(plan, 12) or is_over(entered, trial, plan, count))
 }
 
-pub proof fn planned_only_grows(plan: Plan, month: Int, later: Int) {
+pub proof fn extras_only_grow(entered: Program, plan: Plan, month: Int, later: Int) {
   require month <= later <= 12
-  claim planned(plan, month) <= planned(plan, later)
+  claim entered.extras_before(plan, month) <= entered.extras_before(plan, later)
   decreases later - month
 
-  if month < later { planned_only_grows(plan, month, later - 1) }
+  if month < later { extras_only_grow(entered, plan, month, later - 1) }
 }
 
 pub proof fn none_planned_yet(entered: Program, plan: Plan, month: Int) {
   require entered.can_issue(plan), month <= entered.first_month()
-  claim planned(plan, month) == 0
+  claim entered.extras_before(plan, month) == 0
 
   if month > 0 { none_planned_yet(entered, plan, month - 1) }
 }
@@ -68,7 +80,7 @@ proof fn whole_months(
   end: Int,
   figure: Figure,
 ) {
-  require end <= 12, planned(plan, end) <= count
+  require end <= 12, entered.extras_before(plan, end) <= count
   claim partly(entered, trial, plan, count, end, figure)
     == model.up_to(entered, trial, plan, end, figure)
 
@@ -85,7 +97,7 @@ proof fn empty_months(
   end: Int,
   figure: Figure,
 ) {
-  require entered.first_month() <= from <= end <= 12, count <= planned(plan, from)
+  require entered.first_month() <= from <= end <= 12, count <= entered.extras_before(plan, from)
   claim partly(entered, trial, plan, count, end, figure)
     == partly(entered, trial, plan, count, from, figure)
 
@@ -97,18 +109,18 @@ proof fn empty_months(
 pub proof fn at_month_start(entered: Program, trial: Trial, plan: Plan, month: Int) {
   require entered.first_month() <= month <= 12
   claim every figure: Figure {
-    after(entered, trial, plan, planned(plan, month), figure)
+    after(entered, trial, plan, entered.extras_before(plan, month), figure)
       == model.up_to(entered, trial, plan, month, figure)
   } by {
-    whole_months(entered, trial, plan, planned(plan, month), month, figure)
-    empty_months(entered, trial, plan, planned(plan, month), month, 12, figure)
+    whole_months(entered, trial, plan, entered.extras_before(plan, month), month, figure)
+    empty_months(entered, trial, plan, entered.extras_before(plan, month), month, 12, figure)
   }
 }
 
 pub proof fn within_month(entered: Program, trial: Trial, plan: Plan, month: Int, more: Int) {
   require entered.first_month() <= month < 12, 0 <= more <= plan[month]
 
-  spec count = planned(plan, month) + more
+  spec count = entered.extras_before(plan, month) + more
   spec issued = min(more, model.issued(entered, trial, plan, month))
   claim every figure: Figure {
     after(entered, trial, plan, count, figure)
@@ -129,7 +141,7 @@ proof fn stopped_up_to(
   end: Int,
   figure: Figure,
 ) {
-  require end <= 12, program.stops_after(stopped, plan, count)
+  require end <= 12, entered.stops_after(stopped, plan, count)
   claim model.up_to(entered, trial, stopped, end, figure)
     == partly(entered, trial, plan, count, end, figure)
 
@@ -137,13 +149,13 @@ proof fn stopped_up_to(
     month = end - 1
     stopped_up_to(entered, trial, plan, stopped, count, month, figure)
     stopped_up_to(entered, trial, plan, stopped, count, month, :in_use(month))
-    if planned(plan, month) <= count {
+    if entered.extras_before(plan, month) <= count {
       whole_months(entered, trial, plan, count, month, :in_use(month))
     }
   }
 }
 
-// So `is_over` is about the plan that `program.stopped_after` gives.
+// So `is_over` is about the plan that `Program.stopped_after` gives.
 pub proof fn is_stopped_plan(
   entered: Program,
   trial: Trial,
@@ -151,7 +163,7 @@ pub proof fn is_stopped_plan(
   stopped: Plan,
   count: Int,
 ) {
-  require program.stops_after(stopped, plan, count)
+  require entered.stops_after(stopped, plan, count)
   claim model.overspends(entered, trial, stopped) == is_over(entered, trial, plan, count)
 
   stopped_up_to(entered, trial, plan, stopped, count, 12, :spent)
@@ -193,7 +205,8 @@ proof fn partly_only_grows(
 
   if end > entered.first_month() {
     partly_only_grows(entered, trial, plan, count, more, end - 1)
-    (earlier, issued) = (planned(plan, end - 1), model.issued(entered, trial, plan, end - 1))
+    (earlier, issued) =
+      (entered.extras_before(plan, end - 1), model.issued(entered, trial, plan, end - 1))
     shares_only_grow(
       entered,
       trial,
@@ -218,7 +231,7 @@ pub proof fn costs_only_grow(entered: Program, trial: Trial, plan: Plan, count: 
 pub proof fn in_use_at_most(entered: Program, trial: Trial, plan: Plan, end: Int, month: Int) {
   require end <= 12
   claim model.up_to(entered, trial, plan, end, :in_use(month))
-    <= model.before_plan(entered, trial, :in_use(month)) + planned(plan, end)
+    <= model.before_plan(entered, trial, :in_use(month)) + program.planned(plan, end)
   claim model.up_to(entered, trial, plan, end, :in_use(month))
     >= model.before_plan(entered, trial, :in_use(month))
 
@@ -235,14 +248,16 @@ pub proof fn in_use_at_most(entered: Program, trial: Trial, plan: Plan, end: Int
   }
 }
 
-pub proof fn stopped_total(plan: Plan, stopped: Plan, count: Int, end: Int) {
-  require program.stops_after(stopped, plan, count), count >= 0, end <= 12
-  claim planned(stopped, end) == min(planned(plan, end), count)
+pub proof fn stopped_total(entered: Program, plan: Plan, stopped: Plan, count: Int, end: Int) {
+  require entered.stops_after(stopped, plan, count), count >= 0, end <= 12
+  claim entered.extras_before(stopped, end) == min(entered.extras_before(plan, end), count)
 
-  if end > 0 { stopped_total(plan, stopped, count, end - 1) }
+  if end > 0 { stopped_total(entered, plan, stopped, count, end - 1) }
 }
 
-pub proof fn whole_plan(plan: Plan) { claim program.stops_after(plan, plan, planned(plan, 12)) }
+pub proof fn whole_plan(entered: Program, plan: Plan) {
+  claim entered.stops_after(plan, plan, entered.extras_before(plan, 12))
+}
 
 pub proof fn nothing_costs_nothing(entered: Program, trial: Trial, end: Int) {
   claim every figure: Figure {

@@ -1,11 +1,11 @@
 // A batch of the practice trials that are followed exactly.
 //
-// The search's plans share most of their households. So each month's are cut into stretches, and a
-// stretch's cost is remembered. It's only followed again to see just where in it a trial
+// The search's plans share most of their households. So each month's extras are cut into stretches,
+// and a stretch's cost is remembered. It's only followed again to see just where in it a trial
 // overspends.
 import ./books as lane_books { Books }
 import ./chance
-import ./lanes { Batch, BreakingPoint }
+import ./lanes { Baseline, BreakingPoint }
 import ./model
 import ./odds as lane_odds { Odds, Row, block, width }
 import ./payments { Affordable }
@@ -43,7 +43,7 @@ inline fn Costs.between(spent: Row<Int>, owed: Row<Int>, after: Books) -> Costs?
 pub type Watched {
   pub readonly places: List<Size>,
   pub readonly entered: ProofOnly<Program>,
-  pub readonly batch: Batch,
+  pub readonly batch: Baseline,
   months: List<Stretches>,
 }
   claim @batch.is_for(@entered) and @months.size == 12
@@ -51,22 +51,23 @@ pub type Watched {
   // What's remembered is never stale, and is never another stretch's.
   claim every month, stretches in @months { stretches.are_right(@batch, @entered, month) }
 
-// One month's stretches. `free` vouchers are free in every lane, before the plan.
+// One month's stretches. `free` vouchers are neither in use nor kept back in any lane, before the
+// plan's extras.
 type Stretches {
   free: Int,
   length: Size,
   known: List<Costs> = [],  // the cost of the first ones
 }
 
-inline fn Stretches.new(batch: Batch, entered: Program, month: Month) -> Stretches {
+inline fn Stretches.new(batch: Baseline, entered: Program, month: Month) -> Stretches {
   claim result.are_right(batch, entered, month)
 
-  free = batch.before_plan.free_in_every_lane(entered, month)
-  length = max(min(entered.pace(month), free).ceil_div(max_stretches).round_up(block), block)
+  free = batch.books.free_in_every_lane(entered, month) - entered.kept_back(month)
+  length = max(min(entered.most_extras(month), free).ceil_div(max_stretches).round_up(block), block)
   Stretches { free, length }
 }
 
-pub fn Watched.new(entered: Program, places: [Size], batch: Batch) -> Watched {
+pub fn Watched.new(entered: Program, places: [Size], batch: Baseline) -> Watched {
   proved require batch.is_for(entered)
   claim result.entered == entered and result.places == places and result.batch == batch
 
@@ -74,7 +75,7 @@ pub fn Watched.new(entered: Program, places: [Size], batch: Batch) -> Watched {
   Watched { places, entered: proof_only(entered), batch, months }
 }
 
-// How far a plan has been followed. A lane is broken once its point is known.
+// How far a plan's extras have been followed. A lane is broken once its point is known.
 type Progress {
   books: Books,
   points: Row<BreakingPoint>,
@@ -83,7 +84,7 @@ type Progress {
   unbroken: Size = width,
 }
 
-// See Batch.breaking_points, which gives the same answers.
+// See Baseline.breaking_points, which gives the same answers.
 pub simd fn Watched.breaking_points(edit self, entered: Program, plan: Plan) -> Row<BreakingPoint> {
   proved require entered == @entered and entered.can_issue(plan)
   claim @entered == old @entered and @places == old @places and @batch == old @batch
@@ -93,7 +94,7 @@ pub simd fn Watched.breaking_points(edit self, entered: Program, plan: Plan) -> 
 
   var progress = Progress(@batch, entered, plan)
   for month in entered.first_month()..12 {
-    invariant progress.issued == program.planned(plan, month)
+    invariant progress.issued == entered.extras_before(plan, month)
       and progress.is_right(@batch.odds, entered, plan)
 
     if not @months[month].follow(edit progress, @batch, entered, plan, month) {
@@ -108,14 +109,14 @@ pub simd fn Watched.breaking_points(edit self, entered: Program, plan: Plan) -> 
   progress.points
 }
 
-inline fn Progress.new(batch: Batch, entered: Program, plan: Plan) -> Progress {
+inline fn Progress.new(batch: Baseline, entered: Program, plan: Plan) -> Progress {
   proved require batch.is_for(entered) and entered.can_issue(plan)
-  claim result.issued == program.planned(plan, entered.first_month())
+  claim result.issued == entered.extras_before(plan, entered.first_month())
     and result.is_right(batch.odds, entered, plan)
 
-  (budgets, total) = (risk.budgets(entered), plan.sum())
+  (budgets, total) = (risk.budgets(entered), entered.all_extras(plan))
   points = [BreakingPoint { count: total + 1, only_this_year: false }; width]
-  var progress = Progress { books: batch.before_plan, points, total }
+  var progress = Progress { books: batch.books, points, total }
   var first = copy points
   for k in 0..width {
     first[k] = BreakingPoint { count: 0, only_this_year: progress.books.owed[k] <= budgets.owed }
@@ -131,7 +132,7 @@ inline fn Progress.new(batch: Batch, entered: Program, plan: Plan) -> Progress {
 inline fn Stretches.follow(
   edit self,
   edit progress: Progress,
-  batch: Batch,
+  batch: Baseline,
   entered: Program,
   plan: Plan,
   month: Month,
@@ -139,25 +140,23 @@ inline fn Stretches.follow(
   proved require batch.is_for(entered)
     and month >= entered.first_month()
     and @are_right(batch, entered, month)
-  proved require progress.issued == program.planned(plan, month)
+  proved require progress.issued == entered.extras_before(plan, month)
     and progress.is_right(batch.odds, entered, plan)
   claim @are_right(batch, entered, month) and progress.is_right(batch.odds, entered, plan)
-  claim if result { progress.issued == program.planned(plan, month + 1) }
+  claim if result { progress.issued == entered.extras_before(plan, month + 1) }
 
-  budgets = risk.budgets(entered)
+  (budgets, extras) = (risk.budgets(entered), entered.extras(plan, month))
   var done = 0, nth = 0
-  while done < plan[month] {
-    invariant nth >= 0
-      and 0 <= done <= plan[month]
-      and (done == nth * @length or done == plan[month])
-    invariant progress.issued == program.planned(plan, month) + done
+  while done < extras {
+    invariant nth >= 0 and 0 <= done <= extras and (done == nth * @length or done == extras)
+    invariant progress.issued == entered.extras_before(plan, month) + done
 
-    size = min(plan[month] - done, @length)
+    size = min(extras - done, @length)
     if progress.unbroken == 0 or progress.issued + size > @free { return false }
 
     spec before = progress
     proof stretch_is_issued(self, batch, entered, plan, month, done, size)
-    is_whole = size == min(entered.pace(month) - done, @length)
+    is_whole = size == min(entered.most_extras(month) - done, @length)
     if is_whole and @known.get(nth) is some(costs) and costs.fit(progress.books, budgets) {
       costs.add_to(edit progress.books)
       progress.issued += size
@@ -168,14 +167,14 @@ inline fn Stretches.follow(
         batch.odds,
         entered,
         plan,
-        newcomer(month, done),
+        newcomer(entered, month, done),
         size,
       )
     } else {
       added = progress.follow(batch.odds, entered, plan, month, done, size)
       if is_whole and @known.size == nth and added is some(costs) {
         if nth == 0 {
-          @known.reserve(min(entered.pace(month), @free).ceil_div(@length))
+          @known.reserve(min(entered.most_extras(month), @free).ceil_div(@length))
         }
 
         @known.push(costs)
@@ -188,7 +187,7 @@ inline fn Stretches.follow(
   true
 }
 
-// Follows `size` of a month's households, after the first `done`, and returns what they cost.
+// Follows `size` of a month's extras, after the first `done`, and returns what they cost.
 inline fn Progress.follow(
   edit self,
   odds: Odds,
@@ -198,14 +197,17 @@ inline fn Progress.follow(
   done: Count,
   size: Count,
 ) -> Costs? {
-  proved require month >= entered.first_month() and done + size <= program.max_vouchers
+  proved require month >= entered.first_month()
+    and entered.promised[month] + done + size <= program.max_vouchers
   proved require @is_right(odds, entered, plan) and @issued + size <= @total
-  proved require are_issued(odds, entered, plan, @issued, newcomer(month, done), size)
+  proved require are_issued(odds, entered, plan, @issued, newcomer(entered, month, done), size)
   claim @is_right(odds, entered, plan) and @issued == old @issued + size
-  claim if result is some(costs) { costs.are_of(odds, entered, newcomer(month, done), size) }
+  claim if result is some(costs) {
+    costs.are_of(odds, entered, newcomer(entered, month, done), size)
+  }
 
   (spent, owed) = (@books.spent, @books.owed)
-  first = chance.newcomer(month, done)
+  first = chance.newcomer(month, entered.promised[month] + done)
   group = Group { first, month, months_left: entered.search_months, sizes: [u32(size); width] }
   proof lanes.stretch_is_in_model(group, odds, entered)
   spec before = self

@@ -1,8 +1,9 @@
-import ./samples { Few, Sketch }
+import ./lanes { Batch }
+import ./samples { Few, Schedule, Sketch }
 
 // The plans are asked about in turn, so later ones meet the stretches that earlier ones left.
 fn expect_same_as_batch(entered: Program, plans: [Plan]) -> Watched {
-  batch = Batch(entered, lanes.numbered_trials(entered, 1, 0))
+  batch = Baseline(Batch(entered, lanes.numbered_trials(entered, 1, 0)), entered)
   var watched = Watched(entered, [], batch)
   for plan in plans {
     expect watched.breaking_points(entered, plan) == batch.breaking_points(entered, plan)
@@ -37,8 +38,32 @@ test "remembered stretches give the points that following every household does" 
     plan
   })
 
-  tight = program.stopped_after(plans[0], plans[0].sum() * affordable / 12)
+  tight = roomy.stopped_after(plans[0], plans[0].sum() * affordable / 12)
   _ = expect_same_as_batch(samples.with_tight_budgets(roomy, tight), plans + plans[..1])
+}
+
+test "so they do when vouchers are promised" (
+  sketch: Sketch,
+  schedule: Schedule,
+  more_vouchers: u8,
+  counts: [[Few; 12]; 3],
+  affordable: Few,
+) {
+  small = sketch.program()
+  entered = schedule.applied_to(Program { ..small, vouchers: small.vouchers + more_vouchers })
+  plans = counts.map(extras => samples.beyond_promises(entered, extras))
+  tight = entered.stopped_after(plans[0], affordable)
+  _ = expect_same_as_batch(samples.with_tight_budgets(entered, tight), plans + plans[..1])
+}
+
+test "a month's stretches begin after its promise, and end at its own most" {
+  var roomy = Program { ..samples.riverside(), vouchers: 1500, most_issued_per_month: 100 }
+  (roomy.own_most[1], roomy.own_most[2]) = (160, 10)
+  roomy.promised = [10; 12]
+  full: Plan = [100, 160, 10, 100, 100, 100, 100, 100, 100, 100, 100, 100]
+  entered = samples.with_tight_budgets(roomy, roomy.stopped_after(full, 400))
+  watched = expect_same_as_batch(entered, [full, entered.stopped_after(full, 390), full])
+  expect watched.months[..3].map(month => month.known.size) == [2, 3, 0]
 }
 
 test "so they do for plans like a search's, with a month's last stretch cut short by the pace" {
@@ -64,7 +89,7 @@ test "so they do when a stretch costs too much to remember" {
   }
 
   plan: Plan = [100; 12]
-  entered = samples.with_tight_budgets(dear, program.stopped_after(plan, 350))
+  entered = samples.with_tight_budgets(dear, dear.stopped_after(plan, 350))
   expect expect_same_as_batch(entered, [plan, plan]).months[0].known.is_empty()
 }
 

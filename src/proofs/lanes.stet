@@ -16,7 +16,24 @@ pub proof fn stretch_is_in_model(group: Group, odds: Odds, entered: Program) {
   claim group.is_in_model(odds, entered)
 }
 
-// `count` is the fewest vouchers from before `month` that are over one budget, or all of them
+// In one lane, the books have every promise, and the plan's extras from before `month`.
+spec fn are_stopped_at(
+  books: Books,
+  lane: Int,
+  entered: Program,
+  trial: Trial,
+  plan: Plan,
+  month: Int,
+) -> Bool {
+  0 <= lane < width and every figure: model.Figure {
+    if lane_books.is_kept(figure) {
+      books.figure(lane, figure)
+        == stopping.after(entered, trial, plan, entered.extras_before(plan, month), figure)
+    }
+  }
+}
+
+// `count` is the fewest extras from before `month` that are over one budget, or all of them
 // plus 1.
 spec fn is_point(
   entered: Program,
@@ -28,10 +45,10 @@ spec fn is_point(
 ) -> Bool {
   budget = stopping.budget(entered, figure)
   if model.up_to(entered, trial, plan, month, figure) <= budget {
-    return count == program.planned(plan, month) + 1
+    return count == entered.extras_before(plan, month) + 1
   }
 
-  0 <= count <= program.planned(plan, month)
+  0 <= count <= entered.extras_before(plan, month)
     and stopping.after(entered, trial, plan, count, figure) > budget
     and (count == 0 or stopping.after(entered, trial, plan, count - 1, figure) <= budget)
 }
@@ -148,7 +165,7 @@ proof fn first_point_breaks(
 ) {
   require entered.first_month() <= month <= 12,
     are_points(entered, trial, plan, month, this_year, next_year)
-  require month == 12 or min(this_year, next_year) <= program.planned(plan, month)
+  require month == 12 or min(this_year, next_year) <= entered.extras_before(plan, month)
   claim stopping.breaks_at(entered, trial, plan, min(this_year, next_year))
 
   stopping.at_month_start(entered, trial, plan, month)

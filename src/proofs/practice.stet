@@ -11,6 +11,9 @@ spec fn Screened.is_for(self, sample: Sample, at: Int) -> Bool {
   @has_ceilings(sample.entered)
     and @size == min(sample.count - at * width, width)
     and every k in 0..width { @trials[k] == sample.trial(at * width + k) }
+    and every k in 0..width {
+      @is_unavoidable[k] == model.overspends(sample.entered, @trials[k], sample.entered.promised)
+    }
 }
 
 spec fn Screened.are_strains(self, strains: Row<F32>, entered: Program, plan: Plan) -> Bool {
@@ -84,7 +87,7 @@ proof fn no_suspects(strains: [Row<F32>], at: Int, lane: Int) {
   claim not (strains[at][lane] > 1.0)
 }
 
-// How many of the first `places` trials the plan's first `count` vouchers overspend in.
+// How many of the first `places` trials the plan's first `count` extras overspend in.
 pub spec fn Sample.over_after(self, plan: Plan, count: Int, places: Int) -> Int {
   if places <= 0 { return 0 }
   @over_after(plan, count, places - 1)
@@ -99,8 +102,10 @@ spec fn broken_by(broken: [Broken], count: Int) -> Int {
   broken.count(trial => trial.point.count <= count)
 }
 
-spec fn are_within(broken: [Broken], plan: Plan) -> Bool {
-  every trial in broken { 0 <= trial.point.count <= program.planned(plan, 12) }
+spec fn are_within(broken: [Broken], sample: Sample, plan: Plan) -> Bool {
+  every trial in broken {
+    0 <= trial.point.count <= sample.entered.extras_before(plan, 12)
+  }
 }
 
 // These are the broken trials among those that `places` has and `skipped` doesn't.
@@ -111,10 +116,11 @@ spec fn are_broken(
   places: [Size],
   plan: Plan,
 ) -> Bool {
-  are_within(broken, plan) and every count in 0..program.planned(plan, 12) + 1 {
-    over_among(sample, skipped, plan, count) + broken_by(broken, count)
-      == over_among(sample, places, plan, count)
-  }
+  are_within(broken, sample, plan)
+    and every count in 0..sample.entered.extras_before(plan, 12) + 1 {
+      over_among(sample, skipped, plan, count) + broken_by(broken, count)
+        == over_among(sample, places, plan, count)
+    }
 }
 
 // The same, except that once more than `allowed` have overspent, later ones may be left out.
@@ -125,10 +131,11 @@ spec fn are_soonest(
   places: [Size],
   plan: Plan,
 ) -> Bool {
-  are_within(broken, plan) and every count in 0..program.planned(plan, 12) + 1 {
-    min(broken_by(broken, count), allowed + 1)
-      == min(over_among(sample, places, plan, count), allowed + 1)
-  }
+  are_within(broken, sample, plan)
+    and every count in 0..sample.entered.extras_before(plan, 12) + 1 {
+      min(broken_by(broken, count), allowed + 1)
+        == min(over_among(sample, places, plan, count), allowed + 1)
+    }
 }
 
 proof fn one_more_place(
@@ -144,11 +151,12 @@ proof fn one_more_place(
 
   require are_broken(before, sample, skipped, places, plan)
   require stopping.breaks_at(sample.entered, sample.trial(trial.place), plan, point)
-  require after == if point <= program.planned(plan, 12) { before + [trial] } else { before }
+  require after
+    == if point <= sample.entered.extras_before(plan, 12) { before + [trial] } else { before }
 
   claim are_broken(after, sample, skipped, places + [trial.place], plan)
 
-  prove every count in 0..program.planned(plan, 12) + 1 {
+  prove every count in 0..sample.entered.extras_before(plan, 12) + 1 {
     over_among(sample, skipped, plan, count) + broken_by(after, count)
       == over_among(sample, places + [trial.place], plan, count)
   } by {
@@ -205,7 +213,8 @@ proof fn watched_are_enough(
   count: Int,
   end: Size,
 ) {
-  require program.stops_after(stopped, plan, last), has_every_overspent(places, sample, stopped)
+  require sample.entered.stops_after(stopped, plan, last),
+    has_every_overspent(places, sample, stopped)
   require count <= last, end <= sample.count
   claim over_below(sample, places, plan, count, end) == sample.over_after(plan, count, end)
 
@@ -218,7 +227,7 @@ proof fn watched_are_enough(
 }
 
 proof fn stopped_sample(sample: Sample, plan: Plan, stopped: Plan, count: Int, end: Int) {
-  require program.stops_after(stopped, plan, count)
+  require sample.entered.stops_after(stopped, plan, count)
   claim model.overspent(sample.entered, sample.seed, sample.first, end, stopped)
     == sample.over_after(plan, count, end)
 
@@ -248,9 +257,10 @@ proof fn counts_are_true(
   last: Int,
   count: Int,
 ) {
-  require 0 <= count <= last <= program.planned(plan, 12), 0 <= sample.count <= 1 << 56
+  require 0 <= count <= last <= sample.entered.extras_before(plan, 12), 0 <= sample.count <= 1 << 56
   require are_soonest(broken, allowed, sample, places, plan)
-  require program.stops_after(stopped, plan, last), has_every_overspent(places, sample, stopped)
+  require sample.entered.stops_after(stopped, plan, last),
+    has_every_overspent(places, sample, stopped)
   claim min(broken_by(broken, count), allowed + 1)
     == min(sample.over_after(plan, count, sample.count), allowed + 1)
 
@@ -271,19 +281,25 @@ proof fn stop_is_right(
   require are_soonest(broken, allowed, sample, places, plan),
     every trial in broken { trial.point.count <= last }
   require last
-    == if broken.size > allowed { broken[allowed].point.count } else { program.planned(plan, 12) }
-  require program.stops_after(stopped, plan, last), has_every_overspent(places, sample, stopped)
+    == if broken.size > allowed {
+      broken[allowed].point.count
+    } else {
+      sample.entered.extras_before(plan, 12)
+    }
+
+  require sample.entered.stops_after(stopped, plan, last),
+    has_every_overspent(places, sample, stopped)
   claim (sample.overspent(plan) <= allowed) == (broken.size <= allowed)
-  claim program.stops_after(plan, plan, program.planned(plan, 12))
+  claim sample.entered.stops_after(plan, plan, sample.entered.extras_before(plan, 12))
   claim if broken.size > allowed {
     sample.over_after(plan, last, sample.count) > allowed
       and (last == 0 or sample.over_after(plan, last - 1, sample.count) <= allowed)
   }
 
-  stopped_sample(sample, plan, plan, program.planned(plan, 12), sample.count)
+  stopped_sample(sample, plan, plan, sample.entered.extras_before(plan, 12), sample.count)
   counts_are_true(broken, allowed, sample, places, plan, stopped, last, last)
   prove broken_by(broken, last) == broken.size
-  over_only_grows(sample, plan, last, program.planned(plan, 12), sample.count)
+  over_only_grows(sample, plan, last, sample.entered.extras_before(plan, 12), sample.count)
   if broken.size > allowed and last > 0 {
     counts_are_true(broken, allowed, sample, places, plan, stopped, last, last - 1)
   }

@@ -1,7 +1,10 @@
 // Why remembered stretches give the breaking points that following every household would.
 part of watched
 
-spec fn newcomer(month: Int, nth: Int) -> Int { (month + 1) * (1 << 20) + nth }
+// The household that gets a month's nth extra.
+spec fn newcomer(entered: Program, month: Month, nth: Int) -> Int {
+  stopping.first_extra(entered, month) + nth
+}
 
 spec fn Costs.are_of(self, odds: Odds, entered: Program, first: Int, size: Int) -> Bool {
   every k in 0..width {
@@ -10,16 +13,18 @@ spec fn Costs.are_of(self, odds: Odds, entered: Program, first: Int, size: Int) 
   }
 }
 
-spec fn Stretches.are_right(self, batch: Batch, entered: Program, month: Int) -> Bool {
+spec fn Stretches.are_right(self, batch: Baseline, entered: Program, month: Int) -> Bool {
   0 <= month < 12
     and @length > 0
-    and (every k in 0..width { @free <= entered.vouchers - batch.before_plan.held[month][k] })
+    and (every k in 0..width {
+      @free + entered.promised_from(month + 1) <= entered.vouchers - batch.books.held[month][k]
+    })
     and every nth, costs in @known {
       costs.are_of(
         batch.odds,
         entered,
-        newcomer(month, nth * @length),
-        min(entered.pace(month) - nth * @length, @length),
+        newcomer(entered, month, nth * @length),
+        min(entered.most_extras(month) - nth * @length, @length),
       )
     }
 }
@@ -28,7 +33,7 @@ spec fn Progress.is_counted(self) -> Bool {
   @unbroken == @points[..].count(point => point.count > @total)
 }
 
-// A lane that isn't broken has the model's books for the vouchers that have been issued.
+// A lane that isn't broken has the model's books for the promises and the extras so far.
 spec fn Progress.has_books(self, lane: Int, odds: Odds, entered: Program, plan: Plan) -> Bool {
   require 0 <= lane < width
 
@@ -50,7 +55,7 @@ spec fn Progress.is_newly_over(self, lane: Int, budgets: Cost) -> Bool {
 }
 
 spec fn Progress.is_right(self, odds: Odds, entered: Program, plan: Plan) -> Bool {
-  @total == program.planned(plan, 12) and @is_counted() and every k in 0..width {
+  @total == entered.extras_before(plan, 12) and @is_counted() and every k in 0..width {
     @has_books(k, odds, entered, plan) and not @is_newly_over(k, risk.budgets(entered))
   }
 }
@@ -63,7 +68,7 @@ spec fn Progress.awaits(
   entered: Program,
   plan: Plan,
 ) -> Bool {
-  @total == program.planned(plan, 12) and every k in 0..width {
+  @total == entered.extras_before(plan, 12) and every k in 0..width {
     @has_books(k, odds, entered, plan)
       and if @is_newly_over(k, risk.budgets(entered)) {
         points[k].count <= @total
@@ -74,7 +79,7 @@ spec fn Progress.awaits(
   }
 }
 
-// In every lane, the `size` vouchers after the plan's first `issued` go to these households.
+// In every lane, the `size` extras after the plan's first `issued` go to these households.
 spec fn are_issued(
   odds: Odds,
   entered: Program,
@@ -117,64 +122,65 @@ proof fn lane_is_issued(
   require month >= entered.first_month(),
     done >= 0,
     size >= 0,
-    done + size <= model.issued(entered, trial, plan, month)
+    done + size <= stopping.extras_issued(entered, trial, plan, month)
 
-  spec issued = program.planned(plan, month) + done
-  claim is_issued(trial, entered, plan, issued, newcomer(month, done), size)
+  spec issued = entered.extras_before(plan, month) + done
+  claim is_issued(trial, entered, plan, issued, newcomer(entered, month, done), size)
 
   prove every more in 0..size + 1 {
     stopping.after(entered, trial, plan, issued + more, :spent)
         == stopping.after(entered, trial, plan, issued, :spent)
-          + model.shares(entered, trial, newcomer(month, done), more, :spent)
+          + model.shares(entered, trial, newcomer(entered, month, done), more, :spent)
       and stopping.after(entered, trial, plan, issued + more, :owed)
         == stopping.after(entered, trial, plan, issued, :owed)
-          + model.shares(entered, trial, newcomer(month, done), more, :owed)
+          + model.shares(entered, trial, newcomer(entered, month, done), more, :owed)
   } by {
     stopping.within_month(entered, trial, plan, month, done)
     stopping.within_month(entered, trial, plan, month, done + more)
-    model.shares_join(entered, trial, newcomer(month, 0), done, more)
+    model.shares_join(entered, trial, newcomer(entered, month, 0), done, more)
   }
 }
 
 proof fn stretch_is_issued(
   stretches: Stretches,
-  batch: Batch,
+  batch: Baseline,
   entered: Program,
   plan: Plan,
   month: Month,
   done: Int,
   size: Int,
 ) {
-  spec issued = program.planned(plan, month) + done
+  spec issued = entered.extras_before(plan, month) + done
 
   require batch.is_for(entered),
     stretches.are_right(batch, entered, month),
     month >= entered.first_month()
-  require done >= 0, size >= 0, done + size <= plan[month], issued + size <= stretches.free
+  require done >= 0,
+    size >= 0,
+    done + size <= entered.extras(plan, month),
+    issued + size <= stretches.free
 
-  claim are_issued(batch.odds, entered, plan, issued, newcomer(month, done), size)
-  claim issued + size <= program.planned(plan, 12)
+  claim are_issued(batch.odds, entered, plan, issued, newcomer(entered, month, done), size)
+  claim issued + size <= entered.extras_before(plan, 12)
 
   prove every k in 0..width {
-    is_issued(batch.odds.trials[k], entered, plan, issued, newcomer(month, done), size)
+    is_issued(batch.odds.trials[k], entered, plan, issued, newcomer(entered, month, done), size)
   } by {
     stopping.in_use_at_most(entered, batch.odds.trials[k], plan, month, month)
     lane_is_issued(batch.odds.trials[k], entered, plan, month, done, size)
   }
 }
 
-proof fn opening_books(batch: Batch, entered: Program, plan: Plan) {
+proof fn opening_books(batch: Baseline, entered: Program, plan: Plan) {
   require batch.is_for(entered), entered.can_issue(plan)
-  claim program.planned(plan, entered.first_month()) == 0
+  claim entered.extras_before(plan, entered.first_month()) == 0
   claim every k in 0..width {
-    batch.before_plan.spent[k] == stopping.after(entered, batch.odds.trials[k], plan, 0, :spent)
-      and batch.before_plan.owed[k] == stopping.after(entered, batch.odds.trials[k], plan, 0, :owed)
+    batch.books.spent[k] == stopping.after(entered, batch.odds.trials[k], plan, 0, :spent)
+      and batch.books.owed[k] == stopping.after(entered, batch.odds.trials[k], plan, 0, :owed)
   } by {
     stopping.at_month_start(entered, batch.odds.trials[k], plan, entered.first_month())
-    prove batch.before_plan.figure(k, :spent)
-      == model.before_plan(entered, batch.odds.trials[k], :spent)
-    prove batch.before_plan.figure(k, :owed)
-      == model.before_plan(entered, batch.odds.trials[k], :owed)
+    prove batch.books.figure(k, :spent) == model.before_plan(entered, batch.odds.trials[k], :spent)
+    prove batch.books.figure(k, :owed) == model.before_plan(entered, batch.odds.trials[k], :owed)
   }
 }
 
@@ -220,7 +226,7 @@ proof fn point_is_right(
   require 0 <= lane < width,
     group.sizes[lane] == size,
     issued >= 0,
-    issued + size <= program.planned(plan, 12)
+    issued + size <= entered.extras_before(plan, 12)
   require is_issued(trial, entered, plan, issued, group.first, size)
   require not stopping.is_over(entered, trial, plan, issued),
     stopping.is_over(entered, trial, plan, issued + size)
