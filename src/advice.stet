@@ -34,7 +34,7 @@ table Attempt | doubt: F64    | margin_percent: Int {
 // How one plan did on its fresh trials.
 pub data Check { plan: Plan, first_trial: Size, run: Run, overspent: Size, allowed: Size }
 
-// If no plan met the limit, the check is of issuing nothing.
+// If no plan met the limit, the check is of issuing only the promises.
 pub type Advice = recommended(Check) | none_met(Check)
 
 // Practice trials are numbered from 0, and the fresh ones come after them.
@@ -55,7 +55,11 @@ fn Settings.aim(self, allowed: Size, attempt: Attempt) -> Size {
 // given.
 pub fn advise(entered: Program, settings: Settings) -> Advice uses nothing {
   claim fails == (settings.allowance() is none)
-  claim if succeeds and result is :recommended(check) { entered.can_issue(check.plan) }
+
+  // Rule 12: every month is between its least and its most, even if no plan met the limit.
+  claim if succeeds and result is :recommended(check) | :none_met(check) {
+    entered.can_issue(check.plan)
+  }
 
   // Rule 10: no advice supposes that those already housed have cost nothing in the months gone by.
   // It follows from Program's `where`, and is here so that the `where` can't be loosened.
@@ -63,14 +67,14 @@ pub fn advise(entered: Program, settings: Settings) -> Advice uses nothing {
     entered.spent_so_far > 0
   }
 
-  // Rules 5 and 9: a share within the limit isn't enough, even for issuing nothing.
+  // Rules 5 and 9: a share within the limit isn't enough, even for issuing only the promises.
   claim if succeeds and result is :recommended(check) {
     is_fresh_check(check, entered, settings) and meets_limit(check, settings)
   }
 
-  // "None met" means that issuing nothing was tried on fresh trials too, and failed.
+  // "None met" means that issuing only the promises was tried on fresh trials too, and failed.
   claim if succeeds and result is :none_met(check) {
-    check.plan == [0; 12]
+    check.plan == entered.promised
       and is_fresh_check(check, entered, settings)
       and not meets_limit(check, settings)
   }
@@ -96,11 +100,11 @@ pub fn advise(entered: Program, settings: Settings) -> Advice uses nothing {
     }
   }
 
-  // A plan that replaces a failed one is no stub. The exceptions are issuing nothing, and trials
-  // so few for the limit that money may have been held back.
+  // A plan that replaces a failed one is no stub. The exceptions are issuing only the promises, and
+  // trials so few for the limit that money may have been held back.
   claim if succeeds
       and result is :recommended(check)
-      and check.plan != [0; 12]
+      and check.plan != entered.promised
       and settings.aim(check.allowed, :first) > 0
       and settings.aim(check.allowed, :second) > 0 {
     leaves_none_out(entered, settings, check.plan)
@@ -118,12 +122,17 @@ pub fn advise(entered: Program, settings: Settings) -> Advice uses nothing {
   )
 
   first = checked(entered, settings, best, settings.practice_count(), allowed)
-  if first.passes(settings) or best == [0; 12] { return first.verdict(settings) }
+  if first.passes(settings) or best == entered.promised { return first.verdict(settings) }
   if first_passing(entered, settings, first, :second) is some(check) { return :recommended(check) }
 
-  // Issuing nothing is the last resort.
-  checked(entered, settings, [0; 12], settings.practice_count() + 3 * settings.trials, allowed)
-    .verdict(settings)
+  // Issuing only the promises is the last resort.
+  checked(
+    entered,
+    settings,
+    entered.promised,
+    settings.practice_count() + 3 * settings.trials,
+    allowed,
+  ).verdict(settings)
 }
 
 // Whatever the plan, every trial overspends if the first does, and expects as many to move in.
@@ -177,19 +186,22 @@ fn Settings.practice(self, entered: Program) -> Practice {
   Practice(entered, @seed, 0, @practice_count())
 }
 
-// It's none if issuing nothing comes so near the aim that luck would decide how much is left.
+// It's none if the promises alone come so near the aim that luck would decide how much is left.
 fn first_plan(entered: Program, settings: Settings, allowed: Size) -> Plan? {
   claim if result is some(plan) { entered.can_issue(plan) }
-  claim if result is some(plan) and plan != [0; 12] { leaves_none_out(entered, settings, plan) }
+  claim if result is some(plan) and plan != entered.promised {
+    leaves_none_out(entered, settings, plan)
+  }
+
   claim if leaves_nothing_to_chance(entered, settings.seed) {
     match result {
       some(plan) => is_certain_best(entered, settings.seed, plan)
-      none => model.overspends(entered, model.numbered(entered, settings.seed, 0), [0; 12])
+      none => model.overspends(entered, model.numbered(entered, settings.seed, 0), entered.promised)
     }
   }
 
   var practice = settings.practice(entered)
-  proof overspends_in_all_or_none(entered, settings.seed, 0, practice.count, [0; 12])
+  proof overspends_in_all_or_none(entered, settings.seed, 0, practice.count, entered.promised)
   if practice.unavoidable() > settings.aim(allowed, :third) { return none }
   aim = settings.aim(allowed, :first)
   best = search.best_plan(edit practice, aim)
@@ -197,26 +209,22 @@ fn first_plan(entered: Program, settings: Settings, allowed: Size) -> Plan? {
   best
 }
 
-// Issuing nothing is checked first. If it passes, its fresh trials say how much risk is left for
-// vouchers to add, and there may be some that add none, such as the last month's.
+// Issuing only the promises is checked first. If it passes, its fresh trials say how much risk is
+// left for extras to add, and there may be some that add none, such as the last month's.
 fn near_the_limit(entered: Program, settings: Settings, allowed: Size) -> Advice {
-  nothing = checked(entered, settings, [0; 12], settings.practice_count(), allowed)
+  promises = checked(entered, settings, entered.promised, settings.practice_count(), allowed)
   proof overspends_in_all_or_none(
-    entered,
-    settings.seed,
-    nothing.first_trial,
-    settings.trials,
-    [0; 12],
+    entered, settings.seed, promises.first_trial, settings.trials, entered.promised,
   )
-  if not nothing.passes(settings) { return :none_met(nothing) }
-  :recommended(first_passing(entered, settings, nothing, :first) else nothing)
+  if not promises.passes(settings) { return :none_met(promises) }
+  :recommended(first_passing(entered, settings, promises, :first) else promises)
 }
 
-// The plan may always overspend in `room` more trials than issuing nothing does. Aiming below what
-// issuing nothing does would leave out even the vouchers that add no risk.
+// The plan may always overspend in `room` more trials than the promises alone do. Aiming below what
+// they do would leave out even the extras that add no risk.
 fn later_plan(entered: Program, settings: Settings, aim: Size, room: Size) -> Plan {
   claim entered.can_issue(result)
-  claim result == [0; 12] or leaves_none_out(entered, settings, result)
+  claim result == entered.promised or leaves_none_out(entered, settings, result)
 
   var practice = settings.practice(entered)
   search.best_plan(edit practice, min(max(aim, practice.unavoidable() + room), practice.count - 1))
@@ -250,7 +258,7 @@ fn first_passing(entered: Program, settings: Settings, earlier: Check, from: Att
       settings.aim(last.allowed, attempt),
       earlier.room(settings, attempt),
     )
-    if plan == [0; 12] { return none }
+    if plan == entered.promised { return none }
     last = checked(entered, settings, plan, last.first_trial + settings.trials, last.allowed)
     if last.passes(settings) { return last }
   }

@@ -1,5 +1,5 @@
 import ./ledger
-import ./samples { Few, Sketch, Squeeze, clockwork }
+import ./samples { Few, Schedule, Sketch, Squeeze, clockwork }
 
 const quick = Settings { limit: 5, trials: 1000, seed: 1 }
 
@@ -116,6 +116,45 @@ test "when nothing is left to chance, no month could house one more household" (
     var more = copy check.plan
     more[month] = min(more[month] + 1, entered.pace(month))
     expect not (housed_within_budgets(entered, more) is some(count) and count > housed)
+  }
+}
+
+test "when nothing is left to chance, each month has what's really issued, or its promise" (
+  sketch: Sketch,
+  schedule: Schedule,
+  more_vouchers: Few,
+  squeeze: Squeeze,
+  everyone_leaves: Bool,
+) {
+  set_time_limit(120s)
+  certain = samples.without_chance(sketch.program(), everyone_leaves)
+  roomy = Program { ..certain, vouchers: certain.vouchers + 2 * more_vouchers }
+  entered = squeeze.applied_to(schedule.applied_to(roomy))
+  plan = recommended(entered, quick).plan
+  expect plan[..entered.first_month()].sum() == 0
+  for later, statement in ledger.follow(entered, chance.Trial(entered, 0, 0), plan).months {
+    month = entered.first_month() + later
+    expect plan[month] == max(statement.issued, entered.promised[month])
+  }
+}
+
+test "the advice is between each month's least and most, however short the money is" (
+  sketch: Sketch,
+  schedule: Schedule,
+  affordable: Few,
+) {
+  set_time_limit(120s)
+  loose = schedule.applied_to(Program { ..sketch.program(), vouchers: 80 })
+  entered = samples.with_tight_budgets(loose, [affordable / 2; 12])
+  given = advise(entered, quick)
+  (:recommended(check) | :none_met(check)) = given
+  for month, count in check.plan {
+    expect entered.promised[month] <= count <= entered.pace(month)
+  }
+
+  match given {
+    :recommended(_) => expect check.overspent <= 31
+    :none_met(_) => expect check.overspent > 31 and check.plan == entered.promised
   }
 }
 

@@ -4,19 +4,16 @@
 // A later voucher costs less this year, and leaves more owed for the next, since its household has
 // had less time to move out. So for a given total, the best months tend to be next to each other,
 // and the search tries plans that start in some month, go at full pace, and stop. Then it tops up
-// the best of them, in any month that has room.
+// the best of them, in any month that has room. Every plan issues the promises, so it's only the
+// extras that start and stop.
 //
 // If vouchers run out, the best months may be far apart. So then it also tries the plan that thrift
 // builds, and keeps the better of the two.
-import ./chance
-import ./model
 import ./practice as practice_trials { Candidate, Practice, Sample, Stop }
 import ./program { Month, Plan, Program }
 import ./thrift
 
-part proofs/search
-
-// A plan that passes up the first `delay` vouchers that staff could issue, and stops when it must.
+// A plan that passes up the first `delay` extras that staff could issue, and stops when it must.
 // If it couldn't be the best, its candidate supposes that there's always a free voucher.
 data Start { delay: Size, candidate: Candidate, stop: Stop }
 
@@ -41,14 +38,14 @@ fn Gap.may_peak(self, best: Candidate) -> Bool {
 // matters.
 const thorough_effort = 10_000
 
-type Search { allowed: Size, best: Candidate = Candidate { plan: [0; 12], move_ins: 0 } }
+type Search { allowed: Size, best: Candidate }
 
-// Staff can issue the best plan, its score is true, and it's within the allowance unless it's
-// empty.
+// Staff can issue the best plan, its score is true, and it's within the allowance unless it has
+// no extras.
 spec fn Search.is_sound(self, sample: Sample) -> Bool {
   sample.entered.can_issue(@best.plan)
     and @best.move_ins == sample.move_ins(@best.plan, sample.count)
-    and (@best.plan == [0; 12] or sample.overspent(@best.plan) <= @allowed)
+    and (@best.plan == sample.entered.promised or sample.overspent(@best.plan) <= @allowed)
 }
 
 // Staff can't issue `count` more in this month, or they'd overspend too often, or house nobody
@@ -61,19 +58,18 @@ pub spec fn is_full(sample: Sample, allowed: Int, plan: Plan, month: Month, coun
 }
 
 // Returns the best plan found that overspends in at most `allowed` of the trials. That's the plan
-// that issues nothing if there's no other, even if it overspends in more.
+// that issues only the promises if there's no other, even if it overspends in more.
 pub fn best_plan(edit practice: Practice, allowed: Size) -> Plan {
   require allowed < practice.count
   spec sample = (old practice).sample()
   claim practice.sample() == sample and sample.entered.can_issue(result)
-  claim result == [0; 12] or sample.overspent(result) <= allowed
+  claim result == sample.entered.promised or sample.overspent(result) <= allowed
   claim every month in 0..12 { is_full(sample, allowed, result, month, 1) }
 
-  proof nothing_houses_nobody(sample, sample.count)
-  var search = Search { allowed }
+  var search = Search { allowed, best: practice.scored(practice.entered.promised) }
   search.try_starts(edit practice)
   search.top_up(edit practice)
-  if may_run_out(practice, search.best.plan.sum() + 1)
+  if may_run_out(practice, practice.entered.all_extras(search.best.plan) + 1)
       and search.keep_if_best(thriftiest(edit practice, allowed)) {
     search.top_up(edit practice)
   }
@@ -81,20 +77,21 @@ pub fn best_plan(edit practice: Practice, allowed: Size) -> Plan {
   search.best.plan
 }
 
-// The plan that passes up the first `delay` vouchers that staff could issue, and issues the rest.
+// The plan that passes up the first `delay` extras that staff could issue, and issues the rest.
 fn delayed(entered: Program, delay: Size) -> Plan {
   claim entered.can_issue(result)
 
   var plan: Plan = [0; 12]
   for month in entered.first_month()..12 { plan[month] = entered.pace(month) }
-  for month, passed_up in entered.stopped_after(plan, delay) { plan[month] -= passed_up }
+  passed_up = entered.stopped_after(plan, delay)
+  for month in 0..12 { plan[month] -= entered.extras(passed_up, month) }
   plan
 }
 
-// Whether the year's last `count` vouchers may not all be free. If they are, no others cost less
-// this year.
+// Whether the promises and the year's last `count` extras may not all be free. If they are, no
+// other extras cost less this year.
 fn may_run_out(practice: Practice, count: Size) -> Bool {
-  most = delayed(practice.entered, 0).sum()
+  most = practice.entered.all_extras(delayed(practice.entered, 0))
   latest = delayed(practice.entered, max(most - count, 0))
   estimate = practice.estimate(latest)
   estimate.issued < estimate.trials * latest.sum()
@@ -107,7 +104,7 @@ fn thriftiest(edit practice: Practice, allowed: Size) -> Candidate {
     and Search { allowed, best: result }.is_sound(practice.sample())
 
   steps = thrift.steps(practice)
-  var plan: Plan = [0; 12], low = 0, high: Int = steps.size
+  var plan = copy practice.entered.promised, low = 0, high: Int = steps.size
   while low < high {
     middle = (low + high) / 2
     if practice.stopping(allowed, steps[middle].plan).1 is :year_end {
@@ -117,9 +114,7 @@ fn thriftiest(edit practice: Practice, allowed: Size) -> Candidate {
     }
   }
 
-  proof nothing_houses_nobody(practice.sample(), practice.count)
-  var search = Search { allowed }
-  _ = search.keep_if_best(practice.scored(plan))
+  var search = Search { allowed, best: practice.scored(plan) }
   if steps.get(low) is some(next) { _ = search.top_up_month(edit practice, next.month) }
   search.best
 }
@@ -135,7 +130,7 @@ fn Search.try_starts(edit self, edit practice: Practice) {
   var delay = 0
   for month in practice.entered.first_month()..12 {
     starts.push(@try_start(edit practice, delay))
-    delay += practice.entered.pace(month)
+    delay += practice.entered.most_extras(month)
   }
 
   loop {
@@ -168,7 +163,7 @@ fn Search.try_start(edit self, edit practice: Practice, delay: Size) -> Start {
   unstopped = delayed(practice.entered, delay)
 
   // Few starts get further than the best has, and a short plan is quicker to try.
-  short = practice.entered.stopped_after(unstopped, @best.plan.sum() + 1)
+  short = practice.entered.stopped_after(unstopped, practice.entered.all_extras(@best.plan) + 1)
   var stopped = practice.stopping(@allowed, short)
   if stopped.1 is :year_end and short != unstopped {
     stopped = practice.stopping(@allowed, unstopped)

@@ -1,7 +1,7 @@
 import ./plain { Trials }
 import ./program { Amount, Program }
 import ./risk
-import ./samples { Few, Sketch, Squeeze, clockwork }
+import ./samples { Few, Schedule, Sketch, Squeeze, clockwork }
 
 // The search runs on the real practice trials, and the plain ones judge what it finds.
 fn best_on(entered: Program, seed: u64, count: Size, allowed: Size) -> Plan {
@@ -25,6 +25,15 @@ test "a month's own most replaces the usual one, whether it's higher or lower" {
   var entered = Program { ..clockwork(), most_issued_per_month: 2 }
   (entered.own_most[0], entered.own_most[2]) = (0, 5)
   expect best_for(entered) == [0, 2, 5, 2, 1, 0, 0, 0, 0, 0, 0, 0]
+}
+
+test "the promises are paid for first, and stay in the plan if the money is gone" {
+  entered = Program { ..clockwork(), vouchers: 30, most_issued_per_month: 3, promised: [1; 12] }
+  expect best_for(Program { ..entered, next_year_budget: 15 * 12_000 })
+    == [3, 2, 1, 1, 1, 1, 1, 1, 1, 1, 1, 1]
+  expect best_for(Program { ..entered, budget: 67_000, next_year_budget: 1_000_000 })
+    == [1, 1, 1, 1, 1, 1, 1, 1, 1, 1, 2, 3]
+  expect best_for(Program { ..entered, budget: 0, next_year_budget: 0 }) == [1; 12]
 }
 
 test "next year's budget limits the total, to the cent" {
@@ -120,9 +129,9 @@ fn merit(practice: Trials, plan: Plan) -> (Int, List<Int>) {
 // Tries every month to start in, and every count to start with.
 fn expect_no_start_beats(practice: Trials, allowed: Size, plan: Plan) {
   found = merit(practice, plan)
-  var unstopped: Plan = [0; 12]
+  var unstopped = copy practice.entered.promised
   for month in reverse practice.entered.first_month()..12 {
-    for count in 0..=practice.entered.pace(month) {
+    for count in practice.entered.promised[month]..=practice.entered.pace(month) {
       unstopped[month] = count
       expect merit(practice, practice.stopping(allowed, unstopped).0) <= found
     }
@@ -138,6 +147,20 @@ test "no other start houses more, or as many sooner, when nothing is left to cha
   entered = squeeze.applied_to(samples.without_chance(sketch.program(), everyone_leaves))
   practice = Trials(entered, 0, 0, 1)
   expect_no_start_beats(practice, 0, best_on(entered, 0, 1, 0))
+}
+
+test "nor does one when vouchers are promised" (
+  sketch: Sketch,
+  schedule: Schedule,
+  more_vouchers: Few,
+  squeeze: Squeeze,
+  everyone_leaves: Bool,
+) {
+  set_time_limit(120s)
+  certain = samples.without_chance(sketch.program(), everyone_leaves)
+  roomy = Program { ..certain, vouchers: certain.vouchers + 2 * more_vouchers }
+  entered = squeeze.applied_to(schedule.applied_to(roomy))
+  expect_no_start_beats(Trials(entered, 0, 0, 1), 0, best_on(entered, 0, 1, 0))
 }
 
 type SlowPace = Int where 1 <= it <= 8

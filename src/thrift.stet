@@ -1,4 +1,4 @@
-// Puts vouchers in order of how many they house for what they cost this year.
+// Puts extras in order of how many they house for what they cost this year.
 //
 // When vouchers run out, the latest aren't always the best buy. One that's issued in November is
 // still out in December, when it could have been issued at no cost to this year. But one that's
@@ -14,16 +14,16 @@ pub spec fn Step.is_for(self, entered: Program) -> Bool {
   entered.can_issue(@plan) and @month >= entered.first_month()
 }
 
-// It takes about this many steps to issue what the largest month could by itself.
+// It takes about this many steps to issue the extras that the largest month could by itself.
 const steps_per_month = 12
 
-// Returns ever larger plans, each the best step from the one before. They end when every trial
-// overspends, or no step would house more.
+// Returns ever larger plans, each the best step from the one before, or at first from the promises.
+// They end when every trial overspends, or no step would house more.
 pub fn steps(practice: Practice) -> List<Step> {
   claim every step in result { step.is_for(practice.entered) }
 
-  size = step_size(practice)
-  var taken = List<Step>(), plan: Plan = [0; 12], so_far = practice.estimate(plan)
+  var taken = List<Step>(), plan = copy practice.entered.promised, so_far = practice.estimate(plan)
+  size = step_size(practice, so_far)
   while so_far.overspent < so_far.trials {
     choices = next_steps(practice.entered, plan, size)
     estimates = parallel.map(choices, step => practice.estimate(step.plan))
@@ -36,17 +36,17 @@ pub fn steps(practice: Practice) -> List<Step> {
   taken
 }
 
-fn step_size(practice: Practice) -> Size {
-  var size = 1, later_pace = 0
+fn step_size(practice: Practice, promises: Estimate) -> Size {
+  var size = 1, later_most = 0
   for month in reverse practice.entered.first_month()..12 {
-    // A later month has at least as many free vouchers, so only a higher pace can issue more.
-    if practice.entered.pace(month) <= later_pace { continue }
-    later_pace = practice.entered.pace(month)
+    // A later month has at least as many vouchers to spare, so this needs more room to issue more.
+    if practice.entered.most_extras(month) <= later_most { continue }
+    later_most = practice.entered.most_extras(month)
 
-    var one_month: Plan = [0; 12]
-    one_month[month] = later_pace
-    alone = practice.estimate(one_month)
-    size = max(size, alone.issued.ceil_div(alone.trials * steps_per_month))
+    var one_month = copy practice.entered.promised
+    one_month[month] = practice.entered.pace(month)
+    extras = practice.estimate(one_month).issued - promises.issued
+    size = max(size, extras.ceil_div(promises.trials * steps_per_month))
   }
 
   size

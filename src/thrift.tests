@@ -22,7 +22,14 @@ test "December's vouchers come first, and then those that may be back by Decembe
 test "the steps are no smaller if December is closed, or nearly" {
   var entered = half_find()
   entered.own_most[11] = each(0, 1)
-  expect step_size(Practice(entered, 1, 0, 64)) == 10
+  practice = Practice(entered, 1, 0, 64)
+  expect step_size(practice, practice.estimate([0; 12])) == 10
+}
+
+test "the steps start from the promises, and share out the vouchers that those leave" {
+  var entered = half_find()
+  entered.promised[11] = 60
+  expect steps(Practice(entered, 1, 0, 64))[0].plan[9..] == [0, 0, 65]
 }
 
 test "the steps end when every trial overspends" {

@@ -4,7 +4,7 @@ part of advice
 
 spec fn is_certain_best(entered: Program, seed: u64, plan: Plan) -> Bool {
   trial = model.numbered(entered, seed, 0)
-  (plan == [0; 12] or not model.overspends(entered, trial, plan))
+  (plan == entered.promised or not model.overspends(entered, trial, plan))
     and every month in 0..12 { not has_room(entered, trial, plan, month) }
 }
 
@@ -38,7 +38,7 @@ proof fn houses_alike(sample: Sample, plan: Plan, places: Int) {
 
 proof fn best_is_certain(sample: Sample, allowed: Int, best: Plan) {
   require sample.first == 0, 0 <= allowed < sample.count <= 1 << 56
-  require best == [0; 12] or sample.overspent(best) <= allowed
+  require best == sample.entered.promised or sample.overspent(best) <= allowed
   require every month in 0..12 { search.is_full(sample, allowed, best, month, 1) }
   claim if leaves_nothing_to_chance(sample.entered, sample.seed) {
     is_certain_best(sample.entered, sample.seed, best)
