@@ -9,7 +9,7 @@ import ./risk { Cost }
 
 // `move_ins` is how many households are expected to move in with the plan's vouchers, times
 // `chance.certain`.
-pub data Ending { cost: Cost, move_ins: Int }
+pub data Ending { cost: Cost, move_ins: Int, fills_promises: Bool = true }
 
 // `issued` is each month's total over all the trials.
 pub data Run { endings: List<Ending>, issued: [Int; 12] }
@@ -18,6 +18,7 @@ pub spec fn Ending.is_of(self, entered: Program, trial: chance.Trial, plan: Plan
   @cost.spent == model.total(entered, trial, plan, :spent)
     and @cost.owed == model.total(entered, trial, plan, :owed)
     and @move_ins == model.move_ins(entered, trial, plan)
+    and @fills_promises == model.fills_promises(entered, trial, plan)
 }
 
 // `first` is the number of the first trial.
@@ -43,7 +44,12 @@ pub fn run(entered: Program, seed: u64, first: Size, count: Size, plan: Plan) ->
         model.numbered(entered, seed, first + at * width + k),
         plan,
       )
-      ending = Ending { cost: outcomes[k].cost, move_ins: outcomes[k].move_ins() }
+      ending = Ending {
+        cost: outcomes[k].cost,
+        move_ins: outcomes[k].move_ins(),
+        fills_promises: outcomes[k].fills(entered.promised),
+      }
+
       for month in 0..12 { by_batch[at][month] += outcomes[k].issued[month] }
     }
   })

@@ -19,3 +19,14 @@ test "each trial is the one with its number, even in a batch that's partly fille
 
   expect ran.issued == issued
 }
+
+test "a trial's promises are filled only if every month's is, in full" {
+  entered = Program { ..samples.riverside(), vouchers: 450, promised: [7; 12] }
+  endings = run(entered, 9, 100, 35, [9; 12]).endings
+  for at, ending in endings {
+    year = ledger.follow(entered, Trial(entered, 9, 100 + at), [9; 12])
+    expect ending.fills_promises == year.months.all(month => month.issued >= 7)
+  }
+
+  expect 0 < endings.count(ending => ending.fills_promises) < 35
+}

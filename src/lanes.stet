@@ -23,6 +23,10 @@ pub data Outcome { cost: Cost, issued: [u32; 12], finds: Chance }
 // How many households are expected to move in with the plan's vouchers, times `chance.certain`.
 pub fn Outcome.move_ins(self) -> Int { @issued.sum(count => Int(count)) * Int(@finds) }
 
+pub fn Outcome.fills(self, promised: Plan) -> Bool {
+  every month in 0..12 { @issued[month] >= promised[month] }
+}
+
 pub data Batch { odds: Odds, before_plan: Books }
 
 // Each lane's books are the model's for its trial, before any plan.

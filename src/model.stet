@@ -246,6 +246,13 @@ pub spec fn move_ins(entered: Program, trial: Trial, plan: Plan) -> Int {
   all_issued(entered, trial, plan, 12) * trial.finds
 }
 
+// Whether every month issues all that was promised for it.
+pub spec fn fills_promises(entered: Program, trial: Trial, plan: Plan) -> Bool {
+  every month in 0..12 {
+    issued(entered, trial, plan, month) >= entered.promised[month]
+  }
+}
+
 // The harms that must never happen, in any trial of any plan.
 
 // No month has more vouchers out than the program owns, or issues more than the plan says.

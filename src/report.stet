@@ -15,6 +15,14 @@ const none_met = """
 
   """
 
+const promises_not_met = "No plan met the limit on fresh trials, not even issuing only the promised vouchers, shown below.\n"
+
+const issue_these =
+  "Issue this many vouchers each month, or all the free ones if there are fewer.\n"
+
+const keep_back =
+  "Beyond a month's promise, keep back a free voucher for each one promised later.\n"
+
 // If fewer trials than this may overspend, luck can cut the advice short, even to issuing none.
 const enough_allowed = 40
 
@@ -24,8 +32,10 @@ const few_trials =
 pub fn text(entered: Program, settings: Settings, given: Advice) -> Text uses nothing {
   (:recommended(check) | :none_met(check)) = given
   opening = match given {
-    :recommended(_) if check.plan.sum() > 0 => recommendation(entered, check)
+    :recommended(_) if has_promises(entered) => issue_these + keep_back + schedule(entered, check)
+    :recommended(_) if check.plan.sum() > 0 => issue_these + schedule(entered, check)
     :recommended(_) => "Issue no vouchers for the rest of the year.\n"
+    :none_met(_) if has_promises(entered) => promises_not_met + schedule(entered, check)
     :none_met(_) => none_met
   }
 
@@ -42,23 +52,36 @@ pub fn text(entered: Program, settings: Settings, given: Advice) -> Text uses no
   ].join("\n")
 }
 
-fn recommendation(entered: Program, check: Check) -> Text {
+fn has_promises(entered: Program) -> Bool { entered.promised.sum() > 0 }
+
+// The plan and what comes of it. Promises are only mentioned if there are some.
+fn schedule(entered: Program, check: Check) -> Text {
   trials = F64(check.run.endings.size)
-  var rows: List<List<Text>> = [["Month", "Issue", "Average issued"]]
+  var rows: List<List<Text>> = [["Month", "Promised", "Issue", "Average issued"]]
   for month in entered.first_month()..12 {
-    issued = F64(check.run.issued[month]) / trials
-    rows.push([month_name(entered, month), check.plan[month].with_commas(), tenths(issued)])
+    counts = [entered.promised[month], check.plan[month]].map(count => count.with_commas())
+    rows.push(
+      [month_name(entered, month)] + counts + [tenths(F64(check.run.issued[month]) / trials)]
+    )
   }
 
-  issued = F64(check.run.issued.sum()) / trials
-  rows.push(["Total", check.plan.sum().with_commas(), tenths(issued)])
+  totals = [entered.promised.sum(), check.plan.sum()].map(total => total.with_commas())
+  rows.push(["Total"] + totals + [tenths(F64(check.run.issued.sum()) / trials)])
+  if not has_promises(entered) {
+    for edit row in rows { _ = row.remove(1) }
+  }
+
   move_ins = check.run.endings.sum(ending => F64(ending.move_ins)) / trials / F64(chance.certain)
   """
-    Issue this many vouchers each month, or all the free ones if there are fewer.
     On average, {tenths(move_ins)} households move in with them.
 
-    {columns(rows)}
+    {columns(rows)}{if has_promises(entered) { unfilled(check.run.endings) } else { "" }}
     """
+}
+
+fn unfilled(endings: [Ending]) -> Text {
+  count = endings.count(ending => not ending.fills_promises)
+  "\nA promised voucher wasn't free in {count.with_commas()} of {endings.size.with_commas()} fresh trials.\n"
 }
 
 fn evidence(settings: Settings, check: Check, spent: Spread, owed: Spread) -> Text {

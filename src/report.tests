@@ -48,3 +48,49 @@ test "any report says that its trials are few exactly when fewer than 40 may ove
   expect lines[at + 1] == if allowed < 40 { remark } else { "" }
   expect report.count("few trials") == Int(allowed < 40)
 }
+
+// Five vouchers are free, and one is promised for each of the last two months.
+fn promising() -> Program {
+  var entered = Program { ..samples.clockwork_from(10), vouchers: 5 }
+  (entered.promised[10], entered.promised[11]) = (1, 1)
+  entered
+}
+
+fn opening(entered: Program) -> Text {
+  settings = Settings { limit: 5, trials: 2000, seed: 1 }
+  report = text(entered, settings, advice.advise(entered, settings))
+  report.cut_text(" fresh trials overspent").0
+}
+
+test "a report with promises shows them beside the plan" {
+  expect opening(promising()) == """
+    Issue this many vouchers each month, or all the free ones if there are fewer.
+    Beyond a month's promise, keep back a free voucher for each one promised later.
+    On average, 5.0 households move in with them.
+
+    Month    Promised  Issue  Average issued
+    2027-11         1      4             4.0
+    2027-12         1      1             1.0
+    Total           2      5             5.0
+
+    A promised voucher wasn't free in 0 of 2,000 fresh trials.
+
+    0 of 2,000
+    """
+}
+
+test "if no plan met the limit, it shows the promises alone, even those that can't be filled" {
+  expect opening(Program { ..promising(), vouchers: 1, budget: 999.99 }) == """
+    No plan met the limit on fresh trials, not even issuing only the promised vouchers, shown below.
+    On average, 1.0 households move in with them.
+
+    Month    Promised  Issue  Average issued
+    2027-11         1      1             1.0
+    2027-12         1      1             0.0
+    Total           2      2             1.0
+
+    A promised voucher wasn't free in 2,000 of 2,000 fresh trials.
+
+    2,000 of 2,000
+    """
+}
