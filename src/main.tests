@@ -329,3 +329,24 @@ test "few trials are remarked on even when more of them couldn't help" with scen
     expect short.stdout.contains(remark)
   })
 }
+
+fn riverside_with(fields: Str) -> CommandResult {
+  write_file("program.json", samples.riverside_json.replace(`"most_issued_per_month": 20`, fields))
+  run_command("program.json --trials 1000")
+}
+
+test "a month that's closed can't have a promise" with scenarios {
+  fields = `"least_issued_per_month": 2, "months": [{"month": "2027-11", "most": 0}]`
+  with_tool(() => {
+    expect riverside_with(fields)
+      == refused("program.json: 2027-11 has a least that's above its most")
+  })
+}
+
+test "new fields that change no month's numbers leave the report as it was" with scenarios {
+  fields = `
+    "most_issued_per_month": 20, "least_issued_per_month": 0,
+    "months": [{"month": "2027-02"}, {"month": "2027-05", "least": 0, "most": 20}]
+    `
+  with_tool(() => expect riverside_with(fields) == run_command("riverside.json --trials 1000"))
+}

@@ -100,15 +100,17 @@ pub Program is Json {
 }
 
 // Staff's own numbers for one month.
-data Entry { month: YearMonth, most: Size? }
+data Entry { month: YearMonth, least: Size?, most: Size? }
 
-data File { program: Flat<Program>, months: List<Entry> = [] }
+data File { program: Flat<Program>, least_issued_per_month: Size?, months: List<Entry> = [] }
 
 File is Json
 
 pub table Problem | message: Str {
   outside_year    | "is outside the budget year"
   listed_twice    | "is listed twice in months"
+  above_vouchers  | "has a least that's above vouchers"
+  above_most      | "has a least that's above its most"
 }
 
 pub data BadMonth { month: YearMonth, problem: Problem }
@@ -122,7 +124,15 @@ pub fn parse(source: [u8]) -> Program {
   file = json.decode_strict<File>(source)
   var entered = file.program.value
   entries = by_month(file.months, entered.year_starts)
-  for month in entered.first_month()..12 { entered.own_most[month] = entries[month]?.most }
+  for month in entered.first_month()..12 {
+    entered.own_most[month] = entries[month]?.most
+    least = entries[month]?.least else file.least_issued_per_month else 0
+    name = entered.calendar_month(month)
+    if least > entered.vouchers { fail BadMonth { month: name, problem: :above_vouchers } }
+    if least > entered.pace(month) { fail BadMonth { month: name, problem: :above_most } }
+    entered.promised[month] = least
+  }
+
   entered
 }
 
@@ -143,6 +153,10 @@ pub fn Program.first_month(self) -> Month {
   claim result == 12 * (@plan_from.year - @year_starts.year) + @plan_from.month - @year_starts.month
 
   @year_starts.months_until(@plan_from)
+}
+
+pub fn Program.calendar_month(self, month: Month) -> YearMonth {
+  @year_starts.plus_months(month) else panic("the budget year ends by 9999")
 }
 
 pub fn Program.next_budget(self) -> Amount { @next_year_budget else @budget }

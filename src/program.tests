@@ -97,8 +97,42 @@ test "a month's most replaces the usual one, in any order, and is at most the vo
   expect List.filled_by(9, later => entered.pace(3 + later)) == [0, 20, 30, 20, 20, 20, 20, 20, 560]
 }
 
+test "a month's least replaces the usual one, which is 0 unless it's given" {
+  months = `
+    "months": [
+      {"month": "2027-12", "least": 0}, {"month": "2027-05", "most": 9},
+      {"month": "2027-06", "least": 25, "most": 30}
+    ]
+    `
+  expect april_with(months).promised == [0, 0, 0, 0, 0, 25, 0, 0, 0, 0, 0, 0]
+  expect april_with(`"least_issued_per_month": 5, ` + months).promised
+    == [0, 0, 0, 5, 5, 25, 5, 5, 5, 5, 5, 0]
+}
+
+test "a month to be planned is refused by name if its least is above its most or the vouchers" {
+  expect refusal_of(`"least_issued_per_month": 20`) == "accepted"
+  expect refusal_of(`"least_issued_per_month": 21`) == "2027-04 has a least that's above its most"
+  expect refusal_of(`"least_issued_per_month": 2, "months": [{"month": "2027-11", "most": 0}]`)
+    == "2027-11 has a least that's above its most"
+  expect refusal_of(`"months": [{"month": "2027-12", "least": 21}]`)
+    == "2027-12 has a least that's above its most"
+  expect refusal_of(`"months": [{"month": "2027-06", "least": 560, "most": 600}]`) == "accepted"
+  expect refusal_of(`"months": [{"month": "2027-06", "least": 561, "most": 600}]`)
+    == "2027-06 has a least that's above vouchers"
+  expect refusal_of(`"least_issued_per_month": 2000000`)
+    == "2027-04 has a least that's above vouchers"
+}
+
+test "the usual least may be above the usual most if no month to be planned has both" {
+  entries =
+    List.filled_by(9, later => `{"month": "2027-` + (4 + later).zero_pad(2) + `", "most": 30}`)
+  expect refusal_of(`"least_issued_per_month": 30, "months": [` + entries.join(",") + "]")
+    == "accepted"
+}
+
 test "a month that's before plan_from has no effect" {
-  expect april_with(`"months": [{"month": "2027-03", "most": 1}]`) == april_with(`"months": []`)
+  expect april_with(`"months": [{"month": "2027-03", "least": 2000000, "most": 1}]`)
+    == april_with(`"months": []`)
 }
 
 test "a month that's outside the year or listed twice is refused by name" {
@@ -112,5 +146,7 @@ test "an entry that makes no sense is refused" {
   expect refusal_of(`"months": [{"month": "2027-06", "most": -1}]`).contains("months[0].most")
   expect refusal_of(`"months": [{"month": "2027-06", "mots": 1}]`).contains("isn't allowed")
   expect refusal_of(`"months": [{"most": 1}]`).contains("months[0].month")
+  expect refusal_of(`"least_issued_per_month": -1`).contains("least_issued_per_month")
+  expect refusal_of(`"promised": []`).contains("isn't allowed")
   expect refusal_of(`"own_most": []`).contains("isn't allowed")
 }

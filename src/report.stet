@@ -184,9 +184,7 @@ fn columns(rows: [List<Text>]) -> Text {
   unicode.format_table(rows, [:left, :right, :right, :right, :right, :right])
 }
 
-fn month_name(entered: Program, month: Int) -> Text {
-  "{entered.year_starts.plus_months(month) else panic("the budget year ends by 9999")}"
-}
+fn month_name(entered: Program, month: program.Month) -> Text { "{entered.calendar_month(month)}" }
 
 fn tenths(number: F64) -> Text { number.to_fixed(1).with_commas() }
 
