@@ -20,3 +20,11 @@ expect_report from_july 0 --seed 2
 expect_report too_near_the_limit 1
 expect_report this_year_is_tight 0 --trials 1000
 expect_report next_year_is_tight 0 --trials 1000
+
+expect_report one_promised_monthly 0 --trials 2000
+expect_report own_months 0 --trials 2000
+expect_report kept_back 0 --trials 2000
+expect_report own_plan 0 --trials 1000
+expect_report own_plan_a_cent_over 1 --trials 2000
+expect_report promises_unfilled 0 --trials 2000
+expect_report closed_month 0 --trials 2000

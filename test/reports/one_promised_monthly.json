@@ -1,0 +1,18 @@
+{
+  "year_starts": "2027-01",
+  "plan_from": "2027-09",
+  "budget": 200000,
+  "spent_so_far": 88000,
+  "vouchers": 40,
+  "housed": 10,
+  "monthly_payments": 11000,
+  "searching": [],
+  "search_months": 4,
+  "new_payment": { "low": 1000, "high": 1000 },
+  "percent_who_find": { "low": 100, "high": 100 },
+  "percent_who_leave_yearly": { "low": 0, "high": 0 },
+  "percent_rent_increase": { "low": 0, "high": 0 },
+  "most_issued_per_month": 4,
+  "next_year_budget": 240000,
+  "least_issued_per_month": 1
+}

@@ -1,0 +1,22 @@
+{
+  "year_starts": "2027-03",
+  "plan_from": "2027-12",
+  "budget": 139000,
+  "spent_so_far": 99000,
+  "vouchers": 40,
+  "housed": 10,
+  "monthly_payments": 11000,
+  "searching": [],
+  "search_months": 4,
+  "new_payment": { "low": 1000, "high": 1000 },
+  "percent_who_find": { "low": 100, "high": 100 },
+  "percent_who_leave_yearly": { "low": 0, "high": 0 },
+  "percent_rent_increase": { "low": 0, "high": 0 },
+  "most_issued_per_month": 4,
+  "next_year_budget": 400000,
+  "least_issued_per_month": 2,
+  "months": [
+    { "month": "2028-02", "least": 0, "most": 6 },
+    { "month": "2027-04", "least": 30 }
+  ]
+}
