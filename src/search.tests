@@ -203,26 +203,40 @@ fn Autumn.program(self) -> Program {
 fn autumn_plan(entered: Program, efforts: [Effort]) -> Plan {
   var plan: Plan = [0; 12]
   for later, effort in efforts {
-    plan[7 + later] = match effort {
+    month = 7 + later
+    plan[month] = entered.promised[month] + match effort {
       :skip => 0
-      :a_third => entered.pace(7 + later) / 3
-      :all_it_can => entered.pace(7 + later)
+      :a_third => entered.most_extras(month) / 3
+      :all_it_can => entered.most_extras(month)
     }
   }
 
   plan
 }
 
-// The budgets just pay for one of the other plans, so that there's always a rival that uses them
-// up. The search isn't sure to find the very best, so it may be 3% and a voucher short.
 test "no plan of any shape houses many more, even if vouchers run out" (
   autumn: Autumn,
   afforded: [Effort; 5],
   is_next_year_tight: Bool,
 ) {
   set_time_limit(120s)
+  expect_no_shape_far_better(autumn.program(), afforded, is_next_year_tight)
+}
+
+test "nor does one when staff have set their own months" (
+  autumn: Autumn,
+  schedule: Schedule,
+  afforded: [Effort; 5],
+  is_next_year_tight: Bool,
+) {
+  set_time_limit(120s)
+  expect_no_shape_far_better(schedule.applied_to(autumn.program()), afforded, is_next_year_tight)
+}
+
+// The budgets just pay for one of the other plans, so that there's always a rival that uses them
+// up. The search isn't sure to find the very best, so it may be 3% and a voucher short.
+fn expect_no_shape_far_better(loose: Program, afforded: [Effort; 5], is_next_year_tight: Bool) {
   (count, allowed) = (256, 12)
-  loose = autumn.program()
   costs = Trials(loose, 0, 0, count).run(autumn_plan(loose, afforded)).map(outcome => outcome.cost)
   rank = count - 1 - allowed / 2
   (spent, owed) = (costs.map(cost => cost.spent).sorted(), costs.map(cost => cost.owed).sorted())
