@@ -38,12 +38,9 @@ pub fn run(entered: Program, seed: u64, first: Size, count: Size, plan: Plan) ->
 
     // The last batch may have spare lanes, whose answers are dropped.
     for k, edit ending in endings.chunk_up_to(at, width) {
-      proof lanes.move_ins_are_the_models(
-        outcomes[k],
-        entered,
-        model.numbered(entered, seed, first + at * width + k),
-        plan,
-      )
+      spec trial = model.numbered(entered, seed, first + at * width + k)
+      proof lanes.move_ins_are_the_models(outcomes[k], entered, trial, plan)
+      proof lanes.fills_as_the_model_does(outcomes[k], entered, trial, plan)
       ending = Ending {
         cost: outcomes[k].cost,
         move_ins: outcomes[k].move_ins(),

@@ -183,10 +183,15 @@ pub fn Baseline.breaking_points(self, entered: Program, plan: Plan) -> [Breaking
 
   var month: Int = entered.first_month()
   prove every k in 0..width {
+    are_stopped_at(books, k, entered, @odds.trials[k], plan, month)
+  } by {
+    stopping.before_any_extra(entered, @odds.trials[k], plan)
+  }
+
+  prove every k in 0..width {
     are_points(entered, @odds.trials[k], plan, month, this_year[k], next_year[k])
   } by {
-    stopping.none_planned_yet(entered, plan, month)
-    stopping.at_month_start(entered, @odds.trials[k], plan, month)
+    stopping.before_any_extra(entered, @odds.trials[k], plan)
     prove books.figure(k, :spent) == books.spent[k] and books.figure(k, :owed) == books.owed[k]
   }
 
@@ -203,6 +208,12 @@ pub fn Baseline.breaking_points(self, entered: Program, plan: Plan) -> [Breaking
     group = @extra_newcomers(books, entered, plan, month)
     spec (before, was_this_year, was_next_year) = (books, this_year, next_year)
     affordable = searchers.follow_and_count(edit books, @odds, entered, group)
+    prove every k in 0..width {
+      are_stopped_at(books, k, entered, @odds.trials[k], plan, month + 1)
+    } by {
+      stopping.within_month(entered, @odds.trials[k], plan, month, extras)
+    }
+
     for k in 0..width {
       invariant every done in 0..k {
         are_points(entered, @odds.trials[done], plan, month + 1, this_year[done], next_year[done])
@@ -300,6 +311,15 @@ fn Baseline.extra_newcomers(
     result.sizes[k] == stopping.extras_issued(entered, @odds.trials[k], plan, month)
   }
 
+  prove every k in 0..width {
+    spare = entered.vouchers - books.held[month][k] - entered.promised_from(month + 1)
+    stopping.extras_issued(entered, @odds.trials[k], plan, month)
+      == min(entered.extras(plan, month), max(spare, 0))
+  } by {
+    stopping.extras_take_spares(entered, @odds.trials[k], plan, month)
+    prove books.figure(k, :in_use(month)) == books.held[month][k]
+  }
+
   (extras, kept_back) = (u32(entered.extras(plan, month)), u32(entered.kept_back(month)))
   var sizes = [u32(0); width]
   for k in 0..width {
@@ -308,5 +328,7 @@ fn Baseline.extra_newcomers(
   }
 
   first = chance.newcomer(month, entered.promised[month])
-  Group { first, month, months_left: entered.search_months, sizes }
+  group = Group { first, month, months_left: entered.search_months, sizes }
+  proof stretch_is_in_model(group, @odds, entered)
+  group
 }

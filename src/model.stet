@@ -264,6 +264,33 @@ pub proof fn never_overcommits(entered: Program, trial: Trial, plan: Plan, month
   within_vouchers(entered, trial, plan, 12, month)
 }
 
+// Rule 13: once a month has issued a voucher beyond its promise, every later promise is filled.
+pub proof fn extras_break_no_promise(
+  entered: Program,
+  trial: Trial,
+  plan: Plan,
+  month: Int,
+  later: Int,
+) {
+  require entered.can_issue(plan), entered.first_month() <= month < later < 12
+  claim if issued(entered, trial, plan, month) > entered.promised[month] {
+    issued(entered, trial, plan, later) >= entered.promised[later]
+  }
+
+  if issued(entered, trial, plan, month) > entered.promised[month] {
+    covered_from_then_on(entered, trial, plan, month, later)
+  }
+}
+
+// No plan fills less of any promise than issuing only the promises would, or more.
+pub proof fn promises_come_first(entered: Program, trial: Trial, plan: Plan, month: Int) {
+  require entered.can_issue(plan), entered.first_month() <= month < 12
+  claim min(issued(entered, trial, plan, month), entered.promised[month])
+    == issued(entered, trial, entered.promised, month)
+
+  promise_is_filled_alike(entered, trial, plan, entered.promised, month)
+}
+
 // A shorter budget, or more spent already, changes nothing for any household.
 pub proof fn money_ends_no_help(
   entered: Program,

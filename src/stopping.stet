@@ -87,48 +87,141 @@ proof fn whole_months(
   if end > entered.first_month() { whole_months(entered, trial, plan, count, end - 1, figure) }
 }
 
-// Months that it doesn't reach add nothing.
-proof fn empty_months(
+// Going on for `more` of a month's extras adds just those of them that are issued.
+proof fn partly_with_more(
   entered: Program,
   trial: Trial,
   plan: Plan,
-  count: Int,
-  from: Int,
+  month: program.Month,
+  more: Int,
   end: Int,
   figure: Figure,
 ) {
-  require entered.first_month() <= from <= end <= 12, count <= entered.extras_before(plan, from)
-  claim partly(entered, trial, plan, count, end, figure)
-    == partly(entered, trial, plan, count, from, figure)
+  require entered.first_month() <= month, 0 <= more <= entered.extras(plan, month), end <= 12
 
-  if from < end {
-    empty_months(entered, trial, plan, count, from, end - 1, figure)
+  spec count = entered.extras_before(plan, month)
+  spec issued = min(more, extras_issued(entered, trial, plan, month))
+  claim partly(entered, trial, plan, count + more, end, figure)
+    == partly(entered, trial, plan, count, end, figure)
+      + if end > month {
+        model.shares(entered, trial, first_extra(entered, month), issued, figure)
+      } else {
+        0
+      }
+
+  if end > entered.first_month() {
+    partly_with_more(entered, trial, plan, month, more, end - 1, figure)
+    if end <= month {
+      extras_only_grow(entered, plan, end, month)
+    } else if end == month + 1 {
+      model.shares_join(entered, trial, end * (1 << 20), entered.promised[month], issued)
+    } else {
+      extras_only_grow(entered, plan, month + 1, end - 1)
+    }
   }
 }
 
-pub proof fn at_month_start(entered: Program, trial: Trial, plan: Plan, month: Int) {
-  require entered.first_month() <= month <= 12
+pub proof fn within_month(
+  entered: Program,
+  trial: Trial,
+  plan: Plan,
+  month: program.Month,
+  more: Int,
+) {
+  require entered.first_month() <= month, 0 <= more <= entered.extras(plan, month)
+
+  spec count = entered.extras_before(plan, month)
+  spec issued = min(more, extras_issued(entered, trial, plan, month))
   claim every figure: Figure {
-    after(entered, trial, plan, entered.extras_before(plan, month), figure)
-      == model.up_to(entered, trial, plan, month, figure)
+    after(entered, trial, plan, count + more, figure)
+      == after(entered, trial, plan, count, figure)
+        + model.shares(entered, trial, first_extra(entered, month), issued, figure)
   } by {
-    whole_months(entered, trial, plan, entered.extras_before(plan, month), month, figure)
-    empty_months(entered, trial, plan, entered.extras_before(plan, month), month, 12, figure)
+    partly_with_more(entered, trial, plan, month, more, 12, figure)
   }
 }
 
-pub proof fn within_month(entered: Program, trial: Trial, plan: Plan, month: Int, more: Int) {
-  require entered.first_month() <= month < 12, 0 <= more <= plan[month]
+proof fn newcomers_are_in_use(entered: Program, trial: Trial, month: program.Month, count: Int) {
+  require entered.first_month() <= month, 0 <= count <= 1 << 20
+  claim model.shares(entered, trial, (month + 1) * (1 << 20), count, :in_use(month)) == count
 
-  spec count = entered.extras_before(plan, month) + more
-  spec issued = min(more, model.issued(entered, trial, plan, month))
-  claim every figure: Figure {
-    after(entered, trial, plan, count, figure)
-      == model.up_to(entered, trial, plan, month, figure)
-        + model.shares(entered, trial, (month + 1) * (1 << 20), issued, figure)
-  } by {
-    whole_months(entered, trial, plan, count, month, figure)
-    empty_months(entered, trial, plan, count, month + 1, 12, figure)
+  model.newcomers(entered, trial, month)
+  model.in_use_falls(entered, trial, (month + 1) * (1 << 20), count, month, month)
+}
+
+// Before a month's extras, the vouchers in use are the earlier months' and its own promise's.
+proof fn in_use_before_extras(
+  entered: Program,
+  trial: Trial,
+  plan: Plan,
+  month: program.Month,
+  end: Int,
+) {
+  require entered.first_month() <= month < end <= 12
+
+  spec count = entered.extras_before(plan, month)
+  spec filled = min(entered.promised[month], model.issued(entered, trial, plan, month))
+  claim partly(entered, trial, plan, count, end, :in_use(month))
+    == model.up_to(entered, trial, plan, month, :in_use(month)) + filled
+
+  if end == month + 1 {
+    whole_months(entered, trial, plan, count, month, :in_use(month))
+    model.never_overcommits(entered, trial, plan, month)
+    newcomers_are_in_use(entered, trial, month, filled)
+  } else {
+    in_use_before_extras(entered, trial, plan, month, end - 1)
+    extras_only_grow(entered, plan, month, end - 1)
+    promised = min(entered.promised[end - 1], model.issued(entered, trial, plan, end - 1))
+    model.intake_dwindles(entered, trial, end * (1 << 20), promised, end - 1, month)
+  }
+}
+
+// So its extras are issued from the rest, but for those that are kept back.
+pub proof fn extras_take_spares(entered: Program, trial: Trial, plan: Plan, month: program.Month) {
+  require entered.first_month() <= month
+
+  spec free = entered.vouchers
+    - after(entered, trial, plan, entered.extras_before(plan, month), :in_use(month))
+  claim extras_issued(entered, trial, plan, month)
+    == min(entered.extras(plan, month), max(free - entered.promised_from(month + 1), 0))
+
+  in_use_before_extras(entered, trial, plan, month, 12)
+}
+
+proof fn one_voucher_each(entered: Program, trial: Trial, first: Int, count: Int, month: Int) {
+  claim model.shares(entered, trial, first, count, :in_use(month)) <= max(count, 0)
+
+  if count > 0 { one_voucher_each(entered, trial, first, count - 1, month) }
+}
+
+// A month has no more vouchers out than if none of the plan's extras had come back.
+pub proof fn extras_in_use_at_most(
+  entered: Program,
+  trial: Trial,
+  plan: Plan,
+  end: Int,
+  month: Int,
+) {
+  require entered.can_issue(plan), entered.first_month() <= end <= 12
+
+  spec count = entered.extras_before(plan, end)
+  claim after(entered, trial, plan, count, :in_use(month))
+    <= after(entered, trial, plan, 0, :in_use(month)) + count
+
+  if end == entered.first_month() {
+    none_planned_yet(entered, plan, end)
+  } else {
+    last = program.Month(end - 1)
+    extras = entered.extras(plan, last)
+    extras_in_use_at_most(entered, trial, plan, last, month)
+    within_month(entered, trial, plan, last, extras)
+    one_voucher_each(
+      entered,
+      trial,
+      first_extra(entered, last),
+      min(extras, extras_issued(entered, trial, plan, last)),
+      month,
+    )
   }
 }
 
@@ -151,8 +244,24 @@ proof fn stopped_up_to(
     stopped_up_to(entered, trial, plan, stopped, count, month, :in_use(month))
     if entered.extras_before(plan, month) <= count {
       whole_months(entered, trial, plan, count, month, :in_use(month))
+    } else {
+      model.promise_is_filled_alike(entered, trial, plan, stopped, month)
     }
   }
+}
+
+// A plan that stops before its first extra issues only the promises.
+pub proof fn before_any_extra(entered: Program, trial: Trial, plan: Plan) {
+  require entered.can_issue(plan)
+  claim entered.extras_before(plan, entered.first_month()) == 0
+  claim every figure: Figure {
+    after(entered, trial, plan, 0, figure)
+      == model.up_to(entered, trial, entered.promised, 12, figure)
+  } by {
+    stopped_up_to(entered, trial, plan, entered.promised, 0, 12, figure)
+  }
+
+  none_planned_yet(entered, plan, entered.first_month())
 }
 
 // So `is_over` is about the plan that `Program.stopped_after` gives.
@@ -211,13 +320,13 @@ proof fn partly_only_grows(
       entered,
       trial,
       end * (1 << 20),
-      min(count - earlier, issued),
-      min(more - earlier, issued),
+      min(entered.promised[end - 1] + max(count - earlier, 0), issued),
+      min(entered.promised[end - 1] + max(more - earlier, 0), issued),
     )
   }
 }
 
-// A later voucher only adds to the cost.
+// A later extra only adds to the cost.
 pub proof fn costs_only_grow(entered: Program, trial: Trial, plan: Plan, count: Int, more: Int) {
   claim if count <= more {
     after(entered, trial, plan, count, :spent) <= after(entered, trial, plan, more, :spent)
@@ -257,12 +366,4 @@ pub proof fn stopped_total(entered: Program, plan: Plan, stopped: Plan, count: I
 
 pub proof fn whole_plan(entered: Program, plan: Plan) {
   claim entered.stops_after(plan, plan, entered.extras_before(plan, 12))
-}
-
-pub proof fn nothing_costs_nothing(entered: Program, trial: Trial, end: Int) {
-  claim every figure: Figure {
-    model.up_to(entered, trial, [0; 12], end, figure) == model.before_plan(entered, trial, figure)
-  }
-
-  if end > 0 { nothing_costs_nothing(entered, trial, end - 1) }
 }

@@ -138,6 +138,7 @@ inline fn Stretches.follow(
   month: Month,
 ) -> Bool {
   proved require batch.is_for(entered)
+    and entered.can_issue(plan)
     and month >= entered.first_month()
     and @are_right(batch, entered, month)
   proved require progress.issued == entered.extras_before(plan, month)

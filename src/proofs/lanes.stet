@@ -1,6 +1,11 @@
 // Why the lanes' outcomes and breaking points are the model's.
 part of lanes
 
+pub proof fn fills_as_the_model_does(outcome: Outcome, entered: Program, trial: Trial, plan: Plan) {
+  require outcome.is_of(entered, trial, plan)
+  claim outcome.fills(entered.promised) == model.fills_promises(entered, trial, plan)
+}
+
 pub proof fn move_ins_are_the_models(outcome: Outcome, entered: Program, trial: Trial, plan: Plan) {
   require outcome.is_of(entered, trial, plan)
   claim outcome.move_ins() == model.move_ins(entered, trial, plan)
@@ -16,7 +21,17 @@ pub proof fn stretch_is_in_model(group: Group, odds: Odds, entered: Program) {
   claim group.is_in_model(odds, entered)
 }
 
-// In one lane, the books have every promise, and the plan's extras from before `month`.
+// A figure, with every promise, and the plan's extras from before `month`.
+spec fn stopped_at(
+  entered: Program,
+  trial: Trial,
+  plan: Plan,
+  month: Int,
+  figure: model.Figure,
+) -> Int {
+  stopping.after(entered, trial, plan, entered.extras_before(plan, month), figure)
+}
+
 spec fn are_stopped_at(
   books: Books,
   lane: Int,
@@ -27,8 +42,7 @@ spec fn are_stopped_at(
 ) -> Bool {
   0 <= lane < width and every figure: model.Figure {
     if lane_books.is_kept(figure) {
-      books.figure(lane, figure)
-        == stopping.after(entered, trial, plan, entered.extras_before(plan, month), figure)
+      books.figure(lane, figure) == stopped_at(entered, trial, plan, month, figure)
     }
   }
 }
@@ -44,7 +58,7 @@ spec fn is_point(
   count: Int,
 ) -> Bool {
   budget = stopping.budget(entered, figure)
-  if model.up_to(entered, trial, plan, month, figure) <= budget {
+  if stopped_at(entered, trial, plan, month, figure) <= budget {
     return count == entered.extras_before(plan, month) + 1
   }
 
@@ -80,28 +94,30 @@ proof fn point_moves_on(
   spec budget = stopping.budget(entered, figure)
 
   require 0 <= lane < width, figure is :spent | :owed
-  require month >= entered.first_month(), group.first == (month + 1) * (1 << 20)
-  require group.sizes[lane] == model.issued(entered, trial, plan, month), group.sizes[lane] <= done
+  require month >= entered.first_month(), group.first == stopping.first_extra(entered, month)
+  require group.sizes[lane] == stopping.extras_issued(entered, trial, plan, month),
+    group.sizes[lane] <= done
   require group.affords(
     lane,
     entered,
     trial,
     figure,
-    budget - model.up_to(entered, trial, plan, month, figure),
+    budget - stopped_at(entered, trial, plan, month, figure),
     count,
     done,
   )
   require is_point(entered, trial, plan, month, figure, point)
 
-  spec more = if model.up_to(entered, trial, plan, month + 1, figure) > budget {
+  spec more = if stopped_at(entered, trial, plan, month + 1, figure) > budget {
     count
   } else {
-    plan[month]
+    entered.extras(plan, month)
   }
 
   claim is_point(entered, trial, plan, month + 1, figure, point + more)
 
   size = Int(group.sizes[lane])
+  stopping.within_month(entered, trial, plan, month, entered.extras(plan, month))
   stopping.shares_only_grow(entered, trial, group.first, min(size, count), size)
   if count < size {
     stopping.within_month(entered, trial, plan, month, count)
@@ -126,10 +142,10 @@ proof fn points_move_on(
   spec trial = odds.trials[lane]
   spec month = group.month
 
-  require month >= entered.first_month(), group.first == (month + 1) * (1 << 20)
-  require group.sizes[lane] == model.issued(entered, trial, plan, month),
+  require month >= entered.first_month(), group.first == stopping.first_extra(entered, month)
+  require group.sizes[lane] == stopping.extras_issued(entered, trial, plan, month),
     group.sizes[lane] <= affordable.counted
-  require before.are_up_to(lane, entered, trial, plan, month),
+  require are_stopped_at(before, lane, entered, trial, plan, month),
     after.add_shares(before, lane, entered, trial, group.first, group.sizes[lane])
   require group.is_counted_in(lane, affordable, before, odds, entered)
   require are_points(entered, trial, plan, month, this_year, next_year)
@@ -137,18 +153,19 @@ proof fn points_move_on(
   spec now = if after.spent[lane] > stopping.budget(entered, :spent) {
     affordable.counts(lane).0
   } else {
-    plan[month]
+    entered.extras(plan, month)
   }
 
   spec later = if after.owed[lane] > stopping.budget(entered, :owed) {
     affordable.counts(lane).1
   } else {
-    plan[month]
+    entered.extras(plan, month)
   }
 
   claim are_points(entered, trial, plan, month + 1, this_year + now, next_year + later)
 
   (paid_now, paid_later) = affordable.counts(lane)
+  stopping.within_month(entered, trial, plan, month, entered.extras(plan, month))
   point_moves_on(group, lane, entered, trial, plan, :spent, this_year, paid_now, affordable.counted)
   point_moves_on(
     group, lane, entered, trial, plan, :owed, next_year, paid_later, affordable.counted,
@@ -168,7 +185,7 @@ proof fn first_point_breaks(
   require month == 12 or min(this_year, next_year) <= entered.extras_before(plan, month)
   claim stopping.breaks_at(entered, trial, plan, min(this_year, next_year))
 
-  stopping.at_month_start(entered, trial, plan, month)
+  stopping.extras_only_grow(entered, plan, month, 12)
   stopping.costs_only_grow(entered, trial, plan, min(this_year, next_year) - 1, this_year - 1)
   stopping.costs_only_grow(entered, trial, plan, min(this_year, next_year) - 1, next_year - 1)
 }

@@ -187,6 +187,71 @@ pub proof fn within_vouchers(entered: Program, trial: Trial, plan: Plan, end: In
   }
 }
 
+// As `month` begins, there's a free voucher for each that's promised from then on.
+spec fn is_covered(entered: Program, trial: Trial, plan: Plan, month: Int) -> Bool {
+  month >= 12
+    or entered.vouchers - up_to(entered, trial, plan, month, :in_use(month))
+      >= entered.promised_from(month)
+}
+
+// A voucher that's left free in one month is still free as the next begins.
+proof fn next_is_covered(entered: Program, trial: Trial, plan: Plan, month: Int) {
+  require entered.first_month() <= month < 12
+
+  spec count = issued(entered, trial, plan, month)
+  spec left = entered.vouchers - up_to(entered, trial, plan, month, :in_use(month)) - count
+  claim if left >= entered.promised_from(month + 1) { is_covered(entered, trial, plan, month + 1) }
+
+  within_vouchers(entered, trial, plan, month, month)
+  intake_dwindles(entered, trial, (month + 1) * (1 << 20), count, month, month)
+  plan_dwindles(entered, trial, plan, month + 1, month + 1)
+}
+
+proof fn covered_from_then_on(entered: Program, trial: Trial, plan: Plan, month: Int, later: Int) {
+  require entered.first_month() <= month < later < 12
+  require issued(entered, trial, plan, month) > entered.promised[month]
+  claim is_covered(entered, trial, plan, later)
+
+  if later > month + 1 { covered_from_then_on(entered, trial, plan, month, later - 1) }
+  next_is_covered(entered, trial, plan, later - 1)
+}
+
+pub spec fn differ_only_in_extras(entered: Program, plan: Plan, other: Plan) -> Bool {
+  every month in 0..12 {
+    min(plan[month], entered.promised[month]) == min(other[month], entered.promised[month])
+  }
+}
+
+// Two such plans go alike until one issues an extra, and from then on both can fill every promise.
+proof fn alike_or_covered(entered: Program, trial: Trial, plan: Plan, other: Plan, end: Int) {
+  require differ_only_in_extras(entered, plan, other), entered.first_month() <= end <= 12
+  claim (is_covered(entered, trial, plan, end) and is_covered(entered, trial, other, end))
+    or every figure: Figure {
+      up_to(entered, trial, plan, end, figure) == up_to(entered, trial, other, end, figure)
+    }
+
+  if end > entered.first_month() {
+    month = end - 1
+    alike_or_covered(entered, trial, plan, other, month)
+    next_is_covered(entered, trial, plan, month)
+    next_is_covered(entered, trial, other, month)
+  }
+}
+
+pub proof fn promise_is_filled_alike(
+  entered: Program,
+  trial: Trial,
+  plan: Plan,
+  other: Plan,
+  month: Int,
+) {
+  require differ_only_in_extras(entered, plan, other), entered.first_month() <= month < 12
+  claim min(issued(entered, trial, plan, month), entered.promised[month])
+    == min(issued(entered, trial, other, month), entered.promised[month])
+
+  alike_or_covered(entered, trial, plan, other, month)
+}
+
 // How many of these households give their vouchers back as `month` begins.
 pub spec fn freed(entered: Program, trial: Trial, first: Int, count: Int, month: Int) -> Int {
   if count <= 0 { return 0 }

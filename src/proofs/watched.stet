@@ -154,7 +154,8 @@ proof fn stretch_is_issued(
 
   require batch.is_for(entered),
     stretches.are_right(batch, entered, month),
-    month >= entered.first_month()
+    month >= entered.first_month(),
+    entered.can_issue(plan)
   require done >= 0,
     size >= 0,
     done + size <= entered.extras(plan, month),
@@ -166,7 +167,10 @@ proof fn stretch_is_issued(
   prove every k in 0..width {
     is_issued(batch.odds.trials[k], entered, plan, issued, newcomer(entered, month, done), size)
   } by {
-    stopping.in_use_at_most(entered, batch.odds.trials[k], plan, month, month)
+    stopping.before_any_extra(entered, batch.odds.trials[k], plan)
+    prove batch.books.figure(k, :in_use(month)) == batch.books.held[month][k]
+    stopping.extras_in_use_at_most(entered, batch.odds.trials[k], plan, month, month)
+    stopping.extras_take_spares(entered, batch.odds.trials[k], plan, month)
     lane_is_issued(batch.odds.trials[k], entered, plan, month, done, size)
   }
 }
@@ -178,9 +182,11 @@ proof fn opening_books(batch: Baseline, entered: Program, plan: Plan) {
     batch.books.spent[k] == stopping.after(entered, batch.odds.trials[k], plan, 0, :spent)
       and batch.books.owed[k] == stopping.after(entered, batch.odds.trials[k], plan, 0, :owed)
   } by {
-    stopping.at_month_start(entered, batch.odds.trials[k], plan, entered.first_month())
-    prove batch.books.figure(k, :spent) == model.before_plan(entered, batch.odds.trials[k], :spent)
-    prove batch.books.figure(k, :owed) == model.before_plan(entered, batch.odds.trials[k], :owed)
+    stopping.before_any_extra(entered, batch.odds.trials[k], plan)
+    prove batch.books.figure(k, :spent)
+      == model.total(entered, batch.odds.trials[k], entered.promised, :spent)
+    prove batch.books.figure(k, :owed)
+      == model.total(entered, batch.odds.trials[k], entered.promised, :owed)
   }
 }
 
