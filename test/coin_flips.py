@@ -1,6 +1,7 @@
 #!/usr/bin/env python3
-# Tries the built program's advice for the example on a separate simulation, which flips a coin for
-# each household each month. It shares no code and no random numbers with the program.
+# Tries the built program's advice for the example, with and without promises, on a separate
+# simulation, which flips a coin for each household each month. It shares no code and no random
+# numbers with the program.
 import json
 import os
 import random
@@ -12,8 +13,8 @@ TRIALS = 4000
 EXAMPLE = os.path.join(os.path.dirname(os.path.abspath(__file__)), "../examples/riverside.json")
 
 
-def one_year(entered, plan):
-    """Returns the dollars spent this year and owed next year, for a plan that starts the year."""
+def one_year(entered, promised, plan):
+    """Returns the dollars spent this year and owed next year, and each month's vouchers issued."""
     def draw(name):
         return random.uniform(entered[name]["low"], entered[name]["high"])
 
@@ -28,10 +29,14 @@ def one_year(entered, plan):
     share = entered["monthly_payments"] / entered["housed"]
     leases = [(share, random.randrange(12)) for _ in range(entered["housed"])]
     searches = [age for age, count in enumerate(entered["searching"]) for _ in range(count)]
-    spent = entered["spent_so_far"]
+    spent, issued = entered["spent_so_far"], []
     for month in range(12 + entered["search_months"]):
         if month < 12:
-            searches += [0] * min(plan[month], entered["vouchers"] - len(leases) - len(searches))
+            free = entered["vouchers"] - len(leases) - len(searches)
+            filled = min(promised[month], free)
+            spare = max(free - filled - sum(promised[month + 1:]), 0)
+            issued.append(filled + min(plan[month] - promised[month], spare))
+            searches += [0] * issued[month]
             spent += sum(payment(lease, month) for lease in leases)
             leases = [lease for lease in leases if random.random() >= leave]
         going_on = []
@@ -41,32 +46,59 @@ def one_year(entered, plan):
             elif age + 1 < entered["search_months"]:
                 going_on.append(age + 1)
         searches = going_on
-    return spent, sum(payment(lease, month) for lease in leases for month in range(12, 24))
+    owed = sum(payment(lease, month) for lease in leases for month in range(12, 24))
+    return spent, owed, issued
 
 
 def cents(text):
     return int(re.sub(r"\D", "", text))
 
 
+def check_advice(entered, promised):
+    with open("program.json", "w") as file:
+        json.dump(entered, file)
+    command = [os.environ["PROGRAM"], "program.json"]
+    report = subprocess.run(command, check=True, capture_output=True, text=True).stdout
+    rows = [line.split() for line in report.splitlines() if line.startswith("2027-")]
+    plan, books = [int(row[-2]) for row in rows[:12]], rows[12:]
+
+    # The printed books balance.
+    assert len(books) == 12
+    assert all(sum(map(int, row[2:5])) == entered["vouchers"] for row in books), books
+    assert sum(cents(row[5]) for row in books) == cents(report.split()[-1])
+
+    # The plan uses most of its 5% limit and no more. The margins are three standard deviations.
+    years = [one_year(entered, promised, plan) for _ in range(TRIALS)]
+    budget, next_budget = entered["budget"], entered["next_year_budget"]
+    over = sum(spent > budget or owed > next_budget for spent, owed, _ in years)
+    assert 0.035 < over / TRIALS < 0.06, over
+
+    for at, title in enumerate(["Spent this year", "Owed next year"]):
+        printed = cents(re.search(title + r" +\$\S+ +(\S+)", report)[1]) / 100
+        middle = statistics.median(year[at] for year in years)
+        assert abs(printed / middle - 1) < 0.0025, (title, printed, middle)
+
+    for month, row in enumerate(rows[:12]):
+        average = statistics.mean(issued[month] for _, _, issued in years)
+        assert abs(float(row[-1]) - average) < 0.5, (row, average)
+
+    if any(promised):
+        printed = int(re.search(r"wasn't free in (\S+)", report)[1].replace(",", "")) / 100_000
+        short = sum(any(map(int.__lt__, issued, promised)) for _, _, issued in years) / TRIALS
+        assert 0 < short < 1 and abs(printed - short) < 0.025, (printed, short)
+    print(f"{over} of {TRIALS} overspent")
+
+
 random.seed(1)
 with open(EXAMPLE) as file:
-    entered = json.load(file)
-report = subprocess.run([os.environ["PROGRAM"], EXAMPLE], check=True, capture_output=True, text=True).stdout
-rows = [line.split() for line in report.splitlines() if line.startswith("2027-")]
-plan, books = [int(row[1]) for row in rows[:12]], rows[12:]
+    riverside = json.load(file)
+check_advice(riverside, [0] * 12)
 
-# The printed books balance.
-assert len(books) == 12
-assert all(sum(map(int, row[2:5])) == entered["vouchers"] for row in books), books
-assert sum(cents(row[5]) for row in books) == cents(report.split()[-1])
-
-# The plan uses most of its 5% limit and no more. The margins are three standard deviations.
-years = [one_year(entered, plan) for _ in range(TRIALS)]
-over = sum(spent > entered["budget"] or owed > entered["next_year_budget"] for spent, owed in years)
-assert 0.035 < over / TRIALS < 0.06, over
-
-for at, title in enumerate(["Spent this year", "Owed next year"]):
-    printed = cents(re.search(title + r" +\$\S+ +(\S+)", report)[1]) / 100
-    middle = statistics.median(year[at] for year in years)
-    assert abs(printed / middle - 1) < 0.0025, (title, printed, middle)
-print(f"{over} of {TRIALS} overspent")
+# Vouchers are so few that some are kept back in most years, and June's aren't all free in some.
+promising = riverside | {
+    "vouchers": 470,
+    "budget": 5_825_000,
+    "least_issued_per_month": 3,
+    "months": [{"month": "2027-06", "least": 53, "most": 60}],
+}
+check_advice(promising, [3] * 5 + [53] + [3] * 6)

@@ -90,3 +90,10 @@ tr -s ' ' < out > rows
 # Each first pays $108,333.33, and next year that's doubled for the last month.
 expect_text rows 'Total $108,333,330,000.00'
 expect_text rows 'Owed next year $10,000,000,000,000.00 $1,408,333,290,000.00'
+
+# The most vouchers, all of them promised twice, so December's promise finds none free.
+sed 's/"search_months": 24/&, "least_issued_per_month": 1000000/' dearest.json > promised.json
+expect_exit 0 "$PROGRAM" promised.json --trials 1000
+tr -s ' ' < out > rows
+expect_text rows 'Total 2,000,000 2,000,000 1,000,000.0'
+expect_text rows "A promised voucher wasn't free in 1,000 of 1,000 fresh trials."
