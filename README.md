@@ -32,8 +32,8 @@ over budget. Run it again each month with the new totals.
 | `--trials` | Fresh trials for each check, from 1,000 to 1,000,000 | 100,000 |
 | `--seed` | Another seed gives other trials | 1 |
 
-The exit code is 0 if a plan met the limit (even one that issues nothing), 1 if none did, 2 for a
-mistake in the file or the options, and 3 if the report couldn't be written.
+The exit code is 0 if a plan met the limit (even one that issues nothing, or only the promises), 1
+if none did, 2 for a mistake in the file or the options, and 3 if the report couldn't be written.
 
 ## What to enter
 
@@ -50,6 +50,8 @@ is the program's share of a month's rent, up to $100,000.
 | `searching` | Households searching now: those who have searched for 0 months, 1 month, and so on |
 | `search_months` | How long a voucher lasts if it's not used, from 1 to 24 |
 | `most_issued_per_month` | Optional. What staff can handle. Without it, a plan may issue all at once |
+| `least_issued_per_month` | Optional. How many vouchers are promised for each month. Without it, none are |
+| `months` | Optional. Your own `least` and `most` for any month, as described below |
 | `new_payment` | The lowest and highest payment for a new lease today |
 | `percent_who_find` | Of those given a voucher, how many find an apartment before it expires |
 | `percent_who_leave_yearly` | Of those housed, how many move out in a year |
@@ -68,11 +70,53 @@ highest `percent_rent_increase`.
 The advice also supposes that leases renew at random times of year. If most of yours renew in the
 next month or two, the real risk can be several times the limit.
 
+## Promises, and your own numbers for a month
+
+    "least_issued_per_month": 5,
+    "months": [
+      {"month": "2027-06", "least": 12, "most": 30},
+      {"month": "2027-08", "least": 0, "most": 0}
+    ],
+
+This promises 5 vouchers a month, but has from 12 to 30 in June, and closes August. An entry's `least`
+and `most` are each optional, and replace `least_issued_per_month` and `most_issued_per_month` for
+that month, whether they're higher or lower. Entries come in any order. Those before `plan_from` have
+no effect, so you can leave them in when you run it again.
+
+The file is refused, with the month's name, if a month is outside the budget year or listed twice, or
+if a month to be planned has a least that's above its most or above `vouchers`. So to close a month
+when there's a `least_issued_per_month`, set its `least` to 0 too.
+
+Each month first fills its promise, as far as vouchers are free. What's unfilled isn't carried over,
+and isn't overspending. The rest of the month's number comes only from vouchers that are still free
+after **keeping back one for each that's promised later.** So with 10 free, and only 4 promised, for
+December, September issues at most 6, even if some of those would be back by December.
+
+Promised vouchers count toward move-ins and against both budgets. The advice is never below a
+promise, however short the money is. If even issuing only the promises doesn't meet the limit, the
+report says that no plan did, and shows how the promises alone would do. With any promise to plan
+for, the table has a Promised column, and the line under it says in how many trials some promise went
+partly or wholly unfilled. That count isn't held to the limit, so look at it.
+
+### Checking a plan of your own
+
+Make the least and the most the same in every month. For a level 9 a month in the example, replace
+its `most_issued_per_month` with:
+
+    "least_issued_per_month": 9,
+    "most_issued_per_month": 9,
+
+For a month that's different, add an entry such as `{"month": "2027-06", "least": 12, "most": 12}`.
+The exit code is 0 if your plan met the limit, and 1 if it didn't. Either way, the report shows how
+many it houses and how often it overspends. A level 9 houses 70.2 and meets the limit, with 3.8% of
+trials overspent. A level 10 doesn't, with 11.4%.
+
 ## How far short the advice can fall
 
 The advice isn't the best possible plan. To be 99% sure of a 5% limit, it aims for a risk of about
 4.6%, and luck in the trials moves that by a few tenths of a point. If a plan fails its check, the
-next one aims only a little lower. These are measurements, and not guarantees:
+next one aims only a little lower. These are measurements, of programs with no promises, and not
+guarantees. With promises, read "only the promises" for "nothing" and "none".
 
 - **Usually by 1 to 3%,** or a voucher or two in a small program. In the two examples, and three
   copies with tighter budgets, the worst of 150 seeds houses within 2% of the median seed, and
@@ -106,6 +150,9 @@ household and what it costs, given its luck. Read that to see what they mean.
 - **Vouchers.** No month of any trial has more out than the program owns. In the ledger, free,
   searching and housed add up to the program's vouchers in every month, issuing takes none that's in
   use, and the months' payments add up to the total.
+- **Promises.** Once a month has issued a voucher beyond its promise, every later promise is filled.
+  A plan fills just as much of each promise as issuing only the promises would. Each fresh trial is
+  rightly marked if a promise went unfilled in it. Counting those for the report is only tested.
 - **Nobody loses help.** How long a household is paid for, and how much, doesn't depend on either
   budget or on what's been spent. No payment falls.
 - **Payments.** A new lease's is today's, plus a twelfth of the yearly increase for each month from
@@ -117,10 +164,12 @@ household and what it costs, given its luck. Read that to see what they mean.
   share of those that it overspends in is within the limit. That's checked on every run, and the
   proof is that the count is the true one and that no plan gets past it. At most four plans are
   checked, each on trials of its own, and none of those is a practice trial.
-- **"No plan met the limit"** is the advice only if issuing nothing failed such a check too. A share
-  that's within the limit, but too near it to be 99% sure, fails for issuing nothing as for any plan.
-- **The pace.** A recommended plan has nothing before `plan_from`, and no month over
-  `most_issued_per_month`.
+- **"No plan met the limit"** is the advice only if issuing only the promises, or nothing if there
+  are none, failed such a check too. A share that's within the limit, but too near it to be 99% sure,
+  fails for that as for any plan.
+- **The least and the most.** The plan has nothing before `plan_from`, and every other month is
+  between its least and its most, even if no plan met the limit. Finding each month's least and most
+  in the file is only tested.
 - **A total of 0.** After the year's first month, a program with households housed gets no advice
   while its `spent_so_far` is 0. That's checked as the file is read. The message, and that other
   totals are accepted, are only tested.
@@ -128,11 +177,11 @@ household and what it costs, given its luck. Read that to see what they mean.
   cost is the true one. So a plan is stopped at the voucher, and scored with the move-ins, that
   following every practice trial would give.
 - **No harmless voucher is left out.** No month of a recommended plan could take one more voucher,
-  within the pace, that would house more and overspend in no more practice trials. That isn't proved
-  of advice to issue none, or when the trials are so few that the report allows fewer than 40 to
-  overspend.
+  within its most, that would house more and overspend in no more practice trials. That isn't proved
+  of advice to issue none, or only the promises, or when the trials are so few that the report allows
+  fewer than 40 to overspend.
 - **No room is left.** If every trial would turn out the same, no month of the recommended plan could
-  take one more voucher, within the pace, and so house more households within both budgets.
+  take one more voucher, within its most, and so house more households within both budgets.
 
 The compiler also checks that the advice and the report read no clock, file or outside randomness.
 
@@ -143,27 +192,31 @@ too, that the lanes and the ledger agree on the trial that's shown.
 - That the luck is fair. The model takes each trial's rates, and each household's luck and monthly
   odds, from the same code as the lanes do. Tests check that they follow what was entered, and that
   one rent and rates of 0% or 100% make every trial turn out the same. A separate coin-flipping
-  simulation gives the example's plan the same risk.
+  simulation gives the example's plan the same risk, with and without promises.
 - The 99% confidence, which is an exact binomial test.
 - Reading the file, and printing the report with its averages, its line about few trials and its
   exit code.
-- That the same file and options give the same bytes.
-- How good the plan is. The search tries plans that start in some month, with any part of its
-  vouchers, go at full pace and stop. If vouchers may run out, it also builds a plan from those that
-  house the most for this year's money, which may be months apart. Then it adds any voucher that
-  still fits, in any month. So it isn't sure to find the very best of all plans. In small programs
-  it's compared with every plan of the first kind, and has to be within 3% and a voucher of plans of
-  other shapes. Beyond about a hundred vouchers to issue, it tries only the likeliest starts, and may
-  miss one that's slightly better. The estimates that steer those choices are only tested too, and so
-  is that they use no fresh trial.
+- That the same file and options give the same bytes, and that a file without
+  `least_issued_per_month` or `months` gets the report that it did before they were added.
+- That with nothing left to chance, a month's Issue is what's really issued, or its promise if that's
+  more.
+- How good the plan is. Beyond the promises, the search tries plans that start in some month, with
+  any part of its vouchers, go at full pace and stop. If vouchers may run out, it also builds a plan
+  from those that house the most for this year's money, which may be months apart. Then it adds any
+  voucher that still fits, in any month. So it isn't sure to find the very best of all plans. In
+  small programs it's compared with every plan of the first kind, and has to be within 3% and a
+  voucher of plans of other shapes. Beyond about a hundred vouchers to issue, it tries only the
+  likeliest starts, and may miss one that's slightly better. The estimates that steer those choices
+  are only tested too, and so is that they use no fresh trial.
 - That bad luck costs only a few vouchers. The advice for generated programs is compared with plans
   that are plainly safe, and `slow/seeds.py` runs eight programs on 150 seeds each.
 
 On four cores with AVX-512, the example takes about a tenth of a second. The 11,000 vouchers of
 [examples/city.json](examples/city.json) take about a quarter of a second and 12 MB, or twice as
-long with AVX2. A much higher `--limit` can take five to fifteen times as long. A program that may
-run out of vouchers is slower still: up to about 4 seconds with 400 vouchers, and 20 with 11,000.
-About one run in twenty has to search again, as does a program that's near the limit, and takes two
-or three times as long. Time grows with vouchers and trials, so use fewer trials for a much larger
-program. Even with the fewest, a million vouchers that may run out can take a minute or two. A million
-trials need 100 to 140 MB, or about 300 MB if vouchers may run out.
+long with AVX2. A much higher `--limit` can take five to fifteen times as long, and large promises
+up to about four times. A program that may run out of vouchers is slower still: up to about 4
+seconds with 400 vouchers, and 20 with 11,000. About one run in twenty has to search again, as does
+a program that's near the limit, and takes two or three times as long. Time grows with vouchers and
+trials, so use fewer trials for a much larger program. Even with the fewest, a million vouchers that
+may run out can take a minute or two. A million trials need 100 to 140 MB, or about 300 MB if
+vouchers may run out.
