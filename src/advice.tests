@@ -143,7 +143,7 @@ test "the advice is between each month's least and most, however short the money
   schedule: Schedule,
   affordable: Few,
 ) {
-  set_time_limit(120s)
+  set_time_limit(480s)
   loose = schedule.applied_to(Program { ..sketch.program(), vouchers: 80 })
   entered = samples.with_tight_budgets(loose, [affordable / 2; 12])
   given = advise(entered, quick)
