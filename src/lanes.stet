@@ -191,11 +191,11 @@ pub fn Baseline.breaking_points(self, entered: Program, plan: Plan) -> [Breaking
   prove every k in 0..width {
     are_points(entered, @odds.trials[k], plan, month, this_year[k], next_year[k])
   } by {
-    stopping.before_any_extra(entered, @odds.trials[k], plan)
     prove books.figure(k, :spent) == books.spent[k] and books.figure(k, :owed) == books.owed[k]
   }
 
   while month < 12 and not books.are_all_over(budgets) {
+    // The books have every promise, but only the earlier months' extras.
     invariant every k in 0..width {
       are_stopped_at(books, k, entered, @odds.trials[k], plan, month)
     }
@@ -242,7 +242,6 @@ pub fn Baseline.breaking_points(self, entered: Program, plan: Plan) -> [Breaking
   prove every k in 0..width {
     stopping.breaks_at(entered, @odds.trials[k], plan, min(this_year[k], next_year[k]))
   } by {
-    prove books.figure(k, :spent) == books.spent[k] and books.figure(k, :owed) == books.owed[k]
     first_point_breaks(entered, @odds.trials[k], plan, month, this_year[k], next_year[k])
   }
 
@@ -317,7 +316,6 @@ fn Baseline.extra_newcomers(
       == min(entered.extras(plan, month), max(spare, 0))
   } by {
     stopping.extras_take_spares(entered, @odds.trials[k], plan, month)
-    prove books.figure(k, :in_use(month)) == books.held[month][k]
   }
 
   (extras, kept_back) = (u32(entered.extras(plan, month)), u32(entered.kept_back(month)))

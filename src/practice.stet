@@ -129,8 +129,6 @@ pub fn Practice.unavoidable(self) -> Size {
 
   var total = 0
   for place in 0..@count {
-    invariant total == model.overspent(@entered, @seed, @first, place, @entered.promised)
-
     total += Int(@screened[place / width].is_unavoidable[place % width])
   }
 

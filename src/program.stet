@@ -192,11 +192,7 @@ pub fn Program.all_extras(self, plan: Plan) -> Size {
   claim result == @extras_before(plan, 12)
 
   var total = 0
-  for month in 0..12 {
-    invariant total == @extras_before(plan, month)
-
-    total += @extras(plan, month)
-  }
+  for month in 0..12 { total += @extras(plan, month) }
 
   total
 }

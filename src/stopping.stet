@@ -144,9 +144,6 @@ pub proof fn within_month(
 proof fn newcomers_are_in_use(entered: Program, trial: Trial, month: program.Month, count: Int) {
   require entered.first_month() <= month, 0 <= count <= 1 << 20
   claim model.shares(entered, trial, (month + 1) * (1 << 20), count, :in_use(month)) == count
-
-  model.newcomers(entered, trial, month)
-  model.in_use_falls(entered, trial, (month + 1) * (1 << 20), count, month, month)
 }
 
 // Before a month's extras, the vouchers in use are the earlier months' and its own promise's.
@@ -170,7 +167,6 @@ proof fn in_use_before_extras(
     newcomers_are_in_use(entered, trial, month, filled)
   } else {
     in_use_before_extras(entered, trial, plan, month, end - 1)
-    extras_only_grow(entered, plan, month, end - 1)
     promised = min(entered.promised[end - 1], model.issued(entered, trial, plan, end - 1))
     model.intake_dwindles(entered, trial, end * (1 << 20), promised, end - 1, month)
   }
@@ -208,9 +204,7 @@ pub proof fn extras_in_use_at_most(
   claim after(entered, trial, plan, count, :in_use(month))
     <= after(entered, trial, plan, 0, :in_use(month)) + count
 
-  if end == entered.first_month() {
-    none_planned_yet(entered, plan, end)
-  } else {
+  if end > entered.first_month() {
     last = program.Month(end - 1)
     extras = entered.extras(plan, last)
     extras_in_use_at_most(entered, trial, plan, last, month)
@@ -260,8 +254,6 @@ pub proof fn before_any_extra(entered: Program, trial: Trial, plan: Plan) {
   } by {
     stopped_up_to(entered, trial, plan, entered.promised, 0, 12, figure)
   }
-
-  none_planned_yet(entered, plan, entered.first_month())
 }
 
 // So `is_over` is about the plan that `Program.stopped_after` gives.

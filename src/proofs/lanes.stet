@@ -185,7 +185,6 @@ proof fn first_point_breaks(
   require month == 12 or min(this_year, next_year) <= entered.extras_before(plan, month)
   claim stopping.breaks_at(entered, trial, plan, min(this_year, next_year))
 
-  stopping.extras_only_grow(entered, plan, month, 12)
   stopping.costs_only_grow(entered, trial, plan, min(this_year, next_year) - 1, this_year - 1)
   stopping.costs_only_grow(entered, trial, plan, min(this_year, next_year) - 1, next_year - 1)
 }

@@ -233,6 +233,8 @@ proof fn alike_or_covered(entered: Program, trial: Trial, plan: Plan, other: Pla
   if end > entered.first_month() {
     month = end - 1
     alike_or_covered(entered, trial, plan, other, month)
+
+    // If either plan issues an extra, both leave a free voucher for each later promise.
     next_is_covered(entered, trial, plan, month)
     next_is_covered(entered, trial, other, month)
   }

@@ -168,7 +168,6 @@ proof fn stretch_is_issued(
     is_issued(batch.odds.trials[k], entered, plan, issued, newcomer(entered, month, done), size)
   } by {
     stopping.before_any_extra(entered, batch.odds.trials[k], plan)
-    prove batch.books.figure(k, :in_use(month)) == batch.books.held[month][k]
     stopping.extras_in_use_at_most(entered, batch.odds.trials[k], plan, month, month)
     stopping.extras_take_spares(entered, batch.odds.trials[k], plan, month)
     lane_is_issued(batch.odds.trials[k], entered, plan, month, done, size)
@@ -214,8 +213,6 @@ proof fn known_stretch_is_right(
   }
 
   claim after.is_right(odds, entered, plan)
-
-  prove every k in 0..width { after.has_books(k, odds, entered, plan) }
 }
 
 proof fn point_is_right(
