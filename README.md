@@ -209,7 +209,7 @@ too, that the lanes and the ledger agree on the trial that's shown.
   likeliest starts, and may miss one that's slightly better. The estimates that steer those choices
   are only tested too, and so is that they use no fresh trial.
 - That bad luck costs only a few vouchers. The advice for generated programs is compared with plans
-  that are plainly safe, and `slow/seeds.py` runs eight programs on 150 seeds each.
+  that are plainly safe, and `slow/seeds.py` runs nine programs on 150 seeds each.
 
 On four cores with AVX-512, the example takes about a tenth of a second. The 11,000 vouchers of
 [examples/city.json](examples/city.json) take about a quarter of a second and 12 MB, or twice as

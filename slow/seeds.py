@@ -17,6 +17,7 @@ PROGRAMS = [
     ("examples/riverside.json", {}, 0.95),
     ("examples/riverside.json", {"budget": 5542000}, 0.95),
     ("examples/riverside.json", FROM_JULY, 0.95),
+    ("examples/riverside.json", {"least_issued_per_month": 5}, 0.95),
     ("examples/city.json", {}, 0.95),
     ("examples/city.json", {"budget": 121000000}, 0.95),
     # With little risk to spare, many vouchers hang on a little of it, so luck counts for more.

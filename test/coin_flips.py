@@ -3,6 +3,7 @@
 # simulation, which flips a coin for each household each month. It shares no code and no random
 # numbers with the program.
 import json
+import multiprocessing
 import os
 import random
 import re
@@ -54,10 +55,11 @@ def cents(text):
     return int(re.sub(r"\D", "", text))
 
 
-def check_advice(entered, promised):
-    with open("program.json", "w") as file:
+def check_advice(path, entered, promised):
+    random.seed(1)
+    with open(path, "w") as file:
         json.dump(entered, file)
-    command = [os.environ["PROGRAM"], "program.json"]
+    command = [os.environ["PROGRAM"], path]
     report = subprocess.run(command, check=True, capture_output=True, text=True).stdout
     rows = [line.split() for line in report.splitlines() if line.startswith("2027-")]
     plan, books = [int(row[-2]) for row in rows[:12]], rows[12:]
@@ -89,10 +91,8 @@ def check_advice(entered, promised):
     print(f"{over} of {TRIALS} overspent")
 
 
-random.seed(1)
 with open(EXAMPLE) as file:
     riverside = json.load(file)
-check_advice(riverside, [0] * 12)
 
 # Vouchers are so few that some are kept back in most years, and June's aren't all free in some.
 promising = riverside | {
@@ -101,4 +101,6 @@ promising = riverside | {
     "least_issued_per_month": 3,
     "months": [{"month": "2027-06", "least": 53, "most": 60}],
 }
-check_advice(promising, [3] * 5 + [53] + [3] * 6)
+cases = [("plain.json", riverside, [0] * 12), ("promising.json", promising, [3] * 5 + [53] + [3] * 6)]
+with multiprocessing.get_context("fork").Pool(len(cases)) as pool:
+    pool.starmap(check_advice, cases)
