@@ -5,9 +5,10 @@
    has more vouchers out than it owns.
 2. Spending adds up to the cent.
 3. Nobody who is housed loses their help, except by moving out, however short the money is.
-4. A plan must be affordable this year and next. A trial also counts as overspent if next year's
-   budget couldn't pay twelve months for everyone it leaves housed, even if none of them moves out.
-   Later years aren't looked at.
+4. A plan must be affordable this year and next. Next year is owed twelve months for everyone that a
+   trial leaves housed, even if none of them moves out. A trial overspends if what it's over this
+   year's budget and what it's over next year's add up to more than the reserve. So no cent of the
+   reserve is spent twice, and neither budget pays for the other year. Later years aren't looked at.
 5. A plan is recommended only if it met the overspending limit, with 99% confidence, on fresh trials
    that played no part in choosing it. Otherwise the report says that none did.
 6. The same file and options always give the same report.
@@ -15,7 +16,7 @@
    payment times the yearly increase times n/12. That's rounded once, to the nearest cent, with half
    a cent going up.
 8. When nothing is left to chance, no month of the recommended plan could take one more voucher,
-   within what staff can issue, and so house one more household within both budgets.
+   within what staff can issue, and so house one more household without overspending.
 9. Being within the limit isn't enough, even for issuing only the promises, which is issuing nothing
    if there are none. If that's within the limit on its fresh trials, but too near it to be 99% sure,
    the report says that no plan met it.
@@ -25,7 +26,8 @@
 12. Every month of the advice is between its least and its most, however short the money is.
 13. A voucher issued beyond a promise never leaves a later promise unfilled.
 14. A file without `least_issued_per_month` or `months` gets the report that it did before those
-    fields were added.
+    fields were added. So does a file with no `reserve`, or one of 0.
+15. The reserve changes nobody's payment.
 
 ## Other rules
 - Vouchers are issued on the first of a month. Payments start the month after an apartment is found,
@@ -42,7 +44,7 @@
 - A payment rises at its lease's yearly renewal, and never falls. Half a cent rounds up.
 - A search that's still open at the year's end is followed until it ends. If it succeeds, twelve
   months of payments count against next year's budget.
-- Spending exactly the budget isn't overspending.
+- Spending exactly the budget isn't overspending, and nor is spending the reserve's last cent.
 - "The most people" is the expected number of households that move in with the plan's vouchers, even
   if the search ends next year. So a plan may wait some months, if that houses more in all.
 - A plan may skip months, so that vouchers can expire and be issued again.
@@ -53,6 +55,7 @@
 - If issuing only the promises is near the limit on the search's trials, or over it, it's checked
   first. If it fails, no other plan is tried. If it passes, up to three are, with the risk that its
   check leaves.
-- If the trials are too few to aim for less risk, the next search holds back some of each budget.
+- If the trials are too few to aim for less risk, the next search holds back some of each budget,
+  and of the reserve.
 - A limit that's too low for the number of trials to show is refused.
 - A file with an unknown field is refused, and so is one with households housed but nothing paid.
