@@ -297,8 +297,8 @@ fn checked(
   claim if allowed == settings.allowance() { is_fresh_check(result, entered, settings) }
 
   run = fresh.run(entered, settings.seed, first_trial, settings.trials, plan)
-  budgets = risk.budgets(entered)
-  overspent = run.endings.count(ending => ending.cost.is_over(budgets))
+  funds = risk.funds(entered)
+  overspent = run.endings.count(ending => ending.cost.exceeds(funds))
 
   Check { plan, first_trial, run, overspent, allowed }
 }

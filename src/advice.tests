@@ -57,6 +57,21 @@ test "none meets the limit if those already housed cost a cent too much, this ye
     is :none_met(Check { overspent: 1000, .. })
 }
 
+test "staff's own plan passes if the reserve covers both years' shortfalls, and not a cent less" {
+  // It spends $2,000 and owes $48,000, which is $500 and $8,000 over.
+  own = Program {
+    ..samples.clockwork_from(10),
+    budget: 1500,
+    next_year_budget: 40_000,
+    most_issued_per_month: 2,
+    promised: [0, 0, 0, 0, 0, 0, 0, 0, 0, 0, 2, 2],
+  }
+
+  expect advise(Program { ..own, reserve: 8500 }, quick) is :recommended(Check { overspent: 0, .. })
+  expect advise(Program { ..own, reserve: 8499.99 }, quick)
+    is :none_met(Check { overspent: 1000, .. })
+}
+
 test "none meets the limit if issuing nothing is within it, but too near it to be sure" {
   entered = Program { ..samples.riverside(), budget: 5_478_000 }
   :none_met(check) = advise(entered, quick) else panic("about 44 overspend, and only 31 may")

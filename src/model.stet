@@ -209,10 +209,16 @@ pub spec fn total(entered: Program, trial: Trial, plan: Plan, figure: Figure) ->
   up_to(entered, trial, plan, 12, figure)
 }
 
-// Rule 4: a trial overspends if it's over this year's budget, or owes more than next year's.
+// How far these cents are over this year's budget, plus how far those are over next year's.
+pub spec fn shortfall(entered: Program, spent: Int, owed: Int) -> Int {
+  max(spent - entered.budget.units, 0)
+    + max(owed - (entered.next_year_budget else entered.budget).units, 0)
+}
+
+// Rule 4: a trial overspends if the reserve can't cover both years' shortfalls.
 pub spec fn overspends(entered: Program, trial: Trial, plan: Plan) -> Bool {
-  total(entered, trial, plan, :spent) > entered.budget.units
-    or total(entered, trial, plan, :owed) > (entered.next_year_budget else entered.budget).units
+  shortfall(entered, total(entered, trial, plan, :spent), total(entered, trial, plan, :owed))
+    > entered.reserve.units
 }
 
 // The trials that a seed gives are numbered from 0. What's in each is left to `chance`.
@@ -291,19 +297,21 @@ pub proof fn promises_come_first(entered: Program, trial: Trial, plan: Plan, mon
   promise_is_filled_alike(entered, trial, plan, entered.promised, month)
 }
 
-// A shorter budget, or more spent already, changes nothing for any household.
+// Rules 3 and 15: another budget or reserve, or more spent already, changes nothing for any
+// household.
 pub proof fn money_ends_no_help(
   entered: Program,
   trial: Trial,
   household: Household,
   budget: program.Amount,
   next_year_budget: program.Amount?,
+  reserve: program.Amount,
   spent_so_far: program.Amount,
 ) {
   // No program has any other total.
   require spent_so_far > 0 or entered.housed == 0 or entered.first_month() == 0
 
-  spec short = Program { ..entered, budget, next_year_budget, spent_so_far }
+  spec short = Program { ..entered, budget, next_year_budget, reserve, spent_so_far }
   claim story(short, trial, household) == story(entered, trial, household)
 }
 

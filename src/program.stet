@@ -61,6 +61,7 @@ pub data Program {
   budget: Amount,
   spent_so_far: Amount,
   next_year_budget: Amount?,
+  reserve: Amount = 0,  // as it stood when the year began
   vouchers: Count,
   housed: Count,
   monthly_payments: Amount,

@@ -150,3 +150,17 @@ test "an entry that makes no sense is refused" {
   expect refusal_of(`"promised": []`).contains("isn't allowed")
   expect refusal_of(`"own_most": []`).contains("isn't allowed")
 }
+
+test "the reserve is 0 unless it's given, and has the budget's range" {
+  expect samples.riverside().reserve == 0
+  expect april_with(`"reserve": 0`) == april_with(`"months": []`)
+  expect april_with(`"reserve": 50000.01`).reserve.units == 5_000_001
+  expect refusal_of(`"reserve": 10000000000000`) == "accepted"
+  bad = each("-0.01", "10000000000000.01", "0.001", "1e30", `"lots"`, "null", "[]")
+  expect refusal_of(`"reserve": ` + bad).contains("reserve")
+}
+
+test "the reserve isn't part of a next year's budget that's left out" {
+  expect Program { ..samples.riverside(), next_year_budget: none, reserve: 1 }.next_budget()
+    == 6_000_000
+}

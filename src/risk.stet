@@ -1,4 +1,5 @@
 // When a trial counts as overspent, and how many of them a limit allows.
+import ./model
 import ./program { Hundredths, Program }
 
 // The highest chance of overspending that staff accept, as a percentage.
@@ -15,6 +16,28 @@ pub inline fn Cost.is_over(self, budgets: Cost) -> Bool {
   claim result == (@spent > budgets.spent or @owed > budgets.owed)
 
   (@spent > budgets.spent) | (@owed > budgets.owed)
+}
+
+// The most cents that a trial may cost. Either year may use the whole reserve, but the two together
+// have it only once.
+pub data Funds { this_year: Int, next_year: Int, both_years: Int }
+
+pub fn funds(entered: Program) -> Funds {
+  claim every cost: Cost {
+    cost.exceeds(result)
+      == (model.shortfall(entered, cost.spent, cost.owed) > entered.reserve.units)
+  }
+
+  (given, reserve) = (budgets(entered), entered.reserve.units)
+  Funds {
+    this_year: given.spent + reserve,
+    next_year: given.owed + reserve,
+    both_years: given.spent + given.owed + reserve,
+  }
+}
+
+pub inline fn Cost.exceeds(self, funds: Funds) -> Bool {
+  (@spent > funds.this_year) | (@owed > funds.next_year) | (@spent + @owed > funds.both_years)
 }
 
 // Returns the largest count of overspent trials that's still good evidence of a true chance below
