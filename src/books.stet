@@ -3,7 +3,7 @@ import ./chance { Trial }
 import ./model { Figure }
 import ./odds { Row, width }
 import ./program { Month, Plan, Program }
-import ./risk { Cost }
+import ./risk { Cost, Funds }
 import ./tally { Tally }
 
 part proofs/books
@@ -64,12 +64,20 @@ pub spec fn Books.add_shares(
   }
 }
 
-pub inline fn Books.are_all_over(self, budgets: Cost) -> Bool {
+pub inline fn Books.are_all_over(self, funds: Funds) -> Bool {
   claim if result {
-    every k in 0..width { @spent[k] > budgets.spent or @owed[k] > budgets.owed }
+    every k in 0..width { @cost(k).exceeds(funds) }
   }
 
-  every k in 0..width { @cost(k).is_over(budgets) }
+  every k in 0..width { @cost(k).exceeds(funds) }
+}
+
+pub inline fn Books.are_over(self, funds: Funds) -> Row<Bool> {
+  claim every k in 0..width { result[k] == @cost(k).exceeds(funds) }
+
+  var are_over = [false; width]
+  for k in 0..width { are_over[k] = @cost(k).exceeds(funds) }
+  are_over
 }
 
 pub inline fn Books.cost(self, lane: Int) -> Cost {

@@ -33,7 +33,7 @@ pub spec fn Ceilings.are_for(
 }
 
 // Issuing more than `reach` can't be done, unless the month was cut short because its ceiling was
-// already over budget.
+// already over its funds.
 type MonthCeiling {
   reach: Count = 0,
   is_cut_short: Bool = false,
@@ -142,15 +142,15 @@ inline fn Prices.new(increases: Row<Increase>, entered: Program, month: Month) -
   prices
 }
 
-// About how many units fit in each budget. It only decides how far a month is followed.
+// About how many units fit in each year's funds. It only decides how far a month is followed.
 type UnitRoom { paid: Row<F32> = [0.0; width], rents: Row<F32> = [0.0; width] }
 
 inline fn UnitRoom.new(before_plan: Books, entered: Program, prices: Prices) -> UnitRoom {
-  budgets = risk.budgets(entered)
+  funds = risk.funds(entered)
   var room = UnitRoom {}
   for k in 0..width {
-    room.paid[k] = F32(budgets.spent - before_plan.spent[k]) * F32(cent) / F32(prices.paid[k])
-    room.rents[k] = F32(budgets.owed - before_plan.owed[k]) * F32(cent) / F32(prices.rents[k])
+    room.paid[k] = F32(funds.this_year - before_plan.spent[k]) * F32(cent) / F32(prices.paid[k])
+    room.rents[k] = F32(funds.next_year - before_plan.owed[k]) * F32(cent) / F32(prices.rents[k])
   }
 
   room
@@ -368,8 +368,8 @@ inline fn Line.cents(self, lane: Int, share: Share) -> Int {
   Int((u32(@total[lane]) * part + u32(whole - 1)) >> 15) * @scale
 }
 
-// A lane's strain is about the plan's ceiling as a share of what's left of a budget, in the budget
-// where that's higher. It's above 1 unless the ceiling clears the plan.
+// A lane's strain is about the plan's ceiling as a share of what's left of the funds, in the span
+// where that's highest. It's above 1 unless the ceiling clears the plan.
 pub simd fn Ceilings.strains(
   self,
   entered: Program,
@@ -421,7 +421,7 @@ pub simd fn Ceilings.strains(
     }
   }
 
-  budgets = risk.budgets(entered)
+  funds = risk.funds(entered)
   var strains = [F32(0); width]
   for k in 0..width {
     invariant every done in 0..k {
@@ -430,9 +430,12 @@ pub simd fn Ceilings.strains(
 
     prove before_plan.figure(k, :spent) == model.before_plan(entered, trials[k], :spent)
     prove before_plan.figure(k, :owed) == model.before_plan(entered, trials[k], :owed)
-    (spendable, owable) = (budgets.spent - before_plan.spent[k], budgets.owed - before_plan.owed[k])
-    is_clear = is_in_reach & (spent[k] <= spendable) & (owed[k] <= owable)
-    about = max(strain(spent[k], spendable), strain(owed[k], owable))
+    (spendable, owable) =
+      (funds.this_year - before_plan.spent[k], funds.next_year - before_plan.owed[k])
+    (both, payable) =
+      (spent[k] + owed[k], funds.both_years - before_plan.spent[k] - before_plan.owed[k])
+    is_clear = is_in_reach & (spent[k] <= spendable) & (owed[k] <= owable) & (both <= payable)
+    about = max(max(strain(spent[k], spendable), strain(owed[k], owable)), strain(both, payable))
     strains[k] = if is_clear | (about > 1.0) { about } else { 1.001 }
   }
 

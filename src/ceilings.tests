@@ -75,3 +75,20 @@ test "a month is followed only until it's over budget in every lane" {
   expect ceilings.strains(entered, batch.before_plan, plan, batch.odds.trials)
     .all(strain => strain > 1.0)
 }
+
+test "a plan that's a cent over the reserve, but only in both years together, is never cleared" {
+  roomy = Program { ..samples.riverside(), vouchers: 3000, most_issued_per_month: 400 }
+  plan: Plan = [each(0, 1, 100); 12]
+  batch = Batch(roomy, lanes.numbered_trials(roomy, 1, 0))
+  for k, outcome in batch.run(roomy, plan) {
+    entered = Program {
+      ..roomy,
+      budget: 0,
+      next_year_budget: 0,
+      reserve: samples.amount(outcome.cost.spent + outcome.cost.owed - 1),
+    }
+
+    ceilings = Ceilings(batch.odds, entered, batch.before_plan)
+    expect ceilings.strains(entered, batch.before_plan, plan, batch.odds.trials)[k] > 1.0
+  }
+}

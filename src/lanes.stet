@@ -10,7 +10,7 @@ import ./model
 import ./odds as lane_odds { Odds, Row, width }
 import ./payments
 import ./program { Month, Plan, Program }
-import ./risk { Cost }
+import ./risk { Cost, Span }
 import ./searchers { Group }
 import ./stopping
 import ./tenants
@@ -164,21 +164,44 @@ pub type Vouchers = Int where 0 <= it <= 12 * program.max_vouchers + 1
 
 pub data BreakingPoint {
   count: Vouchers,  // the fewest of a plan's first extras that overspend, or all of them plus 1
-  only_this_year: Bool,  // They're over this year's budget, but not over next year's.
+  span: Span = :next_year,  // whose funds they exceed
+}
+
+// Takes the point for each span's funds. A tie goes to next year, and then to this year, so without
+// a reserve it's never both years.
+pub inline fn BreakingPoint.soonest(
+  this_year: Int,
+  next_year: Int,
+  both_years: Int,
+) -> BreakingPoint {
+  claim result.count == min(min(this_year, next_year), both_years)
+
+  count = min(min(this_year, next_year), both_years)
+  BreakingPoint {
+    count,
+    span: if count == next_year {
+      :next_year
+    } else if count == this_year {
+      :this_year
+    } else {
+      :both_years
+    },
+  }
 }
 
 // A later extra only adds to the cost, so this one pass answers for every stopping point.
-pub fn Baseline.breaking_points(self, entered: Program, plan: Plan) -> [BreakingPoint; width] {
+pub simd fn Baseline.breaking_points(self, entered: Program, plan: Plan) -> [BreakingPoint; width] {
   proved require @is_for(entered) and entered.can_issue(plan)
   claim every k, point in result {
     stopping.breaks_at(entered, @odds.trials[k], plan, point.count)
   }
 
-  budgets = risk.budgets(entered)
-  var books = @books, this_year = [0; width], next_year = [0; width]
+  funds = risk.funds(entered)
+  var books = @books, this_year = [0; width], next_year = [0; width], both_years = [0; width]
   for k in 0..width {
-    this_year[k] = Int(books.spent[k] <= budgets.spent)
-    next_year[k] = Int(books.owed[k] <= budgets.owed)
+    this_year[k] = Int(books.spent[k] <= funds.this_year)
+    next_year[k] = Int(books.owed[k] <= funds.next_year)
+    both_years[k] = Int(books.spent[k] + books.owed[k] <= funds.both_years)
   }
 
   var month: Int = entered.first_month()
@@ -189,24 +212,29 @@ pub fn Baseline.breaking_points(self, entered: Program, plan: Plan) -> [Breaking
   }
 
   prove every k in 0..width {
-    are_points(entered, @odds.trials[k], plan, month, this_year[k], next_year[k])
+    are_points(entered, @odds.trials[k], plan, month, this_year[k], next_year[k], both_years[k])
   } by {
     prove books.figure(k, :spent) == books.spent[k] and books.figure(k, :owed) == books.owed[k]
   }
 
-  while month < 12 and not books.are_all_over(budgets) {
+  while month < 12 and not books.are_all_over(funds) {
     // The books have every promise, but only the earlier months' extras.
     invariant every k in 0..width {
       are_stopped_at(books, k, entered, @odds.trials[k], plan, month)
     }
 
     invariant every k in 0..width {
-      are_points(entered, @odds.trials[k], plan, month, this_year[k], next_year[k])
+      are_points(entered, @odds.trials[k], plan, month, this_year[k], next_year[k], both_years[k])
     }
 
     extras = entered.extras(plan, month)
+    if extras == 0 {
+      month += 1
+      continue
+    }
+
     group = @extra_newcomers(books, entered, plan, month)
-    spec (before, was_this_year, was_next_year) = (books, this_year, next_year)
+    spec before = books
     affordable = searchers.follow_and_count(edit books, @odds, entered, group)
     prove every k in 0..width {
       are_stopped_at(books, k, entered, @odds.trials[k], plan, month + 1)
@@ -216,10 +244,18 @@ pub fn Baseline.breaking_points(self, entered: Program, plan: Plan) -> [Breaking
 
     for k in 0..width {
       invariant every done in 0..k {
-        are_points(entered, @odds.trials[done], plan, month + 1, this_year[done], next_year[done])
+        are_points(
+          entered,
+          @odds.trials[done],
+          plan,
+          month + 1,
+          this_year[done],
+          next_year[done],
+          both_years[done],
+        )
       }
 
-      (paid_now, paid_later) = affordable.counts(k)
+      (paid_now, paid_later, paid_in_all) = affordable.counts(k)
       proof points_move_on(
         group,
         affordable,
@@ -231,26 +267,42 @@ pub fn Baseline.breaking_points(self, entered: Program, plan: Plan) -> [Breaking
         k,
         this_year[k],
         next_year[k],
+        both_years[k],
       )
-      this_year[k] += if books.spent[k] > budgets.spent { paid_now } else { extras }
-      next_year[k] += if books.owed[k] > budgets.owed { paid_later } else { extras }
+      this_year[k] += if books.spent[k] > funds.this_year { paid_now } else { extras }
+      next_year[k] += if books.owed[k] > funds.next_year { paid_later } else { extras }
+      both_years[k] += if books.spent[k] + books.owed[k] > funds.both_years {
+        paid_in_all
+      } else {
+        extras
+      }
     }
 
     month += 1
   }
 
   prove every k in 0..width {
-    stopping.breaks_at(entered, @odds.trials[k], plan, min(this_year[k], next_year[k]))
+    stopping.breaks_at(
+      entered,
+      @odds.trials[k],
+      plan,
+      min(min(this_year[k], next_year[k]), both_years[k]),
+    )
   } by {
-    first_point_breaks(entered, @odds.trials[k], plan, month, this_year[k], next_year[k])
+    first_point_breaks(
+      entered,
+      @odds.trials[k],
+      plan,
+      month,
+      this_year[k],
+      next_year[k],
+      both_years[k],
+    )
   }
 
-  var points = [BreakingPoint { count: 0, only_this_year: false }; width]
+  var points = [BreakingPoint { count: 0 }; width]
   for k in 0..width {
-    points[k] = BreakingPoint {
-      count: min(this_year[k], next_year[k]),
-      only_this_year: this_year[k] < next_year[k],
-    }
+    points[k] = BreakingPoint.soonest(this_year[k], next_year[k], both_years[k])
   }
 
   points

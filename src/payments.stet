@@ -7,7 +7,7 @@ import ./chance { Increase }
 import ./model
 import ./odds { Asked, Length, Quarters, Row, width }
 import ./program
-import ./risk { Cost }
+import ./risk { Funds }
 
 // How a household's search and lease turn out, in months.
 pub data Terms {
@@ -268,15 +268,19 @@ pub inline fn Payments.add_to(self, edit books: Books) {
   for k in 0..width { books.owed[k] += @owed[k % 4][k / 4] }
 }
 
-// Counts the households that each lane can add within this year's budget, and within next year's.
+// Counts the households that each lane can add within the funds for this year, for next year and
+// for both together.
 pub type Affordable {
   pub readonly counted: Size = 0,
   pub readonly this_year: Within,
   pub readonly next_year: Within,
+  pub readonly both_years: Within,
 }
-  claim @this_year.is_at_most(@counted) and @next_year.is_at_most(@counted)
+  claim @this_year.is_at_most(@counted)
+    and @next_year.is_at_most(@counted)
+    and @both_years.is_at_most(@counted)
 
-// `room` is what was left of a budget before the first household.
+// `room` is what was left of the funds before the first household.
 pub data Within {
   room: Quarters<Int> = [[0; width / 4]; 4],
   count: Quarters<Int> = [[0; width / 4]; 4],
@@ -289,25 +293,29 @@ spec fn Within.is_at_most(self, counted: Int) -> Bool {
 }
 
 // `books` are from before the group.
-pub inline fn Affordable.new(books: Books, budgets: Cost) -> Affordable {
+pub inline fn Affordable.new(books: Books, funds: Funds) -> Affordable {
   claim result.counted == 0
   claim every k in 0..width {
-    result.this_year.room[k % 4][k / 4] == budgets.spent - books.spent[k]
-      and result.next_year.room[k % 4][k / 4] == budgets.owed - books.owed[k]
+    result.this_year.room[k % 4][k / 4] == funds.this_year - books.spent[k]
+      and result.next_year.room[k % 4][k / 4] == funds.next_year - books.owed[k]
+      and result.both_years.room[k % 4][k / 4] == funds.both_years - books.spent[k] - books.owed[k]
   }
 
+  var both = [0; width]
+  for k in 0..width { both[k] = books.spent[k] + books.owed[k] }
   Affordable {
-    this_year: Within(books.spent, budgets.spent),
-    next_year: Within(books.owed, budgets.owed),
+    this_year: Within(books.spent, funds.this_year),
+    next_year: Within(books.owed, funds.next_year),
+    both_years: Within(both, funds.both_years),
   }
 }
 
-inline fn Within.new(used: Row<Int>, budget: Int) -> Within {
-  claim every k in 0..width { result.room[k % 4][k / 4] == budget - used[k] }
+inline fn Within.new(used: Row<Int>, most: Int) -> Within {
+  claim every k in 0..width { result.room[k % 4][k / 4] == most - used[k] }
   claim result.is_at_most(0)
 
   var room = [[0; width / 4]; 4]
-  for k in 0..width { room[k % 4][k / 4] = budget - used[k] }
+  for k in 0..width { room[k % 4][k / 4] = most - used[k] }
   Within { room }
 }
 
@@ -315,6 +323,7 @@ pub spec fn Affordable.counts_one_more(self, before: Affordable, payments: Payme
   @counted == before.counted + 1
     and @this_year.room == before.this_year.room
     and @next_year.room == before.next_year.room
+    and @both_years.room == before.both_years.room
     and every k in 0..width {
       (part, at) = (k % 4, k / 4)
       @this_year.count[part][at]
@@ -323,6 +332,9 @@ pub spec fn Affordable.counts_one_more(self, before: Affordable, payments: Payme
         and @next_year.count[part][at]
           == before.next_year.count[part][at]
             + Int(payments.owed_in(k) <= @next_year.room[part][at])
+        and @both_years.count[part][at]
+          == before.both_years.count[part][at]
+            + Int(payments.spent_in(k) + payments.owed_in(k) <= @both_years.room[part][at])
     }
 }
 
@@ -330,8 +342,17 @@ pub spec fn Affordable.counts_one_more(self, before: Affordable, payments: Payme
 pub inline fn Affordable.count(edit self, payments: Payments) {
   claim @counts_one_more(old self, payments)
 
+  // A guard would be slow here, and the claim shows that this never wraps.
+  var both = [[0; width / 4]; 4]
+  for part in 0..4 {
+    for k in 0..width / 4 {
+      both[part][k] = payments.spent[part][k] +% payments.owed[part][k]
+    }
+  }
+
   @this_year.add(payments.spent, proof_only(@counted))
   @next_year.add(payments.owed, proof_only(@counted))
+  @both_years.add(both, proof_only(@counted))
   @counted += 1
 }
 
@@ -352,8 +373,9 @@ inline fn Within.add(edit self, used: Quarters<Int>, counted: ProofOnly<Size>) {
   }
 }
 
-pub fn Affordable.counts(self, lane: Int) -> (Int, Int) {
+pub fn Affordable.counts(self, lane: Int) -> (Int, Int, Int) {
   require 0 <= lane < width
 
-  (@this_year.count[lane % 4][lane / 4], @next_year.count[lane % 4][lane / 4])
+  (part, at) = (lane % 4, lane / 4)
+  (@this_year.count[part][at], @next_year.count[part][at], @both_years.count[part][at])
 }

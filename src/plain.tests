@@ -3,6 +3,7 @@ import ./lanes { Baseline, Batch, BreakingPoint, Outcome }
 import ./odds { width }
 import ./practice { Candidate, Stop }
 import ./program { Plan, Program }
+import ./risk { Span }
 
 pub type Trials {
   pub readonly entered: Program,
@@ -36,8 +37,15 @@ pub fn Trials.stopping(self, allowed: Size, plan: Plan) -> (Plan, Stop) {
   var points = @breaking_points(plan)
   points.sort_by_int(point => point.count)
   if points[allowed].count > @entered.all_extras(plan) { return (plan, :year_end) }
-  is_this_year = points[..allowed + 1].count(point => point.only_this_year) * 2 > allowed
-  stop: Stop = if is_this_year { :this_years_budget } else { :next_years_budget }
+  counts = Span.all.map(span => points[..allowed + 1].count(point => point.span == span))
+  stop: Stop = if counts[0] >= max(counts[1], counts[2]) {
+    :funds(:this_year)
+  } else if counts[1] >= counts[2] {
+    :funds(:next_year)
+  } else {
+    :funds(:both_years)
+  }
+
   (@entered.stopped_after(plan, max(points[allowed].count - 1, 0)), stop)
 }
 

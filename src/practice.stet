@@ -11,14 +11,14 @@ import ./lanes { Baseline, Batch, BreakingPoint }
 import ./model
 import ./odds { Odds, Row, width }
 import ./program { Plan, Program }
-import ./risk
+import ./risk { Span }
 import ./stopping
 import ./watched as watched_trials { Watched }
 
 part proofs/practice
 
 // What keeps a plan from going on for one more extra.
-pub type Stop = this_years_budget | next_years_budget | year_end
+pub type Stop = funds(Span) | year_end
 
 // `move_ins` is the expected number, times the number of trials and `chance.certain`. It's exact,
 // so plans that issue the same number of vouchers tie.
@@ -113,10 +113,7 @@ fn promises_overspend(batch: Batch, entered: Program) -> Row<Bool> {
     result[k] == model.overspends(entered, batch.odds.trials[k], entered.promised)
   }
 
-  (books, budgets) = (batch.with_promises(entered), risk.budgets(entered))
-  var are_over = [false; width]
-  for k in 0..width { are_over[k] = books.cost(k).is_over(budgets) }
-  are_over
+  batch.with_promises(entered).are_over(risk.funds(entered))
 }
 
 fn Screened.batch(self) -> Batch { Batch { odds: Odds(@trials), before_plan: @before_plan } }
@@ -136,7 +133,7 @@ pub fn Practice.unavoidable(self) -> Size {
 }
 
 // Stops a plan's extras as late as it can while overspending in at most `allowed` of the trials.
-// Also says why it stops, which is the budget that more of the overspent trials would be over.
+// Also says why it stops, which is the funds that most of the overspent trials would exceed.
 pub fn Practice.stopping(edit self, allowed: Size, plan: Plan) -> (Plan, Stop) {
   require allowed < @count
   proved require @entered.can_issue(plan)
@@ -185,8 +182,7 @@ pub fn Practice.stopping(edit self, allowed: Size, plan: Plan) -> (Plan, Stop) {
     if not @watch_suspects(stopped, max(allowed + 1, followed * width)) {
       proof stop_is_right(broken, allowed, sample, places, plan, stopped, last)
       if broken.size <= allowed { return (plan, :year_end) }
-      is_this_year = broken.count(trial => trial.point.only_this_year) * 2 > allowed
-      stop: Stop = if is_this_year { :this_years_budget } else { :next_years_budget }
+      stop: Stop = :funds(commonest_span(broken))
       kept = @entered.stopped_after(plan, max(last - 1, 0))
       proof stopped_sample(sample, plan, kept, max(last - 1, 0), @count)
       proof stopping.stopped_total(@entered, plan, kept, max(last - 1, 0), 12)
@@ -204,6 +200,12 @@ const places_in_key = 1 << 20
 type Place = Int where 0 <= it < places_in_key
 
 inline fn Broken.rank(self) -> Int { @point.count * places_in_key + @place }
+
+// A tie goes to this year, and then to next year.
+fn commonest_span(broken: [Broken]) -> Span {
+  Span.all.max_by(span => broken.count(trial => trial.point.span == span))
+    else panic("there are three")
+}
 
 // Keeps one more trial than is allowed, of those that overspend soonest. Ties go by place.
 fn keep_soonest(edit broken: List<Broken>, allowed: Size) {
@@ -300,7 +302,7 @@ fn breaking_points(
       and are_points(result[at], batch, plan)
   }
 
-  var points = List.filled(batches.size, [BreakingPoint { count: 0, only_this_year: false }; width])
+  var points = List.filled(batches.size, [BreakingPoint { count: 0 }; width])
   parallel.each_index(batches.size, at => {
     invariant every other, batch in batches {
       is_watched_for(batch, sample) and batch.places == (old batches)[other].places
@@ -475,7 +477,7 @@ pub fn Practice.estimate(self, plan: Plan) -> Estimate {
   var estimate = Estimate { trials: min(@count, estimate_trials) }
   for screened in @screened[..estimate.trials.ceil_div(width)] {
     for outcome in screened.batch().run(@entered, plan)[..screened.size] {
-      estimate.overspent += Int(outcome.cost.is_over(risk.budgets(@entered)))
+      estimate.overspent += Int(outcome.cost.exceeds(risk.funds(@entered)))
       estimate.issued += outcome.issued.sum(count => Int(count))
       estimate.move_ins += outcome.move_ins()
       estimate.spent += outcome.cost.spent

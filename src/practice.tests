@@ -1,6 +1,5 @@
 import ./ledger
 import ./plain { Trials }
-import ./risk
 import ./samples { Few, Schedule, Sketch, Squeeze }
 
 test "each trial is the one with its number, even in a batch that's partly filled" {
@@ -35,17 +34,46 @@ test "so it does when vouchers are promised" (
   expect_breaking_points(entered, samples.beyond_promises(entered, counts), affordable)
 }
 
-fn expect_breaking_points(loose: Program, plan: Plan, affordable: Size) {
-  entered = samples.with_tight_budgets(loose, loose.stopped_after(plan, affordable))
+test "so it does with a reserve" (
+  sketch: Sketch,
+  schedule: Schedule,
+  more_vouchers: Few,
+  counts: [Few; 12],
+  affordable: Few,
+  reserved: (Few, Few),
+) {
+  set_time_limit(120s)
+  small = sketch.program()
+  entered = schedule.applied_to(Program { ..small, vouchers: small.vouchers + 4 * more_vouchers })
+  expect_breaking_points(entered, samples.beyond_promises(entered, counts), affordable, reserved)
+}
+
+fn expect_breaking_points(
+  loose: Program,
+  plan: Plan,
+  affordable: Size,
+  reserved: (Few, Few) = (0, 0),
+) {
+  tight = samples.with_tight_budgets(loose, loose.stopped_after(plan, affordable))
+  entered = samples.with_reserve(tight, reserved)
   trials = Trials(entered, 0, 0, 16)
   points = trials.breaking_points(plan)
   for count in 0..=entered.all_extras(plan) {
     outcomes = trials.run(entered.stopped_after(plan, count))
-    expect outcomes.map(outcome => outcome.cost.is_over(risk.budgets(entered)))
-      == points.map(point => point.count <= count)
+    expect outcomes.map(
+      outcome => samples.overspends(entered, outcome.cost.spent, outcome.cost.owed)
+    ) == points.map(point => point.count <= count)
     for at, point in points {
       if point.count == count {
-        expect point.only_this_year == (outcomes[at].cost.owed <= entered.next_budget().units)
+        cost = outcomes[at].cost
+        expect point.span
+          == if samples.overspends(entered, 0, cost.owed) {
+            :next_year
+          } else if samples.overspends(entered, cost.spent, 0) {
+            :this_year
+          } else {
+            :both_years
+          }
       }
     }
   }
@@ -59,7 +87,9 @@ test "an estimate adds up the first practice trials, and no others" {
   outcomes = Trials(entered, 3, 7, trials).run(plan)
   expect Practice(entered, 3, 7, count).estimate(plan) == Estimate {
     trials,
-    overspent: outcomes.count(outcome => outcome.cost.is_over(risk.budgets(entered))),
+    overspent: outcomes.count(
+      outcome => samples.overspends(entered, outcome.cost.spent, outcome.cost.owed)
+    ),
     issued: outcomes.sum(outcome => outcome.issued.sum(issued => Int(issued))),
     move_ins: outcomes.sum(outcome => outcome.move_ins()),
     spent: outcomes.sum(outcome => outcome.cost.spent),
@@ -71,8 +101,8 @@ fn expect_same_as_plain(entered: Program, count: Size, asked: [(Size, Plan)]) ->
   var practice = Practice(entered, 3, 7, count)
   trials = Trials(entered, 3, 7, count)
   expect practice.voucher_move_ins == trials.run([0; 12]).sum(outcome => Int(outcome.finds))
-  expect practice.unavoidable()
-    == trials.run(entered.promised).count(outcome => outcome.cost.is_over(risk.budgets(entered)))
+  expect practice.unavoidable() == trials.run(entered.promised)
+    .count(outcome => samples.overspends(entered, outcome.cost.spent, outcome.cost.owed))
   for (allowed, plan) in asked {
     expect practice.stopping(allowed, plan) == trials.stopping(allowed, plan)
     expect practice.scored(plan) == trials.scored(plan)
@@ -99,23 +129,26 @@ test "watching some trials gives the answers that following them all does" (
   _ = expect_same_as_plain(entered, 300, asked)
 }
 
-test "so it does when the plans go beyond promises" (
+test "so it does when the plans go beyond promises, with or without a reserve" (
   sketch: Sketch,
   schedule: Schedule,
   squeeze: Squeeze,
   more_vouchers: u8,
   questions: [(Few, [Few; 12]); 3],
+  reserved: (Few, Few)?,
 ) {
   set_time_limit(120s)
   small = sketch.program()
   entered = schedule.applied_to(Program { ..small, vouchers: small.vouchers + more_vouchers })
   asked =
     questions.map(((allowed, counts)) => (Size(allowed), samples.beyond_promises(entered, counts)))
-  _ = expect_same_as_plain(squeeze.applied_to(entered), 300, asked)
+  funded = samples.with_reserve(squeeze.applied_to(entered), reserved else (0, 0))
+  _ = expect_same_as_plain(funded, 300, asked)
 }
 
 test "so it does in the example, where most trials are never watched" {
-  practice = expect_same_as_plain(samples.riverside(), 2000, [
+  entered = samples.with_reserve(samples.riverside(), each((0, 0), (1, 1)))
+  practice = expect_same_as_plain(entered, 2000, [
     (80, [20; 12]),
     (80, [0, 0, 13, 20, 20, 20, 20, 20, 20, 20, 20, 20]),
     (40, [0, 0, 0, 0, 0, 1, 20, 20, 20, 20, 20, 20]),

@@ -36,7 +36,28 @@ pub fn funds(entered: Program) -> Funds {
   }
 }
 
+pub type Span = this_year | next_year | both_years
+
+pub spec fn Span.cents(self, spent: Int, owed: Int) -> Int {
+  match self {
+    :this_year => spent
+    :next_year => owed
+    :both_years => spent + owed
+  }
+}
+
+pub spec fn Funds.cents(self, span: Span) -> Int {
+  match span {
+    :this_year => @this_year
+    :next_year => @next_year
+    :both_years => @both_years
+  }
+}
+
 pub inline fn Cost.exceeds(self, funds: Funds) -> Bool {
+  claim result
+    == (@spent > funds.this_year or @owed > funds.next_year or @spent + @owed > funds.both_years)
+
   (@spent > funds.this_year) | (@owed > funds.next_year) | (@spent + @owed > funds.both_years)
 }
 

@@ -139,6 +139,25 @@ pub fn Squeeze.applied_to(self, entered: Program) -> Program {
   }
 }
 
+// Moves these twelfths of each budget into a reserve. What just fitted both budgets still does, but
+// now one year can use what the other doesn't.
+pub fn with_reserve(entered: Program, twelfths: (Few, Few)) -> Program {
+  (budget, next_budget) = (entered.budget.units, entered.next_budget().units)
+  (now, next) = (budget * twelfths.0 / 12, next_budget * twelfths.1 / 12)
+  Program {
+    ..entered,
+    budget: amount(budget - now),
+    next_year_budget: amount(next_budget - next),
+    reserve: amount(entered.reserve.units + now + next),
+  }
+}
+
+// Spends the reserve on this year first, and then sees whether the rest is enough for next year.
+pub fn overspends(entered: Program, spent: Int, owed: Int) -> Bool {
+  left = entered.reserve.units - max(spent - entered.budget.units, 0)
+  left < 0 or owed > entered.next_budget().units + left
+}
+
 // Leaves nothing to chance: everyone finds an apartment at once, and stays for good or for a month.
 // Renewals fall in random months, so if rents rise, nobody is housed yet.
 pub fn without_chance(entered: Program, everyone_leaves: Bool) -> Program {

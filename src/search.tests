@@ -1,6 +1,5 @@
 import ./plain { Trials }
 import ./program { Amount, Program }
-import ./risk
 import ./samples { Few, Schedule, Sketch, Squeeze, clockwork }
 
 // The search runs on the real practice trials, and the plain ones judge what it finds.
@@ -12,7 +11,8 @@ fn best_on(entered: Program, seed: u64, count: Size, allowed: Size) -> Plan {
 fn best_for(entered: Program) -> Plan { best_on(entered, 1, 16, 0) }
 
 fn overspent(practice: Trials, plan: Plan) -> Size {
-  practice.run(plan).count(outcome => outcome.cost.is_over(risk.budgets(practice.entered)))
+  practice.run(plan)
+    .count(outcome => samples.overspends(practice.entered, outcome.cost.spent, outcome.cost.owed))
 }
 
 test "with money to spare, every voucher goes out as soon as staff can issue it" {
@@ -39,6 +39,21 @@ test "the promises are paid for first, and stay in the plan if the money is gone
 test "next year's budget limits the total, to the cent" {
   expect best_for(Program { ..clockwork(), next_year_budget: 84_000 }).sum() == 7
   expect best_for(Program { ..clockwork(), next_year_budget: 83_999.99 }).sum() == 6
+}
+
+test "the reserve goes to whichever year lacks money, and is shared if both do" {
+  // November's households each cost $1,000 this year, and everyone costs $12,000 next year.
+  entered = Program {
+    ..samples.clockwork_from(10),
+    most_issued_per_month: 5,
+    budget: 0,
+    reserve: 38_000,
+  }
+
+  expect best_for(Program { ..entered, next_year_budget: 120_000, reserve: 3000 })[10..] == [3, 5]
+  expect best_for(Program { ..entered, budget: 5000, next_year_budget: 58_000 })[10..] == [5, 3]
+  expect best_for(Program { ..entered, next_year_budget: 48_000 })[10..] == [2, 5]
+  expect best_for(Program { ..entered, next_year_budget: 47_999.99 })[10..] == [5, 1]
 }
 
 test "a tight year delays vouchers no longer than it has to" {

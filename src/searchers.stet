@@ -5,7 +5,7 @@ import ./model
 import ./odds as lane_odds { Asked, Length, Odds, Quarters, Row, block, rent_block, width }
 import ./payments as new_leases { Affordable, Flag, Payments, Terms }
 import ./program { Month, Program, SearchMonths }
-import ./risk
+import ./risk { Span }
 import ./stopping
 import ./tally { Tally }
 
@@ -37,7 +37,7 @@ pub simd fn follow(edit books: Books, odds: Odds, entered: Program, group: Group
   proved require group.is_in_model(odds, entered)
   claim group.is_added(old books, books, odds, entered)
 
-  var unused = Affordable(books, risk.budgets(entered))
+  var unused = Affordable(books, risk.funds(entered))
   follow_each(edit books, odds, entered, group, edit unused, is_counted: false)
 }
 
@@ -52,7 +52,7 @@ pub simd fn follow_and_count(
   claim group.is_added(old books, books, odds, entered)
   claim group.is_counted(result, old books, odds, entered) and group.is_largest(result.counted)
 
-  var affordable = Affordable(books, risk.budgets(entered))
+  var affordable = Affordable(books, risk.funds(entered))
   follow_each(edit books, odds, entered, group, edit affordable, is_counted: true)
   affordable
 }

@@ -2,6 +2,7 @@
 import ./chance { Trial }
 import ./model { Figure }
 import ./program { Plan, Program }
+import ./risk { Span }
 
 // A figure, with those of the promises and the plan's first `count` extras that come before month
 // `end`.
@@ -36,17 +37,24 @@ pub spec fn first_extra(entered: Program, month: program.Month) -> Int {
   (month + 1) * (1 << 20) + entered.promised[month]
 }
 
-pub spec fn budget(entered: Program, figure: Figure) -> Int {
-  if figure is :spent {
-    entered.budget.units
-  } else {
-    (entered.next_year_budget else entered.budget).units
-  }
+// What `count` households cost over a span, starting with the one numbered `first`.
+pub spec fn shares(entered: Program, trial: Trial, first: Int, count: Int, span: Span) -> Int {
+  span.cents(
+    model.shares(entered, trial, first, count, :spent),
+    model.shares(entered, trial, first, count, :owed),
+  )
+}
+
+// What the promises and the plan's first `count` extras cost over a span.
+pub spec fn cost(entered: Program, trial: Trial, plan: Plan, count: Int, span: Span) -> Int {
+  span.cents(after(entered, trial, plan, count, :spent), after(entered, trial, plan, count, :owed))
 }
 
 pub spec fn is_over(entered: Program, trial: Trial, plan: Plan, count: Int) -> Bool {
-  after(entered, trial, plan, count, :spent) > budget(entered, :spent)
-    or after(entered, trial, plan, count, :owed) > budget(entered, :owed)
+  funds = risk.funds(entered)
+  cost(entered, trial, plan, count, :this_year) > funds.this_year
+    or cost(entered, trial, plan, count, :next_year) > funds.next_year
+    or cost(entered, trial, plan, count, :both_years) > funds.both_years
 }
 
 // `count` is the fewest of the plan's first extras that overspend, or all of them plus 1.

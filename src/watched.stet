@@ -10,7 +10,7 @@ import ./model
 import ./odds as lane_odds { Odds, Row, block, width }
 import ./payments { Affordable }
 import ./program { Count, Month, Plan, Program }
-import ./risk { Cost }
+import ./risk { Cost, Funds }
 import ./searchers { Group }
 import ./stopping
 
@@ -114,12 +114,19 @@ inline fn Progress.new(batch: Baseline, entered: Program, plan: Plan) -> Progres
   claim result.issued == entered.extras_before(plan, entered.first_month())
     and result.is_right(batch.odds, entered, plan)
 
-  (budgets, total) = (risk.budgets(entered), entered.all_extras(plan))
-  points = [BreakingPoint { count: total + 1, only_this_year: false }; width]
+  (funds, total) = (risk.funds(entered), entered.all_extras(plan))
+  points = [BreakingPoint { count: total + 1 }; width]
   var progress = Progress { books: batch.books, points, total }
   var first = copy points
+  are_over = batch.books.are_over(funds)
   for k in 0..width {
-    first[k] = BreakingPoint { count: 0, only_this_year: progress.books.owed[k] <= budgets.owed }
+    if not are_over[k] { continue }
+    Cost { spent, owed } = progress.books.cost(k)
+    first[k] = BreakingPoint.soonest(
+      Int(spent <= funds.this_year),
+      Int(owed <= funds.next_year),
+      Int(spent + owed <= funds.both_years),
+    )
   }
 
   proof opening_books(batch, entered, plan)
@@ -146,7 +153,7 @@ inline fn Stretches.follow(
   claim @are_right(batch, entered, month) and progress.is_right(batch.odds, entered, plan)
   claim if result { progress.issued == entered.extras_before(plan, month + 1) }
 
-  (budgets, extras) = (risk.budgets(entered), entered.extras(plan, month))
+  (funds, extras) = (risk.funds(entered), entered.extras(plan, month))
   var done = 0, nth = 0
   while done < extras {
     invariant nth >= 0 and 0 <= done <= extras and (done == nth * @length or done == extras)
@@ -158,7 +165,7 @@ inline fn Stretches.follow(
     spec before = progress
     proof stretch_is_issued(self, batch, entered, plan, month, done, size)
     is_whole = size == min(entered.most_extras(month) - done, @length)
-    if is_whole and @known.get(nth) is some(costs) and costs.fit(progress.books, budgets) {
+    if is_whole and @known.get(nth) is some(costs) and costs.fit(progress.books, funds) {
       costs.add_to(edit progress.books)
       progress.issued += size
       proof known_stretch_is_right(
@@ -220,12 +227,12 @@ inline fn Progress.follow(
 
   added = Costs.between(spent, owed, @books)
   var points = copy @points
+  are_over = @books.are_over(risk.funds(entered))
   for k in 0..width {
-    (this_year, next_year) = affordable.counts(k)
-    points[k] = BreakingPoint {
-      count: @issued + min(this_year, next_year) + 1,
-      only_this_year: this_year < next_year,
-    }
+    if not are_over[k] { continue }
+    (this_year, next_year, both_years) = affordable.counts(k)
+    next = @issued + 1
+    points[k] = BreakingPoint.soonest(next + this_year, next + next_year, next + both_years)
   }
 
   @issued += size
@@ -246,35 +253,32 @@ inline fn Progress.retire_overspent(
   proved require @is_counted() and @awaits(points, odds, entered, plan)
   claim @is_right(odds, entered, plan) and @issued == old @issued
 
-  budgets = risk.budgets(entered)
-  if (Costs {}).fit(@books, budgets) { return }
+  are_over = @books.are_over(risk.funds(entered))
+  if are_over == [false; width] { return }
   for k in 0..width {
     invariant @is_counted() and @total == old @total and @issued == old @issued
 
-    if not @books.cost(k).is_over(budgets) or @points[k].count <= @total { continue }
+    if not are_over[k] or @points[k].count <= @total { continue }
     @points[k] = points[k]
-    (@books.spent[k], @books.owed[k], @unbroken) = (-(1 << 62), -(1 << 62), @unbroken - 1)
+    (@books.spent[k], @books.owed[k], @unbroken) = (-(1 << 60), -(1 << 60), @unbroken - 1)
   }
 }
 
-// Whether every lane can add these and be within both budgets.
-inline fn Costs.fit(self, books: Books, budgets: Cost) -> Bool {
+// Whether every lane can add these and not overspend.
+inline fn Costs.fit(self, books: Books, funds: Funds) -> Bool {
   claim if result {
     every k in 0..width {
-      books.spent[k] + @spent[k] <= budgets.spent and books.owed[k] + @owed[k] <= budgets.owed
+      not Cost { spent: books.spent[k] + @spent[k], owed: books.owed[k] + @owed[k] }.exceeds(funds)
     }
   }
 
-  var least = 0
+  var is_over = false
   for k in 0..width {
-    least = min(least, budgets.spent - books.spent[k] - Int(@spent[k]))
+    cost = Cost { spent: books.spent[k] + Int(@spent[k]), owed: books.owed[k] + Int(@owed[k]) }
+    is_over = is_over | cost.exceeds(funds)
   }
 
-  for k in 0..width {
-    least = min(least, budgets.owed - books.owed[k] - Int(@owed[k]))
-  }
-
-  least >= 0
+  not is_over
 }
 
 inline fn Costs.add_to(self, edit books: Books) {

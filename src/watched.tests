@@ -19,6 +19,7 @@ test "remembered stretches give the points that following every household does" 
   more_vouchers: Few,
   parts: [[Few; 12]; 3],
   affordable: Few,
+  reserved: (Few, Few)?,
 ) {
   set_time_limit(120s)
   small = sketch.program()
@@ -39,7 +40,8 @@ test "remembered stretches give the points that following every household does" 
   })
 
   tight = roomy.stopped_after(plans[0], plans[0].sum() * affordable / 12)
-  _ = expect_same_as_batch(samples.with_tight_budgets(roomy, tight), plans + plans[..1])
+  entered = samples.with_reserve(samples.with_tight_budgets(roomy, tight), reserved else (0, 0))
+  _ = expect_same_as_batch(entered, plans + plans[..1])
 }
 
 test "so they do when vouchers are promised" (
@@ -69,7 +71,8 @@ test "a month's stretches begin after its promise, and end at its own most" {
 test "so they do for plans like a search's, with a month's last stretch cut short by the pace" {
   roomy = Program { ..samples.riverside(), vouchers: 1500, most_issued_per_month: 150 }
   best: Plan = [0, 0, 40, 150, 150, 150, 58, 0, 0, 0, 0, 0]
-  watched = expect_same_as_batch(samples.with_tight_budgets(roomy, best), [
+  entered = samples.with_reserve(samples.with_tight_budgets(roomy, best), each((0, 0), (1, 1)))
+  watched = expect_same_as_batch(entered, [
     [150; 12],
     [0, 0, 0, 150, 150, 150, 150, 150, 0, 0, 0, 0],
     best,

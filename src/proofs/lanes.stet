@@ -47,24 +47,24 @@ spec fn are_stopped_at(
   }
 }
 
-// `count` is the fewest extras from before `month` that are over one budget, or all of them
+// `count` is the fewest extras from before `month` that exceed one span's funds, or all of them
 // plus 1.
 spec fn is_point(
   entered: Program,
   trial: Trial,
   plan: Plan,
   month: Int,
-  figure: model.Figure,
+  span: Span,
   count: Int,
 ) -> Bool {
-  budget = stopping.budget(entered, figure)
-  if stopped_at(entered, trial, plan, month, figure) <= budget {
+  most = risk.funds(entered).cents(span)
+  if stopping.cost(entered, trial, plan, entered.extras_before(plan, month), span) <= most {
     return count == entered.extras_before(plan, month) + 1
   }
 
   0 <= count <= entered.extras_before(plan, month)
-    and stopping.after(entered, trial, plan, count, figure) > budget
-    and (count == 0 or stopping.after(entered, trial, plan, count - 1, figure) <= budget)
+    and stopping.cost(entered, trial, plan, count, span) > most
+    and (count == 0 or stopping.cost(entered, trial, plan, count - 1, span) <= most)
 }
 
 spec fn are_points(
@@ -74,9 +74,11 @@ spec fn are_points(
   month: Int,
   this_year: Int,
   next_year: Int,
+  both_years: Int,
 ) -> Bool {
-  is_point(entered, trial, plan, month, :spent, this_year)
-    and is_point(entered, trial, plan, month, :owed, next_year)
+  is_point(entered, trial, plan, month, :this_year, this_year)
+    and is_point(entered, trial, plan, month, :next_year, next_year)
+    and is_point(entered, trial, plan, month, :both_years, both_years)
 }
 
 proof fn point_moves_on(
@@ -85,15 +87,15 @@ proof fn point_moves_on(
   entered: Program,
   trial: Trial,
   plan: Plan,
-  figure: model.Figure,
+  span: Span,
   point: Int,
   count: Int,
   done: Int,
 ) {
   spec month = group.month
-  spec budget = stopping.budget(entered, figure)
+  spec most = risk.funds(entered).cents(span)
 
-  require 0 <= lane < width, figure is :spent | :owed
+  require 0 <= lane < width
   require month >= entered.first_month(), group.first == stopping.first_extra(entered, month)
   require group.sizes[lane] == stopping.extras_issued(entered, trial, plan, month),
     group.sizes[lane] <= done
@@ -101,20 +103,21 @@ proof fn point_moves_on(
     lane,
     entered,
     trial,
-    figure,
-    budget - stopped_at(entered, trial, plan, month, figure),
+    span,
+    most - stopping.cost(entered, trial, plan, entered.extras_before(plan, month), span),
     count,
     done,
   )
-  require is_point(entered, trial, plan, month, figure, point)
+  require is_point(entered, trial, plan, month, span, point)
 
-  spec more = if stopped_at(entered, trial, plan, month + 1, figure) > budget {
+  spec more = if stopping.cost(entered, trial, plan, entered.extras_before(plan, month + 1), span)
+      > most {
     count
   } else {
     entered.extras(plan, month)
   }
 
-  claim is_point(entered, trial, plan, month + 1, figure, point + more)
+  claim is_point(entered, trial, plan, month + 1, span, point + more)
 
   size = Int(group.sizes[lane])
   stopping.within_month(entered, trial, plan, month, entered.extras(plan, month))
@@ -136,6 +139,7 @@ proof fn points_move_on(
   lane: Int,
   this_year: Int,
   next_year: Int,
+  both_years: Int,
 ) {
   require 0 <= lane < width
 
@@ -148,27 +152,46 @@ proof fn points_move_on(
   require are_stopped_at(before, lane, entered, trial, plan, month),
     after.add_shares(before, lane, entered, trial, group.first, group.sizes[lane])
   require group.is_counted_in(lane, affordable, before, odds, entered)
-  require are_points(entered, trial, plan, month, this_year, next_year)
+  require are_points(entered, trial, plan, month, this_year, next_year, both_years)
 
-  spec now = if after.spent[lane] > stopping.budget(entered, :spent) {
+  spec now = if after.spent[lane] > risk.funds(entered).this_year {
     affordable.counts(lane).0
   } else {
     entered.extras(plan, month)
   }
 
-  spec later = if after.owed[lane] > stopping.budget(entered, :owed) {
+  spec later = if after.owed[lane] > risk.funds(entered).next_year {
     affordable.counts(lane).1
   } else {
     entered.extras(plan, month)
   }
 
-  claim are_points(entered, trial, plan, month + 1, this_year + now, next_year + later)
+  spec in_all = if after.spent[lane] + after.owed[lane] > risk.funds(entered).both_years {
+    affordable.counts(lane).2
+  } else {
+    entered.extras(plan, month)
+  }
 
-  (paid_now, paid_later) = affordable.counts(lane)
+  claim are_points(
+    entered,
+    trial,
+    plan,
+    month + 1,
+    this_year + now,
+    next_year + later,
+    both_years + in_all,
+  )
+
+  (paid_now, paid_later, paid_in_all) = affordable.counts(lane)
   stopping.within_month(entered, trial, plan, month, entered.extras(plan, month))
-  point_moves_on(group, lane, entered, trial, plan, :spent, this_year, paid_now, affordable.counted)
   point_moves_on(
-    group, lane, entered, trial, plan, :owed, next_year, paid_later, affordable.counted,
+    group, lane, entered, trial, plan, :this_year, this_year, paid_now, affordable.counted,
+  )
+  point_moves_on(
+    group, lane, entered, trial, plan, :next_year, next_year, paid_later, affordable.counted,
+  )
+  point_moves_on(
+    group, lane, entered, trial, plan, :both_years, both_years, paid_in_all, affordable.counted,
   )
 }
 
@@ -179,12 +202,17 @@ proof fn first_point_breaks(
   month: Int,
   this_year: Int,
   next_year: Int,
+  both_years: Int,
 ) {
-  require entered.first_month() <= month <= 12,
-    are_points(entered, trial, plan, month, this_year, next_year)
-  require month == 12 or min(this_year, next_year) <= entered.extras_before(plan, month)
-  claim stopping.breaks_at(entered, trial, plan, min(this_year, next_year))
+  spec first = min(min(this_year, next_year), both_years)
 
-  stopping.costs_only_grow(entered, trial, plan, min(this_year, next_year) - 1, this_year - 1)
-  stopping.costs_only_grow(entered, trial, plan, min(this_year, next_year) - 1, next_year - 1)
+  require entered.first_month() <= month <= 12,
+    are_points(entered, trial, plan, month, this_year, next_year, both_years)
+  require month == 12 or first <= entered.extras_before(plan, month)
+
+  claim stopping.breaks_at(entered, trial, plan, first)
+
+  stopping.costs_only_grow(entered, trial, plan, first - 1, this_year - 1)
+  stopping.costs_only_grow(entered, trial, plan, first - 1, next_year - 1)
+  stopping.costs_only_grow(entered, trial, plan, first - 1, both_years - 1)
 }

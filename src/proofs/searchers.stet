@@ -293,7 +293,7 @@ pub spec fn Group.affords(
   lane: Int,
   entered: Program,
   trial: Trial,
-  figure: model.Figure,
+  span: Span,
   room: Int,
   count: Int,
   done: Int,
@@ -302,10 +302,10 @@ pub spec fn Group.affords(
 
   size = Int(@sizes[lane])
   0 <= count <= done
-    and (count == 0 or model.shares(entered, trial, @first, min(size, count), figure) <= room)
+    and (count == 0 or stopping.shares(entered, trial, @first, min(size, count), span) <= room)
     and (count == done
-      or (model.shares(entered, trial, @first, min(size, count + 1), figure) > room
-        and model.shares(entered, trial, @first, min(size, done), figure) > room))
+      or (stopping.shares(entered, trial, @first, min(size, count + 1), span) > room
+        and stopping.shares(entered, trial, @first, min(size, done), span) > room))
 }
 
 pub spec fn Group.is_counted_in(
@@ -318,12 +318,15 @@ pub spec fn Group.is_counted_in(
 ) -> Bool {
   require 0 <= k < width
 
-  (now, next) = (affordable.this_year, affordable.next_year)
+  (now, next, both) = (affordable.this_year, affordable.next_year, affordable.both_years)
   (part, at, done) = (k % 4, k / 4, affordable.counted)
-  now.room[part][at] == stopping.budget(entered, :spent) - start.spent[k]
-    and next.room[part][at] == stopping.budget(entered, :owed) - start.owed[k]
-    and @affords(k, entered, odds.trials[k], :spent, now.room[part][at], now.count[part][at], done)
-    and @affords(k, entered, odds.trials[k], :owed, next.room[part][at], next.count[part][at], done)
+  (funds, trial) = (risk.funds(entered), odds.trials[k])
+  now.room[part][at] == funds.this_year - start.spent[k]
+    and next.room[part][at] == funds.next_year - start.owed[k]
+    and both.room[part][at] == funds.both_years - start.spent[k] - start.owed[k]
+    and @affords(k, entered, trial, :this_year, now.room[part][at], now.count[part][at], done)
+    and @affords(k, entered, trial, :next_year, next.room[part][at], next.count[part][at], done)
+    and @affords(k, entered, trial, :both_years, both.room[part][at], both.count[part][at], done)
 }
 
 // `start` is the books from before the group.

@@ -47,16 +47,15 @@ spec fn Progress.has_books(self, lane: Int, odds: Odds, entered: Program, plan: 
     and @books.owed[lane] == stopping.after(entered, trial, plan, @issued, :owed)
 }
 
-spec fn Progress.is_newly_over(self, lane: Int, budgets: Cost) -> Bool {
+spec fn Progress.is_newly_over(self, lane: Int, funds: Funds) -> Bool {
   require 0 <= lane < width
 
-  @points[lane].count > @total
-    and (@books.spent[lane] > budgets.spent or @books.owed[lane] > budgets.owed)
+  @points[lane].count > @total and @books.cost(lane).exceeds(funds)
 }
 
 spec fn Progress.is_right(self, odds: Odds, entered: Program, plan: Plan) -> Bool {
   @total == entered.extras_before(plan, 12) and @is_counted() and every k in 0..width {
-    @has_books(k, odds, entered, plan) and not @is_newly_over(k, risk.budgets(entered))
+    @has_books(k, odds, entered, plan) and not @is_newly_over(k, risk.funds(entered))
   }
 }
 
@@ -70,7 +69,7 @@ spec fn Progress.awaits(
 ) -> Bool {
   @total == entered.extras_before(plan, 12) and every k in 0..width {
     @has_books(k, odds, entered, plan)
-      and if @is_newly_over(k, risk.budgets(entered)) {
+      and if @is_newly_over(k, risk.funds(entered)) {
         points[k].count <= @total
           and stopping.breaks_at(entered, odds.trials[k], plan, points[k].count)
       } else {
@@ -199,7 +198,7 @@ proof fn known_stretch_is_right(
   first: Int,
   size: Int,
 ) {
-  spec budgets = risk.budgets(entered)
+  spec funds = risk.funds(entered)
 
   require size >= 0, before.is_right(odds, entered, plan), costs.are_of(odds, entered, first, size)
   require are_issued(odds, entered, plan, before.issued, first, size)
@@ -208,8 +207,7 @@ proof fn known_stretch_is_right(
   require every k in 0..width {
     after.books.spent[k] == before.books.spent[k] + costs.spent[k]
       and after.books.owed[k] == before.books.owed[k] + costs.owed[k]
-      and after.books.spent[k] <= budgets.spent
-      and after.books.owed[k] <= budgets.owed
+      and not after.books.cost(k).exceeds(funds)
   }
 
   claim after.is_right(odds, entered, plan)
@@ -225,7 +223,11 @@ proof fn point_is_right(
   size: Int,
   now: Int,
   next: Int,
+  both: Int,
 ) {
+  spec funds = risk.funds(entered)
+  spec fit = min(min(now, next), both)
+
   require 0 <= lane < width,
     group.sizes[lane] == size,
     issued >= 0,
@@ -237,8 +239,8 @@ proof fn point_is_right(
     lane,
     entered,
     trial,
-    :spent,
-    stopping.budget(entered, :spent) - stopping.after(entered, trial, plan, issued, :spent),
+    :this_year,
+    funds.this_year - stopping.cost(entered, trial, plan, issued, :this_year),
     now,
     size,
   )
@@ -246,16 +248,26 @@ proof fn point_is_right(
     lane,
     entered,
     trial,
-    :owed,
-    stopping.budget(entered, :owed) - stopping.after(entered, trial, plan, issued, :owed),
+    :next_year,
+    funds.next_year - stopping.cost(entered, trial, plan, issued, :next_year),
     next,
     size,
   )
-  claim min(now, next) < size
-    and stopping.breaks_at(entered, trial, plan, issued + min(now, next) + 1)
+  require group.affords(
+    lane,
+    entered,
+    trial,
+    :both_years,
+    funds.both_years - stopping.cost(entered, trial, plan, issued, :both_years),
+    both,
+    size,
+  )
 
-  stopping.costs_only_grow(entered, trial, plan, issued + min(now, next), issued + now)
-  stopping.costs_only_grow(entered, trial, plan, issued + min(now, next), issued + next)
+  claim fit < size and stopping.breaks_at(entered, trial, plan, issued + fit + 1)
+
+  stopping.costs_only_grow(entered, trial, plan, issued + fit, issued + now)
+  stopping.costs_only_grow(entered, trial, plan, issued + fit, issued + next)
+  stopping.costs_only_grow(entered, trial, plan, issued + fit, issued + both)
 }
 
 proof fn points_are_right(
@@ -275,23 +287,25 @@ proof fn points_are_right(
     after.issued == before.issued + size
   require group.is_counted(affordable, before.books, odds, entered), affordable.counted == size
   require every k in 0..width {
+    (now, next, both) = affordable.counts(k)
     group.sizes[k] == size
       and after.books.spent[k]
         == before.books.spent[k] + model.shares(entered, odds.trials[k], group.first, size, :spent)
       and after.books.owed[k]
         == before.books.owed[k] + model.shares(entered, odds.trials[k], group.first, size, :owed)
-      and points[k].count == before.issued + min(affordable.counts(k).0, affordable.counts(k).1) + 1
+      and (points[k].count == before.issued + min(min(now, next), both) + 1
+        or not after.books.cost(k).exceeds(risk.funds(entered)))
   }
 
   claim after.awaits(points, odds, entered, plan)
 
   prove every k in 0..width {
-    if after.is_newly_over(k, risk.budgets(entered)) {
+    if after.is_newly_over(k, risk.funds(entered)) {
       points[k].count <= after.total
         and stopping.breaks_at(entered, odds.trials[k], plan, points[k].count)
     }
   } by {
-    (now, next) = affordable.counts(k)
-    point_is_right(group, k, odds.trials[k], entered, plan, before.issued, size, now, next)
+    (now, next, both) = affordable.counts(k)
+    point_is_right(group, k, odds.trials[k], entered, plan, before.issued, size, now, next, both)
   }
 }
