@@ -350,3 +350,21 @@ test "new fields that change no month's numbers leave the report as it was" with
     `
   with_tool(() => expect riverside_with(fields) == run_command("riverside.json --trials 1000"))
 }
+
+test "a reserve of 0 leaves the report as it was, and one below 0 is refused" with scenarios {
+  with_tool(() => {
+    expect riverside_with(`"most_issued_per_month": 20, "reserve": 0.00`)
+      == run_command("riverside.json --trials 1000")
+    below = riverside_with(`"reserve": -0.01`)
+    expect below.exit_code == 2 and below.stdout == "" and below.stderr.contains("reserve")
+  })
+}
+
+test "the reserve changes nothing in the books of staff's own plan" with scenarios {
+  level = `"least_issued_per_month": 12, "most_issued_per_month": 12`
+  with_tool(() => {
+    (bare, reserved) = (riverside_with(level), riverside_with(level + `, "reserve": 900000`))
+    expect (bare.exit_code, reserved.exit_code) == (1, 0)
+    expect reserved.stdout.lines().last_items(19) == bare.stdout.lines().last_items(19)
+  })
+}

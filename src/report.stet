@@ -47,7 +47,7 @@ pub fn text(entered: Program, settings: Settings, given: Advice) -> Text uses no
 
   [
     opening,
-    evidence(settings, check, spent, owed),
+    evidence(entered, settings, check, spent, owed),
     example_year(entered, settings, check, spent.middle),
   ].join("\n")
 }
@@ -84,7 +84,13 @@ fn unfilled(endings: [Ending]) -> Text {
   "\nA promised voucher wasn't free in {count.with_commas()} of {endings.size.with_commas()} fresh trials.\n"
 }
 
-fn evidence(settings: Settings, check: Check, spent: Spread, owed: Spread) -> Text {
+fn evidence(
+  entered: Program,
+  settings: Settings,
+  check: Check,
+  spent: Spread,
+  owed: Spread,
+) -> Text {
   share = Hundredths.from_ratio(check.overspent * 100, settings.trials, :up)
     else panic("it's at most 100")
   rows: List<List<Text>> = [
@@ -97,9 +103,20 @@ fn evidence(settings: Settings, check: Check, spent: Spread, owed: Spread) -> Te
     To be 99% sure of the {settings.limit.text().without_trailing_zeros()}% limit, at most {check.allowed.with_commas()} may.
     {if check.allowed < enough_allowed { few_trials } else { "" }}
     {columns(rows)}
-    A trial overspends if it's over either budget.
+    {overspending(entered, check.run.endings)}
     Owed next year is twelve months of payments for everyone left housed, if none of them moves out.
 
+    """
+}
+
+// The reserve is only mentioned if there is one. It was needed even where it wasn't enough.
+fn overspending(entered: Program, endings: [Ending]) -> Text {
+  if entered.reserve == 0 { return "A trial overspends if it's over either budget." }
+  budgets = risk.budgets(entered)
+  needed = endings.count(ending => ending.cost.is_over(budgets))
+  """
+    A trial overspends if it's over either budget, unless the reserve covers it.
+    The {dollars(entered.reserve.units)} reserve was needed in {needed.with_commas()} of {endings.size.with_commas()} fresh trials.
     """
 }
 

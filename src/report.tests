@@ -94,3 +94,11 @@ test "if no plan met the limit, it shows the promises alone, even those that can
     2,000 of 2,000
     """
 }
+
+test "the reserve is needed in a trial that's over either budget, whether or not it's enough" {
+  entered = Program { ..samples.clockwork(), budget: 1, next_year_budget: 2, reserve: 0.01 }
+  costs = [(100, 200), (101, 0), (0, 201), (101, 201), (900, 0), (0, 0)]
+  endings = costs.map(((spent, owed)) => Ending { cost: Cost { spent, owed }, move_ins: 0 })
+  expect overspending(entered, endings).lines()[1]
+    == "The $0.01 reserve was needed in 4 of 6 fresh trials."
+}

@@ -5,7 +5,7 @@ import ./program { Hundredths, Program }
 // The highest chance of overspending that staff accept, as a percentage.
 pub type Limit = Hundredths where 0 < it < 100, "must be above 0 and below 100"
 
-// What a trial spends this year and owes for the next, or the most that it may. Both are in cents.
+// What a trial spends this year and owes for the next, or the budgets for those. Both are in cents.
 pub data Cost { spent: Int, owed: Int }
 
 pub fn budgets(entered: Program) -> Cost {

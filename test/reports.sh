@@ -28,3 +28,11 @@ expect_report own_plan 0 --trials 1000
 expect_report own_plan_a_cent_over 1 --trials 2000
 expect_report promises_unfilled 0 --trials 2000
 expect_report closed_month 0 --trials 2000
+
+expect_report reserve_to_the_cent 0 --trials 2000
+expect_report reserve_a_cent_short 0 --trials 2000
+expect_report reserve_for_next_year 0 --trials 2000
+expect_report reserve_not_needed 0 --trials 2000
+expect_report reserve_already_drawn_on 0 --trials 2000
+expect_report reserve_short_of_promises 1 --trials 2000
+expect_report reserve_of_0 0 --trials 2000

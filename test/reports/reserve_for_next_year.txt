@@ -1,0 +1,28 @@
+Issue this many vouchers each month, or all the free ones if there are fewer.
+On average, 7.0 households move in with them.
+
+Month    Issue  Average issued
+2027-10      3             3.0
+2027-11      3             3.0
+2027-12      1             1.0
+Total        7             7.0
+
+0 of 2,000 fresh trials overspent (0.00%).
+To be 99% sure of the 5% limit, at most 73 may.
+
+                     Budget  Middle trial  95% are within  Trials over
+Spent this year  $60,000.00     $9,000.00       $9,000.00            0
+Owed next year   $60,000.00    $84,000.00      $84,000.00        2,000
+
+A trial overspends if it's over either budget, unless the reserve covers it.
+The $24,000.50 reserve was needed in 2,000 of 2,000 fresh trials.
+Owed next year is twelve months of payments for everyone left housed, if none of them moves out.
+
+The trial with the middle spending, month by month:
+
+Month    Issued  Free  Searching  Housed       Paid
+Earlier                                       $0.00
+2027-10       3     9          3       0      $0.00
+2027-11       3     6          3       3  $3,000.00
+2027-12       1     5          1       6  $6,000.00
+Total                                     $9,000.00
