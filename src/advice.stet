@@ -5,7 +5,7 @@ import ./fresh { Run }
 import ./model
 import ./practice as practice_trials { Practice, Sample }
 import ./program { Amount, Plan, Program, Usd }
-import ./risk { Limit }
+import ./risk { Funds, Limit }
 import ./search
 
 part proofs/advice
@@ -266,22 +266,41 @@ fn first_passing(entered: Program, settings: Settings, earlier: Check, from: Att
   none
 }
 
-// Lowers the budgets that the search is given, after this check has failed.
+// Lowers the funds that the search is given, after this check has failed. The budgets go first,
+// since a cent off the reserve is a cent off each year.
 fn Check.hold_back(self, edit cautious: Program, entered: Program, attempt: Attempt) {
+  (given, real) = (risk.funds(cautious), risk.funds(entered))
   spent = @run.endings.map(ending => ending.cost.spent).sorted()
   owed = @run.endings.map(ending => ending.cost.owed).sorted()
-  cautious.next_year_budget = @lowered(cautious.next_budget(), entered.next_budget(), owed, attempt)
-  cautious.budget = @lowered(cautious.budget, entered.budget, spent, attempt)
+  both = @run.endings.map(ending => ending.cost.spent + ending.cost.owed).sorted()
+  wanted = Funds {
+    this_year: @lowered(given.this_year, real.this_year, spent, attempt),
+    next_year: @lowered(given.next_year, real.next_year, owed, attempt),
+    both_years: @lowered(given.both_years, real.both_years, both, attempt),
+  }
+
+  // With a reserve, the two years together may need a larger cut than theirs add up to. That comes
+  // from next year, where a household costs the most.
+  (now, next) = (given.this_year - wanted.this_year, given.next_year - wanted.next_year)
+  more = (given.both_years - wanted.both_years - now - next).clamp(0, cautious.reserve.units)
+  cautious.next_year_budget = less(cautious.next_budget(), next + more)
+  cautious.budget = less(cautious.budget, now)
+  left = risk.funds(cautious)
+  excess = max(left.this_year - wanted.this_year, left.next_year - wanted.next_year)
+  cautious.reserve = less(cautious.reserve, max(excess, left.both_years - wanted.both_years))
 }
 
-// Takes from `given` what the real budget lacked for only half the allowed trials to be over it,
-// and a margin. Even a budget that lacked nothing needs that, as the next plan may lean on it more.
+// Takes as many of the cents as there are.
+fn less(amount: Amount, cents: Int) -> Amount { Amount(Usd.units(max(amount.units - cents, 0))) }
+
+// Takes from `given` what the `real` funds lacked for only half the allowed trials to be over them,
+// and a margin. Even funds that lacked nothing need that, as the next plan may lean on them more.
 // The middle trial's cost is always left, so that one costly trial can't take it all.
-fn Check.lowered(self, given: Amount, budget: Amount, costs: [Int], attempt: Attempt) -> Amount {
+fn Check.lowered(self, given: Int, real: Int, costs: [Int], attempt: Attempt) -> Int {
   (middle, high) = (costs[costs.size / 2], costs[costs.size * 95 / 100])
-  lacked = max(costs[costs.size - 1 - @allowed / 2] - budget.units, 0)
+  lacked = max(costs[costs.size - 1 - @allowed / 2] - real, 0)
   margin = (high - middle) * attempt.margin_percent / 100
-  Amount(Usd.units(min(max(given.units - lacked - margin, middle), given.units)))
+  min(max(given - lacked - margin, middle), given)
 }
 
 fn checked(

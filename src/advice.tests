@@ -36,9 +36,9 @@ test "a check leaves room for what it's short of the aim, in practice trials" {
 test "a budget is lowered by what it lacked and a margin, but not below the middle trial's cost" {
   check = checked(clockwork(), quick, [0; 12], 250, 4)
   costs = List.filled_by(1000, at => at * 100)
-  expect check.lowered(900, 990, costs, :second) == 900 - 7 - 90
-  expect check.lowered(2000, 2000, costs, :third) == 2000 - 180
-  expect check.lowered(600, 990, costs, :third) == 500
+  expect check.lowered(90_000, 99_000, costs, :second) == 90_000 - 700 - 9000
+  expect check.lowered(200_000, 200_000, costs, :third) == 200_000 - 18_000
+  expect check.lowered(60_000, 99_000, costs, :third) == 50_000
 }
 
 test "none meets the limit if those already housed cost a cent too much, this year or next" {
@@ -183,7 +183,29 @@ fn recommended(entered: Program, settings: Settings) -> Check {
 test "a plan that fails isn't halved or given up when the trials are few for the limit" {
   set_time_limit(120s)
   (budget, least, average) = each((5_650_000, 25, 60), (6_000_000, 55, 70))
-  entered = Program { ..samples.riverside(), budget: samples.amount(budget * 100) }
+  expect_few_trials_issue(
+    Program { ..samples.riverside(), budget: samples.amount(budget * 100) },
+    least,
+    average,
+  )
+}
+
+// Each has at least the funds of the lower budget above, so it should do as well on average. Even a
+// third plan has December's 20, which cost nothing this year.
+test "nor is one that leans on the reserve" {
+  set_time_limit(120s)
+  (now, next) = each((650_000, 0), (0, 1_600_000), (5_650_000, 6_600_000))
+  entered = Program {
+    ..samples.riverside(),
+    budget: samples.amount((5_650_000 - now) * 100),
+    next_year_budget: samples.amount((6_600_000 - next) * 100),
+    reserve: samples.amount((now + next) * 100),
+  }
+
+  expect_few_trials_issue(entered, 20, 60)
+}
+
+fn expect_few_trials_issue(entered: Program, least: Int, average: Int) {
   totals = List.filled_by(
     20,
     at => recommended(entered, Settings { ..quick, limit: 1, seed: u64(at + 1) }).plan.sum(),
