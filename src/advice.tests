@@ -95,10 +95,10 @@ test "any program gets advice that its own fresh trials bear out" (
   }
 }
 
-// How many households a plan houses by the ledger, or none if it's over either budget.
-fn housed_within_budgets(entered: Program, plan: Plan) -> Int? {
+// How many households a plan houses by the ledger, or none if it overspends.
+fn housed_within_funds(entered: Program, plan: Plan) -> Int? {
   year = ledger.follow(entered, chance.Trial(entered, 0, 0), plan)
-  if year.spent > entered.budget.units or year.owed > entered.next_budget().units { return none }
+  if samples.overspends(entered, year.spent, year.owed) { return none }
   year.months.sum(month => month.issued)
 }
 
@@ -124,13 +124,27 @@ test "when nothing is left to chance, no month could house one more household" (
   everyone_leaves: Bool,
 ) {
   set_time_limit(120s)
-  entered = squeeze.applied_to(samples.without_chance(sketch.program(), everyone_leaves))
+  expect_no_room_left(squeeze.applied_to(samples.without_chance(sketch.program(), everyone_leaves)))
+}
+
+test "nor could one with what's left of the reserve" (
+  sketch: Sketch,
+  squeeze: Squeeze,
+  everyone_leaves: Bool,
+  reserved: (Few, Few),
+) {
+  set_time_limit(120s)
+  tight = squeeze.applied_to(samples.without_chance(sketch.program(), everyone_leaves))
+  expect_no_room_left(samples.with_reserve(tight, reserved))
+}
+
+fn expect_no_room_left(entered: Program) {
   :recommended(check) = advise(entered, quick) else panic("the budgets pay for a plan")
-  housed = housed_within_budgets(entered, check.plan) else panic("the plan overspends")
+  housed = housed_within_funds(entered, check.plan) else panic("the plan overspends")
   for month in entered.first_month()..12 {
     var more = copy check.plan
     more[month] = min(more[month] + 1, entered.pace(month))
-    expect not (housed_within_budgets(entered, more) is some(count) and count > housed)
+    expect not (housed_within_funds(entered, more) is some(count) and count > housed)
   }
 }
 

@@ -178,6 +178,20 @@ test "nor does one when vouchers are promised" (
   expect_no_start_beats(Trials(entered, 0, 0, 1), 0, best_on(entered, 0, 1, 0))
 }
 
+test "nor does one with a reserve" (
+  sketch: Sketch,
+  more_vouchers: Few,
+  squeeze: Squeeze,
+  everyone_leaves: Bool,
+  reserved: (Few, Few),
+) {
+  set_time_limit(120s)
+  certain = samples.without_chance(sketch.program(), everyone_leaves)
+  roomy = Program { ..certain, vouchers: certain.vouchers + 2 * more_vouchers }
+  entered = samples.with_reserve(squeeze.applied_to(roomy), reserved)
+  expect_no_start_beats(Trials(entered, 0, 0, 1), 0, best_on(entered, 0, 1, 0))
+}
+
 type SlowPace = Int where 1 <= it <= 8
 
 test "no other start houses more, or as many sooner, in a small program with vouchers to spare" (
@@ -248,19 +262,34 @@ test "nor does one when staff have set their own months" (
   expect_no_shape_far_better(schedule.applied_to(autumn.program()), afforded, is_next_year_tight)
 }
 
+test "nor does one when the years share a reserve" (
+  autumn: Autumn,
+  afforded: [Effort; 5],
+  reserved: (Few, Few),
+) {
+  set_time_limit(120s)
+  expect_no_shape_far_better(autumn.program(), afforded, true, reserved)
+}
+
 // The budgets just pay for one of the other plans, so that there's always a rival that uses them
 // up. The search isn't sure to find the very best, so it may be 3% and a voucher short.
-fn expect_no_shape_far_better(loose: Program, afforded: [Effort; 5], is_next_year_tight: Bool) {
+fn expect_no_shape_far_better(
+  loose: Program,
+  afforded: [Effort; 5],
+  is_next_year_tight: Bool,
+  reserved: (Few, Few) = (0, 0),
+) {
   (count, allowed) = (256, 12)
   costs = Trials(loose, 0, 0, count).run(autumn_plan(loose, afforded)).map(outcome => outcome.cost)
   rank = count - 1 - allowed / 2
   (spent, owed) = (costs.map(cost => cost.spent).sorted(), costs.map(cost => cost.owed).sorted())
-  entered = Program {
+  tight = Program {
     ..loose,
     budget: samples.amount(spent[rank]),
     next_year_budget: if is_next_year_tight { samples.amount(owed[rank]) } else { 10_000_000 },
   }
 
+  entered = samples.with_reserve(tight, reserved)
   practice = Trials(entered, 0, 0, count)
   found = merit(practice, best_on(entered, 0, count, allowed)).0
   one_voucher = practice.run([0; 12]).sum(outcome => Int(outcome.finds))
