@@ -315,6 +315,16 @@ pub proof fn money_ends_no_help(
   claim story(short, trial, household) == story(entered, trial, household)
 }
 
+// A trial passes just when staff could really divide the reserve between the years, so that each
+// is paid for. With no reserve, that's being within both budgets.
+pub proof fn reserve_is_spent_once(entered: Program, trial: Trial, plan: Plan) {
+  spec (spent, owed) = (total(entered, trial, plan, :spent), total(entered, trial, plan, :owed))
+  spec reserve = entered.reserve.units
+  claim overspends(entered, trial, plan) == not any now in 0..reserve + 1 {
+    spent <= entered.budget.units + now and owed <= entered.next_budget().units + reserve - now
+  }
+}
+
 // No payment falls. And next year is owed at least a year of this year's last payment for anyone
 // who is still housed, and at least a year of the first payment for anyone who moves in later.
 pub proof fn next_year_is_covered(entered: Program, trial: Trial, household: Household) {

@@ -113,6 +113,7 @@ pub type Payments {
   owed: Quarters<Int> = [[0; width / 4]; 4],
 }
   claim @monthly.stand_for(@increases, monthly_unit) and @yearly.stand_for(@increases, yearly_unit)
+  claim @added <= 1 << 24
   claim every part in 0..4 {
     every k in 0..width / 4 {
       0 <= @spent[part][k] <= @added * most_per_lease
@@ -342,18 +343,24 @@ pub spec fn Affordable.counts_one_more(self, before: Affordable, payments: Payme
 pub inline fn Affordable.count(edit self, payments: Payments) {
   claim @counts_one_more(old self, payments)
 
+  @this_year.add(payments.spent, proof_only(@counted))
+  @next_year.add(payments.owed, proof_only(@counted))
+  @both_years.add(payments.in_both_years(), proof_only(@counted))
+  @counted += 1
+}
+
+inline fn Payments.in_both_years(self) -> Quarters<Int> {
+  claim every part in 0..4 {
+    every k in 0..width / 4 { result[part][k] == @spent[part][k] + @owed[part][k] }
+  }
+
   // A guard would be slow here, and the claim shows that this never wraps.
   var both = [[0; width / 4]; 4]
   for part in 0..4 {
-    for k in 0..width / 4 {
-      both[part][k] = payments.spent[part][k] +% payments.owed[part][k]
-    }
+    for k in 0..width / 4 { both[part][k] = @spent[part][k] +% @owed[part][k] }
   }
 
-  @this_year.add(payments.spent, proof_only(@counted))
-  @next_year.add(payments.owed, proof_only(@counted))
-  @both_years.add(both, proof_only(@counted))
-  @counted += 1
+  both
 }
 
 inline fn Within.add(edit self, used: Quarters<Int>, counted: ProofOnly<Size>) {

@@ -23,9 +23,10 @@ pub inline fn Cost.is_over(self, budgets: Cost) -> Bool {
 pub data Funds { this_year: Int, next_year: Int, both_years: Int }
 
 pub fn funds(entered: Program) -> Funds {
-  claim every cost: Cost {
-    cost.exceeds(result)
-      == (model.shortfall(entered, cost.spent, cost.owed) > entered.reserve.units)
+  claim every spent: Int {
+    every owed: Int {
+      result.cover(spent, owed) == (model.shortfall(entered, spent, owed) <= entered.reserve.units)
+    }
   }
 
   (given, reserve) = (budgets(entered), entered.reserve.units)
@@ -54,9 +55,12 @@ pub spec fn Funds.cents(self, span: Span) -> Int {
   }
 }
 
+pub spec fn Funds.cover(self, spent: Int, owed: Int) -> Bool {
+  spent <= @this_year and owed <= @next_year and spent + owed <= @both_years
+}
+
 pub inline fn Cost.exceeds(self, funds: Funds) -> Bool {
-  claim result
-    == (@spent > funds.this_year or @owed > funds.next_year or @spent + @owed > funds.both_years)
+  claim result == not funds.cover(@spent, @owed)
 
   (@spent > funds.this_year) | (@owed > funds.next_year) | (@spent + @owed > funds.both_years)
 }

@@ -51,10 +51,8 @@ pub spec fn cost(entered: Program, trial: Trial, plan: Plan, count: Int, span: S
 }
 
 pub spec fn is_over(entered: Program, trial: Trial, plan: Plan, count: Int) -> Bool {
-  funds = risk.funds(entered)
-  cost(entered, trial, plan, count, :this_year) > funds.this_year
-    or cost(entered, trial, plan, count, :next_year) > funds.next_year
-    or cost(entered, trial, plan, count, :both_years) > funds.both_years
+  spent = after(entered, trial, plan, count, :spent)
+  not risk.funds(entered).cover(spent, after(entered, trial, plan, count, :owed))
 }
 
 // `count` is the fewest of the plan's first extras that overspend, or all of them plus 1.

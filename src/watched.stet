@@ -268,7 +268,7 @@ inline fn Progress.retire_overspent(
 inline fn Costs.fit(self, books: Books, funds: Funds) -> Bool {
   claim if result {
     every k in 0..width {
-      not Cost { spent: books.spent[k] + @spent[k], owed: books.owed[k] + @owed[k] }.exceeds(funds)
+      funds.cover(books.spent[k] + @spent[k], books.owed[k] + @owed[k])
     }
   }
 

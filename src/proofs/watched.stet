@@ -50,7 +50,7 @@ spec fn Progress.has_books(self, lane: Int, odds: Odds, entered: Program, plan: 
 spec fn Progress.is_newly_over(self, lane: Int, funds: Funds) -> Bool {
   require 0 <= lane < width
 
-  @points[lane].count > @total and @books.cost(lane).exceeds(funds)
+  @points[lane].count > @total and not funds.cover(@books.spent[lane], @books.owed[lane])
 }
 
 spec fn Progress.is_right(self, odds: Odds, entered: Program, plan: Plan) -> Bool {
@@ -207,7 +207,7 @@ proof fn known_stretch_is_right(
   require every k in 0..width {
     after.books.spent[k] == before.books.spent[k] + costs.spent[k]
       and after.books.owed[k] == before.books.owed[k] + costs.owed[k]
-      and not after.books.cost(k).exceeds(funds)
+      and funds.cover(after.books.spent[k], after.books.owed[k])
   }
 
   claim after.is_right(odds, entered, plan)
@@ -294,7 +294,7 @@ proof fn points_are_right(
       and after.books.owed[k]
         == before.books.owed[k] + model.shares(entered, odds.trials[k], group.first, size, :owed)
       and (points[k].count == before.issued + min(min(now, next), both) + 1
-        or not after.books.cost(k).exceeds(risk.funds(entered)))
+        or risk.funds(entered).cover(after.books.spent[k], after.books.owed[k]))
   }
 
   claim after.awaits(points, odds, entered, plan)
@@ -306,6 +306,12 @@ proof fn points_are_right(
     }
   } by {
     (now, next, both) = affordable.counts(k)
+    prove group.is_counted_in(k, affordable, before.books, odds, entered)
+    prove before.books.spent[k]
+        == stopping.after(entered, odds.trials[k], plan, before.issued, :spent)
+      and before.books.owed[k]
+        == stopping.after(entered, odds.trials[k], plan, before.issued, :owed)
+    prove is_issued(odds.trials[k], entered, plan, before.issued, group.first, size)
     point_is_right(group, k, odds.trials[k], entered, plan, before.issued, size, now, next, both)
   }
 }
