@@ -306,12 +306,6 @@ proof fn points_are_right(
     }
   } by {
     (now, next, both) = affordable.counts(k)
-    prove group.is_counted_in(k, affordable, before.books, odds, entered)
-    prove before.books.spent[k]
-        == stopping.after(entered, odds.trials[k], plan, before.issued, :spent)
-      and before.books.owed[k]
-        == stopping.after(entered, odds.trials[k], plan, before.issued, :owed)
-    prove is_issued(odds.trials[k], entered, plan, before.issued, group.first, size)
     point_is_right(group, k, odds.trials[k], entered, plan, before.issued, size, now, next, both)
   }
 }
