@@ -11,6 +11,7 @@ import tempfile
 
 TOP = os.path.join(os.path.dirname(os.path.abspath(__file__)), "..")
 FROM_JULY = {"plan_from": "2027-07", "spent_so_far": 2730000, "budget": 5520000}
+SHARED_RESERVE = {"budget": 5600000, "next_year_budget": 6300000, "reserve": 400000}
 
 # Each has a file, changes to it, and the least share of the median that any seed may house.
 PROGRAMS = [
@@ -18,6 +19,7 @@ PROGRAMS = [
     ("examples/riverside.json", {"budget": 5542000}, 0.95),
     ("examples/riverside.json", FROM_JULY, 0.95),
     ("examples/riverside.json", {"least_issued_per_month": 5}, 0.95),
+    ("examples/riverside.json", SHARED_RESERVE, 0.95),
     ("examples/city.json", {}, 0.95),
     ("examples/city.json", {"budget": 121000000}, 0.95),
     # With little risk to spare, many vouchers hang on a little of it, so luck counts for more.

@@ -1,7 +1,7 @@
 #!/usr/bin/env python3
-# Tries the built program's advice for the example, with and without promises, on a separate
-# simulation, which flips a coin for each household each month. It shares no code and no random
-# numbers with the program.
+# Tries the built program's advice for the example, as it is, with promises and with a reserve, on a
+# separate simulation, which flips a coin for each household each month. It shares no code and no
+# random numbers with the program.
 import json
 import multiprocessing
 import os
@@ -72,7 +72,8 @@ def check_advice(path, entered, promised):
     # The plan uses most of its 5% limit and no more. The margins are three standard deviations.
     years = [one_year(entered, promised, plan) for _ in range(TRIALS)]
     budget, next_budget = entered["budget"], entered["next_year_budget"]
-    over = sum(spent > budget or owed > next_budget for spent, owed, _ in years)
+    shortfalls = [max(spent - budget, 0) + max(owed - next_budget, 0) for spent, owed, _ in years]
+    over = sum(shortfall > entered.get("reserve", 0) for shortfall in shortfalls)
     assert 0.035 < over / TRIALS < 0.06, over
 
     for at, title in enumerate(["Spent this year", "Owed next year"]):
@@ -88,6 +89,11 @@ def check_advice(path, entered, promised):
         printed = int(re.search(r"wasn't free in (\S+)", report)[1].replace(",", "")) / 100_000
         short = sum(any(map(int.__lt__, issued, promised)) for _, _, issued in years) / TRIALS
         assert 0 < short < 1 and abs(printed - short) < 0.025, (printed, short)
+
+    if "reserve" in entered:
+        printed = int(re.search(r"was needed in (\S+)", report)[1].replace(",", "")) / 100_000
+        needed = sum(shortfall > 0 for shortfall in shortfalls) / TRIALS
+        assert 0.1 < needed < 1 and abs(printed - needed) < 0.025, (printed, needed)
     print(f"{over} of {TRIALS} overspent")
 
 
@@ -101,6 +107,13 @@ promising = riverside | {
     "least_issued_per_month": 3,
     "months": [{"month": "2027-06", "least": 53, "most": 60}],
 }
-cases = [("plain.json", riverside, [0] * 12), ("promising.json", promising, [3] * 5 + [53] + [3] * 6)]
+
+# A bad year is over both budgets, so the two years have to share the reserve.
+reserved = riverside | {"budget": 5_600_000, "next_year_budget": 6_300_000, "reserve": 400_000}
+cases = [
+    ("plain.json", riverside, [0] * 12),
+    ("promising.json", promising, [3] * 5 + [53] + [3] * 6),
+    ("reserved.json", reserved, [0] * 12),
+]
 with multiprocessing.get_context("fork").Pool(len(cases)) as pool:
     pool.starmap(check_advice, cases)

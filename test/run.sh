@@ -97,3 +97,11 @@ expect_exit 0 "$PROGRAM" promised.json --trials 1000
 tr -s ' ' < out > rows
 expect_text rows 'Total 2,000,000 2,000,000 1,000,000.0'
 expect_text rows "A promised voucher wasn't free in 1,000 of 1,000 fresh trials."
+
+# The same promises on the largest reserve, alone and with the largest budgets.
+sed 's/"search_months": 24/&, "reserve": 10000000000000/' promised.json > richest.json
+expect_exit 0 "$PROGRAM" richest.json --trials 1000
+expect_text out 'The $10,000,000,000,000.00 reserve was needed in 0 of 1,000 fresh trials.'
+sed 's/"budget": 10000000000000/"budget": 0/' richest.json > reserved.json
+expect_exit 0 "$PROGRAM" reserved.json --trials 1000
+expect_text out 'The $10,000,000,000,000.00 reserve was needed in 1,000 of 1,000 fresh trials.'
