@@ -56,6 +56,6 @@
   first. If it fails, no other plan is tried. If it passes, up to three are, with the risk that its
   check leaves.
 - If the trials are too few to aim for less risk, the next search holds back some of each budget,
-  and of the reserve.
+  and then of the reserve if the budgets are too small for that.
 - A limit that's too low for the number of trials to show is refused.
 - A file with an unknown field is refused, and so is one with households housed but nothing paid.

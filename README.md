@@ -23,8 +23,9 @@ The first report begins:
 
 It goes on to how many fresh trials overspent, and to one trial's books, month by month. A trial
 **overspends** if it goes over this year's budget, or if next year's couldn't pay twelve months for
-everyone it leaves housed. The year after next isn't looked at, and rising rents can put that year
-over budget. Run it again each month with the new totals.
+everyone it leaves housed, unless [the reserve](#the-reserve) covers it. The year after next isn't
+looked at, and rising rents can put that year over budget. Run it again each month with the new
+totals.
 
 | Option | Meaning | Default |
 |-|-|-|
@@ -45,6 +46,7 @@ is the program's share of a month's rent, up to $100,000.
 | `year_starts`, `plan_from` | The budget year's first month, and the first month to plan |
 | `budget`, `spent_so_far` | The year's budget, and what was spent before `plan_from` |
 | `next_year_budget` | Optional. The same as `budget` if it's left out |
+| `reserve` | Optional. What was left from earlier years when this one began. 0 if it's left out |
 | `vouchers` | All that the program has, up to 1,000,000 |
 | `housed`, `monthly_payments` | Households housed now, and the total paid for them each month |
 | `searching` | Households searching now: those who have searched for 0 months, 1 month, and so on |
@@ -69,6 +71,24 @@ highest `percent_rent_increase`.
 
 The advice also supposes that leases renew at random times of year. If most of yours renew in the
 next month or two, the real risk can be several times the limit.
+
+## The reserve
+
+    "reserve": 50000.00,
+
+With this, the example houses 74.7 households in place of 71.5. The reserve can be spent on this
+year's payments or on next year's, but **each dollar only once.** So a trial that's $20,000 over this
+year's budget may be up to $30,000 over next year's, and a cent more is overspending. Budget that
+goes unspent isn't added to the reserve, and a `next_year_budget` that's left out is still just
+`budget`. Promises and plans of your own are checked on the same terms.
+
+Enter it **as it stood when the year began,** and leave it so when you run it again, even if you've
+drawn on it. What you drew is already in `spent_so_far`, which may be over the budget. The advice
+treats all of it as there to spend, so leave out any part that you have to keep.
+
+With a reserve above 0, the report says in how many trials it was needed. That's those that were over
+either budget, whether or not the reserve was enough, and it isn't held to the limit. The table still
+shows each budget as entered, and its "Trials over" counts the trials above that amount.
 
 ## Promises, and your own numbers for a month
 
@@ -115,8 +135,8 @@ trials overspent. A level 10 doesn't, with 11.4%.
 
 The advice isn't the best possible plan. To be 99% sure of a 5% limit, it aims for a risk of about
 4.6%, and luck in the trials moves that by a few tenths of a point. If a plan fails its check, the
-next one aims only a little lower. These are measurements, of programs with no promises, and not
-guarantees. With promises, read "only the promises" for "nothing" and "none".
+next one aims only a little lower. These are measurements, of programs with no promises or
+reserve, and not guarantees. With promises, read "only the promises" for "nothing" and "none".
 
 - **Usually by 1 to 3%,** or a voucher or two in a small program. In the two examples, and three
   copies with tighter budgets, the worst of 150 seeds houses within 2% of the median seed, and
@@ -154,7 +174,10 @@ household and what it costs, given its luck. Read that to see what they mean.
   A plan fills just as much of each promise as issuing only the promises would. Each fresh trial is
   rightly marked if a promise went unfilled in it. Counting those for the report is only tested.
 - **Nobody loses help.** How long a household is paid for, and how much, doesn't depend on either
-  budget or on what's been spent. No payment falls.
+  budget, on the reserve or on what's been spent. No payment falls.
+- **The reserve.** A trial counts as overspent just when there's no way to divide the reserve between
+  the two years so that both are paid for. The search and the check both go by that. Reading the
+  amount, and the report's count of the trials that needed it, are only tested.
 - **Payments.** A new lease's is today's, plus a twelfth of the yearly increase for each month from
   `plan_from` to its first payment, to the nearest cent, with half a cent going up. Those already
   housed start with shares that add up to `monthly_payments`.
@@ -181,7 +204,7 @@ household and what it costs, given its luck. Read that to see what they mean.
   of advice to issue none, or only the promises, or when the trials are so few that the report allows
   fewer than 40 to overspend.
 - **No room is left.** If every trial would turn out the same, no month of the recommended plan could
-  take one more voucher, within its most, and so house more households within both budgets.
+  take one more voucher, within its most, and so house more households without overspending.
 
 The compiler also checks that the advice and the report read no clock, file or outside randomness.
 
@@ -192,12 +215,12 @@ too, that the lanes and the ledger agree on the trial that's shown.
 - That the luck is fair. The model takes each trial's rates, and each household's luck and monthly
   odds, from the same code as the lanes do. Tests check that they follow what was entered, and that
   one rent and rates of 0% or 100% make every trial turn out the same. A separate coin-flipping
-  simulation gives the example's plan the same risk, with and without promises.
+  simulation gives the example's plan the same risk, with and without promises or a reserve.
 - The 99% confidence, which is an exact binomial test.
 - Reading the file, and printing the report with its averages, its line about few trials and its
   exit code.
 - That the same file and options give the same bytes, and that a file without
-  `least_issued_per_month` or `months` gets the report that it did before they were added.
+  `least_issued_per_month`, `months` or `reserve` gets the report that it did before they were added.
 - That with nothing left to chance, a month's Issue is what's really issued, or its promise if that's
   more.
 - How good the plan is. Beyond the promises, the search tries plans that start in some month, with
@@ -209,7 +232,7 @@ too, that the lanes and the ledger agree on the trial that's shown.
   likeliest starts, and may miss one that's slightly better. The estimates that steer those choices
   are only tested too, and so is that they use no fresh trial.
 - That bad luck costs only a few vouchers. The advice for generated programs is compared with plans
-  that are plainly safe, and `slow/seeds.py` runs nine programs on 150 seeds each.
+  that are plainly safe, and `slow/seeds.py` runs ten programs on 150 seeds each.
 
 On four cores with AVX-512, the example takes about a tenth of a second. The 11,000 vouchers of
 [examples/city.json](examples/city.json) take about a quarter of a second and 12 MB, or twice as

@@ -147,7 +147,7 @@ spec fn leaves_nothing_to_chance(entered: Program, seed: u64) -> Bool {
   }
 }
 
-// Staff could issue one more voucher in this month, and so house more within both budgets.
+// Staff could issue one more voucher in this month, and so house more without overspending.
 spec fn has_room(entered: Program, trial: chance.Trial, plan: Plan, month: program.Month) -> Bool {
   more = program.with_more(plan, month, 1) else return false
   entered.can_issue(more)
