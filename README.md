@@ -159,57 +159,62 @@ a single run.
 
 ## How sure it is
 
-The proofs are about a model, [src/model.stet](src/model.stet), which says what happens to each
-household and what it costs, given its luck. Read that to see what they mean.
+The search picks a plan on **practice trials,** and the plan is then checked on **fresh trials.** The
+proofs are about a model, [src/model.stet](src/model.stet), which says what happens to each household
+in a trial and what it costs, given its luck.
+
+They start from the numbers as they were read, and end at the advice. **Reading the file and printing
+the report are only tested.** So is how many households the advice houses, but for the last two rules
+here.
 
 **Proved,** for every run that finishes:
-- **Every trial is costed right.** For any plan, the lanes and the month-by-month ledger both give
-  the model's spending, what's owed next year and each month's vouchers issued, to the cent and the
-  voucher. That covers the lanes' shortcuts: months settled from 16 bits of luck, the tally, and
-  rounding without dividing.
-- **Vouchers.** No month of any trial has more out than the program owns. In the ledger, free,
+- **Every trial is costed right.** For any plan, this year's spending, what's owed next year and each
+  month's vouchers issued are the model's, to the cent and the voucher. That holds in the fast SIMD
+  lanes, and in the month-by-month books.
+- **Vouchers.** No month of any trial has more out than the program owns. In the books, free,
   searching and housed add up to the program's vouchers in every month, issuing takes none that's in
   use, and the months' payments add up to the total.
 - **Promises.** Once a month has issued a voucher beyond its promise, every later promise is filled.
   A plan fills just as much of each promise as issuing only the promises would. Each fresh trial is
-  rightly marked if a promise went unfilled in it. Counting those for the report is only tested.
-- **Nobody loses help.** How long a household is paid for, and how much, doesn't depend on either
-  budget, on the reserve or on what's been spent. No payment falls.
+  rightly marked if a promise went unfilled in it.
+- **Nobody loses help in a trial.** How long a household is paid for, and how much, doesn't depend on
+  either budget, on the reserve or on what's been spent. No payment falls. This says nothing of the
+  years after next: a plan that leans on the reserve can leave more housed than the budget alone
+  pays for.
 - **The reserve.** A trial counts as overspent just when there's no way to divide the reserve between
-  the two years so that both are paid for. The search and the check both go by that. Reading the
-  amount, and the report's count of the trials that needed it, are only tested.
-- **Payments.** A new lease's is today's, plus a twelfth of the yearly increase for each month from
-  `plan_from` to its first payment, to the nearest cent, with half a cent going up. Those already
-  housed start with shares that add up to `monthly_payments`.
+  the two years so that both are paid for. Every plan is checked by that rule. The search uses it
+  too, though with few trials it may hold back some of the money.
+- **Payments.** A new lease costs today's payment, plus a twelfth of the yearly increase for each
+  month from `plan_from` to its first payment, to the nearest cent, with half a cent going up. Those
+  already housed start with shares that add up to `monthly_payments`.
 - **Next year** is owed twelve months, with their rises, for each household that's still housed or
-  whose search ends well later. That's never less than twelve times its latest or first payment.
+  that finds an apartment after this year ends. That's never less than twelve months at its last
+  payment this year, or at its first if it moves in later.
 - **The check.** A plan is recommended only if it ran on the full number of fresh trials, and the
   share of those that it overspends in is within the limit. That's checked on every run, and the
-  proof is that the count is the true one and that no plan gets past it. At most four plans are
+  proof is that the count is the true one and that no plan skips the check. At most four plans are
   checked, each on trials of its own, and none of those is a practice trial.
 - **"No plan met the limit"** is the advice only if issuing only the promises, or nothing if there
   are none, failed such a check too. A share that's within the limit, but too near it to be 99% sure,
-  fails for that as for any plan.
+  counts as failing.
 - **The least and the most.** The plan has nothing before `plan_from`, and every other month is
-  between its least and its most, even if no plan met the limit. Finding each month's least and most
-  in the file is only tested.
+  between its least and its most, even if no plan met the limit.
 - **A total of 0.** After the year's first month, a program with households housed gets no advice
-  while its `spent_so_far` is 0. That's checked as the file is read. The message, and that other
-  totals are accepted, are only tested.
-- **The search's shortcuts.** A trial that its ceiling clears doesn't overspend, and a remembered
-  cost is the true one. So a plan is stopped at the voucher, and scored with the move-ins, that
-  following every practice trial would give.
+  while its `spent_so_far` is 0. That's checked as the file is read.
+- **Skipping trials changes nothing.** To save time, the search skips practice trials that a plan
+  can't overspend in, and remembers costs. It still stops a plan at the same voucher, and expects the
+  same move-ins, as following every practice trial would.
 - **No harmless voucher is left out.** No month of a recommended plan could take one more voucher,
   within its most, that would house more and overspend in no more practice trials. That isn't proved
-  of advice to issue none, or only the promises, or when the trials are so few that the report allows
-  fewer than 40 to overspend.
+  of advice to issue none, or only the promises, or when the report says that its trials are few.
 - **No room is left.** If every trial would turn out the same, no month of the recommended plan could
-  take one more voucher, within its most, and so house more households without overspending.
+  take one more voucher, within its most, and so house more households without overspending. Moving
+  vouchers between months may still house more.
 
 The compiler also checks that the advice and the report read no clock, file or outside randomness.
 
 **Checked on every run:** that no sum overflows, or else the program stops. And, though it's proved
-too, that the lanes and the ledger agree on the trial that's shown.
+too, that the lanes and the books agree on the trial that's shown.
 
 **Only tested:**
 - That the luck is fair. The model takes each trial's rates, and each household's luck and monthly
@@ -217,8 +222,10 @@ too, that the lanes and the ledger agree on the trial that's shown.
   one rent and rates of 0% or 100% make every trial turn out the same. A separate coin-flipping
   simulation gives the example's plan the same risk, with and without promises or a reserve.
 - The 99% confidence, which is an exact binomial test.
-- Reading the file, and printing the report with its averages, its line about few trials and its
-  exit code.
+- Reading the file, with its reserve and each month's least and most, and that good files are
+  accepted.
+- Printing the report, with its averages, its counts of trials that needed the reserve or left a
+  promise unfilled, its line about few trials and its exit code.
 - That the same file and options give the same bytes, and that a file without
   `least_issued_per_month`, `months` or `reserve` gets the report that it did before they were added.
 - That with nothing left to chance, a month's Issue is what's really issued, or its promise if that's
