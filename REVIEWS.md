@@ -52,3 +52,75 @@ They're still as README.md describes them, in Riverside unless it says otherwise
 - `--trials 1000 --limit 0.6 --seed 85` says to issue none, with or without a $50,000 reserve.
 - The search can miss the best plan. Of the 6,000 small programs, it was one voucher short in 35, and
   two short in one.
+
+## 2027-01-08, of b3f0e0e (a second look)
+
+**One bug found,** in what README.md tells staff to enter. I saw no wrong sum.
+
+### The bug: planning for "a year that's bad in every way" can give an unsafe plan
+README.md says to plan for such a year by entering only the highest `percent_who_find`, the lowest
+`percent_who_leave_yearly` and the highest `percent_rent_increase`.
+
+**Input.** A nearly full Riverside, whose new leases cost well over today's average of $1,100. In past
+years 55 to 75% found, 5 to 20% left, and rents rose 3 to 4%. Entered as README.md says, and run with
+the default options, that's:
+
+    {"year_starts": "2027-01", "plan_from": "2027-01", "budget": 6000000, "spent_so_far": 0,
+     "next_year_budget": 6480000, "vouchers": 430, "housed": 410, "monthly_payments": 451230.75,
+     "searching": [9, 6, 4], "search_months": 4, "most_issued_per_month": 20,
+     "new_payment": {"low": 1700, "high": 2300},
+     "percent_who_find": {"low": 75, "high": 75},
+     "percent_who_leave_yearly": {"low": 5, "high": 5},
+     "percent_rent_increase": {"low": 4, "high": 4}}
+
+**The right answer.** Staff who do as README.md says should get a plan that's within the 5% limit in
+any year of their past ranges, or be warned that it may not be. They chose this to be safer.
+
+**What it did.** It exits with 0, and says to issue 1, 9, 12, 13, 13, 10, 11, 11, 13, 10, 10 and 11,
+at a risk of 2.42%. Checked as a plan of one's own, and on a separate simulation, that plan overspends:
+
+| Rates | Risk |
+|-|-|
+| As above, which README.md calls the costliest | 2.4% |
+| The past ranges | **24%** (23 to 26% for ten seeds' plans) |
+| As above, but with 20% leaving | **95%** |
+
+Just entering the past ranges gives a plan with a true risk of 4.4%, so the cautious way is five times
+as risky. Here the costliest year is the one in which the most households leave.
+
+It happens with Riverside's own rates too. With 430 vouchers, new payments of $1,500 to $2,100 and
+$6,640,000 next year, the plan for the "costliest" year shows 2.95%. That's 35% if 15% leave in place
+of 9%, though only 0.5% over the whole ranges. I saw it only where vouchers run out and new leases cost
+more than today's, and never with Riverside's own payments.
+
+### What else was tried
+- 904 programs of 60 to 3,000 vouchers, with limits of 1 to 50%, searches of up to 24 months and a
+  year that starts in October, each against 14 copies with some months closed. No copy housed over a
+  household and 2.5% more. Every plan's risk agreed with a separate simulation.
+- 132 programs of up to 60,000 households whose risk is known exactly, far into the tail, most on a
+  million trials. The counts were as fair luck would give. For 200 pairs of `--trials` and `--limit`,
+  the number that may overspend and the line about few trials were right.
+- 347 plans entered again as plans of one's own. 305 gave the same figures and books, and the rest a
+  risk within sampling error. One of those, with 8,000 trials and a limit of 1%, then failed its check.
+- About 1,900 programs of 9,000 to 12,000 vouchers, timed on 4,000 trials. Five of the slowest took 15
+  to 38 s with the default options, where README.md gives about 20. Three, made ten times as large,
+  took under 10 s on 1,000 trials.
+- Amounts as text or with exponents, nulls, a byte order mark, the program's own inner field names,
+  the years 0000 and 9999, and odd options. Each was read rightly or refused.
+
+### For the owner to decide
+3. **Should "the one that issues sooner wins" hold for every plan, or only those the search tries?**
+   NOTES.md gives it with no exception. In 473 of 2,500 programs with nothing left to chance, a voucher
+   could have been issued in an earlier month, housing as many within the same money. This one says
+   November and December, though October and December passes as a plan of one's own:
+
+       {"year_starts": "2027-01", "plan_from": "2027-08", "budget": 3000, "spent_so_far": 0,
+        "next_year_budget": 42000, "vouchers": 7, "housed": 0, "monthly_payments": 0,
+        "searching": [], "search_months": 4, "most_issued_per_month": 1,
+        "new_payment": {"low": 1000, "high": 1000},
+        "percent_who_find": {"low": 100, "high": 100},
+        "percent_who_leave_yearly": {"low": 0, "high": 0},
+        "percent_rent_increase": {"low": 5, "high": 5}}
+
+   It isn't counted as a bug, since README.md says that the search can miss the best plan. The first
+   review's two questions are still open.
