@@ -36,3 +36,5 @@ expect_report reserve_not_needed 0 --trials 2000
 expect_report reserve_already_drawn_on 0 --trials 2000
 expect_report reserve_short_of_promises 1 --trials 2000
 expect_report reserve_of_0 0 --trials 2000
+
+expect_report move_outs_cost_more 1 --trials 2000
