@@ -63,14 +63,25 @@ After the year's first month, a `spent_so_far` of 0 is refused if any households
 truly paid nothing yet, enter 0.01. Any amount above 0 is taken as entered, so **a total that's out
 of date isn't caught,** and can give a plan that's far riskier than its report says.
 
-Each rate has a `low` and a `high`, such as the worst and best of past years, and each trial draws
-its own from between them, independently of the other two. The advice says nothing about a year
-outside those ranges. To plan for a year that's bad in every way, set each rate's `low` and `high` to
-its costliest value: the highest `percent_who_find`, the lowest `percent_who_leave_yearly` and the
-highest `percent_rent_increase`.
+Each rate has a `low` and a `high`, such as the lowest and highest of past years, and each trial draws
+its own from between them, independently of the other two. **The limit holds over the ranges as a
+whole, not for each year within them.** The example's plan meets its 5% limit, but overspends in about
+18% of the years in which only 9% leave. The advice says nothing about a year outside the ranges.
 
 The advice also supposes that leases renew at random times of year. If most of yours renew in the
 next month or two, the real risk can be several times the limit.
+
+### Being more careful
+
+**To be more careful, keep your ranges and lower `--limit`.** With `--limit 1`, the example houses
+63.0 households in place of 71.5.
+
+Don't get your advice from just one end of each range. **No one end of a range is the costliest for
+every program, as more move-outs can cost more.** Where vouchers run out, each move-out frees one for
+a new lease, which may cost far more than the old one did.
+
+To see how a plan fares in one kind of year, [check it as your own](#checking-a-plan-of-your-own),
+with that year's rates as both `low` and `high`.
 
 ## The reserve
 

@@ -34,12 +34,8 @@ def risk_of_own(plan, entered):
 
 
 def careful_plan(entered):
-    """This has to follow README.md's "What to enter"."""
-    return run(entered | {
-        "percent_who_find": only(entered["percent_who_find"]["high"]),
-        "percent_who_leave_yearly": only(entered["percent_who_leave_yearly"]["low"]),
-        "percent_rent_increase": only(entered["percent_rent_increase"]["high"]),
-    })[0]
+    # This has to follow README.md's "Being more careful".
+    return run(entered, "--limit", "1")[0]
 
 
 # Vouchers run out, and each that comes back goes to a lease that costs far more.
