@@ -35,6 +35,7 @@ totals.
 
 The exit code is 0 if a plan met the limit (even one that issues nothing, or only the promises), 1
 if none did, 2 for a mistake in the file or the options, and 3 if the report couldn't be written.
+The exit code speaks only of overspending, so it can be 0 when promises go unfilled.
 
 ## What to enter
 
