@@ -38,3 +38,6 @@ expect_report reserve_short_of_promises 1 --trials 2000
 expect_report reserve_of_0 0 --trials 2000
 
 expect_report move_outs_cost_more 1 --trials 2000
+expect_report lasting_cost 0 --trials 2000
+expect_report owes_just_the_budget 0 --trials 2000
+expect_report owes_a_cent_more 0 --trials 2000

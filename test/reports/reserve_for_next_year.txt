@@ -16,6 +16,7 @@ Owed next year   $60,000.00    $84,000.00      $84,000.00        2,000
 
 A trial overspends if it's over either budget, unless the reserve covers it.
 The $24,000.50 reserve was needed in 2,000 of 2,000 fresh trials.
+The middle trial owes $24,000.00 more than next year's budget. That can recur after the reserve is gone.
 Owed next year is twelve months of payments for everyone left housed, if none of them moves out.
 
 The trial with the middle spending, month by month:
