@@ -102,3 +102,44 @@ test "the reserve is needed in a trial that's over either budget, whether or not
   expect overspending(entered, endings).lines()[1]
     == "The $0.01 reserve was needed in 4 of 6 fresh trials."
 }
+
+// The amount in one column of a report's row for next year, in cents.
+fn owed_cents(report: Str, column: Size) -> Int {
+  row = report.cut_text("\nOwed next year  ").1 else panic("no such row")
+  amount = row.words().get(column) else panic("no such column")
+  amount.replace("$", "").replace(",", "").replace(".", "").to_int() else panic("not an amount")
+}
+
+type Nudge = Int where -1 <= it <= 1
+
+test "any report warns of a lasting cost exactly when there's a reserve and the middle trial is over" (
+  sketch: Sketch,
+  affordable: Few,
+  is_certain: Bool,
+  reserved: (Few, Few)?,
+  is_short: Bool,
+  nudge: Nudge,
+) {
+  set_time_limit(120s)
+  loose = if is_certain {
+    samples.without_chance(sketch.program(), false)
+  } else {
+    sketch.program()
+  }
+
+  tight = samples.with_tight_budgets(loose, [affordable / 4; 12])
+  var entered = samples.with_reserve(tight, reserved else (0, 0))
+  next_budget = if is_short { 0 } else { entered.next_budget().units }
+  entered.next_year_budget = samples.amount(max(next_budget + nudge, 0))
+  settings = Settings { limit: 5, trials: 1000, seed: 1 }
+  report = text(entered, settings, advice.advise(entered, settings))
+
+  over = owed_cents(report, 1) - owed_cents(report, 0)
+  is_due = entered.reserve > 0 and over > 0
+  expect report.count("The middle trial owes") == Int(is_due)
+  if is_due {
+    rest = report.cut_text("reserve was needed in").1 else panic("no such line")
+    expect rest.lines()[1]
+      == "The middle trial owes {dollars(over)} more than next year's budget. That can recur after the reserve is gone."
+  }
+}
