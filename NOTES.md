@@ -28,6 +28,8 @@
 14. A file without `least_issued_per_month` or `months` gets the report that it did before those
     fields were added. So does a file with no `reserve`, or one of 0.
 15. The reserve changes nobody's payment.
+16. A report has the line about a cost that can recur exactly when there's a reserve, and its table's
+    middle trial owes more than next year's budget. The line changes no advice and no exit code.
 
 ## Other rules
 - Vouchers are issued on the first of a month. Payments start the month after an apartment is found,

@@ -102,6 +102,16 @@ With a reserve above 0, the report says in how many trials it was needed. That's
 either budget, whether or not the reserve was enough, and it isn't held to the limit. The table still
 shows each budget as entered, and its "Trials over" counts the trials above that amount.
 
+**The reserve is spent once, but the households that it pays for may stay for years.** So with a
+reserve above 0, if the table's "Owed next year" is higher under "Middle trial" than under "Budget",
+even by a cent, the report gives the difference:
+
+    The middle trial owes $120,000.00 more than next year's budget. That can recur after the reserve is gone.
+
+Before you follow such a plan, make sure that later budgets can pay for it. The file doesn't give
+them, so the line changes neither the advice nor the exit code. It's there even if no plan met the
+limit. **Later years aren't checked, even when the line is absent.**
+
 ## Promises, and your own numbers for a month
 
     "least_issued_per_month": 5,

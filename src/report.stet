@@ -103,7 +103,7 @@ fn evidence(
     To be 99% sure of the {settings.limit.text().without_trailing_zeros()}% limit, at most {check.allowed.with_commas()} may.
     {if check.allowed < enough_allowed { few_trials } else { "" }}
     {columns(rows)}
-    {overspending(entered, check.run.endings)}
+    {overspending(entered, check.run.endings)}{lasting_cost(entered, owed)}
     Owed next year is twelve months of payments for everyone left housed, if none of them moves out.
 
     """
@@ -118,6 +118,12 @@ fn overspending(entered: Program, endings: [Ending]) -> Text {
     A trial overspends if it's over either budget, unless the reserve covers it.
     The {dollars(entered.reserve.units)} reserve was needed in {needed.with_commas()} of {endings.size.with_commas()} fresh trials.
     """
+}
+
+// The reserve is spent once, but the households that it pays for may stay for years.
+fn lasting_cost(entered: Program, owed: Spread) -> Text {
+  if entered.reserve == 0 or owed.middle <= owed.budget { return "" }
+  "\nThe middle trial owes {dollars(owed.middle - owed.budget)} more than next year's budget. That can recur after the reserve is gone."
 }
 
 // How the trials compare with one budget. Amounts are in cents, and 95% are within `high`.
