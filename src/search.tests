@@ -114,6 +114,26 @@ test "a voucher that fits only in an earlier month is issued then" {
   expect best_for(entered)[8..] == [1, 0, 0, 2]
 }
 
+// Everyone is paid for once and leaves, so a voucher is free again after two months. Only
+// December's are owed anything next year.
+fn short_stays(first_month: Month) -> Program {
+  Program { ..samples.clockwork_from(first_month), percent_who_leave_yearly: samples.exactly(100) }
+}
+
+test "October's vouchers are issued again in December, whether or not rents are left to chance" {
+  entered = Program {
+    ..short_stays(9),
+    budget: 2000,
+    next_year_budget: 49_000,
+    reserve: 4000,
+    vouchers: 7,
+    most_issued_per_month: 5,
+    new_payment: samples.payments(each(100_000, 95_000), 100_000),
+  }
+
+  expect best_for(entered)[9..] == [5, 1, 4]
+}
+
 // This program is too large for every start to be tried.
 fn best_for_large(budget: Amount, next_year_budget: Amount, increase: Int) -> Plan {
   best_for(Program {

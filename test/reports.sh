@@ -41,3 +41,4 @@ expect_report move_outs_cost_more 1 --trials 2000
 expect_report lasting_cost 0 --trials 2000
 expect_report owes_just_the_budget 0 --trials 2000
 expect_report owes_a_cent_more 0 --trials 2000
+expect_report issued_again 0 --trials 2000

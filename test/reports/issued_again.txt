@@ -1,0 +1,28 @@
+Issue this many vouchers each month, or all the free ones if there are fewer.
+On average, 10.0 households move in with them.
+
+Month    Issue  Average issued
+2027-10      5             5.0
+2027-11      1             1.0
+2027-12      4             4.0
+Total       10            10.0
+
+0 of 2,000 fresh trials overspent (0.00%).
+To be 99% sure of the 5% limit, at most 73 may.
+
+                     Budget  Middle trial  95% are within  Trials over
+Spent this year   $2,000.00     $6,000.00       $6,000.00        2,000
+Owed next year   $49,000.00    $48,000.00      $48,000.00            0
+
+A trial overspends if it's over either budget, unless the reserve covers it.
+The $4,000.00 reserve was needed in 2,000 of 2,000 fresh trials.
+Owed next year is twelve months of payments for everyone left housed, if none of them moves out.
+
+The trial with the middle spending, month by month:
+
+Month    Issued  Free  Searching  Housed       Paid
+Earlier                                       $0.00
+2027-10       5     2          5       0      $0.00
+2027-11       1     1          1       5  $5,000.00
+2027-12       4     2          4       1  $1,000.00
+Total                                     $6,000.00
