@@ -134,6 +134,20 @@ test "October's vouchers are issued again in December, whether or not rents are 
   expect best_for(entered)[9..] == [5, 1, 4]
 }
 
+test "no plan for three months houses more by issuing vouchers again, whichever year is tight" {
+  set_time_limit(120s)
+  (vouchers, pace) = (each(1..=9), each(1..=5))
+  loose = Program { ..short_stays(9), vouchers, most_issued_per_month: pace }
+  practice = Trials(loose, 1, 0, 1)
+  choices = loose.pace(9) + 1
+  for code in 0..choices.pow(3) {
+    var rival: Plan = [0; 12]
+    for later in 0..3 { rival[9 + later] = code / choices.pow(later) % choices }
+    found = best_on(samples.with_tight_budgets(loose, rival), 1, 1, 0)
+    expect merit(practice, found).0 >= merit(practice, rival).0
+  }
+}
+
 // This program is too large for every start to be tried.
 fn best_for_large(budget: Amount, next_year_budget: Amount, increase: Int) -> Plan {
   best_for(Program {
