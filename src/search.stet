@@ -115,7 +115,14 @@ fn thriftiest(edit practice: Practice, allowed: Size) -> Candidate {
   }
 
   var search = Search { allowed, best: practice.scored(plan) }
-  if steps.get(low) is some(next) { _ = search.top_up_month(edit practice, next.month) }
+  next = steps.get(low) else return search.best
+  _ = search.top_up_month(edit practice, next.month)
+
+  // Thrift weighs only this year's money. If that isn't what ran out, other months may have room.
+  if practice.stopping(allowed, next.plan).1 is not :funds(:this_year) {
+    search.top_up(edit practice)
+  }
+
   search.best
 }
 
