@@ -42,3 +42,6 @@ expect_report lasting_cost 0 --trials 2000
 expect_report owes_just_the_budget 0 --trials 2000
 expect_report owes_a_cent_more 0 --trials 2000
 expect_report issued_again 0 --trials 2000
+expect_report sooner_with_a_gap 0 --trials 2000
+expect_report sooner_for_one 0 --trials 2000
+expect_report sooner_past_a_closed_month 0 --trials 2000

@@ -1,0 +1,22 @@
+{
+  "year_starts": "2027-01",
+  "plan_from": "2027-09",
+  "budget": 5000,
+  "spent_so_far": 0,
+  "vouchers": 30,
+  "housed": 0,
+  "monthly_payments": 0,
+  "searching": [],
+  "search_months": 4,
+  "new_payment": { "low": 1000, "high": 1000 },
+  "percent_who_find": { "low": 100, "high": 100 },
+  "percent_who_leave_yearly": { "low": 0, "high": 0 },
+  "percent_rent_increase": { "low": 0, "high": 0 },
+  "reserve": 1000,
+  "next_year_budget": 360000,
+  "most_issued_per_month": 4,
+  "months": [
+    { "month": "2027-10", "most": 0 },
+    { "month": "2027-12", "least": 2 }
+  ]
+}
