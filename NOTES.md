@@ -25,11 +25,14 @@
 11. A report has the line about few trials exactly when it allows fewer than 40 to overspend.
 12. Every month of the advice is between its least and its most, however short the money is.
 13. A voucher issued beyond a promise never leaves a later promise unfilled.
-14. A file without `least_issued_per_month` or `months` gets the report that it did before those
-    fields were added. So does a file with no `reserve`, or one of 0.
+14. A file without `least_issued_per_month` or `months` gets the report that it would if those
+    fields didn't exist. So does a file with no `reserve`, or one of 0.
 15. The reserve changes nobody's payment.
 16. A report has the line about a cost that can recur exactly when there's a reserve, and its table's
     middle trial owes more than next year's budget. The line changes no advice and no exit code.
+17. When nothing is left to chance, no voucher of the recommended plan could go out in an earlier
+    month, within every month's least and most, and still house as many without overspending. No
+    household and none of the limit is ever given up to issue sooner.
 
 ## Other rules
 - Vouchers are issued on the first of a month. Payments start the month after an apartment is found,
@@ -50,7 +53,8 @@
 - "The most people" is the expected number of households that move in with the plan's vouchers, even
   if the search ends next year. So a plan may wait some months, if that houses more in all.
 - A plan may skip months, so that vouchers can expire and be issued again.
-- Of two plans that house as many, the one that issues sooner wins.
+- Of two plans that house as many, the one that issues sooner wins. Where chance plays a part, that's
+  only among the plans that are tried.
 - The search uses a quarter as many trials as `--trials`. If its plan fails on fresh trials, it
   searches up to twice more, for a little less risk and in any months. Issuing only the promises is
   tried last. Each plan is checked on new trials.

@@ -100,6 +100,13 @@ pub fn advise(entered: Program, settings: Settings) -> Advice uses nothing {
     }
   }
 
+  // Rule 17: with nothing left to chance, no household waits for no reason.
+  claim if succeeds
+      and result is :recommended(check)
+      and model.trials_are_alike(entered, settings.seed) {
+    model.is_soonest(entered, model.numbered(entered, settings.seed, 0), check.plan)
+  }
+
   // A plan that replaces a failed one is no stub. The exceptions are issuing only the promises, and
   // trials so few for the limit that money may have been held back.
   claim if succeeds

@@ -102,7 +102,7 @@ fn housed_within_funds(entered: Program, plan: Plan) -> Int? {
   year.months.sum(month => month.issued)
 }
 
-// The proof of rule 8 supposes this of a program that leaves nothing to chance.
+// The proofs of rules 8 and 17 suppose this of a program that leaves nothing to chance.
 test "with one rent, and rates that are all or nothing, every trial turns out the same" (
   sketch: Sketch,
   seed: u64,
@@ -165,6 +165,33 @@ test "when nothing is left to chance, each month has what's really issued, or it
     month = entered.first_month() + later
     expect plan[month] == max(statement.issued, entered.promised[month])
   }
+}
+
+test "when nothing is left to chance, no voucher could go out sooner, and none could be added" (
+  sketch: Sketch,
+  schedule: Schedule?,
+  more_vouchers: Few,
+  squeeze: Squeeze,
+  everyone_leaves: Bool,
+  reserved: (Few, Few)?,
+) {
+  set_time_limit(120s)
+  certain = samples.without_chance(sketch.program(), everyone_leaves)
+  roomy = Program { ..certain, vouchers: certain.vouchers + 4 * more_vouchers }
+  scheduled = if schedule is some(own) { own.applied_to(roomy) } else { roomy }
+  entered = samples.with_reserve(squeeze.applied_to(scheduled), reserved else (0, 0))
+  plan = recommended(entered, quick).plan
+  housed = housed_within_funds(entered, plan) else panic("the plan overspends")
+  for to in entered.first_month()..12 {
+    for from in to + 1..12 {
+      if plan[from] == entered.promised[from] or plan[to] == entered.pace(to) { continue }
+      var moved = copy plan
+      (moved[from], moved[to]) = (plan[from] - 1, plan[to] + 1)
+      expect not (housed_within_funds(entered, moved) is some(count) and count >= housed)
+    }
+  }
+
+  expect_no_room_left(entered)
 }
 
 test "the advice is between each month's least and most, however short the money is" (

@@ -40,6 +40,14 @@ pub spec fn with_more(plan: Plan, month: Month, count: Size) -> Plan? {
   more
 }
 
+// Moves vouchers from one month to another. It's none if no plan could have those numbers.
+pub spec fn with_moved(plan: Plan, from: Month, to: Month, count: Size) -> Plan? {
+  if count > plan[from] { return none }
+  var fewer = plan
+  fewer[from] = plan[from] - count
+  with_more(fewer, to, count)
+}
+
 pub spec fn is_part_of(smaller: Plan, plan: Plan) -> Bool {
   every month in 0..12 { smaller[month] <= plan[month] }
 }
