@@ -49,8 +49,8 @@ test "a whole report" with scenarios {
     On average, 5.0 households move in with them.
 
     Month    Issue  Average issued
-    2027-10      1             1.0
-    2027-11      2             2.0
+    2027-10      2             2.0
+    2027-11      1             1.0
     2027-12      2             2.0
     Total        5             5.0
 
@@ -59,7 +59,7 @@ test "a whole report" with scenarios {
     These are few trials for this limit, so the advice may be too cautious. Raise --trials.
 
                          Budget  Middle trial  95% are within  Trials over
-    Spent this year  $30,000.00    $28,000.12      $28,000.12            0
+    Spent this year  $30,000.00    $29,000.12      $29,000.12            0
     Owed next year   $84,001.00    $84,000.12      $84,000.12            0
 
     A trial overspends if it's over either budget.
@@ -69,10 +69,10 @@ test "a whole report" with scenarios {
 
     Month    Issued  Free  Searching  Housed        Paid
     Earlier                                   $18,000.09
-    2027-10       1     7          1       2   $2,000.01
-    2027-11       2     5          2       3   $3,000.01
+    2027-10       2     6          2       2   $2,000.01
+    2027-11       1     5          1       4   $4,000.01
     2027-12       2     3          2       5   $5,000.01
-    Total                                     $28,000.12
+    Total                                     $29,000.12
 
     """
   with_tool(() => expect run_on(autumn()) == CommandResult { stdout: expected })

@@ -118,6 +118,14 @@ fn promises_overspend(batch: Batch, entered: Program) -> Row<Bool> {
 
 fn Screened.batch(self) -> Batch { Batch { odds: Odds(@trials), before_plan: @before_plan } }
 
+pub fn Practice.first_batch(self) -> Batch {
+  require @count > 0
+  claim result.is_for(@entered)
+  claim every k in 0..width { result.odds.trials[k] == @sample().trial(k) }
+
+  @screened[0].batch()
+}
+
 fn Screened.total_finds(self) -> Int { @trials[..@size].sum(trial => Int(trial.finds)) }
 
 // How many of the trials overspend even if only the promises are issued.

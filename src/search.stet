@@ -9,8 +9,11 @@
 //
 // If vouchers run out, the best months may be far apart. So then it also tries the plan that thrift
 // builds, and keeps the better of the two.
+//
+// If nothing is left to chance, it ends by moving vouchers to earlier months wherever they fit.
 import ./practice as practice_trials { Candidate, Practice, Sample, Stop }
 import ./program { Month, Plan, Program }
+import ./sooner
 import ./thrift
 
 // A plan that passes up the first `delay` extras that staff could issue, and stops when it must.
@@ -73,6 +76,9 @@ pub fn best_plan(edit practice: Practice, allowed: Size) -> Plan {
       and search.keep_if_best(thriftiest(edit practice, allowed)) {
     search.top_up(edit practice)
   }
+
+  // A voucher that goes out sooner may have a lower rent, or be back in time to be issued again.
+  while search.bring_forward(edit practice) { search.top_up(edit practice) }
 
   search.best.plan
 }
@@ -235,6 +241,19 @@ fn Search.try_adding(edit self, edit practice: Practice, month: Month, count: Si
   var plan = copy @best.plan
   plan[month] += count
   practice.stopping(@allowed, plan).1 is :year_end and @keep_if_best(practice.scored(plan))
+}
+
+// Returns whether any vouchers were moved. One trial proposes the moves, and they're only kept if
+// they house as many over all the trials, and overspend in none.
+fn Search.bring_forward(edit self, edit practice: Practice) -> Bool {
+  batch = practice.first_batch()
+  if not sooner.seems_certain(batch, practice.entered, @best.plan) { return false }
+  plan = sooner.brought_forward(batch, practice.entered, @best.plan) else return false
+  if practice.stopping(0, plan).1 is not :year_end { return false }
+  candidate = practice.scored(plan)
+  if candidate.move_ins < @best.move_ins { return false }
+  @best = candidate
+  true
 }
 
 fn Search.keep_if_best(edit self, candidate: Candidate) -> Bool {

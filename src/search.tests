@@ -148,6 +148,25 @@ test "no plan for three months houses more by issuing vouchers again, whichever 
   }
 }
 
+test "a voucher that would house nobody isn't moved to a month in which none is free" {
+  entered = Program { ..clockwork(), percent_who_find: samples.exactly(0) }
+  expect best_for(entered) == [10, 0, 0, 0, 10, 0, 0, 0, 10, 0, 0, 0]
+}
+
+test "a move that the first trial can pay for isn't made if another can't" {
+  // December's household costs the same in every trial. November's is owed a little more next year,
+  // unless it leaves.
+  entered = Program {
+    ..samples.clockwork_from(10),
+    vouchers: 1,
+    next_year_budget: 12_240,
+    percent_who_leave_yearly: samples.exactly(99),
+    percent_rent_increase: samples.exactly(12),
+  }
+
+  expect best_on(entered, u64(each(0..20)), 64, 3)[10..] == [0, 1]
+}
+
 // This program is too large for every start to be tried.
 fn best_for_large(budget: Amount, next_year_budget: Amount, increase: Int) -> Plan {
   best_for(Program {
@@ -160,11 +179,12 @@ fn best_for_large(budget: Amount, next_year_budget: Amount, increase: Int) -> Pl
   })
 }
 
-// These were worked out separately, by trying all 6,000 starts.
+// The best starts were worked out separately, by trying all 6,000. In the second and third, some
+// vouchers then go out sooner.
 test "a large program's best start is found, even far from its best whole month" {
   expect best_for_large(2_001_000, 100_000_000, 0) == [0, 0, 0, 0, 0, 0, 0, 0, 167, 500, 500, 500]
-  expect best_for_large(7_003_000, 14_400_000, 0) == [0, 0, 0, 0, 251, 500, 449, 0, 0, 0, 0, 0]
-  expect best_for_large(100_000_000, 16_200_000, 12) == [0, 0, 0, 0, 0, 0, 0, 0, 0, 485, 500, 219]
+  expect best_for_large(7_003_000, 14_400_000, 0) == [0, 0, 0, 1, 250, 500, 449, 0, 0, 0, 0, 0]
+  expect best_for_large(100_000_000, 16_200_000, 12) == [500, 485, 0, 0, 0, 0, 0, 0, 0, 0, 0, 219]
   expect best_for_large(12_200_000, 15_125_000, 5) == [403, 500, 297, 0, 0, 0, 0, 0, 0, 0, 0, 0]
 }
 
