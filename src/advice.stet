@@ -118,6 +118,7 @@ pub fn advise(entered: Program, settings: Settings) -> Advice uses nothing {
   }
 
   allowed = settings.allowance() else fail TooFewTrials {}
+  proof alike_is_certain(entered, settings.seed)
   best =
     first_plan(entered, settings, allowed) else return near_the_limit(entered, settings, allowed)
   proof overspends_in_all_or_none(
@@ -205,6 +206,10 @@ fn first_plan(entered: Program, settings: Settings, allowed: Size) -> Plan? {
       some(plan) => is_certain_best(entered, settings.seed, plan)
       none => model.overspends(entered, model.numbered(entered, settings.seed, 0), entered.promised)
     }
+  }
+
+  claim if result is some(plan) and model.trials_are_alike(entered, settings.seed) {
+    model.is_soonest(entered, model.numbered(entered, settings.seed, 0), plan)
   }
 
   var practice = settings.practice(entered)

@@ -259,15 +259,19 @@ pub spec fn fills_promises(entered: Program, trial: Trial, plan: Plan) -> Bool {
   }
 }
 
-// Whatever the plan, every trial costs what the first does, and expects as many to move in.
+// The plan costs the same in both trials, and expects as many to move in.
+pub spec fn are_alike(entered: Program, trial: Trial, other: Trial, plan: Plan) -> Bool {
+  total(entered, trial, plan, :spent) == total(entered, other, plan, :spent)
+    and total(entered, trial, plan, :owed) == total(entered, other, plan, :owed)
+    and move_ins(entered, trial, plan) == move_ins(entered, other, plan)
+}
+
+// Whatever the plan, every trial turns out as the first does.
 pub spec fn trials_are_alike(entered: Program, seed: u64) -> Bool {
   first = numbered(entered, seed, 0)
   every number: Size {
-    trial = numbered(entered, seed, number)
     every plan: Plan {
-      total(entered, trial, plan, :spent) == total(entered, first, plan, :spent)
-        and total(entered, trial, plan, :owed) == total(entered, first, plan, :owed)
-        and move_ins(entered, trial, plan) == move_ins(entered, first, plan)
+      are_alike(entered, numbered(entered, seed, number), first, plan)
     }
   }
 }
