@@ -73,6 +73,29 @@ tr -s ' ' < out > rows
 expect_text rows '2027-11 4 4.0'
 expect_text rows '2027-12 999,996 999,996.0'
 
+# The most vouchers. A household is owed the same next year whether its voucher is January's or
+# November's, and more if it's June's. So all of November's can go out in January.
+cat > soonest.json <<'END'
+{
+  "year_starts": "2027-01", "plan_from": "2027-01", "budget": 10000000000000, "spent_so_far": 0,
+  "next_year_budget": 2689320000, "most_issued_per_month": 0,
+  "months": [
+    { "month": "2027-01", "most": 100000 }, { "month": "2027-06", "most": 100000 },
+    { "month": "2027-11", "most": 100000 }, { "month": "2027-12", "most": 100000 }
+  ],
+  "vouchers": 1000000, "housed": 0, "monthly_payments": 0, "searching": [], "search_months": 4,
+  "new_payment": { "low": 1000, "high": 1000 },
+  "percent_who_find": { "low": 100, "high": 100 },
+  "percent_who_leave_yearly": { "low": 0, "high": 0 },
+  "percent_rent_increase": { "low": 12, "high": 12 }
+}
+END
+expect_exit 0 "$PROGRAM" soonest.json --trials 1000
+tr -s ' ' < out > rows
+expect_text rows '2027-01 100,000 100,000.0'
+expect_text rows '2027-12 100,000 100,000.0'
+expect_text rows 'Total 200,000 200,000.0'
+
 # The most vouchers, all free, at the highest rents and rises, so the ceilings are at their largest.
 cat > dearest.json <<'END'
 {
