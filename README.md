@@ -186,7 +186,7 @@ proofs are about a model, [src/model.stet](src/model.stet), which says what happ
 in a trial and what it costs, given its luck.
 
 They start from the numbers as they were read, and end at the advice. **Reading the file and printing
-the report are only tested.** So is how many households the advice houses, but for the last two rules
+the report are only tested.** So is how many households the advice houses, but for the last three rules
 here.
 
 **Proved,** for every run that finishes:
@@ -232,6 +232,9 @@ here.
 - **No room is left.** If every trial would turn out the same, no month of the recommended plan could
   take one more voucher, within its most, and so house more households without overspending. Moving
   vouchers between months may still house more.
+- **No voucher waits for no reason.** If every trial would turn out the same, no voucher of the
+  recommended plan could go out in an earlier month, within every month's least and most, and still
+  house as many without overspending. That's about moving one voucher, and leaving the rest alone.
 
 The compiler also checks that the advice and the report read no clock, file or outside randomness.
 
@@ -249,7 +252,7 @@ too, that the lanes and the books agree on the trial that's shown.
 - Printing the report, with its averages, its counts of trials that needed the reserve or left a
   promise unfilled, its line about few trials and its exit code.
 - That the same file and options give the same bytes, and that a file without
-  `least_issued_per_month`, `months` or `reserve` gets the report that it did before they were added.
+  `least_issued_per_month`, `months` or `reserve` gets the report that it would if they didn't exist.
 - That with nothing left to chance, a month's Issue is what's really issued, or its promise if that's
   more.
 - How good the plan is. Beyond the promises, the search tries plans that start in some month, with
@@ -260,6 +263,8 @@ too, that the lanes and the books agree on the trial that's shown.
   voucher of plans of other shapes. Beyond about a hundred vouchers to issue, it tries only the
   likeliest starts, and may miss one that's slightly better. The estimates that steer those choices
   are only tested too, and so is that they use no fresh trial.
+- That of two plans that house as many, the sooner wins, and that no household is given up to issue
+  sooner. Where chance plays a part, ties are settled only among the plans that are tried.
 - That bad luck costs only a few vouchers. The advice for generated programs is compared with plans
   that are plainly safe, and `slow/seeds.py` runs ten programs on 150 seeds each.
 
