@@ -272,8 +272,8 @@ On four cores with AVX-512, the example takes about a tenth of a second. The 11,
 [examples/city.json](examples/city.json) take about a quarter of a second and 12 MB, or twice as
 long with AVX2. A much higher `--limit` can take five to fifteen times as long, and large promises
 up to about four times. A program that may run out of vouchers is slower still: up to about 4
-seconds with 400 vouchers, and 20 with 11,000. About one run in twenty has to search again, as does
-a program that's near the limit, and takes two or three times as long. Time grows with vouchers and
-trials, so use fewer trials for a much larger program. Even with the fewest, a million vouchers that
-may run out can take a minute or two. A million trials need 100 to 140 MB, or about 300 MB if
-vouchers may run out.
+seconds with 400 vouchers, and 40 with 11,000, or twice that if next year's money is tight too.
+About one run in twenty has to search again, as does a program that's near the limit, and takes two
+or three times as long. Time grows with vouchers and trials, so use fewer trials for a much larger
+program. Even with the fewest, a million vouchers that may run out can take several minutes. A
+million trials need 100 to 140 MB, or about 300 MB if vouchers may run out.
