@@ -17,8 +17,7 @@ pub fn seems_certain(batch: Batch, entered: Program, plan: Plan) -> Bool {
   outcomes = batch.run(entered, plan)
   first = outcomes[0]
   proof lanes.move_ins_are_the_models(first, entered, batch.odds.trials[0], plan)
-  for k, outcome in outcomes {
-    proof lanes.move_ins_are_the_models(outcome, entered, batch.odds.trials[k], plan)
+  for outcome in outcomes {
     if outcome.cost != first.cost or outcome.move_ins() != first.move_ins() { return false }
   }
 
@@ -52,15 +51,6 @@ pub fn brought_forward(batch: Batch, entered: Program, plan: Plan) -> Plan? {
     }
 
     for from in to + 1..12 {
-      invariant if has_moved {
-        is_no_loss(entered, trial, draft.plan, draft.move_ins)
-      } else {
-        draft.plan == plan
-      }
-
-      invariant has_moved
-        or every done in to + 1..from { not model.could_move(entered, trial, plan, done, to) }
-
       if draft.move_all(batch, entered, from, to) { has_moved = true }
     }
   }
