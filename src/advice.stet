@@ -67,7 +67,7 @@ pub fn advise(entered: Program, settings: Settings) -> Advice uses nothing {
     entered.spent_so_far > 0
   }
 
-  // Rules 5 and 9: a share within the limit isn't enough, even for issuing only the promises.
+  // Rule 5: a share within the limit isn't enough, even for issuing only the promises.
   claim if succeeds and result is :recommended(check) {
     is_fresh_check(check, entered, settings) and meets_limit(check, settings)
   }
@@ -100,7 +100,7 @@ pub fn advise(entered: Program, settings: Settings) -> Advice uses nothing {
     }
   }
 
-  // Rule 17: with nothing left to chance, no household waits for no reason.
+  // Rule 9: with nothing left to chance, no household waits for no reason.
   claim if succeeds
       and result is :recommended(check)
       and model.trials_are_alike(entered, settings.seed) {

@@ -102,7 +102,7 @@ fn housed_within_funds(entered: Program, plan: Plan) -> Int? {
   year.months.sum(month => month.issued)
 }
 
-// The proofs of rules 8 and 17 suppose this of a program that leaves nothing to chance.
+// The proofs of rules 8 and 9 suppose this of a program that leaves nothing to chance.
 test "with one rent, and rates that are all or nothing, every trial turns out the same" (
   sketch: Sketch,
   seed: u64,

@@ -331,8 +331,7 @@ pub proof fn promises_come_first(entered: Program, trial: Trial, plan: Plan, mon
   promise_is_filled_alike(entered, trial, plan, entered.promised, month)
 }
 
-// Rules 3 and 15: another budget or reserve, or more spent already, changes nothing for any
-// household.
+// Rule 3: another budget or reserve, or more spent already, changes nothing for any household.
 pub proof fn money_ends_no_help(
   entered: Program,
   trial: Trial,

@@ -55,7 +55,7 @@ proof fn best_is_certain(sample: Sample, allowed: Int, best: Plan) {
   }
 }
 
-// So the first plan passes under rule 17's condition too.
+// So the first plan passes under rule 9's condition too.
 proof fn alike_is_certain(entered: Program, seed: u64) {
   claim if model.trials_are_alike(entered, seed) { leaves_nothing_to_chance(entered, seed) }
 }
