@@ -368,3 +368,26 @@ test "the reserve changes nothing in the books of staff's own plan" with scenari
     expect reserved.stdout.lines().last_items(19) == bare.stdout.lines().last_items(19)
   })
 }
+
+const reserve_shared: [u8] = embed "../test/reports/reserve_shared.json"
+
+test "too low a limit, a repeated past month and too many searching are refused" with scenarios {
+  months = `
+    "months": [
+      {"month": "2027-03", "most": 1}, {"month": "2027-11", "most": 2},
+      {"month": "2027-03", "least": 1}
+    ], "reserve"
+    `
+  with_tool(() => {
+    write_file("good.json", reserve_shared)
+    expect run_command("good.json --trials 1000 --limit 0.59")
+      == refused("too few trials to be sure of so low a limit: raise --trials")
+
+    write_file("twice.json", reserve_shared.replace(`"reserve"`, months))
+    expect run_command("twice.json") == refused("twice.json: 2027-03 is listed twice in months")
+
+    write_file("crowded.json", reserve_shared.replace("[]", "[8, 4]"))
+    expect run_command("crowded.json")
+      == refused("crowded.json: housed and searching add up to more than vouchers")
+  })
+}

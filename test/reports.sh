@@ -45,3 +45,9 @@ expect_report issued_again 0 --trials 2000
 expect_report sooner_with_a_gap 0 --trials 2000
 expect_report sooner_for_one 0 --trials 2000
 expect_report sooner_past_a_closed_month 0 --trials 2000
+
+expect_report reserve_shared 0 --trials 2000
+expect_report reserve_shared_a_cent_short 0 --trials 2000
+expect_report searches_expire 0 --trials 2000
+expect_report vouchers_run_out 0 --trials 8000
+expect_report money_held_back 0 --trials 1000 --limit 1 --seed 3
