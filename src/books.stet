@@ -66,14 +66,14 @@ pub spec fn Books.add_shares(
 
 pub inline fn Books.are_all_over(self, funds: Funds) -> Bool {
   claim if result {
-    every k in 0..width { not funds.cover(@spent[k], @owed[k]) }
+    every k in 0..width { not risk.cover(funds, @spent[k], @owed[k]) }
   }
 
   every k in 0..width { @cost(k).exceeds(funds) }
 }
 
 pub inline fn Books.are_over(self, funds: Funds) -> Row<Bool> {
-  claim every k in 0..width { result[k] == not funds.cover(@spent[k], @owed[k]) }
+  claim every k in 0..width { result[k] == not risk.cover(funds, @spent[k], @owed[k]) }
 
   var are_over = [false; width]
   for k in 0..width { are_over[k] = @cost(k).exceeds(funds) }

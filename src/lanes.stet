@@ -8,9 +8,9 @@ import ./books as lane_books { Books }
 import ./chance { Chance, Trial }
 import ./model
 import ./odds as lane_odds { Odds, Row, width }
-import ./payments
+import ./payments { Affordable }
 import ./program { Month, Plan, Program }
-import ./risk { Cost, Span }
+import ./risk { BySpan, Cost, Funds, Span }
 import ./searchers { Group }
 import ./stopping
 import ./tenants
@@ -167,142 +167,124 @@ pub data BreakingPoint {
   span: Span = :next_year,  // whose funds they exceed
 }
 
-// Takes the point for each span's funds. A tie goes to next year, and then to this year, so without
-// a reserve it's never both years.
-pub inline fn BreakingPoint.soonest(
-  this_year: Int,
-  next_year: Int,
-  both_years: Int,
-) -> BreakingPoint {
-  claim result.count == min(min(this_year, next_year), both_years)
+// For each span, the fewest of the extras so far that exceed its funds, or all of them plus 1.
+pub type Points = BySpan<Int>
 
-  count = min(min(this_year, next_year), both_years)
-  BreakingPoint {
-    count,
-    span: if count == next_year {
-      :next_year
-    } else if count == this_year {
-      :this_year
-    } else {
-      :both_years
-    },
-  }
+// One extra may exceed several spans' funds at once. Next year is blamed first, since saving money
+// this year, as the search does by waiting, wouldn't make room for that extra. Both years come
+// last, so without a reserve it's never them. See `commonest_span` for ties between trials.
+const blame_order: [Span; 3] = [:next_year, :this_year, :both_years]
+
+pub inline fn BreakingPoint.soonest(points: Points) -> BreakingPoint {
+  claim result.count == risk.least(points)
+
+  span = blame_order.min_by(other => points.of(other)) else panic("there are three")
+  BreakingPoint { count: points.of(span), span }
+}
+
+// The books have every promise, but only the extras of the months that have been followed.
+type Followed { books: Books, points: BySpan<Row<Int>> }
+
+inline fn Followed.points_in(self, lane: Int) -> Points {
+  require 0 <= lane < width
+
+  BySpan(span => @points.of(span)[lane])
 }
 
 // A later extra only adds to the cost, so this one pass answers for every stopping point.
-pub simd fn Baseline.breaking_points(self, entered: Program, plan: Plan) -> [BreakingPoint; width] {
+pub simd fn Baseline.breaking_points(self, entered: Program, plan: Plan) -> Row<BreakingPoint> {
   proved require @is_for(entered) and entered.can_issue(plan)
   claim every k, point in result {
     stopping.breaks_at(entered, @odds.trials[k], plan, point.count)
   }
 
   funds = risk.funds(entered)
-  var books = @books, this_year = [0; width], next_year = [0; width], both_years = [0; width]
-  for k in 0..width {
-    this_year[k] = Int(books.spent[k] <= funds.this_year)
-    next_year[k] = Int(books.owed[k] <= funds.next_year)
-    both_years[k] = Int(books.spent[k] + books.owed[k] <= funds.both_years)
-  }
+  var followed = Followed(self, entered, proof_only(plan)), month: Int = entered.first_month()
+  while month < 12 and not followed.books.are_all_over(funds) {
+    invariant followed.is_up_to(@odds, entered, plan, month)
 
-  var month: Int = entered.first_month()
-  prove every k in 0..width {
-    are_stopped_at(books, k, entered, @odds.trials[k], plan, month)
-  } by {
-    stopping.before_any_extra(entered, @odds.trials[k], plan)
-  }
-
-  prove every k in 0..width {
-    are_points(entered, @odds.trials[k], plan, month, this_year[k], next_year[k], both_years[k])
-  } by {
-    prove books.figure(k, :spent) == books.spent[k] and books.figure(k, :owed) == books.owed[k]
-  }
-
-  while month < 12 and not books.are_all_over(funds) {
-    // The books have every promise, but only the earlier months' extras.
-    invariant every k in 0..width {
-      are_stopped_at(books, k, entered, @odds.trials[k], plan, month)
-    }
-
-    invariant every k in 0..width {
-      are_points(entered, @odds.trials[k], plan, month, this_year[k], next_year[k], both_years[k])
-    }
-
-    extras = entered.extras(plan, month)
-    if extras == 0 {
-      month += 1
-      continue
-    }
-
-    group = @extra_newcomers(books, entered, plan, month)
-    spec before = books
-    affordable = searchers.follow_and_count(edit books, @odds, entered, group)
-    prove every k in 0..width {
-      are_stopped_at(books, k, entered, @odds.trials[k], plan, month + 1)
-    } by {
-      stopping.within_month(entered, @odds.trials[k], plan, month, extras)
-    }
-
-    for k in 0..width {
-      invariant every done in 0..k {
-        are_points(
-          entered,
-          @odds.trials[done],
-          plan,
-          month + 1,
-          this_year[done],
-          next_year[done],
-          both_years[done],
-        )
-      }
-
-      (paid_now, paid_later, paid_in_all) = affordable.counts(k)
-      proof points_move_on(
-        group,
-        affordable,
-        before,
-        books,
-        @odds,
-        entered,
-        plan,
-        k,
-        this_year[k],
-        next_year[k],
-        both_years[k],
-      )
-      this_year[k] += if books.spent[k] > funds.this_year { paid_now } else { extras }
-      next_year[k] += if books.owed[k] > funds.next_year { paid_later } else { extras }
-      both_years[k] += if books.spent[k] + books.owed[k] > funds.both_years {
-        paid_in_all
-      } else {
-        extras
-      }
-    }
-
+    followed.add_extras(self, entered, plan, month)
     month += 1
   }
 
   prove every k in 0..width {
-    stopping.breaks_at(
-      entered,
-      @odds.trials[k],
-      plan,
-      min(min(this_year[k], next_year[k]), both_years[k]),
-    )
+    stopping.breaks_at(entered, @odds.trials[k], plan, risk.least(followed.points_in(k)))
   } by {
-    first_point_breaks(
-      entered,
-      @odds.trials[k],
-      plan,
-      month,
-      this_year[k],
-      next_year[k],
-      both_years[k],
-    )
+    first_point_breaks(entered, @odds.trials[k], plan, month, followed.points_in(k))
   }
 
   var points = [BreakingPoint { count: 0 }; width]
+  for k in 0..width { points[k] = BreakingPoint.soonest(followed.points_in(k)) }
+  points
+}
+
+inline fn Followed.new(baseline: Baseline, entered: Program, plan: ProofOnly<Plan>) -> Followed {
+  proved require baseline.is_for(entered) and entered.can_issue(plan)
+  claim result.is_up_to(baseline.odds, entered, plan, entered.first_month())
+
+  (books, funds) = (baseline.books, risk.funds(entered))
+  followed = Followed { books, points: BySpan(span => opening_points(books, funds, span)) }
+  prove every k in 0..width {
+    followed.is_up_to_in(k, baseline.odds, entered, plan, entered.first_month())
+  } by {
+    stopping.before_any_extra(entered, baseline.odds.trials[k], plan)
+    prove books.figure(k, :spent) == books.spent[k] and books.figure(k, :owed) == books.owed[k]
+  }
+
+  followed
+}
+
+// There are no extras so far, so a point is 0 if the promises exceed the funds, and otherwise 1.
+inline fn opening_points(books: Books, funds: Funds, span: Span) -> Row<Int> {
+  claim every k in 0..width {
+    result[k] == Int(span.cents(books.spent[k], books.owed[k]) <= funds.of(span))
+  }
+
+  var points = [0; width]
+  for k in 0..width { points[k] = Int(books.cost(k).over(span) <= funds.of(span)) }
+  points
+}
+
+inline fn Followed.add_extras(
+  edit self,
+  baseline: Baseline,
+  entered: Program,
+  plan: Plan,
+  month: Month,
+) {
+  spec odds = baseline.odds
+  proved require month >= entered.first_month() and @is_up_to(odds, entered, plan, month)
+  claim @is_up_to(odds, entered, plan, month + 1)
+
+  (funds, extras) = (risk.funds(entered), entered.extras(plan, month))
+  if extras == 0 { return }
+
+  group = baseline.extra_newcomers(@books, entered, plan, month)
+  spec before = self
+  affordable = searchers.follow_and_count(edit @books, baseline.odds, entered, group)
+  @points = BySpan(span => @moved_points(span, funds, affordable, extras))
+  prove every k in 0..width { @is_up_to_in(k, odds, entered, plan, month + 1) } by {
+    points_move_on(group, affordable, before, self, odds, entered, plan, k)
+  }
+}
+
+// A point moves on by the month's extras that fit in its span's funds.
+inline fn Followed.moved_points(
+  self,
+  span: Span,
+  funds: Funds,
+  affordable: Affordable,
+  extras: Int,
+) -> Row<Int> {
+  claim every k in 0..width {
+    is_over = span.cents(@books.spent[k], @books.owed[k]) > funds.of(span)
+    result[k] == @points.of(span)[k] + if is_over { affordable.counts(k).of(span) } else { extras }
+  }
+
+  var counts = [0; width], points = @points.of(span)
+  for k in 0..width { counts[k] = affordable.counts(k).of(span) }
   for k in 0..width {
-    points[k] = BreakingPoint.soonest(this_year[k], next_year[k], both_years[k])
+    points[k] += if @books.cost(k).over(span) > funds.of(span) { counts[k] } else { extras }
   }
 
   points

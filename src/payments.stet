@@ -7,7 +7,7 @@ import ./chance { Increase }
 import ./model
 import ./odds { Asked, Length, Quarters, Row, width }
 import ./program
-import ./risk { Funds }
+import ./risk { BySpan, Funds, Span }
 
 // How a household's search and lease turn out, in months.
 pub data Terms {
@@ -269,17 +269,9 @@ pub inline fn Payments.add_to(self, edit books: Books) {
   for k in 0..width { books.owed[k] += @owed[k % 4][k / 4] }
 }
 
-// Counts the households that each lane can add within the funds for this year, for next year and
-// for both together.
-pub type Affordable {
-  pub readonly counted: Size = 0,
-  pub readonly this_year: Within,
-  pub readonly next_year: Within,
-  pub readonly both_years: Within,
-}
-  claim @this_year.is_at_most(@counted)
-    and @next_year.is_at_most(@counted)
-    and @both_years.is_at_most(@counted)
+// Counts the households that each lane can add within each span's funds.
+pub type Affordable { pub readonly counted: Size = 0, pub readonly within: BySpan<Within> }
+  claim every span in Span.all { @within.of(span).is_at_most(@counted) }
 
 // `room` is what was left of the funds before the first household.
 pub data Within {
@@ -296,57 +288,59 @@ spec fn Within.is_at_most(self, counted: Int) -> Bool {
 // `books` are from before the group.
 pub inline fn Affordable.new(books: Books, funds: Funds) -> Affordable {
   claim result.counted == 0
-  claim every k in 0..width {
-    result.this_year.room[k % 4][k / 4] == funds.this_year - books.spent[k]
-      and result.next_year.room[k % 4][k / 4] == funds.next_year - books.owed[k]
-      and result.both_years.room[k % 4][k / 4] == funds.both_years - books.spent[k] - books.owed[k]
-  }
+  claim every span in Span.all { result.within.of(span).is_left_of(funds, books, span) }
 
-  var both = [0; width]
-  for k in 0..width { both[k] = books.spent[k] + books.owed[k] }
-  Affordable {
-    this_year: Within(books.spent, funds.this_year),
-    next_year: Within(books.owed, funds.next_year),
-    both_years: Within(both, funds.both_years),
+  Affordable { within: BySpan(span => Within(books, funds, span)) }
+}
+
+spec fn Within.is_left_of(self, funds: Funds, books: Books, span: Span) -> Bool {
+  every k in 0..width {
+    @room[k % 4][k / 4] == funds.of(span) - span.cents(books.spent[k], books.owed[k])
   }
 }
 
-inline fn Within.new(used: Row<Int>, most: Int) -> Within {
-  claim every k in 0..width { result.room[k % 4][k / 4] == most - used[k] }
-  claim result.is_at_most(0)
+inline fn Within.new(books: Books, funds: Funds, span: Span) -> Within {
+  claim result.is_left_of(funds, books, span) and result.is_at_most(0)
 
-  var room = [[0; width / 4]; 4]
-  for k in 0..width { room[k % 4][k / 4] = most - used[k] }
+  var used = [0; width], room = [[0; width / 4]; 4]
+  for k in 0..width { used[k] = books.cost(k).over(span) }
+  for k in 0..width { room[k % 4][k / 4] = funds.of(span) - used[k] }
+
   Within { room }
 }
 
 pub spec fn Affordable.counts_one_more(self, before: Affordable, payments: Payments) -> Bool {
-  @counted == before.counted + 1
-    and @this_year.room == before.this_year.room
-    and @next_year.room == before.next_year.room
-    and @both_years.room == before.both_years.room
-    and every k in 0..width {
+  @counted == before.counted + 1 and every span in Span.all {
+    (within, earlier) = (@within.of(span), before.within.of(span))
+    within.room == earlier.room and every k in 0..width {
       (part, at) = (k % 4, k / 4)
-      @this_year.count[part][at]
-          == before.this_year.count[part][at]
-            + Int(payments.spent_in(k) <= @this_year.room[part][at])
-        and @next_year.count[part][at]
-          == before.next_year.count[part][at]
-            + Int(payments.owed_in(k) <= @next_year.room[part][at])
-        and @both_years.count[part][at]
-          == before.both_years.count[part][at]
-            + Int(payments.spent_in(k) + payments.owed_in(k) <= @both_years.room[part][at])
+      cents = span.cents(payments.spent_in(k), payments.owed_in(k))
+      within.count[part][at] == earlier.count[part][at] + Int(cents <= within.room[part][at])
     }
+  }
 }
 
 // Call this after each household is added.
 pub inline fn Affordable.count(edit self, payments: Payments) {
   claim @counts_one_more(old self, payments)
 
-  @this_year.add(payments.spent, proof_only(@counted))
-  @next_year.add(payments.owed, proof_only(@counted))
-  @both_years.add(payments.in_both_years(), proof_only(@counted))
+  counted: ProofOnly<Size> = proof_only(@counted)
+  @within.edit_each((span, edit within) => within.add(payments.over(span), counted))
   @counted += 1
+}
+
+inline fn Payments.over(self, span: Span) -> Quarters<Int> {
+  claim every part in 0..4 {
+    every k in 0..width / 4 {
+      result[part][k] == span.cents(@spent[part][k], @owed[part][k])
+    }
+  }
+
+  match span {
+    :this_year => @spent
+    :next_year => @owed
+    :both_years => @in_both_years()
+  }
 }
 
 inline fn Payments.in_both_years(self) -> Quarters<Int> {
@@ -380,9 +374,9 @@ inline fn Within.add(edit self, used: Quarters<Int>, counted: ProofOnly<Size>) {
   }
 }
 
-pub fn Affordable.counts(self, lane: Int) -> (Int, Int, Int) {
+// How many of one lane's households fit in each span's funds.
+pub inline fn Affordable.counts(self, lane: Int) -> BySpan<Int> {
   require 0 <= lane < width
 
-  (part, at) = (lane % 4, lane / 4)
-  (@this_year.count[part][at], @next_year.count[part][at], @both_years.count[part][at])
+  BySpan(span => @within.of(span).count[lane % 4][lane / 4])
 }

@@ -209,7 +209,10 @@ type Place = Int where 0 <= it < places_in_key
 
 inline fn Broken.rank(self) -> Int { @point.count * places_in_key + @place }
 
-// A tie goes to this year, and then to next year.
+// A tie goes to this year, and then to next year. That isn't `lanes.blame_order`, which is for one
+// trial that's over in several spans. This is a vote between trials, and next year has to win it
+// outright, as it has already had those trials' ties. The span only steers the search, so another
+// order would be as safe, but could change some plans.
 fn commonest_span(broken: [Broken]) -> Span {
   Span.all.max_by(span => broken.count(trial => trial.point.span == span))
     else panic("there are three")

@@ -18,14 +18,57 @@ pub inline fn Cost.is_over(self, budgets: Cost) -> Bool {
   (@spent > budgets.spent) | (@owed > budgets.owed)
 }
 
+// The stretches of time that a cost is held to a limit over.
+pub type Span = this_year | next_year | both_years
+
+// A value for each span.
+pub data BySpan<T> { this_year: T, next_year: T, both_years: T }
+
+pub inline fn BySpan.new<T>(value: fn(Span) -> T) -> BySpan<T> {
+  BySpan {
+    this_year: value(:this_year),
+    next_year: value(:next_year),
+    both_years: value(:both_years),
+  }
+}
+
+pub inline fn BySpan.of(self, span: Span) -> edit T {
+  match span {
+    :this_year => @this_year
+    :next_year => @next_year
+    :both_years => @both_years
+  }
+}
+
+// A loop over `Span.all` would do the same, but makes slower vector code.
+pub inline fn BySpan.edit_each(edit self, change: fn(Span, edit T)) {
+  change(:this_year, edit @this_year)
+  change(:next_year, edit @next_year)
+  change(:both_years, edit @both_years)
+}
+
+pub spec fn least(values: BySpan<Int>) -> Int {
+  min(min(values.this_year, values.next_year), values.both_years)
+}
+
+pub inline fn Cost.over(self, span: Span) -> Int {
+  claim result == span.cents(@spent, @owed)
+
+  match span {
+    :this_year => @spent
+    :next_year => @owed
+    :both_years => @spent + @owed
+  }
+}
+
 // The most cents that a trial may cost. Either year may use the whole reserve, but the two together
 // have it only once.
-pub data Funds { this_year: Int, next_year: Int, both_years: Int }
+pub type Funds = BySpan<Int>
 
 pub fn funds(entered: Program) -> Funds {
   claim every spent: Int {
     every owed: Int {
-      result.cover(spent, owed) == (model.shortfall(entered, spent, owed) <= entered.reserve.units)
+      cover(result, spent, owed) == (model.shortfall(entered, spent, owed) <= entered.reserve.units)
     }
   }
 
@@ -37,8 +80,6 @@ pub fn funds(entered: Program) -> Funds {
   }
 }
 
-pub type Span = this_year | next_year | both_years
-
 pub spec fn Span.cents(self, spent: Int, owed: Int) -> Int {
   match self {
     :this_year => spent
@@ -47,20 +88,12 @@ pub spec fn Span.cents(self, spent: Int, owed: Int) -> Int {
   }
 }
 
-pub spec fn Funds.cents(self, span: Span) -> Int {
-  match span {
-    :this_year => @this_year
-    :next_year => @next_year
-    :both_years => @both_years
-  }
-}
-
-pub spec fn Funds.cover(self, spent: Int, owed: Int) -> Bool {
-  spent <= @this_year and owed <= @next_year and spent + owed <= @both_years
+pub spec fn cover(funds: Funds, spent: Int, owed: Int) -> Bool {
+  spent <= funds.this_year and owed <= funds.next_year and spent + owed <= funds.both_years
 }
 
 pub inline fn Cost.exceeds(self, funds: Funds) -> Bool {
-  claim result == not funds.cover(@spent, @owed)
+  claim result == not cover(funds, @spent, @owed)
 
   (@spent > funds.this_year) | (@owed > funds.next_year) | (@spent + @owed > funds.both_years)
 }

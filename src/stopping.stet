@@ -52,7 +52,7 @@ pub spec fn cost(entered: Program, trial: Trial, plan: Plan, count: Int, span: S
 
 pub spec fn is_over(entered: Program, trial: Trial, plan: Plan, count: Int) -> Bool {
   spent = after(entered, trial, plan, count, :spent)
-  not risk.funds(entered).cover(spent, after(entered, trial, plan, count, :owed))
+  not risk.cover(risk.funds(entered), spent, after(entered, trial, plan, count, :owed))
 }
 
 // `count` is the fewest of the plan's first extras that overspend, or all of them plus 1.

@@ -10,7 +10,7 @@ import ./model
 import ./odds as lane_odds { Odds, Row, block, width }
 import ./payments { Affordable }
 import ./program { Count, Month, Plan, Program }
-import ./risk { Cost, Funds }
+import ./risk { BySpan, Cost, Funds, Span }
 import ./searchers { Group }
 import ./stopping
 
@@ -121,12 +121,8 @@ inline fn Progress.new(batch: Baseline, entered: Program, plan: Plan) -> Progres
   are_over = batch.books.are_over(funds)
   for k in 0..width {
     if not are_over[k] { continue }
-    Cost { spent, owed } = progress.books.cost(k)
-    first[k] = BreakingPoint.soonest(
-      Int(spent <= funds.this_year),
-      Int(owed <= funds.next_year),
-      Int(spent + owed <= funds.both_years),
-    )
+    cost = progress.books.cost(k)
+    first[k] = BreakingPoint.soonest(BySpan(span => Int(cost.over(span) <= funds.of(span))))
   }
 
   proof opening_books(batch, entered, plan)
@@ -230,9 +226,8 @@ inline fn Progress.follow(
   are_over = @books.are_over(risk.funds(entered))
   for k in 0..width {
     if not are_over[k] { continue }
-    (this_year, next_year, both_years) = affordable.counts(k)
-    next = @issued + 1
-    points[k] = BreakingPoint.soonest(next + this_year, next + next_year, next + both_years)
+    counts = affordable.counts(k)
+    points[k] = BreakingPoint.soonest(BySpan(span => @issued + counts.of(span) + 1))
   }
 
   @issued += size
@@ -268,7 +263,7 @@ inline fn Progress.retire_overspent(
 inline fn Costs.fit(self, books: Books, funds: Funds) -> Bool {
   claim if result {
     every k in 0..width {
-      funds.cover(books.spent[k] + @spent[k], books.owed[k] + @owed[k])
+      risk.cover(funds, books.spent[k] + @spent[k], books.owed[k] + @owed[k])
     }
   }
 

@@ -57,7 +57,7 @@ spec fn is_point(
   span: Span,
   count: Int,
 ) -> Bool {
-  most = risk.funds(entered).cents(span)
+  most = risk.funds(entered).of(span)
   if stopping.cost(entered, trial, plan, entered.extras_before(plan, month), span) <= most {
     return count == entered.extras_before(plan, month) + 1
   }
@@ -67,18 +67,26 @@ spec fn is_point(
     and (count == 0 or stopping.cost(entered, trial, plan, count - 1, span) <= most)
 }
 
-spec fn are_points(
+spec fn are_points(entered: Program, trial: Trial, plan: Plan, month: Int, points: Points) -> Bool {
+  every span in Span.all { is_point(entered, trial, plan, month, span, points.of(span)) }
+}
+
+spec fn Followed.is_up_to_in(
+  self,
+  lane: Int,
+  odds: Odds,
   entered: Program,
-  trial: Trial,
   plan: Plan,
   month: Int,
-  this_year: Int,
-  next_year: Int,
-  both_years: Int,
 ) -> Bool {
-  is_point(entered, trial, plan, month, :this_year, this_year)
-    and is_point(entered, trial, plan, month, :next_year, next_year)
-    and is_point(entered, trial, plan, month, :both_years, both_years)
+  require 0 <= lane < width
+
+  are_stopped_at(@books, lane, entered, odds.trials[lane], plan, month)
+    and are_points(entered, odds.trials[lane], plan, month, @points_in(lane))
+}
+
+spec fn Followed.is_up_to(self, odds: Odds, entered: Program, plan: Plan, month: Int) -> Bool {
+  every k in 0..width { @is_up_to_in(k, odds, entered, plan, month) }
 }
 
 proof fn point_moves_on(
@@ -93,7 +101,7 @@ proof fn point_moves_on(
   done: Int,
 ) {
   spec month = group.month
-  spec most = risk.funds(entered).cents(span)
+  spec most = risk.funds(entered).of(span)
 
   require 0 <= lane < width
   require month >= entered.first_month(), group.first == stopping.first_extra(entered, month)
@@ -130,69 +138,41 @@ proof fn point_moves_on(
 
 proof fn points_move_on(
   group: Group,
-  affordable: payments.Affordable,
-  before: Books,
-  after: Books,
+  affordable: Affordable,
+  before: Followed,
+  after: Followed,
   odds: Odds,
   entered: Program,
   plan: Plan,
   lane: Int,
-  this_year: Int,
-  next_year: Int,
-  both_years: Int,
 ) {
   require 0 <= lane < width
 
-  spec trial = odds.trials[lane]
-  spec month = group.month
+  spec (trial, month, books) = (odds.trials[lane], group.month, after.books)
+  spec (points, moved) = (before.points_in(lane), after.points_in(lane))
+  spec counts = affordable.counts(lane)
 
   require month >= entered.first_month(), group.first == stopping.first_extra(entered, month)
   require group.sizes[lane] == stopping.extras_issued(entered, trial, plan, month),
     group.sizes[lane] <= affordable.counted
-  require are_stopped_at(before, lane, entered, trial, plan, month),
-    after.add_shares(before, lane, entered, trial, group.first, group.sizes[lane])
-  require group.is_counted_in(lane, affordable, before, odds, entered)
-  require are_points(entered, trial, plan, month, this_year, next_year, both_years)
-
-  spec now = if after.spent[lane] > risk.funds(entered).this_year {
-    affordable.counts(lane).0
-  } else {
-    entered.extras(plan, month)
+  require before.is_up_to_in(lane, odds, entered, plan, month),
+    books.add_shares(before.books, lane, entered, trial, group.first, group.sizes[lane])
+  require group.is_counted_in(lane, affordable, before.books, odds, entered)
+  require every span in Span.all {
+    is_over = span.cents(books.spent[lane], books.owed[lane]) > risk.funds(entered).of(span)
+    moved.of(span)
+      == points.of(span) + if is_over { counts.of(span) } else { entered.extras(plan, month) }
   }
 
-  spec later = if after.owed[lane] > risk.funds(entered).next_year {
-    affordable.counts(lane).1
-  } else {
-    entered.extras(plan, month)
-  }
+  claim after.is_up_to_in(lane, odds, entered, plan, month + 1)
 
-  spec in_all = if after.spent[lane] + after.owed[lane] > risk.funds(entered).both_years {
-    affordable.counts(lane).2
-  } else {
-    entered.extras(plan, month)
-  }
-
-  claim are_points(
-    entered,
-    trial,
-    plan,
-    month + 1,
-    this_year + now,
-    next_year + later,
-    both_years + in_all,
-  )
-
-  (paid_now, paid_later, paid_in_all) = affordable.counts(lane)
   stopping.within_month(entered, trial, plan, month, entered.extras(plan, month))
-  point_moves_on(
-    group, lane, entered, trial, plan, :this_year, this_year, paid_now, affordable.counted,
-  )
-  point_moves_on(
-    group, lane, entered, trial, plan, :next_year, next_year, paid_later, affordable.counted,
-  )
-  point_moves_on(
-    group, lane, entered, trial, plan, :both_years, both_years, paid_in_all, affordable.counted,
-  )
+  prove every span in Span.all {
+    is_point(entered, trial, plan, month + 1, span, moved.of(span))
+  } by {
+    (point, count) = (points.of(span), counts.of(span))
+    point_moves_on(group, lane, entered, trial, plan, span, point, count, affordable.counted)
+  }
 }
 
 proof fn first_point_breaks(
@@ -200,19 +180,19 @@ proof fn first_point_breaks(
   trial: Trial,
   plan: Plan,
   month: Int,
-  this_year: Int,
-  next_year: Int,
-  both_years: Int,
+  points: Points,
 ) {
-  spec first = min(min(this_year, next_year), both_years)
+  spec first = risk.least(points)
 
-  require entered.first_month() <= month <= 12,
-    are_points(entered, trial, plan, month, this_year, next_year, both_years)
+  require entered.first_month() <= month <= 12, are_points(entered, trial, plan, month, points)
   require month == 12 or first <= entered.extras_before(plan, month)
 
   claim stopping.breaks_at(entered, trial, plan, first)
 
-  stopping.costs_only_grow(entered, trial, plan, first - 1, this_year - 1)
-  stopping.costs_only_grow(entered, trial, plan, first - 1, next_year - 1)
-  stopping.costs_only_grow(entered, trial, plan, first - 1, both_years - 1)
+  prove every span in Span.all {
+    first == 0
+      or stopping.cost(entered, trial, plan, first - 1, span) <= risk.funds(entered).of(span)
+  } by {
+    stopping.costs_only_grow(entered, trial, plan, first - 1, points.of(span) - 1)
+  }
 }

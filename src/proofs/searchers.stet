@@ -318,15 +318,12 @@ pub spec fn Group.is_counted_in(
 ) -> Bool {
   require 0 <= k < width
 
-  (now, next, both) = (affordable.this_year, affordable.next_year, affordable.both_years)
-  (part, at, done) = (k % 4, k / 4, affordable.counted)
-  (funds, trial) = (risk.funds(entered), odds.trials[k])
-  now.room[part][at] == funds.this_year - start.spent[k]
-    and next.room[part][at] == funds.next_year - start.owed[k]
-    and both.room[part][at] == funds.both_years - start.spent[k] - start.owed[k]
-    and @affords(k, entered, trial, :this_year, now.room[part][at], now.count[part][at], done)
-    and @affords(k, entered, trial, :next_year, next.room[part][at], next.count[part][at], done)
-    and @affords(k, entered, trial, :both_years, both.room[part][at], both.count[part][at], done)
+  every span in Span.all {
+    within = affordable.within.of(span)
+    (room, count) = (within.room[k % 4][k / 4], within.count[k % 4][k / 4])
+    room == risk.funds(entered).of(span) - span.cents(start.spent[k], start.owed[k])
+      and @affords(k, entered, odds.trials[k], span, room, count, affordable.counted)
+  }
 }
 
 // `start` is the books from before the group.

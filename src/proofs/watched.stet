@@ -50,7 +50,7 @@ spec fn Progress.has_books(self, lane: Int, odds: Odds, entered: Program, plan: 
 spec fn Progress.is_newly_over(self, lane: Int, funds: Funds) -> Bool {
   require 0 <= lane < width
 
-  @points[lane].count > @total and not funds.cover(@books.spent[lane], @books.owed[lane])
+  @points[lane].count > @total and not risk.cover(funds, @books.spent[lane], @books.owed[lane])
 }
 
 spec fn Progress.is_right(self, odds: Odds, entered: Program, plan: Plan) -> Bool {
@@ -207,7 +207,7 @@ proof fn known_stretch_is_right(
   require every k in 0..width {
     after.books.spent[k] == before.books.spent[k] + costs.spent[k]
       and after.books.owed[k] == before.books.owed[k] + costs.owed[k]
-      and funds.cover(after.books.spent[k], after.books.owed[k])
+      and risk.cover(funds, after.books.spent[k], after.books.owed[k])
   }
 
   claim after.is_right(odds, entered, plan)
@@ -221,12 +221,10 @@ proof fn point_is_right(
   plan: Plan,
   issued: Int,
   size: Int,
-  now: Int,
-  next: Int,
-  both: Int,
+  counts: BySpan<Int>,
 ) {
   spec funds = risk.funds(entered)
-  spec fit = min(min(now, next), both)
+  spec fit = risk.least(counts)
 
   require 0 <= lane < width,
     group.sizes[lane] == size,
@@ -235,39 +233,18 @@ proof fn point_is_right(
   require is_issued(trial, entered, plan, issued, group.first, size)
   require not stopping.is_over(entered, trial, plan, issued),
     stopping.is_over(entered, trial, plan, issued + size)
-  require group.affords(
-    lane,
-    entered,
-    trial,
-    :this_year,
-    funds.this_year - stopping.cost(entered, trial, plan, issued, :this_year),
-    now,
-    size,
-  )
-  require group.affords(
-    lane,
-    entered,
-    trial,
-    :next_year,
-    funds.next_year - stopping.cost(entered, trial, plan, issued, :next_year),
-    next,
-    size,
-  )
-  require group.affords(
-    lane,
-    entered,
-    trial,
-    :both_years,
-    funds.both_years - stopping.cost(entered, trial, plan, issued, :both_years),
-    both,
-    size,
-  )
+  require every span in Span.all {
+    room = funds.of(span) - stopping.cost(entered, trial, plan, issued, span)
+    group.affords(lane, entered, trial, span, room, counts.of(span), size)
+  }
 
   claim fit < size and stopping.breaks_at(entered, trial, plan, issued + fit + 1)
 
-  stopping.costs_only_grow(entered, trial, plan, issued + fit, issued + now)
-  stopping.costs_only_grow(entered, trial, plan, issued + fit, issued + next)
-  stopping.costs_only_grow(entered, trial, plan, issued + fit, issued + both)
+  prove every span in Span.all {
+    stopping.cost(entered, trial, plan, issued + fit, span) <= funds.of(span)
+  } by {
+    stopping.costs_only_grow(entered, trial, plan, issued + fit, issued + counts.of(span))
+  }
 }
 
 proof fn points_are_right(
@@ -287,14 +264,13 @@ proof fn points_are_right(
     after.issued == before.issued + size
   require group.is_counted(affordable, before.books, odds, entered), affordable.counted == size
   require every k in 0..width {
-    (now, next, both) = affordable.counts(k)
     group.sizes[k] == size
       and after.books.spent[k]
         == before.books.spent[k] + model.shares(entered, odds.trials[k], group.first, size, :spent)
       and after.books.owed[k]
         == before.books.owed[k] + model.shares(entered, odds.trials[k], group.first, size, :owed)
-      and (points[k].count == before.issued + min(min(now, next), both) + 1
-        or risk.funds(entered).cover(after.books.spent[k], after.books.owed[k]))
+      and (points[k].count == before.issued + risk.least(affordable.counts(k)) + 1
+        or risk.cover(risk.funds(entered), after.books.spent[k], after.books.owed[k]))
   }
 
   claim after.awaits(points, odds, entered, plan)
@@ -305,7 +281,15 @@ proof fn points_are_right(
         and stopping.breaks_at(entered, odds.trials[k], plan, points[k].count)
     }
   } by {
-    (now, next, both) = affordable.counts(k)
-    point_is_right(group, k, odds.trials[k], entered, plan, before.issued, size, now, next, both)
+    point_is_right(
+      group,
+      k,
+      odds.trials[k],
+      entered,
+      plan,
+      before.issued,
+      size,
+      affordable.counts(k),
+    )
   }
 }
