@@ -12,7 +12,7 @@ import ./curve
 import ./model { Figure }
 import ./odds as lane_odds { Odds, Row, width }
 import ./program { Count, Month, Plan, Program }
-import ./risk
+import ./risk { BySpan, Cost }
 import ./searchers
 import ./stopping
 
@@ -31,6 +31,9 @@ pub spec fn Ceilings.are_for(
     @months[month].is_for(entered, trials, before_plan, month)
   }
 }
+
+// Each year has a line of its own. A ceiling for both years is their sum.
+type Year = this_year | next_year
 
 // Issuing more than `reach` can't be done, unless the month was cut short because its ceiling was
 // already over its funds.
@@ -117,8 +120,8 @@ simd fn MonthCeiling.new(
     count += 1
   }
 
-  spent = Line(points[..count], prices.paid, true, proof_only(entered), odds.trials, month)
-  owed = Line(points[..count], prices.rents, false, proof_only(entered), odds.trials, month)
+  spent = Line(points[..count], prices.paid, :this_year, proof_only(entered), odds.trials, month)
+  owed = Line(points[..count], prices.rents, :next_year, proof_only(entered), odds.trials, month)
   MonthCeiling { reach: totals.count, is_cut_short: totals.count < most, spent, owed }
 }
 
@@ -266,31 +269,26 @@ inline fn Totals.add(
   @count += count
 }
 
-inline fn Totals.units(self, is_this_year: Bool) -> Row<u32> {
-  if is_this_year { @paid } else { @rents }
+inline fn Totals.units(self, year: Year) -> Row<u32> {
+  match year {
+    :this_year => @paid
+    :next_year => @rents
+  }
 }
 
 inline fn Line.new(
   points: [Totals],
   prices: Row<Size>,
-  is_this_year: Bool,
+  year: Year,
   entered: ProofOnly<Program>,
   trials: ProofOnly<Row<Trial>>,
   month: Month,
 ) -> Line {
-  spec figure = figure_for(is_this_year)
+  spec figure = year.figure()
   proved require month >= entered.first_month()
   proved require every point in points {
     every k in 0..width {
-      covers(
-        point.units(is_this_year)[k],
-        prices[k],
-        entered,
-        trials[k],
-        month,
-        point.count,
-        figure,
-      )
+      covers(point.units(year)[k], prices[k], entered, trials[k], month, point.count, figure)
     }
   }
 
@@ -303,17 +301,17 @@ inline fn Line.new(
   )
 
   last = points.last() else return Line {}
-  total = last.units(is_this_year)
+  total = last.units(year)
 
   // Any number of households between two points cost no more than they all do at the second.
   var excess = [0; width], share = share_of(0, last.count)
   for at, point in points {
     invariant share == share_of(if at == 0 { 0 } else { points[at - 1].count }, last.count)
     invariant every k in 0..width {
-      excess[k] >= 0 and is_excess(excess[k], points, at, k, total[k], last.count, is_this_year)
+      excess[k] >= 0 and is_excess(excess[k], points, at, k, total[k], last.count, year)
     }
 
-    so_far = point.units(is_this_year)
+    so_far = point.units(year)
     for k in 0..width {
       excess[k] = max(excess[k], Int(so_far[k]) * whole - Int(total[k]) * Int(share))
     }
@@ -337,18 +335,7 @@ inline fn Line.new(
         <= line.most_cents(k, share_of(count, last.count))
     }
   } by {
-    line_covers(
-      line,
-      points,
-      k,
-      prices[k],
-      excess[k],
-      is_this_year,
-      entered,
-      trials[k],
-      month,
-      count,
-    )
+    line_covers(line, points, k, prices[k], excess[k], year, entered, trials[k], month, count)
   }
 
   line
@@ -430,12 +417,11 @@ pub simd fn Ceilings.strains(
 
     prove before_plan.figure(k, :spent) == model.before_plan(entered, trials[k], :spent)
     prove before_plan.figure(k, :owed) == model.before_plan(entered, trials[k], :owed)
-    (spendable, owable) =
-      (funds.this_year - before_plan.spent[k], funds.next_year - before_plan.owed[k])
-    (both, payable) =
-      (spent[k] + owed[k], funds.both_years - before_plan.spent[k] - before_plan.owed[k])
-    is_clear = is_in_reach & (spent[k] <= spendable) & (owed[k] <= owable) & (both <= payable)
-    about = max(max(strain(spent[k], spendable), strain(owed[k], owable)), strain(both, payable))
+    (added, earlier) = (Cost { spent: spent[k], owed: owed[k] }, before_plan.cost(k))
+    room = BySpan(span => funds.of(span) - earlier.over(span))
+    is_clear = is_in_reach & (not added.exceeds(room))
+    by_span = BySpan(span => strain(added.over(span), room.of(span)))
+    about = max(max(by_span.this_year, by_span.next_year), by_span.both_years)
     strains[k] = if is_clear | (about > 1.0) { about } else { 1.001 }
   }
 

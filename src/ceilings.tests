@@ -8,12 +8,12 @@ fn strains_a_cent_over(entered: Program, seed: u64, plan: Plan) -> List<F32> {
   outcomes = batch.run(entered, plan)
   budgets = risk.budgets(entered)
   var strains = List<F32>()
-  for is_this_year in [true, false] {
+  for year in Year.all {
     var books = copy batch.before_plan
     for k, outcome in outcomes {
       (spent, owed) = (outcome.cost.spent - books.spent[k], outcome.cost.owed - books.owed[k])
-      books.spent[k] = if is_this_year { budgets.spent - spent + 1 } else { -(1 << 60) }
-      books.owed[k] = if is_this_year { -(1 << 60) } else { budgets.owed - owed + 1 }
+      books.spent[k] = if year is :this_year { budgets.spent - spent + 1 } else { -(1 << 60) }
+      books.owed[k] = if year is :this_year { -(1 << 60) } else { budgets.owed - owed + 1 }
     }
 
     strains.extend(

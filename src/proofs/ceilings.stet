@@ -2,8 +2,11 @@
 // stays above the running total of those.
 part of ceilings
 
-spec fn figure_for(is_this_year: Bool) -> Figure {
-  if is_this_year { :spent } else { :owed }
+spec fn Year.figure(self) -> Figure {
+  match self {
+    :this_year => :spent
+    :next_year => :owed
+  }
 }
 
 // A month's first `count` newcomers cost no more than these units, at this price.
@@ -214,11 +217,11 @@ spec fn is_excess(
   lane: Int,
   total: Int,
   reach: Count,
-  is_this_year: Bool,
+  year: Year,
 ) -> Bool {
   0 <= lane < width and count <= points.size and every at in 0..count {
     share = share_of(if at == 0 { 0 } else { points[at - 1].count }, reach)
-    points[at].units(is_this_year)[lane] * whole <= total * share + excess
+    points[at].units(year)[lane] * whole <= total * share + excess
   }
 }
 
@@ -267,7 +270,7 @@ proof fn line_covers(
   lane: Int,
   price: Size,
   excess: Int,
-  is_this_year: Bool,
+  year: Year,
   entered: Program,
   trial: Trial,
   month: Month,
@@ -275,14 +278,14 @@ proof fn line_covers(
 ) {
   require 0 <= lane < width, points.size > 0, month >= entered.first_month()
 
-  spec figure = figure_for(is_this_year)
+  spec figure = year.figure()
   spec last = points[points.size - 1]
-  spec total = Int(last.units(is_this_year)[lane])
+  spec total = Int(last.units(year)[lane])
 
   require count <= last.count, line.fits(lane, total, price, excess)
-  require is_excess(excess, points, points.size, lane, total, last.count, is_this_year)
+  require is_excess(excess, points, points.size, lane, total, last.count, year)
   require every point in points {
-    covers(point.units(is_this_year)[lane], price, entered, trial, month, point.count, figure)
+    covers(point.units(year)[lane], price, entered, trial, month, point.count, figure)
   }
 
   claim model.shares(entered, trial, (month + 1) * (1 << 20), count, figure)
@@ -296,7 +299,7 @@ proof fn line_covers(
     stopping.shares_only_grow(entered, trial, first, count, last.count)
   } else {
     at = point_for(points, count, points.size - 1)
-    units = Int(points[at].units(is_this_year)[lane])
+    units = Int(points[at].units(year)[lane])
     stopping.shares_only_grow(entered, trial, first, count, points[at].count)
     part_is_covered(cost, units, total, part, price, line.total[lane], line.scale)
   }
