@@ -5,7 +5,7 @@ import ./fresh { Run }
 import ./model
 import ./practice as practice_trials { Practice, Sample }
 import ./program { Amount, Plan, Program, Usd }
-import ./risk { Funds, Limit }
+import ./risk { BySpan, Limit, Span }
 import ./search
 
 part proofs/advice
@@ -282,24 +282,21 @@ fn first_passing(entered: Program, settings: Settings, earlier: Check, from: Att
 // since a cent off the reserve is a cent off each year.
 fn Check.hold_back(self, edit cautious: Program, entered: Program, attempt: Attempt) {
   (given, real) = (risk.funds(cautious), risk.funds(entered))
-  spent = @run.endings.map(ending => ending.cost.spent).sorted()
-  owed = @run.endings.map(ending => ending.cost.owed).sorted()
-  both = @run.endings.map(ending => ending.cost.spent + ending.cost.owed).sorted()
-  wanted = Funds {
-    this_year: @lowered(given.this_year, real.this_year, spent, attempt),
-    next_year: @lowered(given.next_year, real.next_year, owed, attempt),
-    both_years: @lowered(given.both_years, real.both_years, both, attempt),
-  }
+  wanted = BySpan(span => {
+    costs = @run.endings.map(ending => ending.cost.over(span)).sorted()
+    @lowered(given.of(span), real.of(span), costs, attempt)
+  })
 
   // With a reserve, the two years together may need a larger cut than theirs add up to. That comes
   // from next year, where a household costs the most.
-  (now, next) = (given.this_year - wanted.this_year, given.next_year - wanted.next_year)
-  more = (given.both_years - wanted.both_years - now - next).clamp(0, cautious.reserve.units)
-  cautious.next_year_budget = less(cautious.next_budget(), next + more)
-  cautious.budget = less(cautious.budget, now)
+  cut = BySpan(span => given.of(span) - wanted.of(span))
+  more = (cut.both_years - cut.this_year - cut.next_year).clamp(0, cautious.reserve.units)
+  cautious.next_year_budget = less(cautious.next_budget(), cut.next_year + more)
+  cautious.budget = less(cautious.budget, cut.this_year)
+
   left = risk.funds(cautious)
-  excess = max(left.this_year - wanted.this_year, left.next_year - wanted.next_year)
-  cautious.reserve = less(cautious.reserve, max(excess, left.both_years - wanted.both_years))
+  excess = Span.all.map(span => left.of(span) - wanted.of(span)).max() else panic("there are three")
+  cautious.reserve = less(cautious.reserve, excess)
 }
 
 // Takes as many of the cents as there are.
