@@ -1,14 +1,12 @@
 // Decides what to recommend. Plans are chosen on practice trials, and then each has to pass on a
 // run of trials that nothing has seen before.
-import ./chance
+import ./certainty
 import ./fresh { Run }
 import ./model
 import ./practice as practice_trials { Practice, Sample }
 import ./program { Amount, Plan, Program, Usd }
 import ./risk { BySpan, Limit, Span }
 import ./search
-
-part proofs/advice
 
 pub type TrialCount = Int where 1000 <= it <= 1_000_000
 
@@ -92,19 +90,13 @@ pub fn advise(entered: Program, settings: Settings) -> Advice uses nothing {
   }
 
   // Rule 8: with nothing left to chance, no month could house one more household.
-  claim if succeeds
-      and result is :recommended(check)
-      and leaves_nothing_to_chance(entered, settings.seed) {
-    every month in 0..12 {
-      not has_room(entered, model.numbered(entered, settings.seed, 0), check.plan, month)
-    }
+  claim if succeeds and result is :recommended(check) {
+    certainty.is_full_if_certain(entered, settings.seed, check.plan)
   }
 
   // Rule 9: with nothing left to chance, no household waits for no reason.
-  claim if succeeds
-      and result is :recommended(check)
-      and model.trials_are_alike(entered, settings.seed) {
-    model.is_soonest(entered, model.numbered(entered, settings.seed, 0), check.plan)
+  claim if succeeds and result is :recommended(check) {
+    certainty.is_soonest_if_certain(entered, settings.seed, check.plan)
   }
 
   // A plan that replaces a failed one is no stub. The exceptions are issuing only the promises, and
@@ -118,10 +110,9 @@ pub fn advise(entered: Program, settings: Settings) -> Advice uses nothing {
   }
 
   allowed = settings.allowance() else fail TooFewTrials {}
-  proof alike_is_certain(entered, settings.seed)
   best =
     first_plan(entered, settings, allowed) else return near_the_limit(entered, settings, allowed)
-  proof overspends_in_all_or_none(
+  proof certainty.overspends_in_all_or_none(
     entered,
     settings.seed,
     settings.practice_count(),
@@ -141,26 +132,6 @@ pub fn advise(entered: Program, settings: Settings) -> Advice uses nothing {
     settings.practice_count() + 3 * settings.trials,
     allowed,
   ).verdict(settings)
-}
-
-// Whatever the plan, every trial overspends if the first does, and expects as many to move in.
-spec fn leaves_nothing_to_chance(entered: Program, seed: u64) -> Bool {
-  first = model.numbered(entered, seed, 0)
-  every number: Size {
-    trial = model.numbered(entered, seed, number)
-    every plan: Plan {
-      model.overspends(entered, trial, plan) == model.overspends(entered, first, plan)
-        and model.move_ins(entered, trial, plan) == model.move_ins(entered, first, plan)
-    }
-  }
-}
-
-// Staff could issue one more voucher in this month, and so house more without overspending.
-spec fn has_room(entered: Program, trial: chance.Trial, plan: Plan, month: program.Month) -> Bool {
-  more = program.with_more(plan, month, 1) else return false
-  entered.can_issue(more)
-    and not model.overspends(entered, trial, more)
-    and model.move_ins(entered, trial, more) > model.move_ins(entered, trial, plan)
 }
 
 // In no month could one more voucher house more, and overspend in no more of the practice trials.
@@ -201,23 +172,33 @@ fn first_plan(entered: Program, settings: Settings, allowed: Size) -> Plan? {
     leaves_none_out(entered, settings, plan)
   }
 
-  claim if leaves_nothing_to_chance(entered, settings.seed) {
+  claim if result is some(plan) {
+    certainty.is_full_if_certain(entered, settings.seed, plan)
+      and certainty.is_soonest_if_certain(entered, settings.seed, plan)
+  }
+
+  // With nothing left to chance, its check settles the advice, so no other plan is recommended.
+  spec trial = certainty.first_trial(entered, settings.seed)
+  claim if certainty.overspending_is_certain(entered, settings.seed) {
     match result {
-      some(plan) => is_certain_best(entered, settings.seed, plan)
-      none => model.overspends(entered, model.numbered(entered, settings.seed, 0), entered.promised)
+      some(plan) => plan == entered.promised or not model.overspends(entered, trial, plan)
+      none => model.overspends(entered, trial, entered.promised)
     }
   }
 
-  claim if result is some(plan) and model.trials_are_alike(entered, settings.seed) {
-    model.is_soonest(entered, model.numbered(entered, settings.seed, 0), plan)
-  }
-
   var practice = settings.practice(entered)
-  proof overspends_in_all_or_none(entered, settings.seed, 0, practice.count, entered.promised)
+  proof certainty.overspends_in_all_or_none(
+    entered,
+    settings.seed,
+    0,
+    practice.count,
+    entered.promised,
+  )
   if practice.unavoidable() > settings.aim(allowed, :third) { return none }
   aim = settings.aim(allowed, :first)
   best = search.best_plan(edit practice, aim)
-  proof best_is_certain(practice.sample(), aim, best)
+  proof certainty.best_is_full(practice.sample(), aim, best)
+  proof certainty.overspends_in_all_or_none(entered, settings.seed, 0, practice.count, best)
   best
 }
 
@@ -225,7 +206,7 @@ fn first_plan(entered: Program, settings: Settings, allowed: Size) -> Plan? {
 // left for extras to add, and there may be some that add none, such as the last month's.
 fn near_the_limit(entered: Program, settings: Settings, allowed: Size) -> Advice {
   promises = checked(entered, settings, entered.promised, settings.practice_count(), allowed)
-  proof overspends_in_all_or_none(
+  proof certainty.overspends_in_all_or_none(
     entered, settings.seed, promises.first_trial, settings.trials, entered.promised,
   )
   if not promises.passes(settings) { return :none_met(promises) }

@@ -1,5 +1,6 @@
 import ./ledger
 import ./samples { Few, Schedule, Sketch, Squeeze, clockwork }
+import ./chance
 
 const quick = Settings { limit: 5, trials: 1000, seed: 1 }
 

@@ -1,7 +1,7 @@
 // What a trial costs, by the rules in NOTES.md, one household at a time. None of this runs. The
 // ledger and the lanes are each proved to give these figures, so they agree in every trial.
 import ./chance { Chance, Household, Question, Trial }
-import ./program { Month, Plan, Program }
+import ./program { Plan, Program }
 
 part proofs/model
 
@@ -256,40 +256,6 @@ pub spec fn move_ins(entered: Program, trial: Trial, plan: Plan) -> Int {
 pub spec fn fills_promises(entered: Program, trial: Trial, plan: Plan) -> Bool {
   every month in 0..12 {
     issued(entered, trial, plan, month) >= entered.promised[month]
-  }
-}
-
-// The plan costs the same in both trials, and expects as many to move in.
-pub spec fn are_alike(entered: Program, trial: Trial, other: Trial, plan: Plan) -> Bool {
-  total(entered, trial, plan, :spent) == total(entered, other, plan, :spent)
-    and total(entered, trial, plan, :owed) == total(entered, other, plan, :owed)
-    and move_ins(entered, trial, plan) == move_ins(entered, other, plan)
-}
-
-// Whatever the plan, every trial turns out as the first does.
-pub spec fn trials_are_alike(entered: Program, seed: u64) -> Bool {
-  first = numbered(entered, seed, 0)
-  every number: Size {
-    every plan: Plan {
-      are_alike(entered, numbered(entered, seed, number), first, plan)
-    }
-  }
-}
-
-// Staff could issue one of the plan's vouchers in month `to` instead of `from`. One is free then,
-// and the plan would house as many without overspending.
-pub spec fn could_move(entered: Program, trial: Trial, plan: Plan, from: Month, to: Month) -> Bool {
-  moved = program.with_moved(plan, from, to, 1) else return false
-  entered.can_issue(moved)
-    and issued(entered, trial, moved, to) == moved[to]
-    and not overspends(entered, trial, moved)
-    and move_ins(entered, trial, moved) >= move_ins(entered, trial, plan)
-}
-
-// No voucher could go out in an earlier month at no loss.
-pub spec fn is_soonest(entered: Program, trial: Trial, plan: Plan) -> Bool {
-  every to in 0..12 {
-    every from in to + 1..12 { not could_move(entered, trial, plan, from, to) }
   }
 }
 

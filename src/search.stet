@@ -11,7 +11,7 @@
 // builds, and keeps the better of the two.
 //
 // If nothing is left to chance, it ends by moving vouchers to earlier months wherever they fit.
-import ./model
+import ./certainty { is_soonest_if_certain }
 import ./practice as practice_trials { Candidate, Practice, Sample, Stop }
 import ./program { Month, Plan, Program }
 import ./sooner
@@ -61,12 +61,6 @@ pub spec fn is_full(sample: Sample, allowed: Int, plan: Plan, month: Month, coun
     or sample.move_ins(more, sample.count) <= sample.move_ins(plan, sample.count)
 }
 
-// If every trial turns out the same, no voucher of the plan could go out sooner.
-pub spec fn is_soonest_if_certain(sample: Sample, plan: Plan) -> Bool {
-  not model.trials_are_alike(sample.entered, sample.seed)
-    or model.is_soonest(sample.entered, sample.trial(0), plan)
-}
-
 // Returns the best plan found that overspends in at most `allowed` of the trials. That's the plan
 // that issues only the promises if there's no other, even if it overspends in more.
 pub fn best_plan(edit practice: Practice, allowed: Size) -> Plan {
@@ -75,7 +69,7 @@ pub fn best_plan(edit practice: Practice, allowed: Size) -> Plan {
   claim practice.sample() == sample and sample.entered.can_issue(result)
   claim result == sample.entered.promised or sample.overspent(result) <= allowed
   claim every month in 0..12 { is_full(sample, allowed, result, month, 1) }
-  claim if sample.first == 0 { is_soonest_if_certain(sample, result) }
+  claim if sample.first == 0 { is_soonest_if_certain(sample.entered, sample.seed, result) }
 
   var search = Search { allowed, best: practice.scored(practice.entered.promised) }
   search.try_starts(edit practice)
@@ -258,33 +252,19 @@ fn Search.bring_forward(edit self, edit practice: Practice) -> Bool {
   spec sample = (old practice).sample()
   claim practice.sample() == sample and @is_sound(sample) and @allowed == old @allowed
   claim result or self == old self
-  claim if not result and sample.first == 0 { is_soonest_if_certain(sample, @best.plan) }
+  claim if not result and sample.first == 0 {
+    is_soonest_if_certain(sample.entered, sample.seed, @best.plan)
+  }
 
   batch = practice.first_batch()
   if not sooner.seems_certain(batch, practice.entered, @best.plan) { return false }
   plan = sooner.brought_forward(batch, practice.entered, @best.plan) else return false
-  proof one_trial_tells(sample, plan, @best.plan, sample.count)
+  proof certainty.one_trial_tells(sample, plan, @best.plan, sample.count)
   if practice.stopping(0, plan).1 is not :year_end { return false }
   candidate = practice.scored(plan)
   if candidate.move_ins < @best.move_ins { return false }
   @best = candidate
   true
-}
-
-// If every trial turns out the same, a plan that loses nothing in the first loses nothing in any.
-proof fn one_trial_tells(sample: Sample, moved: Plan, plan: Plan, places: Int) {
-  require 0 <= places <= 1 << 56
-
-  spec (entered, trial) = (sample.entered, sample.trial(0))
-
-  require sooner.is_no_loss(entered, trial, moved, model.move_ins(entered, trial, plan))
-
-  claim if sample.first == 0 and model.trials_are_alike(entered, sample.seed) {
-    model.overspent(entered, sample.seed, 0, places, moved) == 0
-      and sample.move_ins(moved, places) >= sample.move_ins(plan, places)
-  }
-
-  if places > 0 { one_trial_tells(sample, moved, plan, places - 1) }
 }
 
 fn Search.keep_if_best(edit self, candidate: Candidate) -> Bool {

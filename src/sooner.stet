@@ -1,7 +1,7 @@
 // Moves a plan's extras to earlier months, where that loses nothing.
 //
 // It's for programs that leave nothing to chance, so it goes by just the first trial of one batch.
-import ./chance { Trial }
+import ./certainty { could_move, is_no_loss }
 import ./lanes { Batch }
 import ./model
 import ./program { Month, Plan, Program }
@@ -11,7 +11,7 @@ import ./risk
 pub fn seems_certain(batch: Batch, entered: Program, plan: Plan) -> Bool {
   proved require batch.is_for(entered)
   claim result or any trial in batch.odds.trials {
-    not model.are_alike(entered, trial, batch.odds.trials[0], plan)
+    not certainty.costs_the_same(entered, trial, batch.odds.trials[0], plan)
   }
 
   outcomes = batch.run(entered, plan)
@@ -34,7 +34,7 @@ pub fn brought_forward(batch: Batch, entered: Program, plan: Plan) -> Plan? {
   spec trial = batch.odds.trials[0]
   claim match result {
     some(moved) => is_no_loss(entered, trial, moved, model.move_ins(entered, trial, plan))
-    none => model.is_soonest(entered, trial, plan)
+    none => certainty.is_soonest(entered, trial, plan)
   }
 
   var draft = Draft { plan, move_ins: batch.run(entered, plan)[0].move_ins() }, has_moved = false
@@ -47,7 +47,7 @@ pub fn brought_forward(batch: Batch, entered: Program, plan: Plan) -> Plan? {
     }
 
     invariant has_moved or every done in 0..to {
-      every from in done + 1..12 { not model.could_move(entered, trial, plan, from, done) }
+      every from in done + 1..12 { not could_move(entered, trial, plan, from, done) }
     }
 
     for from in to + 1..12 {
@@ -58,12 +58,6 @@ pub fn brought_forward(batch: Batch, entered: Program, plan: Plan) -> Plan? {
   if has_moved { draft.plan } else { none }
 }
 
-pub spec fn is_no_loss(entered: Program, trial: Trial, plan: Plan, move_ins: Int) -> Bool {
-  entered.can_issue(plan)
-    and not model.overspends(entered, trial, plan)
-    and model.move_ins(entered, trial, plan) >= move_ins
-}
-
 // Moves as many as it can, and returns whether there were any.
 fn Draft.move_all(edit self, batch: Batch, entered: Program, from: Month, to: Month) -> Bool {
   proved require batch.is_for(entered) and entered.can_issue(@plan)
@@ -72,7 +66,7 @@ fn Draft.move_all(edit self, batch: Batch, entered: Program, from: Month, to: Mo
   claim @move_ins == old @move_ins
   claim if result { is_no_loss(entered, trial, @plan, @move_ins) } else { self == old self }
   claim if not result and @move_ins == model.move_ins(entered, trial, @plan) {
-    not model.could_move(entered, trial, @plan, from, to)
+    not could_move(entered, trial, @plan, from, to)
   }
 
   if not @try_moving(batch, entered, from, to, 1) { return false }
@@ -98,7 +92,7 @@ fn Draft.try_moving(
   claim @move_ins == old @move_ins
   claim if result { is_no_loss(entered, trial, @plan, @move_ins) } else { self == old self }
   claim if not result and count == 1 and @move_ins == model.move_ins(entered, trial, @plan) {
-    not model.could_move(entered, trial, @plan, from, to)
+    not could_move(entered, trial, @plan, from, to)
   }
 
   if count > entered.extras(@plan, from) or @plan[to] + count > entered.pace(to) { return false }

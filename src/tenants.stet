@@ -40,7 +40,7 @@ type Months {
 // Follows households that all pay the same.
 simd fn follow_alike(edit books: Books, odds: Odds, entered: Program, first: Count, count: Size) {
   require count <= tally.capacity
-  proved require count > 0 and are_alike(entered, first, count)
+  proved require count > 0 and pay_the_same(entered, first, count)
   claim every k in 0..width {
     books.add_shares(old books, k, entered, odds.trials[k], first, count)
   }

@@ -2,7 +2,7 @@
 part of tenants
 
 // These households are all housed already, and on the same side of the odd cent.
-spec fn are_alike(entered: Program, first: Int, count: Int) -> Bool {
+spec fn pay_the_same(entered: Program, first: Int, count: Int) -> Bool {
   if entered.housed == 0 or first + count > entered.housed { return false }
   with_odd_cent = entered.monthly_payments.units % entered.housed
   first >= with_odd_cent or first + count <= with_odd_cent
@@ -133,7 +133,7 @@ proof fn one_tenant_costs(told: model.Story) {
 }
 
 proof fn costs_multiply_out(entered: Program, trial: Trial, first: Int, count: Int) {
-  require first >= 0, count >= 0, are_alike(entered, first, count)
+  require first >= 0, count >= 0, pay_the_same(entered, first, count)
   claim (
     model.shares(entered, trial, first, count, :spent),
     model.shares(entered, trial, first, count, :owed),
