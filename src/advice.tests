@@ -1,4 +1,5 @@
 import ./ledger
+import ./program { Plan }
 import ./samples { Few, Schedule, Sketch, Squeeze, clockwork }
 import ./chance
 
@@ -8,7 +9,7 @@ fn in_january(count: program.Count) -> Plan { [count, 0, 0, 0, 0, 0, 0, 0, 0, 0,
 
 test "a plan that fails on fresh trials gives way to the next, on other fresh trials" {
   entered = Program { ..clockwork(), budget: 60_000, next_year_budget: 60_000 }
-  failed = checked(entered, quick, in_january(6), 250, 31)
+  failed = Check(entered, quick, in_january(6), 250, 31)
   check = first_passing(entered, quick, failed, :second) else panic("five fit")
   expect (check.plan, check.first_trial, check.overspent) == (in_january(5), 1250, 0)
 }
@@ -24,22 +25,6 @@ test "when three plans fail, issuing nothing gets a fourth run of trials, and ma
   entered = Program { ..samples.riverside(), budget: 5_520_000 }
   :none_met(failed) = advise(entered, Settings { ..strictest, seed: 3 }) else panic("it's risky")
   expect (failed.plan, failed.first_trial) == ([0; 12], 3250)
-}
-
-test "a check leaves room for what it's short of the aim, in practice trials" {
-  check = checked(clockwork(), quick, [0; 12], 250, 31)
-
-  // If 3.1% overspent, 21 or fewer of 1,000 would be seen at most 5% of the time.
-  expect Check { ..check, overspent: 9 }.room(quick, :first) == 3
-  expect Check { ..check, overspent: 32 }.room(quick, :first) == 0
-}
-
-test "a budget is lowered by what it lacked and a margin, but not below the middle trial's cost" {
-  check = checked(clockwork(), quick, [0; 12], 250, 4)
-  costs = List.filled_by(1000, at => at * 100)
-  expect check.lowered(90_000, 99_000, costs, :second) == 90_000 - 700 - 9000
-  expect check.lowered(200_000, 200_000, costs, :third) == 200_000 - 18_000
-  expect check.lowered(60_000, 99_000, costs, :third) == 50_000
 }
 
 test "none meets the limit if those already housed cost a cent too much, this year or next" {
@@ -334,7 +319,7 @@ test "a program that runs out of vouchers houses as many as by issuing in August
   settings = Settings { limit: 5, trials: 8000, seed: 1 }
   given = recommended(entered, settings)
   by_hand: Plan = [0, 0, 0, 0, 0, 0, 0, 28, 0, 0, 0, 450]
-  other = checked(entered, settings, by_hand, given.first_trial, given.allowed)
+  other = Check(entered, settings, by_hand, given.first_trial, given.allowed)
   expect other.passes(settings)
   expect move_ins(given) >= move_ins(other)
 }

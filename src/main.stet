@@ -1,10 +1,11 @@
 import cli
 import io
 import system
-import ./advice { Settings, TrialCount }
+import ./advice
 import ./program
 import ./report
 import ./risk { Limit }
+import ./settings as run_settings { Settings, TrialCount }
 
 // Tells a housing program how many rent vouchers it can safely issue each month.
 data Options {

@@ -2,12 +2,14 @@
 import parallel
 import sorted
 import unicode
-import ./advice { Advice, Check, Settings }
+import ./advice { Advice }
 import ./chance { Trial }
+import ./checks { Check }
 import ./fresh { Ending }
 import ./ledger
 import ./program { Hundredths, Program, Usd }
 import ./risk { Cost }
+import ./settings as run_settings { Settings }
 
 const none_met = """
   No plan met the limit on fresh trials, not even issuing no vouchers, which is shown below.
