@@ -1,5 +1,8 @@
-// Decides what to recommend. Plans are chosen on practice trials, and then each has to pass on a
-// run of trials that nothing has seen before.
+// Decides which plans are checked, and in what order. Plans are chosen on practice trials, and each
+// has to pass on a run of trials that nothing has seen before.
+//
+// Usually each attempt's plan is checked in turn, and then issuing only the promises. But if the
+// promises alone are near the limit, they're checked first, and the attempts then try to do better.
 import ./attempts { Attempt }
 import ./caution
 import ./certainty
@@ -77,39 +80,27 @@ pub fn advise(entered: Program, settings: Settings) -> Advice uses nothing {
 
   allowed = settings.allowance() else fail TooFewTrials {}
   best = attempts.first_plan(entered, settings, allowed)
-    else return near_the_limit(entered, settings, allowed)
+  plan = best else entered.promised
+  first = Check(entered, settings, plan, settings.first_fresh_trial(0), allowed)
   proof certainty.overspends_in_all_or_none(
-    entered,
-    settings.seed,
-    settings.practice_count(),
-    settings.trials,
-    best,
+    entered, settings.seed, first.first_trial, settings.trials, plan,
   )
 
-  first = Check(entered, settings, best, settings.practice_count(), allowed)
-  if first.passes(settings) or best == entered.promised { return verdict(first, settings) }
-  if first_passing(entered, settings, first, :second) is some(check) { return :recommended(check) }
+  // The promises are near the limit. If they pass, their fresh trials say how much risk is left for
+  // extras to add, and there may be some that add none, such as the last month's.
+  if best is none {
+    if not first.passes(settings) { return :none_met(first) }
+    return :recommended(first_passing(entered, settings, first, from: :first) else first)
+  }
 
-  // Issuing only the promises is the last resort.
-  last = Check(
-    entered,
-    settings,
-    entered.promised,
-    settings.practice_count() + 3 * settings.trials,
-    allowed,
-  )
-  verdict(last, settings)
-}
+  if first.passes(settings) or plan == entered.promised { return verdict(first, settings) }
+  if first_passing(entered, settings, first, from: :second) is some(check) {
+    return :recommended(check)
+  }
 
-// Issuing only the promises is checked first. If it passes, its fresh trials say how much risk is
-// left for extras to add, and there may be some that add none, such as the last month's.
-fn near_the_limit(entered: Program, settings: Settings, allowed: Size) -> Advice {
-  promises = Check(entered, settings, entered.promised, settings.practice_count(), allowed)
-  proof certainty.overspends_in_all_or_none(
-    entered, settings.seed, promises.first_trial, settings.trials, entered.promised,
-  )
-  if not promises.passes(settings) { return :none_met(promises) }
-  :recommended(first_passing(entered, settings, promises, :first) else promises)
+  // The promises are the last resort. Their trials come after every attempt's, made or not.
+  after_attempts = settings.first_fresh_trial(Attempt.all.size)
+  verdict(Check(entered, settings, entered.promised, after_attempts, allowed), settings)
 }
 
 // Makes each attempt in turn, starting with `from`, until a plan passes. Each is checked on the
@@ -119,20 +110,12 @@ fn near_the_limit(entered: Program, settings: Settings, allowed: Size) -> Advice
 // vouchers, which cost the least this year, so it could lose most of them and be hardly any safer.
 fn first_passing(entered: Program, settings: Settings, earlier: Check, from: Attempt) -> Check? {
   var last = earlier, cautious = entered
-  for at in Int(from)..Attempt.all.size {
-    attempt = Attempt.all[at]
-
-    // A search can't aim below no trials at all, so then it's given less money instead.
-    if at > 0 and Attempt.all[at - 1].aim(settings, last.allowed) == 0 {
+  for attempt in Attempt.all[Int(from)..] {
+    if attempt.needs_less_money(settings, earlier.allowed) {
       caution.hold_back(edit cautious, entered, last, attempt)
     }
 
-    plan = attempts.later_plan(
-      cautious,
-      settings,
-      attempt.aim(settings, last.allowed),
-      attempt.room(settings, earlier),
-    )
+    plan = attempts.later_plan(cautious, settings, attempt, earlier)
     if plan == entered.promised { return none }
     last = Check(entered, settings, plan, last.first_trial + settings.trials, last.allowed)
     if last.passes(settings) { return last }

@@ -25,9 +25,15 @@ pub fn Attempt.aim(self, settings: Settings, allowed: Size) -> Size {
 
 // How many more practice trials than a checked plan its own may overspend in, and be likely to
 // pass. That's none after a check that failed.
-pub fn Attempt.room(self, settings: Settings, check: Check) -> Size {
+fn Attempt.room(self, settings: Settings, check: Check) -> Size {
   aim = risk.allowance(settings.trials, F64(check.allowed) / F64(settings.trials), @doubt) else 0
   max(aim - check.overspent, 0) * settings.practice_count() / settings.trials
+}
+
+// A search can't aim below no trials at all. So if the attempt before this one aimed for none,
+// this one is given less money instead.
+pub fn Attempt.needs_less_money(self, settings: Settings, allowed: Size) -> Bool {
+  self != :first and Attempt.all[Int(self) - 1].aim(settings, allowed) == 0
 }
 
 // The practice trials are drawn again for each search, so that they take no memory during a check.
@@ -72,12 +78,14 @@ pub fn first_plan(entered: Program, settings: Settings, allowed: Size) -> Plan? 
   best
 }
 
-// The plan may always overspend in `room` more trials than the promises alone do. Aiming below what
-// they do would leave out even the extras that add no risk.
-pub fn later_plan(entered: Program, settings: Settings, aim: Size, room: Size) -> Plan {
+// Searches again, after the `first` check. The plan may always overspend in `room` more trials than
+// the promises alone do. Aiming below what they do would leave out even the extras that add no
+// risk.
+pub fn later_plan(entered: Program, settings: Settings, attempt: Attempt, first: Check) -> Plan {
   claim entered.can_issue(result)
   claim result == entered.promised or leaves_none_out(entered, settings, result)
 
+  (aim, room) = (attempt.aim(settings, first.allowed), attempt.room(settings, first))
   var practice = practice_for(entered, settings)
   search.best_plan(edit practice, min(max(aim, practice.unavoidable() + room), practice.count - 1))
 }

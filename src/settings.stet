@@ -13,6 +13,9 @@ const doubt_per_check = 0.01 / F64(max_checks)
 // Practice trials are numbered from 0, and the fresh ones come after them.
 pub fn Settings.practice_count(self) -> Size { @trials / 4 }
 
+// Each check has a run of fresh trials to itself. This is where the nth run starts, from 0.
+pub fn Settings.first_fresh_trial(self, nth: Size) -> Size { @practice_count() + nth * @trials }
+
 // The most fresh trials that may overspend, or none if even 0 of them wouldn't show the limit is
 // met.
 pub fn Settings.allowance(self) -> Size? {
