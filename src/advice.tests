@@ -1,6 +1,6 @@
 import ./ledger
 import ./program { Plan }
-import ./samples { Few, Schedule, Sketch, Squeeze, clockwork }
+import ./samples { Certain, Few, Mix, Schedule, Sketch, clockwork }
 import ./chance
 
 const quick = Settings { limit: 5, trials: 1000, seed: 1 }
@@ -104,24 +104,9 @@ test "with one rent, and rates that are all or nothing, every trial turns out th
   expect endings.all(ending => ending == endings[0])
 }
 
-test "when nothing is left to chance, no month could house one more household" (
-  sketch: Sketch,
-  squeeze: Squeeze,
-  everyone_leaves: Bool,
-) {
+test "when nothing is left to chance, no month could house one more household" (certain: Certain) {
   set_time_limit(120s)
-  expect_no_room_left(squeeze.applied_to(samples.without_chance(sketch.program(), everyone_leaves)))
-}
-
-test "nor could one with what's left of the reserve" (
-  sketch: Sketch,
-  squeeze: Squeeze,
-  everyone_leaves: Bool,
-  reserved: (Few, Few),
-) {
-  set_time_limit(120s)
-  tight = squeeze.applied_to(samples.without_chance(sketch.program(), everyone_leaves))
-  expect_no_room_left(samples.with_reserve(tight, reserved))
+  expect_no_room_left(certain.program(each(Mix.plain, :reserve)))
 }
 
 fn expect_no_room_left(entered: Program) {
@@ -135,16 +120,11 @@ fn expect_no_room_left(entered: Program) {
 }
 
 test "when nothing is left to chance, each month has what's really issued, or its promise" (
-  sketch: Sketch,
-  schedule: Schedule,
+  certain: Certain,
   more_vouchers: Few,
-  squeeze: Squeeze,
-  everyone_leaves: Bool,
 ) {
   set_time_limit(120s)
-  certain = samples.without_chance(sketch.program(), everyone_leaves)
-  roomy = Program { ..certain, vouchers: certain.vouchers + 2 * more_vouchers }
-  entered = squeeze.applied_to(schedule.applied_to(roomy))
+  entered = certain.program(:promises, 2 * more_vouchers)
   plan = recommended(entered, quick).plan
   expect plan[..entered.first_month()].sum() == 0
   for later, statement in ledger.follow(entered, chance.Trial(entered, 0, 0), plan).months {
@@ -154,18 +134,12 @@ test "when nothing is left to chance, each month has what's really issued, or it
 }
 
 test "when nothing is left to chance, no voucher could go out sooner, and none could be added" (
-  sketch: Sketch,
-  schedule: Schedule?,
+  certain: Certain,
+  mix: Mix,
   more_vouchers: Few,
-  squeeze: Squeeze,
-  everyone_leaves: Bool,
-  reserved: (Few, Few)?,
 ) {
   set_time_limit(120s)
-  certain = samples.without_chance(sketch.program(), everyone_leaves)
-  roomy = Program { ..certain, vouchers: certain.vouchers + 4 * more_vouchers }
-  scheduled = if schedule is some(own) { own.applied_to(roomy) } else { roomy }
-  entered = samples.with_reserve(squeeze.applied_to(scheduled), reserved else (0, 0))
+  entered = certain.program(mix, 4 * more_vouchers)
   plan = recommended(entered, quick).plan
   housed = housed_within_funds(entered, plan) else panic("the plan overspends")
   for to in entered.first_month()..12 {
@@ -206,33 +180,25 @@ fn recommended(entered: Program, settings: Settings) -> Check {
 }
 
 // Only one of these trials may overspend, so most first plans fail. One that passes issues about 80
-// vouchers with the lower budget, and 90 with the higher. A third plan may issue far fewer.
+// vouchers with the lower budget, and 90 with the higher. A third plan may issue far fewer, but has
+// December's 20, which cost nothing this year. The last three programs move money into the reserve,
+// which leaves them at least the funds of the first, so they should do as well on average.
 test "a plan that fails isn't halved or given up when the trials are few for the limit" {
   set_time_limit(120s)
-  (budget, least, average) = each((5_650_000, 25, 60), (6_000_000, 55, 70))
-  expect_few_trials_issue(
-    Program { ..samples.riverside(), budget: samples.amount(budget * 100) },
-    least,
-    average,
+  (budget, next_year_budget, reserve, least, average) = each(
+    (5_650_000, 6_600_000, 0, 25, 60),
+    (6_000_000, 6_600_000, 0, 55, 70),
+    (5_000_000, 6_600_000, 650_000, 20, 60),
+    (5_650_000, 5_000_000, 1_600_000, 20, 60),
+    (0, 0, 12_250_000, 20, 60),
   )
-}
-
-// Each has at least the funds of the lower budget above, so it should do as well on average. Even a
-// third plan has December's 20, which cost nothing this year.
-test "nor is one that leans on the reserve" {
-  set_time_limit(120s)
-  (now, next) = each((650_000, 0), (0, 1_600_000), (5_650_000, 6_600_000))
   entered = Program {
     ..samples.riverside(),
-    budget: samples.amount((5_650_000 - now) * 100),
-    next_year_budget: samples.amount((6_600_000 - next) * 100),
-    reserve: samples.amount((now + next) * 100),
+    budget: samples.amount(budget * 100),
+    next_year_budget: samples.amount(next_year_budget * 100),
+    reserve: samples.amount(reserve * 100),
   }
 
-  expect_few_trials_issue(entered, 20, 60)
-}
-
-fn expect_few_trials_issue(entered: Program, least: Int, average: Int) {
   totals = List.filled_by(
     20,
     at => recommended(entered, Settings { ..quick, limit: 1, seed: u64(at + 1) }).plan.sum(),

@@ -1,6 +1,6 @@
 import ./ledger
 import ./plain { Trials }
-import ./samples { Few, Schedule, Sketch, Squeeze }
+import ./samples { Additions, Few, Mix, Sketch, Squeeze }
 
 test "each trial is the one with its number, even in a batch that's partly filled" {
   entered = samples.riverside()
@@ -13,49 +13,24 @@ test "each trial is the one with its number, even in a batch that's partly fille
 
 test "a plan overspends just when it goes on to its breaking point" (
   sketch: Sketch,
-  counts: [Few; 12],
-  affordable: Few,
-) {
-  var plan: Plan = [0; 12]
-  for month in sketch.first_month..12 { plan[month] = counts[month] / 2 }
-  expect_breaking_points(sketch.program(), plan, affordable)
-}
-
-test "so it does when vouchers are promised" (
-  sketch: Sketch,
-  schedule: Schedule,
-  more_vouchers: Few,
+  additions: Additions,
+  more_vouchers: Few?,
   counts: [Few; 12],
   affordable: Few,
 ) {
   set_time_limit(120s)
-  small = sketch.program()
-  entered = schedule.applied_to(Program { ..small, vouchers: small.vouchers + 4 * more_vouchers })
-  expect_breaking_points(entered, samples.beyond_promises(entered, counts), affordable)
-}
+  mix = each(Mix.all)
+  added = additions.only(mix)
+  loose = added.schedule.applied_to(sketch.program(4 * (more_vouchers else 0)))
+  var plan = samples.beyond_promises(loose, counts)
 
-test "so it does with a reserve" (
-  sketch: Sketch,
-  schedule: Schedule,
-  more_vouchers: Few,
-  counts: [Few; 12],
-  affordable: Few,
-  reserved: (Few, Few),
-) {
-  set_time_limit(120s)
-  small = sketch.program()
-  entered = schedule.applied_to(Program { ..small, vouchers: small.vouchers + 4 * more_vouchers })
-  expect_breaking_points(entered, samples.beyond_promises(entered, counts), affordable, reserved)
-}
+  // The lanes don't rely on the pace, so a plain program's plan may be above it.
+  if mix is :plain {
+    for month in sketch.first_month..12 { plan[month] = counts[month] / 2 }
+  }
 
-fn expect_breaking_points(
-  loose: Program,
-  plan: Plan,
-  affordable: Size,
-  reserved: (Few, Few) = (0, 0),
-) {
   tight = samples.with_tight_budgets(loose, loose.stopped_after(plan, affordable))
-  entered = samples.with_reserve(tight, reserved)
+  entered = samples.with_reserve(tight, added.reserved)
   trials = Trials(entered, 0, 0, 16)
   points = trials.breaking_points(plan)
   for count in 0..=entered.all_extras(plan) {
@@ -113,37 +88,18 @@ fn expect_same_as_plain(entered: Program, count: Size, asked: [(Size, Plan)]) ->
 
 test "watching some trials gives the answers that following them all does" (
   sketch: Sketch,
+  additions: Additions,
   squeeze: Squeeze,
   more_vouchers: u8,
   questions: [(Few, [Few; 12]); 3],
 ) {
   set_time_limit(120s)
-  small = sketch.program()
-  entered = squeeze.applied_to(Program { ..small, vouchers: small.vouchers + more_vouchers })
-  asked = questions.map(((allowed, counts)) => {
-    var plan: Plan = [0; 12]
-    for month in sketch.first_month..12 { plan[month] = min(counts[month], entered.pace(month)) }
-    (Size(allowed), plan)
-  })
-
-  _ = expect_same_as_plain(entered, 300, asked)
-}
-
-test "so it does when the plans go beyond promises, with or without a reserve" (
-  sketch: Sketch,
-  schedule: Schedule,
-  squeeze: Squeeze,
-  more_vouchers: u8,
-  questions: [(Few, [Few; 12]); 3],
-  reserved: (Few, Few)?,
-) {
-  set_time_limit(120s)
-  small = sketch.program()
-  entered = schedule.applied_to(Program { ..small, vouchers: small.vouchers + more_vouchers })
+  added = additions.only(each(Mix.all))
+  loose = added.schedule.applied_to(sketch.program(more_vouchers))
+  entered = samples.with_reserve(squeeze.applied_to(loose), added.reserved)
   asked =
-    questions.map(((allowed, counts)) => (Size(allowed), samples.beyond_promises(entered, counts)))
-  funded = samples.with_reserve(squeeze.applied_to(entered), reserved else (0, 0))
-  _ = expect_same_as_plain(funded, 300, asked)
+    questions.map(((allowed, counts)) => (Size(allowed), samples.beyond_promises(loose, counts)))
+  _ = expect_same_as_plain(entered, 300, asked)
 }
 
 test "so it does in the example, where most trials are never watched" {

@@ -67,7 +67,7 @@ pub type Few = Int where 0 <= it <= 12
 pub type Cents = Int where 0 <= it <= program.max_payment_cents
 pub type Rate = Int where 0 <= it <= 10_000
 
-pub fn Sketch.program(self) -> Program {
+pub fn Sketch.program(self, more_vouchers: Int = 0) -> Program {
   base = riverside()
   var searching = List.filled_by(@search_months, _ => 0)
   searching[0] += @searching.0
@@ -78,7 +78,7 @@ pub fn Sketch.program(self) -> Program {
     ..base,
     plan_from: base.year_starts.plus_months(@first_month) else panic("it's a month of 2027"),
     spent_so_far: amount(@first_month * 123_456),
-    vouchers: @housed + searching.sum() + @free,
+    vouchers: @housed + searching.sum() + @free + more_vouchers,
     housed: @housed,
     monthly_payments: amount(if @housed == 0 { 0 } else { max(1, @housed * @cents.0 - @free) }),
     searching: searching.map(count => program.Count(count)),
@@ -105,11 +105,11 @@ pub fn Schedule.applied_to(self, entered: Program) -> Program {
   scheduled
 }
 
-// The plan that has these many beyond each promise, or as many as staff can issue.
-pub fn beyond_promises(entered: Program, counts: [Few; 12]) -> program.Plan {
+// The plan that has these many units beyond each promise, or as many as staff can issue.
+pub fn beyond_promises(entered: Program, counts: [Few; 12], unit: Int = 1) -> program.Plan {
   var plan: program.Plan = [0; 12]
   for month in entered.first_month()..12 {
-    plan[month] = min(entered.promised[month] + counts[month], entered.pace(month))
+    plan[month] = min(entered.promised[month] + counts[month] * unit, entered.pace(month))
   }
 
   plan
@@ -152,6 +152,29 @@ pub fn with_reserve(entered: Program, twelfths: (Few, Few)) -> Program {
   }
 }
 
+// What staff may add to a sketch. `reserved` is for `with_reserve`.
+pub data Additions { schedule: Schedule, reserved: (Few, Few) }
+
+// Which of those a program has. To try them all on each generated input, use `each(Mix.all)`.
+pub table Mix | has_schedule: Bool | has_reserve: Bool {
+  plain       | false              | false
+  promises    | true               | false
+  reserve     | false              | true
+  both        | true               | true
+}
+
+// Those that the mix leaves out then change nothing.
+pub fn Additions.only(self, mix: Mix) -> Additions {
+  Additions {
+    schedule: if mix.has_schedule {
+      @schedule
+    } else {
+      Schedule { promised: [none; 12], room: [none; 12] }
+    },
+    reserved: if mix.has_reserve { @reserved } else { (0, 0) },
+  }
+}
+
 // Spends the reserve on this year first, and then sees whether the rest is enough for next year.
 pub fn overspends(entered: Program, spent: Int, owed: Int) -> Bool {
   left = entered.reserve.units - max(spent - entered.budget.units, 0)
@@ -171,4 +194,14 @@ pub fn without_chance(entered: Program, everyone_leaves: Bool) -> Program {
     percent_who_leave_yearly: exactly(if everyone_leaves { 100 } else { 0 }),
     percent_rent_increase: PercentRange { low: increase, high: increase },
   }
+}
+
+// A program that leaves nothing to chance, and whose money just pays for some plan.
+pub data Certain { sketch: Sketch, everyone_leaves: Bool, squeeze: Squeeze, additions: Additions }
+
+pub fn Certain.program(self, mix: Mix, more_vouchers: Int = 0) -> Program {
+  added = @additions.only(mix)
+  loose =
+    added.schedule.applied_to(without_chance(@sketch.program(more_vouchers), @everyone_leaves))
+  with_reserve(@squeeze.applied_to(loose), added.reserved)
 }

@@ -1,6 +1,6 @@
 import ./plain { Trials }
 import ./program { Amount, Program }
-import ./samples { Few, Schedule, Sketch, Squeeze, clockwork }
+import ./samples { Additions, Certain, Few, Mix, Sketch, Squeeze, clockwork }
 
 // The search runs on the real practice trials, and the plain ones judge what it finds.
 fn best_on(entered: Program, seed: u64, count: Size, allowed: Size) -> Plan {
@@ -208,41 +208,11 @@ fn expect_no_start_beats(practice: Trials, allowed: Size, plan: Plan) {
 }
 
 test "no other start houses more, or as many sooner, when nothing is left to chance" (
-  sketch: Sketch,
-  squeeze: Squeeze,
-  everyone_leaves: Bool,
+  certain: Certain,
+  more_vouchers: Few?,
 ) {
   set_time_limit(120s)
-  entered = squeeze.applied_to(samples.without_chance(sketch.program(), everyone_leaves))
-  practice = Trials(entered, 0, 0, 1)
-  expect_no_start_beats(practice, 0, best_on(entered, 0, 1, 0))
-}
-
-test "nor does one when vouchers are promised" (
-  sketch: Sketch,
-  schedule: Schedule,
-  more_vouchers: Few,
-  squeeze: Squeeze,
-  everyone_leaves: Bool,
-) {
-  set_time_limit(120s)
-  certain = samples.without_chance(sketch.program(), everyone_leaves)
-  roomy = Program { ..certain, vouchers: certain.vouchers + 2 * more_vouchers }
-  entered = squeeze.applied_to(schedule.applied_to(roomy))
-  expect_no_start_beats(Trials(entered, 0, 0, 1), 0, best_on(entered, 0, 1, 0))
-}
-
-test "nor does one with a reserve" (
-  sketch: Sketch,
-  more_vouchers: Few,
-  squeeze: Squeeze,
-  everyone_leaves: Bool,
-  reserved: (Few, Few),
-) {
-  set_time_limit(120s)
-  certain = samples.without_chance(sketch.program(), everyone_leaves)
-  roomy = Program { ..certain, vouchers: certain.vouchers + 2 * more_vouchers }
-  entered = samples.with_reserve(squeeze.applied_to(roomy), reserved)
+  entered = certain.program(each(Mix.all), 2 * (more_vouchers else 0))
   expect_no_start_beats(Trials(entered, 0, 0, 1), 0, best_on(entered, 0, 1, 0))
 }
 
@@ -297,42 +267,18 @@ fn autumn_plan(entered: Program, efforts: [Effort]) -> Plan {
   plan
 }
 
-test "no plan of any shape houses many more, even if vouchers run out" (
-  autumn: Autumn,
-  afforded: [Effort; 5],
-  is_next_year_tight: Bool,
-) {
-  set_time_limit(120s)
-  expect_no_shape_far_better(autumn.program(), afforded, is_next_year_tight)
-}
-
-test "nor does one when staff have set their own months" (
-  autumn: Autumn,
-  schedule: Schedule,
-  afforded: [Effort; 5],
-  is_next_year_tight: Bool,
-) {
-  set_time_limit(120s)
-  expect_no_shape_far_better(schedule.applied_to(autumn.program()), afforded, is_next_year_tight)
-}
-
-test "nor does one when the years share a reserve" (
-  autumn: Autumn,
-  afforded: [Effort; 5],
-  reserved: (Few, Few),
-) {
-  set_time_limit(120s)
-  expect_no_shape_far_better(autumn.program(), afforded, true, reserved)
-}
-
 // The budgets just pay for one of the other plans, so that there's always a rival that uses them
 // up. The search isn't sure to find the very best, so it may be 3% and a voucher short.
-fn expect_no_shape_far_better(
-  loose: Program,
+test "no plan of any shape houses many more, even if vouchers run out" (
+  autumn: Autumn,
+  additions: Additions,
   afforded: [Effort; 5],
   is_next_year_tight: Bool,
-  reserved: (Few, Few) = (0, 0),
 ) {
+  set_time_limit(120s)
+  mix = each(Mix.plain, :promises, :reserve)
+  added = additions.only(mix)
+  loose = added.schedule.applied_to(autumn.program())
   (count, allowed) = (256, 12)
   costs = Trials(loose, 0, 0, count).run(autumn_plan(loose, afforded)).map(outcome => outcome.cost)
   rank = count - 1 - allowed / 2
@@ -340,10 +286,14 @@ fn expect_no_shape_far_better(
   tight = Program {
     ..loose,
     budget: samples.amount(spent[rank]),
-    next_year_budget: if is_next_year_tight { samples.amount(owed[rank]) } else { 10_000_000 },
+    next_year_budget: if is_next_year_tight or mix.has_reserve {
+      samples.amount(owed[rank])
+    } else {
+      10_000_000
+    },
   }
 
-  entered = samples.with_reserve(tight, reserved)
+  entered = samples.with_reserve(tight, added.reserved)
   practice = Trials(entered, 0, 0, count)
   found = merit(practice, best_on(entered, 0, count, allowed)).0
   one_voucher = practice.run([0; 12]).sum(outcome => Int(outcome.finds))

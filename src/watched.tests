@@ -1,5 +1,5 @@
 import ./lanes { Batch }
-import ./samples { Few, Schedule, Sketch }
+import ./samples { Additions, Few, Mix, Sketch }
 
 // The plans are asked about in turn, so later ones meet the stretches that earlier ones left.
 fn expect_same_as_batch(entered: Program, plans: [Plan]) -> Watched {
@@ -12,50 +12,30 @@ fn expect_same_as_batch(entered: Program, plans: [Plan]) -> Watched {
   watched
 }
 
-// A month has up to three stretches here, and eight parts or more are its full pace.
+// With `fast_pace` in place of the sketch's, a month has up to three stretches, and a count of
+// eight or more is its full pace.
 test "remembered stretches give the points that following every household does" (
   sketch: Sketch,
-  pace: u8,
+  additions: Additions,
+  fast_pace: u8?,
   more_vouchers: Few,
-  parts: [[Few; 12]; 3],
-  affordable: Few,
-  reserved: (Few, Few)?,
-) {
-  set_time_limit(120s)
-  small = sketch.program()
-  most = Int(pace) * 2 / 3
-  roomy = Program {
-    ..small,
-    vouchers: small.vouchers + more_vouchers * most,
-    most_issued_per_month: most,
-  }
-
-  plans = parts.map(counts => {
-    var plan: Plan = [0; 12]
-    for month in sketch.first_month..12 {
-      plan[month] = min(counts[month], 8) * roomy.pace(month) / 8
-    }
-
-    plan
-  })
-
-  tight = roomy.stopped_after(plans[0], plans[0].sum() * affordable / 12)
-  entered = samples.with_reserve(samples.with_tight_budgets(roomy, tight), reserved else (0, 0))
-  _ = expect_same_as_batch(entered, plans + plans[..1])
-}
-
-test "so they do when vouchers are promised" (
-  sketch: Sketch,
-  schedule: Schedule,
-  more_vouchers: u8,
   counts: [[Few; 12]; 3],
   affordable: Few,
 ) {
-  small = sketch.program()
-  entered = schedule.applied_to(Program { ..small, vouchers: small.vouchers + more_vouchers })
-  plans = counts.map(extras => samples.beyond_promises(entered, extras))
-  tight = entered.stopped_after(plans[0], affordable)
-  _ = expect_same_as_batch(samples.with_tight_budgets(entered, tight), plans + plans[..1])
+  set_time_limit(120s)
+  var roomy = sketch.program(20 * more_vouchers), unit = 1
+  if fast_pace is some(pace) {
+    most = Int(pace) * 2 / 3
+    roomy = Program { ..sketch.program(most * more_vouchers), most_issued_per_month: most }
+    unit = most.ceil_div(8)
+  }
+
+  added = additions.only(each(Mix.all))
+  loose = added.schedule.applied_to(roomy)
+  plans = counts.map(extras => samples.beyond_promises(loose, extras, unit))
+  afforded = loose.stopped_after(plans[0], loose.all_extras(plans[0]) * affordable / 12)
+  entered = samples.with_reserve(samples.with_tight_budgets(loose, afforded), added.reserved)
+  _ = expect_same_as_batch(entered, plans + plans[..1])
 }
 
 test "a month's stretches begin after its promise, and end at its own most" {
