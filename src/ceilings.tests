@@ -42,7 +42,7 @@ test "a plan that's a cent over either budget is never cleared" (
   expect strains_a_cent_over(entered, seed, plan).all(strain => strain > 1.0)
 }
 
-test "nor is one with nothing left to chance, whose ceiling has the least to spare" {
+test "a plan that's a cent over isn't cleared by the closest ceilings, with nothing left to chance" {
   cents = each(1, 3, 367, 100_001, program.max_payment_cents)
   entered = Program {
     ..samples.clockwork_from(each(0, 10)),

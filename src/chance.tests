@@ -20,7 +20,7 @@ test "monthly chances compound to the rates that were entered" {
   expect (percent_after(trial.stays, 12) - F64(100 - percent)).abs() < 0.0001
 }
 
-test "so they do at any rate, for any length of search" (
+test "monthly chances compound to any rate, over any length of search" (
   hundredths: samples.Rate,
   search_months: program.SearchMonths,
 ) {

@@ -343,7 +343,8 @@ test "a month that's closed can't have a promise" with scenarios {
   })
 }
 
-test "new fields that change no month's numbers leave the report as it was" with scenarios {
+test "a least of 0, and entries that change no month's numbers, make no difference to the report"
+    with scenarios {
   fields = `
     "most_issued_per_month": 20, "least_issued_per_month": 0,
     "months": [{"month": "2027-02"}, {"month": "2027-05", "least": 0, "most": 20}]
@@ -351,7 +352,7 @@ test "new fields that change no month's numbers leave the report as it was" with
   with_tool(() => expect riverside_with(fields) == run_command("riverside.json --trials 1000"))
 }
 
-test "a reserve of 0 leaves the report as it was, and one below 0 is refused" with scenarios {
+test "a reserve of 0 makes no difference to the report, and one below 0 is refused" with scenarios {
   with_tool(() => {
     expect riverside_with(`"most_issued_per_month": 20, "reserve": 0.00`)
       == run_command("riverside.json --trials 1000")

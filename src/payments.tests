@@ -25,7 +25,7 @@ test "a first payment and its rise are right to the nearest cent" (
   expect_nearest_cents(asked, increase, soonest, waited)
 }
 
-test "half a cent goes up, and the least bit less goes down" {
+test "half a cent of a first payment goes up, and the least bit less goes down" {
   lowest = each(0, program.max_payment_cents - 120_000)
   increase = each(1, 7, 443, 9991)
   waited = each(0, 22)
@@ -38,7 +38,7 @@ test "half a cent goes up, and the least bit less goes down" {
   expect_nearest_cents(asked, increase, soonest, waited)
 }
 
-test "so does half a cent of a rise" {
+test "half a cent of a rise goes up, and the least bit less goes down" {
   fraction = each(4999, 5000)
   increase = each(1, 7, 443, 9991)
   var asked = each(0, program.max_payment_cents - 200_000)

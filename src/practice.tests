@@ -102,7 +102,7 @@ test "watching some trials gives the answers that following them all does" (
   _ = expect_same_as_plain(entered, 300, asked)
 }
 
-test "so it does in the example, where most trials are never watched" {
+test "the example gets the answers of following every trial, though most are never watched" {
   entered = samples.with_reserve(samples.riverside(), each((0, 0), (1, 1)))
   practice = expect_same_as_plain(entered, 2000, [
     (80, [20; 12]),

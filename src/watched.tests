@@ -48,7 +48,7 @@ test "a month's stretches begin after its promise, and end at its own most" {
   expect watched.months[..3].map(month => month.known.size) == [2, 3, 0]
 }
 
-test "so they do for plans like a search's, with a month's last stretch cut short by the pace" {
+test "points are right for plans like a search's, with a month's last stretch cut short by the pace" {
   roomy = Program { ..samples.riverside(), vouchers: 1500, most_issued_per_month: 150 }
   best: Plan = [0, 0, 40, 150, 150, 150, 58, 0, 0, 0, 0, 0]
   entered = samples.with_reserve(samples.with_tight_budgets(roomy, best), each((0, 0), (1, 1)))
@@ -63,7 +63,7 @@ test "so they do for plans like a search's, with a month's last stretch cut shor
   expect watched.months[3].known.size == 3
 }
 
-test "so they do when a stretch costs too much to remember" {
+test "points are right when a stretch costs too much to remember" {
   dear = Program {
     ..samples.riverside(),
     vouchers: 1500,
@@ -76,7 +76,7 @@ test "so they do when a stretch costs too much to remember" {
   expect expect_same_as_batch(entered, [plan, plan]).months[0].known.is_empty()
 }
 
-test "so they do when the vouchers run out inside a stretch" {
+test "points are right when the vouchers run out inside a stretch" {
   // 131 are free, and the budgets are about what those cost.
   unpaced = Program { ..samples.riverside(), most_issued_per_month: none }
   plan: Plan = [each(131, 132, 150), 0, 0, 0, 0, 0, 0, 0, 0, 0, 0, 0]
