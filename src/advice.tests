@@ -1,17 +1,15 @@
 import ./ledger
 import ./program { Plan }
-import ./samples { Certain, Few, Mix, Schedule, Sketch, clockwork }
+import ./samples { Certain, Few, Mix, Schedule, Sketch, SlowPace, clockwork, one_month }
 import ./chance
 
 const quick = Settings { limit: 5, trials: 1000, seed: 1 }
 
-fn in_january(count: program.Count) -> Plan { [count, 0, 0, 0, 0, 0, 0, 0, 0, 0, 0, 0] }
-
 test "a plan that fails on fresh trials gives way to the next, on other fresh trials" {
   entered = Program { ..clockwork(), budget: 60_000, next_year_budget: 60_000 }
-  failed = Check(entered, quick, in_january(6), 250, 31)
+  failed = Check(entered, quick, one_month(0, 6), 250, 31)
   check = first_passing(entered, quick, failed, :second) else panic("five fit")
-  expect (check.plan, check.first_trial, check.overspent) == (in_january(5), 1250, 0)
+  expect (check.plan, check.first_trial, check.overspent) == (one_month(0, 5), 1250, 0)
 }
 
 // None of these trials may overspend.
@@ -222,8 +220,6 @@ fn with_risk(entered: Program, plan: Plan, tight: Tight, over: Int) -> Program {
     next_year_budget: if tight is :this_year { 1_000_000_000 } else { owed },
   }
 }
-
-type SlowPace = Int where 1 <= it <= 6
 
 // It leaves plenty to chance, has vouchers to spare, and is small enough for the search to try
 // every start.

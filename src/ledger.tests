@@ -1,22 +1,16 @@
-import ./samples { Few, Schedule, Sketch, clockwork, exactly }
+import ./samples { Few, Schedule, Sketch, clockwork, exactly, one_month }
 
 fn year_of(entered: Program, plan: Plan) -> Year { follow(entered, Trial(entered, 1, 0), plan) }
 
-fn only(month: Month, count: Count) -> Plan {
-  var plan: Plan = [0; 12]
-  plan[month] = count
-  plan
-}
-
 test "payments start in the month after an apartment is found" {
-  year = year_of(clockwork(), only(2, 3))
+  year = year_of(clockwork(), one_month(2, 3))
   expect year.months[2] == Statement { issued: 3, free: 7, searching: 3, housed: 0, paid: 0 }
   expect year.months[3] == Statement { issued: 0, free: 7, searching: 0, housed: 3, paid: 300_000 }
   expect (year.spent, year.owed) == (9 * 300_000, 12 * 300_000)
 }
 
 test "the last month's vouchers cost nothing this year, and a full year next" {
-  year = year_of(clockwork(), only(11, 10))
+  year = year_of(clockwork(), one_month(11, 10))
   expect (year.spent, year.owed) == (0, 12 * 1_000_000)
 }
 
@@ -35,7 +29,7 @@ test "a voucher is kept back for each that's promised later, even if it would be
   entered = Program {
     ..samples.clockwork_from(8),
     percent_who_leave_yearly: exactly(100),
-    promised: only(11, 4),
+    promised: one_month(11, 4),
   }
 
   expect issued_by(entered, [10; 12]) == [6, 0, 6, 4]
@@ -90,7 +84,7 @@ test "a new rent rises with the market until it's signed, and then once a year" 
     percent_rent_increase: exactly(12),
   }
 
-  year = year_of(entered, only(2, 1))
+  year = year_of(entered, one_month(2, 1))
 
   // 3% of $1,000.50 is $30.015, which rounds up. 12% of $1,030.52 is $123.6624.
   expect year.spent == 9 * 103_052
@@ -116,7 +110,7 @@ test "everyone housed is paid for when the money is gone" {
 // Each margin is about four standard deviations.
 test "households find, leave and renew at the rates that were entered" {
   many = Program { ..clockwork(), vouchers: 5000 }
-  finding = year_of(Program { ..many, percent_who_find: exactly(70) }, only(0, 5000))
+  finding = year_of(Program { ..many, percent_who_find: exactly(70) }, one_month(0, 5000))
   expect (finding.months[4].housed - 3500).abs() < 130
 
   housed = Program { ..many, housed: 5000, monthly_payments: 500_000 }

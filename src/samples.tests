@@ -64,6 +64,7 @@ pub data Sketch {
 }
 
 pub type Few = Int where 0 <= it <= 12
+pub type SlowPace = Int where 1 <= it <= 8
 pub type Cents = Int where 0 <= it <= program.max_payment_cents
 pub type Rate = Int where 0 <= it <= 10_000
 
@@ -103,6 +104,13 @@ pub fn Schedule.applied_to(self, entered: Program) -> Program {
   }
 
   scheduled
+}
+
+// The plan that issues vouchers in just one month.
+pub fn one_month(month: program.Month, count: program.Count) -> program.Plan {
+  var plan: program.Plan = [0; 12]
+  plan[month] = count
+  plan
 }
 
 // The plan that has these many units beyond each promise, or as many as staff can issue.

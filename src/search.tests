@@ -1,6 +1,6 @@
 import ./plain { Trials }
 import ./program { Amount, Program }
-import ./samples { Additions, Certain, Few, Mix, Sketch, Squeeze, clockwork }
+import ./samples { Additions, Certain, Few, Mix, Sketch, SlowPace, Squeeze, clockwork }
 
 // The search runs on the real practice trials, and the plain ones judge what it finds.
 fn best_on(entered: Program, seed: u64, count: Size, allowed: Size) -> Plan {
@@ -215,8 +215,6 @@ test "no other start houses more, or as many sooner, when nothing is left to cha
   entered = certain.program(each(Mix.all), 2 * (more_vouchers else 0))
   expect_no_start_beats(Trials(entered, 0, 0, 1), 0, best_on(entered, 0, 1, 0))
 }
-
-type SlowPace = Int where 1 <= it <= 8
 
 test "no other start houses more, or as many sooner, in a small program with vouchers to spare" (
   sketch: Sketch,
