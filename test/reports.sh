@@ -1,17 +1,14 @@
 #!/bin/sh
 # The owner has checked the reports in reports/, so they have to stay the same to the byte.
-set -eu
+. "$(dirname "$0")/helpers.sh"
 
-reports=$(dirname "$0")/reports
-
+# Takes a report's name, the exit code to expect, and any options.
 expect_report() {
-  name=$1
+  report=$here/reports/$1
   expected_code=$2
   shift 2
-  code=0
-  "$PROGRAM" "$reports/$name.json" "$@" > report || code=$?
-  diff "$reports/$name.txt" report
-  [ "$code" = "$expected_code" ] || { echo "$name: the exit code was $code"; exit 1; }
+  expect_exit "$expected_code" "$report.json" "$@"
+  diff "$report.txt" out
 }
 
 expect_report budget_5540000 0

@@ -1,44 +1,9 @@
 #!/bin/sh
-# Tests the output and exit codes of the built program, $PROGRAM. It runs in an empty folder.
-set -eu
-
-# Runs a command, saves what it prints in the files out and err, and checks its exit code.
-expect_exit() {
-  expected_code=$1
-  shift
-  code=0
-  "$@" > out 2> err || code=$?
-  if [ "$code" != "$expected_code" ]; then
-    echo "$*: expected exit code $expected_code, but got $code: $(cat err)"
-    exit 1
-  fi
-}
-
-expect_text() {
-  grep -qF -- "$2" "$1" || { echo "expected '$2' in $1, but got: $(cat "$1")"; exit 1; }
-}
-
-expect_exit 2 "$PROGRAM" missing
-expect_text err 'no such file or folder'
-
-expect_exit 0 "$PROGRAM" --help
-expect_text out usage
-
-# The same seed gives the same report, and another seed gives another.
-example=$(dirname "$0")/../examples/riverside.json
-expect_exit 0 "$PROGRAM" "$example" --trials 5000
-mv out first
-expect_exit 0 "$PROGRAM" "$example" --trials 5000
-cmp first out
-expect_exit 0 "$PROGRAM" "$example" --trials 5000 --seed 2
-if cmp -s first out; then echo "the seed made no difference"; exit 1; fi
-
-sed 's/6000000.00/5000000.00/' "$example" > short.json
-expect_exit 1 "$PROGRAM" short.json
-expect_text out 'No plan met the limit'
+# The largest inputs that the limits allow.
+. "$(dirname "$0")/helpers.sh"
 
 # The most trials.
-expect_exit 0 "$PROGRAM" "$example" --trials 1000000
+expect_exit 0 "$riverside" --trials 1000000
 expect_text out 'of 1,000,000 fresh trials'
 
 # The most vouchers, at the highest rents.
@@ -53,7 +18,7 @@ cat > largest.json <<'END'
   "percent_rent_increase": { "low": 0, "high": 100 }
 }
 END
-expect_exit 0 "$PROGRAM" largest.json --trials 1000
+expect_exit 0 largest.json --trials 1000
 expect_text out '0 of 1,000 fresh trials overspent'
 
 # The most vouchers, all free, so the search has a million starts to choose from.
@@ -68,10 +33,9 @@ cat > widest.json <<'END'
   "percent_rent_increase": { "low": 5, "high": 5 }
 }
 END
-expect_exit 0 "$PROGRAM" widest.json --trials 1000
-tr -s ' ' < out > rows
-expect_text rows '2027-11 4 4.0'
-expect_text rows '2027-12 999,996 999,996.0'
+expect_exit 0 widest.json --trials 1000
+expect_row '2027-11 4 4.0'
+expect_row '2027-12 999,996 999,996.0'
 
 # The most vouchers. A household is owed the same next year whether its voucher is January's or
 # November's, and more if it's June's. So all of November's can go out in January.
@@ -90,11 +54,10 @@ cat > soonest.json <<'END'
   "percent_rent_increase": { "low": 12, "high": 12 }
 }
 END
-expect_exit 0 "$PROGRAM" soonest.json --trials 1000
-tr -s ' ' < out > rows
-expect_text rows '2027-01 100,000 100,000.0'
-expect_text rows '2027-12 100,000 100,000.0'
-expect_text rows 'Total 200,000 200,000.0'
+expect_exit 0 soonest.json --trials 1000
+expect_row '2027-01 100,000 100,000.0'
+expect_row '2027-12 100,000 100,000.0'
+expect_row 'Total 200,000 200,000.0'
 
 # The most vouchers, all free, at the highest rents and rises, so the ceilings are at their largest.
 cat > dearest.json <<'END'
@@ -107,24 +70,22 @@ cat > dearest.json <<'END'
   "percent_rent_increase": { "low": 100, "high": 100 }
 }
 END
-expect_exit 0 "$PROGRAM" dearest.json --trials 1000
-tr -s ' ' < out > rows
+expect_exit 0 dearest.json --trials 1000
 
 # Each first pays $108,333.33, and next year that's doubled for the last month.
-expect_text rows 'Total $108,333,330,000.00'
-expect_text rows 'Owed next year $10,000,000,000,000.00 $1,408,333,290,000.00'
+expect_row 'Total $108,333,330,000.00'
+expect_row 'Owed next year $10,000,000,000,000.00 $1,408,333,290,000.00 $1,408,333,290,000.00 0'
 
 # The most vouchers, all of them promised twice, so December's promise finds none free.
 sed 's/"search_months": 24/&, "least_issued_per_month": 1000000/' dearest.json > promised.json
-expect_exit 0 "$PROGRAM" promised.json --trials 1000
-tr -s ' ' < out > rows
-expect_text rows 'Total 2,000,000 2,000,000 1,000,000.0'
-expect_text rows "A promised voucher wasn't free in 1,000 of 1,000 fresh trials."
+expect_exit 0 promised.json --trials 1000
+expect_row 'Total 2,000,000 2,000,000 1,000,000.0'
+expect_text out "A promised voucher wasn't free in 1,000 of 1,000 fresh trials."
 
 # The same promises on the largest reserve, alone and with the largest budgets.
 sed 's/"search_months": 24/&, "reserve": 10000000000000/' promised.json > richest.json
-expect_exit 0 "$PROGRAM" richest.json --trials 1000
+expect_exit 0 richest.json --trials 1000
 expect_text out 'The $10,000,000,000,000.00 reserve was needed in 0 of 1,000 fresh trials.'
 sed 's/"budget": 10000000000000/"budget": 0/' richest.json > reserved.json
-expect_exit 0 "$PROGRAM" reserved.json --trials 1000
+expect_exit 0 reserved.json --trials 1000
 expect_text out 'The $10,000,000,000,000.00 reserve was needed in 1,000 of 1,000 fresh trials.'
