@@ -46,6 +46,15 @@ pub spec fn Books.are_up_to(
   }
 }
 
+// In one lane, these books are the model's, before any plan issues a voucher.
+pub spec fn Books.are_before_plan(self, lane: Int, entered: Program, trial: Trial) -> Bool {
+  0 <= lane < width and every figure: Figure {
+    if is_kept(figure) {
+      @figure(lane, figure) == model.before_plan(entered, trial, figure)
+    }
+  }
+}
+
 // In one lane, these books are `before` with the model's share for each of `count` households.
 pub spec fn Books.add_shares(
   self,

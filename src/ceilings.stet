@@ -331,7 +331,7 @@ inline fn Line.new(
 
   prove every k in 0..width {
     every count in 0..last.count + 1 {
-      model.shares(entered, trials[k], (month + 1) * (1 << 20), count, figure)
+      model.shares(entered, trials[k], model.first_newcomer(month), count, figure)
         <= line.most_cents(k, share_of(count, last.count))
     }
   } by {
@@ -365,7 +365,7 @@ pub simd fn Ceilings.strains(
   trials: ProofOnly<Row<Trial>>,
 ) -> Row<F32> {
   proved require @are_for(entered, trials, before_plan) and entered.can_issue(plan)
-  proved require every k in 0..width { before_plan.are_up_to(k, entered, trials[k], [0; 12], 0) }
+  proved require every k in 0..width { before_plan.are_before_plan(k, entered, trials[k]) }
   claim every k in 0..width {
     result[k] > 1.0 or not model.overspends(entered, trials[k], plan)
   }
@@ -396,9 +396,9 @@ pub simd fn Ceilings.strains(
     prove every k in 0..width {
       issued = model.issued(entered, trials[k], plan, month)
       if is_in_reach {
-        model.shares(entered, trials[k], (month + 1) * (1 << 20), issued, :spent)
+        model.shares(entered, trials[k], model.first_newcomer(month), issued, :spent)
             <= spent[k] - had_spent[k]
-          and model.shares(entered, trials[k], (month + 1) * (1 << 20), issued, :owed)
+          and model.shares(entered, trials[k], model.first_newcomer(month), issued, :owed)
             <= owed[k] - had_owed[k]
       }
     } by {

@@ -51,12 +51,15 @@ fn to_chance(fraction: F64) -> Chance {
 
 pub inline fn both(a: Chance, b: Chance) -> Chance { u32((u64(a) * u64(b)) >> 30) }
 
-// Households that were housed or searching before the plan began are numbered from 0.
+// Households are numbered by intake. The first intake, from 0, is those that were housed or
+// searching before the plan began, and each month's newcomers are another. Each has this many
+// numbers, which is more than a program can have vouchers.
+pub const intake_size = 1 << 20
+pub const households = 13 * intake_size
 pub type Household = Int where 0 <= it < households
-pub const households = 13 << 20
 
 // The household that gets the `nth` voucher of a month.
-pub fn newcomer(month: Month, nth: Count) -> Household { ((month + 1) << 20) + nth }
+pub fn newcomer(month: Month, nth: Count) -> Household { (month + 1) * intake_size + nth }
 
 pub type Question = when_found | when_left | what_rent | when_renewed
 

@@ -31,9 +31,7 @@ pub data Batch { odds: Odds, before_plan: Books }
 
 // Each lane's books are the model's for its trial, before any plan.
 pub spec fn Batch.is_for(self, entered: Program) -> Bool {
-  every k in 0..width {
-    @before_plan.are_up_to(k, entered, @odds.trials[k], [0; 12], 0)
-  }
+  every k in 0..width { @before_plan.are_before_plan(k, entered, @odds.trials[k]) }
 }
 
 pub spec fn Outcome.is_of(self, entered: Program, trial: Trial, plan: Plan) -> Bool {
@@ -295,7 +293,7 @@ fn Batch.newcomers(self, books: Books, entered: Program, plan: Plan, month: Mont
   proved require every k in 0..width { books.are_up_to(k, entered, @odds.trials[k], plan, month) }
   claim result.is_in_model(@odds, entered)
     and result.month == month
-    and result.first == (month + 1) * (1 << 20)
+    and result.first == model.first_newcomer(month)
   claim every k in 0..width {
     result.sizes[k] == model.issued(entered, @odds.trials[k], plan, month)
   }
@@ -305,8 +303,8 @@ fn Batch.newcomers(self, books: Books, entered: Program, plan: Plan, month: Mont
       and model.search_together(
         entered,
         @odds.trials[k],
-        (month + 1) * (1 << 20),
-        1 << 20,
+        model.first_newcomer(month),
+        chance.intake_size,
         month,
         entered.search_months,
       )

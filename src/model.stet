@@ -153,13 +153,16 @@ pub spec fn months_searched(entered: Program, household: Int, most: Int) -> Int 
   months_searched(entered, household, most - 1)
 }
 
-// Households are numbered as in `chance`.
+// The household that gets a month's first voucher. Households are numbered as in `chance`.
+pub spec fn first_newcomer(month: Int) -> Int { (month + 1) * chance.intake_size }
+
 pub spec fn story(entered: Program, trial: Trial, household: Int) -> Story {
   opaque
 
   if household < entered.housed { return tenant(entered, trial, household) }
-  if household >= 1 << 20 {
-    return searcher(entered, trial, household, household / (1 << 20) - 1, entered.search_months)
+  if household >= first_newcomer(0) {
+    month = household / chance.intake_size - 1
+    return searcher(entered, trial, household, month, entered.search_months)
   }
 
   searched = months_searched(entered, household, entered.search_months - 1)
@@ -190,7 +193,7 @@ pub spec fn up_to(entered: Program, trial: Trial, plan: Plan, end: Int, figure: 
 
   if end <= entered.first_month() or end > 12 { return before_plan(entered, trial, figure) }
   up_to(entered, trial, plan, end - 1, figure)
-    + shares(entered, trial, end * (1 << 20), issued(entered, trial, plan, end - 1), figure)
+    + shares(entered, trial, first_newcomer(end - 1), issued(entered, trial, plan, end - 1), figure)
 }
 
 // A month first fills its promise, as far as vouchers are free. The rest of what the plan says
@@ -221,11 +224,14 @@ pub spec fn overspends(entered: Program, trial: Trial, plan: Plan) -> Bool {
     > entered.reserve.units
 }
 
+// The code numbers and counts trials with a Size, so no claim needs to go further than this.
+pub const last_trial = Size.largest()
+
 // The trials that a seed gives are numbered from 0. What's in each is left to `chance`.
 pub spec fn numbered(entered: Program, seed: u64, number: Int) -> Trial {
   opaque
 
-  if not (0 <= number <= 1 << 56) { return chance.blank_trial }
+  if not (0 <= number <= last_trial) { return chance.blank_trial }
   Trial(entered, seed, Size(number))
 }
 
@@ -327,7 +333,7 @@ pub proof fn reserve_is_spent_once(entered: Program, trial: Trial, plan: Plan) {
 // No payment falls. And next year is owed at least a year of this year's last payment for anyone
 // who is still housed, and at least a year of the first payment for anyone who moves in later.
 pub proof fn next_year_is_covered(entered: Program, trial: Trial, household: Household) {
-  require household < 1 << 20 or household / (1 << 20) > entered.first_month()
+  require household < first_newcomer(0) or household >= first_newcomer(entered.first_month())
 
   spec told = story(entered, trial, household)
   claim every month: Int { told.payment(month) <= told.payment(month + 1) }

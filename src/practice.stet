@@ -459,7 +459,7 @@ fn Practice.gathered(self, places: [Size]) -> Watched {
   var trials = lanes.blank_trials, before_plan = Books {}
   for k in 0..width {
     invariant every done in 0..k {
-      before_plan.are_up_to(done, @entered, trials[done], [0; 12], 0)
+      before_plan.are_before_plan(done, @entered, trials[done])
         and trials[done] == @sample().trial(places[min(done, places.size - 1)])
     }
 

@@ -18,7 +18,7 @@ pub spec fn partly(
   wanted = entered.promised[end - 1] + max(count - entered.extras_before(plan, end - 1), 0)
   issued = min(wanted, model.issued(entered, trial, plan, end - 1))
   partly(entered, trial, plan, count, end - 1, figure)
-    + model.shares(entered, trial, end * (1 << 20), issued, figure)
+    + model.shares(entered, trial, model.first_newcomer(end - 1), issued, figure)
 }
 
 pub spec fn after(entered: Program, trial: Trial, plan: Plan, count: Int, figure: Figure) -> Int {
@@ -34,7 +34,7 @@ pub spec fn extras_issued(entered: Program, trial: Trial, plan: Plan, month: pro
 
 // The household that gets the first of them.
 pub spec fn first_extra(entered: Program, month: program.Month) -> Int {
-  (month + 1) * (1 << 20) + entered.promised[month]
+  model.first_newcomer(month) + entered.promised[month]
 }
 
 // What `count` households cost over a span, starting with the one numbered `first`.
@@ -120,7 +120,13 @@ proof fn partly_with_more(
     if end <= month {
       extras_only_grow(entered, plan, end, month)
     } else if end == month + 1 {
-      model.shares_join(entered, trial, end * (1 << 20), entered.promised[month], issued)
+      model.shares_join(
+        entered,
+        trial,
+        model.first_newcomer(end - 1),
+        entered.promised[month],
+        issued,
+      )
     } else {
       extras_only_grow(entered, plan, month + 1, end - 1)
     }
@@ -148,8 +154,8 @@ pub proof fn within_month(
 }
 
 proof fn newcomers_are_in_use(entered: Program, trial: Trial, month: program.Month, count: Int) {
-  require entered.first_month() <= month, 0 <= count <= 1 << 20
-  claim model.shares(entered, trial, (month + 1) * (1 << 20), count, :in_use(month)) == count
+  require entered.first_month() <= month, 0 <= count <= chance.intake_size
+  claim model.shares(entered, trial, model.first_newcomer(month), count, :in_use(month)) == count
 }
 
 // Before a month's extras, the vouchers in use are the earlier months' and its own promise's.
@@ -174,7 +180,7 @@ proof fn in_use_before_extras(
   } else {
     in_use_before_extras(entered, trial, plan, month, end - 1)
     promised = min(entered.promised[end - 1], model.issued(entered, trial, plan, end - 1))
-    model.intake_dwindles(entered, trial, end * (1 << 20), promised, end - 1, month)
+    model.intake_dwindles(entered, trial, model.first_newcomer(end - 1), promised, end - 1, month)
   }
 }
 
@@ -279,7 +285,7 @@ pub proof fn is_stopped_plan(
 
 // No newcomer costs less than nothing.
 pub proof fn shares_only_grow(entered: Program, trial: Trial, first: Int, count: Int, more: Int) {
-  require first >= (entered.first_month() + 1) * (1 << 20), count <= more
+  require first >= model.first_newcomer(entered.first_month()), count <= more
   claim 0
     <= model.shares(entered, trial, first, count, :spent)
     <= model.shares(entered, trial, first, more, :spent)
@@ -317,7 +323,7 @@ proof fn partly_only_grows(
     shares_only_grow(
       entered,
       trial,
-      end * (1 << 20),
+      model.first_newcomer(end - 1),
       min(entered.promised[end - 1] + max(count - earlier, 0), issued),
       min(entered.promised[end - 1] + max(more - earlier, 0), issued),
     )
@@ -347,7 +353,7 @@ pub proof fn in_use_at_most(entered: Program, trial: Trial, plan: Plan, end: Int
     model.intake_dwindles(
       entered,
       trial,
-      end * (1 << 20),
+      model.first_newcomer(end - 1),
       model.issued(entered, trial, plan, end - 1),
       end - 1,
       month,

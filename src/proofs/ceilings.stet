@@ -19,7 +19,7 @@ spec fn covers(
   count: Int,
   figure: Figure,
 ) -> Bool {
-  model.shares(entered, trial, (month + 1) * (1 << 20), count, figure) * cent <= units * price
+  model.shares(entered, trial, model.first_newcomer(month), count, figure) * cent <= units * price
 }
 
 spec fn Totals.cover(
@@ -45,7 +45,7 @@ spec fn Line.covers(
 ) -> Bool {
   every k in 0..width {
     every count in 1..reach + 1 {
-      model.shares(entered, trials[k], (month + 1) * (1 << 20), count, figure)
+      model.shares(entered, trials[k], model.first_newcomer(month), count, figure)
         <= @most_cents(k, share_of(Count(count), reach))
     }
   }
@@ -175,7 +175,7 @@ proof fn household_is_covered(
   spec luck = model.luck(trial, household, :what_rent)
 
   require month >= entered.first_month(),
-    (month + 1) * (1 << 20) <= household < (month + 2) * (1 << 20)
+    model.first_newcomer(month) <= household < model.first_newcomer(month + 1)
   require 0 <= waited <= model.months_waited(trial, household, entered.search_months),
     rent >= 0,
     price >= 0,
@@ -288,10 +288,10 @@ proof fn line_covers(
     covers(point.units(year)[lane], price, entered, trial, month, point.count, figure)
   }
 
-  claim model.shares(entered, trial, (month + 1) * (1 << 20), count, figure)
+  claim model.shares(entered, trial, model.first_newcomer(month), count, figure)
     <= line.most_cents(lane, share_of(count, last.count))
 
-  first = (month + 1) * (1 << 20)
+  first = model.first_newcomer(month)
   cost = model.shares(entered, trial, first, count, figure)
   share = Int(share_of(count, last.count))
   part = min(share + line.lead[lane] * (whole / 128), whole)
@@ -316,17 +316,17 @@ proof fn month_is_covered(
 ) {
   require 0 <= lane < width, month >= entered.first_month(), entered.can_issue(plan)
   require ceiling.is_for(entered, trials, before_plan, month),
-    before_plan.are_up_to(lane, entered, trials[lane], [0; 12], 0)
+    before_plan.are_before_plan(lane, entered, trials[lane])
   require not ceiling.is_cut_short or plan[month] <= ceiling.reach
 
   spec count = min(plan[month], ceiling.reach)
   spec share = share_of(count, ceiling.reach)
   spec issued = model.issued(entered, trials[lane], plan, month)
-  claim model.shares(entered, trials[lane], (month + 1) * (1 << 20), issued, :spent)
+  claim model.shares(entered, trials[lane], model.first_newcomer(month), issued, :spent)
     <= if count > 0 { ceiling.spent.most_cents(lane, share) } else { 0 }
-  claim model.shares(entered, trials[lane], (month + 1) * (1 << 20), issued, :owed)
+  claim model.shares(entered, trials[lane], model.first_newcomer(month), issued, :owed)
     <= if count > 0 { ceiling.owed.most_cents(lane, share) } else { 0 }
 
   stopping.in_use_at_most(entered, trials[lane], plan, month, month)
-  stopping.shares_only_grow(entered, trials[lane], (month + 1) * (1 << 20), issued, count)
+  stopping.shares_only_grow(entered, trials[lane], model.first_newcomer(month), issued, count)
 }

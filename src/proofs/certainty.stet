@@ -9,7 +9,7 @@ pub proof fn overspends_in_all_or_none(
   count: Int,
   plan: Plan,
 ) {
-  require first >= 0, count >= 0, first + count <= 1 << 56
+  require first >= 0, count >= 0, first + count <= model.last_trial
   claim if overspending_is_certain(entered, seed) {
     model.overspent(entered, seed, first, count, plan)
       == if model.overspends(entered, first_trial(entered, seed), plan) { count } else { 0 }
@@ -22,7 +22,7 @@ pub proof fn overspends_in_all_or_none(
 
 proof fn houses_as_many_in_each(sample: Sample, plan: Plan, places: Int) {
   require sample.first == 0,
-    0 <= places <= 1 << 56,
+    0 <= places <= model.last_trial,
     overspending_is_certain(sample.entered, sample.seed)
   claim sample.move_ins(plan, places)
     == places * model.move_ins(sample.entered, sample.trial(0), plan)
@@ -34,7 +34,7 @@ proof fn houses_as_many_in_each(sample: Sample, plan: Plan, places: Int) {
 pub proof fn best_is_full(sample: Sample, allowed: Int, best: Plan) {
   spec (entered, seed) = (sample.entered, sample.seed)
 
-  require sample.first == 0, 0 <= allowed < sample.count <= 1 << 56
+  require sample.first == 0, 0 <= allowed < sample.count <= model.last_trial
   require every month in 0..12 { search.is_full(sample, allowed, best, month, 1) }
 
   claim is_full_if_certain(entered, seed, best)
@@ -52,7 +52,7 @@ pub proof fn best_is_full(sample: Sample, allowed: Int, best: Plan) {
 
 // For rule 9: a plan that loses nothing in the first trial loses nothing in any.
 pub proof fn one_trial_tells(sample: Sample, moved: Plan, plan: Plan, places: Int) {
-  require 0 <= places <= 1 << 56
+  require 0 <= places <= model.last_trial
 
   spec (entered, trial) = (sample.entered, sample.trial(0))
 

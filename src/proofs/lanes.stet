@@ -13,10 +13,10 @@ pub proof fn move_ins_are_the_models(outcome: Outcome, entered: Program, trial: 
 
 // Any run of a month's newcomers is a group that the model knows.
 pub proof fn stretch_is_in_model(group: Group, odds: Odds, entered: Program) {
-  spec nth = group.first - (group.month + 1) * (1 << 20)
+  spec nth = group.first - model.first_newcomer(group.month)
 
   require group.month >= entered.first_month(), group.months_left == entered.search_months
-  require every size in group.sizes { 0 <= nth <= (1 << 20) - size }
+  require every size in group.sizes { 0 <= nth <= chance.intake_size - size }
 
   claim group.is_in_model(odds, entered)
 }

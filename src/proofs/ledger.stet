@@ -209,7 +209,7 @@ proof fn first_outlook(vouchers: [Voucher], entered: Program, trial: Trial, figu
 
     // Nobody's payments begin before the plan does, so a whole story is still ahead.
     prove model.story(entered, trial, last).first_paid >= entered.first_month()
-        or last >= 1 << 20 by {
+        or last >= model.first_newcomer(0) by {
       unfold model.story(entered, trial, last)
     }
 
@@ -246,7 +246,7 @@ spec fn is_issue(
     nth = free_count(before[..at])
     if voucher is :free and nth < wanted {
       after[at] is :searching(search)
-        and search.household == (month + 1) * (1 << 20) + nth
+        and search.household == model.first_newcomer(month) + nth
         and search.months_left == entered.search_months
         and search.odds == chance.certain
     } else {
@@ -269,7 +269,7 @@ proof fn issuing_adds(
   spec issued = min(wanted, free_count(before))
   claim outlook(after, entered, trial, month, figure)
     == outlook(before, entered, trial, month, figure)
-      + model.shares(entered, trial, (month + 1) * (1 << 20), issued, figure)
+      + model.shares(entered, trial, model.first_newcomer(month), issued, figure)
 
   if before.size > 0 {
     last = before.size - 1

@@ -86,8 +86,8 @@ pub proof fn earlier_searchers(entered: Program, trial: Trial, searched: Int) {
 pub proof fn newcomers(entered: Program, trial: Trial, month: Int) {
   require 0 <= month < 12
 
-  spec first = (month + 1) * (1 << 20)
-  claim search_together(entered, trial, first, 1 << 20, month, entered.search_months)
+  spec first = first_newcomer(month)
+  claim search_together(entered, trial, first, chance.intake_size, month, entered.search_months)
 }
 
 pub proof fn payments_bounds(told: Story, from: Int, until: Int) {
@@ -114,9 +114,9 @@ proof fn first_tenants_shares(entered: Program, trial: Trial, count: Int) {
 
 // Households that are numbered from `first`, and all get their vouchers in `issue_month`.
 pub spec fn is_intake(entered: Program, first: Int, count: Int, issue_month: Int) -> Bool {
-  count <= 1 << 20
+  count <= chance.intake_size
     and ((first == 0 and issue_month == entered.first_month())
-      or (first == (issue_month + 1) * (1 << 20) and entered.first_month() <= issue_month < 12))
+      or (first == first_newcomer(issue_month) and entered.first_month() <= issue_month < 12))
 }
 
 // They hold no vouchers before that month, and no more in any month than in the one before.
@@ -154,7 +154,7 @@ proof fn plan_dwindles(entered: Program, trial: Trial, plan: Plan, end: Int, mon
     intake_dwindles(
       entered,
       trial,
-      end * (1 << 20),
+      first_newcomer(end - 1),
       issued(entered, trial, plan, end - 1),
       end - 1,
       month,
@@ -175,7 +175,7 @@ pub proof fn within_vouchers(entered: Program, trial: Trial, plan: Plan, end: In
     intake_dwindles(
       entered,
       trial,
-      end * (1 << 20),
+      first_newcomer(end - 1),
       issued(entered, trial, plan, end - 1),
       end - 1,
       month,
@@ -203,7 +203,7 @@ proof fn next_is_covered(entered: Program, trial: Trial, plan: Plan, month: Int)
   claim if left >= entered.promised_from(month + 1) { is_covered(entered, trial, plan, month + 1) }
 
   within_vouchers(entered, trial, plan, month, month)
-  intake_dwindles(entered, trial, (month + 1) * (1 << 20), count, month, month)
+  intake_dwindles(entered, trial, first_newcomer(month), count, month, month)
   plan_dwindles(entered, trial, plan, month + 1, month + 1)
 }
 

@@ -3,7 +3,7 @@ part of practice
 
 spec fn Screened.has_ceilings(self, entered: Program) -> Bool {
   @ceilings.are_for(entered, @trials, @before_plan)
-    and every k in 0..width { @before_plan.are_up_to(k, entered, @trials[k], [0; 12], 0) }
+    and every k in 0..width { @before_plan.are_before_plan(k, entered, @trials[k]) }
 }
 
 // It's the sample's batch number `at`.
@@ -257,7 +257,8 @@ proof fn counts_are_true(
   last: Int,
   count: Int,
 ) {
-  require 0 <= count <= last <= sample.entered.extras_before(plan, 12), 0 <= sample.count <= 1 << 56
+  require 0 <= count <= last <= sample.entered.extras_before(plan, 12),
+    0 <= sample.count <= model.last_trial
   require are_soonest(broken, allowed, sample, places, plan)
   require sample.entered.stops_after(stopped, plan, last),
     has_every_overspent(places, sample, stopped)
@@ -277,7 +278,7 @@ proof fn stop_is_right(
   stopped: Plan,
   last: Int,
 ) {
-  require allowed >= 0, broken.size <= allowed + 1, 0 <= sample.count <= 1 << 56
+  require allowed >= 0, broken.size <= allowed + 1, 0 <= sample.count <= model.last_trial
   require are_soonest(broken, allowed, sample, places, plan),
     every trial in broken { trial.point.count <= last }
   require last
@@ -363,7 +364,7 @@ proof fn issues_whole_plan(
   end: Int,
 ) {
   require 0 <= lane < width, 0 <= end <= 12, entered.can_issue(plan)
-  require books.are_up_to(lane, entered, trial, [0; 12], 0), books.has_room_for(entered, plan)
+  require books.are_before_plan(lane, entered, trial), books.has_room_for(entered, plan)
   claim model.all_issued(entered, trial, plan, end) == program.planned(plan, end)
 
   if end > 0 {
