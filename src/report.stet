@@ -11,32 +11,40 @@ import ./program { Hundredths, Program, Usd }
 import ./risk { Cost }
 import ./settings as run_settings { Settings }
 
-const none_met = """
-  No plan met the limit on fresh trials, not even issuing no vouchers, which is shown below.
-  Paying for everyone who is already housed or searching may take more than is budgeted.
+// Each part of the report is a list of lines, with no newlines in them.
+type Lines = List<Text>
 
-  """
+const none_met: Lines = [
+  "No plan met the limit on fresh trials, not even issuing no vouchers, which is shown below.",
+  "Paying for everyone who is already housed or searching may take more than is budgeted.",
+]
 
-const promises_not_met = "No plan met the limit on fresh trials, not even issuing only the promised vouchers, shown below.\n"
+const promises_not_met: Lines = [
+  "No plan met the limit on fresh trials, not even issuing only the promised vouchers, shown below.",
+]
 
-const issue_these =
-  "Issue this many vouchers each month, or all the free ones if there are fewer.\n"
+const issue_none: Lines = ["Issue no vouchers for the rest of the year."]
 
-const keep_back =
-  "Beyond a month's promise, keep back a free voucher for each one promised later.\n"
+const issue_these: Lines = [
+  "Issue this many vouchers each month, or all the free ones if there are fewer.",
+]
+
+const keep_back: Lines = [
+  "Beyond a month's promise, keep back a free voucher for each one promised later.",
+]
 
 // If fewer trials than this may overspend, luck can cut the advice short, even to issuing none.
 const enough_allowed = 40
 
 const few_trials =
-  "These are few trials for this limit, so the advice may be too cautious. Raise --trials.\n"
+  "These are few trials for this limit, so the advice may be too cautious. Raise --trials."
 
 pub fn text(entered: Program, settings: Settings, given: Advice) -> Text uses nothing {
   (:recommended(check) | :none_met(check)) = given
   opening = match given {
     :recommended(_) if has_promises(entered) => issue_these + keep_back + schedule(entered, check)
     :recommended(_) if check.plan.sum() > 0 => issue_these + schedule(entered, check)
-    :recommended(_) => "Issue no vouchers for the rest of the year.\n"
+    :recommended(_) => issue_none
     :none_met(_) if has_promises(entered) => promises_not_met + schedule(entered, check)
     :none_met(_) => none_met
   }
@@ -47,85 +55,110 @@ pub fn text(entered: Program, settings: Settings, given: Advice) -> Text uses no
     () => Spread(check.run.endings, budgets.owed, ending => ending.cost.owed),
   )
 
-  [
+  sections = [
     opening,
-    evidence(entered, settings, check, spent, owed),
+    evidence(settings, check),
+    costs(entered, check.run.endings, spent, owed),
     example_year(entered, settings, check, spent.middle),
-  ].join("\n")
+  ]
+  sections.map(lines => lines.join("\n") + "\n").join("\n")
 }
 
 fn has_promises(entered: Program) -> Bool { entered.promised.sum() > 0 }
 
 // The plan and what comes of it. Promises are only mentioned if there are some.
-fn schedule(entered: Program, check: Check) -> Text {
-  trials = F64(check.run.endings.size)
-  var rows: List<List<Text>> = [["Month", "Promised", "Issue", "Average issued"]]
+fn schedule(entered: Program, check: Check) -> Lines {
+  (endings, trials) = (check.run.endings, F64(check.run.endings.size))
+  var rows: List<List<Text>> = [
+    schedule_row(entered, "Month", "Promised", "Issue", "Average issued"),
+  ]
   for month in entered.first_month()..12 {
-    counts = [entered.promised[month], check.plan[month]].map(count => count.with_commas())
     rows.push(
-      [month_name(entered, month)] + counts + [tenths(F64(check.run.issued[month]) / trials)]
+      schedule_row(
+        entered,
+        month_name(entered, month),
+        entered.promised[month].with_commas(),
+        check.plan[month].with_commas(),
+        tenths(F64(check.run.issued[month]) / trials),
+      )
     )
   }
 
-  totals = [entered.promised.sum(), check.plan.sum()].map(total => total.with_commas())
-  rows.push(["Total"] + totals + [tenths(F64(check.run.issued.sum()) / trials)])
-  if not has_promises(entered) {
-    for edit row in rows { _ = row.remove(1) }
-  }
+  rows.push(
+    schedule_row(
+      entered,
+      "Total",
+      entered.promised.sum().with_commas(),
+      check.plan.sum().with_commas(),
+      tenths(F64(check.run.issued.sum()) / trials),
+    )
+  )
 
-  move_ins = check.run.endings.sum(ending => F64(ending.move_ins)) / trials / F64(chance.certain)
-  """
-    On average, {tenths(move_ins)} households move in with them.
+  move_ins = endings.sum(ending => F64(ending.move_ins)) / trials / F64(chance.certain)
+  var lines: Lines = ["On average, {tenths(move_ins)} households move in with them.", ""]
+  lines += columns(rows)
+  if has_promises(entered) { lines += ["", unfilled(endings)] }
+  lines
+}
 
-    {columns(rows)}{if has_promises(entered) { unfilled(check.run.endings) } else { "" }}
-    """
+fn schedule_row(
+  entered: Program,
+  title: Str,
+  promised: Str,
+  issue: Str,
+  average: Str,
+) -> List<Text> {
+  if has_promises(entered) { [title, promised, issue, average] } else { [title, issue, average] }
 }
 
 fn unfilled(endings: [Ending]) -> Text {
   count = endings.count(ending => not ending.fills_promises)
-  "\nA promised voucher wasn't free in {count.with_commas()} of {endings.size.with_commas()} fresh trials.\n"
+  "A promised voucher wasn't free in {count.with_commas()} of {endings.size.with_commas()} fresh trials."
 }
 
-fn evidence(
-  entered: Program,
-  settings: Settings,
-  check: Check,
-  spent: Spread,
-  owed: Spread,
-) -> Text {
+fn evidence(settings: Settings, check: Check) -> Lines {
   share = Hundredths.from_ratio(check.overspent * 100, settings.trials, :up)
     else panic("it's at most 100")
-  rows: List<List<Text>> = [
+  var lines: Lines = [
+    "{check.overspent.with_commas()} of {settings.trials.with_commas()} fresh trials overspent ({share}%).",
+    "To be 99% sure of the {settings.limit.text().without_trailing_zeros()}% limit, at most {check.allowed.with_commas()} may.",
+  ]
+  if check.allowed < enough_allowed { lines.push(few_trials) }
+  lines
+}
+
+// The reserve is only mentioned if there is one.
+fn costs(entered: Program, endings: [Ending], spent: Spread, owed: Spread) -> Lines {
+  var lines = columns([
     ["", "Budget", "Middle trial", "95% are within", "Trials over"],
     spent.row("Spent this year"),
     owed.row("Owed next year"),
-  ]
-  """
-    {check.overspent.with_commas()} of {settings.trials.with_commas()} fresh trials overspent ({share}%).
-    To be 99% sure of the {settings.limit.text().without_trailing_zeros()}% limit, at most {check.allowed.with_commas()} may.
-    {if check.allowed < enough_allowed { few_trials } else { "" }}
-    {columns(rows)}
-    {overspending(entered, check.run.endings)}{lasting_cost(entered, owed)}
-    Owed next year is twelve months of payments for everyone left housed, if none of them moves out.
+  ])
+  lines.push("")
+  if entered.reserve == 0 {
+    lines.push("A trial overspends if it's over either budget.")
+  } else {
+    lines.push("A trial overspends if it's over either budget, unless the reserve covers it.")
+    lines.push(reserve_needed(entered, endings))
+    if owed.middle > owed.budget { lines.push(lasting_cost(owed)) }
+  }
 
-    """
+  lines.push(
+    "Owed next year is twelve months of payments for everyone left housed, if none of them moves out."
+  )
+  lines
 }
 
-// The reserve is only mentioned if there is one. It was needed even where it wasn't enough.
-fn overspending(entered: Program, endings: [Ending]) -> Text {
-  if entered.reserve == 0 { return "A trial overspends if it's over either budget." }
+// It was needed even where it wasn't enough.
+fn reserve_needed(entered: Program, endings: [Ending]) -> Text {
   budgets = risk.budgets(entered)
   needed = endings.count(ending => ending.cost.is_over(budgets))
-  """
-    A trial overspends if it's over either budget, unless the reserve covers it.
-    The {dollars(entered.reserve.units)} reserve was needed in {needed.with_commas()} of {endings.size.with_commas()} fresh trials.
-    """
+  "The {dollars(entered.reserve.units)} reserve was needed in {needed.with_commas()} of {endings.size.with_commas()} fresh trials."
 }
 
 // The reserve is spent once, but the households that it pays for may stay for years.
-fn lasting_cost(entered: Program, owed: Spread) -> Text {
-  if entered.reserve == 0 or owed.middle <= owed.budget { return "" }
-  "\nThe middle trial owes {dollars(owed.middle - owed.budget)} more than next year's budget. That can recur after the reserve is gone."
+fn lasting_cost(owed: Spread) -> Text {
+  "The middle trial owes {dollars(owed.middle - owed.budget)} more than next year's budget. That can recur after the reserve is gone."
 }
 
 // How the trials compare with one budget. Amounts are in cents, and 95% are within `high`.
@@ -185,7 +218,7 @@ fn middle_trial(endings: [Ending], middle_spent: Int) -> Size {
 }
 
 // Averages wouldn't add up to whole vouchers or cents, so this replays one real trial.
-fn example_year(entered: Program, settings: Settings, check: Check, middle_spent: Int) -> Text {
+fn example_year(entered: Program, settings: Settings, check: Check, middle_spent: Int) -> Lines {
   middle = middle_trial(check.run.endings, middle_spent)
   year =
     ledger.follow(entered, Trial(entered, settings.seed, check.first_trial + middle), check.plan)
@@ -202,11 +235,13 @@ fn example_year(entered: Program, settings: Settings, check: Check, middle_spent
   }
 
   rows.push(["Total", "", "", "", "", dollars(year.spent)])
-  "The trial with the middle spending, month by month:\n\n{columns(rows)}"
+  ["The trial with the middle spending, month by month:", ""] + columns(rows)
 }
 
-fn columns(rows: [List<Text>]) -> Text {
+fn columns(rows: [List<Text>]) -> Lines {
   unicode.format_table(rows, [:left, :right, :right, :right, :right, :right])
+    .lines()
+    .map(line => copy line)
 }
 
 fn month_name(entered: Program, month: program.Month) -> Text { "{entered.calendar_month(month)}" }

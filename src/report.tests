@@ -99,8 +99,7 @@ test "the reserve is needed in a trial that's over either budget, whether or not
   entered = Program { ..samples.clockwork(), budget: 1, next_year_budget: 2, reserve: 0.01 }
   costs = [(100, 200), (101, 0), (0, 201), (101, 201), (900, 0), (0, 0)]
   endings = costs.map(((spent, owed)) => Ending { cost: Cost { spent, owed }, move_ins: 0 })
-  expect overspending(entered, endings).lines()[1]
-    == "The $0.01 reserve was needed in 4 of 6 fresh trials."
+  expect reserve_needed(entered, endings) == "The $0.01 reserve was needed in 4 of 6 fresh trials."
 }
 
 // The amount in one column of a report's row for next year, in cents.
