@@ -70,13 +70,6 @@ pub proof fn extras_only_grow(entered: Program, plan: Plan, month: Int, later: I
   if month < later { extras_only_grow(entered, plan, month, later - 1) }
 }
 
-pub proof fn none_planned_yet(entered: Program, plan: Plan, month: Int) {
-  require entered.can_issue(plan), month <= entered.first_month()
-  claim entered.extras_before(plan, month) == 0
-
-  if month > 0 { none_planned_yet(entered, plan, month - 1) }
-}
-
 // Months that the count goes all the way through are as they are in the whole plan.
 proof fn whole_months(
   entered: Program,
@@ -366,8 +359,4 @@ pub proof fn stopped_total(entered: Program, plan: Plan, stopped: Plan, count: I
   claim entered.extras_before(stopped, end) == min(entered.extras_before(plan, end), count)
 
   if end > 0 { stopped_total(entered, plan, stopped, count, end - 1) }
-}
-
-pub proof fn whole_plan(entered: Program, plan: Plan) {
-  claim entered.stops_after(plan, plan, entered.extras_before(plan, 12))
 }

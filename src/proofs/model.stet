@@ -261,17 +261,6 @@ pub spec fn freed(entered: Program, trial: Trial, first: Int, count: Int, month:
     + Int(story(entered, trial, first + count - 1).until == month)
 }
 
-pub proof fn freed_join(entered: Program, trial: Trial, first: Int, count: Int, more: Int) {
-  require count >= 0, more >= 0
-  claim every month: Int {
-    freed(entered, trial, first, count + more, month)
-      == freed(entered, trial, first, count, month)
-        + freed(entered, trial, first + count, more, month)
-  }
-
-  if more > 0 { freed_join(entered, trial, first, count, more - 1) }
-}
-
 pub spec fn start_together(
   entered: Program,
   trial: Trial,
