@@ -131,10 +131,13 @@ pub BadMonth is Shown {
 // Unknown fields are refused, since a misspelled optional one would silently change the advice.
 pub fn parse(source: [u8]) -> Program {
   file = json.decode_strict<File>(source)
-  var entered = file.program.value
-  entries = by_month(file.months, entered.year_starts)
+  given = file.program.value
+  entries = by_month(file.months, given.year_starts)
+  var own_most: [Size?; 12] = [none; 12]
+  for month in given.first_month()..12 { own_most[month] = entries[month]?.most }
+
+  var entered = Program { ..given, promised: [0; 12], own_most }
   for month in entered.first_month()..12 {
-    entered.own_most[month] = entries[month]?.most
     least = entries[month]?.least else file.least_issued_per_month else 0
     name = entered.calendar_month(month)
     if least > entered.vouchers { fail BadMonth { month: name, problem: :above_vouchers } }
