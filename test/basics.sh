@@ -19,3 +19,8 @@ if cmp -s first out; then complain "the seed made no difference"; fi
 sed 's/6000000.00/5000000.00/' "$riverside" > short.json
 expect_exit 1 short.json
 expect_text out 'No plan met the limit'
+
+# README.md's example runs as it's shown.
+expect_exit 0 "$riverside"
+sed -n '/^    Issue this many/,/^    2027-04/{s/^    //;p;}' "$here/../README.md" > shown
+head -n 8 out | diff shown -
