@@ -120,6 +120,8 @@ inline fn Progress.new(batch: Baseline, entered: Program, plan: Plan) -> Progres
   var first = copy points
   are_over = batch.books.are_over(funds)
   for k in 0..width {
+    invariant every done in 0..k { not are_over[done] or first[done].count == 0 }
+
     if not are_over[k] { continue }
     cost = progress.books.cost(k)
     first[k] = BreakingPoint.soonest(BySpan(span => Int(cost.over(span) <= funds.of(span))))
@@ -225,6 +227,10 @@ inline fn Progress.follow(
   var points = copy @points
   are_over = @books.are_over(risk.funds(entered))
   for k in 0..width {
+    invariant every lane in 0..k {
+      not are_over[lane] or points[lane].count == @issued + risk.least(affordable.counts(lane)) + 1
+    }
+
     if not are_over[k] { continue }
     counts = affordable.counts(k)
     points[k] = BreakingPoint.soonest(BySpan(span => @issued + counts.of(span) + 1))
