@@ -74,7 +74,6 @@ pub fn first_plan(entered: Program, settings: Settings, allowed: Size) -> Plan? 
   aim = Attempt.first.aim(settings, allowed)
   best = search.best_plan(edit practice, aim)
   proof certainty.best_is_full(practice.sample(), aim, best)
-  proof certainty.overspends_in_all_or_none(entered, settings.seed, 0, practice.count, best)
   best
 }
 

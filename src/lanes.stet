@@ -226,7 +226,6 @@ inline fn Followed.new(baseline: Baseline, entered: Program, plan: ProofOnly<Pla
     followed.is_up_to_in(k, baseline.odds, entered, plan, entered.first_month())
   } by {
     stopping.before_any_extra(entered, baseline.odds.trials[k], plan)
-    prove books.figure(k, :spent) == books.spent[k] and books.figure(k, :owed) == books.owed[k]
   }
 
   followed

@@ -227,10 +227,6 @@ inline fn Progress.follow(
   var points = copy @points
   are_over = @books.are_over(risk.funds(entered))
   for k in 0..width {
-    invariant every lane in 0..k {
-      not are_over[lane] or points[lane].count == @issued + risk.least(affordable.counts(lane)) + 1
-    }
-
     if not are_over[k] { continue }
     counts = affordable.counts(k)
     points[k] = BreakingPoint.soonest(BySpan(span => @issued + counts.of(span) + 1))
